@@ -1,0 +1,31 @@
+import system { FakeStdin }
+
+fn read_text(text: Str, batch_bytes: Size) -> Receipts {
+  with Stdin = FakeStdin.new(text) { read_all(io.stdin(), batch_bytes) }
+}
+
+test "the counts don't depend on where batches end, or on which is parsed first" {
+  batch_bytes = each(1, 12, 1000)
+  simulate(only: [], () => {
+    receipts = read_text("\u{feff}tea,jam\n\njam*2,ham\r\nham,ham,tea\njam", batch_bytes)
+    expect receipts.count == 4 and receipts.sales == [2, 3, 2]
+    expect List.filled_by(3, n => receipts.catalog.spelling(n).utf8_lossy())
+      == ["tea", "jam", "ham"]
+  })
+}
+
+test "the first bad line is the one that's reported, with its number in the whole input" {
+  batch_bytes = each(1, 12, 1000)
+  simulate(only: [], () => {
+    expect read_text("tea,jam\n\nham\negg\ntea*x\n*2\n", batch_bytes) fails BadLine {
+      line: 5,
+      problem: :bad_quantity,
+    }
+  })
+}
+
+test "a count that wouldn't fit is refused" {
+  var receipts = Receipts { ..Receipts.new(), count: u32.max_value() - 1 }
+  receipts.add(Batch.parse("tea\n"))
+  expect receipts.add(Batch.parse("tea\n")) fails TooManyReceipts {}
+}
