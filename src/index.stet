@@ -1,0 +1,107 @@
+// Turns receipts into a list of baskets for each frequent product.
+//
+// A basket is a receipt's frequent products, in ascending order. Each product numbers its own
+// baskets from 0, in the order of the input.
+import ./receipts { Part, Receipts }
+
+// A frequent product's rank. The best seller is 0, and ties go by name.
+pub type Product = u32
+
+// This follows each basket, and is greater than any product.
+const end_of_basket = u32.max_value()
+
+// The baskets from one batch of the input, which lie end to end in `contents`. Those with product p
+// begin at `starts[bounds[p]..bounds[p + 1]]`, and the first of them is p's basket number
+// `earlier[p]`.
+type Shelf {
+  contents: List<Product>,
+  starts: List<u32>,
+  bounds: List<u32>,
+  earlier: List<u32> = [],
+}
+
+// `names` and `sales` have each product's name, and the number of receipts that it's on.
+pub type Index {
+  pub readonly receipt_count: u32,
+  pub readonly names: List<Text>,
+  pub readonly sales: List<u32>,
+  shelves: List<Shelf>,
+}
+
+// Indexes the products that are on at least `min_count` receipts.
+pub fn Index.new(take input: Receipts, min_count: Int) -> Index {
+  Receipts { catalog, sales, parts, count, .. } = take input
+  var frequent = List.filled_by(sales.size, number => number)
+  frequent.retain(number => sales[number] >= min_count)
+  frequent.sort_by(number => (-Int(sales[number]), catalog.spelling(number)))
+  var ranks = List<Product?>.filled(sales.size, none)
+  for rank, number in frequent { ranks[number] = u32(rank) }
+
+  Index {
+    receipt_count: count,
+    names: frequent.map(number => catalog.spelling(number).utf8_lossy()),
+    sales: frequent.map(number => sales[number]),
+    shelves: shelve(parts, ranks, frequent.size),
+  }
+}
+
+// Returns one of a product's baskets.
+pub fn Index.basket(self, product: Product, number: Int) -> [Product] {
+  require 0 <= number < @sales[product]
+
+  shelf = @shelves[@shelves.partition_point(each => each.earlier[product] <= number) - 1]
+  rest = shelf.contents[shelf.starts_of(product)[number - shelf.earlier[product]]..]
+  rest[..(rest.find(end_of_basket) else panic("every basket has an end"))]
+}
+
+type Shelving = waiting(Part) | shelved(Shelf)
+
+// Each shelf takes the place of its part, so that the input is never in memory twice.
+fn shelve(take parts: List<Part>, ranks: [Product?], product_count: Size) -> List<Shelf> {
+  var work = List<Shelving>()
+  for part in take parts { work.push(:waiting(part)) }
+  work.parallel_each((_, edit item) => {
+    if item is :waiting(part) { item = :shelved(Shelf.new(part, ranks, product_count)) }
+  })
+
+  var shelves = List<Shelf>(), earlier = List.filled(product_count, u32(0))
+  for item in take work {
+    :shelved(shelf) = take item else panic("every part has been shelved")
+    later = List.filled_by(product_count, p => earlier[p] + (shelf.bounds[p + 1] - shelf.bounds[p]))
+    shelves.push(Shelf { ..shelf, earlier: replace(edit earlier, later) })
+  }
+
+  shelves
+}
+
+fn Shelf.new(part: Part, ranks: [Product?], product_count: Size) -> Shelf {
+  own_ranks = part.products.map(number => ranks[number])
+  var bounds = List.filled(product_count + 1, u32(0))
+  for own_number, rank in own_ranks {
+    if rank is some(product) { bounds[product + 1] = part.batch.receipts_with(own_number) }
+  }
+
+  for product in 0..product_count { bounds[product + 1] += bounds[product] }
+
+  var starts = List.filled(bounds[product_count], u32(0)), next = copy bounds
+  var contents = List<Product>()
+  contents.reserve_exact(starts.size + part.batch.receipt_count())
+  for number in 0..part.batch.receipt_count() {
+    start = u32(contents.size)
+    for own_number in part.batch.receipt(number) {
+      product = own_ranks[own_number] else continue
+      contents.push(product)
+      starts[next[product]] = start
+      next[product] += 1
+    }
+
+    contents[start..].sort()
+    contents.push(end_of_basket)
+  }
+
+  Shelf { contents, starts, bounds }
+}
+
+inline fn Shelf.starts_of(self, product: Product) -> [u32] {
+  @starts[@bounds[product]..@bounds[product + 1]]
+}
