@@ -43,6 +43,18 @@ fn BasketSet.of_bitmap(take words: List<u64>, count: u32, universe: u32) -> Bask
   BasketSet { universe, count, members }
 }
 
+pub fn BasketSet.first(self) -> u32 {
+  require @count > 0
+
+  match @members {
+    :list(numbers) => numbers[0]
+    :bitmap(words) => {
+      at = words.find_where(word => word != 0) else panic("the bitmap has `count` bits")
+      u32(64 * at + words[at].trailing_zeros())
+    }
+  }
+}
+
 // Tests the members in ascending order, and stops at the first that fails.
 pub inline fn BasketSet.all(self, holds: fn(u32) -> Bool) -> Bool {
   match @members {

@@ -23,6 +23,7 @@ type Shelf {
 // `names` and `sales` have each product's name, and the number of receipts that it's on.
 pub type Index {
   pub readonly receipt_count: u32,
+  pub readonly min_count: Int,
   pub readonly names: List<Text>,
   pub readonly sales: List<u32>,
   shelves: List<Shelf>,
@@ -30,6 +31,8 @@ pub type Index {
 
 // Indexes the products that are on at least `min_count` receipts.
 pub fn Index.new(take input: Receipts, min_count: Int) -> Index {
+  require min_count >= 1
+
   Receipts { catalog, sales, parts, count, .. } = take input
   var frequent = List.filled_by(sales.size, number => number)
   frequent.retain(number => sales[number] >= min_count)
@@ -39,6 +42,7 @@ pub fn Index.new(take input: Receipts, min_count: Int) -> Index {
 
   Index {
     receipt_count: count,
+    min_count,
     names: frequent.map(number => catalog.spelling(number).utf8_lossy()),
     sales: frequent.map(number => sales[number]),
     shelves: shelve(parts, ranks, frequent.size),
@@ -52,6 +56,23 @@ pub fn Index.basket(self, product: Product, number: Int) -> [Product] {
   shelf = @shelves[@shelves.partition_point(each => each.earlier[product] <= number) - 1]
   rest = shelf.contents[shelf.starts_of(product)[number - shelf.earlier[product]]..]
   rest[..(rest.find(end_of_basket) else panic("every basket has an end"))]
+}
+
+// Passes `visit` all of a product's baskets in order, many at a time and end to end. Each is cut
+// off after that product, so it has only the better sellers, and the product itself marks its end.
+pub inline fn Index.gather(self, product: Product, visit: fn([Product])) {
+  var gathered = List<Product>()
+  for shelf in @shelves {
+    gathered.clear()
+    for start in shelf.starts_of(product) {
+      for other in shelf.contents[start..] {
+        gathered.push(other)
+        if other == product { break }
+      }
+    }
+
+    visit(gathered)
+  }
 }
 
 type Shelving = waiting(Part) | shelved(Shelf)

@@ -3,6 +3,7 @@ import random
 import ./batch { Batch }
 import ./index { Index }
 import ./receipts { Receipts }
+import ./search { Combination }
 
 pub fn index_of(lines: [Text], min_count: Int, batch_lines: Int = 50) -> Index {
   var input = Receipts.new()
@@ -10,8 +11,8 @@ pub fn index_of(lines: [Text], min_count: Int, batch_lines: Int = 50) -> Index {
   Index.new(input, min_count)
 }
 
-// Makes receipts for a shop that sells a to h. Some products are staples and some are rare, so that
-// there are both bitmaps and lists. Some always or often come with an earlier one.
+// Makes receipts for a shop that sells a to h. Some products are staples and some are rare. Some
+// always or often come with another.
 pub fn random_lines(seed: Int, count: Size) -> List<Text> {
   names = ["d", "a", "g", "b", "h", "c", "f", "e"]
   var rng = random.new(seed), baskets = List.filled(count, List<Text>())
@@ -25,4 +26,26 @@ pub fn random_lines(seed: Int, count: Size) -> List<Text> {
   }
 
   baskets.map(basket => basket.join(","))
+}
+
+// Makes receipts for a shop where nearly everyone buys one product, and nearly everyone else buys
+// two. So the search has lists at its first two levels, and renumbers baskets twice.
+pub fn sparse_lines(seed: Int) -> List<Text> {
+  names: List<Text> = ["a", "b", "c", "d", "e"]
+  var rng = random.new(seed), lines = List<Text>()
+  for at, name in names {
+    lines.grow_by(rng.between(12_000, 13_000), name)
+    for other in names[..at] { lines.grow_by(rng.between(130, 220), "{name},{other}") }
+  }
+
+  for _ in 0..5 { lines.push(rng.sample(names, rng.between(3, 5)).join(",")) }
+  rng.shuffle(edit lines)
+  lines
+}
+
+// Puts combinations in the form that the model gives them in.
+pub fn named(index: Index, found: [Combination]) -> List<(List<Text>, Int)> {
+  found
+    .map(each => (each.products.map(product => index.names[product]).sorted(), Int(each.count)))
+    .sorted()
 }

@@ -1,0 +1,47 @@
+// The spec, done in the slow and obvious way. It calls none of the program's code.
+
+// Identical receipts are kept together.
+pub data Receipt { names: List<Text>, copies: Int }
+
+// Reads lines that have only names and commas.
+pub fn receipts_in(lines: [Text]) -> List<Receipt> {
+  var counts = Map<Text, Int>()
+  for line in lines {
+    if line != "" { counts.increment(line) }
+  }
+
+  counts.map((line, copies) => Receipt { names: line.split(',').map(name => "{name}"), copies })
+}
+
+fn receipts_with(receipts: [Receipt], names: [Text]) -> List<Int> {
+  List
+    .filled_by(receipts.size, at => at)
+    .filter(at => names.all(name => receipts[at].names.has(name)))
+}
+
+pub fn count(receipts: [Receipt], names: [Text]) -> Int {
+  receipts_with(receipts, names).sum(at => receipts[at].copies)
+}
+
+// Tries every combination of products, and keeps a frequent one unless a larger one appears on
+// exactly the same receipts. Returns each one's sorted names and its count, in sorted order.
+pub fn combinations(receipts: [Receipt], min_count: Int) -> List<(List<Text>, Int)> {
+  var frequent: List<(List<Text>, List<Int>)> = [([], [])]
+  for name in Set.of(receipts.flat_map(receipt => receipt.names)).keys().sorted() {
+    for (names, _) in copy frequent {
+      larger = names + [name]
+      if count(receipts, larger) >= min_count {
+        frequent.push((larger, receipts_with(receipts, larger)))
+      }
+    }
+  }
+
+  frequent[1..]
+    .filter(
+      ((names, on)) => not frequent.any(
+        ((other, other_on)) => other.size > names.size and other_on == on
+      )
+    )
+    .map(((names, _)) => (names, count(receipts, names)))
+    .sorted()
+}
