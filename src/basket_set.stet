@@ -43,6 +43,13 @@ fn BasketSet.of_bitmap(take words: List<u64>, count: u32, universe: u32) -> Bask
   BasketSet { universe, count, members }
 }
 
+pub fn BasketSet.stored_size(self) -> Size {
+  match @members {
+    :list(numbers) => numbers.size
+    :bitmap(words) => words.size
+  }
+}
+
 pub fn BasketSet.first(self) -> u32 {
   require @count > 0
 

@@ -10,8 +10,16 @@ import ./basket_set { BasketSet }
 import ./index { Index, Product }
 import ./pairs { Extension }
 
+// What an intersection costs however small its sets are, mostly to allocate its result.
+const work_per_set = 32
+
 // The products are in ascending order, and `count` is how many receipts have them all.
 pub data Combination { products: List<Product>, count: u32 }
+
+// The order of the report.
+pub fn Combination.comes_before(self, other: Combination) -> Bool {
+  if @count != other.count { @count > other.count } else { @products < other.products }
+}
 
 // Says which baskets a set's numbers stand for. Number n is root's basket `picked[n]`, or just its
 // basket n if nothing has been renumbered.
@@ -60,12 +68,9 @@ pub fn Branch.child(self, index: Index, at: Int) -> Branch? {
   Branch.new(products, baskets.count, @numbering.inside(baskets), extensions)
 }
 
-// Adds the combinations of this branch and of all those below it.
-pub fn Branch.explore(self, index: Index, edit found: List<Combination>) {
-  found.push(@combination)
-  for at in 0..@child_count() {
-    if @child(index, at) is some(child) { child.explore(index, edit found) }
-  }
+// Estimates the work of making a child, as the number of words and list items that are read.
+pub fn Branch.work_for(self, at: Int) -> Int {
+  (@sets.size - at) * (work_per_set + @sets[at].stored_size())
 }
 
 fn Branch.new(

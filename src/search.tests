@@ -1,14 +1,10 @@
+import ./agenda
 import ./model
 import ./samples
 
 fn search(lines: [Text], min_count: Int) -> List<(List<Text>, Int)> {
   index = samples.index_of(lines, min_count)
-  var found = List<Combination>()
-  for product in 0..index.names.size {
-    if Branch.of_product(index, u32(product)) is some(branch) { branch.explore(index, edit found) }
-  }
-
-  samples.named(index, found)
+  samples.named(index, agenda.find_combinations(index, threads: 1))
 }
 
 test search {

@@ -1,0 +1,86 @@
+// Shares the search among threads.
+//
+// A few branches can hold most of the work, and nothing says in advance which. So a job explores
+// for a fixed amount of work, and then hands back the branches that it hasn't finished. Each of
+// their remaining children is a new job, for any thread, and may be split again in the same way.
+import parallel
+import ./index { Index, Product }
+import ./search { Branch, Combination }
+
+// About a millisecond, in the units of `Branch.work_for`.
+const default_job_work = 1 << 20
+
+type Job = root(Product) | child(Frozen<Branch>, Int)
+
+// A branch whose children from `next` on haven't been started. There's at least one of those.
+type Open { branch: Frozen<Branch>, next: Int = 0 }
+
+// What has been found so far, and what's left of the branches that have been started.
+type Progress { found: List<Combination> = [], open: List<Open> = [] }
+
+type Agenda { product_count: Int, next_product: Product = 0, progress: Progress = Progress {} }
+
+// Returns every closed frequent combination, commonest first.
+pub fn find_combinations(
+  index: Index,
+  threads: Int,
+  job_work: Int = default_job_work,
+) -> List<Combination> {
+  parallel
+    .work_through(
+      Agenda { product_count: index.names.size },
+      at_once: threads,
+      next: (edit agenda) => agenda.take_job(),
+      run: (take job) => job.run(index, job_work),
+      finish: (edit agenda, take progress) => agenda.finish(progress),
+    )
+    .into_combinations()
+}
+
+// Open branches come before new products, so that few are in memory at once.
+fn Agenda.take_job(edit self) -> Job? {
+  if take @progress.take_job() is some(job) { return job }
+  if @next_product == @product_count { return none }
+  @next_product += 1
+  :root(@next_product - 1)
+}
+
+fn Agenda.finish(edit self, take progress: Progress) {
+  @progress.found.append(take progress.found)
+  @progress.open.append(take progress.open)
+}
+
+// Jobs finish in any order. No two combinations tie in this sort, so it leaves no trace of that.
+fn Agenda.into_combinations(take self) -> List<Combination> {
+  var found = take @progress.found
+  parallel.sort_owned(edit found, (a, b) => a.comes_before(b))
+  found
+}
+
+fn Progress.take_job(edit self) -> Job? {
+  edit latest = try @open.last()
+  job = Job.child(latest.branch, latest.next)
+  latest.next += 1
+  if latest.next == latest.branch.child_count() { @open.pop() }
+  job
+}
+
+// Explores depth first, until nothing is left or it has done `work_limit` of work.
+fn Job.run(take self, index: Index, work_limit: Int) -> Progress {
+  var progress = Progress {}, work = 0, job = self
+  loop {
+    (grown, cost) = match job {
+      :root(product) => (Branch.of_product(index, product), Int(index.sales[product]))
+      :child(parent, at) => (parent.child(index, at), parent.work_for(at))
+    }
+
+    if take grown is some(branch) {
+      progress.found.push(branch.combination)
+      if branch.child_count() > 0 { progress.open.push(Open { branch: Frozen.of(branch) }) }
+    }
+
+    work += cost
+    if work >= work_limit { return progress }
+    job = progress.take_job() else return progress
+  }
+}
