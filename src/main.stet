@@ -5,18 +5,23 @@
 import cli
 import cores
 import io
+import ./agenda
 import ./batch { BadLine }
+import ./index { Index }
 import ./receipts { TooManyReceipts }
-
-type Threads = Int where it >= 1
+import ./report
+import ./thresholds { Percent, Positive, Support }
 
 // Finds products that are often bought together. Each line is a receipt, such as: milk*2, rye bread
 data Options {
   file: cli.FileOrDash?,
-  threads: Threads?,  // use at most N threads, in place of one for each core
+  min_support: Support = :share(Percent.of(0.1)),  // how many receipts, or what share, is frequent
+  threads: Positive?,  // use at most N threads, in place of one for each core
 }
 
-Options is cli.Cli { file as "FILE", threads as "-j --threads N" }
+Options is cli.Cli {
+  file as "FILE", min_support as "-s --min-support N", threads as "-j --threads N"
+}
 
 fn main() -> u8 {
   options = cli.read<Options>("together") catch e { return cli.report(e) }
@@ -29,6 +34,12 @@ fn main() -> u8 {
     }
   }
 
-  Console.print("{Int(input.count).with_noun("receipt", "receipts")}")
+  min_count = options.min_support.min_count(input.count)
+  index = Index.new(input, min_count)
+  combinations = agenda.find_combinations(index, threads: cores.count())
+  io.with_stdout(add => report.write(index, combinations, add)) catch e {
+    return io.report(3, "together: the report is incomplete: {e}")
+  }
+
   0
 }

@@ -15,11 +15,31 @@ fn with_tool(scene: fn()) {
 }
 
 test "it reports on a file, or on standard input" with scenarios {
+  stdout = """
+    Receipts: 6
+    Frequent: on at least 2
+
+    Frequent combinations: 5
+      receipts  products
+             4  bread
+             3  bread, butter
+             3  milk
+             2  bread, milk
+             2  chips, salsa
+
+    """
+
   with_tool(() => {
-    expected = CommandResult { stdout: "6 receipts\n" }
-    expect run_command("shop") == expected
-    expect run_command("", input: shop) == expected
-    expect run_command("- --threads 1", input: shop) == expected
+    expect run_command("shop -s 2") == CommandResult { stdout }
+    expect run_command("--min-support 17%", input: shop) == CommandResult { stdout }
+    expect run_command("- -s 2 --threads 1", input: shop) == CommandResult { stdout }
+  })
+}
+
+test "no receipts give an empty report" with scenarios {
+  stdout = "Receipts: 0\nFrequent: on at least 1\n\nFrequent combinations: 0\n"
+  with_tool(() => {
+    expect run_command("", input: each("", "\n\n")) == CommandResult { stdout }
   })
 }
 
@@ -34,7 +54,7 @@ test "input that can't be read gives an error and no report" with scenarios {
 
 test "a bad option is refused" with scenarios {
   with_tool(() => {
-    for option in ["--threads 0"] {
+    for option in ["--threads 0", "-s 0", "-s 101%"] {
       result = run_command("shop {option}")
       expect result.exit_code == 2 and result.stdout == ""
     }

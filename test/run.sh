@@ -18,10 +18,13 @@ expect_text() {
   grep -qF -- "$2" "$1" || { echo "expected '$2' in $1, but got: $(cat "$1")"; exit 1; }
 }
 
-printf 'a\nb\n' > in
-echo '2 receipts' > expected
+printf 'tea,jam\ntea*2\n' > in
 expect_exit 0 "$PROGRAM" in
-diff expected out
+expect_text out ' 1  tea, jam'
+
+printf 'tea\njam*\n' > bad
+expect_exit 1 "$PROGRAM" bad
+expect_text err 'line 2'
 
 expect_exit 2 "$PROGRAM" missing
 expect_text err 'no such file or folder'
