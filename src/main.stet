@@ -10,17 +10,24 @@ import ./batch { BadLine }
 import ./index { Index }
 import ./receipts { TooManyReceipts }
 import ./report
+import ./suggestions
 import ./thresholds { Percent, Positive, Support }
 
 // Finds products that are often bought together. Each line is a receipt, such as: milk*2, rye bread
 data Options {
   file: cli.FileOrDash?,
   min_support: Support = :share(Percent.of(0.1)),  // how many receipts, or what share, is frequent
+  min_confidence: Percent = Percent.of(20),  // how often a suggestion has to come true
+  top: Size = 20,  // how many suggestions to print
   threads: Positive?,  // use at most N threads, in place of one for each core
 }
 
 Options is cli.Cli {
-  file as "FILE", min_support as "-s --min-support N", threads as "-j --threads N"
+  file as "FILE",
+  min_support as "-s --min-support N",
+  min_confidence as "-c --min-confidence PERCENT",
+  top as "-n --top N",
+  threads as "-j --threads N"
 }
 
 fn main() -> u8 {
@@ -37,7 +44,8 @@ fn main() -> u8 {
   min_count = options.min_support.min_count(input.count)
   index = Index.new(input, min_count)
   combinations = agenda.find_combinations(index, threads: cores.count())
-  io.with_stdout(add => report.write(index, combinations, add)) catch e {
+  strongest = suggestions.strongest(index, combinations, options.min_confidence, options.top)
+  io.with_stdout(add => report.write(index, combinations, strongest, add)) catch e {
     return io.report(3, "together: the report is incomplete: {e}")
   }
 

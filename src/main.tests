@@ -27,6 +27,13 @@ test "it reports on a file, or on standard input" with scenarios {
              2  bread, milk
              2  chips, salsa
 
+    Strongest suggestions: 4
+          lift  confidence    receipts  bought -> also bought
+          3.00     100.00%           2  salsa -> chips
+          3.00     100.00%           2  chips -> salsa
+          1.50     100.00%           3  butter -> bread
+          1.50      75.00%           3  bread -> butter
+
     """
 
   with_tool(() => {
@@ -36,8 +43,18 @@ test "it reports on a file, or on standard input" with scenarios {
   })
 }
 
+test "options limit the suggestions" with scenarios {
+  with_tool(() => {
+    expect run_command("shop -s 2 --top 1").stdout.ends_with("salsa -> chips\n")
+    expect run_command("shop -s 2 --top 0").stdout.ends_with("Strongest suggestions: 0\n")
+    expect run_command("shop -s 2 -c 75%").stdout.ends_with("bread -> butter\n")
+    expect run_command("shop -s 2 -c 75.1%").stdout.ends_with("butter -> bread\n")
+  })
+}
+
 test "no receipts give an empty report" with scenarios {
   stdout = "Receipts: 0\nFrequent: on at least 1\n\nFrequent combinations: 0\n"
+    + "\nStrongest suggestions: 0\n"
   with_tool(() => {
     expect run_command("", input: each("", "\n\n")) == CommandResult { stdout }
   })
@@ -54,7 +71,7 @@ test "input that can't be read gives an error and no report" with scenarios {
 
 test "a bad option is refused" with scenarios {
   with_tool(() => {
-    for option in ["--threads 0", "-s 0", "-s 101%"] {
+    for option in ["--threads 0", "-s 0", "-s 101%", "-c 50", "--top=-1"] {
       result = run_command("shop {option}")
       expect result.exit_code == 2 and result.stdout == ""
     }

@@ -45,3 +45,34 @@ pub fn combinations(receipts: [Receipt], min_count: Int) -> List<(List<Text>, In
     .map(((names, _)) => (names, count(receipts, names)))
     .sorted()
 }
+
+// The given names, the suggested one, and the receipts with the first, the second and both.
+pub type Suggestion = (List<Text>, Text, Int, Int, Int)
+
+// Follows README.md, and counts the receipts afresh for every number. The result is sorted by
+// names.
+pub fn suggestions(receipts: [Receipt], min_count: Int, min_percent: Int) -> List<Suggestion> {
+  printed = combinations(receipts, min_count).map(((names, _)) => names)
+  var found = List<Suggestion>()
+  for names in printed {
+    for name in names {
+      given = without(names, name)
+      (with_given, with_name) = (count(receipts, given), count(receipts, [name]))
+      both = count(receipts, names)
+      beats_chance = both * count(receipts, []) > with_given * with_name
+      is_padded = given.size > 1 and given.any(extra => {
+        printed.has(without(names, extra))
+          and 10 * both * count(receipts, without(given, extra))
+            < 11 * count(receipts, without(names, extra)) * with_given
+      })
+
+      if beats_chance and 100 * both >= min_percent * with_given and not is_padded {
+        found.push((given, name, with_given, with_name, both))
+      }
+    }
+  }
+
+  found.sorted()
+}
+
+fn without(names: [Text], left_out: Str) -> List<Text> { names.filter(name => name != left_out) }

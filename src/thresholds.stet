@@ -10,6 +10,12 @@ pub type Percent { units: Int where 0 <= it <= whole }
 
 pub fn Percent.of(points: Points) -> Percent { Percent { units: points.units } }
 
+pub fn Percent.is_met_by(self, part: u32, total: u32) -> Bool {
+  claim result == (part * whole >= @units * total)
+
+  i128(part) * whole >= i128(@units) * total
+}
+
 pub Percent is Shown, FromText {
   misfit = "has to be from 0% to 100%, with at most 8 decimals"
 
