@@ -1,0 +1,38 @@
+#!/usr/bin/env python3
+"""Pipes a hundred million receipts through the built program, and checks every combination's count.
+
+Usage: slow/hundred_million.py PROGRAM
+"""
+import os
+import subprocess
+import sys
+import time
+
+sys.path.insert(0, os.path.join(os.path.dirname(__file__), "..", "test"))
+import shop
+
+COPIES = 500
+MIN_COUNT = 50
+
+sample = shop.make_receipts(200_000)
+text = ("\n".join(sample) + "\n").encode()
+closed = shop.closed_combinations(sample, MIN_COUNT)
+
+
+def report(label, options):
+    start = time.monotonic()
+    command = [sys.argv[1], f"--min-support={MIN_COUNT * COPIES}", *options]
+    program = subprocess.Popen(command, stdin=subprocess.PIPE, stdout=subprocess.PIPE)
+    for _ in range(COPIES):
+        program.stdin.write(text)
+    output, _ = program.communicate()
+    assert program.returncode == 0
+    print(f"{label}: {time.monotonic() - start:.1f} s")
+    return output
+
+
+on_all_cores = report("all cores", [])
+assert on_all_cores.startswith(b"Receipts: 100000000\n")
+assert shop.combinations_in(on_all_cores) == {names: n * COPIES for names, n in closed.items()}
+assert report("one thread", ["--threads=1"]) == on_all_cores
+print(f"all {len(closed)} combinations are right")
