@@ -2,6 +2,7 @@
 //
 // A basket is a receipt's frequent products, in ascending order. Each product numbers its own
 // baskets from 0, in the order of the input.
+import masks
 import ./receipts { Part, Receipts }
 
 // A frequent product's rank. The best seller is 0, and ties go by name.
@@ -9,6 +10,13 @@ pub type Product = u32
 
 // This follows each basket, and is greater than any product.
 const end_of_basket = u32.max_value()
+
+// How many products fit in a vector. A shelf is padded, so that one can be loaded from any basket.
+const lanes = 16
+
+// These are numbers of baskets. What's gathered at one time should stay in the cache.
+const gather_size = 1024
+const prefetch_distance = 32
 
 // The baskets from one batch of the input, which lie end to end in `contents`. Those with product p
 // begin at `starts[bounds[p]..bounds[p + 1]]`, and the first of them is p's basket number
@@ -61,18 +69,50 @@ pub fn Index.basket(self, product: Product, number: Int) -> [Product] {
 // Passes `visit` all of a product's baskets in order, many at a time and end to end. Each is cut
 // off after that product, so it has only the better sellers, and the product itself marks its end.
 pub inline fn Index.gather(self, product: Product, visit: fn([Product])) {
-  var gathered = List<Product>()
+  var buffer = List<Product>()
   for shelf in @shelves {
-    gathered.clear()
-    for start in shelf.starts_of(product) {
-      for other in shelf.contents[start..] {
-        gathered.push(other)
-        if other == product { break }
-      }
+    for starts in shelf.starts_of(product).chunks(gather_size) {
+      size = copy_up_to(product, shelf.contents, starts, edit buffer)
+      visit(buffer[..size])
     }
-
-    visit(gathered)
   }
+}
+
+// Copies each basket as far as the product to the start of the buffer, and returns the size of all
+// that. Baskets are far apart, so it fetches them early. Their sizes can't be predicted, so it
+// copies whole vectors, and lets the next basket overwrite the excess.
+simd fn copy_up_to(
+  product: Product,
+  contents: [Product],
+  starts: [u32],
+  edit buffer: List<Product>,
+) -> Int {
+  for start in starts.first_items(prefetch_distance) { prefetch_vector(contents, start) }
+
+  var size = 0
+  for number, start in starts {
+    if starts.get(number + prefetch_distance) is some(later) { prefetch_vector(contents, later) }
+    for from in Int(start)..contents.size by lanes {
+      if buffer.size < size + lanes { buffer.grow_to(2 * (size + lanes), 0) }
+      vector = contents[from..from + lanes]
+      buffer[size..size + lanes].copy_from(vector)
+      matches = masks.bitmask_x16(k => vector[k] == product)
+      if matches != 0 {
+        size += matches.trailing_zeros() + 1
+        break
+      }
+
+      size += lanes
+    }
+  }
+
+  size
+}
+
+// A vector usually lies across two cache lines.
+inline fn prefetch_vector(contents: [Product], start: Int) {
+  contents.prefetch(start)
+  contents.prefetch(start + lanes - 1)
 }
 
 type Shelving = waiting(Part) | shelved(Shelf)
@@ -106,7 +146,7 @@ fn Shelf.new(part: Part, ranks: [Product?], product_count: Size) -> Shelf {
 
   var starts = List.filled(bounds[product_count], u32(0)), next = copy bounds
   var contents = List<Product>()
-  contents.reserve_exact(starts.size + part.batch.receipt_count())
+  contents.reserve_exact(starts.size + part.batch.receipt_count() + lanes)
   for number in 0..part.batch.receipt_count() {
     start = u32(contents.size)
     for own_number in part.batch.receipt(number) {
@@ -120,6 +160,7 @@ fn Shelf.new(part: Part, ranks: [Product?], product_count: Size) -> Shelf {
     contents.push(end_of_basket)
   }
 
+  contents.grow_by(lanes, end_of_basket)
   Shelf { contents, starts, bounds }
 }
 

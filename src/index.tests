@@ -26,3 +26,14 @@ test "baskets of every size are sorted" {
     1,
   )
 }
+
+test "gathered baskets are cut off after the product, however long or many they are" {
+  names = List.filled_by(40, n => n.zero_pad(2))
+  count = gather_size + 1
+  index = samples.index_of(List.filled(count, names.join(",")), 1, batch_lines: count)
+  for product in [u32(0), 15, 16, 31, 32, 39] {
+    var gathered = List<Product>()
+    index.gather(product, some_more => gathered.extend(some_more))
+    expect gathered == List.filled_by(product + 1, n => u32(n)).repeat(count)
+  }
+}

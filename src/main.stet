@@ -32,6 +32,7 @@ Options is cli.Cli {
 
 fn main() -> u8 {
   options = cli.read<Options>("together") catch e { return cli.report(e) }
+  cores.use_huge_pages()
   if options.threads is some(threads) { cores.at_most(threads) }
   input = receipts.read_all(io.reader_or_stdin(options.file?.path())) catch e {
     return match e {
