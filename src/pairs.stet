@@ -19,19 +19,79 @@ pub fn extensions_of(index: Index, product: Product) -> List<Extension> {
   })
 
   if partners.is_empty() { return [] }
-  var slots = List<u32?>.filled(product + 1, none)
-  for slot, partner in partners { slots[partner] = u32(slot) }
+  var builder = Builder.new(product, partners, counts)
+  index.gather(product, gathered => builder.add(gathered))
+  builder.into_extensions(counts)
+}
 
-  var lists = List.filled(partners.size, List<u32>()), basket: u32 = 0
-  index.gather(product, gathered => {
-    for other in gathered {
-      if slots[other] is some(slot) { lists[slot].push(basket) }
-      if other == product { basket += 1 }
+// Where a product's baskets go. Each step is 1 if it has that kind of set, and 0 if not.
+data Route { set: u32 = 0, bitmap_step: u8 = 0, list_step: u8 = 0 }
+
+data Delivery { set: u32 = 0, basket: u32 = 0 }
+
+// Fills in the sets of a product's partners. `basket` is the number of the next basket.
+type Builder {
+  product: Product,
+  routes: List<Route>,
+  bitmaps: List<(Product, List<u64>)> = [],
+  lists: List<(Product, List<u32>)> = [],
+  basket: u32 = 0,
+  for_bitmaps: List<Delivery> = [],
+  for_lists: List<Delivery> = [],
+}
+
+fn Builder.new(product: Product, partners: [Product], counts: [u32]) -> Builder {
+  var builder = Builder { product, routes: List.filled(counts.size, Route {}) }
+  for partner in partners {
+    if basket_set.is_dense(counts[partner], counts[product]) {
+      builder.routes[partner] = Route { set: u32(builder.bitmaps.size), bitmap_step: 1 }
+      builder.bitmaps.push((partner, basket_set.empty_bitmap(counts[product])))
+    } else {
+      var list = List<u32>()
+      list.reserve_exact(counts[partner])
+      builder.routes[partner] = Route { set: u32(builder.lists.size), list_step: 1 }
+      builder.lists.push((partner, list))
     }
-  })
+  }
 
-  List.filled_by(partners.size, slot => Extension {
-    product: partners[slot],
-    baskets: BasketSet.of_list(lists[slot], index.sales[product]),
-  })
+  builder
+}
+
+// Whether a product has a bitmap, a list or neither can't be predicted. So the first loop writes
+// each one to both queues, and its route's steps decide whether it stays there.
+fn Builder.add(edit self, gathered: [Product]) {
+  @for_bitmaps.grow_to(gathered.size, Delivery {})
+  @for_lists.grow_to(gathered.size, Delivery {})
+  var bitmap_count = 0, list_count = 0, basket = @basket
+  for other in gathered {
+    route = @routes[other]
+    @for_bitmaps[bitmap_count] = Delivery { set: route.set, basket }
+    @for_lists[list_count] = Delivery { set: route.set, basket }
+    bitmap_count += route.bitmap_step
+    list_count += route.list_step
+    basket += u32(Int(other == @product))
+  }
+
+  @basket = basket
+  for each in @for_bitmaps[..bitmap_count] {
+    basket_set.set_bit(edit @bitmaps[each.set].1, each.basket)
+  }
+
+  for each in @for_lists[..list_count] { @lists[each.set].1.push(each.basket) }
+}
+
+fn Builder.into_extensions(take self, counts: [u32]) -> List<Extension> {
+  universe = counts[@product]
+  var extensions = List<Extension>()
+  for (product, words) in take @bitmaps {
+    baskets = BasketSet { universe, count: counts[product], members: :bitmap(words) }
+    extensions.push(Extension { product, baskets })
+  }
+
+  for (product, numbers) in take @lists {
+    baskets = BasketSet { universe, count: counts[product], members: :list(numbers) }
+    extensions.push(Extension { product, baskets })
+  }
+
+  extensions
 }
