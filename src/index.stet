@@ -8,11 +8,14 @@ import ./receipts { Part, Receipts }
 // A frequent product's rank. The best seller is 0, and ties go by name.
 pub type Product = u32
 
-// This follows each basket, and is greater than any product.
-const end_of_basket = u32.max_value()
+// The rank of a product that isn't frequent. It also follows each basket, to mark its end.
+const no_product = u32.max_value()
 
 // How many products fit in a vector. A shelf is padded, so that one can be loaded from any basket.
 const lanes = 16
+
+// The most products that are sorted in vectors.
+const short_basket = 2 * lanes
 
 // These are numbers of baskets. What's gathered at one time should stay in the cache.
 const gather_size = 1024
@@ -45,7 +48,7 @@ pub fn Index.new(take input: Receipts, min_count: Int) -> Index {
   var frequent = List.filled_by(sales.size, number => number)
   frequent.retain(number => sales[number] >= min_count)
   frequent.sort_by(number => (-Int(sales[number]), catalog.spelling(number)))
-  var ranks = List<Product?>.filled(sales.size, none)
+  var ranks = List.filled(sales.size, no_product)
   for rank, number in frequent { ranks[number] = u32(rank) }
 
   Index {
@@ -63,7 +66,7 @@ pub fn Index.basket(self, product: Product, number: Int) -> [Product] {
 
   shelf = @shelves[@shelves.partition_point(each => each.earlier[product] <= number) - 1]
   rest = shelf.contents[shelf.starts_of(product)[number - shelf.earlier[product]]..]
-  rest[..(rest.find(end_of_basket) else panic("every basket has an end"))]
+  rest[..(rest.find(no_product) else panic("every basket has an end"))]
 }
 
 // Passes `visit` all of a product's baskets in order, many at a time and end to end. Each is cut
@@ -118,7 +121,7 @@ inline fn prefetch_vector(contents: [Product], start: Int) {
 type Shelving = waiting(Part) | shelved(Shelf)
 
 // Each shelf takes the place of its part, so that the input is never in memory twice.
-fn shelve(take parts: List<Part>, ranks: [Product?], product_count: Size) -> List<Shelf> {
+fn shelve(take parts: List<Part>, ranks: [Product], product_count: Size) -> List<Shelf> {
   var work = List<Shelving>()
   for part in take parts { work.push(:waiting(part)) }
   work.parallel_each((_, edit item) => {
@@ -135,33 +138,60 @@ fn shelve(take parts: List<Part>, ranks: [Product?], product_count: Size) -> Lis
   shelves
 }
 
-fn Shelf.new(part: Part, ranks: [Product?], product_count: Size) -> Shelf {
+simd fn Shelf.new(part: Part, ranks: [Product], product_count: Size) -> Shelf {
   own_ranks = part.products.map(number => ranks[number])
   var bounds = List.filled(product_count + 1, u32(0))
-  for own_number, rank in own_ranks {
-    if rank is some(product) { bounds[product + 1] = part.batch.receipts_with(own_number) }
+  for own_number, product in own_ranks {
+    if product != no_product { bounds[product + 1] = part.batch.receipts_with(own_number) }
   }
 
   for product in 0..product_count { bounds[product + 1] += bounds[product] }
 
   var starts = List.filled(bounds[product_count], u32(0)), next = copy bounds
-  var contents = List<Product>()
-  contents.reserve_exact(starts.size + part.batch.receipt_count() + lanes)
+  var contents = List.filled(starts.size + part.batch.receipt_count() + lanes, no_product)
+  var basket = List<Product>(), start = 0
   for number in 0..part.batch.receipt_count() {
-    start = u32(contents.size)
-    for own_number in part.batch.receipt(number) {
-      product = own_ranks[own_number] else continue
-      contents.push(product)
-      starts[next[product]] = start
+    receipt = part.batch.receipt(number)
+    basket.grow_to(receipt.size + short_basket, no_product)
+    var size = 0
+    for own_number in receipt {
+      product = own_ranks[own_number]
+      basket[size] = product
+      size += Int(product != no_product)
+    }
+
+    sort_basket(basket, edit contents[start..start + size])
+    for product in basket[..size] {
+      starts[next[product]] = u32(start)
       next[product] += 1
     }
 
-    contents[start..].sort()
-    contents.push(end_of_basket)
+    start += size + 1
   }
 
-  contents.grow_by(lanes, end_of_basket)
   Shelf { contents, starts, bounds }
+}
+
+// Fills `sorted` with as many products from the start of `unsorted`, which all differ. In a short
+// basket, a product's place is the number of smaller ones, which vectors can count without a
+// branch.
+inline fn sort_basket(unsorted: [Product], edit sorted: [Product]) {
+  require unsorted.size >= max(sorted.size, short_basket)
+
+  if sorted.size > short_basket {
+    sorted.copy_from(unsorted[..sorted.size])
+    sorted.sort()
+    return
+  }
+
+  var places = [u32(0); short_basket]
+  for product in unsorted[..sorted.size] {
+    for k in 0..short_basket {
+      places[k] += if product < unsorted[k] { 1 } else { 0 }
+    }
+  }
+
+  for k in 0..sorted.size { sorted[places[k]] = unsorted[k] }
 }
 
 inline fn Shelf.starts_of(self, product: Product) -> [u32] {
