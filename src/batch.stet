@@ -37,6 +37,13 @@ pub inline fn Batch.receipt(self, number: Int) -> [u32] {
 
 pub fn Batch.receipts_with(self, product: Int) -> u32 { @sales[product].receipts }
 
+// Frees the names, and any spare room. Every batch is kept until the input ends, so those would add
+// up to gigabytes.
+pub fn Batch.keep_only_numbers(edit self) {
+  @names = Names.new()
+  @entries.shrink_to_fit()
+}
+
 pub simd fn Batch.parse(text: [u8]) -> Batch {
   var batch = Batch { names: Names.new() }, start = 0, last_star = -1
   for base in 0..text.size by 64 {

@@ -40,6 +40,7 @@ pub fn Receipts.add(edit self, take batch: Batch) {
     products.push(product)
   }
 
+  batch.keep_only_numbers()
   @parts.push(Part { batch, products })
 }
 
