@@ -89,15 +89,16 @@ fn Counts.each_suggestion(
   products = combination.products
   if products.size < 2 { return }
 
+  var convincing = products.map(product => (product, @evidence(index, combination, product)))
+  convincing.retain(((_, evidence)) => evidence.is_convincing(index.receipt_count, min_confidence))
+  if convincing.is_empty() { return }
+
   simpler = products.filter_map(left_out => {
     count = try @without(products, left_out)
     Combination { products: others(products, left_out), count }
   })
 
-  for product in products {
-    evidence = @evidence(index, combination, product)
-    if not evidence.is_convincing(index.receipt_count, min_confidence) { continue }
-
+  for (product, evidence) in convincing {
     // Without this test, "chips -> salsa" would be followed by a copy for every staple, such as
     // "milk, chips -> salsa".
     is_padded = products.size > 2 and simpler.any(each => {
