@@ -52,9 +52,7 @@ pub fn Branch.child(self, index: Index, at: Int) -> Branch? {
   products = @combination.products + [@candidates[at]]
   later = @candidates[at + 1..]
   is_covered = @numbering.basket(index, baskets.first()).any(other => {
-    not products.has(other)
-      and not later.has(other)
-      and baskets.all(number => @numbering.basket(index, number).has(other))
+    not products.has(other) and not later.has(other) and @is_in_every_basket(index, at, other)
   })
 
   if is_covered { return none }
@@ -66,6 +64,14 @@ pub fn Branch.child(self, index: Index, at: Int) -> Branch? {
   }
 
   Branch.new(products, baskets.count, @numbering.inside(baskets), extensions)
+}
+
+// Tests a product that can't join the child. An earlier candidate has no more baskets than the
+// child does, so it's in them all only if their sets are equal. That's far quicker than reading
+// them.
+fn Branch.is_in_every_basket(self, index: Index, at: Int, product: Product) -> Bool {
+  if @candidates[..at].find(product) is some(earlier) { return @sets[earlier] == @sets[at] }
+  @sets[at].all(number => @numbering.basket(index, number).has(product))
 }
 
 // Estimates the work of making a child, as the number of words and list items that are read.
