@@ -13,3 +13,16 @@
 4. The report is the same, byte for byte, at any number of threads.
 5. Every suggestion beats chance, and a weaker one never comes before a stronger one.
 6. Receipts that can't all be read give an error, and never a report on part of them.
+
+## Other rules
+- A line with no products isn't a receipt. Empty fields, blanks around a name, CR LF and a byte-order mark at the start of the input are ignored.
+- Names are compared byte for byte, so `Tea` and `tea` differ.
+- A name is refused if it isn't UTF-8, starts with `"`, or has a control character, a direction mark or a byte-order mark in it. There's no way to put a comma in one.
+- What follows a field's last `*` has to be a number, such as 2, 0.75 or -1. So a name with a star needs a quantity, as in `5* brandy*1`.
+- Only the first bad line is reported.
+- More than 4,294,967,295 receipts are refused, since baskets are numbered in 32 bits.
+- A percentage has at most 8 decimals. A share of the receipts is rounded up, to at least one receipt.
+- A combination's products are listed best seller first, with ties by name. Combinations are listed commonest first, with ties by their products in that order.
+- Suggestions of equal lift keep the order of their combinations, and then of their suggested products.
+- Lift and confidence are printed rounded down, so 100.00% means every time.
+- `--threads` can only lower the number of threads.

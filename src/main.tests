@@ -77,3 +77,10 @@ test "a bad option is refused" with scenarios {
     }
   })
 }
+
+test "the help gives the defaults" with scenarios {
+  with_tool(() => {
+    help = run_command("--help").stdout
+    expect help.contains("(0.1% by default)") and help.contains("(20% by default)")
+  })
+}

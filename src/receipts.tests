@@ -29,3 +29,10 @@ test "a count that wouldn't fit is refused" {
   receipts.add(Batch.parse("tea\n"))
   expect receipts.add(Batch.parse("tea\n")) fails TooManyReceipts {}
 }
+
+test "a read that fails partway isn't taken for the end of the input"
+    with Stdin = FakeStdin.new("") {
+  Stdin.read.answer_next(:ok(copy "tea,jam\ntea\n".bytes))
+  Stdin.read.answer_next(:failed(:denied))
+  expect read_all(io.stdin(), 4) fails io.Error { reason: :denied, .. }
+}
