@@ -30,9 +30,24 @@ test "a count that wouldn't fit is refused" {
   expect receipts.add(Batch.parse("tea\n")) fails TooManyReceipts {}
 }
 
-test "a read that fails partway isn't taken for the end of the input"
-    with Stdin = FakeStdin.new("") {
-  Stdin.read.answer_next(:ok(copy "tea,jam\ntea\n".bytes))
-  Stdin.read.answer_next(:failed(:denied))
+// Supplies one receipt, and then fails.
+shared type BrokenStdin { has_supplied: Bool = false }
+
+BrokenStdin is Stdin {
+  fn open_file(self) -> Stdin.open_file { :stream }
+
+  fn stat_file(self) -> Stdin.stat_file { :stream }
+
+  fn read(self, _max_bytes: Int) -> Stdin.read { panic("a Reader calls read_into") }
+
+  fn read_into(edit self, edit into: [u8]) -> Stdin.read_into {
+    if @has_supplied { return :failed(:denied) }
+    @has_supplied = true
+    into[..4].copy_from("tea\n")
+    :ok(4)
+  }
+}
+
+test "a read that fails partway isn't taken for the end" with Stdin = BrokenStdin {} {
   expect read_all(io.stdin(), 4) fails io.Error { reason: :denied, .. }
 }
