@@ -46,9 +46,6 @@ pub proof fn lift_is_an_order(a: Evidence, b: Evidence, c: Evidence) {
 proof fn fractions_chain(a: Int, x: Int, b: Int, y: Int, c: Int, z: Int) {
   require x > 0, y > 0, z > 0
   claim if a * y <= b * x and b * z <= c * y { a * z <= c * x }
-
-  prove if a * y <= b * x { a * y * z <= b * x * z }
-  prove if b * z <= c * y { b * z * x <= c * y * x }
 }
 
 test "selling together just as often as chance would have it isn't convincing" {
