@@ -4,8 +4,9 @@
 // for a fixed amount of work, and then hands back the branches that it hasn't finished. Each of
 // their remaining children is a new job, for any thread, and may be split again in the same way.
 import parallel
+import ./combinations { Combinations }
 import ./index { Index, Product }
-import ./search { Branch, Combination }
+import ./search { Branch }
 
 // About a millisecond, in the units of `Branch.work_for`.
 const default_job_work = 1 << 20
@@ -16,7 +17,7 @@ type Job = root(Product) | child(Frozen<Branch>, Int)
 type Open { branch: Frozen<Branch>, next: Int = 0 }
 
 // What has been found so far, and what's left of the branches that have been started.
-type Progress { found: List<Combination> = [], open: List<Open> = [] }
+type Progress { found: Combinations = Combinations.new(), open: List<Open> = [] }
 
 type Agenda { product_count: Int, next_product: Product = 0, progress: Progress = Progress {} }
 
@@ -25,7 +26,7 @@ pub fn find_combinations(
   index: Index,
   threads: Int,
   job_work: Int = default_job_work,
-) -> List<Combination> {
+) -> Combinations {
   parallel
     .work_through(
       Agenda { product_count: index.names.size },
@@ -46,15 +47,12 @@ fn Agenda.take_job(edit self) -> Job? {
 }
 
 fn Agenda.finish(edit self, take progress: Progress) {
-  @progress.found.append(take progress.found)
+  @progress.found.add_all(progress.found)
   @progress.open.append(take progress.open)
 }
 
-// Jobs finish in any order. No two combinations tie in this sort, so it leaves no trace of that.
-fn Agenda.into_combinations(take self) -> List<Combination> {
-  var found = take @progress.found
-  parallel.sort_owned(edit found, (a, b) => a.comes_before(b))
-  found
+fn Agenda.into_combinations(take self) -> Combinations {
+  (take @progress.found).into_report_order()
 }
 
 fn Progress.take_job(edit self) -> Job? {
@@ -75,7 +73,7 @@ fn Job.run(take self, index: Index, work_limit: Int) -> Progress {
     }
 
     if take grown is some(branch) {
-      progress.found.push(branch.combination)
+      progress.found.add(branch.combination.products, branch.combination.count)
       if branch.child_count() > 0 { progress.open.push(Open { branch: Frozen.of(branch) }) }
     }
 

@@ -19,16 +19,16 @@ test "the result is the same however jobs are split, and whichever finishes firs
   }
 
   found = agenda.into_combinations()
-  expect found == find_combinations(index, threads: 1)
+  expect samples.listed(found) == samples.listed(find_combinations(index, threads: 1))
   expect samples.named(index, found) == model.combinations(model.receipts_in(lines), 2)
 }
 
 test "a job that runs out of work hands back the rest of its branch" {
   index = samples.index_of(["a,b,c", "a,b,d", "a,c,d", "b,c,d"], 1)
   whole = Job.root(3).run(index, default_job_work)
-  expect whole.found.size == 7 and whole.open.is_empty()
+  expect whole.found.size() == 7 and whole.open.is_empty()
 
   var split = Job.root(3).run(index, 1), jobs = 0
   while split.take_job() is not none { jobs += 1 }
-  expect split.found.size == 1 and jobs == 3
+  expect split.found.size() == 1 and jobs == 3
 }

@@ -94,7 +94,7 @@ inline fn home_slot(head: Head, name: [u8], slot_count: Int) -> Int {
 }
 
 // The factor is 2^64 over the golden ratio.
-inline fn mix(word: u64) -> u64 {
+pub inline fn mix(word: u64) -> u64 {
   factor = u64(0x9e37_79b9_7f4a_7c15)
   (word *% factor) ^ word.mul_high(factor)
 }

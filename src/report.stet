@@ -1,25 +1,37 @@
 // Writes the report.
+import parallel
+import ./combinations { Combinations }
 import ./index { Index, Product }
-import ./search { Combination }
 import ./suggestions { Suggestion }
 
 // The largest count has ten digits.
 const column_width = 10
 
+// Combinations are formatted on all cores, a few megabytes at a time.
+const rows_per_piece = 1024
+const pieces_at_once = 32
+
 type Hundredths = Decimal(2)
 
 pub fn write<E>(
   index: Index,
-  combinations: [Combination],
+  combinations: Combinations,
   strongest: [Suggestion],
   add: fn([u8]) fails E,
 ) {
   add("Receipts: {index.receipt_count}\n")
   add("Frequent: on at least {index.min_count}\n")
 
-  add("\nFrequent combinations: {combinations.size}\n")
-  if not combinations.is_empty() { add("  receipts  products\n") }
-  for each in combinations { add(row(["{each.count}"], listed(index, each.products))) }
+  add("\nFrequent combinations: {combinations.size()}\n")
+  if combinations.size() > 0 { add("  receipts  products\n") }
+  for start in 0..combinations.size() by rows_per_piece * pieces_at_once {
+    pieces = parallel.filled_by(pieces_at_once, piece => {
+      first = start + piece * rows_per_piece
+      combination_rows(index, combinations, first, min(first + rows_per_piece, combinations.size()))
+    })
+
+    for piece in pieces { add(piece) }
+  }
 
   add("\nStrongest suggestions: {strongest.size}\n")
   if not strongest.is_empty() {
@@ -27,30 +39,43 @@ pub fn write<E>(
   }
 
   for each in strongest {
-    add(suggestion_row(index, combinations[each.combination], each))
+    add(suggestion_row(index, combinations.products_of(each.combination), each))
   }
 }
 
-fn suggestion_row(index: Index, combination: Combination, suggestion: Suggestion) -> Text {
+fn combination_rows(index: Index, combinations: Combinations, first: Int, end: Int) -> List<u8> {
+  var rows = List<u8>(), count_column = ""
+  for number in first..end {
+    count = combinations.count(number)
+    if number == first or count != combinations.count(number - 1) {
+      count_column = column("{count}")
+    }
+
+    rows.extend(count_column)
+    for at, product in combinations.products_of(number) {
+      if at > 0 { rows.extend(", ") }
+      rows.extend(index.names[product])
+    }
+
+    rows.push('\n')
+  }
+
+  rows
+}
+
+fn suggestion_row(index: Index, products: [Product], suggestion: Suggestion) -> Text {
   evidence = suggestion.evidence
   lift = ratio(i128(evidence.both) * index.receipt_count, i128(evidence.given) * evidence.suggested)
   confidence = ratio(100 * i128(evidence.both), evidence.given)
-  given = listed(index, suggestions.others(combination.products, suggestion.product))
-  row(
-    ["{lift}", "{confidence}%", "{evidence.both}"],
-    "{given} -> {index.names[suggestion.product]}",
-  )
+  given = listed(index, suggestions.others(products, suggestion.product))
+  numbers = column("{lift}") + column("{confidence}%") + column("{evidence.both}")
+  "{numbers}{given} -> {index.names[suggestion.product]}\n"
 }
 
 // It rounds down, so that 100.00% means every time.
 fn ratio(above: i128, below: i128) -> Hundredths { Hundredths.units(Int(100 * above / below)) }
 
-fn row(numbers: [Text], products: Str) -> Text {
-  var line = ""
-  for number in numbers { line.add("{number.pad_start(column_width)}  ") }
-  line.add("{products}\n")
-  line
-}
+fn column(number: Str) -> Text { "{number.pad_start(column_width)}  " }
 
 fn listed(index: Index, products: [Product]) -> Text {
   products.map(product => index.names[product][..]).join(", ")

@@ -1,9 +1,9 @@
 // Receipts for the other modules' tests.
 import random
 import ./batch { Batch }
-import ./index { Index }
+import ./combinations { Combinations }
+import ./index { Index, Product }
 import ./receipts { Receipts }
-import ./search { Combination }
 
 pub fn index_of(lines: [Text], min_count: Int, batch_lines: Int = 50) -> Index {
   var input = Receipts.new()
@@ -43,9 +43,13 @@ pub fn sparse_lines(seed: Int) -> List<Text> {
   lines
 }
 
+pub fn listed(found: Combinations) -> List<(List<Product>, Int)> {
+  List.filled_by(found.size(), n => (found.products_of(n).list(), Int(found.count(n))))
+}
+
 // Puts combinations in the form that the model gives them in.
-pub fn named(index: Index, found: [Combination]) -> List<(List<Text>, Int)> {
-  found
-    .map(each => (each.products.map(product => index.names[product]).sorted(), Int(each.count)))
+pub fn named(index: Index, found: Combinations) -> List<(List<Text>, Int)> {
+  listed(found)
+    .map(((products, count)) => (products.map(product => index.names[product]).sorted(), count))
     .sorted()
 }

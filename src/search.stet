@@ -16,11 +16,6 @@ const work_per_set = 32
 // The products are in ascending order, and `count` is how many receipts have them all.
 pub data Combination { products: List<Product>, count: u32 }
 
-// The order of the report.
-pub fn Combination.comes_before(self, other: Combination) -> Bool {
-  if @count != other.count { @count > other.count } else { @products < other.products }
-}
-
 // Says which baskets a set's numbers stand for. Number n is root's basket `picked[n]`, or just its
 // basket n if nothing has been renumbered.
 type Numbering { root: Product, picked: Frozen<List<u32>>? = none }

@@ -1,8 +1,8 @@
 // Picks the strongest suggestions. Each is one product of a closed combination, given all the
 // others.
 import parallel
+import ./combinations { Combinations, Lookup }
 import ./index { Index, Product }
-import ./search { Combination }
 import ./strength { Evidence }
 import ./thresholds { Percent }
 
@@ -11,26 +11,44 @@ const default_chunk_size = 4096
 // `combination` is a position in the list of combinations.
 pub data Suggestion { combination: Int, product: Product, evidence: Evidence }
 
-// The counts of the closed combinations. Item n has those with n products.
-type Counts { by_size: List<Map<List<Product>, u32>> }
+// What a suggestion is judged by. One that's weaker than `floor` can't be among the strongest.
+type Judge { index: read Index, lookup: Lookup, min_confidence: Percent, floor: Evidence? = none }
 
 // Returns the `top` strongest, in order. It has to be given all of the closed frequent
 // combinations.
 pub fn strongest(
   index: Index,
-  combinations: [Combination],
+  combinations: Combinations,
   min_confidence: Percent,
   top: Size,
   chunk_size: Int = default_chunk_size,
 ) -> List<Suggestion> {
-  counts = Counts.new(combinations)
+  if top == 0 { return [] }
+  var judge = Judge { index, lookup: Lookup.new(combinations), min_confidence }
+
+  // There are few pairs, and their suggestions rule out most others before anything is looked up.
+  of_pairs = judge.strongest_of(combinations, 2, top, chunk_size)
+  judge.floor = of_pairs.get(top - 1)?.evidence
+  judge.strongest_of(combinations, index.names.size, top, chunk_size)
+}
+
+fn Judge.strongest_of(
+  self,
+  combinations: Combinations,
+  most_products: Int,
+  top: Size,
+  chunk_size: Int,
+) -> List<Suggestion> {
   var best = parallel
-    .filled_by(combinations.size.ceil_div(chunk_size), chunk => {
+    .filled_by(combinations.size().ceil_div(chunk_size), chunk => {
       var found = List<Suggestion>()
-      for at in chunk * chunk_size..min((chunk + 1) * chunk_size, combinations.size) {
-        counts.each_suggestion(index, combinations[at], min_confidence, (product, evidence) => {
+      for at in chunk * chunk_size..min((chunk + 1) * chunk_size, combinations.size()) {
+        products = combinations.products_of(at)
+        if products.size < 2 or products.size > most_products { continue }
+        for product in products {
+          evidence = @evidence_for(products, combinations.count(at), product) else continue
           found.push(Suggestion { combination: at, product, evidence })
-        })
+        }
       }
 
       keep_strongest(edit found, top)
@@ -49,64 +67,41 @@ fn keep_strongest(edit suggestions: List<Suggestion>, top: Size) {
   suggestions.shrink_to_fit()
 }
 
-fn Counts.new(combinations: [Combination]) -> Counts {
-  var groups = List<List<Int>>()
-  for at, each in combinations {
-    groups.grow_to(each.products.size + 1, [])
-    groups[each.products.size].push(at)
-  }
+// Returns none unless the product is worth suggesting to those who bought the others.
+inline fn Judge.evidence_for(self, products: [Product], count: u32, product: Product) -> Evidence? {
+  // Lift is highest if the suggestion always comes true.
+  at_best = Evidence { given: count, suggested: @index.sales[product], both: count }
+  if @is_below_floor(at_best) { return none }
 
-  by_size = parallel.map(groups, group => {
-    Map.of(group, at => (combinations[at].products, combinations[at].count))
-  })
-
-  Counts { by_size }
+  evidence = @evidence(products, count, product)
+  is_strong =
+    not @is_below_floor(evidence) and evidence.is_convincing(@index.receipt_count, @min_confidence)
+  if is_strong and not @is_padded(products, product, evidence) { evidence } else { none }
 }
 
-// Returns the count of the products other than `left_out`, if they're a closed combination.
-fn Counts.without(self, products: [Product], left_out: Product) -> u32? {
-  smaller = @by_size[products.size - 1]
-  if smaller.is_empty() { none } else { smaller.get(others(products, left_out)) }
+inline fn Judge.is_below_floor(self, evidence: Evidence) -> Bool {
+  @floor is some(floor) and floor.has_more_lift(evidence)
 }
 
 // If the given products aren't closed, a larger combination is on just the same receipts. It lies
 // within this closed one, which has only one more product, so it is this one.
-fn Counts.evidence(self, index: Index, combination: Combination, product: Product) -> Evidence {
+fn Judge.evidence(self, products: [Product], count: u32, product: Product) -> Evidence {
   Evidence {
-    given: @without(combination.products, product) else combination.count,
-    suggested: index.sales[product],
-    both: combination.count,
+    given: @lookup.count_of(others(products, product)) else count,
+    suggested: @index.sales[product],
+    both: count,
   }
 }
 
-fn Counts.each_suggestion(
-  self,
-  index: Index,
-  combination: Combination,
-  min_confidence: Percent,
-  found: fn(Product, Evidence),
-) {
-  products = combination.products
-  if products.size < 2 { return }
-
-  var convincing = products.map(product => (product, @evidence(index, combination, product)))
-  convincing.retain(((_, evidence)) => evidence.is_convincing(index.receipt_count, min_confidence))
-  if convincing.is_empty() { return }
-
-  simpler = products.filter_map(left_out => {
-    count = try @without(products, left_out)
-    Combination { products: others(products, left_out), count }
+// Without this test, "chips -> salsa" would be followed by a copy for every staple, such as
+// "milk, chips -> salsa".
+fn Judge.is_padded(self, products: [Product], product: Product, evidence: Evidence) -> Bool {
+  products.size > 2 and products.any(left_out => {
+    if left_out == product { return false }
+    simpler = others(products, left_out)
+    @lookup.count_of(simpler) is some(count)
+      and not evidence.improves_on(@evidence(simpler, count, product))
   })
-
-  for (product, evidence) in convincing {
-    // Without this test, "chips -> salsa" would be followed by a copy for every staple, such as
-    // "milk, chips -> salsa".
-    is_padded = products.size > 2 and simpler.any(each => {
-      each.products.has(product) and not evidence.improves_on(@evidence(index, each, product))
-    })
-
-    if not is_padded { found(product, evidence) }
-  }
 }
 
 pub fn others(products: [Product], left_out: Product) -> List<Product> {

@@ -12,7 +12,8 @@ fn suggest(
   combinations = agenda.find_combinations(index, threads: 1)
   min_confidence = Percent.of(thresholds.Points(min_percent))
   strongest(index, combinations, min_confidence, top, chunk_size).map(each => {
-    names = others(combinations[each.combination].products, each.product).map(p => index.names[p])
+    names =
+      others(combinations.products_of(each.combination), each.product).map(p => index.names[p])
     Evidence { given, suggested, both } = each.evidence
     (names.sorted(), index.names[each.product], Int(given), Int(suggested), Int(both))
   })
