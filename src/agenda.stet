@@ -6,6 +6,7 @@
 import parallel
 import ./combinations { Combinations }
 import ./index { Index, Product }
+import ./pairs
 import ./search { Branch }
 
 // About a millisecond, in the units of `Branch.work_for`.
@@ -51,9 +52,7 @@ fn Agenda.finish(edit self, take progress: Progress) {
   @progress.open.append(take progress.open)
 }
 
-fn Agenda.into_combinations(take self) -> Combinations {
-  (take @progress.found).into_report_order()
-}
+fn Agenda.into_combinations(take self) -> Combinations { (take @progress.found).into_report() }
 
 fn Progress.take_job(edit self) -> Job? {
   edit latest = try @open.last()
@@ -68,17 +67,25 @@ fn Job.run(take self, index: Index, work_limit: Int) -> Progress {
   var progress = Progress {}, work = 0, job = self
   loop {
     (grown, cost) = match job {
-      :root(product) => (Branch.of_product(index, product), Int(index.sales[product]))
-      :child(parent, at) => (parent.child(index, at), parent.work_for(at))
+      :root(product) => (start(index, product, edit progress.found), Int(index.sales[product]))
+      :child(parent, at) => (parent.child(at, edit progress.found), parent.work_for(at))
     }
 
-    if take grown is some(branch) {
-      progress.found.add(branch.combination.products, branch.combination.count)
-      if branch.child_count() > 0 { progress.open.push(Open { branch: Frozen.of(branch) }) }
-    }
-
+    if take grown is some(branch) { progress.open.push(Open { branch: Frozen.of(branch) }) }
     work += cost
     if work >= work_limit { return progress }
     job = progress.take_job() else return progress
   }
+}
+
+// A product has no closed combinations of its own if a worse seller is in all of its baskets.
+fn start(index: Index, root: Product, edit found: Combinations) -> Branch? {
+  count = index.sales[root]
+  is_covered = index.basket(root, 0).any(other => {
+    other > root and every number in 1..count { index.basket(root, number).has(other) }
+  })
+
+  if is_covered { return none }
+  (partners, grid) = pairs.partners_of(index, root)
+  Branch.of_root(root, count, partners, grid, index.min_count, edit found)
 }

@@ -44,7 +44,10 @@ pub fn Combinations.add_all(edit self, more: Combinations) {
 
 // Puts the commonest first, with ties by their products. No two combinations tie on both, so it
 // leaves no trace of the order that they were found in.
-pub fn Combinations.into_report_order(take self) -> Combinations {
+//
+// It also drops a combination that's the start of another with the same count, which is one that a
+// worse seller always comes with. If there's any such other, the next in order is one.
+pub fn Combinations.into_report(take self) -> Combinations {
   var entries = take @entries
   parallel.sort_by_int(edit entries, entry => -Int(entry.count))
 
@@ -64,6 +67,17 @@ pub fn Combinations.into_report_order(take self) -> Combinations {
     parallel.sort_with(edit tied, (a, b) => a.products_in(products) < b.products_in(products))
   })
 
+  var kept = 0
+  for number in 0..entries.size {
+    entry = entries[number]
+    is_covered = entries.get(number + 1) is some(next)
+      and next.count == entry.count
+      and next.products_in(products).starts_with(entry.products_in(products))
+    entries[kept] = entry
+    kept += Int(not is_covered)
+  }
+
+  entries.truncate(kept)
   Combinations { entries, products }
 }
 

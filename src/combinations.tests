@@ -22,10 +22,16 @@ fn bits_of(number: Int) -> List<Product> {
   List.filled_by(32, bit => u32(bit)).filter(bit => (number >> bit) & 1 == 1)
 }
 
-test "the report's order is by count, and then by products" (counts: List<u8?>) {
+test "the report goes by count and then by products, and drops what another goes on from" (
+  counts: List<u8?>,
+) {
   pairs = pairs_for(counts)
-  expect of_pairs(pairs).into_report_order().pairs()
-    == pairs.sorted_by(((products, count)) => (-Int(count), products))
+  kept = pairs.filter(((products, count)) => not pairs.any(((other, other_count)) => {
+    other_count == count and other.size > products.size and other.starts_with(products)
+  }))
+
+  expect of_pairs(pairs).into_report().pairs()
+    == kept.sorted_by(((products, count)) => (-Int(count), products))
 }
 
 test "a lookup finds just the combinations that are there" (counts: List<u8?>) {

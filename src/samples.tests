@@ -29,7 +29,7 @@ pub fn random_lines(seed: Int, count: Size) -> List<Text> {
 }
 
 // Makes receipts for a shop where nearly everyone buys one product, and nearly everyone else buys
-// two. So the search has lists at its first two levels, and renumbers baskets twice.
+// two. So the search's bitmaps are sparse at its first two levels.
 pub fn sparse_lines(seed: Int) -> List<Text> {
   names: List<Text> = ["a", "b", "c", "d", "e"]
   var rng = random.new(seed), lines = List<Text>()
