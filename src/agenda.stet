@@ -6,11 +6,15 @@
 import parallel
 import ./combinations { Combinations }
 import ./index { Index, Product }
+import ./crossing { Crossing }
 import ./pairs
 import ./search { Branch }
 
 // About a millisecond, in the units of `Branch.work_for`.
 const default_job_work = 1 << 20
+
+// A group of roots may take this much memory, or a byte for every two purchases if that's more.
+const least_group_bytes = 16 << 20
 
 type Job = root(Product) | child(Frozen<Branch>, Int)
 
@@ -20,39 +24,68 @@ type Open { branch: Frozen<Branch>, next: Int = 0 }
 // What has been found so far, and what's left of the branches that have been started.
 type Progress { found: Combinations = Combinations.new(), open: List<Open> = [] }
 
-type Agenda { product_count: Int, next_product: Product = 0, progress: Progress = Progress {} }
+// `roots` haven't been started.
+type Agenda { roots: List<Product>, progress: Progress = Progress {} }
 
 // Returns every closed frequent combination, commonest first.
 pub fn find_combinations(
   index: Index,
   threads: Int,
   job_work: Int = default_job_work,
+  group_bytes: Int? = none,
 ) -> Combinations {
-  parallel
-    .work_through(
-      Agenda { product_count: index.names.size },
+  roots = index.roots()
+  partners = pairs.likely_partners(index, roots)
+  room = group_bytes else max(least_group_bytes, index.sales.sum(count => Int(count)) / 2)
+  var progress = Progress {}
+  for group in groups_of(index, roots, partners, room) {
+    crossed = Crossing.new(index, group, partners)
+    done = parallel.work_through(
+      Agenda { roots: group.reversed(), progress },
       at_once: threads,
       next: (edit agenda) => agenda.take_job(),
-      run: (take job) => job.run(index, job_work),
-      finish: (edit agenda, take progress) => agenda.finish(progress),
+      run: (take job) => job.run(index, crossed, job_work),
+      finish: (edit agenda, take finished) => agenda.finish(finished),
     )
-    .into_combinations()
+
+    progress = take done.progress
+  }
+
+  (take progress.found).into_report()
+}
+
+// The roots' bitmaps can be larger than all of the lists, so they're made a group at a time.
+fn groups_of(
+  index: Index,
+  roots: [Product],
+  partners: [List<Product>],
+  room: Int,
+) -> List<List<Product>> {
+  var groups = List<List<Product>>(), used = 0
+  for root in roots {
+    bytes = crossing.bytes_for(index, root, partners[root])
+    if groups.is_empty() or used + bytes > room {
+      groups.push([])
+      used = 0
+    }
+
+    groups[groups.size - 1].push(root)
+    used += bytes
+  }
+
+  groups
 }
 
 // Open branches come before new products, so that few are in memory at once.
 fn Agenda.take_job(edit self) -> Job? {
   if take @progress.take_job() is some(job) { return job }
-  if @next_product == @product_count { return none }
-  @next_product += 1
-  :root(@next_product - 1)
+  :root(try @roots.pop())
 }
 
 fn Agenda.finish(edit self, take progress: Progress) {
   @progress.found.add_all(progress.found)
   @progress.open.append(take progress.open)
 }
-
-fn Agenda.into_combinations(take self) -> Combinations { (take @progress.found).into_report() }
 
 fn Progress.take_job(edit self) -> Job? {
   edit latest = try @open.last()
@@ -63,11 +96,16 @@ fn Progress.take_job(edit self) -> Job? {
 }
 
 // Explores depth first, until nothing is left or it has done `work_limit` of work.
-fn Job.run(take self, index: Index, work_limit: Int) -> Progress {
+fn Job.run(take self, index: Index, crossed: Crossing, work_limit: Int) -> Progress {
   var progress = Progress {}, work = 0, job = self
   loop {
     (grown, cost) = match job {
-      :root(product) => (start(index, product, edit progress.found), Int(index.sales[product]))
+      :root(product) => {
+        (partners, grid) = crossed.grid_of(index, product)
+        count = index.sales[product]
+        found = Branch.of_root(product, count, partners, grid, index.min_count, edit progress.found)
+        (found, Int(count))
+      }
       :child(parent, at) => (parent.child(at, edit progress.found), parent.work_for(at))
     }
 
@@ -76,16 +114,4 @@ fn Job.run(take self, index: Index, work_limit: Int) -> Progress {
     if work >= work_limit { return progress }
     job = progress.take_job() else return progress
   }
-}
-
-// A product has no closed combinations of its own if a worse seller is in all of its baskets.
-fn start(index: Index, root: Product, edit found: Combinations) -> Branch? {
-  count = index.sales[root]
-  is_covered = index.basket(root, 0).any(other => {
-    other > root and every number in 1..count { index.basket(root, number).has(other) }
-  })
-
-  if is_covered { return none }
-  (partners, grid) = pairs.partners_of(index, root)
-  Branch.of_root(root, count, partners, grid, index.min_count, edit found)
 }

@@ -3,6 +3,7 @@
 // A batch numbers its products by itself, so that threads can parse batches and share nothing.
 import masks
 import ./names { Names }
+import ./shelf { Delivery, Purchase, Sorter }
 
 const byte_order_mark = '\u{feff}'
 
@@ -17,35 +18,27 @@ pub table Problem | message: LogLine {
 // Lines count from 1, at the start of the batch.
 pub data BadLine { line: Int, problem: Problem }
 
-// `last_line` is the latest line that has the product, so that a repeat on that line is noticed.
-data Sales { receipts: u32 = 0, last_line: u32 = 0 }
-
-// Receipt r has the products `entries[bounds[r]..bounds[r + 1]]`, each of them once.
-pub type Batch {
-  pub readonly names: Names,
-  pub readonly line_count: u32 = 0,
-  sales: List<Sales> = [],
-  entries: List<u32> = [],
-  bounds: List<u32> = [0],
+// `sales` has the number of receipts for each of the names.
+pub data Batch {
+  names: Names,
+  sales: List<u32> = [],
+  deliveries: List<Delivery> = [],
+  line_count: Int = 0,
+  receipt_count: Int = 0,
 }
 
-pub fn Batch.receipt_count(self) -> Int { @bounds.size - 1 }
-
-pub inline fn Batch.receipt(self, number: Int) -> [u32] {
-  @entries[@bounds[number]..@bounds[number + 1]]
-}
-
-pub fn Batch.receipts_with(self, product: Int) -> u32 { @sales[product].receipts }
-
-// Frees the names, and any spare room. Every batch is kept until the input ends, so those would add
-// up to gigabytes.
-pub fn Batch.keep_only_numbers(edit self) {
-  @names = Names.new()
-  @entries.shrink_to_fit()
+// `purchases` has the latest `waiting_lines` lines, which haven't been delivered yet.
+type Parser {
+  batch: Batch,
+  purchases: List<Purchase> = [],
+  waiting_lines: Size = 0,
+  line_has_product: Bool = false,
+  sorter: Sorter,
 }
 
 pub simd fn Batch.parse(text: [u8]) -> Batch {
-  var batch = Batch { names: Names.new() }, start = 0, last_star = -1
+  var parser = Parser { batch: Batch { names: Names.new() }, sorter: Sorter.new() }
+  var start = 0, last_star = -1
   for base in 0..text.size by 64 {
     var marks = marks_at(text, base)
     while marks != 0 {
@@ -56,18 +49,19 @@ pub simd fn Batch.parse(text: [u8]) -> Batch {
         continue
       }
 
-      batch.add_field(text, start, last_star, at)
-      if text[at] == '\n' { batch.end_line() }
+      parser.add_field(text, start, last_star, at)
+      if text[at] == '\n' { parser.end_line() }
       start = at + 1
     }
   }
 
   if text.last() is some(last) and last != '\n' {
-    batch.add_field(text, start, last_star, text.size)
-    batch.end_line()
+    parser.add_field(text, start, last_star, text.size)
+    parser.end_line()
   }
 
-  batch
+  parser.deliver()
+  take parser.batch
 }
 
 // Returns a bit for each of the 64 bytes from `base` on that's a comma, a star or a newline.
@@ -84,7 +78,7 @@ inline fn is_blank(byte: u8) -> Bool { byte is ' ' | '\t' | '\r' }
 
 // Adds the product in `text[start..end]` to the current line. It has a quantity if `last_star` is
 // in that range.
-inline fn Batch.add_field(edit self, text: [u8], start: Int, last_star: Int, end: Int) {
+inline fn Parser.add_field(edit self, text: [u8], start: Int, last_star: Int, end: Int) {
   has_quantity = last_star >= start
   var from = start, to = if has_quantity { last_star } else { end }
   while from < to and is_blank(text[from]) { from += 1 }
@@ -95,29 +89,39 @@ inline fn Batch.add_field(edit self, text: [u8], start: Int, last_star: Int, end
     return
   }
 
-  product = @names.find(text, from, to) else @add_product(text[from..to])
-  line = @line_count + 1
-  edit sales = @sales[product]
-  if sales.last_line == line { return }
-  sales = Sales { receipts: sales.receipts + 1, last_line: line }
-  @entries.push(product)
+  product = @batch.names.find(text, from, to) else @add_product(text[from..to])
+  @purchases.push(shelf.purchase_of(product))
+  @line_has_product = true
 }
 
 // A name is checked only the first time that it's seen.
-fn Batch.add_product(edit self, name: [u8]) -> u32 {
+fn Parser.add_product(edit self, name: [u8]) -> u32 {
   if problem_with(name) is some(problem) { fail @bad_line(problem) }
-  @sales.push(Sales {})
-  @names.add(name)
+  @batch.sales.push(0)
+  @batch.names.add(name)
 }
 
 // A line with no products isn't a receipt.
-inline fn Batch.end_line(edit self) {
-  @line_count += 1
-  if @entries.size > @bounds[@bounds.size - 1] { @bounds.push(u32(@entries.size)) }
+inline fn Parser.end_line(edit self) {
+  @batch.line_count += 1
+  if not replace(edit @line_has_product, false) { return }
+  @batch.receipt_count += 1
+  @purchases[@purchases.size - 1] |= shelf.ends_line
+  @waiting_lines += 1
+  if @waiting_lines == shelf.capacity { @deliver() }
 }
 
-fn Batch.bad_line(self, problem: Problem) -> BadLine {
-  BadLine { line: Int(@line_count) + 1, problem }
+fn Parser.deliver(edit self) {
+  if @waiting_lines == 0 { return }
+  delivery = @sorter.sort(@purchases, @batch.names.count())
+  delivery.count_sales(edit @batch.sales)
+  @batch.deliveries.push(delivery)
+  @purchases.clear()
+  @waiting_lines = 0
+}
+
+fn Parser.bad_line(self, problem: Problem) -> BadLine {
+  BadLine { line: @batch.line_count + 1, problem }
 }
 
 // A quote is refused because a CSV file's `"milk, whole"` would otherwise be read as two products.

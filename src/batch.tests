@@ -1,9 +1,23 @@
-// Returns each receipt as its products' names, with a + between them.
+import ./shelf { Shelf }
+
+// Returns each receipt as its products' names, with a + between them. They're in the order that the
+// whole text first has them in.
 fn receipts_in(text: [u8]) -> List<Text> {
   batch = Batch.parse(text)
-  List.filled_by(batch.receipt_count(), number => {
-    batch.receipt(number).map(product => batch.names.spelling(product).utf8_lossy()).join("+")
+  everything = List<u32?>.filled_by(batch.names.count(), product => u32(product))
+  receipts = batch.deliveries.flat_map(delivery => {
+    shelf = Shelf.new(delivery, everything)
+    var baskets = List.filled(shelf.size, List<Text>())
+    for product in 0..everything.size {
+      name = batch.names.spelling(product).utf8_lossy()
+      for basket in shelf.baskets_of(product) { baskets[basket].push(name) }
+    }
+
+    baskets.filter(names => not names.is_empty()).map(names => names.join("+"))
   })
+
+  expect batch.receipt_count == receipts.size
+  receipts
 }
 
 test receipts_in {
@@ -37,16 +51,19 @@ table Item | text: Str {
 test "a receipt counts once for a product, whatever the quantities" (
   lines: List<List<(Item, u16?)>>,
 ) {
-  var text = "", expected = List<Text>()
+  var text = "", expected = List<Text>(), seen = List<Text>()
   for line in lines {
     var bought = List<Text>()
     for (item, quantity) in line {
       text.add(if quantity is some(n) { "{item.text}*{n}," } else { "{item.text}," })
       bought.push_unique(item.text)
+      seen.push_unique(item.text)
     }
 
     text.add("\n")
-    if not bought.is_empty() { expected.push(bought.join("+")) }
+    if not bought.is_empty() {
+      expected.push(seen.filter(name => bought.has(name)).join("+"))
+    }
   }
 
   expect receipts_in(text) == expected
@@ -54,7 +71,7 @@ test "a receipt counts once for a product, whatever the quantities" (
   expect batch.line_count == lines.size
   for product in 0..batch.names.count() {
     name = batch.names.spelling(product)
-    expect batch.receipts_with(product)
+    expect batch.sales[product]
       == lines.count(line => line.any(((item, _)) => item.text.bytes == name))
   }
 }

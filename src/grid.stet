@@ -19,6 +19,11 @@ const tile_words = 256
 // `bit` has one bit set.
 pub data Column { strip: u32, bit: u8 }
 
+// Counts columns from 0, eight to a strip.
+pub fn Column.at(number: Int) -> Column {
+  Column { strip: u32(number / 8), bit: u8(1 << (number % 8)) }
+}
+
 // The strips lie end to end. Empty rows pad each to whole blocks, and one more block follows the
 // last, so that a vector can be stored at any row.
 pub type Grid { pub readonly blocks: Size, bytes: List<u8> }
@@ -53,6 +58,18 @@ simd fn write_bitmap(rows: [u8], bit: u8, edit words: [u64]) {
 
   simd512.enable()
   for block in 0..words.size { words[block] = word_of(rows.chunk(block, block_rows), bit) }
+}
+
+// Returns how many baskets a column has.
+pub simd fn Grid.count(self, column: Column) -> u32 {
+  simd512.enable()
+  rows = @strip(column.strip)
+  var count = 0
+  for block in 0..@blocks {
+    count += word_of(rows.chunk(block, block_rows), column.bit).count_ones()
+  }
+
+  u32(count)
 }
 
 // Intersects some strips with a column, which has `count` baskets. The result has rows for only

@@ -1,9 +1,5 @@
 import random
 
-fn column_at(number: Int) -> Column {
-  Column { strip: u32(number / 8), bit: u8(1 << (number % 8)) }
-}
-
 // Each row is a number, whose bits are its columns.
 fn grid_of(rows: [Int], strips: Size) -> Grid {
   var grid = Grid.new(rows.size, strips)
@@ -15,7 +11,7 @@ fn grid_of(rows: [Int], strips: Size) -> Grid {
 }
 
 fn expect_plain_counts(rows: [Int], column_count: Size) {
-  counts = grid_of(rows, 3).pair_counts(List.filled_by(column_count, column_at))
+  counts = grid_of(rows, 3).pair_counts(List.filled_by(column_count, Column.at))
   for b in 0..column_count {
     for a in 0..b {
       expect counts.get(a, b) == rows.count(row => (row >> a) & (row >> b) & 1 == 1)
@@ -39,6 +35,7 @@ test "counts carry on from tile to tile, even if every bit is set" {
 test "a grid is cut down to just the rows of a column" (seed: Int, column: u8) {
   rows = random_rows(seed)
   kept = rows.filter(row => (row >> (column % 24)) & 1 == 1)
-  expect grid_of(rows, 3).within(column_at(column % 24), kept.size, [1, 2])
+  expect grid_of(rows, 3).count(Column.at(column % 24)) == kept.size
+  expect grid_of(rows, 3).within(Column.at(column % 24), kept.size, [1, 2])
     == grid_of(kept.map(row => row >> 8), 2)
 }

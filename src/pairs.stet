@@ -1,37 +1,162 @@
-// The first level of the search. Most pairs of products are rare, so intersecting the lists of
-// every pair would be nearly all waste. Reading through one product's baskets does all of its
-// intersections at once.
-import ./grid { Column, Grid }
+// Finds the pairs of products that may be frequent. Most pairs are rare, so intersecting the lists
+// of every pair would be nearly all waste.
+//
+// A table of all pairs wouldn't fit in the cache. So the shelves are divided into spans, and a
+// product's pairs are counted for one span at a time. Each span has an allowance, and only what a
+// count has above that is kept. The allowances and what was kept add up to at least the true count,
+// so no frequent pair is missed. This is lossy counting. The few rare pairs that get through are
+// dropped once their baskets are known.
+import parallel
+import cpu/simd512
 import ./index { Index, Product }
+import ./shelf { Shelf }
 
-// A better seller that makes a frequent pair with some product, on `count` receipts.
-pub data Partner { product: Product, count: u32, column: Column }
+// A span is long enough that a pair which is just frequent should be on this many of its receipts.
+const least_per_span = 8
 
-// Returns the product's partners, and a grid of its baskets that has their columns.
-pub fn partners_of(index: Index, product: Product) -> (List<Partner>, Grid) {
-  var counts = List.filled(product + 1, u32(0)), frequent = List<Product>()
-  index.gather(product, gathered => {
-    for other in gathered {
-      counts[other] += 1
-      if counts[other] == index.min_count and other != product { frequent.push(other) }
-    }
-  })
+// The work is divided into at least this many tasks, and its sums into at most this many parts.
+const least_tasks = 8
+const most_parts = 32
 
-  if frequent.is_empty() { return ([], Grid.new(0, 0)) }
-  frequent.sort()
-  var partners = List<Partner>(), columns = List.filled(counts.size, Column { strip: 0, bit: 0 })
-  for number, other in frequent {
-    columns[other] = Column { strip: u32(number / 8), bit: u8(1 << (number % 8)) }
-    partners.push(Partner { product: other, count: counts[other], column: columns[other] })
+// The low 16 bits of a product. Products that share a tag are counted together, which can only
+// raise a count.
+type Tag = u16
+const tag_count = 1 << 16
+
+// How many tags fit in a vector.
+const lanes = 32
+
+// Returns, for each product, the better sellers that it may make a frequent pair with, in ascending
+// order. That includes all that it does make one with. Only the roots get any.
+pub fn likely_partners(index: Index, roots: [Product]) -> List<List<Product>> {
+  var partners = List.filled(index.sales.size, List<Product>())
+  if roots.is_empty() { return partners }
+
+  spans = spans_of(index)
+  allowed = spans.sum(span => span.allowance)
+  for (root, tag), excess in excesses(roots, spans) {
+    if allowed + excess < index.min_count { continue }
+    for partner in Int(tag)..root by tag_count { partners[root].push(u32(partner)) }
   }
 
-  var grid = Grid.new(counts[product], frequent.size.ceil_div(8)), row = 0
-  index.gather(product, gathered => {
-    for other in gathered {
-      grid.strip(columns[other].strip)[row] |= columns[other].bit
-      row += Int(other == product)
-    }
-  })
+  partners.parallel_each((_, edit list) => list.sort())
+  partners
+}
 
-  (partners, grid)
+data Span { shelves: [Shelf], allowance: Int }
+
+// The allowances add up to less than `min_count`, so a frequent pair is above one of them. They're
+// well below it, or chance would carry many rare pairs over, unless one span counts them exactly.
+fn spans_of(index: Index) -> List<Span> {
+  baskets = index.shelves.sum(shelf => shelf.size)
+  length = (least_per_span * index.shelves.size).ceil_div(index.min_count)
+  if length >= index.shelves.size {
+    return [Span { shelves: index.shelves, allowance: index.min_count - 1 }]
+  }
+
+  index.shelves.chunks(length).map(shelves => {
+    share = i128(index.min_count - 1) * shelves.sum(shelf => shelf.size) / baskets
+    Span { shelves, allowance: Int(share * 3 / 4) }
+  })
+}
+
+// Adds up what each root and tag have above the allowances. If there are few spans, several tasks
+// share each one's roots.
+fn excesses(roots: [Product], spans: [Span]) -> Map<(Product, Tag), Int> {
+  shares = least_tasks.ceil_div(spans.size)
+  parallel.fold(
+    spans.size * shares,
+    most_parts,
+    Map<(Product, Tag), Int>(),
+    (edit sums, task) => {
+      var own_roots = List<Product>()
+      for at in task % shares..roots.size by shares { own_roots.push(roots[at]) }
+      count_span(spans[task / shares], own_roots, edit sums)
+    },
+    (edit sums, take more) => {
+      for pair, excess in more { sums.get_or_insert(pair, 0) += excess }
+    },
+  )
+}
+
+// Puts the products back in their baskets, best seller first. So as a root goes into a basket, the
+// basket has just the better sellers.
+fn count_span(span: Span, roots: [Product], edit sums: Map<(Product, Tag), Int>) {
+  last = roots.last() else return
+  var refills = span.shelves.map(shelf => Refill.new(shelf, last + 1))
+  var counts = List.filled(min(Int(last), tag_count), u32(0))
+  var met = List<Tag>(), above = List<Tag>(), next_root = 0
+  for product in 0..=Int(last) {
+    var size = 0
+    for number, shelf in span.shelves {
+      size = refills[number].put_back(u16.wrap(product), shelf.baskets_of(product), edit met, size)
+    }
+
+    if product != roots[next_root] { continue }
+    next_root += 1
+    count_tags(met[..size], span.allowance, edit counts, edit above)
+    for tag in above {
+      sums.get_or_insert((u32(product), tag), 0) += counts[tag] - span.allowance
+    }
+
+    above.clear()
+    if size > product / lanes {
+      counts.first_items(product).fill(0)
+    } else {
+      for tag in met[..size] { counts[tag] = 0 }
+    }
+  }
+}
+
+// Lists in `above` the tags that it counts more than `allowance` times.
+fn count_tags(tags: [Tag], allowance: Int, edit counts: [u32], edit above: List<Tag>) {
+  for tag in tags {
+    if counts[tag] == allowance { above.push(tag) }
+    counts[tag] += 1
+  }
+}
+
+// What has been put back in a basket so far is `contents[start..end]`.
+data Place { start: u32 = 0, end: u32 = 0 }
+
+// One shelf's baskets, as they're refilled. A vector of padding follows the contents.
+type Refill { places: List<Place>, contents: List<Tag> }
+
+// Makes room for the products before `end`.
+fn Refill.new(shelf: Shelf, end: Int) -> Refill {
+  var places = List.filled(shelf.size, Place {}), size: u32 = 0
+  for basket in shelf.baskets_of_range(0, end) { places[basket].end += 1 }
+  for edit place in places {
+    start = size
+    size += place.end
+    place = Place { start, end: start }
+  }
+
+  Refill { places, contents: List.filled(size + lanes, 0) }
+}
+
+// Adds a tag to some baskets. What they had before goes into `met` from `start` on, and this
+// returns where that ends. A basket's size can't be predicted, so it copies whole vectors, and lets
+// the next basket overwrite the excess.
+simd fn Refill.put_back(
+  edit self,
+  tag: Tag,
+  baskets: [shelf.Basket],
+  edit met: List<Tag>,
+  start: Size,
+) -> Size {
+  simd512.enable()
+  var size = start
+  for basket in baskets {
+    Place { start: from, end } = @places[basket]
+    @places[basket].end = end + 1
+    had = Int(end) - from
+    if met.size < size + had + lanes { met.grow_to(2 * (size + had + lanes), 0) }
+    met[size..size + lanes].copy_from(@contents[from..from + lanes])
+    if had > lanes { met[size..size + had].copy_from(@contents[from..end]) }
+    @contents[end] = tag
+    size += had
+  }
+
+  size
 }

@@ -5,13 +5,14 @@ import streams
 import system
 import ./batch { Batch, BadLine }
 import ./names { Names }
+import ./shelf { Delivery }
 
 // A batch has to be large beside its own table of names, or merging those would take longer than
 // parsing.
 const default_batch_bytes = 16 << 20
 
 // `products` has the catalog's number for each of the batch's own.
-pub data Part { batch: Batch, products: List<u32> }
+pub data Part { deliveries: List<Delivery>, products: List<u32> }
 
 // `sales` has the number of receipts for each product in the catalog.
 pub data Receipts {
@@ -29,19 +30,18 @@ pub fn Receipts.new() -> Receipts { Receipts { catalog: Names.new() } }
 
 // Adds the next batch of the input.
 pub fn Receipts.add(edit self, take batch: Batch) {
-  @count = u32.of(@count + batch.receipt_count()) else fail TooManyReceipts {}
+  @count = u32.of(@count + batch.receipt_count) else fail TooManyReceipts {}
   @line_count += batch.line_count
   var products = List<u32>()
   for own_number in 0..batch.names.count() {
     name = batch.names.spelling(own_number)
     product = @catalog.find(name, 0, name.size) else @catalog.add(name)
     @sales.grow_to(@catalog.count(), 0)
-    @sales[product] += batch.receipts_with(own_number)
+    @sales[product] += batch.sales[own_number]
     products.push(product)
   }
 
-  batch.keep_only_numbers()
-  @parts.push(Part { batch, products })
+  @parts.push(Part { deliveries: take batch.deliveries, products })
 }
 
 // A bad line is passed on as a value, since its number in the whole input is only known once the

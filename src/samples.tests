@@ -43,6 +43,37 @@ pub fn sparse_lines(seed: Int) -> List<Text> {
   lines
 }
 
+// Makes receipts for a shop with a few staples and a long tail. Some products are in season only at
+// the end, and then come with others.
+pub fn long_tail_lines(seed: Int, count: Size, products: Int) -> List<Text> {
+  var rng = random.new(seed)
+  List.filled_by(count, number => {
+    size = if rng.chance(0.1) { rng.between(1, 90) } else { rng.between(1, 8) }
+    var bought = List.filled_by(size, _ => rng.below(1 + rng.below(products)))
+    if 4 * number > 3 * count { bought.grow_by(1, products + bought[0] / 4) }
+    bought.map(product => "{product}").join(",")
+  })
+}
+
+// Returns each receipt's frequent products, in ascending order.
+pub fn baskets_in(index: Index, lines: [Text]) -> List<List<Product>> {
+  var ranks = Map<Text, Product>()
+  for rank, name in index.names { ranks[name] = u32(rank) }
+  lines.map(line => Set.of(line.split(',').filter_map(name => ranks.get(name))).keys().sorted())
+}
+
+// Returns how many of the baskets have each product and each better seller.
+pub fn pair_counts(baskets: [List<Product>]) -> Map<(Product, Product), Int> {
+  var counts = Map<(Product, Product), Int>()
+  for basket in baskets {
+    for at, product in basket {
+      for better in basket[..at] { counts.increment((product, better)) }
+    }
+  }
+
+  counts
+}
+
 pub fn listed(found: Combinations) -> List<(List<Product>, Int)> {
   List.filled_by(found.size(), n => (found.products_of(n).list(), Int(found.count(n))))
 }

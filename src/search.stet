@@ -12,9 +12,9 @@
 import masks
 import cpu/simd512
 import ./combinations { Combinations }
+import ./crossing { Partner }
 import ./grid { Column, Grid, PairCounts, block_rows }
 import ./index { Product }
-import ./pairs { Partner }
 
 // What a child costs however few its baskets are, in the units of `Branch.work_for`.
 const work_per_child = 256
@@ -40,8 +40,7 @@ pub type Branch {
   min_count: Int,
 }
 
-// Adds the root's own combination to `found`, and returns its branch if it has any children. The
-// grid may leave out baskets with fewer than two of the partners.
+// Adds the root's own combination to `found`, and returns its branch if it has any children.
 pub fn Branch.of_root(
   root: Product,
   count: u32,
