@@ -83,7 +83,8 @@ pub fn Combinations.into_report(take self) -> Combinations {
 
 // A hash table that finds a combination by its products. A slot has a combination's number plus 1,
 // or 0 if it's free. The number of slots is a power of two, and at least a third of them are free.
-pub type Lookup { combinations: read Combinations, slots: List<Size> }
+// Item n of `sizes` says whether any combination has n products.
+pub type Lookup { combinations: read Combinations, slots: List<Size>, sizes: List<Bool> }
 
 pub fn Lookup.new(combinations: Combinations) -> Lookup {
   slot_count = 1 << (combinations.size() * 3 / 2).bit_width()
@@ -99,8 +100,16 @@ pub fn Lookup.new(combinations: Combinations) -> Lookup {
     slots[at] = number + 1
   }
 
-  Lookup { combinations, slots }
+  var sizes = List<Bool>()
+  for entry in combinations.entries {
+    sizes.grow_to(entry.size + 1, false)
+    sizes[entry.size] = true
+  }
+
+  Lookup { combinations, slots, sizes }
 }
+
+pub fn Lookup.has_any_of_size(self, size: Int) -> Bool { @sizes.get(size) == true }
 
 pub fn Lookup.count_of(self, products: [Product]) -> u32? {
   var at = home_slot(products, @slots.size)

@@ -45,10 +45,9 @@ fn Judge.strongest_of(
       for at in chunk * chunk_size..min((chunk + 1) * chunk_size, combinations.size()) {
         products = combinations.products_of(at)
         if products.size < 2 or products.size > most_products { continue }
-        for product in products {
-          evidence = @evidence_for(products, combinations.count(at), product) else continue
+        @each_suggestion(products, combinations.count(at), (product, evidence) => {
           found.push(Suggestion { combination: at, product, evidence })
-        }
+        })
       }
 
       keep_strongest(edit found, top)
@@ -67,16 +66,39 @@ fn keep_strongest(edit suggestions: List<Suggestion>, top: Size) {
   suggestions.shrink_to_fit()
 }
 
-// Returns none unless the product is worth suggesting to those who bought the others.
-inline fn Judge.evidence_for(self, products: [Product], count: u32, product: Product) -> Evidence? {
-  // Lift is highest if the suggestion always comes true.
-  at_best = Evidence { given: count, suggested: @index.sales[product], both: count }
-  if @is_below_floor(at_best) { return none }
+inline fn Judge.each_suggestion(
+  self,
+  products: [Product],
+  count: u32,
+  found: fn(Product, Evidence),
+) {
+  var convincing = List<(Product, Evidence)>()
+  for product in products {
+    // Lift is highest if the suggestion always comes true.
+    at_best = Evidence { given: count, suggested: @index.sales[product], both: count }
+    if @is_below_floor(at_best) { continue }
+    evidence = @evidence(products, count, product)
+    if not @is_below_floor(evidence)
+        and evidence.is_convincing(@index.receipt_count, @min_confidence) {
+      convincing.push((product, evidence))
+    }
+  }
 
-  evidence = @evidence(products, count, product)
-  is_strong =
-    not @is_below_floor(evidence) and evidence.is_convincing(@index.receipt_count, @min_confidence)
-  if is_strong and not @is_padded(products, product, evidence) { evidence } else { none }
+  if convincing.is_empty() { return }
+  simpler = products.filter_map(left_out => {
+    simpler_count = try @count_without(products, left_out)
+    (others(products, left_out), simpler_count)
+  })
+
+  for (product, evidence) in convincing {
+    // Without this test, "chips -> salsa" would be followed by a copy for every staple, such as
+    // "milk, chips -> salsa".
+    is_padded = products.size > 2 and simpler.any(((fewer, simpler_count)) => {
+      fewer.has(product) and not evidence.improves_on(@evidence(fewer, simpler_count, product))
+    })
+
+    if not is_padded { found(product, evidence) }
+  }
 }
 
 inline fn Judge.is_below_floor(self, evidence: Evidence) -> Bool {
@@ -87,21 +109,16 @@ inline fn Judge.is_below_floor(self, evidence: Evidence) -> Bool {
 // within this closed one, which has only one more product, so it is this one.
 fn Judge.evidence(self, products: [Product], count: u32, product: Product) -> Evidence {
   Evidence {
-    given: @lookup.count_of(others(products, product)) else count,
+    given: @count_without(products, product) else count,
     suggested: @index.sales[product],
     both: count,
   }
 }
 
-// Without this test, "chips -> salsa" would be followed by a copy for every staple, such as
-// "milk, chips -> salsa".
-fn Judge.is_padded(self, products: [Product], product: Product, evidence: Evidence) -> Bool {
-  products.size > 2 and products.any(left_out => {
-    if left_out == product { return false }
-    simpler = others(products, left_out)
-    @lookup.count_of(simpler) is some(count)
-      and not evidence.improves_on(@evidence(simpler, count, product))
-  })
+// Returns the count of the products other than `left_out`, if they're a closed combination.
+fn Judge.count_without(self, products: [Product], left_out: Product) -> u32? {
+  if not @lookup.has_any_of_size(products.size - 1) { return none }
+  @lookup.count_of(others(products, left_out))
 }
 
 pub fn others(products: [Product], left_out: Product) -> List<Product> {
