@@ -28,7 +28,7 @@ pub data Batch {
 }
 
 // `purchases` has the latest `waiting_lines` lines, which haven't been delivered yet.
-type Parser {
+pub type Parser {
   batch: Batch,
   purchases: List<Purchase> = [],
   waiting_lines: Size = 0,
@@ -36,8 +36,23 @@ type Parser {
   sorter: Sorter,
 }
 
-pub simd fn Batch.parse(text: [u8]) -> Batch {
-  var parser = Parser { batch: Batch { names: Names.new() }, sorter: Sorter.new() }
+pub fn Batch.parse(text: [u8]) -> Batch {
+  var parser = Parser.new()
+  parser.add(text)
+  parser.into_batch()
+}
+
+pub fn Parser.new() -> Parser {
+  Parser { batch: Batch { names: Names.new() }, sorter: Sorter.new() }
+}
+
+pub fn Parser.into_batch(take self) -> Batch {
+  @deliver()
+  take @batch
+}
+
+// Takes whole lines. Only the last line of the input may lack its newline.
+pub simd fn Parser.add(edit self, text: [u8]) {
   var start = 0, last_star = -1
   for base in 0..text.size by 64 {
     var marks = marks_at(text, base)
@@ -49,19 +64,16 @@ pub simd fn Batch.parse(text: [u8]) -> Batch {
         continue
       }
 
-      parser.add_field(text, start, last_star, at)
-      if text[at] == '\n' { parser.end_line() }
+      @add_field(text, start, last_star, at)
+      if text[at] == '\n' { @end_line() }
       start = at + 1
     }
   }
 
   if text.last() is some(last) and last != '\n' {
-    parser.add_field(text, start, last_star, text.size)
-    parser.end_line()
+    @add_field(text, start, last_star, text.size)
+    @end_line()
   }
-
-  parser.deliver()
-  take parser.batch
 }
 
 // Returns a bit for each of the 64 bytes from `base` on that's a comma, a star or a newline.

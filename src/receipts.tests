@@ -1,13 +1,25 @@
-import system { FakeStdin }
+import system { FakeDisk, FakeStdin }
 
-fn read_text(text: Str, batch_bytes: Size) -> Receipts {
-  with Stdin = FakeStdin.new(text) { read_all(io.stdin(), batch_bytes) }
+fn disk_with(text: Str) -> FakeDisk {
+  var disk = FakeDisk.new()
+  disk.files["shop"] = copy text.bytes
+  disk
+}
+
+// With no `piece_bytes`, it reads the text as a stream.
+fn read_text(text: Str, batch_bytes: Size, piece_bytes: Size?) -> Receipts {
+  with Stdin = FakeStdin.new(text), Fs, Disk, FileInfo, FileControl = disk_with(text) {
+    piece = piece_bytes else return read_stream(io.stdin(), batch_bytes)
+    read_file(io.open("shop"), batch_bytes, piece)
+  }
 }
 
 test "the counts don't depend on where batches end, or on which is parsed first" {
   batch_bytes = each(1, 12, 1000)
+  piece_bytes: Size? = each(none, 1, 10, 1000)
   simulate(only: [], () => {
-    receipts = read_text("\u{feff}tea,jam\n\njam*2,ham\r\nham,ham,tea\njam", batch_bytes)
+    receipts =
+      read_text("\u{feff}tea,jam\n\njam*2,ham\r\nham,ham,tea\njam", batch_bytes, piece_bytes)
     expect receipts.count == 4 and receipts.sales == [2, 3, 2]
     expect List.filled_by(3, n => receipts.catalog.spelling(n).utf8_lossy())
       == ["tea", "jam", "ham"]
@@ -16,8 +28,9 @@ test "the counts don't depend on where batches end, or on which is parsed first"
 
 test "the first bad line is the one that's reported, with its number in the whole input" {
   batch_bytes = each(1, 12, 1000)
+  piece_bytes: Size? = each(none, 1, 10, 1000)
   simulate(only: [], () => {
-    expect read_text("tea,jam\n\nham\negg\ntea*x\n*2\n", batch_bytes) fails BadLine {
+    expect read_text("tea,jam\n\nham\negg\ntea*x\n*2\n", batch_bytes, piece_bytes) fails BadLine {
       line: 5,
       problem: :bad_quantity,
     }
@@ -49,5 +62,25 @@ BrokenStdin is Stdin {
 }
 
 test "a read that fails partway isn't taken for the end" with Stdin = BrokenStdin {} {
-  expect read_all(io.stdin(), 4) fails io.Error { reason: :denied, .. }
+  expect read_stream(io.stdin(), 4) fails io.Error { reason: :denied, .. }
+}
+
+test "a file gives what a stream does, wherever it's cut" (fields: List<u8>, batch: u8, piece: u8) {
+  choices: List<Text> = ["\n", "\r\n", ",tea", ",jam*2,", ",a name that's longer than a piece"]
+  text = fields.map(field => choices[field % 5]).join("")
+  expected = read_text(text, 1000, none)
+  found = read_text(text, 1 + batch % 40, 1 + piece % 20)
+  expect found.count == expected.count and found.line_count == expected.line_count
+  expect found.sales == expected.sales
+}
+
+test "a file that has become shorter isn't taken to have ended" {
+  with Fs, Disk, FileInfo, FileControl = disk_with("tea\n") {
+    expect read_stretch(
+      io.open("shop"),
+      8,
+      Stretch { start: each(0, 6), end: 8 },
+      100,
+    ) fails io.Error { reason: :busy, .. }
+  }
 }
