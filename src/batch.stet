@@ -1,11 +1,13 @@
 // Parses some whole lines of the input. Each line is a receipt, such as `milk*2, rye bread`.
 //
 // A batch numbers its products by itself, so that threads can parse batches and share nothing.
-import masks
 import ./names { Names }
 import ./shelf { Delivery, Purchase, Sorter }
+import ./tokens { Scanner }
 
 const byte_order_mark = '\u{feff}'
+const blanks = ascii_set(" \t\r")
+const blanks_and_commas = ascii_set(" \t\r,")
 
 pub table Problem | message: LogLine {
   not_utf8        | "a product's name isn't UTF-8"
@@ -27,12 +29,14 @@ pub data Batch {
   receipt_count: Int = 0,
 }
 
-// `purchases` has the latest `waiting_lines` lines, which haven't been delivered yet.
+// `purchases` has the latest `waiting_lines` lines, which haven't been delivered yet. A line with
+// no products isn't a receipt, though it does get an empty basket.
 pub type Parser {
   batch: Batch,
   purchases: List<Purchase> = [],
   waiting_lines: Size = 0,
-  line_has_product: Bool = false,
+  empty_lines: Size = 0,
+  scanner: Scanner,
   sorter: Sorter,
 }
 
@@ -43,84 +47,120 @@ pub fn Batch.parse(text: [u8]) -> Batch {
 }
 
 pub fn Parser.new() -> Parser {
-  Parser { batch: Batch { names: Names.new() }, sorter: Sorter.new() }
+  Parser { batch: Batch { names: Names.new() }, scanner: Scanner.new(), sorter: Sorter.new() }
 }
 
 pub fn Parser.into_batch(take self) -> Batch {
   @deliver()
+  @batch.receipt_count = @batch.line_count - @empty_lines
   take @batch
 }
 
 // Takes whole lines. Only the last line of the input may lack its newline.
-pub simd fn Parser.add(edit self, text: [u8]) {
-  var start = 0, last_star = -1
-  for base in 0..text.size by 64 {
-    var marks = marks_at(text, base)
-    while marks != 0 {
-      at = base + marks.trailing_zeros()
-      marks = masks.clear_first_set_bit(marks)
-      if text[at] == '*' {
-        last_star = at
-        continue
-      }
+pub fn Parser.add(edit self, text: [u8]) {
+  var at = 0
+  while at < text.size {
+    rest = text[at..]
+    if rest.first_items(tokens.window_bytes - 1).find_last('\n') is some(newline) {
+      @add_lines(rest[..newline + 1])
+      at += newline + 1
+    } else {
+      (line, _) = rest.cut('\n')
+      @add_line(line)
+      at += line.size + 1
+    }
+  }
+}
 
-      @add_field(text, start, last_star, at)
-      if text[at] == '\n' { @end_line() }
-      start = at + 1
+// The plain way, for a line that the scanner can't take. It has no newline.
+fn Parser.add_line(edit self, line: [u8]) {
+  @make_room(1)
+  var start = 0
+  while start <= line.size {
+    end = start + line[start..].find_or_end(',')
+    purchase = @read_field(line, start, end) catch problem {
+      fail BadLine { line: @batch.line_count + 1, problem }
+    }
+
+    @purchases.push(if end == line.size { purchase | shelf.ends_line } else { purchase })
+    start = end + 1
+  }
+
+  @empty_lines += Int(starts_empty_line(line))
+  @count_lines(1)
+}
+
+// The scanner knows most tokens, and only the fields with the others are read.
+fn Parser.add_lines(edit self, lines: [u8]) {
+  @scanner.scan(lines)
+  var done = 0
+  for number in 0..@scanner.unknown_count {
+    token = @scanner.unknown(number)
+    if token < done or @scanner.recall(token) { continue }
+    field = @scanner.field_around(token)
+    @learn(lines, field) catch problem {
+      earlier_lines = lines[..field.start].count(byte => byte == '\n')
+      fail BadLine { line: @batch.line_count + earlier_lines + 1, problem }
+    }
+
+    done = field.end
+  }
+
+  @make_room(@scanner.line_count)
+  @purchases.extend(@scanner.purchases())
+  @count_lines(@scanner.line_count)
+}
+
+// A name and a quantity mean the same in any field, but the pieces of a name with a star don't. A
+// blank is never remembered, so each one comes here, where an empty line or a missing name shows.
+inline fn Parser.learn(edit self, lines: [u8], field: tokens.Field) {
+  purchase = @read_field(lines, field.start, field.stop)
+  for token in field.first..field.end {
+    meaning = if token == field.first { purchase } else { shelf.nothing }
+    @scanner.set(token, meaning)
+    if purchase != shelf.nothing and field.end - field.first <= 2 {
+      @scanner.remember(token, meaning)
     }
   }
 
-  if text.last() is some(last) and last != '\n' {
-    @add_field(text, start, last_star, text.size)
-    @end_line()
+  if purchase == shelf.nothing and (field.start == 0 or lines[field.start - 1] == '\n') {
+    @empty_lines += Int(starts_empty_line(lines[field.start..]))
   }
 }
 
-// Returns a bit for each of the 64 bytes from `base` on that's a comma, a star or a newline.
-inline fn marks_at(text: [u8], base: Size) -> u64 {
-  if base + 64 <= text.size { return masks.bitmask_x64(k => is_mark(text[base + k])) }
-  var marks: u64 = 0
-  for k, byte in text[base..] { marks |= u64(Int(is_mark(byte))) << k }
-  marks
+fn starts_empty_line(text: [u8]) -> Bool {
+  text.get(text.skip(0, blanks_and_commas)) is none | some('\n')
 }
 
-inline fn is_mark(byte: u8) -> Bool { (byte == ',') | (byte == '*') | (byte == '\n') }
-
-inline fn is_blank(byte: u8) -> Bool { byte is ' ' | '\t' | '\r' }
-
-// Adds the product in `text[start..end]` to the current line. It has a quantity if `last_star` is
-// in that range.
-inline fn Parser.add_field(edit self, text: [u8], start: Int, last_star: Int, end: Int) {
-  has_quantity = last_star >= start
-  var from = start, to = if has_quantity { last_star } else { end }
-  while from < to and is_blank(text[from]) { from += 1 }
-  while from < to and is_blank(text[to - 1]) { to -= 1 }
-  if has_quantity and not is_quantity(text[last_star + 1..end]) { fail @bad_line(:bad_quantity) }
+// Reads the field `text[start..end]`.
+inline fn Parser.read_field(edit self, text: [u8], start: Int, end: Int) -> Purchase {
+  star = text[start..end].find_last('*')
+  var from = start, to = if star is some(offset) { start + offset } else { end }
+  if star is not none and not is_quantity(text[to + 1..end]) { fail Problem.bad_quantity }
+  while from < to and blanks.has(text[from]) { from += 1 }
+  while from < to and blanks.has(text[to - 1]) { to -= 1 }
   if from == to {
-    if has_quantity { fail @bad_line(:no_name) }
-    return
+    if star is not none { fail Problem.no_name }
+    return shelf.nothing
   }
 
-  product = @batch.names.find(text, from, to) else @add_product(text[from..to])
-  @purchases.push(shelf.purchase_of(product))
-  @line_has_product = true
+  shelf.purchase_of(@batch.names.find(text, from, to) else @add_product(text[from..to]))
 }
 
 // A name is checked only the first time that it's seen.
 fn Parser.add_product(edit self, name: [u8]) -> u32 {
-  if problem_with(name) is some(problem) { fail @bad_line(problem) }
+  if problem_with(name) is some(problem) { fail problem }
   @batch.sales.push(0)
   @batch.names.add(name)
 }
 
-// A line with no products isn't a receipt.
-inline fn Parser.end_line(edit self) {
-  @batch.line_count += 1
-  if not replace(edit @line_has_product, false) { return }
-  @batch.receipt_count += 1
-  @purchases[@purchases.size - 1] |= shelf.ends_line
-  @waiting_lines += 1
-  if @waiting_lines == shelf.capacity { @deliver() }
+fn Parser.make_room(edit self, lines: Size) {
+  if @waiting_lines + lines > shelf.capacity { @deliver() }
+}
+
+fn Parser.count_lines(edit self, lines: Size) {
+  @waiting_lines += lines
+  @batch.line_count += lines
 }
 
 fn Parser.deliver(edit self) {
@@ -130,10 +170,6 @@ fn Parser.deliver(edit self) {
   @batch.deliveries.push(delivery)
   @purchases.clear()
   @waiting_lines = 0
-}
-
-fn Parser.bad_line(self, problem: Problem) -> BadLine {
-  BadLine { line: @batch.line_count + 1, problem }
 }
 
 // A quote is refused because a CSV file's `"milk, whole"` would otherwise be read as two products.

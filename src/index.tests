@@ -8,7 +8,6 @@ test "frequent products are ranked by their sales, and then by name" {
 
 fn expect_baskets(lines: [Text], min_count: Int) {
   index = samples.index_of(lines, min_count, batch_lines: 7)
-  receipts = lines.filter(line => line != "")
   for product, name in index.names {
     var listed = List<Int>(), earlier = 0
     for shelf in index.shelves {
@@ -16,8 +15,7 @@ fn expect_baskets(lines: [Text], min_count: Int) {
       earlier += shelf.size
     }
 
-    expect listed
-      == List.filled_by(receipts.size, n => n).filter(n => receipts[n].split(',').has(name))
+    expect listed == List.filled_by(lines.size, n => n).filter(n => lines[n].split(',').has(name))
   }
 }
 

@@ -7,7 +7,7 @@ import ./receipts { Receipts }
 
 pub fn index_of(lines: [Text], min_count: Int, batch_lines: Int = 50) -> Index {
   var input = Receipts.new()
-  for chunk in lines.chunks(batch_lines) { input.add(Batch.parse(chunk.join("\n"))) }
+  for chunk in lines.chunks(batch_lines) { input.add(Batch.parse(chunk.join("\n") + "\n")) }
   Index.new(input, min_count)
 }
 
