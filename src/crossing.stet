@@ -1,17 +1,14 @@
 // The first level of the search, which intersects each root's list of baskets with its partners'.
 // Those are dense among the root's baskets, so the results are bitmaps.
 //
-// It takes a shelf at a time, and does many roots together. It marks 64 products in a word for each
+// It takes a shelf at a time, and does many roots together. It marks an aisle in a word for each
 // basket, and then one word gives a root's basket for all of its partners among those.
 import parallel
 import cpu/simd
 import cpu/simd512
 import ./grid { Column, Grid, block_rows }
 import ./index { Index, Product }
-import ./shelf { Basket, Shelf }
-
-// How many products a word can mark. Those with the same quotient by this make up an aisle.
-const aisle_size = 64
+import ./shelf { Basket, Shelf, aisle_size }
 
 // How many shelves ahead a root's bytes are fetched.
 const prefetch_distance = 4
@@ -73,7 +70,7 @@ fn cross(shelf: Shelf, aisles: [[Pick]]) -> Rows {
   for picks in aisles {
     var wanted: u64 = 0
     for pick in picks { wanted |= pick.wanted }
-    mark_aisle(shelf, picks[0].aisle, wanted, edit marks)
+    shelf.mark_aisle(picks[0].aisle, wanted, edit marks)
     for pick in picks {
       write_strips(
         pick,
@@ -88,20 +85,13 @@ fn cross(shelf: Shelf, aisles: [[Pick]]) -> Rows {
     // Marking a product again takes its marks off, which is quicker if there are few.
     first = picks[0].aisle * aisle_size
     if wanted.count_ones() * shelf.baskets_of(first).size < shelf.size / 8 {
-      mark_aisle(shelf, picks[0].aisle, wanted, edit marks)
+      shelf.mark_aisle(picks[0].aisle, wanted, edit marks)
     } else {
       marks.fill(0)
     }
   }
 
   Rows { bounds, bytes }
-}
-
-fn mark_aisle(shelf: Shelf, aisle: u32, wanted: u64, edit marks: [u64]) {
-  for place in 0..aisle_size {
-    bit = u64(1) << place
-    if wanted & bit != 0 { shelf.mark(aisle * aisle_size + place, bit, edit marks) }
-  }
 }
 
 // Writes the pick's strips for some baskets. It writes whole blocks, so it leaves junk after them.

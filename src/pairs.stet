@@ -1,15 +1,20 @@
 // Finds the pairs of products that may be frequent. Most pairs are rare, so intersecting the lists
 // of every pair would be nearly all waste.
 //
-// A table of all pairs wouldn't fit in the cache. So the shelves are divided into spans, and a
-// product's pairs are counted for one span at a time. Each span has an allowance, and only what a
-// count has above that is kept. The allowances and what was kept add up to at least the true count,
-// so no frequent pair is missed. This is lossy counting. The few rare pairs that get through are
-// dropped once their baskets are known.
+// Pairs with a staple are counted exactly. A table of all the others wouldn't fit in the cache. So
+// the shelves are divided into spans, and a product's pairs are counted for one span at a time.
+// Each span has an allowance, and only what a count has above that is kept. The allowances and what
+// was kept add up to at least the true count, so no frequent pair is missed. This is lossy
+// counting. The few rare pairs that get through are dropped once their baskets are known.
 import parallel
 import cpu/simd512
 import ./index { Index, Product }
-import ./shelf { Shelf }
+import ./shelf { Shelf, aisle_size }
+import ./staples
+
+// The staples are the products of this many aisles.
+const staple_aisles = 2
+const staple_count = staple_aisles * aisle_size
 
 // A span is long enough that a pair which is just frequent should be on this many of its receipts.
 const least_per_span = 8
@@ -18,8 +23,8 @@ const least_per_span = 8
 const least_tasks = 8
 const most_parts = 32
 
-// The low 16 bits of a product. Products that share a tag are counted together, which can only
-// raise a count.
+// The low 16 bits of a product's rank after the staples. Products that share a tag are counted
+// together, which can only raise a count.
 type Tag = u16
 const tag_count = 1 << 16
 
@@ -30,17 +35,30 @@ const lanes = 32
 // order. That includes all that it does make one with. Only the roots get any.
 pub fn likely_partners(index: Index, roots: [Product]) -> List<List<Product>> {
   var partners = List.filled(index.sales.size, List<Product>())
-  if roots.is_empty() { return partners }
+  for aisle in 0..staple_aisles {
+    first = aisle * aisle_size
+    later = roots_after(roots, first)
+    for at, counts in staples.count_aisle(index, aisle, later) {
+      root = later[at]
+      for staple in first..min(first + aisle_size, root) {
+        if counts[staple - first] >= index.min_count { partners[root].push(u32(staple)) }
+      }
+    }
+  }
 
   spans = spans_of(index)
   allowed = spans.sum(span => span.allowance)
-  for (root, tag), excess in excesses(roots, spans) {
+  for (root, tag), excess in excesses(roots_after(roots, staple_count), spans) {
     if allowed + excess < index.min_count { continue }
-    for partner in Int(tag)..root by tag_count { partners[root].push(u32(partner)) }
+    for partner in staple_count + Int(tag)..root by tag_count { partners[root].push(u32(partner)) }
   }
 
   partners.parallel_each((_, edit list) => list.sort())
   partners
+}
+
+fn roots_after(roots: [Product], product: Int) -> [Product] {
+  roots[roots.partition_point(root => root <= product)..]
 }
 
 data Span { shelves: [Shelf], allowance: Int }
@@ -63,6 +81,7 @@ fn spans_of(index: Index) -> List<Span> {
 // Adds up what each root and tag have above the allowances. If there are few spans, several tasks
 // share each one's roots.
 fn excesses(roots: [Product], spans: [Span]) -> Map<(Product, Tag), Int> {
+  if roots.is_empty() { return Map() }
   shares = least_tasks.ceil_div(spans.size)
   parallel.fold(
     spans.size * shares,
@@ -79,17 +98,22 @@ fn excesses(roots: [Product], spans: [Span]) -> Map<(Product, Tag), Int> {
   )
 }
 
-// Puts the products back in their baskets, best seller first. So as a root goes into a basket, the
-// basket has just the better sellers.
+// Puts the other products back in their baskets, best seller first. So as a root goes into a
+// basket, the basket has just the better sellers.
 fn count_span(span: Span, roots: [Product], edit sums: Map<(Product, Tag), Int>) {
   last = roots.last() else return
   var refills = span.shelves.map(shelf => Refill.new(shelf, last + 1))
-  var counts = List.filled(min(Int(last), tag_count), u32(0))
+  var counts = List.filled(min(last - staple_count, tag_count), u32(0))
   var met = List<Tag>(), above = List<Tag>(), next_root = 0
-  for product in 0..=Int(last) {
+  for product in staple_count..=Int(last) {
     var size = 0
     for number, shelf in span.shelves {
-      size = refills[number].put_back(u16.wrap(product), shelf.baskets_of(product), edit met, size)
+      size = refills[number].put_back(
+        u16.wrap(product - staple_count),
+        shelf.baskets_of(product),
+        edit met,
+        size,
+      )
     }
 
     if product != roots[next_root] { continue }
@@ -100,8 +124,8 @@ fn count_span(span: Span, roots: [Product], edit sums: Map<(Product, Tag), Int>)
     }
 
     above.clear()
-    if size > product / lanes {
-      counts.first_items(product).fill(0)
+    if size > (product - staple_count) / lanes {
+      counts.first_items(product - staple_count).fill(0)
     } else {
       for tag in met[..size] { counts[tag] = 0 }
     }
@@ -122,10 +146,10 @@ data Place { start: u32 = 0, end: u32 = 0 }
 // One shelf's baskets, as they're refilled. A vector of padding follows the contents.
 type Refill { places: List<Place>, contents: List<Tag> }
 
-// Makes room for the products before `end`.
+// Makes room for the products from the staples up to `end`.
 fn Refill.new(shelf: Shelf, end: Int) -> Refill {
   var places = List.filled(shelf.size, Place {}), size: u32 = 0
-  for basket in shelf.baskets_of_range(0, end) { places[basket].end += 1 }
+  for basket in shelf.baskets_of_range(staple_count, end) { places[basket].end += 1 }
   for edit place in places {
     start = size
     size += place.end

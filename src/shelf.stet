@@ -12,6 +12,9 @@ pub type Basket = u16
 pub const end_of_list = 0xffff
 pub const capacity = end_of_list
 
+// An aisle is a run of as many products as a word has bits. The first has the best sellers.
+pub const aisle_size = 64
+
 // How many baskets fit in a vector.
 const lanes = 32
 
@@ -150,7 +153,12 @@ pub inline fn Shelf.baskets_of_range(self, first: Int, end: Int) -> [Basket] {
   @baskets[@bounds[first]..@bounds[end]]
 }
 
-// Flips one bit in the mark of each basket that has the product.
-pub fn Shelf.mark(self, product: Int, bit: u64, edit marks: [u64]) {
-  for basket in @baskets_of(product) { marks[basket] ^= bit }
+// Flips bit n in the mark of each basket that has the aisle's product n, for each bit of `wanted`.
+pub fn Shelf.mark_aisle(self, aisle: Int, wanted: u64, edit marks: [u64]) {
+  first = aisle * aisle_size
+  for product in first..min(first + aisle_size, @bounds.size - 1) {
+    bit = wanted & (u64(1) << (product - first))
+    if bit == 0 { continue }
+    for basket in @baskets_of(product) { marks[basket] ^= bit }
+  }
 }

@@ -1,0 +1,57 @@
+// Counts how often each product sells with each of the very best sellers. Most pairs on a receipt
+// have one of those, and a vector counts a whole aisle of them at once.
+import parallel
+import cpu/simd512
+import ./index { Index, Product }
+import ./shelf { Basket, aisle_size }
+
+// The shelves are divided into at most this many parts, whose tables may take this much in all.
+const most_parts = 16
+const most_table_bytes = 64 << 20
+
+// A byte can count this many baskets.
+const most_in_a_byte = 255
+
+// For each of an aisle's products, the number of receipts that it shares with some root.
+pub type Counts = [u32; aisle_size]
+
+// Returns the counts for each of the roots.
+pub fn count_aisle(index: Index, aisle: Int, roots: [Product]) -> List<Counts> {
+  if roots.is_empty() { return [] }
+  parts = (most_table_bytes / (4 * aisle_size * roots.size)).clamp(1, most_parts)
+  parallel.fold(
+    index.shelves.size,
+    parts,
+    List<Counts>.filled(roots.size, [0; aisle_size]),
+    (edit table, number) => count_shelf(index.shelves[number], aisle, roots, edit table),
+    (edit table, take more) => {
+      for at, counts in more {
+        for k in 0..aisle_size { table[at][k] += counts[k] }
+      }
+    },
+  )
+}
+
+simd fn count_shelf(shelf: shelf.Shelf, aisle: Int, roots: [Product], edit table: [Counts]) {
+  simd512.enable()
+  var marks = List.filled(shelf.size, u64(0))
+  shelf.mark_aisle(aisle, u64.max_value(), edit marks)
+  for at, root in roots {
+    for baskets in shelf.baskets_of(root).chunks(most_in_a_byte) {
+      add_marks(baskets, marks, edit table[at])
+    }
+  }
+}
+
+// The sums can't wrap, since there are few enough baskets here, and under 2^32 in all.
+inline fn add_marks(baskets: [Basket], marks: [u64], edit counts: Counts) {
+  var sums = [u8(0); aisle_size]
+  for basket in baskets {
+    mark = marks[basket]
+    for k in 0..aisle_size {
+      sums[k] = if (mark >> k) & 1 != 0 { sums[k] +% 1 } else { sums[k] }
+    }
+  }
+
+  for k in 0..aisle_size { counts[k] = counts[k] +% u32(sums[k]) }
+}
