@@ -93,6 +93,7 @@ fn Parser.add_line(edit self, line: [u8]) {
 // The scanner knows most tokens, and only the fields with the others are read.
 fn Parser.add_lines(edit self, lines: [u8]) {
   @scanner.scan(lines)
+  @scanner.prefetch_spares()
   var done = 0
   for number in 0..@scanner.unknown_count {
     token = @scanner.unknown(number)

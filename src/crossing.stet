@@ -65,12 +65,20 @@ fn cross(shelf: Shelf, aisles: [[Pick]]) -> Rows {
     }
   }
 
-  var bytes = List.filled(size + block_rows, u8(0)), number = 0
+  var bytes = List.filled(size + block_rows, u8(0)), number = 0, is_clear = true
   var marks = List.filled(shelf.size, u64(0)), words = List.filled(shelf.size + block_rows, u64(0))
   for picks in aisles {
+    aisle = picks[0].aisle
     var wanted: u64 = 0
     for pick in picks { wanted |= pick.wanted }
-    shelf.mark_aisle(picks[0].aisle, wanted, edit marks)
+    is_sparse = wanted.count_ones() * shelf.baskets_of(aisle * aisle_size).size < shelf.size / 4
+    if is_sparse {
+      if not is_clear { marks.fill(0) }
+      shelf.flip_marks(aisle, wanted, edit marks)
+    } else {
+      shelf.mark_aisle(aisle, wanted, edit marks)
+    }
+
     for pick in picks {
       write_strips(
         pick,
@@ -82,13 +90,8 @@ fn cross(shelf: Shelf, aisles: [[Pick]]) -> Rows {
       number += 1
     }
 
-    // Marking a product again takes its marks off, which is quicker if there are few.
-    first = picks[0].aisle * aisle_size
-    if wanted.count_ones() * shelf.baskets_of(first).size < shelf.size / 8 {
-      shelf.mark_aisle(picks[0].aisle, wanted, edit marks)
-    } else {
-      marks.fill(0)
-    }
+    if is_sparse { shelf.flip_marks(aisle, wanted, edit marks) }
+    is_clear = is_sparse
   }
 
   Rows { bounds, bytes }

@@ -6,6 +6,7 @@
 // Each span has an allowance, and only what a count has above that is kept. The allowances and what
 // was kept add up to at least the true count, so no frequent pair is missed. This is lossy
 // counting. The few rare pairs that get through are dropped once their baskets are known.
+import hint
 import parallel
 import cpu/simd512
 import ./index { Index, Product }
@@ -103,14 +104,18 @@ fn excesses(roots: [Product], spans: [Span]) -> Map<(Product, Tag), Int> {
 fn count_span(span: Span, roots: [Product], edit sums: Map<(Product, Tag), Int>) {
   last = roots.last() else return
   var refills = span.shelves.map(shelf => Refill.new(shelf, last + 1))
-  var counts = List.filled(min(last - staple_count, tag_count), u32(0))
-  var met = List<Tag>(), above = List<Tag>(), next_root = 0
+  var met = List<Tag>.filled(refills.sum(refill => refill.contents.size), 0), above = List<Tag>()
+  var counts = List.filled(tag_count, u32(0)), next_root = 0
   for product in staple_count..=Int(last) {
     var size = 0
     for number, shelf in span.shelves {
-      size = refills[number].put_back(
-        u16.wrap(product - staple_count),
+      edit refill = refills[number]
+      tag = u16.wrap(product - staple_count)
+      size = put_back(
+        tag,
         shelf.baskets_of(product),
+        edit refill.places,
+        edit refill.contents,
         edit met,
         size,
       )
@@ -134,9 +139,15 @@ fn count_span(span: Span, roots: [Product], edit sums: Map<(Product, Tag), Int>)
 
 // Lists in `above` the tags that it counts more than `allowance` times.
 fn count_tags(tags: [Tag], allowance: Int, edit counts: [u32], edit above: List<Tag>) {
+  require counts.size == tag_count
+
   for tag in tags {
-    if counts[tag] == allowance { above.push(tag) }
-    counts[tag] += 1
+    count = counts[tag]
+    counts[tag] = count + 1
+    if count == allowance {
+      hint.cold_path()
+      above.push(tag)
+    }
   }
 }
 
@@ -162,25 +173,35 @@ fn Refill.new(shelf: Shelf, end: Int) -> Refill {
 // Adds a tag to some baskets. What they had before goes into `met` from `start` on, and this
 // returns where that ends. A basket's size can't be predicted, so it copies whole vectors, and lets
 // the next basket overwrite the excess.
-simd fn Refill.put_back(
-  edit self,
+simd fn put_back(
   tag: Tag,
   baskets: [shelf.Basket],
-  edit met: List<Tag>,
+  edit places: [Place],
+  edit contents: [Tag],
+  edit met: [Tag],
   start: Size,
 ) -> Size {
+  require contents.size <= u32.max_value()
+
   simd512.enable()
-  var size = start
+  var size: Int = start
   for basket in baskets {
-    Place { start: from, end } = @places[basket]
-    @places[basket].end = end + 1
-    had = Int(end) - from
-    if met.size < size + had + lanes { met.grow_to(2 * (size + had + lanes), 0) }
-    met[size..size + lanes].copy_from(@contents[from..from + lanes])
-    if had > lanes { met[size..size + had].copy_from(@contents[from..end]) }
-    @contents[end] = tag
-    size += had
+    Place { start: from, end } = places[basket]
+    copy_vector(contents[from..from + lanes], edit met[size..size + lanes])
+    for offset in lanes..Int(end) - from by lanes {
+      copy_vector(contents[from + offset..][..lanes], edit met[size + offset..][..lanes])
+    }
+
+    contents[end] = tag
+    places[basket].end = end + 1
+    size += Int(end) - from
   }
 
   size
+}
+
+inline fn copy_vector(from: [Tag], edit to: [Tag]) {
+  require from.size == lanes, to.size == lanes
+
+  for k in 0..lanes { to[k] = from[k] }
 }

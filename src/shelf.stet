@@ -15,6 +15,9 @@ pub const capacity = end_of_list
 // An aisle is a run of as many products as a word has bits. The first has the best sellers.
 pub const aisle_size = 64
 
+// This many marks fit in the nearest cache.
+const marks_per_tile = 2048
+
 // How many baskets fit in a vector.
 const lanes = 32
 
@@ -40,7 +43,7 @@ pub fn Sorter.new() -> Sorter { Sorter {} }
 pub fn Sorter.sort(edit self, purchases: [Purchase], product_count: Size) -> Delivery {
   @next.clear()
   @next.grow_to(product_count + 1, 0)
-  for purchase in purchases { @next[purchase >> 1] += 1 }
+  count_purchases(purchases, edit @next)
 
   @lists.grow_to(purchases.size + @next.size + lanes, 0)
   first = @next[0]
@@ -57,16 +60,29 @@ pub fn Sorter.sort(edit self, purchases: [Purchase], product_count: Size) -> Del
   Delivery { size, lists: copy @lists[first..first + kept] }
 }
 
+// No count can wrap, as they add up to the number of purchases.
+fn count_purchases(purchases: [Purchase], edit counts: [u32]) {
+  require purchases.size <= u32.max_value()
+
+  for purchase in purchases {
+    edit count = counts[purchase >> 1]
+    count = count +% 1
+  }
+}
+
 // Returns the number of baskets.
 fn scatter(purchases: [Purchase], edit next: [u32], edit lists: [Basket]) -> Size {
-  var basket: Basket = 0
+  require lists.size <= u32.max_value()
+
+  var basket: Size = 0
   for purchase in purchases {
-    edit at = next[purchase >> 1]
-    lists[at] = basket
-    at += 1
-    basket += u16(purchase & ends_line)
+    at = next[purchase >> 1]
+    lists[at] = u16.wrap(basket)
+    next[purchase >> 1] = at + 1
+    basket += purchase & ends_line
   }
 
+  if basket > capacity { panic("the lines fit on a shelf") }
   basket
 }
 
@@ -153,12 +169,52 @@ pub inline fn Shelf.baskets_of_range(self, first: Int, end: Int) -> [Basket] {
   @baskets[@bounds[first]..@bounds[end]]
 }
 
-// Flips bit n in the mark of each basket that has the aisle's product n, for each bit of `wanted`.
+// Gives each basket a mark, whose bit n says whether it has the aisle's product n. It leaves out
+// the products that aren't bits of `wanted`.
 pub fn Shelf.mark_aisle(self, aisle: Int, wanted: u64, edit marks: [u64]) {
-  first = aisle * aisle_size
-  for product in first..min(first + aisle_size, @bounds.size - 1) {
-    bit = wanted & (u64(1) << (product - first))
-    if bit == 0 { continue }
+  require marks.size == @size
+
+  var rests = List<(u64, [Basket])>()
+  for product in @products_in(aisle, wanted) {
+    rests.push((u64(1) << (product % aisle_size), @baskets_of(product)))
+  }
+
+  for first in 0..@size by marks_per_tile {
+    edit tile = marks[..min(first + marks_per_tile, @size)]
+    tile[first..].fill(0)
+    for edit rest in rests {
+      done = mark_while_inside(rest.1, rest.0, edit tile)
+      rest.1 = rest.1[done..]
+      for ahead in 0..done + lanes by lanes { rest.1.prefetch(ahead) }
+    }
+  }
+}
+
+// Returns how many baskets it has marked.
+inline fn mark_while_inside(baskets: [Basket], bit: u64, edit marks: [u64]) -> Size {
+  for done, basket in baskets {
+    if basket >= marks.size { return done }
+    marks[basket] |= bit
+  }
+
+  baskets.size
+}
+
+// Flips the bits that `mark_aisle` would set, which is quicker if there are few.
+pub fn Shelf.flip_marks(self, aisle: Int, wanted: u64, edit marks: [u64]) {
+  for product in @products_in(aisle, wanted) {
+    bit = u64(1) << (product % aisle_size)
     for basket in @baskets_of(product) { marks[basket] ^= bit }
   }
+}
+
+fn Shelf.products_in(self, aisle: Int, wanted: u64) -> List<u32> {
+  var products = List<u32>(), rest = wanted
+  while rest != 0 {
+    product = aisle * aisle_size + rest.trailing_zeros()
+    if product < @bounds.size - 1 { products.push(u32(product)) }
+    rest = masks.clear_first_set_bit(rest)
+  }
+
+  products
 }

@@ -38,6 +38,8 @@ type Window {
   text: [u8; 65_536 + key_bytes] = [0; 65_536 + key_bytes],
   marks: [u16; room] = [0; room],
   kinds: [u8; room] = [0; room],
+  hashes: [u64; room] = [0; room],
+  highs: [u64; room] = [0; room],
   purchases: [Purchase; room] = [0; room],
   unknown: [u32; room] = [0; room],
 }
@@ -75,6 +77,7 @@ pub fn Scanner.scan(edit self, lines: [u8]) {
   window.text[1..1 + lines.size].copy_from(lines)
   window.text[1 + lines.size..1 + lines.size + 64].fill(0)
   (@token_count, @line_count) = window.find_marks(1 + lines.size)
+  window.make_keys(@token_count, @slots)
   window.look_up(@token_count, @slots)
   @unknown_count = window.make_purchases(@token_count)
 }
@@ -120,38 +123,45 @@ inline fn Key.value_in(self, high: u64, rest: u64) -> u64 {
   if (high == @high) & (value < slot_count) { value } else { 0 }
 }
 
-// Leaves each token's value in `purchases`, if it's in its own slot, and otherwise 0.
-simd fn Window.look_up(edit self, count: Size, slots: [Slot]) {
+// Works out each token's key, and starts to fetch its slot.
+simd fn Window.make_keys(edit self, count: Size, slots: [Slot]) {
   require count <= window_bytes, slots.size == slot_count
 
   simd512.enable()
   simd.enable_gathers()
   for first in 0..count by lanes {
-    var low = [u64(0); lanes], high = [u64(0); lanes], hashes = [u64(0); lanes]
+    var low = [u64(0); lanes], high = [u64(0); lanes]
     for k in 0..lanes { low[k] = @text.load_le64(@marks[first + k]) }
     for k in 0..lanes { high[k] = @text.load_le64(Int(@marks[first + k]) + 8) }
     for k in 0..lanes { @kinds[first + k] = u8.wrap(low[k]) }
     for k in 0..lanes {
       key = key_of(low[k], high[k], u64(@marks[first + k + 1]) -% u64(@marks[first + k]))
-      (hashes[k], high[k]) = (key.hash, key.high)
+      (@hashes[first + k], @highs[first + k]) = (key.hash, key.high)
     }
 
-    var slot_high = [u64(0); lanes], slot_rest = [u64(0); lanes]
-    for k in 0..lanes {
-      slot_high[k] = slots[Key { hash: hashes[k], high: 0 }.home()][0]
-    }
-
-    for k in 0..lanes {
-      slot_rest[k] = slots[Key { hash: hashes[k], high: 0 }.home()][1]
-    }
-
-    for k in 0..lanes {
-      key = Key { hash: hashes[k], high: high[k] }
-      @purchases[first + k] = u32.wrap(key.value_in(slot_high[k], slot_rest[k]))
+    if first >= 4 * lanes {
+      for k in 0..lanes { slots.prefetch(@key(first - 4 * lanes + k).home()) }
     }
   }
 
   @kinds[count] = '\n'
+}
+
+inline fn Window.key(self, token: Int) -> Key { Key { hash: @hashes[token], high: @highs[token] } }
+
+// Leaves each token's value in `purchases`, if it's in its own slot, and otherwise 0.
+simd fn Window.look_up(edit self, count: Size, slots: [Slot]) {
+  require count <= window_bytes, slots.size == slot_count
+
+  simd512.enable()
+  for first in 0..count by lanes {
+    var high = [u64(0); lanes], rest = [u64(0); lanes]
+    for k in 0..lanes { high[k] = slots[@key(first + k).home()][0] }
+    for k in 0..lanes { rest[k] = slots[@key(first + k).home()][1] }
+    for k in 0..lanes {
+      @purchases[first + k] = u32.wrap(@key(first + k).value_in(high[k], rest[k]))
+    }
+  }
 }
 
 // Turns the values into purchases. Lists the unknown tokens, and returns how many there are. One
@@ -211,7 +221,11 @@ pub inline fn Scanner.field_around(self, token: Size) -> Field {
 inline fn Window.key_for(self, token: Int) -> Key? {
   (start, end) = (@marks[token], @marks[token + 1])
   if end - start > key_bytes or (@kinds[token] == '*' and @kinds[token + 1] == '*') { return none }
-  key_of(@text.load_le64(start), @text.load_le64(Int(start) + 8), end - start)
+  @key(token)
+}
+
+pub fn Scanner.prefetch_spares(self) {
+  for token in @window.unknown[..@unknown_count] { @spares.prefetch(@window.key(token).spare()) }
 }
 
 // Looks for an unknown token among the spares, and returns true if it's known now.
