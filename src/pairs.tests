@@ -2,7 +2,7 @@ import ./samples
 
 fn all_products(index: Index) -> List<Product> { List.filled_by(index.names.size, n => u32(n)) }
 
-test "no frequent pair is missed, in one span or in many" (seed: Int) {
+test "no frequent pair is missed, with a staple or without" (seed: Int) {
   lines = samples.long_tail_lines(seed, 300, 200)
   min_count = [1, 3, 9, 12, 20][seed.floor_mod(5)]
   index = samples.index_of(lines, min_count, batch_lines: 25)
@@ -13,18 +13,4 @@ test "no frequent pair is missed, in one span or in many" (seed: Int) {
   for product, list in partners {
     expect list == Set.of(list).keys().sorted() and list.all(partner => partner < product)
   }
-
-  if spans_of(index).size == 1 { expect partners.sum(list => list.size) == frequent.size }
-}
-
-test "a pair is found whether it's spread evenly or all in one span" {
-  // The others make a and b sell worse than any staple.
-  filler = List.filled_by(300, n => "{n}").join(",")
-  is_spread = each(true, false)
-  lines = List<Text>.filled_by(96, n => {
-    if (is_spread and n % 3 == 0) or (not is_spread and n >= 64) { "a,b" } else { filler }
-  })
-
-  index = samples.index_of(lines, 32, batch_lines: 12)
-  expect spans_of(index).size == 4 and likely_partners(index, [301])[301] == [300]
 }

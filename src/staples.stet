@@ -3,7 +3,11 @@
 import parallel
 import cpu/simd512
 import ./index { Index, Product }
-import ./shelf { Basket, aisle_size }
+import ./shelf { Basket, Shelf, aisle_size }
+
+// The staples are the products of this many aisles.
+pub const staple_aisles = 2
+pub const staple_count = staple_aisles * aisle_size
 
 // The shelves are divided into at most this many parts, whose tables may take this much in all.
 const most_parts = 16
@@ -17,13 +21,25 @@ pub type Counts = [u32; aisle_size]
 
 // Returns the counts for each of the roots.
 pub fn count_aisle(index: Index, aisle: Int, roots: [Product]) -> List<Counts> {
-  if roots.is_empty() { return [] }
-  parts = (most_table_bytes / (4 * aisle_size * roots.size)).clamp(1, most_parts)
+  sum_over_shelves(
+    index,
+    roots.size,
+    (shelf, edit table) => count_shelf(shelf, aisle, roots, edit table),
+  )
+}
+
+// Returns a table that `add` has added each shelf to.
+pub inline fn sum_over_shelves(
+  index: Index,
+  rows: Size,
+  add: pure fn(Shelf, edit [Counts]),
+) -> List<Counts> {
+  if rows == 0 { return [] }
   parallel.fold(
     index.shelves.size,
-    parts,
-    List<Counts>.filled(roots.size, [0; aisle_size]),
-    (edit table, number) => count_shelf(index.shelves[number], aisle, roots, edit table),
+    (most_table_bytes / (4 * aisle_size * rows)).clamp(1, most_parts),
+    List<Counts>.filled(rows, [0; aisle_size]),
+    (edit table, number) => add(index.shelves[number], edit table),
     (edit table, take more) => {
       for at, counts in more {
         for k in 0..aisle_size { table[at][k] += counts[k] }
@@ -32,26 +48,25 @@ pub fn count_aisle(index: Index, aisle: Int, roots: [Product]) -> List<Counts> {
   )
 }
 
-simd fn count_shelf(shelf: shelf.Shelf, aisle: Int, roots: [Product], edit table: [Counts]) {
+simd fn count_shelf(shelf: Shelf, aisle: Int, roots: [Product], edit table: [Counts]) {
   simd512.enable()
   var marks = List.filled(shelf.size, u64(0))
   shelf.mark_aisle(aisle, u64.max_value(), edit marks)
-  for at, root in roots {
-    for baskets in shelf.baskets_of(root).chunks(most_in_a_byte) {
-      add_marks(baskets, marks, edit table[at])
-    }
-  }
+  for at, root in roots { add_marks(shelf.baskets_of(root), marks, edit table[at]) }
 }
 
-// The sums can't wrap, since there are few enough baskets here, and under 2^32 in all.
-inline fn add_marks(baskets: [Basket], marks: [u64], edit counts: Counts) {
-  var sums = [u8(0); aisle_size]
-  for basket in baskets {
-    mark = marks[basket]
-    for k in 0..aisle_size {
-      sums[k] = if (mark >> k) & 1 != 0 { sums[k] +% 1 } else { sums[k] }
+// Counts each bit of the baskets' marks. The sums can't wrap, since a byte gets few enough baskets,
+// and there are under 2^32 in all.
+pub inline fn add_marks(baskets: [Basket], marks: [u64], edit counts: Counts) {
+  for some_baskets in baskets.chunks(most_in_a_byte) {
+    var sums = [u8(0); aisle_size]
+    for basket in some_baskets {
+      mark = marks[basket]
+      for k in 0..aisle_size {
+        sums[k] = if (mark >> k) & 1 != 0 { sums[k] +% 1 } else { sums[k] }
+      }
     }
-  }
 
-  for k in 0..aisle_size { counts[k] = counts[k] +% u32(sums[k]) }
+    for k in 0..aisle_size { counts[k] = counts[k] +% u32(sums[k]) }
+  }
 }
