@@ -2,6 +2,7 @@
 import random
 import ./batch { Batch }
 import ./combinations { Combinations }
+import ./grid { Grid }
 import ./index { Index, Product }
 import ./receipts { Receipts }
 
@@ -83,4 +84,19 @@ pub fn named(index: Index, found: Combinations) -> List<(List<Text>, Int)> {
   listed(found)
     .map(((products, count)) => (products.map(product => index.names[product]).sorted(), count))
     .sorted()
+}
+
+// Each row is a number, whose bits are its columns.
+pub fn grid_of(rows: [Int], strips: Size) -> Grid {
+  var grid = Grid.new(rows.size, strips)
+  for strip in 0..strips {
+    for at, row in rows { grid.strip(strip)[at] = u8.wrap(row >> (8 * strip)) }
+  }
+
+  grid
+}
+
+pub fn random_rows(seed: Int) -> List<Int> {
+  var rng = random.new(seed)
+  List.filled_by([1, 63, 64, 65, 512, 513, 1000][rng.below(7)], _ => rng.below(1 << 24))
 }

@@ -10,32 +10,40 @@
 // - A tree knows nothing of worse sellers than its root. If one of those is in all of the baskets,
 //   `Combinations.into_report` drops the combination.
 import masks
-import cpu/simd512
 import ./combinations { Combinations }
 import ./crossing { Partner }
-import ./grid { Column, Grid, PairCounts, block_rows }
+import ./bitmaps { Bitmaps, PairCounts }
+import ./grid { Column, Grid, block_rows }
 import ./index { Product }
 
 // What a child costs however few its baskets are, in the units of `Branch.work_for`.
 const work_per_child = 256
 
-// `column` is in its branch's grid, and `root_column` is in the root's.
-data Candidate { product: Product, count: u32, column: Column, root_column: Column }
+// Where a product is in a Sheet.
+data Place { column: Column, bitmap: u32 }
+
+// `place` is in its branch's sheet, and `root_place` is in the root's.
+data Candidate { product: Product, count: u32, place: Place, root_place: Place }
+
+// Some products' baskets among those of one combination, both as a grid and as bitmaps.
+type Sheet { grid: Grid, bitmaps: Bitmaps }
 
 // Some columns of one strip.
 data Columns { strip: u32, bits: u8 }
 
-// What a branch needs of the root's grid. Its baskets are the rows that have all of `chosen`, and
+// What a branch needs of the root's sheet. Its baskets are the rows that have all of `chosen`, and
 // none comes before `first_block`. `passed_over` has the products that might be in them all.
-type Lineage { chosen: List<Column> = [], passed_over: List<Columns> = [], first_block: Size = 0 }
+type Lineage { chosen: List<u32> = [], passed_over: List<Columns> = [], first_block: Size = 0 }
 
-// `grid` has a row for each basket of the combination, whose products are in ascending order.
+// The products are in ascending order. The sheet may be an ancestor's, and then `inside` says which
+// of its rows are the combination's baskets.
 pub type Branch {
   products: List<Product>,
   candidates: List<Candidate>,
-  grid: Frozen<Grid>,
+  sheet: Frozen<Sheet>,
+  inside: List<u64>? = none,
   pair_counts: PairCounts,
-  root_grid: Frozen<Grid>,
+  root_sheet: Frozen<Sheet>,
   lineage: Lineage,
   min_count: Int,
 }
@@ -50,26 +58,31 @@ pub fn Branch.of_root(
   edit found: Combinations,
 ) -> Branch? {
   var products: List<Product> = [root]
-  var candidates = partners.map(each => Candidate {
-    product: each.product,
-    count: each.count,
-    column: each.column,
-    root_column: each.column,
+  var candidates = partners.map(each => {
+    place = Place { column: each.column, bitmap: 0 }
+    Candidate { product: each.product, count: each.count, place, root_place: place }
   })
 
   settle(edit products, count, edit candidates, edit found)
   if candidates.is_empty() { return none }
-  pair_counts = grid.pair_counts(candidates.map(each => each.column))
-  shared = Frozen.of(grid)
+  (sheet, pair_counts) = sheet_for(grid, edit candidates)
+  for edit each in candidates { each.root_place = each.place }
   Branch {
     products,
     candidates,
-    grid: shared,
+    sheet,
     pair_counts,
-    root_grid: shared,
+    root_sheet: sheet,
     lineage: Lineage {},
     min_count,
   }
+}
+
+// Gives each candidate a bitmap.
+fn sheet_for(take grid: Grid, edit candidates: [Candidate]) -> (Frozen<Sheet>, PairCounts) {
+  (bitmaps, pair_counts) = Bitmaps.of_columns(grid, candidates.map(each => each.place.column))
+  for number, edit each in candidates { each.place.bitmap = u32(number) }
+  (Frozen.of(Sheet { grid, bitmaps }), pair_counts)
 }
 
 // Moves the candidates that are in all of the baskets into the combination, and records it. The
@@ -97,7 +110,7 @@ pub fn Branch.child_count(self) -> Size { @candidates.size }
 pub fn Branch.child(self, at: Int, edit found: Combinations) -> Branch? {
   added = @candidates[at]
   if any earlier in 0..at { @pair_counts.get(earlier, at) == added.count } { return none }
-  first_block = try @lineage.first_block_unless_covered(@root_grid.value, added.root_column)
+  first_block = try @lineage.first_block_unless_covered(@root_sheet.value, added.root_place.bitmap)
 
   var products = @products + [added.product], candidates = List<Candidate>()
   for later in at + 1..@candidates.size {
@@ -108,36 +121,52 @@ pub fn Branch.child(self, at: Int, edit found: Combinations) -> Branch? {
   settle(edit products, added.count, edit candidates, edit found)
   if candidates.is_empty() { return none }
 
+  var sheet = @sheet, inside: List<u64>? = none, pair_counts = PairCounts.empty()
+
   // A lone candidate has its count already, and nothing to be intersected with.
-  grid = if candidates.size == 1 {
-    @grid
-  } else {
-    Frozen.of(@grid.within(added.column, added.count, renumber_strips(edit candidates)))
+  if candidates.size > 1 {
+    own = @sheet.bitmaps.get(added.place.bitmap)
+    baskets = if @inside is some(rows) { bitmaps.intersection(rows, own) } else { copy own }
+    if deserves_a_sheet(candidates.size, added.count, @sheet.grid.blocks * block_rows) {
+      grid = @sheet.grid.within(baskets, added.count, renumber_strips(edit candidates))
+      (sheet, pair_counts) = sheet_for(grid, edit candidates)
+    } else {
+      pair_counts = @sheet.bitmaps.pair_counts(candidates.map(each => each.place.bitmap), baskets)
+      inside = baskets
+    }
   }
 
+  lineage = @lineage_of(at, first_block)
   Branch {
     products,
-    pair_counts: grid.pair_counts(candidates.map(each => each.column)),
     candidates,
-    grid,
-    root_grid: @root_grid,
-    lineage: @lineage_of(at, first_block),
+    sheet,
+    inside,
+    pair_counts,
+    root_sheet: @root_sheet,
+    lineage,
     min_count: @min_count,
   }
+}
+
+// A sheet of its own costs as much as dozens of intersections. It pays if there are enough
+// candidates to make that many, and if it leaves out enough rows to make them cheaper.
+fn deserves_a_sheet(candidates: Size, count: u32, rows: Size) -> Bool {
+  candidates >= 4 and rows > 512 and (candidates - 3) * (rows - count) > 2 * count + rows / 2
 }
 
 // Estimates the work of making a child, as the number of vectors that are read.
 pub fn Branch.work_for(self, at: Int) -> Int {
   later = @candidates.size - at
-  work_per_child + later * (@grid.blocks / 4 + later * (1 + @candidates[at].count / 1024))
+  work_per_child + later * (@sheet.grid.blocks / 8 + later * (1 + @candidates[at].count / 1024))
 }
 
 // Returns the strips that the candidates are in, and makes their columns count only those.
 fn renumber_strips(edit candidates: [Candidate]) -> List<u32> {
-  var strips = candidates.map(each => each.column.strip).sorted()
+  var strips = candidates.map(each => each.place.column.strip).sorted()
   strips.dedup()
   for edit each in candidates {
-    each.column.strip = u32(strips.partition_point(strip => strip < each.column.strip))
+    each.place.column.strip = u32(strips.partition_point(strip => strip < each.place.column.strip))
   }
 
   strips
@@ -148,7 +177,7 @@ fn Branch.lineage_of(self, at: Int, first_block: Size) -> Lineage {
   var passed_over = copy @lineage.passed_over
   for earlier in 0..at {
     if @pair_counts.get(earlier, at) < @min_count { continue }
-    Column { strip, bit } = @candidates[earlier].root_column
+    Column { strip, bit } = @candidates[earlier].root_place.column
     place = passed_over.partition_point(each => each.strip < strip)
     if passed_over.get(place)?.strip != strip {
       passed_over.insert(place, Columns { strip, bits: 0 })
@@ -157,20 +186,23 @@ fn Branch.lineage_of(self, at: Int, first_block: Size) -> Lineage {
     passed_over[place].bits |= bit
   }
 
-  Lineage { chosen: @lineage.chosen + [@candidates[at].root_column], passed_over, first_block }
+  Lineage {
+    chosen: @lineage.chosen + [@candidates[at].root_place.bitmap],
+    passed_over,
+    first_block,
+  }
 }
 
-// Looks at the baskets that have the added column too. Returns none if a product that was passed
+// Looks at the baskets that have the added bitmap too. Returns none if a product that was passed
 // over is in them all, which the first few usually rule out. Otherwise returns a block that none of
 // them comes before.
-simd fn Lineage.first_block_unless_covered(self, root_grid: Grid, added: Column) -> Size? {
-  simd512.enable()
+fn Lineage.first_block_unless_covered(self, root: Sheet, added: u32) -> Size? {
   if @passed_over.is_empty() { return @first_block }
 
-  var suspects = copy @passed_over, first_block = root_grid.blocks
-  for block in @first_block..root_grid.blocks {
-    var rows = root_grid.word(added, block)
-    for column in @chosen { rows &= root_grid.word(column, block) }
+  var suspects = copy @passed_over, first_block = root.grid.blocks
+  for block in @first_block..root.grid.blocks {
+    var rows = root.bitmaps.get(added)[block]
+    for number in @chosen { rows &= root.bitmaps.get(number)[block] }
     while rows != 0 {
       first_block = min(first_block, block)
       row = block * block_rows + rows.trailing_zeros()
@@ -178,7 +210,7 @@ simd fn Lineage.first_block_unless_covered(self, root_grid: Grid, added: Column)
       var left = 0
       for at in 0..suspects.size {
         Columns { strip, bits } = suspects[at]
-        suspects[left] = Columns { strip, bits: bits & root_grid.byte(strip, row) }
+        suspects[left] = Columns { strip, bits: bits & root.grid.byte(strip, row) }
         left += Int(suspects[left].bits != 0)
       }
 
