@@ -5,15 +5,16 @@
 // their remaining children is a new job, for any thread, and may be split again in the same way.
 import parallel
 import ./combinations { Combinations }
-import ./index { Index, Product }
 import ./crossing { Crossing }
-import ./pairs
+import ./index { Index, Product }
+import ./pairs { Likely }
 import ./search { Branch }
 
 // About a millisecond, in the units of `Branch.work_for`.
 const default_job_work = 1 << 20
 
-// A group of roots may take this much memory, or a byte for every two purchases if that's more.
+// A group of roots may take this much memory, or what the index has freed, or a byte for every two
+// purchases, whichever is most.
 const least_group_bytes = 16 << 20
 
 type Job = root(Product) | child(Frozen<Branch>, Int)
@@ -34,36 +35,36 @@ pub fn find_combinations(
   job_work: Int = default_job_work,
   group_bytes: Int? = none,
 ) -> Combinations {
+  search_all(index, threads, job_work, group_bytes).into_report()
+}
+
+fn search_all(index: Index, threads: Int, job_work: Int, group_bytes: Int?) -> Combinations {
   roots = index.roots()
-  partners = pairs.likely_partners(index, roots)
-  room = group_bytes else max(least_group_bytes, index.sales.sum(count => Int(count)) / 2)
-  var progress = Progress {}
-  for group in groups_of(index, roots, partners, room) {
-    crossed = Crossing.new(index, group, partners)
+  likely = pairs.likely_partners(index, roots)
+  purchases = index.sales.sum(count => Int(count))
+  room = group_bytes else max(least_group_bytes, max(index.freed_bytes, purchases / 2))
+  var progress = Progress {}, crossed = Crossing.new(index)
+  for group in groups_of(index, roots, likely, room) {
+    crossed.cross(index, group, likely)
     done = parallel.work_through(
       Agenda { roots: group.reversed(), progress },
       at_once: threads,
       next: (edit agenda) => agenda.take_job(),
-      run: (take job) => job.run(index, crossed, job_work),
+      run: (take job) => job.run(index, likely, crossed, job_work),
       finish: (edit agenda, take finished) => agenda.finish(finished),
     )
 
     progress = take done.progress
   }
 
-  (take progress.found).into_report()
+  take progress.found
 }
 
 // The roots' bitmaps can be larger than all of the lists, so they're made a group at a time.
-fn groups_of(
-  index: Index,
-  roots: [Product],
-  partners: [List<Product>],
-  room: Int,
-) -> List<List<Product>> {
+fn groups_of(index: Index, roots: [Product], likely: [Likely], room: Int) -> List<List<Product>> {
   var groups = List<List<Product>>(), used = 0
   for root in roots {
-    bytes = crossing.bytes_for(index, root, partners[root])
+    bytes = crossing.bytes_for(index, root, likely[root])
     if groups.is_empty() or used + bytes > room {
       groups.push([])
       used = 0
@@ -96,12 +97,18 @@ fn Progress.take_job(edit self) -> Job? {
 }
 
 // Explores depth first, until nothing is left or it has done `work_limit` of work.
-fn Job.run(take self, index: Index, crossed: Crossing, work_limit: Int) -> Progress {
+fn Job.run(
+  take self,
+  index: Index,
+  likely: [Likely],
+  crossed: Crossing,
+  work_limit: Int,
+) -> Progress {
   var progress = Progress {}, work = 0, job = self
   loop {
     (grown, cost) = match job {
       :root(product) => {
-        (partners, grid) = crossed.grid_of(index, product)
+        (partners, grid) = crossed.grid_of(product, likely[product], index.min_count)
         count = index.sales[product]
         found = Branch.of_root(product, count, partners, grid, index.min_count, edit progress.found)
         (found, Int(count))

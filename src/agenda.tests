@@ -2,8 +2,11 @@ import random
 import ./model
 import ./samples
 
-fn cross_all(index: Index) -> Crossing {
-  Crossing.new(index, index.roots(), pairs.likely_partners(index, index.roots()))
+fn cross_all(index: Index) -> (List<Likely>, Crossing) {
+  likely = pairs.likely_partners(index, index.roots())
+  var crossed = Crossing.new(index)
+  crossed.cross(index, index.roots(), likely)
+  (likely, crossed)
 }
 
 // Tests have only one thread, so this does what several would: it starts some jobs, and finishes
@@ -15,12 +18,14 @@ test "the result is the same however jobs are split, and whichever finishes firs
   lines = samples.random_lines(seed, 300)
   index = samples.index_of(lines, 2)
 
-  crossed = cross_all(index)
+  (likely, crossed) = cross_all(index)
   var agenda = Agenda { roots: index.roots() }, running = List<Job>()
   loop {
     while running.size < threads { running.push(agenda.take_job() else break) }
     if running.is_empty() { break }
-    agenda.finish(running.swap_remove(rng.below(running.size)).run(index, crossed, job_work))
+    agenda.finish(
+      running.swap_remove(rng.below(running.size)).run(index, likely, crossed, job_work)
+    )
   }
 
   found = (take agenda.progress.found).into_report()
@@ -30,11 +35,11 @@ test "the result is the same however jobs are split, and whichever finishes firs
 
 test "a job that runs out of work hands back the rest of its branch" {
   index = samples.index_of(["a,b,c", "a,b,d", "a,c,d", "b,c,d"], 1)
-  crossed = cross_all(index)
-  whole = Job.root(3).run(index, crossed, default_job_work)
+  (likely, crossed) = cross_all(index)
+  whole = Job.root(3).run(index, likely, crossed, default_job_work)
   expect whole.found.size() == 7 and whole.open.is_empty()
 
-  var split = Job.root(3).run(index, crossed, 1), jobs = 0
+  var split = Job.root(3).run(index, likely, crossed, 1), jobs = 0
   while split.take_job() is not none { jobs += 1 }
   expect split.found.size() == 1 and jobs == 3
 }

@@ -8,10 +8,10 @@ const lanes = 8
 // Bitmaps are intersected this many words at a time, so that they stay in the cache.
 const tile_words = 256
 
-// Some bitmaps of `width` words each, end to end.
-pub type Bitmaps { width: Size, words: List<u64> }
+// Some bitmaps of `width` words each.
+pub type Bitmaps { width: Size, words: List<List<u64>> }
 
-pub inline fn Bitmaps.get(self, number: Int) -> [u64] { @words.chunk(number, @width) }
+pub inline fn Bitmaps.get(self, number: Int) -> [u64] { @words[number] }
 
 // How many baskets each two bitmaps share. The count for `a < b` is at `place(a, b)`.
 pub type PairCounts { counts: List<u32> }
@@ -25,12 +25,13 @@ inline fn place(a: Int, b: Int) -> Int { b * (b - 1) / 2 + a }
 // Returns a bitmap for each of the columns, and their pairs' counts.
 pub fn Bitmaps.of_columns(grid: Grid, columns: [Column]) -> (Bitmaps, PairCounts) {
   width = grid.blocks.round_up(lanes)
-  var words = List.filled(columns.size * width, u64(0))
+  var words = List.filled(columns.size, List<u64>())
+  for edit bitmap in words { bitmap.reserve_exact(width) }
   counts = count_by_tiles(columns.size, width, (number, first, edit tile) => {
     blocks = min(tile.size, grid.blocks - first)
     grid.write_bitmap(columns[number], first, edit tile[..blocks])
     tile[blocks..].fill(0)
-    words[number * width + first..][..tile.size].copy_from(tile)
+    words[number].extend(tile)
   })
 
   (Bitmaps { width, words }, counts)
@@ -65,6 +66,11 @@ pub simd fn intersection(a: [u64], b: [u64]) -> List<u64> {
   List.filled_by(a.size, at => a[at] & b[at])
 }
 
+pub simd fn count(bitmap: [u64]) -> Size {
+  simd512.enable()
+  bitmap.sum(word => word.count_ones())
+}
+
 inline fn write_shared(a: [u64], b: [u64], edit shared: [u64]) {
   require a.size == shared.size, b.size == shared.size
 
@@ -95,9 +101,9 @@ simd fn count_pairs(tile: [u64], width: Size, edit counts: [u32]) {
 inline fn count_shared(a: [u64], b: [u64]) -> u32 {
   require a.size == b.size, a.size <= tile_words
 
-  var count = 0
-  for at in 0..a.size { count += (a[at] & b[at]).count_ones() }
-  u32(count)
+  var shared = 0
+  for at in 0..a.size { shared += (a[at] & b[at]).count_ones() }
+  u32(shared)
 }
 
 // Returns the four counts in 16 bits each.

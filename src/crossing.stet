@@ -3,70 +3,79 @@
 //
 // It takes a shelf at a time, and does many roots together. It marks an aisle in a word for each
 // basket, and then one word gives a root's basket for all of its partners among those.
-import parallel
 import cpu/simd
 import cpu/simd512
 import ./grid { Column, Grid, block_rows }
 import ./index { Index, Product }
+import ./pairs { Likely }
 import ./shelf { Basket, Shelf, aisle_size }
 
 // How many shelves ahead a root's bytes are fetched.
-const prefetch_distance = 4
+const prefetch_distance = 8
 
-// A root's partners in one aisle, as the bits of `wanted`.
-data Pick { root: Product, aisle: u32, wanted: u64 }
+// A root's partners in one aisle, as the bits of `wanted`. If it has no others, and their counts
+// are known, then a basket with fewer than two of them is no use, and the pick `is_choosy`.
+data Pick { root: Product, aisle: u32, wanted: u64, is_choosy: Bool }
 
 inline fn Pick.strip_count(self) -> Int { (@wanted.count_ones() + 7) / 8 }
 
-fn picks_for(root: Product, partners: [Product]) -> List<Pick> {
-  partners.chunks_by(partner => partner / aisle_size).map(some_partners => Pick {
+fn picks_for(root: Product, likely: Likely) -> List<Pick> {
+  aisles = likely.partners.chunks_by(partner => partner / aisle_size)
+  aisles.map(partners => Pick {
     root,
-    aisle: some_partners[0] / aisle_size,
-    wanted: some_partners.sum(partner => u64(1) << (partner % aisle_size)),
+    aisle: partners[0] / aisle_size,
+    wanted: partners.sum(partner => u64(1) << (partner % aisle_size)),
+    is_choosy: aisles.size == 1 and likely.counts.size == partners.size,
   })
 }
 
-// About how much memory a root takes in a Crossing.
-pub fn bytes_for(index: Index, root: Product, partners: [Product]) -> Int {
-  picks_for(root, partners).sum(pick => {
+// The most memory that a root takes in a Crossing.
+pub fn bytes_for(index: Index, root: Product, likely: Likely) -> Int {
+  picks_for(root, likely).sum(pick => {
     pick.strip_count() * index.sales[root] + 8 * index.shelves.size
   })
 }
 
 // One shelf's rows. Pick n's strips lie end to end in `bytes[bounds[n]..bounds[n + 1]]`.
-type Rows { bounds: List<Size>, bytes: List<u8> }
+type Rows { bounds: List<Size> = [], bytes: List<u8> = [] }
 
 // `picks` are in the order of their aisles, and `picks_of` has their numbers for each root.
 pub type Crossing { picks: List<Pick>, picks_of: Map<Product, List<Int>>, shelves: List<Rows> }
 
-// `partners` has each product's, in ascending order.
-pub fn Crossing.new(index: Index, roots: [Product], partners: [List<Product>]) -> Crossing {
-  var picks = roots.flat_map(root => picks_for(root, partners[root]))
-  picks.sort_by_int(pick => pick.aisle)
-  var picks_of = Map<Product, List<Int>>()
-  for number, pick in picks { picks_of.get_or_insert(pick.root, []).push(number) }
-
-  aisles = picks.chunks_by(pick => pick.aisle)
-  shelves = if picks.is_empty() {
-    []
-  } else {
-    parallel.map(index.shelves, each => cross(each, aisles))
-  }
-
-  Crossing { picks, picks_of, shelves }
+pub fn Crossing.new(index: Index) -> Crossing {
+  Crossing { picks: [], picks_of: Map(), shelves: List.filled(index.shelves.size, Rows {}) }
 }
 
-fn cross(shelf: Shelf, aisles: [[Pick]]) -> Rows {
-  var bounds: List<Size> = [0], size = 0
+// Replaces the earlier roots with these, in the same memory. `likely` has an item for each product.
+pub fn Crossing.cross(edit self, index: Index, roots: [Product], likely: [Likely]) {
+  var picks = roots.flat_map(root => picks_for(root, likely[root]))
+  picks.sort_by_int(pick => pick.aisle)
+  @picks_of.clear()
+  for number, pick in picks { @picks_of.get_or_insert(pick.root, []).push(number) }
+
+  aisles = picks.chunks_by(pick => pick.aisle)
+  @shelves.parallel_each((number, edit rows) => rows.cross(index.shelves[number], aisles))
+  @picks = picks
+}
+
+fn Rows.cross(edit self, shelf: Shelf, aisles: [[Pick]]) {
+  var most_rows = 0, most_bytes = 0
   for picks in aisles {
     for pick in picks {
-      size += pick.strip_count() * shelf.baskets_of(pick.root).size
-      bounds.push(size)
+      most_rows = max(most_rows, shelf.baskets_of(pick.root).size)
+      most_bytes += pick.strip_count() * shelf.baskets_of(pick.root).size
     }
   }
 
-  var bytes = List.filled(size + block_rows, u8(0)), number = 0, is_clear = true
-  var marks = List.filled(shelf.size, u64(0)), words = List.filled(shelf.size + block_rows, u64(0))
+  // The slack is for later groups, which are seldom much larger.
+  if @bytes.size < most_bytes + block_rows {
+    @bytes = []
+    @bytes = List.filled(most_bytes + most_bytes / 16 + block_rows, 0)
+  }
+
+  @bounds = [0]
+  var marks = List.filled(shelf.size, u64(0)), words = List.filled(most_rows + block_rows, u64(0))
+  var is_clear = true, end = 0
   for picks in aisles {
     aisle = picks[0].aisle
     var wanted: u64 = 0
@@ -80,39 +89,40 @@ fn cross(shelf: Shelf, aisles: [[Pick]]) -> Rows {
     }
 
     for pick in picks {
-      write_strips(
-        pick,
-        shelf.baskets_of(pick.root),
-        marks,
-        edit words,
-        edit bytes[bounds[number]..],
-      )
-      number += 1
+      rows = read_marks(pick, shelf.baskets_of(pick.root), marks, edit words)
+      write_strips(words, rows, pick.strip_count(), edit @bytes[end..])
+      end += rows * pick.strip_count()
+      @bounds.push(end)
     }
 
     if is_sparse { shelf.flip_marks(aisle, wanted, edit marks) }
     is_clear = is_sparse
   }
-
-  Rows { bounds, bytes }
 }
 
-// Writes the pick's strips for some baskets. It writes whole blocks, so it leaves junk after them.
-simd fn write_strips(
-  pick: Pick,
-  baskets: [Basket],
-  marks: [u64],
-  edit words: [u64],
-  edit bytes: [u8],
-) {
-  require words.size >= baskets.size + block_rows
+// Writes a word for each row, with a bit for each of the pick's products. Returns how many it
+// wrote.
+simd fn read_marks(pick: Pick, baskets: [Basket], marks: [u64], edit words: [u64]) -> Size {
+  least_bits = if pick.is_choosy { 2 } else { 0 }
+  var rows = 0
+  for basket in baskets {
+    word = simd.extract_bits(marks[basket], pick.wanted)
+    words[rows] = word
+    rows += Int(word.count_ones() >= least_bits)
+  }
+
+  rows
+}
+
+// It writes whole blocks, so it leaves junk after the last strip.
+simd fn write_strips(words: [u64], rows: Size, strip_count: Int, edit bytes: [u8]) {
+  require words.size >= rows + block_rows, 0 <= strip_count <= 8
 
   simd512.enable()
-  for row, basket in baskets { words[row] = simd.extract_bits(marks[basket], pick.wanted) }
-  for strip in 0..pick.strip_count() {
-    for first in 0..baskets.size by block_rows {
-      edit block = bytes[strip * baskets.size + first..][..block_rows]
-      for k in 0..block_rows { block[k] = u8.wrap(words[first + k] >> ((8 * strip) & 63)) }
+  for strip in 0..strip_count {
+    for first in 0..rows by block_rows {
+      edit block = bytes[strip * rows + first..][..block_rows]
+      for k in 0..block_rows { block[k] = u8.wrap(words[first + k] >> (8 * strip)) }
     }
   }
 }
@@ -120,44 +130,54 @@ simd fn write_strips(
 // A better seller that makes a frequent pair with some root, on `count` receipts.
 pub data Partner { product: Product, count: u32, column: Column }
 
-// Returns the root's frequent partners, and a grid of its baskets that has their columns.
-pub fn Crossing.grid_of(self, index: Index, root: Product) -> (List<Partner>, Grid) {
+// Returns the root's frequent partners, and a grid of its baskets that has their columns. It may
+// leave out baskets with fewer than two of them.
+pub fn Crossing.grid_of(
+  self,
+  root: Product,
+  likely: Likely,
+  min_count: Int,
+) -> (List<Partner>, Grid) {
   numbers = @picks_of.get(root) else return ([], Grid.new(0, 0))
-  var grid = Grid.new(index.sales[root], numbers.sum(number => @picks[number].strip_count()))
-  var partners = List<Partner>(), first_strip = 0
-  for number in numbers {
-    pick = @picks[number]
-    @join_strips(number, first_strip, edit grid)
-    var rest = pick.wanted
-    for at in 0..pick.wanted.count_ones() {
-      product = pick.aisle * aisle_size + u32(rest.trailing_zeros())
-      rest &= rest - 1
-      column = Column.at(8 * first_strip + at)
-      count = grid.count(column)
-      if count >= index.min_count { partners.push(Partner { product, count, column }) }
-    }
+  pieces = numbers.map(number => @shelves.map(rows => {
+    rows.bytes[rows.bounds[number]..rows.bounds[number + 1]]
+  }))
 
+  rows = pieces[0].sum(piece => piece.size) / @picks[numbers[0]].strip_count()
+  var builder = grid.Builder.new(rows, numbers.sum(number => @picks[number].strip_count()))
+  var columns = List<Column>(), first_strip = 0
+  for at, number in numbers {
+    pick = @picks[number]
+    join_strips(pieces[at], pick.strip_count(), edit builder)
+    for bit in 0..pick.wanted.count_ones() { columns.push(Column.at(8 * first_strip + bit)) }
     first_strip += pick.strip_count()
   }
 
-  (partners, grid)
+  joined = builder.into_grid()
+  var partners = List<Partner>()
+  for at, column in columns {
+    count = likely.counts.get(at) else joined.count(column)
+    if count >= min_count {
+      partners.push(Partner { product: likely.partners[at], count, column })
+    }
+  }
+
+  (partners, joined)
 }
 
-// Copies a pick's strips from every shelf into the grid.
-fn Crossing.join_strips(self, pick: Int, first_strip: Int, edit grid: Grid) {
-  strip_count = @picks[pick].strip_count()
-  var row = 0
-  for number, rows in @shelves {
-    if @shelves.get(number + prefetch_distance) is some(later) {
-      later.bytes.prefetch(later.bounds[pick])
+// Each piece has a shelf's rows of all the strips.
+fn join_strips(pieces: [[u8]], strip_count: Int, edit builder: grid.Builder) {
+  sizes = pieces.map(piece => piece.size / strip_count)
+  for strip in 0..strip_count {
+    for number, piece in pieces {
+      if pieces.get(number + prefetch_distance) is some(later) {
+        size = sizes[number + prefetch_distance]
+        for offset in 0..min(size + 63, 256) by 64 { later.prefetch(strip * size + offset) }
+      }
+
+      builder.add(piece.chunk(strip, sizes[number]))
     }
 
-    bytes = rows.bytes[rows.bounds[pick]..rows.bounds[pick + 1]]
-    size = bytes.size / strip_count
-    for strip in 0..strip_count {
-      grid.strip(first_strip + strip)[row..row + size].copy_from(bytes.chunk(strip, size))
-    }
-
-    row += size
+    builder.end_strip()
   }
 }

@@ -25,6 +25,24 @@ pub fn Grid.new(rows: Size, strips: Size) -> Grid {
   Grid { blocks, bytes: List.filled((blocks * strips + 1) * block_rows, u8(0)) }
 }
 
+// Makes a grid a strip at a time, without first filling it with zeros.
+pub type Builder { blocks: Size, bytes: List<u8> }
+
+pub fn Builder.new(rows: Size, strips: Size) -> Builder {
+  var builder = Builder { blocks: rows.ceil_div(block_rows), bytes: [] }
+  builder.bytes.reserve_exact((builder.blocks * strips + 1) * block_rows)
+  builder
+}
+
+pub inline fn Builder.add(edit self, rows: [u8]) { @bytes.extend(rows) }
+
+pub fn Builder.end_strip(edit self) { @bytes.grow_to(@bytes.size.round_up(block_rows), 0) }
+
+pub fn Builder.into_grid(take self) -> Grid {
+  @bytes.grow_by(block_rows, 0)
+  Grid { blocks: @blocks, bytes: take @bytes }
+}
+
 pub inline fn Grid.strip(self, number: Int) -> edit [u8] {
   @bytes[number * @blocks * block_rows..(number + 1) * @blocks * block_rows]
 }

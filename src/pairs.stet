@@ -7,17 +7,23 @@ import ./shelf { aisle_size }
 import ./sieve
 import ./staples { staple_aisles, staple_count }
 
-// Returns, for each product, the better sellers that it may make a frequent pair with, in ascending
-// order. That includes all that it does make one with. Only the roots get any.
-pub fn likely_partners(index: Index, roots: [Product]) -> List<List<Product>> {
-  var partners = List.filled(index.sales.size, List<Product>())
+// The better sellers that a product may make a frequent pair with, in ascending order. That
+// includes all that it does make one with. `counts` has the exact counts of the first few, which
+// are staples.
+pub data Likely { partners: List<Product> = [], counts: List<u32> = [] }
+
+// Has an item for each product, but only the roots get any partners.
+pub fn likely_partners(index: Index, roots: [Product]) -> List<Likely> {
+  var likely = List.filled(index.sales.size, Likely {})
   for aisle in 0..staple_aisles {
     first = aisle * aisle_size
     later = roots_after(roots, first)
     for at, counts in staples.count_aisle(index, aisle, later) {
       root = later[at]
       for staple in first..min(first + aisle_size, root) {
-        if counts[staple - first] >= index.min_count { partners[root].push(u32(staple)) }
+        if counts[staple - first] < index.min_count { continue }
+        likely[root].partners.push(u32(staple))
+        likely[root].counts.push(counts[staple - first])
       }
     }
   }
@@ -27,8 +33,8 @@ pub fn likely_partners(index: Index, roots: [Product]) -> List<List<Product>> {
     :crowded(crowded) => lossy.likely_partners(index, crowded)
   }
 
-  for (root, more) in take others { partners[root].append(more) }
-  partners
+  for (root, more) in take others { likely[root].partners.append(more) }
+  likely
 }
 
 fn roots_after(roots: [Product], product: Int) -> [Product] {

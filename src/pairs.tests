@@ -6,11 +6,13 @@ test "no frequent pair is missed, with a staple or without" (seed: Int) {
   lines = samples.long_tail_lines(seed, 300, 200)
   min_count = [1, 3, 9, 12, 20][seed.floor_mod(5)]
   index = samples.index_of(lines, min_count, batch_lines: 25)
-  partners = likely_partners(index, all_products(index))
-  frequent = samples.pair_counts(samples.baskets_in(index, lines))
-    .filter_map((pair, count) => if count >= min_count { pair } else { none })
+  likely = likely_partners(index, all_products(index))
+  partners = likely.map(each => each.partners)
+  plain = samples.pair_counts(samples.baskets_in(index, lines))
+  frequent = plain.filter_map((pair, count) => if count >= min_count { pair } else { none })
   for (product, better) in frequent { expect partners[product].has(better) }
   for product, list in partners {
     expect list == Set.of(list).keys().sorted() and list.all(partner => partner < product)
+    for at, count in likely[product].counts { expect plain.get((u32(product), list[at])) == count }
   }
 }

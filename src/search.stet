@@ -48,7 +48,8 @@ pub type Branch {
   min_count: Int,
 }
 
-// Adds the root's own combination to `found`, and returns its branch if it has any children.
+// Adds the root's own combination to `found`, and returns its branch if it has any children. The
+// grid may leave out baskets with fewer than two of the partners.
 pub fn Branch.of_root(
   root: Product,
   count: u32,
@@ -128,7 +129,7 @@ pub fn Branch.child(self, at: Int, edit found: Combinations) -> Branch? {
     own = @sheet.bitmaps.get(added.place.bitmap)
     baskets = if @inside is some(rows) { bitmaps.intersection(rows, own) } else { copy own }
     if deserves_a_sheet(candidates.size, added.count, @sheet.grid.blocks * block_rows) {
-      grid = @sheet.grid.within(baskets, added.count, renumber_strips(edit candidates))
+      grid = @sheet.grid.within(baskets, bitmaps.count(baskets), renumber_strips(edit candidates))
       (sheet, pair_counts) = sheet_for(grid, edit candidates)
     } else {
       pair_counts = @sheet.bitmaps.pair_counts(candidates.map(each => each.place.bitmap), baskets)
