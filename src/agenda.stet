@@ -13,8 +13,7 @@ import ./search { Branch }
 // About a millisecond, in the units of `Branch.work_for`.
 const default_job_work = 1 << 20
 
-// A group of roots may take this much memory, or what the index has freed, or a byte for every two
-// purchases, whichever is most.
+// A group of roots may take this much memory, or a third as much as the lists if that's more.
 const least_group_bytes = 16 << 20
 
 type Job = root(Product) | child(Frozen<Branch>, Int)
@@ -41,8 +40,8 @@ pub fn find_combinations(
 fn search_all(index: Index, threads: Int, job_work: Int, group_bytes: Int?) -> Combinations {
   roots = index.roots()
   likely = pairs.likely_partners(index, roots)
-  purchases = index.sales.sum(count => Int(count))
-  room = group_bytes else max(least_group_bytes, max(index.freed_bytes, purchases / 2))
+  list_bytes = 2 * index.sales.sum(count => Int(count))
+  room = group_bytes else max(least_group_bytes, list_bytes / 3)
   var progress = Progress {}, crossed = Crossing.new(index)
   for group in groups_of(index, roots, likely, room) {
     crossed.cross(index, group, likely)

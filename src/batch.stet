@@ -20,7 +20,7 @@ pub table Problem | message: LogLine {
 // Lines count from 1, at the start of the batch.
 pub data BadLine { line: Int, problem: Problem }
 
-// `sales` has the number of receipts for each of the names.
+// `sales` has the number of receipts for each of the names, or of purchases if it isn't listed.
 pub data Batch {
   names: Names,
   sales: List<u32> = [],
@@ -29,11 +29,10 @@ pub data Batch {
   receipt_count: Int = 0,
 }
 
-// `purchases` has the latest `waiting_lines` lines, which haven't been delivered yet. A line with
+// The sorter has the latest `waiting_lines` lines, which haven't been delivered yet. A line with
 // no products isn't a receipt, though it does get an empty basket.
 pub type Parser {
   batch: Batch,
-  purchases: List<Purchase> = [],
   waiting_lines: Size = 0,
   empty_lines: Size = 0,
   scanner: Scanner,
@@ -41,13 +40,19 @@ pub type Parser {
 }
 
 pub fn Batch.parse(text: [u8]) -> Batch {
-  var parser = Parser.new()
+  var parser = Parser.new(none)
   parser.add(text)
   parser.into_batch()
 }
 
-pub fn Parser.new() -> Parser {
-  Parser { batch: Batch { names: Names.new() }, scanner: Scanner.new(), sorter: Sorter.new() }
+// Only the `listed` products get lists of baskets, or with none, all do.
+pub fn Parser.new(listed: Names?) -> Parser {
+  known = listed else Names.new()
+  Parser {
+    batch: Batch { names: known, sales: List.filled(known.count(), 0) },
+    scanner: Scanner.new(),
+    sorter: Sorter.new(listed.map(each => u32(each.count()))),
+  }
 }
 
 pub fn Parser.into_batch(take self) -> Batch {
@@ -74,20 +79,20 @@ pub fn Parser.add(edit self, text: [u8]) {
 
 // The plain way, for a line that the scanner can't take. It has no newline.
 fn Parser.add_line(edit self, line: [u8]) {
-  @make_room(1)
-  var start = 0
+  var start = 0, purchases = List<Purchase>()
   while start <= line.size {
     end = start + line[start..].find_or_end(',')
     purchase = @read_field(line, start, end) catch problem {
       fail BadLine { line: @batch.line_count + 1, problem }
     }
 
-    @purchases.push(if end == line.size { purchase | shelf.ends_line } else { purchase })
+    purchases.push(if end == line.size { purchase | shelf.ends_line } else { purchase })
     start = end + 1
   }
 
   @empty_lines += Int(starts_empty_line(line))
-  @count_lines(1)
+  @start_lines(1)
+  @sorter.add(purchases, @batch.sales.size)
 }
 
 // The scanner knows most tokens, and only the fields with the others are read.
@@ -107,9 +112,8 @@ fn Parser.add_lines(edit self, lines: [u8]) {
     done = field.end
   }
 
-  @make_room(@scanner.line_count)
-  @purchases.extend(@scanner.purchases())
-  @count_lines(@scanner.line_count)
+  @start_lines(@scanner.line_count)
+  @sorter.add(@scanner.purchases(), @batch.sales.size)
 }
 
 // A name and a quantity mean the same in any field, but the pieces of a name with a star don't. A
@@ -155,21 +159,16 @@ fn Parser.add_product(edit self, name: [u8]) -> u32 {
   @batch.names.add(name)
 }
 
-fn Parser.make_room(edit self, lines: Size) {
+// Counts some lines that are about to be added, and starts a new shelf unless they fit.
+fn Parser.start_lines(edit self, lines: Size) {
   if @waiting_lines + lines > shelf.capacity { @deliver() }
-}
-
-fn Parser.count_lines(edit self, lines: Size) {
   @waiting_lines += lines
   @batch.line_count += lines
 }
 
 fn Parser.deliver(edit self) {
   if @waiting_lines == 0 { return }
-  delivery = @sorter.sort(@purchases, @batch.names.count())
-  delivery.count_sales(edit @batch.sales)
-  @batch.deliveries.push(delivery)
-  @purchases.clear()
+  @batch.deliveries.push(@sorter.deliver(edit @batch.sales))
   @waiting_lines = 0
 }
 

@@ -7,14 +7,13 @@ import ./shelf { Basket, Delivery, Shelf }
 pub type Product = u32
 
 // `names` and `sales` have each product's name, and the number of receipts that it's on.
-// `freed_bytes` is what the rare products' lists took.
+//
 pub type Index {
   pub readonly receipt_count: u32,
   pub readonly min_count: Int,
   pub readonly names: List<Text>,
   pub readonly sales: List<u32>,
   pub readonly shelves: List<Shelf>,
-  pub readonly freed_bytes: Int,
 }
 
 // Indexes the products that are on at least `min_count` receipts.
@@ -34,7 +33,6 @@ pub fn Index.new(take input: Receipts, min_count: Int) -> Index {
     names: frequent.map(number => catalog.spelling(number).utf8_lossy()),
     sales: frequent.map(number => sales[number]),
     shelves: shelve(parts, ranks, frequent.size),
-    freed_bytes: 2 * sales.sum(sold => if sold < min_count { Int(sold) } else { 0 }),
   }
 }
 

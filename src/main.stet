@@ -34,7 +34,7 @@ fn main() -> u8 {
   options = cli.read<Options>("together") catch e { return cli.report(e) }
   cores.use_huge_pages()
   if options.threads is some(threads) { cores.at_most(threads) }
-  input = receipts.read_input(options.file?.path()) catch e {
+  input = receipts.read_input(options.file?.path(), options.min_support) catch e {
     return match e {
       BadLine(bad) => io.report(1, "together: line {bad.line}: {bad.problem.message}")
       TooManyReceipts(_) => io.report(1, "together: there are over {u32.max_value()} receipts")

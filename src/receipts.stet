@@ -6,23 +6,18 @@ import system
 import ./batch { Batch, BadLine, Parser }
 import ./names { Names }
 import ./shelf { Delivery }
+import ./stretches { Stretch, byte_order_mark }
+import ./thresholds { Support }
 
 // A batch has to be large beside its own table of names, or merging those would take longer than
-// parsing.
-const default_batch_bytes = 16 << 20
-
-// A file's batches take no memory for their text, so they can be far larger.
-const most_file_batch_bytes = 512 << 20
-
-// A file is read this much at a time, which is still in the cache as it's parsed.
-const default_piece_bytes = 256 << 10
-
-const byte_order_mark = "\u{feff}"
+// parsing. A file is read a piece at a time, which is still in the cache as it's parsed.
+data Sizes { batch_bytes: Size = 16 << 20, piece_bytes: Size = 256 << 10 }
 
 // `products` has the catalog's number for each of the batch's own.
 pub data Part { deliveries: List<Delivery>, products: List<u32> }
 
-// `sales` has the number of receipts for each product in the catalog.
+// `sales` has the number of receipts for each product in the catalog. A product with no lists of
+// baskets is rare, and has an upper bound.
 pub data Receipts {
   catalog: Names,
   sales: List<u32> = [],
@@ -45,7 +40,9 @@ pub fn Receipts.add(edit self, take batch: Batch) {
     name = batch.names.spelling(own_number)
     product = @catalog.find(name, 0, name.size) else @catalog.add(name)
     @sales.grow_to(@catalog.count(), 0)
-    @sales[product] += batch.sales[own_number]
+
+    // Only an upper bound can be past the limit on receipts, and that limit is one too.
+    @sales[product] = @sales[product].saturating_add(batch.sales[own_number])
     products.push(product)
   }
 
@@ -64,97 +61,89 @@ fn Receipts.add_parsed(edit self, take parsed: Parsed) {
 }
 
 // Reads standard input if there's no path. Fails with the first bad line, if there is one.
-pub fn read_input(path: Path?) -> Receipts {
+pub fn read_input(path: Path?, support: Support) -> Receipts {
   name = path else {
-    return if io.open_stdin() is some(file) { read_file(file) } else { read_stream(io.stdin()) }
+    return if io.open_stdin() is some(file) {
+      read_file(file, support)
+    } else {
+      read_stream(io.stdin())
+    }
   }
 
   reader = io.reader(name)
-  is_large_file = reader.size() is some(size) and size > default_piece_bytes
-  if is_large_file { read_file(io.open(name)) } else { read_stream(reader) }
+  is_large_file = reader.size() is some(size) and size > Sizes {}.piece_bytes
+  if is_large_file { read_file(io.open(name), support) } else { read_stream(reader) }
 }
 
-// The lines that start at these offsets of a file.
-data Stretch { start: Size, end: Size }
-
-// Each core reads its own stretches. What's added to the file meanwhile is left out.
-fn read_file(
-  file: io.File,
-  least_batch_bytes: Size = default_batch_bytes,
-  piece_bytes: Size = default_piece_bytes,
-) -> Receipts {
+// Most products are rare, and listing their baskets would be a waste of time and memory. So it
+// lists only those that a sample says may be frequent, and counts the rest to make sure. If the
+// sample was wrong, it reads the file again. What's added to the file meanwhile is left out.
+fn read_file(file: io.File, support: Support, sizes: Sizes = Sizes {}) -> Receipts {
   size = file.size()
+  jobs = stretches.all(size, sizes.batch_bytes, cores.count()).map(stretch => [stretch].list())
+  if likely_products(file, size, support, sizes) is some(listed) {
+    receipts = read_stretches(file, size, jobs, listed, sizes)
+    min_count = support.min_count(receipts.count)
+    if receipts.sales[listed.count()..].all(sold => sold < min_count) { return receipts }
+  }
+
+  read_stretches(file, size, jobs, none, sizes)
+}
+
+// Returns none if a sample can't tell, or has a bad line, which may not be the file's first.
+fn likely_products(file: io.File, size: Size, support: Support, sizes: Sizes) -> Names? {
+  pieces = stretches.sample(size, sizes.piece_bytes)
+  if pieces.is_empty() { return none }
+  jobs = pieces.chunks(pieces.size.ceil_div(cores.count())).map(chunk => chunk.list())
+  sample = read_stretches(file, size, jobs, Names.new(), sizes) catch BadLine(_) { return none }
+
+  // A product that's just frequent is expected this often. There's a margin for products that come
+  // in bursts, and four standard deviations for chance.
+  expected = match support {
+    :receipts(count) => F64(count) * F64(pieces.size * sizes.piece_bytes) / F64(size)
+    :share(_) => F64(support.min_count(sample.count))
+  }
+
+  least = 0.8 * expected - 4.0 * expected.sqrt()
+  if least <= 1.0 { return none }
+
+  var listed = Names.new()
+  for product, sold in sample.sales {
+    if F64(sold) >= least { _ = listed.add(sample.catalog.spelling(product)) }
+  }
+
+  listed
+}
+
+// Each job's stretches make a batch. The `listed` products come first in the catalog.
+fn read_stretches(
+  file: io.File,
+  size: Size,
+  jobs: [List<Stretch>],
+  listed: Names?,
+  sizes: Sizes,
+) -> Receipts {
   cores.fold(
-    stretches_of(size, least_batch_bytes, cores.count()),
+    jobs,
     :in_order,
     Receipts.new(),
-    stretch => Parsed.good(read_stretch(file, size, stretch, piece_bytes)) catch BadLine(bad_line) {
-      :bad(bad_line)
+    job => {
+      var parser = Parser.new(listed), buffer = List.filled(sizes.piece_bytes, u8(0))
+      for stretch in job {
+        stretches.parse(file, size, stretch, edit buffer, edit parser) catch BadLine(bad_line) {
+          return Parsed.bad(bad_line)
+        }
+      }
+
+      Parsed.good(parser.into_batch())
     },
     (edit receipts, take parsed) => receipts.add_parsed(parsed),
   )
 }
 
-// They get shorter toward the end, so that the threads finish together.
-fn stretches_of(file_size: Size, least: Size, threads: Int) -> List<Stretch> {
-  var stretches = List<Stretch>(), start = 0
-  while start < file_size {
-    share = ((file_size - start) / (2 * threads)).clamp(least, most_file_batch_bytes)
-    stretches.push(Stretch { start, end: min(start + share, file_size) })
-    start += share
-  }
-
-  stretches
-}
-
-fn read_stretch(file: io.File, file_size: Size, stretch: Stretch, piece_bytes: Size) -> Batch {
-  var parser = Parser.new(), buffer = List.filled(piece_bytes, u8(0))
-  var at = first_line_of(file, stretch, edit buffer)
-  while at < stretch.end {
-    size = min(buffer.size, file_size - at)
-    read_exactly(file, at, edit buffer[..size])
-
-    // The line that's cut off is read again with the next piece.
-    last_start = min(stretch.end - 1 - at, size)
-    end = if buffer[last_start..size].find('\n') is some(newline) {
-      last_start + newline + 1
-    } else if at + size == file_size {
-      size
-    } else if buffer[..size].find_last('\n') is some(newline) {
-      newline + 1
-    } else {
-      buffer.grow_to(2 * buffer.size, 0)
-      continue
-    }
-
-    lines = buffer[..end]
-    parser.add(if at == 0 { lines.strip_prefix(byte_order_mark) else lines } else { lines })
-    at += end
-  }
-
-  parser.into_batch()
-}
-
-// Returns where the stretch's first line starts, or the stretch's end if it has none.
-fn first_line_of(file: io.File, stretch: Stretch, edit buffer: [u8]) -> Int {
-  if stretch.start == 0 { return 0 }
-  for at in stretch.start - 1..stretch.end by buffer.size {
-    size = min(buffer.size, stretch.end - at)
-    read_exactly(file, at, edit buffer[..size])
-    if buffer[..size].find('\n') is some(newline) { return at + newline + 1 }
-  }
-
-  stretch.end
-}
-
-// A file that has become shorter fails as it does for an `io.Reader`.
-fn read_exactly(file: io.File, at: Int, edit into: [u8]) {
-  if file.read_at(at, edit into) < into.size { fail file.error(:busy) }
-}
-
-fn read_stream(take reader: io.Reader, batch_bytes: Size = default_batch_bytes) -> Receipts {
+fn read_stream(take reader: io.Reader, sizes: Sizes = Sizes {}) -> Receipts {
   (receipts, _) = cores.fold_stream(
-    Input { reader, lines: streams.LineReader.new_batching(system.no_limit, batch_bytes) },
+    Input { reader, lines: streams.LineReader.new_batching(system.no_limit, sizes.batch_bytes) },
     Input.next,
     :in_order,
     Receipts.new(),

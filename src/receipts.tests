@@ -1,4 +1,6 @@
 import system { FakeDisk, FakeStdin }
+import ./index { Index }
+import ./thresholds { Percent }
 
 fn disk_with(text: Str) -> FakeDisk {
   var disk = FakeDisk.new()
@@ -9,8 +11,8 @@ fn disk_with(text: Str) -> FakeDisk {
 // With no `piece_bytes`, it reads the text as a stream.
 fn read_text(text: Str, batch_bytes: Size, piece_bytes: Size?) -> Receipts {
   with Stdin = FakeStdin.new(text), Fs, Disk, FileInfo, FileControl = disk_with(text) {
-    piece = piece_bytes else return read_stream(io.stdin(), batch_bytes)
-    read_file(io.open("shop"), batch_bytes, piece)
+    piece = piece_bytes else return read_stream(io.stdin(), Sizes { batch_bytes })
+    read_file(io.open("shop"), :receipts(1), Sizes { batch_bytes, piece_bytes: piece })
   }
 }
 
@@ -62,7 +64,7 @@ BrokenStdin is Stdin {
 }
 
 test "a read that fails partway isn't taken for the end" with Stdin = BrokenStdin {} {
-  expect read_stream(io.stdin(), 4) fails io.Error { reason: :denied, .. }
+  expect read_stream(io.stdin(), Sizes { batch_bytes: 4 }) fails io.Error { reason: :denied, .. }
 }
 
 test "a file gives what a stream does, wherever it's cut" (fields: List<u8>, batch: u8, piece: u8) {
@@ -76,11 +78,41 @@ test "a file gives what a stream does, wherever it's cut" (fields: List<u8>, bat
 
 test "a file that has become shorter isn't taken to have ended" {
   with Fs, Disk, FileInfo, FileControl = disk_with("tea\n") {
-    expect read_stretch(
-      io.open("shop"),
-      8,
-      Stretch { start: each(0, 6), end: 8 },
-      100,
-    ) fails io.Error { reason: :busy, .. }
+    jobs: List<List<Stretch>> = [[Stretch { start: each(0, 6), end: 8 }]]
+    expect read_stretches(io.open("shop"), 8, jobs, none, Sizes {}) fails io.Error {
+      reason: :busy,
+      ..,
+    }
+  }
+}
+
+// A sample of this has 400 lines, from the start of the file and from its middle.
+fn read_with_sample(rarely: Str, support: Support) -> Receipts {
+  text = "tea,jam\n".repeat(1000) + rarely + "tea,jam\n".repeat(50_200)
+  with Fs, Disk, FileInfo, FileControl = disk_with(text) {
+    read_file(io.open("shop"), support, Sizes { batch_bytes: 100_000, piece_bytes: 1600 })
+  }
+}
+
+test "a product that the sample misses has its baskets listed just if it may be frequent" {
+  set_time_limit(120s)
+  count = each(9_999, 10_000)
+  receipts = read_with_sample("a\n".repeat(count), :receipts(10_000))
+  expect receipts.count == 51_200 + count and receipts.sales == [51_200, 51_200, u32(count)]
+  listed = Index.new(receipts, 1).shelves.sum(shelf => shelf.baskets_of(2).size)
+  expect listed == if count == 10_000 { count } else { 0 }
+}
+
+test "repeats on a line don't make a product that the sample misses frequent" {
+  set_time_limit(120s)
+  expect read_with_sample("a,a\n".repeat(6000), :share(Percent.of(20))).sales
+    == [51_200, 51_200, 6000]
+}
+
+test "a bad line in the sample isn't reported before an earlier one" {
+  set_time_limit(120s)
+  expect read_with_sample("*2\n" + "a*\n".repeat(100_000), :receipts(10_000)) fails BadLine {
+    line: 1001,
+    problem: :no_name,
   }
 }

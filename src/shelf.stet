@@ -30,44 +30,91 @@ pub const ends_line: Purchase = 1
 
 pub inline fn purchase_of(product: u32) -> Purchase { 2 * (product + 1) }
 
-// A shelf as it comes from the parser. It lists every product's baskets in turn, by the parser's
-// own numbers for them.
+// A shelf as it comes from the parser. It has a list of baskets for each listed product in turn, by
+// the parser's own numbers for them.
 pub type Delivery { size: Size, lists: List<Basket> }
 
-// Sorts purchases by product. It keeps its space from one delivery to the next.
-pub type Sorter { next: List<u32> = [], lists: List<Basket> = [] }
+// Sorts purchases by product. The first `listed` products get lists, and the rest are only counted.
+// `counts` goes by a purchase's upper bits, and `waiting[..waiting_size]` has those that need
+// sorting.
+pub type Sorter {
+  listed: u32,
+  counts: List<u32> = [],
+  waiting: List<Purchase> = [],
+  waiting_size: Size = 0,
+  lists: List<Basket> = [],
+}
 
-pub fn Sorter.new() -> Sorter { Sorter {} }
+// With none, it lists every product.
+pub fn Sorter.new(listed: u32?) -> Sorter { Sorter { listed: listed else u32.max_value() } }
 
-// Each line is a basket, which is listed once for each product however often the line has it.
-pub fn Sorter.sort(edit self, purchases: [Purchase], product_count: Size) -> Delivery {
-  @next.clear()
-  @next.grow_to(product_count + 1, 0)
-  count_purchases(purchases, edit @next)
+pub fn Sorter.add(edit self, purchases: [Purchase], product_count: Size) {
+  @counts.grow_to(product_count + 1, 0)
+  count_purchases(purchases, edit @counts)
+  @waiting.grow_to(@waiting_size + purchases.size + lanes, 0)
+  @waiting_size += copy_listed(purchases, @listed, edit @waiting[@waiting_size..])
+}
 
-  @lists.grow_to(purchases.size + @next.size + lanes, 0)
-  first = @next[0]
+// Each line that has been added is a basket, which is listed once for each product however often
+// the line has it. This adds the baskets to each product's sales, or if it has no list, its
+// purchases.
+pub fn Sorter.deliver(edit self, edit sales: [u32]) -> Delivery {
+  listed = min(Int(@listed), sales.size)
+  @counts.grow_to(sales.size + 1, 0)
+  for product in listed..sales.size { sales[product] += @counts[product + 1] }
+
+  // Each count becomes the start of its list. The lines' ends that have no product come first.
+  edit next = @counts[..listed + 1]
+  first = @waiting_size - next[1..].sum(count => Int(count))
+  next[0] = u32(first)
+  @lists.grow_to(@waiting_size + next.size + lanes, 0)
   var end = 0
-  for edit next in @next {
+  for edit each in next {
     start = end
-    end += next + 1
+    end += each + 1
     @lists[end - 1] = end_of_list
-    next = u32(start)
+    each = u32(start)
   }
 
-  size = scatter(purchases, edit @next, edit @lists)
+  size = scatter(@waiting[..@waiting_size], edit next, edit @lists)
+  @counts.fill(0)
+  @waiting_size = 0
   kept = drop_repeats(edit @lists[first..end + lanes])
+  bounds = bounds_of(@lists[first..first + kept])
+  for product in 0..listed { sales[product] += bounds[product + 1] - bounds[product] - 1 }
   Delivery { size, lists: copy @lists[first..first + kept] }
 }
 
-// No count can wrap, as they add up to the number of purchases.
 fn count_purchases(purchases: [Purchase], edit counts: [u32]) {
-  require purchases.size <= u32.max_value()
+  for purchase in purchases { counts[purchase >> 1] += 1 }
+}
 
-  for purchase in purchases {
-    edit count = counts[purchase >> 1]
-    count = count +% 1
+// Copies the purchases of listed products, and the ends of lines. Returns how many there are.
+simd fn copy_listed(purchases: [Purchase], listed: u32, edit target: [Purchase]) -> Size {
+  simd512.enable()
+  var size = 0, at = 0
+  while at + 16 <= purchases.size {
+    var vector = [nothing; 16]
+    for k in 0..16 { vector[k] = if_listed(purchases[at + k], listed) }
+    size = filters.append_selected_u32(
+      vector,
+      masks.bitmask_x16(k => vector[k] != nothing),
+      edit target,
+      size,
+    )
+    at += 16
   }
+
+  for purchase in purchases[at..] {
+    target[size] = if_listed(purchase, listed)
+    size += Int(target[size] != nothing)
+  }
+
+  size
+}
+
+inline fn if_listed(purchase: Purchase, listed: u32) -> Purchase {
+  if purchase >> 1 <= listed { purchase } else { purchase & ends_line }
 }
 
 // Returns the number of baskets.
@@ -104,12 +151,12 @@ simd fn drop_repeats(edit lists: [Basket]) -> Size {
   kept
 }
 
-// Product n's baskets are `@lists[result[n]..result[n + 1] - 1]`.
-simd fn Delivery.bounds(self) -> List<u32> {
+// Product n's baskets are `lists[result[n]..result[n + 1] - 1]`.
+simd fn bounds_of(lists: [Basket]) -> List<u32> {
   simd512.enable()
   var bounds: List<u32> = [0], at = 0
-  while at + 64 <= @lists.size {
-    var ends = masks.bitmask_x64(k => @lists[at + k] == end_of_list)
+  while at + 64 <= lists.size {
+    var ends = masks.bitmask_x64(k => lists[at + k] == end_of_list)
     while ends != 0 {
       bounds.push(u32(at + ends.trailing_zeros() + 1))
       ends = masks.clear_first_set_bit(ends)
@@ -118,26 +165,20 @@ simd fn Delivery.bounds(self) -> List<u32> {
     at += 64
   }
 
-  for rest in at..@lists.size {
-    if @lists[rest] == end_of_list { bounds.push(u32(rest + 1)) }
+  for rest in at..lists.size {
+    if lists[rest] == end_of_list { bounds.push(u32(rest + 1)) }
   }
 
   bounds
 }
 
-// Adds the size of each product's list to its sales.
-pub fn Delivery.count_sales(self, edit sales: [u32]) {
-  bounds = @bounds()
-  for product in 0..bounds.size - 1 { sales[product] += bounds[product + 1] - bounds[product] - 1 }
-}
-
 // It has `size` baskets, and product p's are `baskets[bounds[p]..bounds[p + 1]]`, in order.
 pub type Shelf { pub readonly size: Size, bounds: List<u32>, baskets: List<Basket> }
 
-// Keeps only the wanted products, and numbers them in that order. One that's none, or newer than
-// the delivery, has no baskets here.
+// Keeps only the wanted products, and numbers them in that order. One that's none, or that the
+// delivery has no list for, has no baskets here.
 pub fn Shelf.new(delivery: Delivery, wanted: [u32?]) -> Shelf {
-  own_bounds = delivery.bounds()
+  own_bounds = bounds_of(delivery.lists)
   var bounds = List.filled(wanted.size + 1, u32(0))
   for product, own in wanted {
     size = if own is some(n) and n + 1 < own_bounds.size {

@@ -1,10 +1,11 @@
 // Each line gets a field with no product at its end, so that an empty one is a line too.
-fn deliver(edit sorter: Sorter, lines: [List<u8>], product_count: Size) -> Delivery {
+fn deliver(edit sorter: Sorter, lines: [List<u8>], edit sales: [u32]) -> Delivery {
   purchases = lines.flat_map(line => {
-    line.map(product => purchase_of(u32(product % product_count))) + [nothing | ends_line]
+    line.map(product => purchase_of(u32(product % sales.size))) + [nothing | ends_line]
   })
 
-  sorter.sort(purchases, product_count)
+  for chunk in purchases.chunks(37) { sorter.add(chunk, sales.size) }
+  sorter.deliver(edit sales)
 }
 
 test "a shelf lists each basket once for each of its products" (
@@ -19,10 +20,11 @@ test "a shelf lists each basket once for each of its products" (
       .filter(n => lines[n].any(p => p % product_count == product))
   })
 
-  var sorter = Sorter.new(), sales = List.filled(product_count, u32(0))
-  _ = deliver(edit sorter, earlier, 7)
-  delivery = deliver(edit sorter, lines, product_count)
-  delivery.count_sales(edit sales)
+  var sorter = Sorter.new(none)
+  var other_sales = [u32(0); 7]
+  var sales = List.filled(product_count, u32(0))
+  _ = deliver(edit sorter, earlier, edit other_sales)
+  delivery = deliver(edit sorter, lines, edit sales)
   expect sales == plain.map(list => u32(list.size))
 
   // It's asked for the products backward, after two that it doesn't have.
@@ -34,7 +36,18 @@ test "a shelf lists each basket once for each of its products" (
 }
 
 test "a full shelf keeps its last basket" {
-  var sorter = Sorter.new()
-  shelf = Shelf.new(sorter.sort(List.filled(capacity, purchase_of(0) | ends_line), 1), [0])
+  var sorter = Sorter.new(none), sales = [u32(0)]
+  sorter.add(List.filled(capacity, purchase_of(0) | ends_line), 1)
+  shelf = Shelf.new(sorter.deliver(edit sales), [0])
   expect shelf.size == capacity and shelf.baskets_of(0) == List.filled_by(capacity, n => u16(n))
+}
+
+test "a product that isn't listed has its purchases counted, and no baskets" (
+  lines: List<List<u8>>,
+) {
+  var sorter = Sorter.new(1), sales = [u32(0); 2]
+  shelf = Shelf.new(deliver(edit sorter, lines, edit sales), [0, 1])
+  with_first = List.filled_by(lines.size, n => u16(n)).filter(n => lines[n].any(p => p % 2 == 0))
+  expect shelf.baskets_of(0) == with_first and shelf.baskets_of(1).is_empty()
+  expect sales[0] == with_first.size and sales[1] == lines.flatten().count(p => p % 2 == 1)
 }
