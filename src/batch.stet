@@ -2,7 +2,8 @@
 //
 // A batch numbers its products by itself, so that threads can parse batches and share nothing.
 import ./names { Names }
-import ./shelf { Delivery, Purchase, Sorter }
+import ./shelf { Rack }
+import ./sorter { Purchase, Sorter, ends_line, nothing, purchase_of }
 import ./tokens { Scanner }
 
 const byte_order_mark = '\u{feff}'
@@ -24,7 +25,7 @@ pub data BadLine { line: Int, problem: Problem }
 pub data Batch {
   names: Names,
   sales: List<u32> = [],
-  deliveries: List<Delivery> = [],
+  rack: Rack = Rack.new(),
   line_count: Int = 0,
   receipt_count: Int = 0,
 }
@@ -57,6 +58,7 @@ pub fn Parser.new(listed: Names?) -> Parser {
 
 pub fn Parser.into_batch(take self) -> Batch {
   @deliver()
+  @batch.rack.shrink_to_fit()
   @batch.receipt_count = @batch.line_count - @empty_lines
   take @batch
 }
@@ -86,7 +88,7 @@ fn Parser.add_line(edit self, line: [u8]) {
       fail BadLine { line: @batch.line_count + 1, problem }
     }
 
-    purchases.push(if end == line.size { purchase | shelf.ends_line } else { purchase })
+    purchases.push(if end == line.size { purchase | ends_line } else { purchase })
     start = end + 1
   }
 
@@ -121,14 +123,12 @@ fn Parser.add_lines(edit self, lines: [u8]) {
 inline fn Parser.learn(edit self, lines: [u8], field: tokens.Field) {
   purchase = @read_field(lines, field.start, field.stop)
   for token in field.first..field.end {
-    meaning = if token == field.first { purchase } else { shelf.nothing }
+    meaning = if token == field.first { purchase } else { nothing }
     @scanner.set(token, meaning)
-    if purchase != shelf.nothing and field.end - field.first <= 2 {
-      @scanner.remember(token, meaning)
-    }
+    if purchase != nothing and field.end - field.first <= 2 { @scanner.remember(token, meaning) }
   }
 
-  if purchase == shelf.nothing and (field.start == 0 or lines[field.start - 1] == '\n') {
+  if purchase == nothing and (field.start == 0 or lines[field.start - 1] == '\n') {
     @empty_lines += Int(starts_empty_line(lines[field.start..]))
   }
 }
@@ -146,10 +146,10 @@ inline fn Parser.read_field(edit self, text: [u8], start: Int, end: Int) -> Purc
   while from < to and blanks.has(text[to - 1]) { to -= 1 }
   if from == to {
     if star is not none { fail Problem.no_name }
-    return shelf.nothing
+    return nothing
   }
 
-  shelf.purchase_of(@batch.names.find(text, from, to) else @add_product(text[from..to]))
+  purchase_of(@batch.names.find(text, from, to) else @add_product(text[from..to]))
 }
 
 // A name is checked only the first time that it's seen.
@@ -168,7 +168,7 @@ fn Parser.start_lines(edit self, lines: Size) {
 
 fn Parser.deliver(edit self) {
   if @waiting_lines == 0 { return }
-  @batch.deliveries.push(@sorter.deliver(edit @batch.sales))
+  @sorter.deliver(edit @batch.sales, edit @batch.rack)
   @waiting_lines = 0
 }
 

@@ -1,13 +1,11 @@
 import random
-import ./shelf { Shelf }
 
 // Returns each receipt as its products' names, with a + between them. They're in the order that the
 // whole text first has them in.
 fn receipts_in(text: [u8]) -> List<Text> {
   batch = Batch.parse(text)
   everything = List<u32?>.filled_by(batch.names.count(), product => u32(product))
-  receipts = batch.deliveries.flat_map(delivery => {
-    shelf = Shelf.new(delivery, everything)
+  receipts = batch.rack.into_shelves(everything).flat_map(shelf => {
     var baskets = List.filled(shelf.size, List<Text>())
     for product in 0..everything.size {
       name = batch.names.spelling(product).utf8_lossy()

@@ -1,7 +1,6 @@
 // Turns receipts into a list of baskets for each frequent product.
-import parallel
-import ./receipts { Receipts }
-import ./shelf { Basket, Delivery, Shelf }
+import ./receipts { Part, Receipts }
+import ./shelf { Basket, Rack, Shelf }
 
 // A frequent product's rank. The best seller is 0, and ties go by name.
 pub type Product = u32
@@ -36,34 +35,20 @@ pub fn Index.new(take input: Receipts, min_count: Int) -> Index {
   }
 }
 
-type Shelving = waiting(Delivery, part: Int) | shelved(Shelf)
-
-// Each shelf takes the place of its delivery, so that the input is never in memory twice.
-fn shelve(take parts: List<receipts.Part>, ranks: [Product?], product_count: Size) -> List<Shelf> {
-  own_numbers = parallel.map(parts, part => {
-    var numbers = List<u32?>.filled(product_count, none)
-    for own, number in part.products {
-      if ranks[number] is some(product) { numbers[product] = u32(own) }
+fn shelve(take parts: List<Part>, ranks: [Product?], product_count: Size) -> List<Shelf> {
+  var work = List<(Part, List<Shelf>)>()
+  for part in take parts { work.push((part, [])) }
+  work.parallel_each((_, edit item) => {
+    var own_numbers = List<u32?>.filled(product_count, none)
+    for own, number in item.0.products {
+      if ranks[number] is some(product) { own_numbers[product] = u32(own) }
     }
 
-    numbers
-  })
-
-  var work = List<Shelving>()
-  for number, part in take parts {
-    for delivery in take part.deliveries { work.push(:waiting(delivery, number)) }
-  }
-
-  work.parallel_each((_, edit item) => {
-    if item is :waiting(delivery, part) { item = :shelved(Shelf.new(delivery, own_numbers[part])) }
+    item.1 = replace(edit item.0.rack, Rack.new()).into_shelves(own_numbers)
   })
 
   var shelves = List<Shelf>()
-  for item in take work {
-    :shelved(shelf) = take item else panic("every delivery has been shelved")
-    shelves.push(shelf)
-  }
-
+  for (_, more) in take work { shelves.append(more) }
   shelves
 }
 

@@ -5,7 +5,7 @@ import streams
 import system
 import ./batch { Batch, BadLine, Parser }
 import ./names { Names }
-import ./shelf { Delivery }
+import ./shelf { Rack }
 import ./stretches { Stretch, byte_order_mark }
 import ./thresholds { Support }
 
@@ -14,7 +14,7 @@ import ./thresholds { Support }
 data Sizes { batch_bytes: Size = 16 << 20, piece_bytes: Size = 256 << 10 }
 
 // `products` has the catalog's number for each of the batch's own.
-pub data Part { deliveries: List<Delivery>, products: List<u32> }
+pub data Part { rack: Rack, products: List<u32> }
 
 // `sales` has the number of receipts for each product in the catalog. A product with no lists of
 // baskets is rare, and has an upper bound.
@@ -46,7 +46,7 @@ pub fn Receipts.add(edit self, take batch: Batch) {
     products.push(product)
   }
 
-  @parts.push(Part { deliveries: take batch.deliveries, products })
+  @parts.push(Part { rack: take batch.rack, products })
 }
 
 // A bad line is passed on as a value, since its number in the whole input is only known once the

@@ -3,7 +3,6 @@
 // Memory that's out of the cache is slow to read at random, so every pass over the receipts works
 // through one shelf at a time. A basket's number on its shelf takes only 16 bits.
 import masks
-import cpu/filters
 import cpu/simd512
 
 pub type Basket = u16
@@ -21,138 +20,26 @@ const marks_per_tile = 2048
 // How many baskets fit in a vector.
 const lanes = 32
 
-// One field of a line. Its lowest bit says whether it ends the line. The rest are its product's
-// number plus 1, or 0 if it has no product.
-pub type Purchase = u32
+// A shelf as it comes from the parser. It has `size` baskets, and its lists are those from `start`
+// up to `end` in its rack. There's one for each listed product in turn, by the parser's own
+// numbers.
+data Delivery { size: Size, start: Size, end: Size }
 
-pub const nothing: Purchase = 0
-pub const ends_line: Purchase = 1
+// A batch's shelves. They share one list, because the allocator would round each up by about a
+// tenth.
+pub type Rack { lists: List<Basket> = [], deliveries: List<Delivery> = [] }
 
-pub inline fn purchase_of(product: u32) -> Purchase { 2 * (product + 1) }
+pub fn Rack.new() -> Rack { Rack {} }
 
-// A shelf as it comes from the parser. It has a list of baskets for each listed product in turn, by
-// the parser's own numbers for them.
-pub type Delivery { size: Size, lists: List<Basket> }
-
-// Sorts purchases by product. The first `listed` products get lists, and the rest are only counted.
-// `counts` goes by a purchase's upper bits, and `waiting[..waiting_size]` has those that need
-// sorting.
-pub type Sorter {
-  listed: u32,
-  counts: List<u32> = [],
-  waiting: List<Purchase> = [],
-  waiting_size: Size = 0,
-  lists: List<Basket> = [],
+pub fn Rack.add(edit self, size: Size, lists: [Basket]) {
+  @deliveries.push(Delivery { size, start: @lists.size, end: @lists.size + lists.size })
+  @lists.extend(lists)
 }
 
-// With none, it lists every product.
-pub fn Sorter.new(listed: u32?) -> Sorter { Sorter { listed: listed else u32.max_value() } }
-
-pub fn Sorter.add(edit self, purchases: [Purchase], product_count: Size) {
-  @counts.grow_to(product_count + 1, 0)
-  count_purchases(purchases, edit @counts)
-  @waiting.grow_to(@waiting_size + purchases.size + lanes, 0)
-  @waiting_size += copy_listed(purchases, @listed, edit @waiting[@waiting_size..])
-}
-
-// Each line that has been added is a basket, which is listed once for each product however often
-// the line has it. This adds the baskets to each product's sales, or if it has no list, its
-// purchases.
-pub fn Sorter.deliver(edit self, edit sales: [u32]) -> Delivery {
-  listed = min(Int(@listed), sales.size)
-  @counts.grow_to(sales.size + 1, 0)
-  for product in listed..sales.size { sales[product] += @counts[product + 1] }
-
-  // Each count becomes the start of its list. The lines' ends that have no product come first.
-  edit next = @counts[..listed + 1]
-  first = @waiting_size - next[1..].sum(count => Int(count))
-  next[0] = u32(first)
-  @lists.grow_to(@waiting_size + next.size + lanes, 0)
-  var end = 0
-  for edit each in next {
-    start = end
-    end += each + 1
-    @lists[end - 1] = end_of_list
-    each = u32(start)
-  }
-
-  size = scatter(@waiting[..@waiting_size], edit next, edit @lists)
-  @counts.fill(0)
-  @waiting_size = 0
-  kept = drop_repeats(edit @lists[first..end + lanes])
-  bounds = bounds_of(@lists[first..first + kept])
-  for product in 0..listed { sales[product] += bounds[product + 1] - bounds[product] - 1 }
-  Delivery { size, lists: copy @lists[first..first + kept] }
-}
-
-fn count_purchases(purchases: [Purchase], edit counts: [u32]) {
-  for purchase in purchases { counts[purchase >> 1] += 1 }
-}
-
-// Copies the purchases of listed products, and the ends of lines. Returns how many there are.
-simd fn copy_listed(purchases: [Purchase], listed: u32, edit target: [Purchase]) -> Size {
-  simd512.enable()
-  var size = 0, at = 0
-  while at + 16 <= purchases.size {
-    var vector = [nothing; 16]
-    for k in 0..16 { vector[k] = if_listed(purchases[at + k], listed) }
-    size = filters.append_selected_u32(
-      vector,
-      masks.bitmask_x16(k => vector[k] != nothing),
-      edit target,
-      size,
-    )
-    at += 16
-  }
-
-  for purchase in purchases[at..] {
-    target[size] = if_listed(purchase, listed)
-    size += Int(target[size] != nothing)
-  }
-
-  size
-}
-
-inline fn if_listed(purchase: Purchase, listed: u32) -> Purchase {
-  if purchase >> 1 <= listed { purchase } else { purchase & ends_line }
-}
-
-// Returns the number of baskets.
-fn scatter(purchases: [Purchase], edit next: [u32], edit lists: [Basket]) -> Size {
-  require lists.size <= u32.max_value()
-
-  var basket: Size = 0
-  for purchase in purchases {
-    at = next[purchase >> 1]
-    lists[at] = u16.wrap(basket)
-    next[purchase >> 1] = at + 1
-    basket += purchase & ends_line
-  }
-
-  if basket > capacity { panic("the lines fit on a shelf") }
-  basket
-}
-
-// The lists follow one `end_of_list`, and a vector of padding follows them. This moves them to the
-// start without their repeats, and returns their new size.
-simd fn drop_repeats(edit lists: [Basket]) -> Size {
-  require lists.size > lanes
-
-  simd512.enable()
-  var kept = 0
-  for at in 1..lists.size - lanes by lanes {
-    var vector = [Basket(0); lanes]
-    for k in 0..lanes { vector[k] = lists[at + k] }
-    fresh = masks.bitmask_x32(k => (vector[k] != lists[at + k - 1]) | (vector[k] == end_of_list))
-    inside = (u64(1) << min(lists.size - lanes - at, lanes)) - 1
-    kept = filters.append_selected_u16(vector, fresh & inside, edit lists, kept)
-  }
-
-  kept
-}
+pub fn Rack.shrink_to_fit(edit self) { @lists.shrink_to_fit() }
 
 // Product n's baskets are `lists[result[n]..result[n + 1] - 1]`.
-simd fn bounds_of(lists: [Basket]) -> List<u32> {
+pub simd fn bounds_of(lists: [Basket]) -> List<u32> {
   simd512.enable()
   var bounds: List<u32> = [0], at = 0
   while at + 64 <= lists.size {
@@ -172,42 +59,50 @@ simd fn bounds_of(lists: [Basket]) -> List<u32> {
   bounds
 }
 
-// It has `size` baskets, and product p's are `baskets[bounds[p]..bounds[p + 1]]`, in order.
-pub type Shelf { pub readonly size: Size, bounds: List<u32>, baskets: List<Basket> }
+// It has `size` baskets, and product p's are `rack[bounds[p]..bounds[p + 1]]`, in order.
+pub type Shelf { pub readonly size: Size, bounds: List<u32>, rack: Frozen<List<Basket>> }
 
-// Keeps only the wanted products, and numbers them in that order. One that's none, or that the
-// delivery has no list for, has no baskets here.
-pub fn Shelf.new(delivery: Delivery, wanted: [u32?]) -> Shelf {
-  own_bounds = bounds_of(delivery.lists)
-  var bounds = List.filled(wanted.size + 1, u32(0))
-  for product, own in wanted {
-    size = if own is some(n) and n + 1 < own_bounds.size {
-      own_bounds[n + 1] - own_bounds[n] - 1
-    } else {
-      0
+// Keeps only the wanted products, and numbers them in that order. One that's none, or that a
+// delivery has no list for, has no baskets there. It works in place, so the input is never in
+// memory twice.
+pub fn Rack.into_shelves(take self, wanted: [u32?]) -> List<Shelf> {
+  var lists = take @lists, kept = List<Basket>(), all_bounds = List<List<u32>>(), start = 0
+  for delivery in @deliveries {
+    delivered = lists[delivery.start..delivery.end]
+    own_bounds = bounds_of(delivered)
+    var bounds = List.filled(wanted.size + 1, u32(start))
+    kept.clear()
+    for product, own in wanted {
+      if own is some(n) and n + 1 < own_bounds.size {
+        kept.extend(delivered[own_bounds[n]..own_bounds[n + 1] - 1])
+      }
+
+      bounds[product + 1] = u32(start + kept.size)
     }
 
-    bounds[product + 1] = bounds[product] + size
+    lists[start..start + kept.size].copy_from(kept)
+    start += kept.size
+    all_bounds.push(bounds)
   }
 
-  var baskets = List<Basket>()
-  baskets.reserve_exact(bounds[wanted.size])
-  for product, own in wanted {
-    if bounds[product + 1] > bounds[product] and own is some(n) {
-      baskets.extend(delivery.lists[own_bounds[n]..own_bounds[n + 1] - 1])
-    }
+  lists.truncate(start)
+  lists.shrink_to_fit()
+  rack = Frozen.of(lists)
+  var shelves = List<Shelf>()
+  for number, bounds in take all_bounds {
+    shelves.push(Shelf { size: @deliveries[number].size, bounds, rack })
   }
 
-  Shelf { size: delivery.size, bounds, baskets }
+  shelves
 }
 
 pub inline fn Shelf.baskets_of(self, product: Int) -> [Basket] {
-  @baskets[@bounds[product]..@bounds[product + 1]]
+  @rack.value[@bounds[product]..@bounds[product + 1]]
 }
 
 // The lists of the products from `first` up to `end`, one after another.
 pub inline fn Shelf.baskets_of_range(self, first: Int, end: Int) -> [Basket] {
-  @baskets[@bounds[first]..@bounds[end]]
+  @rack.value[@bounds[first]..@bounds[end]]
 }
 
 // Gives each basket a mark, whose bit n says whether it has the aisle's product n. It leaves out

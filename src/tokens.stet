@@ -6,7 +6,7 @@ import masks
 import cpu/filters
 import cpu/simd
 import cpu/simd512
-import ./shelf { Purchase }
+import ./sorter { Purchase, ends_line }
 
 // The most text that's scanned at once. It stays in the nearest cache, along with its tokens.
 pub const window_bytes = 8 << 10
@@ -183,7 +183,7 @@ simd fn Window.make_purchases(edit self, count: Size) -> Size {
     inside = (u64(1) << min(count - first, 16)) - 1
     unknown = filters.append_selected_u32(numbers, missed & inside, edit @unknown, unknown)
     for k in 0..16 {
-      ending = if after[k] == '\n' { shelf.ends_line } else { 0 }
+      ending = if after[k] == '\n' { ends_line } else { 0 }
       @purchases[first + k] = purchase_for(max(values[k], 1)) | ending
       numbers[k] = numbers[k] +% 16
     }
@@ -203,7 +203,7 @@ pub inline fn Scanner.unknown(self, number: Int) -> Int { @window.unknown[number
 
 pub inline fn Scanner.set(edit self, token: Int, purchase: Purchase) {
   edit each = @window.value.purchases[token]
-  each = purchase | (each & shelf.ends_line)
+  each = purchase | (each & ends_line)
 }
 
 // The tokens of one field, which are from `first` up to `end`, and have stars between them. The
