@@ -100,11 +100,10 @@ fn Parser.add_line(edit self, line: [u8]) {
 // The scanner knows most tokens, and only the fields with the others are read.
 fn Parser.add_lines(edit self, lines: [u8]) {
   @scanner.scan(lines)
-  @scanner.prefetch_spares()
   var done = 0
   for number in 0..@scanner.unknown_count {
     token = @scanner.unknown(number)
-    if token < done or @scanner.recall(token) { continue }
+    if token < done { continue }
     field = @scanner.field_around(token)
     @learn(lines, field) catch problem {
       earlier_lines = lines[..field.start].count(byte => byte == '\n')

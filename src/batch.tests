@@ -111,9 +111,30 @@ fn expect_plain_result(text: Str) {
 }
 
 const good_fields: List<Text> = [
-  "", " ", "a", "2", " a", "a\r", "a*2", "2*2", "a * 0.5", "a*2*2", "a**2", "*2*2", "a*b*2", "b",
-  "1234567", "12345678", "123456789012345", "1234567890123456", "1234567890123457*12",
+  "",
+  " ",
+  "a",
+  "2",
+  " a",
+  "a\r",
+  "a*2",
+  "2*2",
+  "a * 0.5",
+  "a*2*2",
+  "a**2",
+  "*2*2",
+  "a*b*2",
+  "b",
+  "1234567",
+  "12345678",
+  "123456789012345",
+  "1234567890123456",
+  "1234567890123457*12",
   "a*123456789012345678",
+  "a".repeat(55),
+  "a".repeat(54) + "b",
+  "a".repeat(56),
+  "a".repeat(55) + "b",
 ]
 
 const bad_fields: List<Text> = ["*2", " *2", "a*", "a*b", "a*2*", "a\u{0}", "\u{0}", "\"a", "a\tb"]
@@ -146,7 +167,7 @@ test "lines that just fit a window, or just don't, are read" {
 
 test "more lines than fit on a shelf, and more names than have slots, are all counted" {
   set_time_limit(120s)
-  count = 140_000
+  count = 270_000
   batch = Batch.parse(List.filled_by(count, n => "{n}\n").join("").repeat(2))
   expect batch.receipt_count == 2 * count and batch.sales == List.filled(count, u32(2))
 }

@@ -6,6 +6,7 @@ import masks
 import cpu/filters
 import cpu/simd
 import cpu/simd512
+import ./memo { Entry, Memo }
 import ./sorter { Purchase, ends_line }
 
 // The most text that's scanned at once. It stays in the nearest cache, along with its tokens.
@@ -20,10 +21,8 @@ const room = window_bytes + 128
 // A key has the mark before a token, and the token itself.
 const key_bytes = 16
 
-const slot_bits = 17
+const slot_bits = 18
 const slot_count = 1 << slot_bits
-
-const spare_count = 1 << 15
 
 // The first is 2^64 over the golden ratio. Both are odd, so multiplying by them loses nothing.
 const factors = [u64(0x9e37_79b9_7f4a_7c15), 0xd6e8_feb8_6659_fd93]
@@ -35,37 +34,31 @@ data Key { hash: u64, high: u64 }
 // its own. `kinds[n]` is the byte at `marks[n]`. The text has room for a key at any u16, so that
 // loading one needs no check.
 type Window {
-  text: [u8; 65_536 + key_bytes] = [0; 65_536 + key_bytes],
+  text: [u8; 65_536 + 64] = [0; 65_536 + 64],
   marks: [u16; room] = [0; room],
   kinds: [u8; room] = [0; room],
   hashes: [u64; room] = [0; room],
   highs: [u64; room] = [0; room],
   purchases: [Purchase; room] = [0; room],
   unknown: [u32; room] = [0; room],
+  homes: [u32; room] = [0; room],
 }
 
 // A slot has a key's `high`, and then its `hash` with the top bits shifted out, as they're the
 // number of its own slot. The low bits have its value, which is 0 only in a free slot.
 type Slot = [u64; 2]
 
-// A second chance for a token whose slot was taken. It's free if its value is 0.
-data Spare { key: Key = Key { hash: 0, high: 0 }, value: u32 = 0 }
-
 pub type Scanner {
   window: Box<Window>,
   slots: List<Slot>,
-  spares: List<Spare>,
+  memo: Memo,
   token_count: Size = 0,
   pub readonly unknown_count: Size = 0,
   pub readonly line_count: Size = 0,
-} where slots.size == slot_count, spares.size == spare_count
+} where slots.size == slot_count
 
 pub fn Scanner.new() -> Scanner {
-  Scanner {
-    window: Box.of(Window {}),
-    slots: List.filled(slot_count, [0, 0]),
-    spares: List.filled(spare_count, Spare {}),
-  }
+  Scanner { window: Box.of(Window {}), slots: List.filled(slot_count, [0, 0]), memo: Memo.new() }
 }
 
 // Takes some whole lines, and makes a purchase for each token. One that's unknown has no product.
@@ -79,7 +72,7 @@ pub fn Scanner.scan(edit self, lines: [u8]) {
   (@token_count, @line_count) = window.find_marks(1 + lines.size)
   window.make_keys(@token_count, @slots)
   window.look_up(@token_count, @slots)
-  @unknown_count = window.make_purchases(@token_count)
+  @unknown_count = window.recall(window.make_purchases(@token_count), @memo)
 }
 
 // Returns the numbers of tokens and of lines.
@@ -114,8 +107,6 @@ inline fn key_of(low: u64, high: u64, size: u64) -> Key {
 }
 
 inline fn Key.home(self) -> Int { Int(@hash >> (64 - slot_bits)) }
-
-inline fn Key.spare(self) -> Int { Int((@hash >> (64 - slot_bits - 8)) % spare_count) }
 
 // Returns the value in a slot's two words, or 0 if they're for another key.
 inline fn Key.value_in(self, high: u64, rest: u64) -> u64 {
@@ -192,6 +183,48 @@ simd fn Window.make_purchases(edit self, count: Size) -> Size {
   unknown
 }
 
+// Looks for the unknown tokens in the memo, and returns how many are still unknown.
+simd fn Window.recall(edit self, count: Size, known: Memo) -> Size {
+  simd512.enable()
+  for number in 0..count {
+    token = @unknown[number]
+    if not @can_be_remembered(token) { continue }
+    home = known.home_of(@entry_for(token))
+    known.prefetch(home)
+    @homes[number] = u32(home)
+  }
+
+  var unknown = 0
+  for number in 0..count {
+    token = @unknown[number]
+    value = if @can_be_remembered(token) {
+      known.value_of(@entry_for(token), @homes[number])
+    } else {
+      0
+    }
+
+    if value == 0 {
+      @unknown[unknown] = token
+      unknown += 1
+    } else {
+      @purchases[token] |= purchase_for(value)
+    }
+  }
+
+  unknown
+}
+
+// This counts the mark before it.
+inline fn Window.size_of(self, token: Int) -> Int { Int(@marks[token + 1]) - @marks[token] }
+
+inline fn Window.can_be_remembered(self, token: Int) -> Bool {
+  @size_of(token) <= memo.phrase_bytes and (@kinds[token] != '*' or @kinds[token + 1] != '*')
+}
+
+inline fn Window.entry_for(self, token: Int) -> Entry {
+  memo.entry_for(@text[@marks[token]..Int(@marks[token]) + 64], @size_of(token))
+}
+
 inline fn value_for(purchase: Purchase) -> u32 { purchase / 2 + 1 }
 
 inline fn purchase_for(value: u32) -> Purchase { (value -% 1) <<% 1 }
@@ -217,35 +250,17 @@ pub inline fn Scanner.field_around(self, token: Size) -> Field {
   Field { first, end, start: @window.marks[first], stop: @window.marks[end] - 1 }
 }
 
-// Returns none for a token that's never remembered.
-inline fn Window.key_for(self, token: Int) -> Key? {
-  (start, end) = (@marks[token], @marks[token + 1])
-  if end - start > key_bytes or (@kinds[token] == '*' and @kinds[token + 1] == '*') { return none }
-  @key(token)
-}
-
-pub fn Scanner.prefetch_spares(self) {
-  for token in @window.unknown[..@unknown_count] { @spares.prefetch(@window.key(token).spare()) }
-}
-
-// Looks for an unknown token among the spares, and returns true if it's known now.
-pub inline fn Scanner.recall(edit self, token: Int) -> Bool {
-  key = @window.key_for(token) else return false
-  spare = @spares[key.spare()]
-  if spare.key != key or spare.value == 0 { return false }
-  @set(token, purchase_for(spare.value))
-  true
-}
-
 // Remembers what the token stands for, if there's room. The first to come keeps a slot, as it's
 // likely to be the commoner.
 pub fn Scanner.remember(edit self, token: Int, purchase: Purchase) {
-  key = @window.key_for(token) else return
+  if not @window.can_be_remembered(token) { return }
+  key = @window.key(token)
   value = value_for(purchase)
   [high, rest] = @slots[key.home()]
-  if rest == 0 and value < slot_count {
+  fits_a_slot = @window.size_of(token) <= key_bytes and value < slot_count
+  if fits_a_slot and rest == 0 {
     @slots[key.home()] = [key.high, (key.hash <<% slot_bits) | value]
-  } else if key.value_in(high, rest) == 0 and @spares[key.spare()].value == 0 {
-    @spares[key.spare()] = Spare { key, value }
+  } else if not fits_a_slot or key.value_in(high, rest) == 0 {
+    @memo.put(@window.entry_for(token), value)
   }
 }
