@@ -14,9 +14,12 @@ import ./staples { staple_count }
 // A span is long enough that a pair which is just frequent should be on this many of its receipts.
 const least_per_span = 8
 
-// The work is divided into at least this many tasks, and its sums into at most this many parts.
-const least_tasks = 8
-const most_parts = 32
+// The spans' sums are kept in this many parts, and each span's roots make this many tasks.
+const parts = 16
+const tasks_per_span = 16
+
+// How many baskets ahead to fetch their contents.
+const prefetch_distance = 12
 
 // The low 16 bits of a product's rank after the staples. Products that share a tag are counted
 // together, which can only raise a count.
@@ -57,19 +60,20 @@ fn spans_of(index: Index) -> List<Span> {
   })
 }
 
-// Adds up what each root and tag have above the allowances. If there are few spans, several tasks
-// share each one's roots.
+// Adds up what each root and tag have above the allowances.
 fn excesses(roots: [Product], spans: [Span]) -> Map<(Product, Tag), Int> {
-  if roots.is_empty() { return Map() }
-  shares = least_tasks.ceil_div(spans.size)
+  last = roots.last() else return Map()
   parallel.fold(
-    spans.size * shares,
-    most_parts,
+    spans.size,
+    parts,
     Map<(Product, Tag), Int>(),
-    (edit sums, task) => {
-      var own_roots = List<Product>()
-      for at in task % shares..roots.size by shares { own_roots.push(roots[at]) }
-      count_span(spans[task / shares], own_roots, edit sums)
+    (edit sums, number) => {
+      span = spans[number]
+      refills = parallel.map(span.shelves, shelf => Refill.new(shelf, last + 1))
+      tasks = roots.chunks(roots.size.ceil_div(tasks_per_span)).list()
+      for found in parallel.map(tasks, some_roots => count_span(span, refills, some_roots)) {
+        for (pair, excess) in found { sums.get_or_insert(pair, 0) += excess }
+      }
     },
     (edit sums, take more) => {
       for pair, excess in more { sums.get_or_insert(pair, 0) += excess }
@@ -77,42 +81,28 @@ fn excesses(roots: [Product], spans: [Span]) -> Map<(Product, Tag), Int> {
   )
 }
 
-// Puts the other products back in their baskets, best seller first. So as a root goes into a
-// basket, the basket has just the better sellers.
-fn count_span(span: Span, roots: [Product], edit sums: Map<(Product, Tag), Int>) {
-  last = roots.last() else return
-  var refills = span.shelves.map(shelf => Refill.new(shelf, last + 1))
-  var met = List<Tag>.filled(refills.sum(refill => refill.contents.size), 0), above = List<Tag>()
-  var counts = List.filled(tag_count, u32(0)), next_root = 0
-  for product in staple_count..=Int(last) {
+// Returns the pairs that are above the span's allowance, and by how much.
+fn count_span(span: Span, refills: [Refill], roots: [Product]) -> List<((Product, Tag), Int)> {
+  var found = List<((Product, Tag), Int)>(), counts = List.filled(tag_count, u32(0))
+  var met = List<Tag>(), above = List<Tag>()
+  for root in roots {
     var size = 0
     for number, shelf in span.shelves {
-      edit refill = refills[number]
-      tag = u16.wrap(product - staple_count)
-      size = put_back(
-        tag,
-        shelf.baskets_of(product),
-        edit refill.places,
-        edit refill.contents,
-        edit met,
-        size,
-      )
+      first = shelf.baskets_of_range(staple_count, root).size
+      size = refills[number].copy_earlier(first, shelf.baskets_of(root).size, edit met, size)
     }
 
-    if product != roots[next_root] { continue }
-    next_root += 1
     count_tags(met[..size], span.allowance, edit counts, edit above)
-    for tag in above {
-      sums.get_or_insert((u32(product), tag), 0) += counts[tag] - span.allowance
-    }
-
+    for tag in above { found.push(((root, tag), counts[tag] - span.allowance)) }
     above.clear()
-    if size > (product - staple_count) / lanes {
-      counts.first_items(product - staple_count).fill(0)
+    if size > (root - staple_count) / lanes {
+      counts.first_items(root - staple_count).fill(0)
     } else {
       for tag in met[..size] { counts[tag] = 0 }
     }
   }
+
+  found
 }
 
 // Lists in `above` the tags that it counts more than `allowance` times.
@@ -129,13 +119,15 @@ fn count_tags(tags: [Tag], allowance: Int, edit counts: [u32], edit above: List<
   }
 }
 
-// What has been put back in a basket so far is `contents[start..end]`.
+// The part of a basket that's `contents[start..end]`.
 data Place { start: u32 = 0, end: u32 = 0 }
 
-// One shelf's baskets, as they're refilled. A vector of padding follows the contents.
-type Refill { places: List<Place>, contents: List<Tag> }
+// A shelf's products after the staples, put back in their baskets, best seller first. A vector of
+// padding follows the contents. For each item of those products' lists, `earlier` has the better
+// sellers in that basket.
+type Refill { contents: List<Tag>, earlier: List<Place> }
 
-// Makes room for the products from the staples up to `end`.
+// Leaves out the products from `end` on.
 fn Refill.new(shelf: Shelf, end: Int) -> Refill {
   var places = List.filled(shelf.size, Place {}), size: u32 = 0
   for basket in shelf.baskets_of_range(staple_count, end) { places[basket].end += 1 }
@@ -145,37 +137,49 @@ fn Refill.new(shelf: Shelf, end: Int) -> Refill {
     place = Place { start, end: start }
   }
 
-  Refill { places, contents: List.filled(size + lanes, 0) }
-}
-
-// Adds a tag to some baskets. What they had before goes into `met` from `start` on, and this
-// returns where that ends. A basket's size can't be predicted, so it copies whole vectors, and lets
-// the next basket overwrite the excess.
-simd fn put_back(
-  tag: Tag,
-  baskets: [shelf.Basket],
-  edit places: [Place],
-  edit contents: [Tag],
-  edit met: [Tag],
-  start: Size,
-) -> Size {
-  require contents.size <= u32.max_value()
-
-  simd512.enable()
-  var size: Int = start
-  for basket in baskets {
-    Place { start: from, end } = places[basket]
-    copy_vector(contents[from..from + lanes], edit met[size..size + lanes])
-    for offset in lanes..Int(end) - from by lanes {
-      copy_vector(contents[from + offset..][..lanes], edit met[size + offset..][..lanes])
+  var contents = List<Tag>.filled(size + lanes, 0), earlier = List<Place>()
+  earlier.reserve_exact(size)
+  for product in staple_count..end {
+    for basket in shelf.baskets_of(product) {
+      edit place = places[basket]
+      earlier.push(place)
+      contents[place.end] = u16.wrap(product - staple_count)
+      place.end += 1
     }
-
-    contents[end] = tag
-    places[basket].end = end + 1
-    size += Int(end) - from
   }
 
-  size
+  Refill { contents, earlier }
+}
+
+// Copies the tags of `count` of the earlier places into `met` from `start` on, and returns where
+// they end. Their sizes can't be predicted, so it copies whole vectors, and lets the next overwrite
+// the excess.
+simd fn Refill.copy_earlier(
+  self,
+  first: Size,
+  count: Size,
+  edit met: List<Tag>,
+  start: Size,
+) -> Size {
+  simd512.enable()
+  end = start + @earlier[first..first + count].sum(place => Int(place.end) - place.start)
+  met.grow_to(end + lanes, 0)
+  var size: Int = start
+  for at in first..first + count {
+    if @earlier.get(at + prefetch_distance) is some(later) {
+      @contents.prefetch(later.start)
+      @contents.prefetch(Int(later.start) + lanes - 1)
+    }
+
+    place = @earlier[at]
+    for from in Int(place.start)..place.end by lanes {
+      copy_vector(@contents[from..][..lanes], edit met[size + from - place.start..][..lanes])
+    }
+
+    size += Int(place.end) - place.start
+  }
+
+  end
 }
 
 inline fn copy_vector(from: [Tag], edit to: [Tag]) {

@@ -37,3 +37,11 @@ test "a pair is found whether it's spread evenly or all in one span" {
   index = samples.index_of(lines, 32, batch_lines: 12)
   expect spans_of(index).size == 4 and likely_partners(index, [301]) == [(301, [300])]
 }
+
+test "a pair is found among more products than there are tags" {
+  set_time_limit(120s)
+  count = staple_count + tag_count + 5
+  lines = List.filled_by(count, n => "{n}") + ["y,z"]
+  index = samples.index_of(lines, 1, batch_lines: 30_000)
+  expect likely_partners(index, [u32(count + 1)])[0].1.has(u32(count))
+}
