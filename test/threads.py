@@ -20,6 +20,14 @@ def check(lines, min_count, expected):
         for threads in [1, 2, 3, 4, 16]
     }
     assert len(reports) == 1, "the report depends on the number of threads"
+
+    # A file and a pipe are read in different ways.
+    command = [os.environ["PROGRAM"], f"-s{min_count}", "-n5000"]
+    with open("receipts", "rb") as file:
+        reports.add(subprocess.check_output(command, stdin=file))
+        file.seek(0)
+        reports.add(subprocess.check_output(command, input=file.read()))
+    assert len(reports) == 1, "the report depends on where the input comes from"
     assert shop.combinations_in(reports.pop()) == expected, "the combinations are wrong"
 
 
@@ -27,6 +35,12 @@ def check(lines, min_count, expected):
 sample = shop.make_receipts(20_000)
 closed = shop.closed_combinations(sample, 12)
 check(sample * 50, 12 * 50, {names: 50 * count for names, count in closed.items()})
+
+# At a higher support, only the products that a sample finds are listed. The second file ends with a
+# pair that the sample misses, so it has to be read again.
+common = {names: 50 * count for names, count in closed.items() if count >= 300}
+check(sample * 50, 300 * 50, common)
+check(sample * 50 + ["holly,ivy"] * 15_000, 300 * 50, {**common, frozenset(["holly", "ivy"]): 15_000})
 
 # Each receipt lacks one of 16 products, so half of the search is under one product.
 staples = [f"staple {n}" for n in range(16)]
