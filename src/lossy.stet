@@ -4,7 +4,6 @@
 // product's pairs are counted for one span at a time. Each span has an allowance, and only what a
 // count has above that is kept. The allowances and what was kept add up to at least the true count,
 // so no frequent pair is missed. This is lossy counting.
-import hint
 import parallel
 import cpu/simd512
 import ./index { Index, Product }
@@ -112,10 +111,7 @@ fn count_tags(tags: [Tag], allowance: Int, edit counts: [u32], edit above: List<
   for tag in tags {
     count = counts[tag]
     counts[tag] = count + 1
-    if count == allowance {
-      hint.cold_path()
-      above.push(tag)
-    }
+    if count == allowance { above.push(tag) }
   }
 }
 

@@ -1,7 +1,6 @@
 // A hash table of tokens that are too long for the scanner's slots, or found theirs taken. An entry
 // is as large as a cache line, so a lookup waits for memory only once, and that can be started
 // early.
-import arrays
 import ./names
 
 // The most bytes in a phrase, which is a token and the mark before it.
@@ -20,7 +19,7 @@ const masks: List<Entry> = List.filled_by(phrase_bytes + 1, size => {
   mask
 })
 
-const factors: Entry = arrays.map([u64(1), 2, 3, 4, 5, 6, 7, 8], n => names.mix(n) | 1)
+const factors: List<u64> = List.filled_by(8, k => names.mix(u64(k + 1)) | 1)
 
 // The table stops growing at 16 MB. Later tokens are parsed each time.
 const most_entries = 1 << 18
