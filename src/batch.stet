@@ -36,21 +36,25 @@ pub type Parser {
   batch: Batch,
   waiting_lines: Size = 0,
   empty_lines: Size = 0,
+  expected_bytes: Size,
+  given_bytes: Size = 0,
   scanner: Scanner,
   sorter: Sorter,
 }
 
 pub fn Batch.parse(text: [u8]) -> Batch {
-  var parser = Parser.new(none)
+  var parser = Parser.new(none, text.size)
   parser.add(text)
   parser.into_batch()
 }
 
-// Only the `listed` products get lists of baskets, or with none, all do.
-pub fn Parser.new(listed: Names?) -> Parser {
+// Only the `listed` products get lists of baskets, or with none, all do. `expected_bytes` is about
+// how much text it will be given.
+pub fn Parser.new(listed: Names?, expected_bytes: Size) -> Parser {
   known = listed else Names.new()
   Parser {
     batch: Batch { names: known, sales: List.filled(known.count(), 0) },
+    expected_bytes,
     scanner: Scanner.new(),
     sorter: Sorter.new(listed.map(each => u32(each.count()))),
   }
@@ -58,7 +62,6 @@ pub fn Parser.new(listed: Names?) -> Parser {
 
 pub fn Parser.into_batch(take self) -> Batch {
   @deliver()
-  @batch.rack.shrink_to_fit()
   @batch.receipt_count = @batch.line_count - @empty_lines
   take @batch
 }
@@ -71,10 +74,12 @@ pub fn Parser.add(edit self, text: [u8]) {
     if rest.first_items(tokens.window_bytes - 1).find_last('\n') is some(newline) {
       @add_lines(rest[..newline + 1])
       at += newline + 1
+      @given_bytes += newline + 1
     } else {
       (line, _) = rest.cut('\n')
       @add_line(line)
       at += line.size + 1
+      @given_bytes += line.size + 1
     }
   }
 }
@@ -160,7 +165,12 @@ fn Parser.add_product(edit self, name: [u8]) -> u32 {
 
 // Counts some lines that are about to be added, and starts a new shelf unless they fit.
 fn Parser.start_lines(edit self, lines: Size) {
-  if @waiting_lines + lines > shelf.capacity { @deliver() }
+  if @waiting_lines + lines > shelf.capacity {
+    is_first = @waiting_lines == @batch.line_count
+    @deliver()
+    if is_first { @batch.rack.expect_growth(@expected_bytes / @given_bytes) }
+  }
+
   @waiting_lines += lines
   @batch.line_count += lines
 }

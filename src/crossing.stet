@@ -10,7 +10,7 @@ import ./index { Index, Product }
 import ./pairs { Likely }
 import ./shelf { Basket, Shelf, aisle_size }
 
-// How many shelves ahead a root's bytes are fetched.
+// How many picks or shelves ahead their bytes are fetched.
 const prefetch_distance = 8
 
 // A root's partners in one aisle, as the bits of `wanted`. If it has no others, and their counts
@@ -80,6 +80,7 @@ fn Rows.cross(edit self, shelf: Shelf, aisles: [[Pick]]) {
     aisle = picks[0].aisle
     var wanted: u64 = 0
     for pick in picks { wanted |= pick.wanted }
+    for pick in picks.first_items(prefetch_distance) { shelf.prefetch(pick.root) }
     is_sparse = wanted.count_ones() * shelf.baskets_of(aisle * aisle_size).size < shelf.size / 4
     if is_sparse {
       if not is_clear { marks.fill(0) }
@@ -88,7 +89,8 @@ fn Rows.cross(edit self, shelf: Shelf, aisles: [[Pick]]) {
       shelf.mark_aisle(aisle, wanted, edit marks)
     }
 
-    for pick in picks {
+    for number, pick in picks {
+      if picks.get(number + prefetch_distance) is some(later) { shelf.prefetch(later.root) }
       rows = read_marks(pick, shelf.baskets_of(pick.root), marks, edit words)
       write_strips(words, rows, pick.strip_count(), edit @bytes[end..])
       end += rows * pick.strip_count()

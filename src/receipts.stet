@@ -128,7 +128,8 @@ fn read_stretches(
     :in_order,
     Receipts.new(),
     job => {
-      var parser = Parser.new(listed), buffer = List.filled(sizes.piece_bytes, u8(0))
+      var parser = Parser.new(listed, job.sum(stretch => stretch.end - stretch.start))
+      var buffer = List.filled(sizes.piece_bytes, u8(0))
       for stretch in job {
         stretches.parse(file, size, stretch, edit buffer, edit parser) catch BadLine(bad_line) {
           return Parsed.bad(bad_line)

@@ -36,7 +36,9 @@ pub fn Rack.add(edit self, size: Size, lists: [Basket]) {
   @lists.extend(lists)
 }
 
-pub fn Rack.shrink_to_fit(edit self) { @lists.shrink_to_fit() }
+// Makes room for this many times as much again. A list is copied each time that it
+// grows, while room that's never written takes no memory.
+pub fn Rack.expect_growth(edit self, times: Size) { @lists.reserve_exact(@lists.size * times) }
 
 // Product n's baskets are `lists[result[n]..result[n + 1] - 1]`.
 pub simd fn bounds_of(lists: [Basket]) -> List<u32> {
@@ -85,8 +87,10 @@ pub fn Rack.into_shelves(take self, wanted: [u32?]) -> List<Shelf> {
     all_bounds.push(bounds)
   }
 
+  // Shrinking takes a copy, which is only worth its time if it frees a lot.
+  is_mostly_used = 4 * start > 3 * lists.size
   lists.truncate(start)
-  lists.shrink_to_fit()
+  if not is_mostly_used { lists.shrink_to_fit() }
   rack = Frozen.of(lists)
   var shelves = List<Shelf>()
   for number, bounds in take all_bounds {
@@ -138,10 +142,18 @@ inline fn mark_while_inside(baskets: [Basket], bit: u64, edit marks: [u64]) -> S
 
 // Flips the bits that `mark_aisle` would set, which is quicker if there are few.
 pub fn Shelf.flip_marks(self, aisle: Int, wanted: u64, edit marks: [u64]) {
-  for product in @products_in(aisle, wanted) {
+  products = @products_in(aisle, wanted)
+  for product in products { @prefetch(product) }
+  for product in products {
     bit = u64(1) << (product % aisle_size)
     for basket in @baskets_of(product) { marks[basket] ^= bit }
   }
+}
+
+// Starts to fetch the first few cache lines of a product's list.
+pub inline fn Shelf.prefetch(self, product: Int) {
+  baskets = @baskets_of(product).first_items(8 * lanes)
+  for at in 0..baskets.size + lanes by lanes { baskets.prefetch(at) }
 }
 
 fn Shelf.products_in(self, aisle: Int, wanted: u64) -> List<u32> {
