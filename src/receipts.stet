@@ -63,17 +63,25 @@ fn Receipts.add_parsed(edit self, take parsed: Parsed) {
 // Reads standard input if there's no path. Fails with the first bad line, if there is one.
 pub fn read_input(path: Path?, support: Support) -> Receipts {
   name = path else {
-    return if io.open_stdin() is some(file) {
+    file = io.open_stdin() else return read_stream(io.stdin())
+    return if is_large(file.size()) {
       read_file(file, support)
     } else {
-      read_stream(io.stdin())
+      read_stream(file.into_reader())
     }
   }
 
   reader = io.reader(name)
-  is_large_file = reader.size() is some(size) and size > Sizes {}.piece_bytes
-  if is_large_file { read_file(io.open(name), support) } else { read_stream(reader) }
+  if reader.size() is some(size) and is_large(size) {
+    read_file(io.open(name), support)
+  } else {
+    read_stream(reader)
+  }
 }
+
+// A small file is read as a stream, since one that the system makes up may not have the size it
+// gives.
+fn is_large(size: Size) -> Bool { size > Sizes {}.piece_bytes }
 
 // Most products are rare, and listing their baskets would be a waste of time and memory. So it
 // lists only those that a sample says may be frequent, and counts the rest to make sure. If the
