@@ -1,11 +1,12 @@
 #!/usr/bin/env python3
-"""Pipes a hundred million receipts through the built program, and checks every combination's count.
+"""Gives the built program a hundred million receipts, and checks every combination's count.
 
 Usage: slow/hundred_million.py PROGRAM
 """
 import os
 import subprocess
 import sys
+import tempfile
 import time
 
 sys.path.insert(0, os.path.join(os.path.dirname(__file__), "..", "test"))
@@ -35,4 +36,12 @@ on_all_cores = report("all cores", [])
 assert on_all_cores.startswith(b"Receipts: 100000000\n")
 assert shop.combinations_in(on_all_cores) == {names: n * COPIES for names, n in closed.items()}
 assert report("one thread", ["--threads=1"]) == on_all_cores
+
+with tempfile.NamedTemporaryFile() as file:
+    for _ in range(COPIES):
+        file.write(text)
+    file.flush()
+    command = [sys.argv[1], f"--min-support={MIN_COUNT * COPIES}", file.name]
+    assert subprocess.check_output(command) == on_all_cores, "a file's report isn't a pipe's"
+
 print(f"all {len(closed)} combinations are right")
