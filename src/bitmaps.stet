@@ -106,7 +106,7 @@ inline fn count_shared(a: [u64], b: [u64]) -> u32 {
   u32(shared)
 }
 
-// Returns the four counts in 16 bits each.
+// Returns the four counts in 16 bits each. No sum can wrap, since a tile has under 2^16 bits.
 inline fn count_shared_by_four(four: [u64], other: [u64]) -> u64 {
   require four.size == 4 * other.size, other.size <= tile_words
 

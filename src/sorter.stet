@@ -106,7 +106,7 @@ fn scatter(purchases: [Purchase], edit next: [u32], edit lists: [Basket]) -> Siz
   var basket: Size = 0
   for purchase in purchases {
     at = next[purchase >> 1]
-    lists[at] = u16.wrap(basket)
+    lists[at] = u16(basket)
     next[purchase >> 1] = at + 1
     basket += purchase & ends_line
   }

@@ -55,8 +55,7 @@ simd fn count_shelf(shelf: Shelf, aisle: Int, roots: [Product], edit table: [Cou
   for at, root in roots { add_marks(shelf.baskets_of(root), marks, edit table[at]) }
 }
 
-// Counts each bit of the baskets' marks. The sums can't wrap, since a byte gets few enough baskets,
-// and there are under 2^32 in all.
+// Counts each bit of the baskets' marks. The sums can't wrap, since each gets few enough baskets.
 pub inline fn add_marks(baskets: [Basket], marks: [u64], edit counts: Counts) {
   for some_baskets in baskets.chunks(most_in_a_byte) {
     var sums = [u8(0); aisle_size]
@@ -67,6 +66,6 @@ pub inline fn add_marks(baskets: [Basket], marks: [u64], edit counts: Counts) {
       }
     }
 
-    for k in 0..aisle_size { counts[k] = counts[k] +% u32(sums[k]) }
+    for k in 0..aisle_size { counts[k] += sums[k] }
   }
 }

@@ -80,16 +80,18 @@ simd fn Window.find_marks(edit self, size: Size) -> (Size, Size) {
   require 1 <= size <= window_bytes
 
   simd512.enable()
-  var marks = 0, newlines = 0, positions = [u16(0); 32]
-  for k in 0..32 { positions[k] = u16(k) }
+  var marks = 0, newlines = 0
   for start in 0..size by 64 {
     ends = masks.bitmask_x64(k => @text[start + k] == '\n')
     found = ends | masks.bitmask_x64(k => (@text[start + k] == ',') | (@text[start + k] == '*'))
     newlines += ends.count_ones()
-    marks = filters.append_selected_u16(positions, found & 0xffff_ffff, edit @marks, marks)
-    for k in 0..32 { positions[k] = positions[k] +% 32 }
-    marks = filters.append_selected_u16(positions, found >> 32, edit @marks, marks)
-    for k in 0..32 { positions[k] = positions[k] +% 32 }
+    var low = [u16(0); 32], high = [u16(0); 32]
+    for k in 0..32 {
+      (low[k], high[k]) = (u16(start) + u16(k), u16(start) + u16(32 + k))
+    }
+
+    marks = filters.append_selected_u16(low, found & 0xffff_ffff, edit @marks, marks)
+    marks = filters.append_selected_u16(high, found >> 32, edit @marks, marks)
   }
 
   (marks - 1, newlines - 1)
@@ -114,7 +116,8 @@ inline fn Key.value_in(self, high: u64, rest: u64) -> u64 {
   if (high == @high) & (value < slot_count) { value } else { 0 }
 }
 
-// Works out each token's key, and starts to fetch its slot.
+// Works out each token's key, and starts to fetch its slot. Lanes past the last token have stale
+// marks, so their sizes may wrap, and their keys aren't used.
 simd fn Window.make_keys(edit self, count: Size, slots: [Slot]) {
   require count <= window_bytes, slots.size == slot_count
 
@@ -161,13 +164,13 @@ simd fn Window.make_purchases(edit self, count: Size) -> Size {
   require count <= window_bytes
 
   simd512.enable()
-  var unknown = 0, numbers = [u32(0); 16]
-  for k in 0..16 { numbers[k] = u32(k) }
+  var unknown = 0
   for first in 0..count by 16 {
     var values = [u32(0); 16], before = [u32(0); 16], after = [u32(0); 16]
+    var numbers = [u32(0); 16]
     for k in 0..16 {
       (before[k], after[k]) = (u32(@kinds[first + k]), u32(@kinds[first + k + 1]))
-      values[k] = @purchases[first + k]
+      (values[k], numbers[k]) = (@purchases[first + k], u32(first) + u32(k))
     }
 
     missed = masks.bitmask_x16(k => (values[k] == 0) | ((before[k] == '*') & (after[k] == '*')))
@@ -176,7 +179,6 @@ simd fn Window.make_purchases(edit self, count: Size) -> Size {
     for k in 0..16 {
       ending = if after[k] == '\n' { ends_line } else { 0 }
       @purchases[first + k] = purchase_for(max(values[k], 1)) | ending
-      numbers[k] = numbers[k] +% 16
     }
   }
 
@@ -227,6 +229,7 @@ inline fn Window.entry_for(self, token: Int) -> Entry {
 
 inline fn value_for(purchase: Purchase) -> u32 { purchase / 2 + 1 }
 
+// It wraps only for the stale values of lanes past the last token.
 inline fn purchase_for(value: u32) -> Purchase { (value -% 1) <<% 1 }
 
 pub inline fn Scanner.purchases(self) -> [Purchase] { @window.purchases[..@token_count] }
