@@ -20,6 +20,7 @@
 - A name is refused if it isn't UTF-8, starts with `"`, or has a control character, a direction mark or a byte-order mark in it. There's no way to put a comma in one.
 - What follows a field's last `*` has to be a number, such as 2, 0.75 or -1. So a name with a star needs a quantity, as in `5* brandy*1`.
 - Only the first bad line is reported.
+- A large file may be read twice, if a sample of it missed a frequent product. What's added to a file meanwhile is left out, and one that becomes shorter gives an error.
 - More than 4,294,967,295 receipts are refused, since baskets are numbered in 32 bits.
 - A percentage has at most 8 decimals. A share of the receipts is rounded up, to at least one receipt.
 - A combination's products are listed best seller first, with ties by name. Combinations are listed commonest first, with ties by their products in that order.

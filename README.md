@@ -49,27 +49,34 @@ A suggestion is one product of a listed combination, given the others, and needs
 It exits with 1 for a bad receipt, 2 for a bad option or input that can't be read, and 3 if the report can't be written.
 
 ## Speed
-These times are for a file of 100 million generated receipts, with a billion purchases of 40,000 products. It's 7.6 GB, and was in the page cache. The machine had four AMD EPYC cores with AVX-512.
+These times are for files of 100 million receipts from slow/make_receipts.stet, with a billion purchases of 40,000 products. They were in the page cache. The machine had four Intel Xeon cores with AVX-512, and was shared, so at its busiest everything took up to twice as long.
 
-| Support | Combinations | Threads | Time | Memory |
-|-|-:|-:|-:|-:|
-| 0.1% | 6,145 | 1 | 48 s | 6 GB |
-| 0.1% | 6,145 | 2 | 24 s | 6 GB |
-| 0.1% | 6,145 | 4 | 11 s | 6 GB |
-| 0.01% | 152,503 | 4 | 21 s | 9 GB |
-| 0.001% | 3,624,033 | 4 | 59 s | 10 GB |
+| Products | File | Support | Combinations | Threads | Time | Memory |
+|-|-:|-|-:|-:|-:|-:|
+| barcodes | 14.6 GB | 0.1% | 42,043 | 4 | 3.8 s | 2.0 GB |
+| barcodes | 14.6 GB | 0.1% | 42,043 | 1 | 14 s | 1.9 GB |
+| barcodes | 14.6 GB | 0.02% | 2,036,478 | 4 | 6.7 s | 2.6 GB |
+| barcodes | 14.6 GB | 0.01% | 10,853,295 | 4 | 12 s | 3.3 GB |
+| short names | 8.5 GB | 0.1% | 42,202 | 4 | 2.7 s | 2.0 GB |
+| short names | 8.5 GB | 0.02% | 2,038,920 | 4 | 5.5 s | 2.6 GB |
 
-The receipts and the combinations are all held in memory, and a lower support can make very many more combinations.
+A file is quicker than a pipe, which takes 10 s and 3.2 GB for the first row. Names of over 15 bytes take longer to read, and a processor with only AVX2 takes about half as long again.
+
+The frequent products' baskets, their frequent pairs and the combinations are all held in memory, and a lower support can make very many more of the last two.
 
 ## How it works
 | In src/ | What it does |
 |-|-|
-| receipts, batch, names | Parse the input in batches, on all cores |
-| index | Lists the baskets of each frequent product |
-| pairs | Finds all of a product's frequent pairs by reading through its baskets |
+| receipts, stretches | Read the input in batches, on all cores. A sample of a file says which products are worth listing |
+| batch, names | Parse receipts, and number their products |
+| tokens, memo | Recognize the names and quantities that have been seen before, in vectors |
+| sorter, shelf, index | List the baskets of each frequent product, on shelves that fit in the cache |
+| pairs, staples, sieve, lossy | Find the pairs that may be frequent, so that no other lists are intersected |
+| crossing | Intersects each product's list with its partners', which gives bitmaps |
 | search | Eclat, which grows larger combinations by intersecting their baskets |
-| basket_set | Intersects sets of baskets, which are bitmaps when they're dense and lists otherwise |
+| bitmaps, grid | Intersect bitmaps, and cut them down to a branch's own baskets so that they stay dense |
 | agenda | Splits any branch that runs for long into jobs for other threads |
+| combinations | Holds what's found, and puts it in order |
 | suggestions, strength, thresholds | Choose and rank suggestions, and apply the options' limits, all in integers |
 | report, main | The output and the command line |
 
@@ -81,7 +88,8 @@ These small parts are proved:
 
 The rest is only tested, including the parsing, the counts, which combinations and suggestions are listed, and that threads don't change the report:
 - The search and the suggestions are compared with a slow model of the rules, on generated shops. The search's jobs are also finished in random orders.
-- test/threads.py runs the built program on 1 to 16 threads, and compares its combinations with a separate version's, in Python.
-- `slow/hundred_million.py tmp/together` checks every combination's count in a hundred million receipts, which are 500 copies of a sample. It takes three minutes and 8 GB.
+- The parser, the lists of baskets, the likely pairs and the intersections are each compared with a plain version, on generated input.
+- test/threads.py runs the built program on 1 to 16 threads, on a file and on a pipe, and compares its combinations with a separate version's, in Python.
+- `slow/hundred_million.py tmp/together` checks every combination's count in a hundred million receipts, which are 500 copies of a sample. It takes three minutes, 3 GB of memory and 8 GB of temporary files.
 
-Indexes and arithmetic that aren't proved safe are checked at run time.
+Indexes and arithmetic that aren't proved safe are checked at run time, apart from some sums in the hottest loops, whose comments say why they can't overflow.
