@@ -56,6 +56,37 @@ pub fn long_tail_lines(seed: Int, count: Size, products: Int) -> List<Text> {
   })
 }
 
+// Makes receipts for a shop with more frequent products than there are staples. Its recipes sell
+// about `min_count` times, all year or in one burst. A hamper makes so many frequent pairs that the
+// sieve gives up.
+pub fn wide_lines(seed: Int, min_count: Int, has_hamper: Bool) -> List<Text> {
+  var rng = random.new(seed), baskets = List<List<Int>>(), bursts = List<List<Int>>()
+  products = List.filled_by(rng.between(130, 330), n => n)
+  for _ in 0..40 {
+    recipe = rng.sample(products, rng.between(2, 6))
+    edit target = if rng.chance(0.3) { bursts } else { baskets }
+    target.grow_by(min_count + rng.between(-1, 1), recipe)
+    for _ in 0..rng.below(4) { target.push(recipe.filter(_ => rng.chance(0.7))) }
+  }
+
+  for _ in 0..min_count { baskets.push(rng.sample(products, rng.between(1, 25))) }
+  if has_hamper {
+    baskets.grow_by(min_count, rng.sample(products, 2 * products.size / 3))
+  }
+
+  // Sales of one product alone decide the ranks, so that a recipe's can be anywhere among them.
+  var sales = List.filled(products.size, 0)
+  for product in (baskets + bursts).flatten() { sales[product] += 1 }
+  for product, sold in sales {
+    if rng.chance(0.9) {
+      baskets.grow_by(max(3 * min_count + rng.below(8) - sold, 0), [product])
+    }
+  }
+
+  rng.shuffle(edit baskets)
+  (baskets + bursts).map(basket => basket.map(product => "{product}").join(","))
+}
+
 // Returns each receipt's frequent products, in ascending order.
 pub fn baskets_in(index: Index, lines: [Text]) -> List<List<Product>> {
   var ranks = Map<Text, Product>()

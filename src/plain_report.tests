@@ -1,0 +1,150 @@
+// The whole report, as README.md and NOTES.md describe it. It calls none of the program's code.
+//
+// The model in model.tests tries every combination, so it's limited to about a dozen products. This
+// one takes hundreds, and is compared with that one below.
+import ./model { Receipt }
+import ./samples
+
+// Products are numbered best seller first, and a basket has them in that order.
+data Basket { products: List<Int>, copies: Int }
+
+data Suggestion { given: List<Int>, product: Int, with_given: Int, with_product: Int, both: Int }
+
+// `holders` has the numbers of the baskets that each product is in.
+type Shop { names: List<Text>, baskets: List<Basket>, holders: List<List<Int>>, total: Int }
+
+fn Shop.new(receipts: [Receipt]) -> Shop {
+  var sales = Map<Text, Int>()
+  for receipt in receipts {
+    for name in Set.of(receipt.names) { sales.get_or_insert(name, 0) += receipt.copies }
+  }
+
+  names = sales.keys().sorted_by(name => (-sales[name], name[..]))
+  var ranks = Map<Text, Int>(), holders = List.filled(names.size, List<Int>())
+  for rank, name in names { ranks[name] = rank }
+  baskets = receipts.map(receipt => Basket {
+    products: Set.of(receipt.names).map(name => ranks[name]).sorted(),
+    copies: receipt.copies,
+  })
+
+  for number, basket in baskets {
+    for product in basket.products { holders[product].push(number) }
+  }
+
+  Shop { names, baskets, holders, total: receipts.sum(receipt => receipt.copies) }
+}
+
+fn Shop.baskets_with(self, products: [Int]) -> List<Int> {
+  @holders[products[0]].filter(at => products.all(product => @baskets[at].products.has(product)))
+}
+
+fn Shop.count(self, products: [Int]) -> Int {
+  @baskets_with(products).sum(at => @baskets[at].copies)
+}
+
+// Returns how many of the receipts with these products have each product.
+fn Shop.sales_with(self, products: [Int]) -> Map<Int, Int> {
+  var sales = Map<Int, Int>()
+  for at in @baskets_with(products) {
+    for product in @baskets[at].products { sales.get_or_insert(product, 0) += @baskets[at].copies }
+  }
+
+  sales
+}
+
+// The largest combination on some receipts is all that they share. So this starts from each
+// product, takes all that its receipts share, and does the same with one product more.
+fn Shop.combinations(self, min_count: Int) -> List<(List<Int>, Int)> {
+  var found = Map<List<Int>, Int>()
+  var waiting = List<List<Int>>.filled_by(@names.size, product => [product])
+  while waiting.pop() is some(products) {
+    count = @count(products)
+    if count < min_count { continue }
+    sales = @sales_with(products)
+    shared = sales.keys().filter(product => sales[product] == count).sorted()
+    if found.has(shared) { continue }
+    found[shared] = count
+    for product, sold in sales {
+      if min_count <= sold < count { waiting.push(products + [product]) }
+    }
+  }
+
+  found.keys().sorted_by(products => (-found[products], products)).map(each => (each, found[each]))
+}
+
+fn Shop.suggestions(self, combinations: [(List<Int>, Int)], min_percent: Int) -> List<Suggestion> {
+  printed = Map.of_pairs(combinations)
+  var found = List<Suggestion>()
+  for (products, both) in combinations {
+    if products.size < 2 { continue }
+    extras = products.filter(extra => products.size > 2 and printed.has(without(products, extra)))
+    for product in products {
+      given = without(products, product)
+      (with_given, with_product) = (@count(given), @count([product]))
+      beats_chance = both * @total > with_given * with_product
+      is_padded = without(extras, product).any(extra => {
+        10 * both * @count(without(given, extra))
+          < 11 * @count(without(products, extra)) * with_given
+      })
+
+      if beats_chance and 100 * both >= min_percent * with_given and not is_padded {
+        found.push(Suggestion { given, product, with_given, with_product, both })
+      }
+    }
+  }
+
+  // The counts are small, so two lifts are the same float only if they're equal.
+  found.sorted_by(each => -F64(each.both) / F64(each.with_given * each.with_product))
+}
+
+fn without(products: [Int], left_out: Int) -> List<Int> {
+  products.filter(each => each != left_out)
+}
+
+fn Shop.spelled(self, products: [Int]) -> Text { products.map(each => @names[each]).join(", ") }
+
+fn two_places(hundredths: Int) -> Text { "{hundredths / 100}.{(hundredths % 100).zero_pad(2)}" }
+
+// Takes lines that have only names and commas.
+pub fn text(lines: [Text], min_count: Int, min_percent: Int, top: Size) -> Text {
+  shop = Shop.new(model.receipts_in(lines))
+  var report = "Receipts: {shop.total}\nFrequent: on at least {min_count}\n"
+
+  combinations = shop.combinations(min_count)
+  report.add("\nFrequent combinations: {combinations.size}\n")
+  if combinations.size > 0 { report.add("  receipts  products\n") }
+  for (products, count) in combinations {
+    report.add("{"{count}".pad_start(10)}  {shop.spelled(products)}\n")
+  }
+
+  suggestions = shop.suggestions(combinations, min_percent)
+  strongest = suggestions.first_items(top)
+  report.add("\nStrongest suggestions: {strongest.size}\n")
+  if strongest.size > 0 {
+    report.add("      lift  confidence    receipts  bought -> also bought\n")
+  }
+
+  for Suggestion { given, product, with_given, with_product, both } in strongest {
+    lift = two_places(100 * both * shop.total / (with_given * with_product))
+    confidence = two_places(10_000 * both / with_given)
+    report.add("{lift.pad_start(10)}  {confidence.pad_start(9)}%  {"{both}".pad_start(10)}  ")
+    report.add("{shop.spelled(given)} -> {shop.names[product]}\n")
+  }
+
+  report
+}
+
+test "in a small shop, the plain report has what the slow model does" (seed: Int) {
+  receipts = model.receipts_in(samples.random_lines(seed, 60))
+  shop = Shop.new(receipts)
+  combinations = shop.combinations(2)
+  expect combinations.map(((all, count)) => (all.map(p => shop.names[p]).sorted(), count)).sorted()
+    == model.combinations(receipts, 2)
+
+  suggested = shop.suggestions(combinations, 50).map(each => {
+    given = each.given.map(product => shop.names[product]).sorted()
+    (given, shop.names[each.product], each.with_given, each.with_product, each.both)
+  })
+
+  expect suggested.sorted() == model.suggestions(receipts, 2, 50)
+}
