@@ -1,5 +1,5 @@
 #!/usr/bin/env python3
-"""Gives the built program a hundred million receipts, and checks every combination's count.
+"""Gives the built program a hundred million receipts, and checks its whole report.
 
 Usage: slow/hundred_million.py PROGRAM
 """
@@ -33,8 +33,8 @@ def report(label, options):
 
 
 on_all_cores = report("all cores", [])
-assert on_all_cores.startswith(b"Receipts: 100000000\n")
-assert shop.combinations_in(on_all_cores) == {names: n * COPIES for names, n in closed.items()}
+expected = {names: count * COPIES for names, count in closed.items()}
+assert on_all_cores == shop.report(100_000_000, MIN_COUNT * COPIES, expected)
 assert report("one thread", ["--threads=1"]) == on_all_cores
 
 with tempfile.NamedTemporaryFile() as file:

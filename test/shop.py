@@ -1,6 +1,10 @@
-"""A made-up supermarket, and its closed combinations, worked out with none of the program's code."""
+"""A made-up supermarket, and its report, worked out with none of the program's code."""
+import functools
 import itertools
+import math
+import operator
 import random
+from fractions import Fraction
 
 
 def make_receipts(count, product_count=40_000, seed=1):
@@ -53,9 +57,71 @@ def closed_combinations(lines, min_count):
     return closed
 
 
-def combinations_in(report):
-    """Returns the combinations that a report lists, with their counts."""
-    rows = [row.split(maxsplit=1) for row in report.decode().split("\n\n")[1].splitlines()[2:]]
-    listed = {frozenset(names.split(", ")): int(count) for count, names in rows}
-    assert len(listed) == len(rows), "a combination is listed twice"
-    return listed
+def suggestions(total, closed, rank, min_percent):
+    """Returns (lift, confidence, count, combination, product) for each, in the order of `closed`."""
+    counts = list(closed.values())
+    containing = {}
+    for at, names in enumerate(closed):
+        for name in names:
+            containing[name] = containing.get(name, 0) | 1 << (len(closed) - 1 - at)
+
+    # The commonest of the combinations that contain some products is on all of their receipts.
+    def count(containers):
+        return counts[-containers.bit_length()]
+
+    @functools.cache
+    def counts_without_each(names):
+        bits = [containing[name] for name in names]
+        before = list(itertools.accumulate(bits, operator.and_, initial=-1))
+        after = list(itertools.accumulate(reversed(bits), operator.and_, initial=-1))[::-1]
+        return {name: count(before[at] & after[at + 1]) for at, name in enumerate(names)}
+
+    def confidence(names, name):
+        return Fraction(closed[names], counts_without_each(names)[name])
+
+    sizes = {len(names) for names in closed}
+    found = []
+    for names, both in closed.items():
+        simpler = [names - {extra} for extra in names if len(names) > 2 and len(names) - 1 in sizes]
+        for name in sorted(names, key=rank.get) if len(names) > 1 else []:
+            given, alone = counts_without_each(names)[name], count(containing[name])
+            if both * total <= given * alone or 100 * both < min_percent * given:
+                continue
+            own = confidence(names, name)
+            others = [confidence(each, name) for each in simpler if each in closed and name in each]
+            if all(10 * own >= 11 * other for other in others):
+                found.append((own * total / alone, own, both, names, name))
+    return found
+
+
+def report(total, min_count, closed, top=20, min_percent=20):
+    """Returns the bytes that the program should print, given the closed combinations' counts."""
+    sales = {}
+    for names, count in closed.items():
+        for name in names:
+            sales[name] = max(sales.get(name, 0), count)
+    ranked = sorted(sales, key=lambda name: (-sales[name], name.encode()))
+    rank = {name: at for at, name in enumerate(ranked)}
+    closed = dict(sorted(closed.items(), key=lambda row: (-row[1], sorted(map(rank.get, row[0])))))
+
+    spelled = {names: ", ".join(sorted(names, key=rank.get)) for names in closed}
+
+    def spelled_without(names, name):
+        return f", {spelled[names]}, ".replace(f", {name}, ", ", ", 1)[2:-2]
+
+    def two_places(fraction):
+        return "%d.%02d" % divmod(math.floor(100 * fraction), 100)
+
+    rows = [f"Receipts: {total}", f"Frequent: on at least {min_count}", ""]
+    rows += [f"Frequent combinations: {len(closed)}"] + ["  receipts  products"] * bool(closed)
+    rows += [f"{count:10}  {spelled[names]}" for names, count in closed.items()]
+
+    strongest = sorted(suggestions(total, closed, rank, min_percent), key=lambda s: -s[0])[:top]
+    rows += ["", f"Strongest suggestions: {len(strongest)}"]
+    rows += ["      lift  confidence    receipts  bought -> also bought"] * bool(strongest)
+    rows += [
+        f"{two_places(lift):>10}  {two_places(100 * confidence):>9}%  {count:10}  "
+        f"{spelled_without(names, name)} -> {name}"
+        for lift, confidence, count, names, name in strongest
+    ]
+    return "\n".join(rows + [""]).encode()

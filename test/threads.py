@@ -28,7 +28,7 @@ def check(lines, min_count, expected):
         file.seek(0)
         reports.add(subprocess.check_output(command, input=file.read()))
     assert len(reports) == 1, "the report depends on where the input comes from"
-    assert shop.combinations_in(reports.pop()) == expected, "the combinations are wrong"
+    assert reports == {shop.report(len(lines), min_count, expected, 5000)}, "the report is wrong"
 
 
 # A million receipts, which take several batches.
