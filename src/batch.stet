@@ -31,13 +31,14 @@ pub data Batch {
 }
 
 // The sorter has the latest `waiting_lines` lines, which haven't been delivered yet. A line with
-// no products isn't a receipt, though it does get an empty basket.
+// no products isn't a receipt, though it does get an empty basket. `given` is all of its text.
 pub type Parser {
   batch: Batch,
   waiting_lines: Size = 0,
   empty_lines: Size = 0,
   expected_bytes: Size,
   given_bytes: Size = 0,
+  pub readonly given: ProofOnly<List<u8>> = proof_only([]),
   scanner: Scanner,
   sorter: Sorter,
 }
@@ -68,6 +69,9 @@ pub fn Parser.into_batch(take self) -> Batch {
 
 // Takes whole lines. Only the last line of the input may lack its newline.
 pub fn Parser.add(edit self, text: [u8]) {
+  claim @given == old @given + text
+
+  @given = proof_only(@given + text)
   var at = 0
   while at < text.size {
     rest = text[at..]

@@ -1,5 +1,7 @@
 // These tests run the real main on a simulated machine.
 import server/scenarios { CommandResult, run_command }
+import ./plain_report
+import ./samples
 
 const shop = """
   bread, butter, milk*2
@@ -40,6 +42,16 @@ test "it reports on a file, or on standard input" with scenarios {
     expect run_command("shop -s 2") == CommandResult { stdout }
     expect run_command("--min-support 17%", input: shop) == CommandResult { stdout }
     expect run_command("- -s 2 --threads 1", input: shop) == CommandResult { stdout }
+  })
+}
+
+test "a file that's large enough to be read in stretches gets the plain report" with scenarios {
+  lines = samples.wide_lines(1, 3, has_hamper: false).repeat(40)
+  text = lines.join("\n")
+  expect text.size > 256 << 10
+  scenarios.run(main, autostart: false, files: [("shop", text)], () => {
+    expect run_command("shop -s 120")
+      == CommandResult { stdout: plain_report.text(lines, 120, 20, 20) }
   })
 }
 

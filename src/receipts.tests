@@ -76,6 +76,33 @@ test "a file gives what a stream does, wherever it's cut" (fields: List<u8>, bat
   expect found.sales == expected.sales
 }
 
+test "only the input's first bytes can be a byte-order mark" {
+  piece_bytes: Size? = each(none, 1, 1000)
+  expect read_text("\u{feff}", 1, piece_bytes).count == 0
+  expect read_text("\u{feff}\u{feff}tea", 1, piece_bytes) fails BadLine { line: 1, .. }
+  expect read_text("\n\u{feff}tea", 1, piece_bytes) fails BadLine { line: 2, .. }
+}
+
+test "a disk that fails gives an error, and never part of the receipts" {
+  is_stream = each(false, true)
+  with Fs, Disk, FileInfo, FileControl = disk_with("tea,jam\nham\n".repeat(4)) {
+    simulate(() => {
+      sizes = Sizes { batch_bytes: 20, piece_bytes: 10 }
+      receipts = {
+        if is_stream {
+          read_stream(io.reader("shop"), sizes)
+        } else {
+          read_file(io.open("shop"), :receipts(1), sizes)
+        }
+      } catch io.Error(_) {
+        return
+      }
+
+      expect receipts.count == 8 and receipts.sales == [4, 4, 4]
+    })
+  }
+}
+
 test "a file that has become shorter isn't taken to have ended" {
   with Fs, Disk, FileInfo, FileControl = disk_with("tea\n") {
     jobs: List<List<Stretch>> = [[Stretch { start: each(0, 6), end: 8 }]]
