@@ -3,6 +3,8 @@
 // early.
 import ./names
 
+part proofs/memo
+
 // The most bytes in a phrase, which is a token and the mark before it.
 pub const phrase_bytes = 56
 
@@ -29,6 +31,10 @@ pub type Memo { entries: List<Entry>, used: Size = 0 }
 
 pub fn Memo.new() -> Memo { Memo { entries: List.filled(64, free_entry) } }
 
+spec fn is_same_phrase(a: Entry, b: Entry) -> Bool {
+  every k in 0..phrase_bytes / 8 { a[k] == b[k] }
+}
+
 // The phrase is the first `size` of the bytes.
 pub inline fn entry_for(bytes: [u8], size: Int) -> Entry {
   require bytes.size == 64, 1 <= size <= phrase_bytes
@@ -52,6 +58,9 @@ pub inline fn Memo.prefetch(self, home: Int) { @entries.prefetch(home) }
 
 // Returns the place of the entry's phrase, or else of the free entry that it would take.
 inline fn Memo.place_of(self, entry: Entry, home: Int) -> Int {
+  claim 0 <= result < @entries.size
+  claim @entries[result][0] == 0 or is_same_phrase(@entries[result], entry)
+
   var at = home
   loop {
     var differences: u64 = 0

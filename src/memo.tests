@@ -22,3 +22,13 @@ test "tokens that differ in one byte, in size or by a star are told apart, whate
     expect memo.get(phrase('*', token, 0)) == 0
   }
 }
+
+test "a memo that has stopped growing keeps what it has, and knows nothing of the rest" {
+  set_time_limit(120s)
+  var memo = Memo.new()
+  entries = List.filled_by(most_entries * 3 / 4, number => phrase(',', "{number}", 0))
+  for number, entry in entries { memo.put(entry, u32(number + 1)) }
+  for number, entry in entries {
+    expect memo.get(entry) == if number < most_entries * 2 / 3 { number + 1 } else { 0 }
+  }
+}

@@ -9,6 +9,8 @@ import cpu/simd512
 import ./memo { Entry, Memo }
 import ./sorter { Purchase, ends_line }
 
+part proofs/tokens
+
 // The most text that's scanned at once. It stays in the nearest cache, along with its tokens.
 pub const window_bytes = 8 << 10
 
@@ -97,18 +99,29 @@ simd fn Window.find_marks(edit self, size: Size) -> (Size, Size) {
   (marks - 1, newlines - 1)
 }
 
-// `low` and `high` are the bytes from a token's mark on, and `size` counts that mark. The mark
-// gives way to the size and a bit for a star, and what follows the token is shifted out. A token
-// that's too long gets a size that no remembered one has.
+// `low` and `high` are the bytes from a token's mark on, and `size` counts that mark.
 inline fn key_of(low: u64, high: u64, size: u64) -> Key {
+  (own_low, own_high) = own_words(low, high, size)
+  Key { hash: (own_low +% own_high *% factors[1]) *% factors[0], high: own_high }
+}
+
+// The mark gives way to the size and a bit for a star, and what follows the token is shifted out. A
+// token that's too long gets a size that no remembered one has.
+inline fn own_words(low: u64, high: u64, size: u64) -> (u64, u64) {
   label = min(size, key_bytes + 1) | (if low & 0xff == '*' { u64(32) } else { 0 })
   unused_bits = 0 -% (size <<% 3)
   own_low = ((low & ~u64(0xff)) | label) <<% (if size < 8 { unused_bits & 63 } else { 0 })
   own_high = if size > 8 { high <<% (unused_bits & 63) } else { 0 }
-  Key { hash: (own_low +% own_high *% factors[1]) *% factors[0], high: own_high }
+  (own_low, own_high)
 }
 
 inline fn Key.home(self) -> Int { Int(@hash >> (64 - slot_bits)) }
+
+inline fn Key.slot_for(self, value: u32) -> Slot {
+  proved require value < slot_count
+
+  [@high, (@hash <<% slot_bits) | value]
+}
 
 // Returns the value in a slot's two words, or 0 if they're for another key.
 inline fn Key.value_in(self, high: u64, rest: u64) -> u64 {
@@ -262,7 +275,7 @@ pub fn Scanner.remember(edit self, token: Int, purchase: Purchase) {
   [high, rest] = @slots[key.home()]
   fits_a_slot = @window.size_of(token) <= key_bytes and value < slot_count
   if fits_a_slot and rest == 0 {
-    @slots[key.home()] = [key.high, (key.hash <<% slot_bits) | value]
+    @slots[key.home()] = key.slot_for(value)
   } else if not fits_a_slot or key.value_in(high, rest) == 0 {
     @memo.put(@window.entry_for(token), value)
   }
