@@ -5,6 +5,8 @@
 import masks
 import cpu/simd512
 
+part proofs/shelf
+
 pub type Basket = u16
 
 // This follows each of a Delivery's lists, so it's also how many baskets fit on a shelf.
@@ -25,13 +27,52 @@ const lanes = 32
 // numbers.
 data Delivery { size: Size, start: Size, end: Size }
 
+// What a Delivery stands for.
+pub spec data Listing { size: Int, lists: List<List<Basket>> }
+
+pub spec fn Listing.is_stored_as(self, size: Int, stored: [Basket]) -> Bool {
+  @size == size
+    and size <= capacity
+    and stored == joined(@lists, @lists.size)
+    and every list in @lists { has_each_once(list, size) }
+}
+
+// The baskets are in order, with no repeats, and are among the first `size`.
+pub spec fn has_each_once(baskets: [Basket], size: Int) -> Bool {
+  every at, basket in baskets {
+    basket < size and every earlier in 0..at { baskets[earlier] < basket }
+  }
+}
+
+// The first `count` lists, each followed by `end_of_list`.
+pub spec fn joined(lists: [List<Basket>], count: Int) -> [Basket] {
+  decreases count
+
+  if count <= 0 or count > lists.size { return [] }
+  joined(lists, count - 1) + lists[count - 1] + [end_of_list]
+}
+
 // A batch's shelves. They share one list, because the allocator would round each up by about a
 // tenth.
-pub type Rack { lists: List<Basket> = [], deliveries: List<Delivery> = [] }
+pub type Rack {
+  lists: List<Basket> = [],
+  deliveries: List<Delivery> = [],
+  pub readonly listings: ProofOnly<List<Listing>> = proof_only([]),
+}
+  claim @listings.size == @deliveries.size
+  claim every number, delivery in @deliveries {
+    delivery.start <= delivery.end <= @lists.size
+      and @listings[number].is_stored_as(delivery.size, @lists[delivery.start..delivery.end])
+      and every earlier in 0..number { @deliveries[earlier].end <= delivery.start }
+  }
 
 pub fn Rack.new() -> Rack { Rack {} }
 
-pub fn Rack.add(edit self, size: Size, lists: [Basket]) {
+pub fn Rack.add(edit self, size: Size, lists: [Basket], listing: ProofOnly<Listing>) {
+  proved require listing.is_stored_as(size, lists)
+  claim @listings == old @listings + [listing]
+
+  @listings = proof_only(@listings + [listing])
   @deliveries.push(Delivery { size, start: @lists.size, end: @lists.size + lists.size })
   @lists.extend(lists)
 }
@@ -42,19 +83,37 @@ pub fn Rack.expect_growth(edit self, times: Size) { @lists.reserve_exact(@lists.
 
 // Product n's baskets are `lists[result[n]..result[n + 1] - 1]`.
 pub simd fn bounds_of(lists: [Basket]) -> List<u32> {
+  claim are_bounds(result, lists, lists.size)
+
   simd512.enable()
   var bounds: List<u32> = [0], at = 0
   while at + 64 <= lists.size {
+    invariant 0 <= at <= lists.size and are_bounds(bounds, lists, at)
+
     var ends = masks.bitmask_x64(k => lists[at + k] == end_of_list)
+    spec var from = at
     while ends != 0 {
-      bounds.push(u32(at + ends.trailing_zeros() + 1))
+      invariant at <= from <= at + 64 and are_bounds(bounds, lists, from)
+      invariant every k in 0..64 {
+        has_bit(ends, k) == (at + k >= from and lists[at + k] == end_of_list)
+      }
+
+      end = at + masks.first_set_bit(ends)
+      prove every i in from..end { not has_bit(ends, i - at) and lists[i] != end_of_list }
+      proof no_bounds_between(lists, from, end)
+      bounds.push(u32(end + 1))
       ends = masks.clear_first_set_bit(ends)
+      spec from = end + 1
     }
 
+    prove every i in from..at + 64 { not has_bit(ends, i - at) and lists[i] != end_of_list }
+    proof no_bounds_between(lists, from, at + 64)
     at += 64
   }
 
   for rest in at..lists.size {
+    invariant are_bounds(bounds, lists, rest)
+
     if lists[rest] == end_of_list { bounds.push(u32(rest + 1)) }
   }
 
