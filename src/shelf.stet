@@ -122,27 +122,77 @@ pub simd fn bounds_of(lists: [Basket]) -> List<u32> {
 
 // It has `size` baskets, and product p's are `rack[bounds[p]..bounds[p + 1]]`, in order.
 pub type Shelf { pub readonly size: Size, bounds: List<u32>, rack: Frozen<List<Basket>> }
+  // No receipt is listed twice for a product.
+  claim every product in 0..@bounds.size - 1 {
+    @bounds[product] <= @bounds[product + 1] <= @rack.value.size
+      and has_each_once(@rack.value[@bounds[product]..@bounds[product + 1]], @size)
+  }
+
+// This is `baskets_of`, for any number.
+pub spec fn Shelf.list(self, product: Int) -> [Basket] {
+  opaque
+
+  claim has_each_once(result, @size)
+
+  if 0 <= product < @bounds.size - 1 {
+    @rack.value[@bounds[product]..@bounds[product + 1]]
+  } else {
+    []
+  }
+}
+
+pub spec fn Shelf.has(self, product: Int, basket: Int) -> Bool { is_among(basket, @list(product)) }
+
+pub spec fn is_among(basket: Int, baskets: [Basket]) -> Bool {
+  any each in baskets { each == basket }
+}
+
+spec fn Listing.list(self, product: u32?) -> [Basket] {
+  if product is some(number) and number < @lists.size { @lists[number] } else { [] }
+}
 
 // Keeps only the wanted products, and numbers them in that order. One that's none, or that a
 // delivery has no list for, has no baskets there. It works in place, so the input is never in
 // memory twice.
 pub fn Rack.into_shelves(take self, wanted: [u32?]) -> List<Shelf> {
-  var lists = take @lists, kept = List<Basket>(), all_bounds = List<List<u32>>(), start = 0
-  for delivery in @deliveries {
-    delivered = lists[delivery.start..delivery.end]
-    own_bounds = bounds_of(delivered)
-    var bounds = List.filled(wanted.size + 1, u32(start))
-    kept.clear()
-    for product, own in wanted {
-      if own is some(n) and n + 1 < own_bounds.size {
-        kept.extend(delivered[own_bounds[n]..own_bounds[n + 1] - 1])
-      }
+  claim result.size == old @listings.size
+  claim every number, listing in old @listings {
+    result[number].size == listing.size
+      and every product, own in wanted { result[number].list(product) == listing.list(own) }
+  }
 
-      bounds[product + 1] = u32(start + kept.size)
+  Rack { lists: delivered, deliveries, listings } = take self
+  var lists = delivered, kept = List<Basket>(), all_bounds = List<List<u32>>(), start = 0
+  for number, delivery in deliveries {
+    invariant 0 <= start <= lists.size
+      and lists.size == old @lists.size
+      and all_bounds.size == number
+    invariant every later in number..deliveries.size { start <= deliveries[later].start }
+    invariant every at in start..lists.size { lists[at] == (old @lists)[at] }
+    invariant every done, bounds in all_bounds {
+      are_kept(listings[done], wanted, bounds, lists[..start], 0)
     }
 
+    prove lists[delivery.start..delivery.end] == (old @lists)[delivery.start..delivery.end]
+    bounds = keep_wanted(
+      lists[delivery.start..delivery.end],
+      proof_only(listings[number]),
+      wanted,
+      start,
+      edit kept,
+    )
+    if start + kept.size > delivery.end { panic("no list is wanted twice") }
+    spec earlier = lists[..start]
     lists[start..start + kept.size].copy_from(kept)
     start += kept.size
+    prove lists[..start] == earlier + kept
+    prove every done, each in all_bounds {
+      are_kept(listings[done], wanted, each, earlier + kept, 0)
+    } by {
+      kept_lists_join(listings[done], wanted, each, earlier, kept)
+    }
+
+    proof kept_lists_join(listings[number], wanted, bounds, earlier, kept)
     all_bounds.push(bounds)
   }
 
@@ -153,13 +203,61 @@ pub fn Rack.into_shelves(take self, wanted: [u32?]) -> List<Shelf> {
   rack = Frozen.of(lists)
   var shelves = List<Shelf>()
   for number, bounds in take all_bounds {
-    shelves.push(Shelf { size: @deliveries[number].size, bounds, rack })
+    invariant shelves.size == number
+    invariant every done, shelf in shelves {
+      shelf.size == listings[done].size
+        and every product, own in wanted { shelf.list(product) == listings[done].list(own) }
+    }
+
+    prove are_kept(listings[number], wanted, bounds, rack.value, 0)
+    prove every own in wanted {
+      has_each_once(listings[number].list(own), deliveries[number].size)
+    }
+
+    shelves.push(Shelf { size: deliveries[number].size, bounds, rack })
   }
 
   shelves
 }
 
+// Copies the wanted lists into `kept`, and returns the bounds that they'll have once that's at
+// `start`.
+fn keep_wanted(
+  delivered: [Basket],
+  listing: ProofOnly<Listing>,
+  wanted: [u32?],
+  start: Size,
+  edit kept: List<Basket>,
+) -> List<u32> {
+  proved require listing.is_stored_as(listing.size, delivered)
+  claim are_kept(listing, wanted, result, kept, start)
+
+  own_bounds = bounds_of(delivered)
+  proof bounds_are_starts(listing, listing.lists.size)
+  var bounds = List.filled(wanted.size + 1, u32(start))
+  kept.clear()
+  for product, own in wanted {
+    invariant bounds.size == wanted.size + 1 and bounds[product] == start + kept.size
+    invariant every done in 0..product {
+      lies_between(listing.list(wanted[done]), kept, bounds[done] - start, bounds[done + 1] - start)
+    }
+
+    spec earlier = kept
+    if own is some(n) and n + 1 < own_bounds.size {
+      proof joined_has_list(listing.lists, listing.lists.size, n)
+      kept.extend(delivered[own_bounds[n]..own_bounds[n + 1] - 1])
+    }
+
+    prove kept == earlier + listing.list(own)
+    bounds[product + 1] = u32(start + kept.size)
+  }
+
+  bounds
+}
+
 pub inline fn Shelf.baskets_of(self, product: Int) -> [Basket] {
+  claim result == @list(product)
+
   @rack.value[@bounds[product]..@bounds[product + 1]]
 }
 
@@ -171,18 +269,46 @@ pub inline fn Shelf.baskets_of_range(self, first: Int, end: Int) -> [Basket] {
 // Gives each basket a mark, whose bit n says whether it has the aisle's product n. It leaves out
 // the products that aren't bits of `wanted`.
 pub fn Shelf.mark_aisle(self, aisle: Int, wanted: u64, edit marks: [u64]) {
-  require marks.size == @size
+  require marks.size == @size, aisle >= 0
+  claim every basket, mark in marks {
+    every k in 0..aisle_size {
+      has_bit(mark, k) == (has_bit(wanted, k) and @has(aisle * aisle_size + k, basket))
+    }
+  }
 
+  products = @products_in(aisle, wanted)
   var rests = List<(u64, [Basket])>()
-  for product in @products_in(aisle, wanted) {
+  for number, product in products {
+    invariant rests.size == number
+    invariant every at, rest in rests { @is_rest_of(products[at], rest, 0) }
+
     rests.push((u64(1) << (product % aisle_size), @baskets_of(product)))
   }
 
   for first in 0..@size by marks_per_tile {
+    invariant rests.size == products.size
+    invariant every at, rest in rests { @is_rest_of(products[at], rest, min(first, @size)) }
+    invariant every basket in 0..min(first, @size) {
+      @is_mark_of(marks[basket], basket, aisle, products)
+    }
+
     edit tile = marks[..min(first + marks_per_tile, @size)]
     tile[first..].fill(0)
-    for edit rest in rests {
+    for number in 0..rests.size {
+      invariant rests.size == products.size
+      invariant every at, rest in rests {
+        @is_rest_of(products[at], rest, if at < number { tile.size } else { first })
+      }
+
+      invariant every basket in 0..first { @is_mark_of(tile[basket], basket, aisle, products) }
+      invariant every basket in first..tile.size {
+        @is_mark_of(tile[basket], basket, aisle, products[..number])
+      }
+
+      edit rest = rests[number]
+      spec unmarked = tile
       done = mark_while_inside(rest.1, rest.0, edit tile)
+      proof @tile_gets_product(aisle, products, number, rest, done, first, unmarked, tile)
       rest.1 = rest.1[done..]
       for ahead in 0..done + lanes by lanes { rest.1.prefetch(ahead) }
     }
@@ -191,7 +317,14 @@ pub fn Shelf.mark_aisle(self, aisle: Int, wanted: u64, edit marks: [u64]) {
 
 // Returns how many baskets it has marked.
 inline fn mark_while_inside(baskets: [Basket], bit: u64, edit marks: [u64]) -> Size {
+  claim has_marked(baskets, result, bit, old marks, marks)
+
   for done, basket in baskets {
+    invariant every at in 0..done { baskets[at] < marks.size }
+    invariant every at, mark in old marks {
+      marks[at] == if is_among(at, baskets[..done]) { mark | bit } else { mark }
+    }
+
     if basket >= marks.size { return done }
     marks[basket] |= bit
   }
@@ -201,11 +334,46 @@ inline fn mark_while_inside(baskets: [Basket], bit: u64, edit marks: [u64]) -> S
 
 // Flips the bits that `mark_aisle` would set, which is quicker if there are few.
 pub fn Shelf.flip_marks(self, aisle: Int, wanted: u64, edit marks: [u64]) {
+  require aisle >= 0
+  claim every basket, mark in marks {
+    every k in 0..aisle_size {
+      (has_bit(mark, k) != has_bit((old marks)[basket], k))
+        == (has_bit(wanted, k) and @has(aisle * aisle_size + k, basket))
+    }
+  }
+
   products = @products_in(aisle, wanted)
   for product in products { @prefetch(product) }
-  for product in products {
-    bit = u64(1) << (product % aisle_size)
-    for basket in @baskets_of(product) { marks[basket] ^= bit }
+  for number, product in products {
+    invariant every basket, mark in marks {
+      every k in 0..aisle_size {
+        (has_bit(mark, k) != has_bit((old marks)[basket], k))
+          == (is_one_of(aisle * aisle_size + k, products[..number])
+            and @has(aisle * aisle_size + k, basket))
+      }
+    }
+
+    proof next_product_is_new(products, number, aisle)
+    flip_bit(@baskets_of(product), product % aisle_size, edit marks)
+  }
+}
+
+inline fn flip_bit(baskets: [Basket], bit: Int, edit marks: [u64]) {
+  require 0 <= bit < aisle_size
+  proved require has_each_once(baskets, 1 << 16)
+  claim every basket, mark in marks {
+    every k in 0..aisle_size {
+      (has_bit(mark, k) != has_bit((old marks)[basket], k))
+        == (k == bit and is_among(basket, baskets))
+    }
+  }
+
+  for done, basket in baskets {
+    invariant every at, mark in old marks {
+      marks[at] == if is_among(at, baskets[..done]) { mark ^ (u64(1) <<% bit) } else { mark }
+    }
+
+    marks[basket] ^= u64(1) << bit
   }
 }
 
@@ -216,9 +384,29 @@ pub inline fn Shelf.prefetch(self, product: Int) {
 }
 
 fn Shelf.products_in(self, aisle: Int, wanted: u64) -> List<u32> {
+  require aisle >= 0
+  claim are_of_aisle(result, aisle)
+  claim every k in 0..aisle_size {
+    if is_one_of(aisle * aisle_size + k, result) {
+      has_bit(wanted, k)
+    } else {
+      not has_bit(wanted, k) or @list(aisle * aisle_size + k).is_empty()
+    }
+  }
+
   var products = List<u32>(), rest = wanted
+  spec var from = 0
   while rest != 0 {
-    product = aisle * aisle_size + rest.trailing_zeros()
+    invariant every k in 0..aisle_size { has_bit(rest, k) == (k >= from and has_bit(wanted, k)) }
+    invariant are_of_aisle(products, aisle)
+      and every each in products { each < aisle * aisle_size + from }
+    invariant every k in 0..aisle_size {
+      is_one_of(aisle * aisle_size + k, products)
+        == (k < from and has_bit(wanted, k) and aisle * aisle_size + k < @bounds.size - 1)
+    }
+
+    product = aisle * aisle_size + masks.first_set_bit(rest)
+    spec from = masks.first_set_bit(rest) + 1
     if product < @bounds.size - 1 { products.push(u32(product)) }
     rest = masks.clear_first_set_bit(rest)
   }
