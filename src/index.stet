@@ -1,18 +1,28 @@
 // Turns receipts into a list of baskets for each frequent product.
 import ./receipts { Part, Receipts }
 import ./shelf { Basket, Rack, Shelf }
+import ./thresholds { Positive }
 
 // A frequent product's rank. The best seller is 0, and ties go by name.
 pub type Product = u32
 
 // `names` and `sales` have each product's name, and the number of receipts that it's on.
-//
 pub type Index {
   pub readonly receipt_count: u32,
-  pub readonly min_count: Int,
+  pub readonly min_count: Positive,
   pub readonly names: List<Text>,
   pub readonly sales: List<u32>,
   pub readonly shelves: List<Shelf>,
+}
+
+pub spec fn Index.is_frequent_pair(self, product: Int, other: Int) -> Bool {
+  shelf.together(@shelves, product, other) >= @min_count
+}
+
+pub spec fn is_ascending(products: [Product]) -> Bool {
+  every at, product in products {
+    every earlier in 0..at { products[earlier] < product }
+  }
 }
 
 // Indexes the products that are on at least `min_count` receipts.
@@ -55,8 +65,14 @@ fn shelve(take parts: List<Part>, ranks: [Product?], product_count: Size) -> Lis
 // Returns the products that need a tree of their own, best seller first. One doesn't if a later
 // product has just the same baskets, so a bundle of thousands isn't searched thousands of times.
 pub fn Index.roots(self) -> List<Product> {
+  claim is_ascending(result)
+
   var roots = List<Product>(), latest = Map<(u32, Int, Basket), Product>()
   for product in reverse 0..@sales.size {
+    invariant every at, root in roots {
+      root >= product and every earlier in 0..at { roots[earlier] > root }
+    }
+
     first = @shelves.find_where(shelf => not shelf.baskets_of(product).is_empty())
       else panic("a frequent product is in some basket")
     key = (@sales[product], first, @shelves[first].baskets_of(product)[0])

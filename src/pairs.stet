@@ -1,7 +1,7 @@
 // Finds the pairs of products that may be frequent. Most pairs are rare, so intersecting the lists
 // of every pair would be nearly all waste. The few rare pairs that get through are dropped once
 // their baskets are known.
-import ./index { Index, Product }
+import ./index { Index, Product, is_ascending }
 import ./lossy
 import ./shelf { aisle_size }
 import ./sieve
@@ -14,6 +14,8 @@ pub data Likely { partners: List<Product> = [], counts: List<u32> = [] }
 
 // Has an item for each product, but only the roots get any partners.
 pub fn likely_partners(index: Index, roots: [Product]) -> List<Likely> {
+  proved require is_ascending(roots)
+
   var likely = List.filled(index.sales.size, Likely {})
   for aisle in 0..staple_aisles {
     first = aisle * aisle_size

@@ -143,6 +143,15 @@ pub spec fn Shelf.list(self, product: Int) -> [Basket] {
 
 pub spec fn Shelf.has(self, product: Int, basket: Int) -> Bool { is_among(basket, @list(product)) }
 
+// How many receipts have both products.
+pub spec fn Shelf.shared(self, product: Int, other: Int) -> Int {
+  @list(product).count(basket => @has(other, basket))
+}
+
+pub spec fn together(shelves: [Shelf], product: Int, other: Int) -> Int {
+  shelves.sum(shelf => shelf.shared(product, other))
+}
+
 pub spec fn is_among(basket: Int, baskets: [Basket]) -> Bool {
   any each in baskets { each == basket }
 }

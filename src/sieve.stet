@@ -3,10 +3,12 @@
 // The other products are dealt into at most 64 groups, so that a basket's groups fit in a mark. A
 // root makes no frequent pair with anything in a group unless it makes one with the group as a
 // whole. A second deal, into a different number of groups, says which members that might be.
+import masks
+import parallel
 import cpu/simd512
-import ./index { Index, Product }
-import ./shelf { Shelf, aisle_size }
-import ./staples { Counts, staple_count }
+import ./index { Index, Product, is_ascending }
+import ./shelf { Basket, Shelf, aisle_size, is_among, together }
+import ./staples { Counts, cell, marked, staple_count }
 
 // Product p is in group p % n of a deal into n groups. These two have no common factor.
 const first_deal = aisle_size
@@ -15,27 +17,91 @@ const second_deal = aisle_size - 1
 // The groups that a root is frequent with, as the bits of a word.
 data Groups { root: Product, bits: u64 }
 
+spec fn Groups.has(self, root: Product, other: Int, deal: Int) -> Bool {
+  @root == root and has_bit(@bits, group_of(other, deal))
+}
+
+spec fn group_of(product: Int, deal: Int) -> Int {
+  opaque
+
+  claim 0 <= result < max(deal, 1)
+
+  if product >= 0 and deal > 0 { product % deal } else { 0 }
+}
+
 // `narrowed` has the products that each root may be frequent with, if it has any. If the groups are
 // too coarse for that to be short, `crowded` has those roots.
 pub type Sifted = narrowed(List<(Product, List<Product>)>) | crowded(List<Product>)
 
-// The roots come after the staples, in ascending order.
+pub spec fn lists_pair(found: [(Product, List<Product>)], root: Product, other: Int) -> Bool {
+  any each in found {
+    each.0 == root and any partner in each.1 { partner == other }
+  }
+}
+
+// The roots come after the staples.
 pub fn sift(index: Index, roots: [Product]) -> Sifted {
+  proved require is_ascending(roots)
+
+  // No frequent pair is sifted out.
+  claim every root in roots {
+    every other in staple_count..Int(root) {
+      if index.is_frequent_pair(root, other) {
+        match result {
+          :narrowed(found) => lists_pair(found, root, other)
+          :crowded(left) => left.has(root)
+        }
+      }
+    }
+  }
+
+  claim if result is :crowded(left) { is_ascending(left) }
+
   first = frequent_groups(index, roots, first_deal)
   left = first.map(each => each.root)
+  prove every at, each in first { left[at] == each.root }
   if not is_worth_a_second_deal(index, first) { return :crowded(left) }
 
   second = frequent_groups(index, left, second_deal)
-  :narrowed(second.map(each => {
-    bits = first[left.partition_point(root => root < each.root)].bits
-    var partners = List<Product>()
-    for other in staple_count..each.root {
-      is_in_both = (bits >> (other % first_deal)) & (each.bits >> (other % second_deal)) & 1
-      if is_in_both == 1 { partners.push(u32(other)) }
+  var found = List<(Product, List<Product>)>()
+  for done, each in second {
+    invariant every earlier in second[..done] {
+      every groups in first {
+        every other in staple_count..Int(earlier.root) {
+          if groups.has(earlier.root, other, first_deal)
+              and earlier.has(earlier.root, other, second_deal) {
+            lists_pair(found, earlier.root, other)
+          }
+        }
+      }
     }
 
-    (each.root, partners)
-  }))
+    bits = first[left.partition_point(root => root < each.root)].bits
+    prove every at, groups in first {
+      if left[at] == each.root { groups.bits == bits }
+    }
+
+    found.push((each.root, members_of_both(each.root, bits, each.bits)))
+    prove found[found.size - 1].0 == each.root
+  }
+
+  :narrowed(found)
+}
+
+fn members_of_both(root: Product, first_bits: u64, second_bits: u64) -> List<Product> {
+  claim every other in staple_count..Int(root) {
+    if has_bit(first_bits, other % first_deal) and has_bit(second_bits, other % second_deal) {
+      any each in result { each == other }
+    }
+  }
+
+  var partners = List<Product>()
+  for other in staple_count..root {
+    is_in_both = (first_bits >> (other % first_deal)) & (second_bits >> (other % second_deal)) & 1
+    if is_in_both == 1 { partners.push(u32(other)) }
+  }
+
+  partners
 }
 
 // Each pair that's left is checked on all of its root's baskets. Counting all pairs costs about as
@@ -52,33 +118,148 @@ fn is_worth_a_second_deal(index: Index, first: [Groups]) -> Bool {
 
 // Leaves out the roots that have none.
 fn frequent_groups(index: Index, roots: [Product], deal: Int) -> List<Groups> {
-  table = staples.sum_over_shelves(index, roots.size, (shelf, edit sums) => {
-    count_shelf(shelf, roots, deal, edit sums)
-  })
+  require 0 < deal <= aisle_size
+  proved require is_ascending(roots)
+  claim is_ascending(result.map(each => each.root))
+  claim every root in roots {
+    every other in staple_count..Int(root) {
+      if index.is_frequent_pair(root, other) {
+        any groups in result { groups.has(root, other, deal) }
+      }
+    }
+  }
 
+  table = count_groups(index.shelves, roots, deal)
   var found = List<Groups>()
   for at, counts in table {
-    var bits: u64 = 0
-    for group, count in counts { bits |= u64(Int(count >= index.min_count)) << group }
-    if bits != 0 { found.push(Groups { root: roots[at], bits }) }
+    invariant is_ascending(found.map(each => each.root))
+    invariant every groups in found {
+      every later in at..roots.size { groups.root < roots[later] }
+    }
+
+    invariant every done in 0..at {
+      every other in staple_count..Int(roots[done]) {
+        if index.is_frequent_pair(roots[done], other) {
+          any groups in found { groups.has(roots[done], other, deal) }
+        }
+      }
+    }
+
+    bits = masks.bitmask_x64(group => counts[group] >= index.min_count)
+    prove every other in staple_count..Int(roots[at]) {
+      if index.is_frequent_pair(roots[at], other) { has_bit(bits, group_of(other, deal)) }
+    }
+
+    if bits != 0 {
+      found.push(Groups { root: roots[at], bits })
+      prove found[found.size - 1].bits == bits
+    }
   }
 
   found
 }
 
+// A root's count with a group is at least its count with any better seller in it.
+spec fn are_upper_bounds(table: [Counts], shelves: [Shelf], roots: [Product], deal: Int) -> Bool {
+  table.size == roots.size and every at, root in roots {
+    every other in staple_count..Int(root) {
+      cell(table, at, group_of(other, deal)) >= together(shelves, root, other)
+    }
+  }
+}
+
+fn count_groups(shelves: [Shelf], roots: [Product], deal: Int) -> List<Counts> {
+  require 0 < deal <= aisle_size
+  claim are_upper_bounds(result, shelves, roots, deal)
+
+  parts = staples.parts_of(shelves, roots.size)
+  tables = parallel.filled_by(parts.size, part => count_shelves(parts[part], roots, deal))
+  prove every part, table in tables { are_upper_bounds(table, parts[part], roots, deal) }
+  prove every at, root in roots {
+    every other in staple_count..Int(root) {
+      tables.sum(table => cell(table, at, group_of(other, deal))) >= together(shelves, root, other)
+    }
+  } by {
+    staples.parts_add_up(tables, at, group_of(other, deal), parts, root, other)
+  }
+
+  staples.add_up(tables, roots.size)
+}
+
+fn count_shelves(shelves: [Shelf], roots: [Product], deal: Int) -> List<Counts> {
+  claim are_upper_bounds(result, shelves, roots, deal)
+
+  var table = List<Counts>.filled(roots.size, [0; aisle_size])
+  for done, shelf in shelves {
+    invariant are_upper_bounds(table, shelves[..done], roots, deal)
+
+    count_shelf(shelf, roots, deal, edit table)
+  }
+
+  table
+}
+
 // A product is marked just after it's counted, so it meets only the better sellers.
 simd fn count_shelf(shelf: Shelf, roots: [Product], deal: Int, edit table: [Counts]) {
   require 0 < deal <= aisle_size
+  claim every at, root in roots {
+    every other in staple_count..Int(root) {
+      cell(table, at, group_of(other, deal))
+        >= cell(old table, at, group_of(other, deal)) + shelf.shared(root, other)
+    }
+  }
 
   simd512.enable()
   var marks = List.filled(shelf.size, u64(0)), product = staple_count
   for at, root in roots {
+    invariant are_marked(marks, shelf, product, deal)
+    invariant every row, each in roots {
+      every other in staple_count..Int(each) {
+        cell(table, row, group_of(other, deal))
+          >= cell(old table, row, group_of(other, deal))
+            + if row < at { shelf.shared(each, other) } else { 0 }
+      }
+    }
+
     while product < root {
-      bit = u64(1) << (product % deal)
-      for basket in shelf.baskets_of(product) { marks[basket] |= bit }
+      invariant are_marked(marks, shelf, product, deal)
+
+      prove product % deal == group_of(product, deal)
+      set_bit(shelf.baskets_of(product), product % deal, edit marks)
       product += 1
     }
 
+    prove every other in staple_count..Int(root) {
+      marked(shelf.list(root), marks, group_of(other, deal)) >= shelf.shared(root, other)
+    }
+
     staples.add_marks(shelf.baskets_of(root), marks, edit table[at])
+  }
+}
+
+// Each basket has the groups of its products from the staples up to `end`.
+spec fn are_marked(marks: [u64], shelf: Shelf, end: Int, deal: Int) -> Bool {
+  marks.size == shelf.size and end >= staple_count and every product in staple_count..end {
+    every basket, mark in marks {
+      if shelf.has(product, basket) { has_bit(mark, group_of(product, deal)) }
+    }
+  }
+}
+
+inline fn set_bit(baskets: [Basket], bit: Int, edit marks: [u64]) {
+  require 0 <= bit < aisle_size
+  claim every basket, mark in marks {
+    every k in 0..aisle_size {
+      has_bit(mark, k)
+        == (has_bit((old marks)[basket], k) or (k == bit and is_among(basket, baskets)))
+    }
+  }
+
+  for done, basket in baskets {
+    invariant every at, mark in old marks {
+      marks[at] == if is_among(at, baskets[..done]) { mark | (u64(1) <<% bit) } else { mark }
+    }
+
+    marks[basket] |= u64(1) << bit
   }
 }
