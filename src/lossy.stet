@@ -6,9 +6,13 @@
 // so no frequent pair is missed. This is lossy counting.
 import parallel
 import cpu/simd512
-import ./index { Index, Product }
-import ./shelf { Shelf }
+import ./index { Index, Product, is_ascending }
+import ./shelf { Basket, Shelf, has_each_once, is_among, together }
+import ./sieve { lists_pair }
 import ./staples { staple_count }
+import ./thresholds { Positive }
+
+part proofs/lossy
 
 // A span is long enough that a pair which is just frequent should be on this many of its receipts.
 const least_per_span = 8
@@ -25,93 +29,264 @@ const prefetch_distance = 12
 type Tag = u16
 const tag_count = 1 << 16
 
+type Pair = (Product, Tag)
+
 // How many tags fit in a vector.
 const lanes = 32
 
 // Returns each root with the products that it may be frequent with, in ascending order. The roots
 // come after the staples.
 pub fn likely_partners(index: Index, roots: [Product]) -> List<(Product, List<Product>)> {
-  spans = spans_of(index)
-  allowed = spans.sum(span => span.allowance)
-  var partners = List.filled(index.sales.size, List<Product>())
-  for (root, tag), excess in excesses(roots, spans) {
-    if allowed + excess < index.min_count { continue }
-    for partner in staple_count + Int(tag)..root by tag_count { partners[root].push(u32(partner)) }
+  proved require is_ascending(roots)
+
+  // No frequent pair is missed.
+  claim every root in roots {
+    every other in staple_count..Int(root) {
+      if index.is_frequent_pair(root, other) { lists_pair(result, root, other) }
+    }
   }
 
-  parallel.map(roots, root => (root, partners[root].sorted()))
+  spans = spans_of(index)
+  allowed = spans.sum(span => span.allowance)
+  sums = excesses(roots, spans)
+  var partners = List.filled(index.sales.size, List<Product>())
+  for (root, tag), excess in sums {
+    invariant every each in roots {
+      every other in staple_count..Int(each) {
+        pair = (each, tag_of(other))
+        if allowed + (sums.get(pair) else 0) >= index.min_count and not _rest.has(pair) {
+          each < partners.size and partners[each].has(u32(other))
+        }
+      }
+    }
+
+    if allowed + excess >= index.min_count { add_tagged(root, tag, edit partners[root]) }
+  }
+
+  found = parallel.filled_by(roots.size, at => (roots[at], partners[roots[at]].sorted()))
+  prove every at, root in roots {
+    every other in staple_count..Int(root) {
+      if index.is_frequent_pair(root, other) { found[at].0 == root and found[at].1.has(u32(other)) }
+    }
+  } by {
+    spans_add_up(spans, root, other)
+  }
+
+  found
 }
 
-data Span { shelves: [Shelf], allowance: Int }
+// Adds the root's better sellers that have the tag.
+fn add_tagged(root: Product, tag: Tag, edit partners: List<Product>) {
+  claim every partner in old partners { partners.has(partner) }
+  claim every other in staple_count..Int(root) {
+    if tag_of(other) == tag { partners.has(u32(other)) }
+  }
+
+  for partner in staple_count + Int(tag)..root by tag_count {
+    invariant every each in old partners { partners.has(each) }
+    invariant every other in staple_count..min(partner, root) {
+      if tag_of(other) == tag { partners.has(u32(other)) }
+    }
+
+    partners.push(u32(partner))
+  }
+}
+
+data Span { shelves: [Shelf], allowance: Size }
 
 // The allowances add up to less than `min_count`, so a frequent pair is above one of them. They're
 // well below it, or chance would carry many rare pairs over, unless one span counts them exactly.
 fn spans_of(index: Index) -> List<Span> {
+  claim identical(result.flat_map(span => span.shelves), index.shelves)
+  claim result.sum(span => span.allowance) < index.min_count
+
   baskets = index.shelves.sum(shelf => shelf.size)
   length = (least_per_span * index.shelves.size).ceil_div(index.min_count)
   if length >= index.shelves.size {
     return [Span { shelves: index.shelves, allowance: index.min_count - 1 }]
   }
 
-  index.shelves.chunks(length).map(shelves => {
-    share = i128(index.min_count - 1) * shelves.sum(shelf => shelf.size) / baskets
-    Span { shelves, allowance: Int(share * 3 / 4) }
+  chunks = index.shelves.chunks(length).list()
+  spans = chunks.map(shelves => Span {
+    shelves,
+    allowance: allowance_for(shelves.sum(shelf => shelf.size), baskets, index.min_count),
   })
+
+  proof allowances_add_up(spans, chunks, baskets, index.min_count)
+  spans
+}
+
+fn allowance_for(baskets: Size, all_baskets: Size, min_count: Positive) -> Size {
+  claim all_baskets > 0 and result * all_baskets <= (min_count - 1) * baskets
+
+  share = i128(min_count - 1) * baskets / all_baskets
+  Int(share * 3 / 4)
 }
 
 // Adds up what each root and tag have above the allowances.
-fn excesses(roots: [Product], spans: [Span]) -> Map<(Product, Tag), Int> {
-  last = roots.last() else return Map()
-  parallel.fold(
-    spans.size,
-    parts,
-    Map<(Product, Tag), Int>(),
-    (edit sums, number) => {
-      span = spans[number]
-      refills = parallel.map(span.shelves, shelf => Refill.new(shelf, last + 1))
-      tasks = roots.chunks(roots.size.ceil_div(tasks_per_span)).list()
-      for found in parallel.map(tasks, some_roots => count_span(span, refills, some_roots)) {
-        for (pair, excess) in found { sums.get_or_insert(pair, 0) += excess }
-      }
-    },
-    (edit sums, take more) => {
-      for pair, excess in more { sums.get_or_insert(pair, 0) += excess }
-    },
-  )
+fn excesses(roots: [Product], spans: [Span]) -> Map<Pair, Int> {
+  proved require is_ascending(roots)
+  claim has_excesses(result, roots, spans)
+
+  if roots.is_empty() { return Map() }
+  chunks = spans.chunks(spans.size.ceil_div(parts)).list()
+  maps = parallel.filled_by(chunks.size, part => excesses_in_turn(roots, chunks[part]))
+  prove every part, map in maps { has_excesses(map, roots, chunks[part]) }
+  var sums = Map<Pair, Int>()
+  for part, more in maps {
+    invariant has_excesses(sums, roots, chunks[..part].flat_map(chunk => chunk))
+
+    add_sums(more, edit sums)
+  }
+
+  sums
 }
 
-// Returns the pairs that are above the span's allowance, and by how much.
-fn count_span(span: Span, refills: [Refill], roots: [Product]) -> List<((Product, Tag), Int)> {
-  var found = List<((Product, Tag), Int)>(), counts = List.filled(tag_count, u32(0))
+fn add_sums(more: Map<Pair, Int>, edit sums: Map<Pair, Int>) {
+  claim every pair: Pair {
+    (sums.get(pair) else 0) == ((old sums).get(pair) else 0) + (more.get(pair) else 0)
+  }
+
+  for pair, excess in more { sums.get_or_insert(pair, 0) += excess }
+}
+
+fn excesses_in_turn(roots: [Product], spans: [Span]) -> Map<Pair, Int> {
+  proved require is_ascending(roots)
+  claim has_excesses(result, roots, spans)
+
+  end = roots[roots.size - 1] + 1
+  tasks = roots.chunks(roots.size.ceil_div(tasks_per_span)).list()
+  prove identical(tasks.flat_map(task => task), roots)
+  var sums = Map<Pair, Int>()
+  for done, span in spans {
+    invariant has_excesses(sums, roots, spans[..done])
+
+    refills = parallel.filled_by(span.shelves.size, at => Refill.new(span.shelves[at], end))
+    prove are_refills(refills, span.shelves, end)
+    results = parallel.filled_by(tasks.size, task => count_span(span, refills, end, tasks[task]))
+    prove every task, found in results { lists_excesses(found, tasks[task], span) }
+    spec earlier = sums
+    for task, found in results {
+      invariant every pair: Pair { (sums.get(pair) else 0) >= (earlier.get(pair) else 0) }
+      invariant every root in tasks[..task].flat_map(each => each) {
+        every other in staple_count..Int(root) {
+          pair = (root, tag_of(other))
+          (sums.get(pair) else 0) >= (earlier.get(pair) else 0) + span.excess(root, other)
+        }
+      }
+
+      add_found(found, edit sums)
+    }
+  }
+
+  sums
+}
+
+fn add_found(found: [(Pair, Size)], edit sums: Map<Pair, Int>) {
+  claim every pair: Pair { (sums.get(pair) else 0) >= ((old sums).get(pair) else 0) }
+  claim every (pair, excess) in found {
+    (sums.get(pair) else 0) >= ((old sums).get(pair) else 0) + excess
+  }
+
+  for (pair, excess) in found { sums.get_or_insert(pair, 0) += excess }
+}
+
+// Returns the pairs that are above the span's allowance, and by how much. The refills have the
+// products up to `end`.
+fn count_span(span: Span, refills: [Refill], end: Int, roots: [Product]) -> List<(Pair, Size)> {
+  require every root in roots { root < end }
+  proved require are_refills(refills, span.shelves, end)
+  claim lists_excesses(result, roots, span)
+
+  var found = List<(Pair, Size)>(), counts = List.filled(tag_count, u32(0))
   var met = List<Tag>(), above = List<Tag>()
-  for root in roots {
-    var size = 0
-    for number, shelf in span.shelves {
-      first = shelf.baskets_of_range(staple_count, root).size
-      size = refills[number].copy_earlier(first, shelf.baskets_of(root).size, edit met, size)
+  for done, root in roots {
+    invariant counts.size == tag_count and every count in counts { count == 0 }
+    invariant lists_excesses(found, roots[..done], span)
+
+    size = gather(span.shelves, refills, end, root, edit met)
+    tags = met[..size]
+    count_tags(tags, span.allowance, edit counts, edit above)
+    spec earlier = found
+    for at, tag in above {
+      invariant earlier.is_prefix_of(found) and found.size == earlier.size + at
+      invariant every before in 0..at {
+        is_listed(found, (root, above[before]), counts[above[before]] - span.allowance)
+      }
+
+      found.push(((root, tag), counts[tag] - span.allowance))
+      prove found[found.size - 1].0 == (root, tag)
     }
 
-    count_tags(met[..size], span.allowance, edit counts, edit above)
-    for tag in above { found.push(((root, tag), counts[tag] - span.allowance)) }
-    above.clear()
-    if size > (root - staple_count) / lanes {
-      counts.first_items(root - staple_count).fill(0)
-    } else {
-      for tag in met[..size] { counts[tag] = 0 }
-    }
+    prove every at, each in earlier { found[at] == each }
+    prove lists_excesses(found, roots[..done], span)
+    clear_counts(tags, root - staple_count, edit counts)
   }
 
   found
 }
 
-// Lists in `above` the tags that it counts more than `allowance` times.
-fn count_tags(tags: [Tag], allowance: Int, edit counts: [u32], edit above: List<Tag>) {
-  require counts.size == tag_count
+// Puts in `met` the tags of the better sellers in all of the root's baskets, and returns how many
+// there are.
+inline fn gather(
+  shelves: [Shelf],
+  refills: [Refill],
+  end: Int,
+  root: Product,
+  edit met: List<Tag>,
+) -> Size {
+  proved require are_refills(refills, shelves, end), root < end
+  claim result <= met.size and are_met(met[..result], shelves, root)
 
-  for tag in tags {
+  var size = 0
+  for number, shelf in shelves {
+    invariant 0 <= size <= met.size and are_met(met[..size], shelves[..number], root)
+
+    first = shelf.baskets_of_range(staple_count, root).size
+    count = shelf.baskets_of(root).size
+    proof places_have_partners(refills[number], shelf, end, root, count)
+    size = refills[number].copy_earlier(first, count, edit met, size)
+  }
+
+  size
+}
+
+// Lists in `above` the tags that it counts more than `allowance` times.
+fn count_tags(tags: [Tag], allowance: Size, edit counts: [u32], edit above: List<Tag>) {
+  require counts.size == tag_count
+  proved require every count in counts { count == 0 }
+  claim every tag: Tag {
+    counts[tag] == tags.count_of(tag) and above.has(tag) == (counts[tag] > allowance)
+  }
+
+  above.clear()
+  for done, tag in tags {
+    invariant every each: Tag {
+      counts[each] == tags[..done].count_of(each) and above.has(each) == (counts[each] > allowance)
+    }
+
     count = counts[tag]
     counts[tag] = count + 1
     if count == allowance { above.push(tag) }
+  }
+}
+
+// The tags that were counted are below `limit`.
+inline fn clear_counts(tags: [Tag], limit: Size, edit counts: [u32]) {
+  require counts.size == tag_count
+  proved require every tag: Tag { counts[tag] == tags.count_of(tag) },
+    every tag in tags { tag < limit }
+  claim every count in counts { count == 0 }
+
+  prove every at, count in counts { count == 0 or tags.has(u16(at)) }
+  if tags.size > limit / lanes {
+    counts.first_items(limit).fill(0)
+  } else {
+    for done, tag in tags {
+      invariant every at, count in counts { count == 0 or tags[done..].has(u16(at)) }
+
+      counts[tag] = 0
+    }
   }
 }
 
@@ -125,31 +300,95 @@ type Refill { contents: List<Tag>, earlier: List<Place> }
 
 // Leaves out the products from `end` on.
 fn Refill.new(shelf: Shelf, end: Int) -> Refill {
-  var places = List.filled(shelf.size, Place {}), size: u32 = 0
-  for basket in shelf.baskets_of_range(staple_count, end) { places[basket].end += 1 }
-  for edit place in places {
-    start = size
-    size += place.end
-    place = Place { start, end: start }
+  claim result.is_of(shelf, end)
+
+  baskets = shelf.baskets_of_range(staple_count, end)
+  var places = empty_places(baskets, shelf.size)
+  var contents = List<Tag>.filled(baskets.size + lanes, 0), earlier = List<Place>()
+  earlier.reserve_exact(baskets.size)
+
+  // Each write puts in what belongs there in the end, so none can spoil another.
+  spec goal = contents_of(shelf, end, shelf.size)
+  prove every basket, place in places { place.is_of(shelf, end, basket, staple_count) } by {
+    contents_size(shelf, end, basket)
   }
 
-  var contents = List<Tag>.filled(size + lanes, 0), earlier = List<Place>()
-  earlier.reserve_exact(size)
   for product in staple_count..end {
-    for basket in shelf.baskets_of(product) {
+    invariant places.size == shelf.size
+    invariant every basket, place in places {
+      place.is_of(shelf, end, basket, product) and place.agrees(contents, goal)
+    }
+
+    invariant every place in earlier { place.agrees(contents, goal) }
+    invariant earlier.size == first_of(shelf, product) and are_places(earlier, shelf, end, product)
+
+    list = shelf.baskets_of(product)
+    spec before = earlier
+    for done, basket in list {
+      invariant places.size == shelf.size
+      invariant every each, place in places {
+        place.is_of(shelf, end, each, product + Int(is_among(each, list[..done])))
+          and place.agrees(contents, goal)
+      }
+
+      invariant every place in earlier { place.agrees(contents, goal) }
+      invariant before.is_prefix_of(earlier) and earlier.size == before.size + done
+      invariant every at in 0..done {
+        earlier[before.size + at].is_of(shelf, end, list[at], product)
+      }
+
+      prove shelf.has(product, basket) and not is_among(basket, list[..done])
+      proof contents_have_tags(shelf, end, shelf.size, basket, product + 1)
       edit place = places[basket]
+      prove goal.get(place.end) == tag_of(product)
       earlier.push(place)
       contents[place.end] = u16.wrap(product - staple_count)
       place.end += 1
     }
+
+    proof places_grow(before, earlier, shelf, end, product)
   }
 
-  Refill { contents, earlier }
+  refill = Refill { contents, earlier }
+  proof places_make_a_refill(refill, shelf, end)
+  refill
+}
+
+// Makes room for each of the first `count` baskets, as often as it's listed.
+inline fn empty_places(baskets: [Basket], count: Size) -> List<Place> {
+  claim result.size == count
+  claim every basket, place in result {
+    place.start == baskets.count(each => each < basket) and place.end == place.start
+  }
+
+  var places = List.filled(count, Place {}), size: u32 = 0
+  for done, basket in baskets {
+    invariant places.size == count
+      and every at, place in places { place.end == baskets[..done].count(each => each == at) }
+
+    places[basket].end += 1
+  }
+
+  for basket in 0..count {
+    invariant places.size == count and size == baskets.count(each => each < basket)
+    invariant every at, place in places {
+      if at < basket {
+        place.start == baskets.count(each => each < at) and place.end == place.start
+      } else {
+        place.end == baskets.count(each => each == at)
+      }
+    }
+
+    start = size
+    size += places[basket].end
+    places[basket] = Place { start, end: start }
+  }
+
+  places
 }
 
 // Copies the tags of `count` of the earlier places into `met` from `start` on, and returns where
-// they end. Their sizes can't be predicted, so it copies whole vectors, and lets the next overwrite
-// the excess.
+// they end.
 simd fn Refill.copy_earlier(
   self,
   first: Size,
@@ -157,29 +396,54 @@ simd fn Refill.copy_earlier(
   edit met: List<Tag>,
   start: Size,
 ) -> Size {
+  proved require start <= met.size, first + count <= @earlier.size
+  proved require every at in first..first + count {
+    @earlier[at].start <= @earlier[at].end <= @contents.size
+  }
+
+  claim result <= met.size and met[..result] == (old met)[..start] + @tags_in(first, first + count)
+
   simd512.enable()
   end = start + @earlier[first..first + count].sum(place => Int(place.end) - place.start)
   met.grow_to(end + lanes, 0)
   var size: Int = start
   for at in first..first + count {
+    invariant 0 <= size <= met.size and met[..size] == (old met)[..start] + @tags_in(first, at)
+
     if @earlier.get(at + prefetch_distance) is some(later) {
       @contents.prefetch(later.start)
       @contents.prefetch(Int(later.start) + lanes - 1)
     }
 
     place = @earlier[at]
-    for from in Int(place.start)..place.end by lanes {
-      copy_vector(@contents[from..][..lanes], edit met[size + from - place.start..][..lanes])
-    }
-
+    copy_place(@contents, place, edit met, size)
     size += Int(place.end) - place.start
   }
 
-  end
+  size
+}
+
+// Places' sizes can't be predicted, so it copies whole vectors, and lets the next overwrite the
+// excess.
+inline fn copy_place(contents: [Tag], place: Place, edit met: [Tag], to: Int) {
+  proved require 0 <= to <= met.size, place.start <= place.end <= contents.size
+  spec end = to + place.end - place.start
+  claim end <= met.size and met[..end] == (old met)[..to] + place.tags_in(contents)
+
+  for from in Int(place.start)..place.end by lanes {
+    invariant to + min(from, place.end) - place.start <= met.size
+    invariant every at in 0..to { met[at] == (old met)[at] }
+    invariant every at in to..to + min(from, place.end) - place.start {
+      met[at] == contents[place.start + at - to]
+    }
+
+    copy_vector(contents[from..][..lanes], edit met[to + from - place.start..][..lanes])
+  }
 }
 
 inline fn copy_vector(from: [Tag], edit to: [Tag]) {
   require from.size == lanes, to.size == lanes
+  claim to == from
 
   for k in 0..lanes { to[k] = from[k] }
 }

@@ -141,6 +141,12 @@ pub spec fn Shelf.list(self, product: Int) -> [Basket] {
   }
 }
 
+pub spec fn Shelf.lists(self, first: Int, end: Int) -> [Basket] {
+  decreases end - first
+
+  if end <= first { [] } else { @lists(first, end - 1) + @list(end - 1) }
+}
+
 pub spec fn Shelf.has(self, product: Int, basket: Int) -> Bool { is_among(basket, @list(product)) }
 
 // How many receipts have both products.
@@ -272,6 +278,10 @@ pub inline fn Shelf.baskets_of(self, product: Int) -> [Basket] {
 
 // The lists of the products from `first` up to `end`, one after another.
 pub inline fn Shelf.baskets_of_range(self, first: Int, end: Int) -> [Basket] {
+  require first <= end
+  claim result == @lists(first, end)
+
+  proof @lists_lie_end_to_end(first, end)
   @rack.value[@bounds[first]..@bounds[end]]
 }
 

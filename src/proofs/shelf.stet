@@ -172,3 +172,11 @@ proof fn list_splits(baskets: [Basket], done: Int, limit: Int, basket: Int) {
   claim is_among(basket, baskets[..done]) == (basket < limit and is_among(basket, baskets))
   claim is_among(basket, baskets[done..]) == (basket >= limit and is_among(basket, baskets))
 }
+
+proof fn Shelf.lists_lie_end_to_end(self, first: Int, end: Int) {
+  claim if 0 <= first <= end < @bounds.size and @bounds[end] <= @rack.value.size {
+    lies_between(@lists(first, end), @rack.value, @bounds[first], @bounds[end])
+  }
+
+  if 0 <= first < end < @bounds.size { @lists_lie_end_to_end(first, end - 1) }
+}
