@@ -3,42 +3,113 @@
 // their baskets are known.
 import ./index { Index, Product, is_ascending }
 import ./lossy
-import ./shelf { aisle_size }
-import ./sieve
-import ./staples { staple_aisles, staple_count }
+import ./shelf { aisle_size, together }
+import ./sieve { lists_pair }
+import ./staples { Counts, staple_aisles, staple_count }
 
 // The better sellers that a product may make a frequent pair with, in ascending order. That
 // includes all that it does make one with. `counts` has the exact counts of the first few, which
 // are staples.
 pub data Likely { partners: List<Product> = [], counts: List<u32> = [] }
 
+spec fn Likely.has_exact_counts(self, index: Index, product: Int) -> Bool {
+  @counts.size <= @partners.size
+    and every at, count in @counts { count == together(index.shelves, product, @partners[at]) }
+}
+
+// It has all of the product's frequent partners before `end`.
+spec fn Likely.misses_none(self, index: Index, product: Product, end: Int) -> Bool {
+  every other in 0..min(end, Int(product)) {
+    if index.is_frequent_pair(product, other) { @partners.has(u32(other)) }
+  }
+}
+
 // Has an item for each product, but only the roots get any partners.
 pub fn likely_partners(index: Index, roots: [Product]) -> List<Likely> {
+  require every root in roots { root < index.sales.size }
   proved require is_ascending(roots)
+  claim result.size == index.sales.size
+  claim every root in roots { result[root].misses_none(index, root, root) }
+  claim every product, each in result { each.has_exact_counts(index, product) }
 
-  var likely = List.filled(index.sales.size, Likely {})
-  for aisle in 0..staple_aisles {
-    first = aisle * aisle_size
-    later = roots_after(roots, first)
-    for at, counts in staples.count_aisle(index, aisle, later) {
-      root = later[at]
-      for staple in first..min(first + aisle_size, root) {
-        if counts[staple - first] < index.min_count { continue }
-        likely[root].partners.push(u32(staple))
-        likely[root].counts.push(counts[staple - first])
-      }
-    }
-  }
-
+  var likely = with_staples(index, roots)
   others = match take sieve.sift(index, roots_after(roots, staple_count)) {
     :narrowed(found) => found
     :crowded(crowded) => lossy.likely_partners(index, crowded)
   }
 
-  for (root, more) in take others { likely[root].partners.append(more) }
+  for done, (root, more) in others {
+    invariant likely.size == index.sales.size
+    invariant every product, each in likely { each.has_exact_counts(index, product) }
+    invariant every each in roots {
+      likely[each].misses_none(index, each, staple_count)
+        and every other in staple_count..Int(each) {
+          if lists_pair(others[..done], each, other) { likely[each].partners.has(u32(other)) }
+        }
+    }
+
+    likely[root].partners.extend(more)
+  }
+
   likely
 }
 
+fn with_staples(index: Index, roots: [Product]) -> List<Likely> {
+  proved require is_ascending(roots), every root in roots { root < index.sales.size }
+  claim result.size == index.sales.size
+  claim every root in roots { result[root].misses_none(index, root, staple_count) }
+  claim every product, each in result { each.has_exact_counts(index, product) }
+
+  var likely = List.filled(index.sales.size, Likely {})
+  for aisle in 0..staple_aisles {
+    invariant are_all_counted(likely, index)
+    invariant every root in roots { likely[root].misses_none(index, root, aisle * aisle_size) }
+
+    first = aisle * aisle_size
+    later = roots_after(roots, first)
+    for at, counts in staples.count_aisle(index, aisle, later) {
+      invariant are_all_counted(likely, index)
+      invariant every root in roots { likely[root].misses_none(index, root, first) }
+      invariant every root in later[..at] {
+        root < likely.size and likely[root].misses_none(index, root, first + aisle_size)
+      }
+
+      likely[later[at]].add_aisle(index, later[at], first, counts)
+    }
+  }
+
+  likely
+}
+
+spec fn are_all_counted(likely: [Likely], index: Index) -> Bool {
+  likely.size == index.sales.size and every product, each in likely {
+    each.counts.size == each.partners.size and each.has_exact_counts(index, product)
+  }
+}
+
+// Adds the root's frequent partners in the aisle that starts at `first`.
+fn Likely.add_aisle(edit self, index: Index, root: Product, first: Size, counts: Counts) {
+  proved require @counts.size == @partners.size,
+    @has_exact_counts(index, root),
+    @misses_none(index, root, first)
+  proved require every k in 0..aisle_size { counts[k] == together(index.shelves, root, first + k) }
+  claim @counts.size == @partners.size and @has_exact_counts(index, root)
+  claim @misses_none(index, root, first + aisle_size)
+
+  for staple in first..min(first + aisle_size, root) {
+    invariant @counts.size == @partners.size and @has_exact_counts(index, root)
+    invariant @misses_none(index, root, staple)
+
+    if counts[staple - first] < index.min_count { continue }
+    @partners.push(u32(staple))
+    @counts.push(counts[staple - first])
+  }
+}
+
 fn roots_after(roots: [Product], product: Int) -> [Product] {
+  proved require is_ascending(roots)
+  claim is_ascending(result)
+  claim every root: Product { result.has(root) == (root > product and roots.has(root)) }
+
   roots[roots.partition_point(root => root <= product)..]
 }
