@@ -1,4 +1,4 @@
-// What the vector code's masks do, for proofs.
+// Terms for proofs about the parts of a list that a mask or a number picks.
 
 // The first `count` items, without those whose bits are clear in the mask.
 pub spec fn selected<T: Exact>(items: [T], mask: u64, count: Int) -> [T] {
@@ -14,4 +14,29 @@ pub proof fn low_bits_are_kept(mask: u64, count: Int) {
   claim every k in 0..64 {
     has_bit(mask & ((u64(1) <<% count) -% 1), k) == (has_bit(mask, k) and k < count)
   }
+}
+
+// This is `items.chunk(number, length)`, or nothing if that's out of range.
+pub spec fn piece<T: Exact>(items: [T], number: Int, length: Int) -> [T] {
+  opaque
+
+  is_inside = number >= 0 and length >= 0 and number * length + length <= items.size
+  if is_inside { items[number * length..number * length + length] } else { [] }
+}
+
+pub proof fn earlier_pieces_stay<T: Exact>(
+  before: [T],
+  after: [T],
+  earlier: Int,
+  number: Int,
+  length: Int,
+) {
+  require 0 <= earlier < number,
+    length >= 0,
+    before.size == after.size,
+    number * length <= after.size
+  require identical(before[..number * length], after[..number * length])
+  claim identical(piece(before, earlier, length), piece(after, earlier, length))
+
+  scaling_keeps_order(earlier, number, length)
 }
