@@ -138,12 +138,7 @@ pub fn Grid.within(self, bitmap: [u64], count: Size, strips: [u32]) -> Grid {
     rows = @strip(strip)
     prove rows == @rows(strip)
     copy_rows(rows, bitmap, edit grid.bytes[start..], count)
-    prove piece(grid.bytes, number, length) == grid.bytes[start..start + length]
-    prove every done in 0..number {
-      piece(grid.bytes, done, length) == piece(before, done, length)
-    } by {
-      selection.earlier_pieces_stay(before, grid.bytes, done, number, length)
-    }
+    proof selection.pieces_after_a_write(before, grid.bytes, number, length)
   }
 
   grid

@@ -24,19 +24,17 @@ pub spec fn piece<T: Exact>(items: [T], number: Int, length: Int) -> [T] {
   if is_inside { items[number * length..number * length + length] } else { [] }
 }
 
-pub proof fn earlier_pieces_stay<T: Exact>(
-  before: [T],
-  after: [T],
-  earlier: Int,
-  number: Int,
-  length: Int,
-) {
-  require 0 <= earlier < number,
+// A write to one piece leaves the earlier ones alone.
+pub proof fn pieces_after_a_write<T: Exact>(before: [T], after: [T], number: Int, length: Int) {
+  require number >= 0,
     length >= 0,
     before.size == after.size,
-    number * length <= after.size
+    number * length + length <= after.size
   require identical(before[..number * length], after[..number * length])
-  claim identical(piece(before, earlier, length), piece(after, earlier, length))
-
-  scaling_keeps_order(earlier, number, length)
+  claim identical(piece(after, number, length), after[number * length..number * length + length])
+  claim every earlier in 0..number {
+    identical(piece(before, earlier, length), piece(after, earlier, length))
+  } by {
+    scaling_keeps_order(earlier, number, length)
+  }
 }
