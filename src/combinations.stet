@@ -4,6 +4,8 @@ import parallel
 import ./index { Product }
 import ./names
 
+part proofs/combinations
+
 // How many combinations ahead to fetch what's far apart in memory.
 const prefetch_distance = 16
 
@@ -11,14 +13,66 @@ const prefetch_distance = 16
 data Entry { count: u32, size: u32, start: Size }
 
 pub type Combinations { entries: List<Entry> = [], products: List<Product> = [] }
+  claim every entry in @entries { entry.start + entry.size <= @products.size }
+
+// A combination, as claims see it.
+pub spec data Row { count: u32, products: List<Product> }
+
+pub spec fn Combinations.rows(self) -> [Row] { rows_of(@entries, @products) }
+
+spec fn rows_of(entries: [Entry], products: [Product]) -> [Row] {
+  entries.map(entry => entry.row_in(products))
+}
+
+spec fn Entry.row_in(self, products: [Product]) -> Row {
+  opaque
+
+  claim result.count == @count
+
+  Row {
+    count: @count,
+    products: if @start + @size <= products.size { products[@start..@start + @size] } else { [] },
+  }
+}
+
+// The commonest come first, with ties by their products.
+spec fn Row.precedes(self, other: Row) -> Bool {
+  @count > other.count or (@count == other.count and @products < other.products)
+}
+
+// It has all of the other's products and as many receipts, so they're the same receipts.
+spec fn Row.covers(self, other: Row) -> Bool {
+  @count == other.count and other.products.is_prefix_of(@products)
+}
+
+// The report has those rows that no other covers, each once and in order.
+spec fn is_report_of(report: [Row], found: [Row]) -> Bool {
+  report.strictly_sorted((a, b) => a.precedes(b))
+    and (every row in report { found.has(row) })
+    and every row in found { report.has(row) == not is_covered(row, found) }
+}
+
+spec fn is_covered(row: Row, found: [Row]) -> Bool {
+  any other in found { other != row and other.covers(row) }
+}
 
 pub fn Combinations.new() -> Combinations { Combinations {} }
 
-pub fn Combinations.size(self) -> Size { @entries.size }
+pub fn Combinations.size(self) -> Size {
+  claim result == @rows().size
 
-pub inline fn Combinations.count(self, number: Int) -> u32 { @entries[number].count }
+  @entries.size
+}
+
+pub inline fn Combinations.count(self, number: Int) -> u32 {
+  claim 0 <= number < @rows().size and result == @rows()[number].count
+
+  @entries[number].count
+}
 
 pub inline fn Combinations.products_of(self, number: Int) -> [Product] {
+  claim 0 <= number < @rows().size and result == @rows()[number].products
+
   @entries[number].products_in(@products)
 }
 
@@ -30,12 +84,20 @@ inline fn Entry.products_in(self, products: [Product]) -> [Product] {
 
 // The products have to be in ascending order.
 pub fn Combinations.add(edit self, products: [Product], count: u32) {
+  claim @rows() == old @rows() + [Row { count, products }]
+
   @entries.push(Entry { count, size: u32(products.size), start: @products.size })
   @products.extend(products)
 }
 
 pub fn Combinations.add_all(edit self, more: Combinations) {
-  for entry in more.entries {
+  claim @rows() == old @rows() + more.rows()
+
+  for done, entry in more.entries {
+    invariant @entries
+      == old @entries
+        + more.entries[..done].map(each => Entry { ..each, start: @products.size + each.start })
+
     @entries.push(Entry { ..entry, start: @products.size + entry.start })
   }
 
@@ -46,39 +108,137 @@ pub fn Combinations.add_all(edit self, more: Combinations) {
 // leaves no trace of the order that they were found in.
 //
 // It also drops a combination that's the start of another with the same count, which is one that a
-// worse seller always comes with. If there's any such other, the next in order is one.
+// worse seller always comes with.
 pub fn Combinations.into_report(take self) -> Combinations {
-  var entries = take @entries
-  parallel.sort_by_int(edit entries, entry => -Int(entry.count))
+  claim is_report_of(result.rows(), old @rows())
 
-  // Those that tie are put side by side in memory before they're compared.
-  var products = List<Product>(), ties: List<Int> = [0]
-  products.reserve_exact(@products.size)
+  Combinations { entries: found, products: scattered } = take self
+  var entries = found
+  parallel.sort_by_int(edit entries, entry => -Int(entry.count))
+  proof reordering_keeps_rows(entries, old @entries, scattered)
+  products = gather(edit entries, scattered)
+  spec unsorted = entries
+  sort_ties(edit entries, products)
+  proof reordering_keeps_rows(entries, unsorted, products)
+  spec sorted = rows_of(entries, products)
+  drop_covered(edit entries, products)
+  proof same_rows_have_the_same_report(rows_of(entries, products), sorted, old @rows())
+  Combinations { entries, products }
+}
+
+// Puts the entries' products side by side in memory, so that they're quick to compare.
+fn gather(edit entries: [Entry], scattered: [Product]) -> List<Product> {
+  claim every at, entry in entries {
+    entry.start + entry.size <= result.size
+      and entry.row_in(result) == (old entries)[at].row_in(scattered)
+  }
+
+  claim rows_of(entries, result) == rows_of(old entries, scattered)
+
+  var products = List<Product>()
+  products.reserve_exact(scattered.size)
   for number in 0..entries.size {
-    if entries.get(number + prefetch_distance) is some(later) { @products.prefetch(later.start) }
-    if number > 0 and entries[number].count != entries[number - 1].count { ties.push(number) }
+    invariant every at, entry in entries {
+      if at < number {
+        entry.start + entry.size <= products.size
+          and entry.row_in(products) == (old entries)[at].row_in(scattered)
+      } else {
+        entry == (old entries)[at]
+      }
+    }
+
+    if entries.get(number + prefetch_distance) is some(later) { scattered.prefetch(later.start) }
     start = products.size
-    products.extend(entries[number].products_in(@products))
+    products.extend(entries[number].products_in(scattered))
     entries[number].start = start
   }
 
-  ties.push(entries.size)
-  parallel.parts(edit entries, ties, (_, edit tied) => {
-    parallel.sort_with(edit tied, (a, b) => a.products_in(products) < b.products_in(products))
+  products
+}
+
+// Sorts each run of entries that have the same count.
+fn sort_ties(edit entries: [Entry], products: [Product]) {
+  proved require every at, entry in entries {
+    entry.start + entry.size <= products.size
+      and every earlier in 0..at { entries[earlier].count >= entry.count }
+  }
+
+  claim is_permutation(entries, old entries) and is_in_order(rows_of(entries, products))
+
+  ties = ties_in(entries)
+  parallel.parts(edit entries, ties, (run, edit tied) => {
+    invariant is_permutation(entries, old entries)
+    invariant every at, entry in entries { entry.count == (old entries)[at].count }
+    invariant every at in 0..ties[run] {
+      every earlier in 0..at {
+        not entries[at].row_in(products).precedes(entries[earlier].row_in(products))
+      }
+    }
+
+    prove is_run(old entries, ties[run], ties[run + 1])
+    sort_by_products(edit tied, products)
   })
+}
+
+fn sort_by_products(edit entries: [Entry], products: [Product]) {
+  proved require every entry in entries {
+    entry.start + entry.size <= products.size and entry.count == entries[0].count
+  }
+
+  claim is_permutation(entries, old entries)
+  claim every at, entry in entries {
+    entry.count == (old entries)[at].count and every earlier in 0..at {
+      not entry.row_in(products).precedes(entries[earlier].row_in(products))
+    }
+  }
+
+  parallel.sort_with(edit entries, (a, b) => a.products_in(products) < b.products_in(products))
+}
+
+// Returns the bounds of the runs that have the same count.
+fn ties_in(entries: [Entry]) -> List<Int> {
+  claim result.first() == 0 and result.last() == entries.size
+  claim every run in 1..result.size { is_run(entries, result[run - 1], result[run]) }
+
+  var ties: List<Int> = [0]
+  for number in 1..entries.size {
+    invariant ties.first() == 0
+      and every run in 1..ties.size { is_run(entries, ties[run - 1], ties[run]) }
+    invariant ties[ties.size - 1] < number
+      and is_run(entries, ties[ties.size - 1], min(number, entries.size))
+
+    if entries[number].count != entries[number - 1].count { ties.push(number) }
+  }
+
+  ties.push(entries.size)
+  ties
+}
+
+// If any other row covers one, the next in order does.
+fn drop_covered(edit entries: List<Entry>, products: [Product]) {
+  spec rows = rows_of(old entries, products)
+  proved require is_in_order(rows_of(entries, products))
+  claim every entry in entries { (old entries).has(entry) }
+  claim is_report_of(rows_of(entries, products), rows)
 
   var kept = 0
   for number in 0..entries.size {
+    invariant 0 <= kept <= number and entries.size == old entries.size
+    invariant every later in number..entries.size { entries[later] == (old entries)[later] }
+    invariant every entry in entries { (old entries).has(entry) }
+    invariant rows_of(entries[..kept], products) == uncovered(rows, number)
+
     entry = entries[number]
-    is_covered = entries.get(number + 1) is some(next)
+    is_dropped = entries.get(number + 1) is some(next)
       and next.count == entry.count
       and next.products_in(products).starts_with(entry.products_in(products))
+    prove is_dropped == next_covers(rows, number)
     entries[kept] = entry
-    kept += Int(not is_covered)
+    kept += Int(not is_dropped)
   }
 
+  proof uncovered_rows_are_the_report(rows)
   entries.truncate(kept)
-  Combinations { entries, products }
 }
 
 // A hash table that finds a combination by its products. A slot has a combination's number plus 1,
