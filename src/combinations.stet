@@ -244,9 +244,31 @@ fn drop_covered(edit entries: List<Entry>, products: [Product]) {
 // A hash table that finds a combination by its products. A slot has a combination's number plus 1,
 // or 0 if it's free. The number of slots is a power of two, and at least a third of them are free.
 // Item n of `sizes` says whether any combination has n products.
-pub type Lookup { combinations: read Combinations, slots: List<Size>, sizes: List<Bool> }
+pub type Lookup {
+  pub readonly combinations: read Combinations,
+  slots: List<Size>,
+  sizes: List<Bool>,
+}
+  claim @slots.size > 0 and has_rows(@slots, @combinations.rows(), @combinations.rows().size)
+  claim every row in @combinations.rows() { @sizes.get(row.products.size) == true }
+
+pub spec fn Combinations.count_of(self, products: [Product]) -> u32? {
+  opaque
+
+  at = try @rows().find_where(row => row.products == products)
+  @rows()[at].count
+}
 
 pub fn Lookup.new(combinations: Combinations) -> Lookup {
+  claim identical(result.combinations, combinations)
+
+  Lookup { combinations, slots: slots_for(combinations), sizes: sizes_in(combinations) }
+}
+
+fn slots_for(combinations: Combinations) -> List<Size> {
+  spec rows = combinations.rows()
+  claim result.size > 0 and has_rows(result, rows, rows.size)
+
   slot_count = 1 << (combinations.size() * 3 / 2).bit_width()
   homes = parallel.filled_by(combinations.size(), number => {
     home_slot(combinations.products_of(number), slot_count)
@@ -254,36 +276,75 @@ pub fn Lookup.new(combinations: Combinations) -> Lookup {
 
   var slots = List<Size>.filled(slot_count, 0)
   for number, home in homes {
+    invariant slots.size == slot_count and has_rows(slots, rows, number)
+
     if homes.get(number + prefetch_distance) is some(later) { slots.prefetch(later) }
+    prove home == home_of(rows[number].products, slot_count)
     var at = home
-    while slots[at] != 0 { at = (at + 1) & (slot_count - 1) }
+    while slots[at] != 0 {
+      invariant is_filled(slots, home, at, number)
+
+      at = next_slot(at, slot_count)
+    }
+
+    proof a_free_slot_takes_the_next_row(slots, rows, number, at)
     slots[at] = number + 1
   }
 
-  var sizes = List<Bool>()
-  for entry in combinations.entries {
-    sizes.grow_to(entry.size + 1, false)
-    sizes[entry.size] = true
-  }
-
-  Lookup { combinations, slots, sizes }
+  slots
 }
 
-pub fn Lookup.has_any_of_size(self, size: Int) -> Bool { @sizes.get(size) == true }
+fn sizes_in(combinations: Combinations) -> List<Bool> {
+  claim every row in combinations.rows() { result.get(row.products.size) == true }
+
+  var sizes = List<Bool>()
+  for number in 0..combinations.size() {
+    invariant every done in 0..number { sizes.get(combinations.rows()[done].products.size) == true }
+
+    size = combinations.products_of(number).size
+    sizes.grow_to(size + 1, false)
+    sizes[size] = true
+  }
+
+  sizes
+}
+
+pub fn Lookup.has_any_of_size(self, size: Int) -> Bool {
+  claim result or every row in @combinations.rows() { row.products.size != size }
+
+  @sizes.get(size) == true
+}
 
 pub fn Lookup.count_of(self, products: [Product]) -> u32? {
+  claim result == @combinations.count_of(products)
+
   var at = home_slot(products, @slots.size)
   while @slots[at] != 0 {
+    invariant if @combinations.rows().find_where(row => row.products == products) is some(first) {
+      leads_to(@slots, at, first)
+    }
+
     number = @slots[at] - 1
     if @combinations.products_of(number) == products { return @combinations.count(number) }
-    at = (at + 1) & (@slots.size - 1)
+    at = next_slot(at, @slots.size)
   }
 
   none
 }
 
-fn home_slot(products: [Product], slot_count: Int) -> Int {
-  var hash = u64(products.size)
-  for product in products { hash = names.mix(hash ^ product) }
+inline fn next_slot(at: Int, slot_count: Int) -> Int {
+  if at + 1 == slot_count { 0 } else { at + 1 }
+}
+
+fn home_slot(products: [Product], slot_count: Size) -> Int {
+  claim result == home_of(products, slot_count)
+
+  var hash = u64.max_value()
+  for done, product in products {
+    invariant hash == hash_of(products[..done])
+
+    hash = names.mix(hash ^ product)
+  }
+
   Int(hash & u64(slot_count - 1))
 }

@@ -128,3 +128,45 @@ proof fn same_rows_have_the_same_report(report: [Row], a: [Row], b: [Row]) {
 
   prove every row in b { is_covered(row, a) == is_covered(row, b) }
 }
+
+spec fn hash_of(products: [Product]) -> u64 {
+  last = products.last() else return u64.max_value()
+  names.mix(hash_of(products[..products.size - 1]) ^ last)
+}
+
+spec fn home_of(products: [Product], slot_count: Int) -> Int {
+  opaque
+
+  Int(hash_of(products) & u64.wrap(slot_count - 1))
+}
+
+// The slots from `start` round to `end` have rows that come before this number.
+spec fn is_filled(slots: [Size], start: Int, end: Int, number: Int) -> Bool {
+  every at, slot in slots {
+    is_between = if start <= end { start <= at < end } else { start <= at or at < end }
+    not is_between or 1 <= slot <= number
+  }
+}
+
+spec fn leads_to(slots: [Size], start: Int, number: Int) -> Bool {
+  any at, slot in slots { slot == number + 1 and is_filled(slots, start, at, number) }
+}
+
+// The slots have the first `count` rows, and each can be reached from its home.
+spec fn has_rows(slots: [Size], rows: [Row], count: Int) -> Bool {
+  count <= rows.size and (every slot in slots { slot <= count }) and every number in 0..count {
+    leads_to(slots, home_of(rows[number].products, slots.size), number)
+  }
+}
+
+proof fn a_free_slot_takes_the_next_row(slots: [Size], rows: [Row], number: Int, at: Int) {
+  require has_rows(slots, rows, number), 0 <= number < min(rows.size, 1 << 56), slots.get(at) == 0
+  require is_filled(slots, home_of(rows[number].products, slots.size), at, number)
+
+  spec after = slots.with_item_at(at, number + 1)
+  claim has_rows(after, rows, number + 1)
+
+  prove after[at] == number + 1
+    and leads_to(after, home_of(rows[number].products, slots.size), number)
+  prove every place, slot in slots { slot == 0 or after[place] == slot }
+}
