@@ -18,6 +18,9 @@ pub fn Evidence.is_convincing(self, total: u32, min_confidence: Percent) -> Bool
 }
 
 pub fn Evidence.has_more_lift(self, other: Evidence) -> Bool {
+  // Lift is in proportion to both / (given * suggested).
+  claim result == (@both * (other.given * other.suggested) > other.both * (@given * @suggested))
+
   i128(@both) * other.given * other.suggested > i128(other.both) * @given * @suggested
 }
 

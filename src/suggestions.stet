@@ -4,15 +4,99 @@ import parallel
 import ./combinations { Combinations, Lookup }
 import ./index { Index, Product }
 import ./strength { Evidence }
-import ./thresholds { Percent }
+import ./thresholds { Percent, Positive }
+
+part proofs/suggestions
 
 const default_chunk_size = 4096
 
 // `combination` is a position in the list of combinations.
 pub data Suggestion { combination: Int, product: Product, evidence: Evidence }
 
-// What a suggestion is judged by. One that's weaker than `floor` can't be among the strongest.
-type Judge { index: read Index, lookup: Lookup, min_confidence: Percent, floor: Evidence? = none }
+// What a suggestion is judged by.
+type Judge {
+  index: read Index,
+  combinations: read Combinations,
+  lookup: Lookup,
+  min_confidence: Percent,
+}
+  claim identical(@lookup.combinations, @combinations)
+
+// The suggestions of the combinations from `first` up to `end`, with no floor and no limit.
+spec fn Judge.all(self, first: Int, end: Int, most_products: Int) -> [Suggestion] {
+  decreases end
+
+  if end <= max(first, 0) or end > @combinations.rows().size { return [] }
+  products = @combinations.rows()[end - 1].products
+  is_wanted = 2 <= products.size <= most_products
+  @all(first, end - 1, most_products) + if is_wanted { @all_of(end - 1, products) } else { [] }
+}
+
+// Those of one combination that suggest one of these products.
+spec fn Judge.all_of(self, at: Int, products: [Product]) -> [Suggestion] {
+  claim every each in result { @is_convincing(each.evidence) }
+
+  product = products.last() else return []
+  earlier = @all_of(at, products[..products.size - 1])
+  row = @combinations.rows().get(at) else return earlier
+  evidence = @evidence_in(row.products, row.count, product) else return earlier
+  if not @is_convincing(evidence) or @has_padding(row.products, product, evidence) {
+    return earlier
+  }
+
+  earlier + [Suggestion { combination: at, product, evidence }]
+}
+
+// This is `evidence`, or none if the counts make no sense.
+spec fn Judge.evidence_in(self, products: [Product], both: u32, product: Product) -> Evidence? {
+  opaque
+
+  given = @combinations.count_of(without(products, product)) else both
+  suggested = try @index.sales.get(product)
+  if 1 <= both <= min(given, suggested) { Evidence { given, suggested, both } } else { none }
+}
+
+// Some product could be left out, and the suggestion would be about as good.
+spec fn Judge.has_padding(self, products: [Product], product: Product, evidence: Evidence) -> Bool {
+  any extra in products {
+    fewer = without(products, extra)
+    @combinations.count_of(fewer) is some(count) and @does_as_well(fewer, count, product, evidence)
+  }
+}
+
+spec fn Judge.does_as_well(
+  self,
+  fewer: [Product],
+  count: u32,
+  product: Product,
+  evidence: Evidence,
+) -> Bool {
+  fewer.size > 1
+    and fewer.has(product)
+    and @evidence_in(fewer, count, product) is some(simpler)
+    and 10 * evidence.both * simpler.given < 11 * simpler.both * evidence.given
+}
+
+spec fn without(products: [Product], left_out: Product) -> [Product] {
+  opaque
+
+  at = products.find(left_out) else return products
+  products[..at] + products[at + 1..]
+}
+
+// How many of the suggestions have at least the lift of `level`.
+spec fn reaching(suggestions: [Suggestion], level: Evidence) -> Int {
+  suggestions.count(each => not level.has_more_lift(each.evidence))
+}
+
+// A weaker suggestion never comes before a stronger one.
+spec fn is_in_order(suggestions: [Suggestion]) -> Bool {
+  every at, each in suggestions {
+    every earlier in 0..at {
+      not each.evidence.has_more_lift(suggestions[earlier].evidence)
+    }
+  }
+}
 
 // Returns the `top` strongest, in order. It has to be given all of the closed frequent
 // combinations.
@@ -21,93 +105,213 @@ pub fn strongest(
   combinations: Combinations,
   min_confidence: Percent,
   top: Size,
-  chunk_size: Int = default_chunk_size,
+  chunk_size: Positive = default_chunk_size,
 ) -> List<Suggestion> {
-  if top == 0 { return [] }
-  var judge = Judge { index, lookup: Lookup.new(combinations), min_confidence }
+  claim result.size <= top and is_in_order(result)
+  claim every each in result {
+    each.evidence.is_convincing(index.receipt_count, min_confidence)
+  }
 
-  // There are few pairs, and their suggestions rule out most others before anything is looked up.
-  of_pairs = judge.strongest_of(combinations, 2, top, chunk_size)
-  judge.floor = of_pairs.get(top - 1)?.evidence
-  judge.strongest_of(combinations, index.names.size, top, chunk_size)
+  if top == 0 { return [] }
+  judge = Judge { index, combinations, lookup: Lookup.new(combinations), min_confidence }
+  judge.strongest(top, chunk_size)
 }
 
+fn Judge.strongest(self, top: Size, chunk_size: Positive) -> List<Suggestion> {
+  spec all = @all(0, @combinations.size(), @index.names.size)
+  claim result.size <= top and is_in_order(result)
+  claim every each in result { all.has(each) and @is_convincing(each.evidence) }
+
+  // None of the strongest is lost. At any lift, it has as many as there are, up to `top`.
+  claim every level: Evidence { reaching(result, level) == min(reaching(all, level), top) }
+
+  // There are few pairs, and their suggestions rule out most others before anything is looked up.
+  of_pairs = @strongest_of(min(2, @index.names.size), none, top, chunk_size)
+  floor = of_pairs.get(top - 1)?.evidence
+  prove every level: Evidence {
+    min(reaching(above(all, floor), level), top) == min(reaching(all, level), top)
+  } by {
+    if floor is some(least) {
+      floor_loses_none(all, least, level)
+      prove reaching(of_pairs, least) == top
+      @larger_combinations_only_add(
+        @combinations.size(),
+        min(2, @index.names.size),
+        @index.names.size,
+        least,
+      )
+    }
+  }
+
+  @strongest_of(@index.names.size, floor, top, chunk_size)
+}
+
+// Leaves out the suggestions that are weaker than `floor`.
 fn Judge.strongest_of(
   self,
-  combinations: Combinations,
   most_products: Int,
+  floor: Evidence?,
   top: Size,
-  chunk_size: Int,
+  chunk_size: Positive,
 ) -> List<Suggestion> {
-  var best = parallel
-    .filled_by(combinations.size().ceil_div(chunk_size), chunk => {
-      var found = List<Suggestion>()
-      for at in chunk * chunk_size..min((chunk + 1) * chunk_size, combinations.size()) {
-        products = combinations.products_of(at)
-        if products.size < 2 or products.size > most_products { continue }
-        @each_suggestion(products, combinations.count(at), (product, evidence) => {
-          found.push(Suggestion { combination: at, product, evidence })
-        })
-      }
+  claim result.size <= top and is_in_order(result)
+  claim @stands_for(result, @all(0, @combinations.size(), most_products), floor, top)
 
-      keep_strongest(edit found, top)
-      found
-    })
-    .flatten()
+  size = @combinations.size()
+  chunks = parallel.filled_by(size.ceil_div(chunk_size), chunk => {
+    @strongest_between(
+      chunk * chunk_size,
+      min((chunk + 1) * chunk_size, size),
+      most_products,
+      floor,
+      top,
+    )
+  })
+
+  var best = List<Suggestion>()
+  for chunk, found in chunks {
+    invariant @stands_for(best, @all(0, min(chunk * chunk_size, size), most_products), floor, top)
+
+    spec first = chunk * chunk_size
+    spec end = min((chunk + 1) * chunk_size, size)
+    prove first <= end and @stands_for(found, @all(first, end, most_products), floor, top)
+    proof @all_joins(first, end, most_products)
+    proof @shares_join(
+      best,
+      @all(0, first, most_products),
+      found,
+      @all(first, end, most_products),
+      floor,
+      top,
+    )
+    best.extend(found)
+  }
 
   keep_strongest(edit best, top)
   best
 }
 
+fn Judge.strongest_between(
+  self,
+  first: Size,
+  end: Size,
+  most_products: Int,
+  floor: Evidence?,
+  top: Size,
+) -> List<Suggestion> {
+  require end <= @combinations.size()
+  claim @stands_for(result, @all(first, end, most_products), floor, top)
+
+  var found = List<Suggestion>()
+  for at in first..end {
+    invariant found == above(@all(first, at, most_products), floor)
+    invariant every each in found { @is_convincing(each.evidence) }
+
+    if 2 <= @combinations.products_of(at).size <= most_products {
+      @add_suggestions(at, floor, edit found)
+    }
+  }
+
+  keep_strongest(edit found, top)
+  found
+}
+
 // The sort is stable, so ties stay in the order of their combinations, and then of their products.
 fn keep_strongest(edit suggestions: List<Suggestion>, top: Size) {
+  claim suggestions.size <= top and is_in_order(suggestions)
+  claim every each in suggestions { (old suggestions).has(each) }
+  claim every level: Evidence {
+    reaching(suggestions, level) == min(reaching(old suggestions, level), top)
+  }
+
+  proof lift_can_sort()
   suggestions.sort_with((a, b) => a.evidence.has_more_lift(b.evidence))
+  prove every level: Evidence {
+    reaching(suggestions[..min(top, suggestions.size)], level)
+      == min(reaching(suggestions, level), top)
+  } by {
+    the_strongest_come_first(suggestions, min(top, suggestions.size), level)
+  }
+
   suggestions.truncate(top)
   suggestions.shrink_to_fit()
 }
 
-inline fn Judge.each_suggestion(
-  self,
-  products: [Product],
-  count: u32,
-  found: fn(Product, Evidence),
-) {
-  var convincing = List<(Product, Evidence)>()
-  for product in products {
+inline fn Judge.add_suggestions(self, at: Size, floor: Evidence?, edit found: List<Suggestion>) {
+  proved require at < @combinations.rows().size
+  claim found == old found + above(@all_of(at, @combinations.rows()[at].products), floor)
+
+  (products, count) = (@combinations.products_of(at), @combinations.count(at))
+  var simpler = List<(List<Product>, u32)>(), has_simpler = false
+  for done, product in products {
+    invariant found == old found + above(@all_of(at, products[..done]), floor)
+    invariant if has_simpler { @are_simpler(simpler, products, products.size) }
+
     // Lift is highest if the suggestion always comes true.
     at_best = Evidence { given: count, suggested: @index.sales[product], both: count }
-    if @is_below_floor(at_best) { continue }
+    proof lift_is_at_most(@evidence_in(products, count, product) else at_best, at_best, floor)
+    if is_below(at_best, floor) { continue }
     evidence = @evidence(products, count, product)
-    if not @is_below_floor(evidence)
-        and evidence.is_convincing(@index.receipt_count, @min_confidence) {
-      convincing.push((product, evidence))
+    if is_below(evidence, floor) or not @is_convincing(evidence) { continue }
+
+    if not has_simpler { (simpler, has_simpler) = (@simpler_than(products), true) }
+    prove @has_padding(products, product, evidence) == @any_does_as_well(simpler, product, evidence)
+    if not @is_padded(simpler, product, evidence) {
+      found.push(Suggestion { combination: at, product, evidence })
     }
-  }
-
-  if convincing.is_empty() { return }
-  simpler = products.filter_map(left_out => {
-    simpler_count = try @count_without(products, left_out)
-    (others(products, left_out), simpler_count)
-  })
-
-  for (product, evidence) in convincing {
-    // Without this test, "chips -> salsa" would be followed by a copy for every staple, such as
-    // "milk, chips -> salsa".
-    is_padded = products.size > 2 and simpler.any(((fewer, simpler_count)) => {
-      fewer.has(product) and not evidence.improves_on(@evidence(fewer, simpler_count, product))
-    })
-
-    if not is_padded { found(product, evidence) }
   }
 }
 
-inline fn Judge.is_below_floor(self, evidence: Evidence) -> Bool {
-  @floor is some(floor) and floor.has_more_lift(evidence)
+inline fn is_below(evidence: Evidence, floor: Evidence?) -> Bool {
+  floor is some(least) and least.has_more_lift(evidence)
+}
+
+inline fn Judge.is_convincing(self, evidence: Evidence) -> Bool {
+  evidence.is_convincing(@index.receipt_count, @min_confidence)
+}
+
+// Returns the closed combinations that have all but one of these products, with their counts.
+fn Judge.simpler_than(self, products: [Product]) -> List<(List<Product>, u32)> {
+  claim @are_simpler(result, products, products.size)
+
+  var simpler = List<(List<Product>, u32)>()
+  for done, extra in products {
+    invariant @are_simpler(simpler, products, done)
+
+    if @count_without(products, extra) is some(count) {
+      simpler.push((others(products, extra), count))
+    }
+  }
+
+  simpler
+}
+
+// Without this test, "chips -> salsa" would be followed by a copy for every staple, such as
+// "milk, chips -> salsa".
+fn Judge.is_padded(
+  self,
+  simpler: [(List<Product>, u32)],
+  product: Product,
+  evidence: Evidence,
+) -> Bool {
+  claim result == @any_does_as_well(simpler, product, evidence)
+
+  for done, (fewer, count) in simpler {
+    invariant not @any_does_as_well(simpler[..done], product, evidence)
+
+    if fewer.size < 2 or not fewer.has(product) { continue }
+    if not evidence.improves_on(@evidence(fewer, count, product)) { return true }
+  }
+
+  false
 }
 
 // If the given products aren't closed, a larger combination is on just the same receipts. It lies
 // within this closed one, which has only one more product, so it is this one.
 fn Judge.evidence(self, products: [Product], count: u32, product: Product) -> Evidence {
+  proved require products.has(product)
+  claim result == @evidence_in(products, count, product)
+
   Evidence {
     given: @count_without(products, product) else count,
     suggested: @index.sales[product],
@@ -117,10 +321,16 @@ fn Judge.evidence(self, products: [Product], count: u32, product: Product) -> Ev
 
 // Returns the count of the products other than `left_out`, if they're a closed combination.
 fn Judge.count_without(self, products: [Product], left_out: Product) -> u32? {
+  proved require products.has(left_out)
+  claim result == @combinations.count_of(without(products, left_out))
+
   if not @lookup.has_any_of_size(products.size - 1) { return none }
   @lookup.count_of(others(products, left_out))
 }
 
 pub fn others(products: [Product], left_out: Product) -> List<Product> {
-  products.filter(product => product != left_out)
+  claim result == without(products, left_out)
+
+  at = products.find(left_out) else panic("the combination has the product")
+  products[..at] + products[at + 1..]
 }
