@@ -29,6 +29,11 @@ spec fn both(a: [u64], b: [u64], count: Int) -> [u64] {
 pub type Bitmaps { width: Size, words: List<List<u64>> }
   claim @width % lanes == 0
 
+pub spec fn Bitmaps.has(self, number: Int, basket: Int) -> Bool {
+  words = @words.get(number) else return false
+  has_bit(words.get(basket / block_rows) else 0, basket % block_rows)
+}
+
 pub inline fn Bitmaps.get(self, number: Int) -> [u64] { @words[number] }
 
 // How many baskets each two bitmaps share. The count for `a < b` is at `place(a, b)`.
@@ -42,8 +47,10 @@ fn PairCounts.zeros(size: Size) -> PairCounts {
   PairCounts { counts: List.filled(place(0, size), u32(0)) }
 }
 
+pub spec fn PairCounts.of(self, a: Int, b: Int) -> Int { count_in(@counts, min(a, b), max(a, b)) }
+
 pub inline fn PairCounts.get(self, a: Int, b: Int) -> u32 {
-  claim if a >= 0 and b >= 0 { result == count_in(@counts, min(a, b), max(a, b)) }
+  claim if a >= 0 and b >= 0 { result == @of(a, b) }
 
   @counts[place(min(a, b), max(a, b))]
 }

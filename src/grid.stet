@@ -60,9 +60,9 @@ pub inline fn Grid.strip(self, number: Int) -> edit [u8] {
 }
 
 pub inline fn Grid.byte(self, strip: u32, row: Int) -> u8 {
-  claim if 0 <= row < @rows(strip).size { result == @rows(strip)[row] }
+  claim @rows(strip).get(row) == result
 
-  @bytes[strip * @blocks * block_rows + row]
+  @strip(strip)[row]
 }
 
 inline fn word_of(block: [u8], bit: u8) -> u64 {

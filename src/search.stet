@@ -10,7 +10,7 @@
 // - A tree knows nothing of worse sellers than its root. If one of those is in all of the baskets,
 //   `Combinations.into_report` drops the combination.
 import masks
-import ./combinations { Combinations }
+import ./combinations { Combinations, Row }
 import ./crossing { Partner }
 import ./bitmaps { Bitmaps, PairCounts }
 import ./grid { Column, Grid, block_rows }
@@ -34,6 +34,33 @@ data Columns { strip: u32, bits: u8 }
 // What a branch needs of the root's sheet. Its baskets are the rows that have all of `chosen`, and
 // none comes before `first_block`. `passed_over` has the products that might be in them all.
 type Lineage { chosen: List<u32> = [], passed_over: List<Columns> = [], first_block: Size = 0 }
+
+// The row is one of the baskets that have the added bitmap too.
+spec fn Lineage.has(self, root: Sheet, added: u32, row: Int) -> Bool {
+  @first_block * block_rows <= row < root.grid.blocks * block_rows
+    and root.bitmaps.has(added, row)
+    and every number in @chosen { root.bitmaps.has(number, row) }
+}
+
+// A product that was passed over is in all of those baskets.
+spec fn Lineage.is_covered(self, root: Sheet, added: u32) -> Bool {
+  any strip: u32 {
+    any k in 0..8 {
+      @is_suspect(root, added, strip, k, root.grid.blocks * block_rows)
+    }
+  }
+}
+
+// The strip's product k was passed over, and is in all of those baskets before `end`.
+spec fn Lineage.is_suspect(self, root: Sheet, added: u32, strip: u32, k: Int, end: Int) -> Bool {
+  include(@passed_over, strip, k) and every row in 0..end {
+    if @has(root, added, row) { has_bit(root.grid.rows(strip).get(row) else 0, k) }
+  }
+}
+
+spec fn include(columns: [Columns], strip: u32, k: Int) -> Bool {
+  any each in columns { each.strip == strip and has_bit(each.bits, k) }
+}
 
 // The products are in ascending order. The sheet may be an ancestor's, and then `inside` says which
 // of its rows are the combination's baskets.
@@ -94,8 +121,28 @@ fn settle(
   edit candidates: List<Candidate>,
   edit found: Combinations,
 ) {
+  claim found.rows() == old found.rows() + [Row { count, products }] and products.is_sorted()
+
+  // A product joins only if it's in all of the baskets, and no other candidate is lost.
+  claim every product in products {
+    (old products).has(product)
+      or any each in old candidates { each.product == product and each.count == count }
+  }
+
+  claim every product in old products { products.has(product) }
+  claim every each in old candidates { candidates.has(each) or products.has(each.product) }
+
   candidates.sort_by(each => each.count)
   while candidates.last() is some(last) and last.count == count {
+    invariant every each in candidates { (old candidates).has(each) }
+    invariant every product in products {
+      (old products).has(product)
+        or any each in old candidates { each.product == product and each.count == count }
+    }
+
+    invariant every product in old products { products.has(product) }
+    invariant every each in old candidates { candidates.has(each) or products.has(each.product) }
+
     products.push(last.product)
     candidates.pop()
   }
@@ -109,6 +156,19 @@ pub fn Branch.child_count(self) -> Size { @candidates.size }
 // Adds the child's combination to `found`, unless it isn't closed. Returns the child's branch if it
 // has children of its own.
 pub fn Branch.child(self, at: Int, edit found: Combinations) -> Branch? {
+  require 0 <= at < @candidates.size
+
+  // It's left out only if an earlier candidate, or one that was passed over, is in all its baskets.
+  claim if found.rows() == old found.rows() {
+    (any earlier in 0..at { @pair_counts.of(earlier, at) == @candidates[at].count })
+      or @lineage.is_covered(@root_sheet.value, @candidates[at].root_place.bitmap)
+  } else {
+    found.rows().last() is some(row)
+      and found.rows() == old found.rows() + [row]
+      and row.count == @candidates[at].count
+      and every product in @products + [@candidates[at].product] { row.products.has(product) }
+  }
+
   added = @candidates[at]
   if any earlier in 0..at { @pair_counts.get(earlier, at) == added.count } { return none }
   first_block = try @lineage.first_block_unless_covered(@root_sheet.value, added.root_place.bitmap)
@@ -198,27 +258,119 @@ fn Branch.lineage_of(self, at: Int, first_block: Size) -> Lineage {
 // over is in them all, which the first few usually rule out. Otherwise returns a block that none of
 // them comes before.
 fn Lineage.first_block_unless_covered(self, root: Sheet, added: u32) -> Size? {
+  claim (result is none) == @is_covered(root, added)
+  claim if result is some(block) {
+    every row in 0..block * block_rows { not @has(root, added, row) }
+  }
+
   if @passed_over.is_empty() { return @first_block }
 
   var suspects = copy @passed_over, first_block = root.grid.blocks
   for block in @first_block..root.grid.blocks {
-    var rows = root.bitmaps.get(added)[block]
-    for number in @chosen { rows &= root.bitmaps.get(number)[block] }
+    invariant @has_looked(root, added, block * block_rows, suspects, first_block)
+
+    var rows = @rows_in(root, added, block)
+    spec var from = 0
     while rows != 0 {
-      first_block = min(first_block, block)
-      row = block * block_rows + rows.trailing_zeros()
-      rows = masks.clear_first_set_bit(rows)
-      var left = 0
-      for at in 0..suspects.size {
-        Columns { strip, bits } = suspects[at]
-        suspects[left] = Columns { strip, bits: bits & root.grid.byte(strip, row) }
-        left += Int(suspects[left].bits != 0)
+      invariant 0 <= from <= block_rows
+        and @has_looked(root, added, block * block_rows + from, suspects, first_block)
+      invariant every k in 0..block_rows {
+        has_bit(rows, k) == (k >= from and @has(root, added, block * block_rows + k))
       }
 
-      if left == 0 { return first_block }
-      suspects.truncate(left)
+      first_block = min(first_block, block)
+      row = block * block_rows + masks.first_set_bit(rows)
+      prove every at in block * block_rows + from..row {
+        not has_bit(rows, at - block * block_rows) and not @has(root, added, at)
+      }
+
+      prove @has(root, added, row)
+      spec from = masks.first_set_bit(rows) + 1
+      rows = masks.clear_first_set_bit(rows)
+      keep_those_in(root.grid, row, edit suspects)
+      if suspects.is_empty() { return first_block }
+    }
+
+    prove every at in block * block_rows + from..(block + 1) * block_rows {
+      not has_bit(rows, at - block * block_rows) and not @has(root, added, at)
     }
   }
 
+  if first_block == root.grid.blocks { panic("a frequent combination is in some basket") }
+  prove any k in 0..8 {
+    has_bit(suspects[0].bits, k) and include(suspects, suspects[0].strip, k)
+  }
+
   none
+}
+
+// The suspects and the first block are right for the rows before `end`.
+spec fn Lineage.has_looked(
+  self,
+  root: Sheet,
+  added: u32,
+  end: Int,
+  suspects: [Columns],
+  first_block: Int,
+) -> Bool {
+  not suspects.is_empty()
+    and (first_block == root.grid.blocks or suspects[0].bits != 0)
+    and (every row in 0..min(end, first_block * block_rows) { not @has(root, added, row) })
+    and every strip: u32 {
+      every k in 0..8 {
+        include(suspects, strip, k) == @is_suspect(root, added, strip, k, end)
+      }
+    }
+}
+
+inline fn Lineage.rows_in(self, root: Sheet, added: u32, block: Int) -> u64 {
+  proved require @first_block <= block < root.grid.blocks
+  claim every k in 0..block_rows {
+    has_bit(result, k) == @has(root, added, block * block_rows + k)
+  }
+
+  var rows = root.bitmaps.get(added)[block]
+  for done, number in @chosen {
+    invariant every k in 0..block_rows {
+      row = block * block_rows + k
+      has_bit(rows, k)
+        == (root.bitmaps.has(added, row)
+          and every each in @chosen[..done] { root.bitmaps.has(each, row) })
+    }
+
+    rows &= root.bitmaps.get(number)[block]
+  }
+
+  rows
+}
+
+// Drops the suspects that the row lacks.
+inline fn keep_those_in(grid: Grid, row: Int, edit suspects: List<Columns>) {
+  claim every each in suspects { each.bits != 0 }
+  claim every strip: u32 {
+    every k in 0..8 {
+      include(suspects, strip, k)
+        == (include(old suspects, strip, k) and has_bit(grid.rows(strip).get(row) else 0, k))
+    }
+  }
+
+  var left = 0
+  for at in 0..suspects.size {
+    invariant 0 <= left <= at and suspects.size == old suspects.size
+    invariant every later in at..suspects.size { suspects[later] == (old suspects)[later] }
+    invariant every each in suspects[..left] { each.bits != 0 }
+    invariant every number: u32 {
+      every k in 0..8 {
+        include(suspects[..left], number, k)
+          == (include((old suspects)[..at], number, k)
+            and has_bit(grid.rows(number).get(row) else 0, k))
+      }
+    }
+
+    Columns { strip, bits } = suspects[at]
+    suspects[left] = Columns { strip, bits: bits & grid.byte(strip, row) }
+    left += Int(suspects[left].bits != 0)
+  }
+
+  suspects.truncate(left)
 }
