@@ -165,6 +165,15 @@ test "lines that just fit a window, or just don't, are read" {
   expect_plain_result("{",".repeat(tokens.window_bytes + each(-4..2))}a\nb\n")
 }
 
+test "a line with no products isn't a receipt, even if it's long or has no newline" {
+  expect_plain_result("a\n{" ,".repeat(each(1, tokens.window_bytes))}{each("", "\nb")}")
+}
+
+test "lines that just fit a shelf, or just don't, are all counted" {
+  count = shelf.capacity + each(-1..=1)
+  expect Batch.parse("a\n".repeat(count)).sales == [u32(count)]
+}
+
 test "more lines than fit on a shelf, and more names than have slots, are all counted" {
   set_time_limit(120s)
   count = 270_000

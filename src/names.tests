@@ -22,6 +22,13 @@ test "names that differ in one byte, or only in size, are told apart" {
   }
 }
 
+// With this many alike, some are sure to meet in the table.
+test "names that differ only in their last byte are told apart" {
+  start = List.filled(each(0..40), u8('a'))
+  var names = Names.new()
+  for byte in 0..256 { expect names.number_of(start + [u8(byte)]) == byte }
+}
+
 test "a name is found whatever is around it" {
   name = "abcdefghijklmnopqrstuvwxyz"[..each(1..=26)]
   var names = Names.new()

@@ -45,6 +45,15 @@ test "a count that wouldn't fit is refused" {
   expect receipts.add(Batch.parse("tea\n")) fails TooManyReceipts {}
 }
 
+test "an upper bound on sales that wouldn't fit is still an upper bound" {
+  var receipts = Receipts.new()
+  for _ in 0..2 {
+    receipts.add(Batch { ..Batch.parse("tea\n"), sales: [1 << 31] })
+  }
+
+  expect receipts.sales == [u32.max_value()]
+}
+
 // Supplies one receipt, and then fails.
 shared type BrokenStdin { has_supplied: Bool = false }
 
@@ -134,6 +143,13 @@ test "repeats on a line don't make a product that the sample misses frequent" {
   set_time_limit(120s)
   expect read_with_sample("a,a\n".repeat(6000), :share(Percent.of(20))).sales
     == [51_200, 51_200, 6000]
+}
+
+test "empty lines don't make a product that the sample misses seem rare" {
+  set_time_limit(120s)
+  receipts = read_with_sample("a\n\n".repeat(12_800), :share(Percent.of(20)))
+  expect receipts.count == 5 * 12_800
+  expect Index.new(receipts, 12_800).shelves.sum(shelf => shelf.baskets_of(2).size) == 12_800
 }
 
 test "a bad line in the sample isn't reported before an earlier one" {

@@ -45,6 +45,22 @@ test "those shops reach both the second deal and the lossy counts" {
   }
 }
 
+// Branches here get sheets of their own, which have only some of their parents' strips.
+test "a shop where each product has dozens of partners gets the plain report" (seed: Int) {
+  var rng = random.new(seed), lines = List<Text>()
+  names = List.filled_by(48, n => "{n}")
+  for _ in 0..20 {
+    lines.grow_by(rng.between(100, 140), rng.sample(names, 18).join(","))
+  }
+
+  rng.shuffle(edit lines)
+
+  index = samples.index_of(lines, 200, batch_lines: 1000)
+  combinations = agenda.find_combinations(index, threads: 1)
+  strongest = suggestions.strongest(index, combinations, Percent.of(0), 30)
+  expect text(index, combinations, strongest) == plain_report.text(lines, 200, 0, 30)
+}
+
 test "no row is lost or repeated where the pieces of a long report meet" {
   index = samples.index_of(["a,b"], 1)
   var combinations = Combinations.new(), rows = ""

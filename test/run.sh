@@ -22,6 +22,9 @@ printf 'tea,jam\ntea*2\n' > in
 expect_exit 0 "$PROGRAM" in
 expect_text out ' 1  tea, jam'
 
+# A small file on standard input is read in a way of its own.
+"$PROGRAM" < in | cmp - out
+
 printf 'tea\njam*\n' > bad
 expect_exit 1 "$PROGRAM" bad
 expect_text err 'line 2'
