@@ -20,6 +20,9 @@ data Pick { root: Product, aisle: u32, wanted: u64, is_choosy: Bool }
 inline fn Pick.strip_count(self) -> Int { (@wanted.count_ones() + 7) / 8 }
 
 fn picks_for(root: Product, likely: Likely) -> List<Pick> {
+  // A grid's columns are matched with the partners by their order.
+  require every at in 1..likely.partners.size { likely.partners[at - 1] < likely.partners[at] }
+
   aisles = likely.partners.chunks_by(partner => partner / aisle_size)
   aisles.map(partners => Pick {
     root,
