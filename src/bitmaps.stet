@@ -94,7 +94,6 @@ pub fn Bitmaps.of_columns(grid: Grid, columns: [Column]) -> (Bitmaps, PairCounts
   var counts = PairCounts.zeros(columns.size)
   var tiles = List.filled(columns.size * min(width, tile_words), u64(0))
   for first in 0..width by tile_words {
-    invariant words.size == columns.size and counts.are_of(words)
     invariant every number, bitmap in words {
       bitmap.size == min(first, width) and is_bitmap_of(bitmap, grid, columns[number])
     }
@@ -102,10 +101,7 @@ pub fn Bitmaps.of_columns(grid: Grid, columns: [Column]) -> (Bitmaps, PairCounts
     length = min(tile_words, width - first)
     spec before = words
     for number, column in columns {
-      invariant words.size == columns.size
-      invariant every later in number..columns.size { words[later] == before[later] }
       invariant every done in 0..number { is_bitmap_of(words[done], grid, columns[done]) }
-      invariant are_tiles(tiles, length, before, words, number)
 
       spec earlier = tiles
       extend_bitmap(grid, column, edit words[number], edit tiles.chunk(number, length))
@@ -126,12 +122,6 @@ inline fn extend_bitmap(grid: Grid, column: Column, edit bitmap: List<u64>, edit
   blocks = min(tile.size, grid.blocks - bitmap.size)
   grid.write_bitmap(column, bitmap.size, edit tile[..blocks])
   tile[blocks..].fill(0)
-  prove grid.rows(column.strip).size <= grid.blocks * block_rows
-  prove every at, word in tile {
-    every k in 0..block_rows {
-      has_bit(word, k) == grid.has(column, (bitmap.size + at) * block_rows + k)
-    }
-  }
 
   bitmap.extend(tile)
 }
@@ -223,11 +213,7 @@ simd fn count_pairs(tile: [u64], size: Size, width: Size, edit counts: [u32]) {
 
   simd512.enable()
   for a in 0..size by 4 {
-    invariant has_added(old counts, counts, tile, width, size, a, 0, 0)
-
     for b in a + 1..min(a + 4, size) {
-      invariant has_added(old counts, counts, tile, width, size, a, b, 0)
-
       for each in a..b {
         invariant has_added(old counts, counts, tile, width, size, a, b, each)
 
@@ -243,9 +229,7 @@ simd fn count_pairs(tile: [u64], size: Size, width: Size, edit counts: [u32]) {
       four = tile[a * width..(a + 4) * width]
       other = tile.chunk(b, width)
       prove other == piece(tile, b, width)
-      prove every each in a..a + 4 { piece(four, each - a, width) == piece(tile, each, width) } by {
-        piece_of_four(tile, a, each - a, width)
-      }
+      prove every each in a..a + 4 { piece(four, each - a, width) == piece(tile, each, width) }
 
       add_four(a, b, count_shared_by_four(four, other), edit counts)
     }

@@ -93,11 +93,7 @@ pub fn Combinations.add(edit self, products: [Product], count: u32) {
 pub fn Combinations.add_all(edit self, more: Combinations) {
   claim @rows() == old @rows() + more.rows()
 
-  for done, entry in more.entries {
-    invariant @entries
-      == old @entries
-        + more.entries[..done].map(each => Entry { ..each, start: @products.size + each.start })
-
+  for entry in more.entries {
     @entries.push(Entry { ..entry, start: @products.size + entry.start })
   }
 
@@ -115,7 +111,6 @@ pub fn Combinations.into_report(take self) -> Combinations {
   Combinations { entries: found, products: scattered } = take self
   var entries = found
   parallel.sort_by_int(edit entries, entry => -Int(entry.count))
-  proof reordering_keeps_rows(entries, old @entries, scattered)
   products = gather(edit entries, scattered)
   spec unsorted = entries
   sort_ties(edit entries, products)
@@ -138,15 +133,6 @@ fn gather(edit entries: [Entry], scattered: [Product]) -> List<Product> {
   var products = List<Product>()
   products.reserve_exact(scattered.size)
   for number in 0..entries.size {
-    invariant every at, entry in entries {
-      if at < number {
-        entry.start + entry.size <= products.size
-          and entry.row_in(products) == (old entries)[at].row_in(scattered)
-      } else {
-        entry == (old entries)[at]
-      }
-    }
-
     if entries.get(number + prefetch_distance) is some(later) { scattered.prefetch(later.start) }
     start = products.size
     products.extend(entries[number].products_in(scattered))
@@ -167,7 +153,6 @@ fn sort_ties(edit entries: [Entry], products: [Product]) {
 
   ties = ties_in(entries)
   parallel.parts(edit entries, ties, (run, edit tied) => {
-    invariant is_permutation(entries, old entries)
     invariant every at, entry in entries { entry.count == (old entries)[at].count }
     invariant every at in 0..ties[run] {
       every earlier in 0..at {
@@ -175,7 +160,6 @@ fn sort_ties(edit entries: [Entry], products: [Product]) {
       }
     }
 
-    prove is_run(old entries, ties[run], ties[run + 1])
     sort_by_products(edit tied, products)
   })
 }
@@ -202,8 +186,6 @@ fn ties_in(entries: [Entry]) -> List<Int> {
 
   var ties: List<Int> = [0]
   for number in 1..entries.size {
-    invariant ties.first() == 0
-      and every run in 1..ties.size { is_run(entries, ties[run - 1], ties[run]) }
     invariant ties[ties.size - 1] < number
       and is_run(entries, ties[ties.size - 1], min(number, entries.size))
 
@@ -223,9 +205,7 @@ fn drop_covered(edit entries: List<Entry>, products: [Product]) {
 
   var kept = 0
   for number in 0..entries.size {
-    invariant 0 <= kept <= number and entries.size == old entries.size
     invariant every later in number..entries.size { entries[later] == (old entries)[later] }
-    invariant every entry in entries { (old entries).has(entry) }
     invariant rows_of(entries[..kept], products) == uncovered(rows, number)
 
     entry = entries[number]
@@ -279,7 +259,6 @@ fn slots_for(combinations: Combinations) -> List<Size> {
     invariant slots.size == slot_count and has_rows(slots, rows, number)
 
     if homes.get(number + prefetch_distance) is some(later) { slots.prefetch(later) }
-    prove home == home_of(rows[number].products, slot_count)
     var at = home
     while slots[at] != 0 {
       invariant is_filled(slots, home, at, number)
@@ -287,7 +266,6 @@ fn slots_for(combinations: Combinations) -> List<Size> {
       at = next_slot(at, slot_count)
     }
 
-    proof a_free_slot_takes_the_next_row(slots, rows, number, at)
     slots[at] = number + 1
   }
 
@@ -299,8 +277,6 @@ fn sizes_in(combinations: Combinations) -> List<Bool> {
 
   var sizes = List<Bool>()
   for number in 0..combinations.size() {
-    invariant every done in 0..number { sizes.get(combinations.rows()[done].products.size) == true }
-
     size = combinations.products_of(number).size
     sizes.grow_to(size + 1, false)
     sizes[size] = true

@@ -133,12 +133,10 @@ pub fn Grid.within(self, bitmap: [u64], count: Size, strips: [u32]) -> Grid {
         and is_padded(kept_rows(@rows(strips[done]), bitmap), piece(grid.bytes, done, length))
     }
 
-    spec before = grid.bytes
     start = number * length
     rows = @strip(strip)
     prove rows == @rows(strip)
     copy_rows(rows, bitmap, edit grid.bytes[start..], count)
-    proof selection.pieces_after_a_write(before, grid.bytes, number, length)
   }
 
   grid

@@ -82,14 +82,7 @@ fn add_tagged(root: Product, tag: Tag, edit partners: List<Product>) {
     if tag_of(other) == tag { partners.has(u32(other)) }
   }
 
-  for partner in staple_count + Int(tag)..root by tag_count {
-    invariant every each in old partners { partners.has(each) }
-    invariant every other in staple_count..min(partner, root) {
-      if tag_of(other) == tag { partners.has(u32(other)) }
-    }
-
-    partners.push(u32(partner))
-  }
+  for partner in staple_count + Int(tag)..root by tag_count { partners.push(u32(partner)) }
 }
 
 data Span { shelves: [Shelf], allowance: Size }
@@ -131,7 +124,6 @@ fn excesses(roots: [Product], spans: [Span]) -> Map<Pair, Int> {
   if roots.is_empty() { return Map() }
   chunks = spans.chunks(spans.size.ceil_div(parts)).list()
   maps = parallel.filled_by(chunks.size, part => excesses_in_turn(roots, chunks[part]))
-  prove every part, map in maps { has_excesses(map, roots, chunks[part]) }
   var sums = Map<Pair, Int>()
   for part, more in maps {
     invariant has_excesses(sums, roots, chunks[..part].flat_map(chunk => chunk))
@@ -200,26 +192,23 @@ fn count_span(span: Span, refills: [Refill], end: Int, roots: [Product]) -> List
 
   var found = List<(Pair, Size)>(), counts = List.filled(tag_count, u32(0))
   var met = List<Tag>(), above = List<Tag>()
-  for done, root in roots {
+  for root in roots {
+    // A count that was left over could start past the allowance, and never be listed.
     invariant counts.size == tag_count and every count in counts { count == 0 }
-    invariant lists_excesses(found, roots[..done], span)
 
     size = gather(span.shelves, refills, end, root, edit met)
     tags = met[..size]
     count_tags(tags, span.allowance, edit counts, edit above)
     spec earlier = found
     for at, tag in above {
-      invariant earlier.is_prefix_of(found) and found.size == earlier.size + at
       invariant every before in 0..at {
         is_listed(found, (root, above[before]), counts[above[before]] - span.allowance)
       }
 
       found.push(((root, tag), counts[tag] - span.allowance))
-      prove found[found.size - 1].0 == (root, tag)
     }
 
     prove every at, each in earlier { found[at] == each }
-    prove lists_excesses(found, roots[..done], span)
     clear_counts(tags, root - staple_count, edit counts)
   }
 
@@ -240,8 +229,6 @@ inline fn gather(
 
   var size = 0
   for number, shelf in shelves {
-    invariant 0 <= size <= met.size and are_met(met[..size], shelves[..number], root)
-
     first = shelf.baskets_of_range(staple_count, root).size
     count = shelf.baskets_of(root).size
     proof places_have_partners(refills[number], shelf, end, root, count)
@@ -260,11 +247,7 @@ fn count_tags(tags: [Tag], allowance: Size, edit counts: [u32], edit above: List
   }
 
   above.clear()
-  for done, tag in tags {
-    invariant every each: Tag {
-      counts[each] == tags[..done].count_of(each) and above.has(each) == (counts[each] > allowance)
-    }
-
+  for tag in tags {
     count = counts[tag]
     counts[tag] = count + 1
     if count == allowance { above.push(tag) }
@@ -278,15 +261,10 @@ inline fn clear_counts(tags: [Tag], limit: Size, edit counts: [u32]) {
     every tag in tags { tag < limit }
   claim every count in counts { count == 0 }
 
-  prove every at, count in counts { count == 0 or tags.has(u16(at)) }
   if tags.size > limit / lanes {
     counts.first_items(limit).fill(0)
   } else {
-    for done, tag in tags {
-      invariant every at, count in counts { count == 0 or tags[done..].has(u16(at)) }
-
-      counts[tag] = 0
-    }
+    for tag in tags { counts[tag] = 0 }
   }
 }
 
@@ -314,7 +292,6 @@ fn Refill.new(shelf: Shelf, end: Int) -> Refill {
   }
 
   for product in staple_count..end {
-    invariant places.size == shelf.size
     invariant every basket, place in places {
       place.is_of(shelf, end, basket, product) and place.agrees(contents, goal)
     }
@@ -325,28 +302,22 @@ fn Refill.new(shelf: Shelf, end: Int) -> Refill {
     list = shelf.baskets_of(product)
     spec before = earlier
     for done, basket in list {
-      invariant places.size == shelf.size
       invariant every each, place in places {
         place.is_of(shelf, end, each, product + Int(is_among(each, list[..done])))
           and place.agrees(contents, goal)
       }
 
-      invariant every place in earlier { place.agrees(contents, goal) }
       invariant before.is_prefix_of(earlier) and earlier.size == before.size + done
       invariant every at in 0..done {
         earlier[before.size + at].is_of(shelf, end, list[at], product)
       }
 
-      prove shelf.has(product, basket) and not is_among(basket, list[..done])
       proof contents_have_tags(shelf, end, shelf.size, basket, product + 1)
       edit place = places[basket]
-      prove goal.get(place.end) == tag_of(product)
       earlier.push(place)
       contents[place.end] = u16.wrap(product - staple_count)
       place.end += 1
     }
-
-    proof places_grow(before, earlier, shelf, end, product)
   }
 
   refill = Refill { contents, earlier }
@@ -371,13 +342,6 @@ inline fn empty_places(baskets: [Basket], count: Size) -> List<Place> {
 
   for basket in 0..count {
     invariant places.size == count and size == baskets.count(each => each < basket)
-    invariant every at, place in places {
-      if at < basket {
-        place.start == baskets.count(each => each < at) and place.end == place.start
-      } else {
-        place.end == baskets.count(each => each == at)
-      }
-    }
 
     start = size
     size += places[basket].end
@@ -408,8 +372,6 @@ simd fn Refill.copy_earlier(
   met.grow_to(end + lanes, 0)
   var size: Int = start
   for at in first..first + count {
-    invariant 0 <= size <= met.size and met[..size] == (old met)[..start] + @tags_in(first, at)
-
     if @earlier.get(at + prefetch_distance) is some(later) {
       @contents.prefetch(later.start)
       @contents.prefetch(Int(later.start) + lanes - 1)
@@ -431,12 +393,6 @@ inline fn copy_place(contents: [Tag], place: Place, edit met: [Tag], to: Int) {
   claim end <= met.size and met[..end] == (old met)[..to] + place.tags_in(contents)
 
   for from in Int(place.start)..place.end by lanes {
-    invariant to + min(from, place.end) - place.start <= met.size
-    invariant every at in 0..to { met[at] == (old met)[at] }
-    invariant every at in to..to + min(from, place.end) - place.start {
-      met[at] == contents[place.start + at - to]
-    }
-
     copy_vector(contents[from..][..lanes], edit met[to + from - place.start..][..lanes])
   }
 }

@@ -39,8 +39,6 @@ pub fn likely_partners(index: Index, roots: [Product]) -> List<Likely> {
   }
 
   for done, (root, more) in others {
-    invariant likely.size == index.sales.size
-    invariant every product, each in likely { each.has_exact_counts(index, product) }
     invariant every each in roots {
       likely[each].misses_none(index, each, staple_count)
         and every other in staple_count..Int(each) {
@@ -68,7 +66,6 @@ fn with_staples(index: Index, roots: [Product]) -> List<Likely> {
     first = aisle * aisle_size
     later = roots_after(roots, first)
     for at, counts in staples.count_aisle(index, aisle, later) {
-      invariant are_all_counted(likely, index)
       invariant every root in roots { likely[root].misses_none(index, root, first) }
       invariant every root in later[..at] {
         root < likely.size and likely[root].misses_none(index, root, first + aisle_size)
@@ -97,7 +94,6 @@ fn Likely.add_aisle(edit self, index: Index, root: Product, first: Size, counts:
   claim @misses_none(index, root, first + aisle_size)
 
   for staple in first..min(first + aisle_size, root) {
-    invariant @counts.size == @partners.size and @has_exact_counts(index, root)
     invariant @misses_none(index, root, staple)
 
     if counts[staple - first] < index.min_count { continue }

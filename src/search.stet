@@ -135,12 +135,7 @@ fn settle(
   candidates.sort_by(each => each.count)
   while candidates.last() is some(last) and last.count == count {
     invariant every each in candidates { (old candidates).has(each) }
-    invariant every product in products {
-      (old products).has(product)
-        or any each in old candidates { each.product == product and each.count == count }
-    }
 
-    invariant every product in old products { products.has(product) }
     invariant every each in old candidates { candidates.has(each) or products.has(each.product) }
 
     products.push(last.product)
@@ -280,19 +275,12 @@ fn Lineage.first_block_unless_covered(self, root: Sheet, added: u32) -> Size? {
 
       first_block = min(first_block, block)
       row = block * block_rows + masks.first_set_bit(rows)
-      prove every at in block * block_rows + from..row {
-        not has_bit(rows, at - block * block_rows) and not @has(root, added, at)
-      }
 
       prove @has(root, added, row)
       spec from = masks.first_set_bit(rows) + 1
       rows = masks.clear_first_set_bit(rows)
       keep_those_in(root.grid, row, edit suspects)
       if suspects.is_empty() { return first_block }
-    }
-
-    prove every at in block * block_rows + from..(block + 1) * block_rows {
-      not has_bit(rows, at - block * block_rows) and not @has(root, added, at)
     }
   }
 
@@ -330,16 +318,7 @@ inline fn Lineage.rows_in(self, root: Sheet, added: u32, block: Int) -> u64 {
   }
 
   var rows = root.bitmaps.get(added)[block]
-  for done, number in @chosen {
-    invariant every k in 0..block_rows {
-      row = block * block_rows + k
-      has_bit(rows, k)
-        == (root.bitmaps.has(added, row)
-          and every each in @chosen[..done] { root.bitmaps.has(each, row) })
-    }
-
-    rows &= root.bitmaps.get(number)[block]
-  }
+  for number in @chosen { rows &= root.bitmaps.get(number)[block] }
 
   rows
 }
@@ -356,9 +335,6 @@ inline fn keep_those_in(grid: Grid, row: Int, edit suspects: List<Columns>) {
 
   var left = 0
   for at in 0..suspects.size {
-    invariant 0 <= left <= at and suspects.size == old suspects.size
-    invariant every later in at..suspects.size { suspects[later] == (old suspects)[later] }
-    invariant every each in suspects[..left] { each.bits != 0 }
     invariant every number: u32 {
       every k in 0..8 {
         include(suspects[..left], number, k)

@@ -34,7 +34,5 @@ pub proof fn pieces_after_a_write<T: Exact>(before: [T], after: [T], number: Int
   claim identical(piece(after, number, length), after[number * length..number * length + length])
   claim every earlier in 0..number {
     identical(piece(before, earlier, length), piece(after, earlier, length))
-  } by {
-    scaling_keeps_order(earlier, number, length)
   }
 }

@@ -99,14 +99,12 @@ pub simd fn bounds_of(lists: [Basket]) -> List<u32> {
       }
 
       end = at + masks.first_set_bit(ends)
-      prove every i in from..end { not has_bit(ends, i - at) and lists[i] != end_of_list }
       proof no_bounds_between(lists, from, end)
       bounds.push(u32(end + 1))
       ends = masks.clear_first_set_bit(ends)
       spec from = end + 1
     }
 
-    prove every i in from..at + 64 { not has_bit(ends, i - at) and lists[i] != end_of_list }
     proof no_bounds_between(lists, from, at + 64)
     at += 64
   }
@@ -182,13 +180,13 @@ pub fn Rack.into_shelves(take self, wanted: [u32?]) -> List<Shelf> {
     invariant 0 <= start <= lists.size
       and lists.size == old @lists.size
       and all_bounds.size == number
+
+    // The deliveries that are still to be read haven't been overwritten.
     invariant every later in number..deliveries.size { start <= deliveries[later].start }
-    invariant every at in start..lists.size { lists[at] == (old @lists)[at] }
     invariant every done, bounds in all_bounds {
       are_kept(listings[done], wanted, bounds, lists[..start], 0)
     }
 
-    prove lists[delivery.start..delivery.end] == (old @lists)[delivery.start..delivery.end]
     bounds = keep_wanted(
       lists[delivery.start..delivery.end],
       proof_only(listings[number]),
@@ -197,17 +195,9 @@ pub fn Rack.into_shelves(take self, wanted: [u32?]) -> List<Shelf> {
       edit kept,
     )
     if start + kept.size > delivery.end { panic("no list is wanted twice") }
-    spec earlier = lists[..start]
     lists[start..start + kept.size].copy_from(kept)
     start += kept.size
-    prove lists[..start] == earlier + kept
-    prove every done, each in all_bounds {
-      are_kept(listings[done], wanted, each, earlier + kept, 0)
-    } by {
-      kept_lists_join(listings[done], wanted, each, earlier, kept)
-    }
 
-    proof kept_lists_join(listings[number], wanted, bounds, earlier, kept)
     all_bounds.push(bounds)
   }
 
@@ -219,15 +209,8 @@ pub fn Rack.into_shelves(take self, wanted: [u32?]) -> List<Shelf> {
   var shelves = List<Shelf>()
   for number, bounds in take all_bounds {
     invariant shelves.size == number
-    invariant every done, shelf in shelves {
-      shelf.size == listings[done].size
-        and every product, own in wanted { shelf.list(product) == listings[done].list(own) }
-    }
 
     prove are_kept(listings[number], wanted, bounds, rack.value, 0)
-    prove every own in wanted {
-      has_each_once(listings[number].list(own), deliveries[number].size)
-    }
 
     shelves.push(Shelf { size: deliveries[number].size, bounds, rack })
   }
@@ -257,13 +240,11 @@ fn keep_wanted(
       lies_between(listing.list(wanted[done]), kept, bounds[done] - start, bounds[done + 1] - start)
     }
 
-    spec earlier = kept
     if own is some(n) and n + 1 < own_bounds.size {
       proof joined_has_list(listing.lists, listing.lists.size, n)
       kept.extend(delivered[own_bounds[n]..own_bounds[n + 1] - 1])
     }
 
-    prove kept == earlier + listing.list(own)
     bounds[product + 1] = u32(start + kept.size)
   }
 
@@ -281,7 +262,6 @@ pub inline fn Shelf.baskets_of_range(self, first: Int, end: Int) -> [Basket] {
   require first <= end
   claim result == @lists(first, end)
 
-  proof @lists_lie_end_to_end(first, end)
   @rack.value[@bounds[first]..@bounds[end]]
 }
 
@@ -299,22 +279,14 @@ pub fn Shelf.mark_aisle(self, aisle: Int, wanted: u64, edit marks: [u64]) {
   var rests = List<(u64, [Basket])>()
   for number, product in products {
     invariant rests.size == number
-    invariant every at, rest in rests { @is_rest_of(products[at], rest, 0) }
 
     rests.push((u64(1) << (product % aisle_size), @baskets_of(product)))
   }
 
   for first in 0..@size by marks_per_tile {
-    invariant rests.size == products.size
-    invariant every at, rest in rests { @is_rest_of(products[at], rest, min(first, @size)) }
-    invariant every basket in 0..min(first, @size) {
-      @is_mark_of(marks[basket], basket, aisle, products)
-    }
-
     edit tile = marks[..min(first + marks_per_tile, @size)]
     tile[first..].fill(0)
     for number in 0..rests.size {
-      invariant rests.size == products.size
       invariant every at, rest in rests {
         @is_rest_of(products[at], rest, if at < number { tile.size } else { first })
       }
@@ -339,11 +311,6 @@ inline fn mark_while_inside(baskets: [Basket], bit: u64, edit marks: [u64]) -> S
   claim has_marked(baskets, result, bit, old marks, marks)
 
   for done, basket in baskets {
-    invariant every at in 0..done { baskets[at] < marks.size }
-    invariant every at, mark in old marks {
-      marks[at] == if is_among(at, baskets[..done]) { mark | bit } else { mark }
-    }
-
     if basket >= marks.size { return done }
     marks[basket] |= bit
   }
@@ -387,13 +354,7 @@ inline fn flip_bit(baskets: [Basket], bit: Int, edit marks: [u64]) {
     }
   }
 
-  for done, basket in baskets {
-    invariant every at, mark in old marks {
-      marks[at] == if is_among(at, baskets[..done]) { mark ^ (u64(1) <<% bit) } else { mark }
-    }
-
-    marks[basket] ^= u64(1) << bit
-  }
+  for basket in baskets { marks[basket] ^= u64(1) << bit }
 }
 
 // Starts to fetch the first few cache lines of a product's list.

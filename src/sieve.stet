@@ -82,7 +82,6 @@ pub fn sift(index: Index, roots: [Product]) -> Sifted {
     }
 
     found.push((each.root, members_of_both(each.root, bits, each.bits)))
-    prove found[found.size - 1].0 == each.root
   }
 
   :narrowed(found)
@@ -132,28 +131,12 @@ fn frequent_groups(index: Index, roots: [Product], deal: Int) -> List<Groups> {
   table = count_groups(index.shelves, roots, deal)
   var found = List<Groups>()
   for at, counts in table {
-    invariant is_ascending(found.map(each => each.root))
     invariant every groups in found {
       every later in at..roots.size { groups.root < roots[later] }
     }
 
-    invariant every done in 0..at {
-      every other in staple_count..Int(roots[done]) {
-        if index.is_frequent_pair(roots[done], other) {
-          any groups in found { groups.has(roots[done], other, deal) }
-        }
-      }
-    }
-
     bits = masks.bitmask_x64(group => counts[group] >= index.min_count)
-    prove every other in staple_count..Int(roots[at]) {
-      if index.is_frequent_pair(roots[at], other) { has_bit(bits, group_of(other, deal)) }
-    }
-
-    if bits != 0 {
-      found.push(Groups { root: roots[at], bits })
-      prove found[found.size - 1].bits == bits
-    }
+    if bits != 0 { found.push(Groups { root: roots[at], bits }) }
   }
 
   found
@@ -174,7 +157,6 @@ fn count_groups(shelves: [Shelf], roots: [Product], deal: Int) -> List<Counts> {
 
   parts = staples.parts_of(shelves, roots.size)
   tables = parallel.filled_by(parts.size, part => count_shelves(parts[part], roots, deal))
-  prove every part, table in tables { are_upper_bounds(table, parts[part], roots, deal) }
   prove every at, root in roots {
     every other in staple_count..Int(root) {
       tables.sum(table => cell(table, at, group_of(other, deal))) >= together(shelves, root, other)
@@ -190,11 +172,7 @@ fn count_shelves(shelves: [Shelf], roots: [Product], deal: Int) -> List<Counts> 
   claim are_upper_bounds(result, shelves, roots, deal)
 
   var table = List<Counts>.filled(roots.size, [0; aisle_size])
-  for done, shelf in shelves {
-    invariant are_upper_bounds(table, shelves[..done], roots, deal)
-
-    count_shelf(shelf, roots, deal, edit table)
-  }
+  for shelf in shelves { count_shelf(shelf, roots, deal, edit table) }
 
   table
 }
@@ -224,13 +202,8 @@ simd fn count_shelf(shelf: Shelf, roots: [Product], deal: Int, edit table: [Coun
     while product < root {
       invariant are_marked(marks, shelf, product, deal)
 
-      prove product % deal == group_of(product, deal)
       set_bit(shelf.baskets_of(product), product % deal, edit marks)
       product += 1
-    }
-
-    prove every other in staple_count..Int(root) {
-      marked(shelf.list(root), marks, group_of(other, deal)) >= shelf.shared(root, other)
     }
 
     staples.add_marks(shelf.baskets_of(root), marks, edit table[at])
@@ -255,11 +228,5 @@ inline fn set_bit(baskets: [Basket], bit: Int, edit marks: [u64]) {
     }
   }
 
-  for done, basket in baskets {
-    invariant every at, mark in old marks {
-      marks[at] == if is_among(at, baskets[..done]) { mark | (u64(1) <<% bit) } else { mark }
-    }
-
-    marks[basket] |= u64(1) << bit
-  }
+  for basket in baskets { marks[basket] |= u64(1) << bit }
 }

@@ -60,9 +60,7 @@ pub fn Sorter.new(listed: u32?) -> Sorter { Sorter { listed: listed else u32.max
 pub fn Sorter.add(edit self, purchases: [Purchase], product_count: Size) {
   claim @added == old @added + purchases
 
-  proof listed_only_joins(@added, purchases, @listed)
   @counts.grow_to(product_count + 1, 0)
-  prove every code, count in @counts { count == tally(@added, code) }
   count_purchases(purchases, edit @counts)
   @waiting.grow_to(@waiting_size + purchases.size + lanes, 0)
   @waiting_size += copy_listed(purchases, @listed, edit @waiting[@waiting_size..])
@@ -136,9 +134,7 @@ fn sort(purchases: [Purchase], edit counts: [u32], edit lists: List<Basket>) -> 
   end = lay_out(edit counts, edit lists, proof_only(sorted))
   size = scatter(purchases, edit counts, edit lists)
   prove first == sorted[0].size
-  prove lists[..end] == joined(sorted, counts.size)
   proof repeats_are_dropped(purchases, counts.size - 1, counts.size - 1)
-  prove lists[first..end] == joined(sorted, counts.size)[first..]
   kept = drop_repeats(edit lists[first..end + lanes])
   (size, first, first + kept)
 }
@@ -160,14 +156,6 @@ inline fn lay_out(
 
   var end = 0
   for code in 0..counts.size {
-    invariant every later in code..counts.size { counts[later] == (old counts)[later] }
-    invariant if are_counts_right {
-      end == joined(sorted, code).size
-        and end <= lists.size
-        and is_laid_out(counts, lists, sorted, code)
-        and every earlier in 0..code { counts[earlier] + sorted[earlier].size < end }
-    }
-
     start = end
     end += counts[code] + 1
     lists[end - 1] = end_of_list
@@ -185,13 +173,7 @@ fn add_sizes(lists: [Basket], listing: ProofOnly<Listing>, edit sales: [u32]) {
 
   bounds = shelf.bounds_of(lists)
   proof shelf.bounds_are_starts(listing, sales.size)
-  for product in 0..sales.size {
-    invariant every each, baskets in listing.lists {
-      sales[each] == (old sales)[each] + if each < product { baskets.size } else { 0 }
-    }
-
-    sales[product] += bounds[product + 1] - bounds[product] - 1
-  }
+  for product in 0..sales.size { sales[product] += bounds[product + 1] - bounds[product] - 1 }
 }
 
 fn count_purchases(purchases: [Purchase], edit counts: [u32]) {
@@ -250,15 +232,12 @@ fn scatter(purchases: [Purchase], edit next: [u32], edit lists: [Basket]) -> Siz
   prove if is_ready {
     every code in 0..next.size { agrees_at(lists, goal, next[code] + sorted[code].size) }
   } by {
-    prove every code in 0..next.size { agrees_at(lists, goal, next[code] + sorted[code].size) } by {
-      shelf.joined_has_list(sorted, next.size, code)
-    }
+    prove every code in 0..next.size { agrees_at(lists, goal, next[code] + sorted[code].size) }
   }
 
   var basket: Size = 0
   for done, purchase in purchases {
     invariant basket == line_count(purchases[..done])
-    invariant every earlier in 0..done { purchases[earlier] >> 1 < next.size }
     invariant every code, start in old next { next[code] == start + tally(purchases[..done], code) }
     invariant if is_ready {
       every code, start in old next {
@@ -269,7 +248,6 @@ fn scatter(purchases: [Purchase], edit next: [u32], edit lists: [Basket]) -> Siz
 
     at = next[purchase >> 1]
     proof purchase_has_its_place(purchases, next.size, done)
-    prove if is_ready { goal.get(at) == u16.wrap(basket) }
     lists[at] = u16(basket)
     next[purchase >> 1] = at + 1
     basket += purchase & ends_line

@@ -29,7 +29,6 @@ pub fn count_aisle(index: Index, aisle: Int, roots: [Product]) -> List<Counts> {
 
   parts = parts_of(index.shelves, roots.size)
   tables = parallel.filled_by(parts.size, part => count_shelves(parts[part], aisle, roots))
-  prove every part, table in tables { are_counts(table, parts[part], aisle, roots) }
   prove every at, root in roots {
     every k in 0..aisle_size {
       tables.sum(table => cell(table, at, k))
@@ -112,11 +111,7 @@ fn count_shelves(shelves: [Shelf], aisle: Int, roots: [Product]) -> List<Counts>
   claim are_counts(result, shelves, aisle, roots)
 
   var table = List<Counts>.filled(roots.size, [0; aisle_size])
-  for done, shelf in shelves {
-    invariant are_counts(table, shelves[..done], aisle, roots)
-
-    count_shelf(shelf, aisle, roots, edit table)
-  }
+  for shelf in shelves { count_shelf(shelf, aisle, roots, edit table) }
 
   table
 }
@@ -138,10 +133,6 @@ simd fn count_shelf(shelf: Shelf, aisle: Int, roots: [Product], edit table: [Cou
           == cell(old table, row, k)
             + if row < at { shelf.shared(each, aisle * aisle_size + k) } else { 0 }
       }
-    }
-
-    prove every k in 0..aisle_size {
-      marked(shelf.list(root), marks, k) == shelf.shared(root, aisle * aisle_size + k)
     }
 
     add_marks(shelf.baskets_of(root), marks, edit table[at])

@@ -275,9 +275,7 @@ fn Judge.simpler_than(self, products: [Product]) -> List<(List<Product>, u32)> {
   claim @are_simpler(result, products, products.size)
 
   var simpler = List<(List<Product>, u32)>()
-  for done, extra in products {
-    invariant @are_simpler(simpler, products, done)
-
+  for extra in products {
     if @count_without(products, extra) is some(count) {
       simpler.push((others(products, extra), count))
     }
@@ -296,9 +294,7 @@ fn Judge.is_padded(
 ) -> Bool {
   claim result == @any_does_as_well(simpler, product, evidence)
 
-  for done, (fewer, count) in simpler {
-    invariant not @any_does_as_well(simpler[..done], product, evidence)
-
+  for (fewer, count) in simpler {
     if fewer.size < 2 or not fewer.has(product) { continue }
     if not evidence.improves_on(@evidence(fewer, count, product)) { return true }
   }

@@ -72,14 +72,6 @@ spec fn has_added(
   }
 }
 
-proof fn piece_of_four(tile: [u64], first: Int, each: Int, width: Int) {
-  require first >= 0, 0 <= each < 4, width >= 0, (first + 4) * width <= tile.size
-  claim piece(tile[first * width..(first + 4) * width], each, width)
-      == piece(tile, first + each, width) by {
-    cases each
-  }
-}
-
 // The lanes add up to what the bitmaps share in their first `count` words.
 spec fn is_sum_of(sums: [u64], a: [u64], b: [u64], count: Int) -> Bool {
   0 <= count <= min(a.size, b.size) and sums.sum() == shared(a[..count], b[..count])

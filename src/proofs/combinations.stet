@@ -11,8 +11,6 @@ pub proof fn the_order_of_finding_leaves_no_trace(
   require is_report_of(report, found), is_report_of(other_report, other_found)
   claim report == other_report
 
-  prove every row in found { is_covered(row, found) == is_covered(row, other_found) }
-
   same_members_sorted(report, other_report, (a, b) => a.precedes(b))
 }
 
@@ -54,11 +52,6 @@ proof fn reordering_keeps_rows(a: [Entry], b: [Entry], products: [Product]) {
   claim are_the_same_rows(rows_of(a, products), rows_of(b, products))
 }
 
-proof fn rows_have_an_order(a: Row, b: Row, c: Row) {
-  claim a.precedes(b) == (a != b and not b.precedes(a))
-  claim if a.precedes(c) { a.precedes(b) or b.precedes(c) }
-}
-
 // Whatever comes between a list and one that starts with it starts with it too.
 proof fn prefixes_are_together(a: [Product], b: [Product], c: [Product]) {
   require a.is_prefix_of(c)
@@ -74,7 +67,6 @@ proof fn only_the_next_matters(rows: [Row], at: Int, other: Int) {
   claim if rows[other].covers(rows[at]) { rows[other] == rows[at] }
 
   next = rows[min(at + 1, rows.size - 1)]
-  rows_have_an_order(rows[at], rows[other], next)
   if rows[other].covers(rows[at]) {
     prefixes_are_together(rows[at].products, next.products, rows[other].products)
   }
@@ -99,6 +91,7 @@ proof fn uncovered_so_far(rows: [Row], count: Int) {
     uncovered_so_far(rows, count - 1)
     last = rows[count - 1]
     if not next_covers(rows, count - 1) {
+      // Rows that cover this one would come straight after it, so the code looks no further.
       prove every at, other in rows {
         (at < count or last.precedes(other)) and (other == last or not other.covers(last))
       } by {
@@ -125,8 +118,6 @@ spec fn is_run(entries: [Entry], start: Int, end: Int) -> Bool {
 proof fn same_rows_have_the_same_report(report: [Row], a: [Row], b: [Row]) {
   require is_report_of(report, a), are_the_same_rows(a, b)
   claim is_report_of(report, b)
-
-  prove every row in b { is_covered(row, a) == is_covered(row, b) }
 }
 
 spec fn hash_of(products: [Product]) -> u64 {
@@ -157,16 +148,4 @@ spec fn has_rows(slots: [Size], rows: [Row], count: Int) -> Bool {
   count <= rows.size and (every slot in slots { slot <= count }) and every number in 0..count {
     leads_to(slots, home_of(rows[number].products, slots.size), number)
   }
-}
-
-proof fn a_free_slot_takes_the_next_row(slots: [Size], rows: [Row], number: Int, at: Int) {
-  require has_rows(slots, rows, number), 0 <= number < min(rows.size, 1 << 56), slots.get(at) == 0
-  require is_filled(slots, home_of(rows[number].products, slots.size), at, number)
-
-  spec after = slots.with_item_at(at, number + 1)
-  claim has_rows(after, rows, number + 1)
-
-  prove after[at] == number + 1
-    and leads_to(after, home_of(rows[number].products, slots.size), number)
-  prove every place, slot in slots { slot == 0 or after[place] == slot }
 }

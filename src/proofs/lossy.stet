@@ -178,18 +178,6 @@ proof fn contents_have_tags(shelf: Shelf, end: Int, count: Int, basket: Int, pro
   }
 }
 
-proof fn places_grow(before: [Place], places: [Place], shelf: Shelf, end: Int, product: Int) {
-  require are_places(before, shelf, end, product),
-    before.is_prefix_of(places),
-    before.size == first_of(shelf, product)
-  require places.size == before.size + shelf.list(product).size
-  require every at, basket in shelf.list(product) {
-    places[before.size + at].is_of(shelf, end, basket, product)
-  }
-
-  claim are_places(places, shelf, end, product + 1)
-}
-
 proof fn places_make_a_refill(refill: Refill, shelf: Shelf, end: Int) {
   spec goal = contents_of(shelf, end, shelf.size)
 
@@ -224,10 +212,5 @@ proof fn places_have_partners(refill: Refill, shelf: Shelf, end: Int, root: Int,
       >= shelf.list(root)[..count].count(basket => shelf.has(other, basket))
   }
 
-  if count > 0 {
-    places_have_partners(refill, shelf, end, root, count - 1)
-    prove tags
-      == refill.tags_in(first, first + count - 1)
-        + tags_of(shelf, shelf.list(root)[count - 1], root)
-  }
+  if count > 0 { places_have_partners(refill, shelf, end, root, count - 1) }
 }

@@ -29,8 +29,8 @@ proof fn entry_has_byte(bytes: [u8], size: Int, at: Int) {
   prove are_masks_right
   prove (masks[size][at / 8] >> (8 * (at % 8))) & 0xff == if at == 0 { 0 } else { 0xff }
 
-  loaded_word_has_bytes(bytes, at / 8 * 8)
   prove (bytes.load_le64(8 * (at / 8)) >> (8 * (at % 8))) & 0xff == bytes[at]
+
   masked_byte(
     bytes.load_le64(8 * (at / 8)),
     masks[size][at / 8],

@@ -43,7 +43,6 @@ pub proof fn bounds_are_starts(listing: Listing, count: Int) {
     bounds_are_starts(listing, count - 1)
     joined_has_list(listing.lists, listing.lists.size, count - 1)
     (start, list) = (joined(listing.lists, count - 1).size, listing.lists[count - 1])
-    prove every at in start..start + list.size { stored[at] == list[at - start] }
     no_bounds_between(stored, start, start + list.size)
   }
 }
@@ -62,19 +61,6 @@ spec fn are_kept(
 ) -> Bool {
   bounds.size == wanted.size + 1 and every product, own in wanted {
     lies_between(listing.list(own), stored, bounds[product] - offset, bounds[product + 1] - offset)
-  }
-}
-
-proof fn kept_lists_join(
-  listing: Listing,
-  wanted: [u32?],
-  bounds: [u32],
-  earlier: [Basket],
-  later: [Basket],
-) {
-  claim if are_kept(listing, wanted, bounds, earlier, 0)
-      or are_kept(listing, wanted, bounds, later, earlier.size) {
-    are_kept(listing, wanted, bounds, earlier + later, 0)
   }
 }
 
@@ -152,31 +138,5 @@ proof fn Shelf.tile_gets_product(
   claim every basket in 0..first { marks[basket] == unmarked[basket] }
   claim every basket in first..marks.size {
     @is_mark_of(marks[basket], basket, aisle, products[..number + 1])
-  } by {
-    set_bit_if(unmarked[basket], products[number] % aisle_size, true)
   }
-
-  next_product_is_new(products, number, aisle)
-  prove every basket in 0..@size {
-    is_among(basket, rest.1[..done]) == (basket < marks.size and is_among(basket, rest.1))
-      and is_among(basket, rest.1[done..]) == (basket >= marks.size and is_among(basket, rest.1))
-  } by {
-    list_splits(rest.1, done, marks.size, basket)
-  }
-}
-
-proof fn list_splits(baskets: [Basket], done: Int, limit: Int, basket: Int) {
-  require has_each_once(baskets, 1 << 16), 0 <= done <= baskets.size
-  require done == baskets.size or baskets[done] >= limit,
-    every at in 0..done { baskets[at] < limit }
-  claim is_among(basket, baskets[..done]) == (basket < limit and is_among(basket, baskets))
-  claim is_among(basket, baskets[done..]) == (basket >= limit and is_among(basket, baskets))
-}
-
-proof fn Shelf.lists_lie_end_to_end(self, first: Int, end: Int) {
-  claim if 0 <= first <= end < @bounds.size and @bounds[end] <= @rack.value.size {
-    lies_between(@lists(first, end), @rack.value, @bounds[first], @bounds[end])
-  }
-
-  if 0 <= first < end < @bounds.size { @lists_lie_end_to_end(first, end - 1) }
 }

@@ -56,11 +56,6 @@ spec fn agrees_at(lists: [Basket], goal: [Basket], at: Int) -> Bool {
   0 <= at < min(lists.size, goal.size) and lists[at] == goal[at]
 }
 
-proof fn listed_only_joins(earlier: [Purchase], later: [Purchase], listed: u32) {
-  claim listed_only(earlier + later, listed)
-    == listed_only(earlier, listed) + listed_only(later, listed)
-}
-
 proof fn listed_only_keeps_lines(purchases: [Purchase], listed: u32, code: Int) {
   claim line_count(listed_only(purchases, listed)) == line_count(purchases)
   claim if 1 <= code <= listed {
@@ -137,9 +132,6 @@ proof fn purchase_has_its_place(purchases: [Purchase], codes: Int, at: Int) {
 
   shelf.joined_has_list(sorted, codes, code)
   earlier_lines_come_first(purchases, code, at + 1)
-  prove lines_with(purchases[..at + 1], code)
-    == lines_with(purchases[..at], code) + [u16.wrap(line_count(purchases[..at]))]
-  prove sorted[code].get(tally(purchases[..at], code)) == u16.wrap(line_count(purchases[..at]))
 }
 
 proof fn lists_make_the_whole(lists: [Basket], sorted: [List<Basket>], count: Int) {
@@ -154,10 +146,7 @@ proof fn lists_make_the_whole(lists: [Basket], sorted: [List<Basket>], count: In
   claim joined(sorted, count).size <= lists.size
   claim every at in 0..joined(sorted, count).size { agrees_at(lists, goal, at) }
 
-  if count > 0 {
-    lists_make_the_whole(lists, sorted, count - 1)
-    prove agrees_at(lists, goal, joined(sorted, count - 1).size + sorted[count - 1].size)
-  }
+  if count > 0 { lists_make_the_whole(lists, sorted, count - 1) }
 }
 
 proof fn lines_are_in_order(purchases: [Purchase], code: Int) {
@@ -179,9 +168,6 @@ proof fn lines_have_the_code(purchases: [Purchase], code: Int, line: Basket) {
   if not purchases.is_empty() {
     earlier = purchases[..purchases.size - 1]
     lines_have_the_code(earlier, code, line)
-    prove every at in 0..earlier.size {
-      earlier[at] == purchases[at] and earlier[..at] == purchases[..at]
-    }
   }
 }
 
@@ -247,6 +233,5 @@ proof fn repeats_are_dropped(purchases: [Purchase], products: Int, count: Int) {
     lines_are_in_order(purchases, count)
     earlier = joined(sorted, count)[first..]
     one_list_loses_its_repeats(earlier, sorted[count])
-    prove joined(sorted, count + 1)[first..] == earlier + sorted[count] + [end_of_list]
   }
 }

@@ -110,9 +110,6 @@ proof fn lift_is_at_most(evidence: Evidence, at_best: Evidence, floor: Evidence?
     at_best.given == evidence.both,
     at_best.suggested == evidence.suggested
   claim if is_below(at_best, floor) { is_below(evidence, floor) }
-
-  scaling_keeps_order(evidence.both, evidence.given, evidence.both * evidence.suggested)
-  if floor is some(least) { strength.lift_is_an_order(least, evidence, at_best) }
 }
 
 proof fn lift_can_sort() {

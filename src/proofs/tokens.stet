@@ -47,9 +47,6 @@ proof fn factor_can_be_undone(word: u64) {
   claim (word *% factors[0]) *% inverse == word
 
   wraps = word * factors[0] / (1 << 64)
-  prove (word *% factors[0]) == word * factors[0] - wraps * (1 << 64)
-  prove (word *% factors[0]) * inverse
-    == word + (word * (factors[0] * inverse / (1 << 64)) - wraps * inverse) * (1 << 64)
   wraps_to(word *% factors[0], word, word * (factors[0] * inverse / (1 << 64)) - wraps * inverse)
 }
 
@@ -100,13 +97,9 @@ proof fn bytes_are_kept(a_low: u64, a_high: u64, b_low: u64, b_high: u64, size: 
   require 1 <= size <= key_bytes, own_words(a_low, a_high, size) == own_words(b_low, b_high, size)
   claim every k in 1..8 {
     if k < size { byte_of(a_low, k) == byte_of(b_low, k) }
-  } by {
-    cases size
   }
 
   claim every k in 0..8 {
     if 8 + k < size { byte_of(a_high, k) == byte_of(b_high, k) }
-  } by {
-    cases size
   }
 }
