@@ -267,6 +267,9 @@ inline fn is_below(evidence: Evidence, floor: Evidence?) -> Bool {
 }
 
 inline fn Judge.is_convincing(self, evidence: Evidence) -> Bool {
+  spec beats_chance = evidence.both * @index.receipt_count > evidence.given * evidence.suggested
+  claim result == (beats_chance and @min_confidence.is_met_by(evidence.both, evidence.given))
+
   evidence.is_convincing(@index.receipt_count, @min_confidence)
 }
 
