@@ -79,17 +79,28 @@ The frequent products' baskets, their frequent pairs and the combinations are al
 | combinations | Holds what's found, and puts it in order |
 | suggestions, strength, thresholds | Choose and rank suggestions, and apply the options' limits, all in integers |
 | report, main | The output and the command line |
+| selection, proofs/ | Terms and lemmas for the proofs, which are never compiled |
 
 ## What's proved, and what's tested
-These small parts are proved:
-- The count that's worked out from `--min-support` admits exactly the counts that meet it, and never 0.
-- Given a suggestion's counts, it passes the test of lift and confidence just when it beats chance and meets `--min-confidence`. It never passes if either side is on every receipt.
-- Comparing lifts never ranks suggestions in a circle.
+The stages below are proved for every input, on the calls that return. Nothing joins them into one proof from the receipts to the report. So that every printed count is exact, that no combination is missing and that threads change nothing are, as a whole, only tested.
 
-The rest is only tested, including the parsing, the counts, which combinations and suggestions are listed, and that threads don't change the report:
-- The search and the suggestions are compared with a slow model of the rules, on generated shops. The search's jobs are also finished in random orders.
-- The parser, the lists of baskets, the likely pairs and the intersections are each compared with a plain version, on generated input.
-- test/threads.py runs the built program on 1 to 16 threads, on a file and on a pipe, and compares its combinations with a separate version's, in Python.
-- `slow/hundred_million.py tmp/together` checks every combination's count in a hundred million receipts, which are 500 copies of a sample. It takes three minutes, 3 GB of memory and 8 GB of temporary files.
+| Stage | Proved | Only tested |
+|-|-|-|
+| Reading | At any number of threads, a large file's stretches cover it once. Each gives its parser just the lines that start in it, or else fails. Together those are the whole text, without a byte-order mark. This supposes that the file doesn't change | Handing out the stretches and joining their batches, the sample, pipes and small files |
+| Parsing | A token that can be remembered shares its key, or its entry in the memo, with no other. A slot answers only to the key that it was made for | Finding the tokens, filling and searching the tables, the format and the numbering of names |
+| Listing | Given the parsed purchases, a listed product's baskets are just the receipts that have it, each once whatever the repeats, and its sales go up by that many. Shelves keep those lists, and no shelf can have a receipt twice for a product | Adding up the batches' sales, ranking the products, and skipping one whose baskets are another's |
+| Pairs | Given the shelves, no frequent pair with a better seller is missed for any product that's searched, by the sieve or by the lossy counts. Counts with the 128 best sellers are exact, so their byte sums never wrap | That most rare pairs are ruled out here, and the rest once they're counted |
+| Bitmaps | An aisle's marks match its shelf. A grid's bitmaps, counts and cut-down copies match its rows. The count of what two bitmaps share is exact, so the packed sums never wrap | Making a root's grid from the marks |
+| Search | A product joins a combination at once only if their counts are equal. A child is dropped only if an earlier candidate has the same count with it, or a column that was passed over is in all of its rows | That each branch has the right candidates, columns and counts, that every closed combination is reached and no other is kept, and sharing the jobs among threads |
+| Order | The report has just those of the found combinations that no other extends with worse sellers at the same count, each once and in order. One that's dropped has such a larger one in the report. The order of finding makes no difference | The printed text |
+| Suggestions | Given the combinations and the sales, each suggestion beats chance, meets `--min-confidence` and passes the test of 1.1 times. A weaker one never comes first, and none is left out for a weaker one, or while there are fewer than `--top` | The order of equal lifts, that none is repeated, and that the count which is looked up for the given products is their true one |
+| Options | The count that's worked out from `--min-support` admits exactly the counts that meet it, and never 0 | Reading the options |
 
-Indexes and arithmetic that aren't proved safe are checked at run time, apart from some sums in the hottest loops, whose comments say why they can't overflow.
+These are the main tests:
+- Whole reports are compared byte for byte with a plain version's, on generated shops of up to 330 products, which reach the sieve and the lossy counts.
+- The search, the suggestions and that plain version are compared with a slow model of the rules, on small shops. The search's jobs are also finished in random orders.
+- The parser, the lists of baskets, the likely pairs and the intersections are each compared with a plain version, on generated input. Reading is also tried on a disk that fails.
+- test/threads.py runs the built program on 1 to 16 threads, on a file and on a pipe, with up to a million receipts. It compares the whole report with a separate version's, in Python.
+- `slow/hundred_million.py tmp/together` checks the whole report on a hundred million receipts, which are 500 copies of a sample. It takes three minutes, 3 GB of memory and 8 GB of temporary files.
+
+Some rules are checked at run time, and stop the program with no report if they're broken: a shelf gets only whole lines, and no more than fit; renumbering never overwrites a list that it has yet to read; a product's partners are in order; and a suggestion's count isn't above either side's. Indexes and arithmetic that aren't proved safe are checked too, apart from the hashes and the scanner's vectors, which are meant to wrap.
