@@ -34,3 +34,8 @@ test "only the last of some products with the same baskets is a root" {
   index = samples.index_of(["a,b,c,d", "a,b,c", "d,e"], 1, batch_lines: each(1, 3))
   expect index.names == ["a", "b", "c", "d", "e"] and index.roots() == [2, 3, 4]
 }
+
+test "two bundles get a root each, though they share a receipt and their names alternate" {
+  index = samples.index_of(["a,b,c,d,e,f", "a,c,e", "b,d,f"], 1)
+  expect index.roots() == [4, 5]
+}
