@@ -62,16 +62,28 @@ fn shelve(take parts: List<Part>, ranks: [Product?], product_count: Size) -> Lis
   shelves
 }
 
+spec fn Index.has_later_twin(self, product: Int) -> Bool {
+  any later in product + 1..@sales.size {
+    every shelf in @shelves { shelf.list(product) == shelf.list(later) }
+  }
+}
+
 // Returns the products that need a tree of their own, best seller first. One doesn't if a later
 // product has just the same baskets, so a bundle of thousands isn't searched thousands of times.
 pub fn Index.roots(self) -> List<Product> {
   claim is_ascending(result)
+
+  // A product is skipped only if a later one stands in for it.
+  claim every product in 0..@sales.size { result.has(u32(product)) or @has_later_twin(product) }
 
   var roots = List<Product>(), latest = Map<(u32, Int, Basket), Product>()
   for product in reverse 0..@sales.size {
     invariant every at, root in roots {
       root >= product and every earlier in 0..at { roots[earlier] > root }
     }
+
+    invariant every done in product..@sales.size { roots.has(u32(done)) or @has_later_twin(done) }
+    invariant every _, other in latest { product <= other < @sales.size }
 
     first = @shelves.find_where(shelf => not shelf.baskets_of(product).is_empty())
       else panic("a frequent product is in some basket")

@@ -39,3 +39,18 @@ test "two bundles get a root each, though they share a receipt and their names a
   index = samples.index_of(["a,b,c,d,e,f", "a,c,e", "b,d,f"], 1)
   expect index.roots() == [4, 5]
 }
+
+// Bit n of a product's pattern says whether it's on receipt n.
+test "each set of receipts has one root, which is the last product on just those" (
+  patterns: List<u8>,
+) {
+  products = List.filled_by(patterns.size, n => n)
+  lines = List.filled_by(4, line => {
+    products.filter(n => (patterns[n] >> line) & 1 == 1).map(n => "{n}").join(",")
+  })
+
+  index = samples.index_of(lines, 1, batch_lines: each(1, 2, 4))
+  holders = index.names.map(name => lines.map(line => line.split(',').has(name)))
+  expect index.roots()
+    == List.filled_by(holders.size, n => u32(n)).filter(n => not holders[n + 1..].has(holders[n]))
+}
