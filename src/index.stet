@@ -1,6 +1,8 @@
 // Turns receipts into a list of baskets for each frequent product.
+import parallel
+import ./names { mix }
 import ./receipts { Part, Receipts }
-import ./shelf { Basket, Rack, Shelf }
+import ./shelf { Rack, Shelf }
 import ./thresholds { Positive }
 
 // A frequent product's rank. The best seller is 0, and ties go by name.
@@ -76,7 +78,8 @@ pub fn Index.roots(self) -> List<Product> {
   // A product is skipped only if a later one stands in for it.
   claim every product in 0..@sales.size { result.has(u32(product)) or @has_later_twin(product) }
 
-  var roots = List<Product>(), latest = Map<(u32, Int, Basket), Product>()
+  keys = parallel.filled_by(@sales.size, product => @twin_key(product))
+  var roots = List<Product>(), latest = Map<(u32, u64), Product>()
   for product in reverse 0..@sales.size {
     invariant every at, root in roots {
       root >= product and every earlier in 0..at { roots[earlier] > root }
@@ -85,15 +88,30 @@ pub fn Index.roots(self) -> List<Product> {
     invariant every done in product..@sales.size { roots.has(u32(done)) or @has_later_twin(done) }
     invariant every _, other in latest { product <= other < @sales.size }
 
-    first = @shelves.find_where(shelf => not shelf.baskets_of(product).is_empty())
-      else panic("a frequent product is in some basket")
-    key = (@sales[product], first, @shelves[first].baskets_of(product)[0])
-    has_twin = latest.get(key) is some(other)
+    has_twin = latest.get(keys[product]) is some(other)
       and @shelves.all(shelf => shelf.baskets_of(product) == shelf.baskets_of(other))
     if not has_twin { roots.push(u32(product)) }
-    latest[key] = u32(product)
+    latest[keys[product]] = u32(product)
   }
 
   roots.reverse()
   roots
+}
+
+// Products with the same baskets have the same key, and others hardly ever do. It's their sales,
+// and a hash of their baskets if another product sells as many.
+fn Index.twin_key(self, product: Size) -> (u32, u64) {
+  if @shelves.all(shelf => shelf.baskets_of(product).is_empty()) {
+    panic("a frequent product is in some basket")
+  }
+
+  sold = @sales[product]
+  var hash = u64(sold)
+  if @sales.get(product - 1) == sold or @sales.get(product + 1) == sold {
+    for number, shelf in @shelves {
+      for basket in shelf.baskets_of(product) { hash = mix(hash ^ (u64(number) << 16) ^ basket) }
+    }
+  }
+
+  (sold, hash)
 }
