@@ -80,3 +80,8 @@ test "shops with long receipts agree with a table of every combination" (seed: I
 fn names_in(names: [Text], set: Int) -> List<Text> {
   List.filled_by(names.size, bit => bit).filter(bit => (set >> bit) & 1 == 1).map(bit => names[bit])
 }
+
+test "a branch with over two billion baskets can choose whether to have a sheet" {
+  expect not deserves_a_sheet(4, 1 << 31, 4_000_000_000)
+  expect deserves_a_sheet(40, 1 << 31, 4_000_000_000)
+}
