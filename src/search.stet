@@ -207,10 +207,10 @@ pub fn Branch.child(self, at: Int, edit found: Combinations) -> Branch? {
 
 // A sheet of its own costs as much as dozens of intersections. It pays if there are enough
 // candidates to make that many, and if it leaves out enough rows to make them cheaper.
-fn deserves_a_sheet(candidates: Size, count: u32, rows: Size) -> Bool {
+fn deserves_a_sheet(candidates: Size, count: Size, rows: Size) -> Bool {
   claim never panics
 
-  candidates >= 4 and rows > 512 and (candidates - 3) * (rows - count) > 2 * count + rows / 2
+  candidates >= 4 and rows > 512 and i128(candidates - 3) * (rows - count) > 2 * count + rows / 2
 }
 
 // Estimates the work of making a child, as the number of vectors that are read.
