@@ -45,3 +45,11 @@ test "a pair is found among more products than there are tags" {
   index = samples.index_of(lines, 1, batch_lines: 30_000)
   expect likely_partners(index, [u32(count + 1)])[0].1.has(u32(count))
 }
+
+test "a few receipts with the whole catalog don't make every pair likely" {
+  set_time_limit(120s)
+  catalog = List.filled_by(1000, n => "{n}")
+  lines = catalog.repeat(40) + List.filled(20, catalog.join(","))
+  index = samples.index_of(lines, 40, batch_lines: 4000)
+  expect likely_partners(index, all_roots(index)).sum(((_, partners)) => partners.size) == 0
+}
