@@ -5,6 +5,7 @@
 // count has above that is kept. The allowances and what was kept add up to at least the true count,
 // so no frequent pair is missed. This is lossy counting.
 import parallel
+import system
 import cpu/simd512
 import ./index { Index, Product, is_ascending }
 import ./shelf { Basket, Shelf, has_each_once, is_among, together }
@@ -20,6 +21,11 @@ const least_per_span = 8
 // The spans' sums are kept in this many parts, and each span's roots make this many tasks.
 const parts = 16
 const tasks_per_span = 16
+
+// A part has room for a pair for this many purchases. Past that, the parts would take more memory
+// than one span of all the shelves does.
+const purchases_per_pair = 64
+const least_room = 1 << 18
 
 // How many baskets ahead to fetch their contents.
 const prefetch_distance = 12
@@ -48,7 +54,9 @@ pub fn likely_partners(index: Index, roots: [Product]) -> List<(Product, List<Pr
 
   spans = spans_of(index)
   allowed = spans.sum(span => span.allowance)
-  sums = excesses(roots, spans)
+
+  // A lone span keeps only the frequent pairs, which are all needed.
+  sums = excesses(roots, spans, if spans.size == 1 { system.no_limit } else { room_for(index) })
   var partners = List.filled(index.sales.size, List<Product>())
   for (root, tag), excess in sums {
     invariant every each in roots {
@@ -85,6 +93,10 @@ fn add_tagged(root: Product, tag: Tag, edit partners: List<Product>) {
   for partner in staple_count + Int(tag)..root by tag_count { partners.push(u32(partner)) }
 }
 
+fn room_for(index: Index) -> Size {
+  max(least_room, index.sales.sum(sold => Int(sold)) / purchases_per_pair)
+}
+
 data Span { shelves: [Shelf], allowance: Size }
 
 // The allowances add up to less than `min_count`, so a frequent pair is above one of them. They're
@@ -117,9 +129,12 @@ fn allowance_for(baskets: Size, all_baskets: Size, min_count: Positive) -> Size 
 }
 
 // Adds up what each root and tag have above the allowances.
-fn excesses(roots: [Product], spans: [Span]) -> Map<Pair, Int> {
+fn excesses(roots: [Product], spans: [Span], room: Size) -> Map<Pair, Int> {
   proved require is_ascending(roots)
   claim has_excesses(result, roots, spans)
+
+  // However long some receipts are, their pairs can't fill the memory.
+  claim result.size <= parts * room
 
   if roots.is_empty() { return Map() }
   chunks = spans.chunks(spans.size.ceil_div(parts)).list()
