@@ -4,6 +4,9 @@
 // product's pairs are counted for one span at a time. Each span has an allowance, and only what a
 // count has above that is kept. The allowances and what was kept add up to at least the true count,
 // so no frequent pair is missed. This is lossy counting.
+//
+// A few very long receipts in one span can put nearly every pair above its allowance. So there's
+// only room for so many pairs, and if that runs out, it starts again with longer spans.
 import parallel
 import system
 import cpu/simd512
@@ -17,6 +20,9 @@ part proofs/lossy
 
 // A span is long enough that a pair which is just frequent should be on this many of its receipts.
 const least_per_span = 8
+
+// How many times longer the spans get when the room runs out.
+const span_growth = 4
 
 // The spans' sums are kept in this many parts, and each span's roots make this many tasks.
 const parts = 16
@@ -42,21 +48,50 @@ const lanes = 32
 
 // Returns each root with the products that it may be frequent with, in ascending order. The roots
 // come after the staples.
-pub fn likely_partners(index: Index, roots: [Product]) -> List<(Product, List<Product>)> {
+pub fn likely_partners(
+  index: Index,
+  roots: [Product],
+  room: Size? = none,
+) -> List<(Product, List<Product>)> {
   proved require is_ascending(roots)
+  claim misses_no_frequent_pair(result, index, roots)
 
-  // No frequent pair is missed.
-  claim every root in roots {
+  var length = first_length(index)
+  loop {
+    spans = spans_of(index, length)
+
+    // A lone span keeps only the frequent pairs, which are all needed.
+    limit = if spans.size == 1 { system.no_limit } else { room else room_for(index) }
+    if excesses(roots, spans, limit) is some(sums) {
+      return partners_from(sums, index, roots, spans)
+    }
+
+    length *= span_growth
+  }
+}
+
+spec fn misses_no_frequent_pair(
+  found: [(Product, List<Product>)],
+  index: Index,
+  roots: [Product],
+) -> Bool {
+  every root in roots {
     every other in staple_count..Int(root) {
-      if index.is_frequent_pair(root, other) { lists_pair(result, root, other) }
+      if index.is_frequent_pair(root, other) { lists_pair(found, root, other) }
     }
   }
+}
 
-  spans = spans_of(index)
+fn partners_from(
+  sums: Map<Pair, Int>,
+  index: Index,
+  roots: [Product],
+  spans: [Span],
+) -> List<(Product, List<Product>)> {
+  proved require are_spans_of(spans, index), has_excesses(sums, roots, spans)
+  claim misses_no_frequent_pair(result, index, roots)
+
   allowed = spans.sum(span => span.allowance)
-
-  // A lone span keeps only the frequent pairs, which are all needed.
-  sums = excesses(roots, spans, if spans.size == 1 { system.no_limit } else { room_for(index) })
   var partners = List.filled(index.sales.size, List<Product>())
   for (root, tag), excess in sums {
     invariant every each in roots {
@@ -93,20 +128,28 @@ fn add_tagged(root: Product, tag: Tag, edit partners: List<Product>) {
   for partner in staple_count + Int(tag)..root by tag_count { partners.push(u32(partner)) }
 }
 
+fn first_length(index: Index) -> Int {
+  (least_per_span * index.shelves.size).ceil_div(index.min_count)
+}
+
 fn room_for(index: Index) -> Size {
   max(least_room, index.sales.sum(sold => Int(sold)) / purchases_per_pair)
 }
 
 data Span { shelves: [Shelf], allowance: Size }
 
-// The allowances add up to less than `min_count`, so a frequent pair is above one of them. They're
-// well below it, or chance would carry many rare pairs over, unless one span counts them exactly.
-fn spans_of(index: Index) -> List<Span> {
-  claim identical(result.flat_map(span => span.shelves), index.shelves)
-  claim result.sum(span => span.allowance) < index.min_count
+// The allowances add up to less than `min_count`, so a frequent pair is above one of them.
+spec fn are_spans_of(spans: [Span], index: Index) -> Bool {
+  identical(spans.flat_map(span => span.shelves), index.shelves)
+    and spans.sum(span => span.allowance) < index.min_count
+}
+
+// Each has up to `length` shelves. The allowances add up to well below `min_count`, or chance would
+// carry many rare pairs over, unless one span counts them exactly.
+fn spans_of(index: Index, length: Int) -> List<Span> {
+  claim are_spans_of(result, index)
 
   baskets = index.shelves.sum(shelf => shelf.size)
-  length = (least_per_span * index.shelves.size).ceil_div(index.min_count)
   if length >= index.shelves.size {
     return [Span { shelves: index.shelves, allowance: index.min_count - 1 }]
   }
@@ -128,28 +171,31 @@ fn allowance_for(baskets: Size, all_baskets: Size, min_count: Positive) -> Size 
   Int(share * 3 / 4)
 }
 
-// Adds up what each root and tag have above the allowances.
-fn excesses(roots: [Product], spans: [Span], room: Size) -> Map<Pair, Int> {
+// Adds up what each root and tag have above the allowances. Returns none if a part needs more than
+// `room` pairs, or a task more than its share of that.
+fn excesses(roots: [Product], spans: [Span], room: Size) -> Map<Pair, Int>? {
   proved require is_ascending(roots)
-  claim has_excesses(result, roots, spans)
+  claim if result is some(kept) { has_excesses(kept, roots, spans) }
 
   // However long some receipts are, their pairs can't fill the memory.
-  claim result.size <= parts * room
+  claim if result is some(kept) { kept.size <= parts * room }
 
-  if roots.is_empty() { return Map() }
+  if roots.is_empty() { return Map<Pair, Int>() }
   chunks = spans.chunks(spans.size.ceil_div(parts)).list()
-  maps = parallel.filled_by(chunks.size, part => excesses_in_turn(roots, chunks[part]))
+  maps = parallel.filled_by(chunks.size, part => excesses_in_turn(roots, chunks[part], room))
   var sums = Map<Pair, Int>()
   for part, more in maps {
     invariant has_excesses(sums, roots, chunks[..part].flat_map(chunk => chunk))
+    invariant sums.size <= part * room
 
-    add_sums(more, edit sums)
+    add_sums(try more, edit sums)
   }
 
   sums
 }
 
 fn add_sums(more: Map<Pair, Int>, edit sums: Map<Pair, Int>) {
+  claim sums.size <= old sums.size + more.size
   claim every pair: Pair {
     (sums.get(pair) else 0) == ((old sums).get(pair) else 0) + (more.get(pair) else 0)
   }
@@ -157,9 +203,9 @@ fn add_sums(more: Map<Pair, Int>, edit sums: Map<Pair, Int>) {
   for pair, excess in more { sums.get_or_insert(pair, 0) += excess }
 }
 
-fn excesses_in_turn(roots: [Product], spans: [Span]) -> Map<Pair, Int> {
+fn excesses_in_turn(roots: [Product], spans: [Span], room: Size) -> Map<Pair, Int>? {
   proved require is_ascending(roots)
-  claim has_excesses(result, roots, spans)
+  claim if result is some(kept) { has_excesses(kept, roots, spans) and kept.size <= room }
 
   end = roots[roots.size - 1] + 1
   tasks = roots.chunks(roots.size.ceil_div(tasks_per_span)).list()
@@ -170,8 +216,14 @@ fn excesses_in_turn(roots: [Product], spans: [Span]) -> Map<Pair, Int> {
 
     refills = parallel.filled_by(span.shelves.size, at => Refill.new(span.shelves[at], end))
     prove are_refills(refills, span.shelves, end)
-    results = parallel.filled_by(tasks.size, task => count_span(span, refills, end, tasks[task]))
-    prove every task, found in results { lists_excesses(found, tasks[task], span) }
+    results = parallel.filled_by(tasks.size, task => {
+      count_span(span, refills, end, tasks[task], room / tasks.size)
+    })
+
+    prove every task, each in results {
+      if each is some(found) { lists_excesses(found, tasks[task], span) }
+    }
+
     spec earlier = sums
     for task, found in results {
       invariant every pair: Pair { (sums.get(pair) else 0) >= (earlier.get(pair) else 0) }
@@ -182,8 +234,10 @@ fn excesses_in_turn(roots: [Product], spans: [Span]) -> Map<Pair, Int> {
         }
       }
 
-      add_found(found, edit sums)
+      add_found(try found, edit sums)
     }
+
+    if sums.size > room { return none }
   }
 
   sums
@@ -198,12 +252,18 @@ fn add_found(found: [(Pair, Size)], edit sums: Map<Pair, Int>) {
   for (pair, excess) in found { sums.get_or_insert(pair, 0) += excess }
 }
 
-// Returns the pairs that are above the span's allowance, and by how much. The refills have the
-// products up to `end`.
-fn count_span(span: Span, refills: [Refill], end: Int, roots: [Product]) -> List<(Pair, Size)> {
+// Returns the pairs that are above the span's allowance, and by how much, or none if there are
+// more than `room`. The refills have the products up to `end`.
+fn count_span(
+  span: Span,
+  refills: [Refill],
+  end: Int,
+  roots: [Product],
+  room: Size,
+) -> List<(Pair, Size)>? {
   require every root in roots { root < end }
   proved require are_refills(refills, span.shelves, end)
-  claim lists_excesses(result, roots, span)
+  claim if result is some(kept) { lists_excesses(kept, roots, span) and kept.size <= room }
 
   var found = List<(Pair, Size)>(), counts = List.filled(tag_count, u32(0))
   var met = List<Tag>(), above = List<Tag>()
@@ -214,6 +274,7 @@ fn count_span(span: Span, refills: [Refill], end: Int, roots: [Product]) -> List
     size = gather(span.shelves, refills, end, root, edit met)
     tags = met[..size]
     count_tags(tags, span.allowance, edit counts, edit above)
+    if found.size + above.size > room { return none }
     spec earlier = found
     for at, tag in above {
       invariant every before in 0..at {

@@ -4,11 +4,14 @@ fn all_roots(index: Index) -> List<Product> {
   List.filled_by(index.names.size, n => u32(n)).filter(product => product > staple_count)
 }
 
-test "no frequent pair is missed, in one span or in many" (seed: Int) {
+test "no frequent pair is missed, in one span or in many, however little room there is" (
+  seed: Int,
+) {
+  room: Size? = each(none, 0, 400)
   lines = samples.long_tail_lines(seed, 300, 200)
   min_count = [1, 3, 9, 12, 20][seed.floor_mod(5)]
   index = samples.index_of(lines, min_count, batch_lines: 25)
-  partners = Map.of_pairs(likely_partners(index, all_roots(index)))
+  partners = Map.of_pairs(likely_partners(index, all_roots(index), room))
   frequent = samples.pair_counts(samples.baskets_in(index, lines))
     .filter_map((pair, count) => if count >= min_count and pair.1 >= staple_count {
       pair
@@ -21,7 +24,8 @@ test "no frequent pair is missed, in one span or in many" (seed: Int) {
     expect list == Set.of(list).keys().sorted() and list.all(partner => partner < product)
   }
 
-  if spans_of(index).size == 1 {
+  // One span is exact. With no room, it comes to that if any pair is above an allowance.
+  if spans_of(index, first_length(index)).size == 1 or room == 0 {
     expect partners.values().sum(list => list.size) == frequent.size
   }
 }
@@ -35,7 +39,8 @@ test "a pair is found whether it's spread evenly or all in one span" {
   })
 
   index = samples.index_of(lines, 32, batch_lines: 12)
-  expect spans_of(index).size == 4 and likely_partners(index, [301]) == [(301, [300])]
+  expect spans_of(index, first_length(index)).size == 4
+    and likely_partners(index, [301]) == [(301, [300])]
 }
 
 test "a pair is found among more products than there are tags" {
