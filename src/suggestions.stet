@@ -112,6 +112,14 @@ pub fn strongest(
     each.evidence.is_convincing(index.receipt_count, min_confidence)
   }
 
+  // None is padded, and none of the strongest is lost.
+  spec rules = Judge { index, combinations, lookup: Lookup.new(combinations), min_confidence }
+  spec all = rules.all(0, combinations.size(), index.names.size)
+  claim every each in result { all.has(each) }
+  claim if top > 0 {
+    every level: Evidence { reaching(result, level) == min(reaching(all, level), top) }
+  }
+
   if top == 0 { return [] }
   judge = Judge { index, combinations, lookup: Lookup.new(combinations), min_confidence }
   judge.strongest(top, chunk_size)
