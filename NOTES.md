@@ -1,10 +1,12 @@
 # Notes
 
 ## Open questions about the spec
-- **What does a file of receipts look like?** The spec doesn't say. Here it's a line for each receipt, with commas between products, and an optional quantity as in `milk*2`.
+- **What does a file of receipts look like?** The spec doesn't say. Here it's a line for each receipt, with commas between products, and an optional quantity as in `milk*2`. A decimal comma isn't noticed: `cheese*0,75` is cheese and a product called `75`. Refusing that would also refuse a product code after a quantity.
 - **Does a refund or a voided line count?** The spec says "whatever the quantities", so `milk*-1` and `milk*0` both put milk on the receipt.
 - **Is one product a combination?** Here it is, so that nothing frequent is left out.
 - **What makes a suggestion strong?** Here it's lift: how many times more often the products sell together than chance would have them.
+- **Should a suggestion name as few products as it can?** Here it names all of a listed combination. So if every receipt has a bag, it's `bag, chips -> salsa` and never `chips -> salsa`. And if beer always has a deposit, `beer, chips, deposit -> salsa` may follow `chips -> salsa` and add nothing. Dropping the products that make no difference would change which suggestions are printed.
+- **Should a file that changes while it's read be refused?** Here only one that becomes shorter is. One that's overwritten in place gives counts from a mix of both versions, and one that's still being written may end in half a line. Refusing any change would rule out both, and also any run on a file that's being added to.
 
 ## Rules that must always hold
 1. A receipt counts once toward a combination, however many of each product it has.

@@ -46,7 +46,7 @@ Butter isn't listed by itself, because a larger combination is on exactly the sa
 
 A suggestion is one product of a listed combination, given the others, and needs a lift above 1. So that `chips -> salsa` isn't followed by `milk, chips -> salsa`, it also needs 1.1 times the confidence that it has in any listed combination with one given product fewer.
 
-It exits with 1 for a bad receipt, 2 for a bad option or input that can't be read, and 3 if the report can't be written.
+It exits with 1 for a bad receipt, 2 for a bad option or input that can't be read, and 3 if the report can't be written. A closed pipe, as after `| head`, ends it quietly with 141.
 
 ## Speed
 These times are for files of 100 million receipts from slow/make_receipts.stet, with a billion purchases of 40,000 products. They were in the page cache. The machine had four Intel Xeon cores with AVX-512, and was shared, so at its busiest everything took up to twice as long.
@@ -62,7 +62,9 @@ These times are for files of 100 million receipts from slow/make_receipts.stet, 
 
 A file is quicker than a pipe, which takes 10 s and 3.2 GB for the first row. Names of over 15 bytes take longer to read, and a processor with only AVX2 takes about half as long again.
 
-The frequent products' baskets, their frequent pairs and the combinations are all held in memory, and a lower support can make very many more of the last two.
+The frequent products' baskets, their frequent pairs and the combinations are all held in memory, and a lower support can make very many more of the last two. Two kinds of input cost far more than their size suggests:
+- Every distinct name takes 130 to 190 bytes, however rare it is, so leave receipt numbers out of the file.
+- A frequent combination of thousands of products has millions of frequent pairs. If those products also sell apart, the time goes up with the cube of their number: 5,000 take 23 s and 1 GB. So keep the support above the number of stocktakes among the receipts.
 
 ## How it works
 | In src/ | What it does |
@@ -88,8 +90,8 @@ The stages below are proved for every input, on the calls that return. Nothing j
 |-|-|-|
 | Reading | At any number of threads, a large file's stretches cover it once. Each gives its parser just the lines that start in it, or else fails. Together those are the whole text, without a byte-order mark. This supposes that the file doesn't change | Handing out the stretches and joining their batches, the sample, pipes and small files |
 | Parsing | A token that can be remembered shares its key, or its entry in the memo, with no other. A slot answers only to the key that it was made for | Finding the tokens, filling and searching the tables, the format and the numbering of names |
-| Listing | Given the parsed purchases, a listed product's baskets are just the receipts that have it, each once whatever the repeats, and its sales go up by that many. Shelves keep those lists, and no shelf can have a receipt twice for a product | Adding up the batches' sales, ranking the products, and skipping one whose baskets are another's |
-| Pairs | Given the shelves, no frequent pair with a better seller is missed for any product that's searched, by the sieve or by the lossy counts. Counts with the 128 best sellers are exact, so their byte sums never wrap | That most rare pairs are ruled out here, and the rest once they're counted |
+| Listing | Given the parsed purchases, a listed product's baskets are just the receipts that have it, each once whatever the repeats, and its sales go up by that many. Shelves keep those lists, and no shelf can have a receipt twice for a product. The search skips a product only if a later one has just the same baskets | Adding up the batches' sales, ranking the products, and that a bundle is searched only once |
+| Pairs | Given the shelves, no frequent pair with a better seller is missed for any product that's searched, by the sieve or by the lossy counts. Counts with the 128 best sellers are exact, so their byte sums never wrap. The lossy counts return no more pairs than they're given room for | The choice of that room, that starting again with longer spans comes to an end, and that most rare pairs are ruled out here, and the rest once they're counted |
 | Bitmaps | An aisle's marks match its shelf. A grid's bitmaps, counts and cut-down copies match its rows. The count of what two bitmaps share is exact, so the packed sums never wrap | Making a root's grid from the marks |
 | Search | A product joins a combination at once only if their counts are equal. A child is dropped only if an earlier candidate has the same count with it, or a column that was passed over is in all of its rows | That each branch has the right candidates, columns and counts, that every closed combination is reached and no other is kept, and sharing the jobs among threads |
 | Order | The report has just those of the found combinations that no other extends with worse sellers at the same count, each once and in order. One that's dropped has such a larger one in the report. The order of finding makes no difference | The printed text |

@@ -35,6 +35,12 @@ expect_text err 'no such file or folder'
 expect_exit 0 "$PROGRAM" --help
 expect_text out usage
 
+# This report is far more than a pipe holds.
+seq 100000 > many
+{ "$PROGRAM" many -s 1 2> err || echo $? > code; } | head -n 1 > out
+expect_text code 141
+cmp err /dev/null
+
 if [ -w /dev/full ]; then
   expect_exit 3 sh -c '"$PROGRAM" in > /dev/full'
   expect_text err 'the report is incomplete'
