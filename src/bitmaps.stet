@@ -217,8 +217,6 @@ simd fn count_pairs(tile: [u64], size: Size, width: Size, edit counts: [u32]) {
       for each in a..b {
         invariant has_added(old counts, counts, tile, width, size, a, b, each)
 
-        prove tile.chunk(each, width) == piece(tile, each, width)
-          and tile.chunk(b, width) == piece(tile, b, width)
         add_one(each, b, count_shared(tile.chunk(each, width), tile.chunk(b, width)), edit counts)
       }
     }

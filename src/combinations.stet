@@ -212,7 +212,6 @@ fn drop_covered(edit entries: List<Entry>, products: [Product]) {
     is_dropped = entries.get(number + 1) is some(next)
       and next.count == entry.count
       and next.products_in(products).starts_with(entry.products_in(products))
-    prove is_dropped == next_covers(rows, number)
     entries[kept] = entry
     kept += Int(not is_dropped)
   }

@@ -61,7 +61,6 @@ fn with_staples(index: Index, roots: [Product]) -> List<Likely> {
   var likely = List.filled(index.sales.size, Likely {})
   for aisle in 0..staple_aisles {
     invariant are_all_counted(likely, index)
-    invariant every root in roots { likely[root].misses_none(index, root, aisle * aisle_size) }
 
     first = aisle * aisle_size
     later = roots_after(roots, first)

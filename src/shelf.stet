@@ -183,6 +183,8 @@ pub fn Rack.into_shelves(take self, wanted: [u32?]) -> List<Shelf> {
 
     // The deliveries that are still to be read haven't been overwritten.
     invariant every later in number..deliveries.size { start <= deliveries[later].start }
+
+    // Those that are done lie before `start`.
     invariant every done, bounds in all_bounds {
       are_kept(listings[done], wanted, bounds, lists[..start], 0)
     }

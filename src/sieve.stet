@@ -191,6 +191,8 @@ simd fn count_shelf(shelf: Shelf, roots: [Product], deal: Int, edit table: [Coun
   var marks = List.filled(shelf.size, u64(0)), product = staple_count
   for at, root in roots {
     invariant are_marked(marks, shelf, product, deal)
+
+    // Each root that's done has had this shelf's pairs added to its groups.
     invariant every row, each in roots {
       every other in staple_count..Int(each) {
         cell(table, row, group_of(other, deal))

@@ -11,6 +11,7 @@ pub proof fn the_order_of_finding_leaves_no_trace(
   require is_report_of(report, found), is_report_of(other_report, other_found)
   claim report == other_report
 
+  // The same rows have only one strict order.
   same_members_sorted(report, other_report, (a, b) => a.precedes(b))
 }
 
