@@ -91,7 +91,7 @@ The stages below are proved for every input, on the calls that return. Nothing j
 | Reading | At any number of threads, a large file's stretches cover it once. Each gives its parser just the lines that start in it, or else fails. Together those are the whole text, without a byte-order mark. This supposes that the file doesn't change | Handing out the stretches and joining their batches, the sample, pipes and small files |
 | Parsing | A token that can be remembered shares its key, or its entry in the memo, with no other. A slot answers only to the key that it was made for | Finding the tokens, filling and searching the tables, the format and the numbering of names |
 | Listing | Given the parsed purchases, a listed product's baskets are just the receipts that have it, each once whatever the repeats, and its sales go up by that many. Shelves keep those lists, and no shelf can have a receipt twice for a product. The search skips a product only if a later one has just the same baskets | Adding up the batches' sales, ranking the products, and that a bundle is searched only once |
-| Pairs | Given the shelves, no frequent pair with a better seller is missed for any product that's searched, by the sieve or by the lossy counts. Counts with the 128 best sellers are exact, so their byte sums never wrap. The lossy counts return no more pairs than they're given room for | The choice of that room, that starting again with longer spans comes to an end, and that most rare pairs are ruled out here, and the rest once they're counted |
+| Pairs | Given the shelves, no frequent pair with a better seller is missed for any product that's searched, by the sieve or by the lossy counts. Counts with the 128 best sellers are exact, so their byte sums never wrap. Each of the lossy counts' 16 parts hands back no more pairs than it has room for | The choice of that room, which has no limit when one span counts exactly, that starting again with longer spans comes to an end, and that most rare pairs are ruled out here, and the rest once they're counted |
 | Bitmaps | An aisle's marks match its shelf. A grid's bitmaps, counts and cut-down copies match its rows. The count of what two bitmaps share is exact, so the packed sums never wrap | Making a root's grid from the marks |
 | Search | A product joins a combination at once only if their counts are equal. A child is dropped only if an earlier candidate has the same count with it, or a column that was passed over is in all of its rows | That each branch has the right candidates, columns and counts, that every closed combination is reached and no other is kept, and sharing the jobs among threads |
 | Order | The report has just those of the found combinations that no other extends with worse sellers at the same count, each once and in order. One that's dropped has such a larger one in the report. The order of finding makes no difference | The printed text |
