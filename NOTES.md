@@ -1,12 +1,7 @@
 # Notes
 
 ## Open questions about the spec
-- **What does a file of receipts look like?** The spec doesn't say. Here it's a line for each receipt, with commas between products, and an optional quantity as in `milk*2`. A decimal comma isn't noticed: `cheese*0,75` is cheese and a product called `75`. Refusing that would also refuse a product code after a quantity.
-- **Does a refund or a voided line count?** The spec says "whatever the quantities", so `milk*-1` and `milk*0` both put milk on the receipt.
-- **Is one product a combination?** Here it is, so that nothing frequent is left out.
-- **What makes a suggestion strong?** Here it's lift: how many times more often the products sell together than chance would have them.
-- **Should a suggestion name as few products as it can?** Here it names all of a listed combination. So if every receipt has a bag, it's `bag, chips -> salsa` and never `chips -> salsa`. And if beer always has a deposit, `beer, chips, deposit -> salsa` may follow `chips -> salsa` and add nothing. Dropping the products that make no difference would change which suggestions are printed.
-- **Should a file that changes while it's read be refused?** Here only one that becomes shorter is. One that's overwritten in place gives counts from a mix of both versions, and one that's still being written may end in half a line. Refusing any change would rule out both, and also any run on a file that's being added to.
+None.
 
 ## Rules that must always hold
 1. A receipt counts once toward a combination, however many of each product it has.
@@ -17,15 +12,21 @@
 6. Receipts that can't all be read give an error, and never a report on part of them.
 
 ## Other rules
+- A receipt is a line, with commas between its products, and an optional quantity as in `milk*2`.
+- A comma always ends a field, so `cheese*0,75` is cheese and a product called `75`.
+- Refunds and zero quantities count, so `milk*-1` and `milk*0` both put milk on the receipt.
 - A line with no products isn't a receipt. Empty fields, blanks around a name, CR LF and a byte-order mark at the start of the input are ignored.
 - Names are compared byte for byte, so `Tea` and `tea` differ.
 - A name is refused if it isn't UTF-8, starts with `"`, or has a control character, a direction mark or a byte-order mark in it. There's no way to put a comma in one.
 - What follows a field's last `*` has to be a number, such as 2, 0.75 or -1. So a name with a star needs a quantity, as in `5* brandy*1`.
 - Only the first bad line is reported.
+- A file that's added to or overwritten during a run isn't refused, so its counts may be from a mix of versions, or from half a line.
 - A large file may be read twice, if a sample of it missed a frequent product. What's added to a file meanwhile is left out, and one that becomes shorter gives an error.
 - More than 4,294,967,295 receipts are refused, since baskets are numbered in 32 bits.
 - A percentage has at most 8 decimals. A share of the receipts is rounded up, to at least one receipt.
+- One product is a combination.
 - A combination's products are listed best seller first, with ties by name. Combinations are listed commonest first, with ties by their products in that order.
-- Suggestions of equal lift keep the order of their combinations, and then of their suggested products.
+- A suggestion names all of its listed combination, so that a buyer can find it in the list. With a bag on every receipt, it's `bag, chips -> salsa`.
+- A suggestion's strength is its lift. Suggestions of equal lift keep the order of their combinations, and then of their suggested products.
 - Lift and confidence are printed rounded down, so 100.00% means every time.
 - `--threads` can only lower the number of threads.

@@ -37,6 +37,10 @@ Butter isn't listed by itself, because a larger combination is on exactly the sa
 ## Using it
 `together [OPTIONS] [FILE]` reads the file, or standard input. Each line is a receipt, with commas between its products, which are names or codes. A product may be repeated or have a quantity after a `*`, and still counts once.
 
+**Quantities need a decimal point,** as in `cheese*0.75`. A comma always ends a field, so `cheese*0,75` is read as cheese and a product called `75`.
+
+**Only trust the counts for a finished file that's left alone until the run ends.** One that's added to or overwritten meanwhile isn't refused.
+
 | Option | Default | Meaning |
 |-|-|-|
 | `-s`, `--min-support` | `0.1%` | How many receipts make a combination frequent: a number such as `500`, or a share of them all |

@@ -25,6 +25,7 @@ test receipts_in {
   " rye bread ,\tcafé \r\n"           => ["rye bread+café"]
   "\n , ,\r\ntea,,jam,\n\n"           => ["tea+jam"]
   "tea*2,jam * 0.75,ham*-1,egg*0\r\n" => ["tea+jam+ham+egg"]
+  "cheese*0,75"                       => ["cheese+75"]
   "tea,jam,tea*3, tea\ntea\n"         => ["tea+jam", "tea"]
   "5* brandy*1,12\" pizza,Tea,tea"    => ["5* brandy+12\" pizza+Tea+tea"]
 }
