@@ -55,15 +55,16 @@ pub fn suggestions(receipts: [Receipt], min_count: Int, min_percent: Int) -> Lis
   printed = combinations(receipts, min_count).map(((names, _)) => names)
   var found = List<Suggestion>()
   for names in printed {
+    smaller = printed.filter(fewer => 2 <= fewer.size < names.size and fewer.all(n => names.has(n)))
     for name in names {
       given = without(names, name)
       (with_given, with_name) = (count(receipts, given), count(receipts, [name]))
       both = count(receipts, names)
       beats_chance = both * count(receipts, []) > with_given * with_name
-      is_padded = given.size > 1 and given.any(extra => {
-        printed.has(without(names, extra))
-          and 10 * both * count(receipts, without(given, extra))
-            < 11 * count(receipts, without(names, extra)) * with_given
+      is_padded = smaller.any(fewer => {
+        fewer.has(name)
+          and 10 * both * count(receipts, without(fewer, name))
+            < 11 * count(receipts, fewer) * with_given
       })
 
       if beats_chance and 100 * both >= min_percent * with_given and not is_padded {

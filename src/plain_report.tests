@@ -73,18 +73,22 @@ fn Shop.combinations(self, min_count: Int) -> List<(List<Int>, Int)> {
 }
 
 fn Shop.suggestions(self, combinations: [(List<Int>, Int)], min_percent: Int) -> List<Suggestion> {
-  printed = Map.of_pairs(combinations)
+  var ending_with = List.filled(@names.size, List<List<Int>>())
+  for (products, _) in combinations { ending_with[products[products.size - 1]].push(products) }
+
   var found = List<Suggestion>()
   for (products, both) in combinations {
     if products.size < 2 { continue }
-    extras = products.filter(extra => products.size > 2 and printed.has(without(products, extra)))
+    smaller = products
+      .flat_map(last => ending_with[last].filter(fewer => fewer.all(each => products.has(each))))
+      .filter(fewer => 2 <= fewer.size < products.size)
     for product in products {
       given = without(products, product)
       (with_given, with_product) = (@count(given), @count([product]))
       beats_chance = both * @total > with_given * with_product
-      is_padded = without(extras, product).any(extra => {
-        10 * both * @count(without(given, extra))
-          < 11 * @count(without(products, extra)) * with_given
+      is_padded = smaller.any(fewer => {
+        fewer.has(product)
+          and 10 * both * @count(without(fewer, product)) < 11 * @count(fewer) * with_given
       })
 
       if beats_chance and 100 * both >= min_percent * with_given and not is_padded {

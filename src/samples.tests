@@ -29,6 +29,23 @@ pub fn random_lines(seed: Int, count: Size) -> List<Text> {
   baskets.map(basket => basket.join(","))
 }
 
+// Makes receipts for a shop that sells a to e, and whose till adds up to three lines of its own.
+// Each comes with every receipt, as a bag does, or with one product, as a deposit does, or with
+// two, as an offer does.
+pub fn till_lines(seed: Int, count: Size) -> List<Text> {
+  names: List<Text> = ["a", "b", "c", "d", "e"]
+  var rng = random.new(seed)
+  var baskets = List.filled_by(count, _ => rng.sample(names, rng.between(1, 5)))
+  for extra in 0..rng.between(1, 3) {
+    causes = rng.sample(names, rng.below(3))
+    for edit basket in baskets {
+      if causes.all(name => basket.has(name)) { basket.push("{extra}") }
+    }
+  }
+
+  baskets.map(basket => basket.join(","))
+}
+
 // Makes receipts for a shop where nearly everyone buys one product, and nearly everyone else buys
 // two. So the search's bitmaps are sparse at its first two levels.
 pub fn sparse_lines(seed: Int) -> List<Text> {

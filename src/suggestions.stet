@@ -56,12 +56,17 @@ spec fn Judge.evidence_in(self, products: [Product], both: u32, product: Product
   if 1 <= both <= min(given, suggested) { Evidence { given, suggested, both } } else { none }
 }
 
-// Some product could be left out, and the suggestion would be about as good.
+// A smaller listed combination inside this one suggests the product about as well.
 spec fn Judge.has_padding(self, products: [Product], product: Product, evidence: Evidence) -> Bool {
-  any extra in products {
-    fewer = without(products, extra)
-    @combinations.count_of(fewer) is some(count) and @does_as_well(fewer, count, product, evidence)
+  any row in @combinations.rows() {
+    is_inside(row.products, products)
+      and @combinations.count_of(row.products) is some(count)
+      and @does_as_well(row.products, count, product, evidence)
   }
+}
+
+spec fn is_inside(fewer: [Product], products: [Product]) -> Bool {
+  fewer.size < products.size and every product in fewer { products.has(product) }
 }
 
 spec fn Judge.does_as_well(
@@ -98,6 +103,16 @@ spec fn is_in_order(suggestions: [Suggestion]) -> Bool {
   }
 }
 
+// The test of `count_of` only rules out a combination that's listed twice, with different counts.
+spec fn is_copy(combinations: Combinations, long: Suggestion, short: Suggestion) -> Bool {
+  long.product == short.product
+    and combinations.rows().get(long.combination) is some(larger)
+    and combinations.rows().get(short.combination) is some(smaller)
+    and is_inside(smaller.products, larger.products)
+    and combinations.count_of(smaller.products) == smaller.count
+    and long.evidence.both * short.evidence.given <= short.evidence.both * long.evidence.given
+}
+
 // Returns the `top` strongest, in order. It has to be given all of the closed frequent
 // combinations.
 pub fn strongest(
@@ -118,6 +133,11 @@ pub fn strongest(
   claim every each in result { all.has(each) }
   claim if top > 0 {
     every level: Evidence { reaching(result, level) == min(reaching(all, level), top) }
+  }
+
+  // A buyer never reads a longer version of a suggestion that comes true no more often.
+  claim every long in result {
+    every short in result { not is_copy(combinations, long, short) }
   }
 
   if top == 0 { return [] }

@@ -29,6 +29,13 @@ test "the suggestions are the model's, strongest first" (seed: Int, top: u8) {
   expect suggest(lines, min_percent, top, chunk_size: 1000) == all.first_items(top)
 }
 
+test "whatever lines the till adds, the suggestions are the model's" (seed: Int, top: u8) {
+  lines = samples.till_lines(seed, 60)
+  all = suggest(lines, 0, 10_000)
+  expect all.sorted() == model.suggestions(model.receipts_in(lines), 2, 0)
+  expect suggest(lines, 0, top % 16) == all.first_items(top % 16)
+}
+
 test "a staple that makes no difference isn't added to a suggestion" {
   lines: List<Text> = ["chips,salsa", "chips,salsa,milk", "milk", "tea"]
   expect suggest(lines.repeat(2), 0, 10)

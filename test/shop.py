@@ -79,16 +79,21 @@ def suggestions(total, closed, rank, min_percent):
     def confidence(names, name):
         return Fraction(closed[names], counts_without_each(names)[name])
 
-    sizes = {len(names) for names in closed}
+    @functools.lru_cache(1)
+    def inside(names):
+        if 2 ** len(names) > len(closed):
+            return [each for each in closed if len(each) > 1 and each < names]
+        subsets = (itertools.combinations(names, size) for size in range(2, len(names)))
+        return [each for each in map(frozenset, itertools.chain(*subsets)) if each in closed]
+
     found = []
     for names, both in closed.items():
-        simpler = [names - {extra} for extra in names if len(names) > 2 and len(names) - 1 in sizes]
         for name in sorted(names, key=rank.get) if len(names) > 1 else []:
             given, alone = counts_without_each(names)[name], count(containing[name])
             if both * total <= given * alone or 100 * both < min_percent * given:
                 continue
             own = confidence(names, name)
-            others = [confidence(each, name) for each in simpler if each in closed and name in each]
+            others = (confidence(each, name) for each in inside(names) if name in each)
             if all(10 * own >= 11 * other for other in others):
                 found.append((own * total / alone, own, both, names, name))
     return found
