@@ -250,7 +250,7 @@ fn slots_for(combinations: Combinations) -> List<Size> {
 
   slot_count = 1 << (combinations.size() * 3 / 2).bit_width()
   homes = parallel.filled_by(combinations.size(), number => {
-    home_slot(combinations.products_of(number), slot_count)
+    home_slot(hash_all(combinations.products_of(number)), slot_count)
   })
 
   var slots = List<Size>.filled(slot_count, 0)
@@ -293,7 +293,14 @@ pub fn Lookup.has_any_of_size(self, size: Int) -> Bool {
 pub fn Lookup.count_of(self, products: [Product]) -> u32? {
   claim result == @combinations.count_of(products)
 
-  var at = home_slot(products, @slots.size)
+  @count_of_hashed(products, hash_all(products))
+}
+
+pub fn Lookup.count_of_hashed(self, products: [Product], hash: u64) -> u32? {
+  proved require hash == hash_of(products)
+  claim result == @combinations.count_of(products)
+
+  var at = home_slot(hash, @slots.size)
   while @slots[at] != 0 {
     invariant if @combinations.rows().find_where(row => row.products == products) is some(first) {
       leads_to(@slots, at, first)
@@ -311,15 +318,27 @@ inline fn next_slot(at: Int, slot_count: Int) -> Int {
   if at + 1 == slot_count { 0 } else { at + 1 }
 }
 
-fn home_slot(products: [Product], slot_count: Size) -> Int {
-  claim result == home_of(products, slot_count)
+inline fn home_slot(hash: u64, slot_count: Size) -> Int { Int(hash & u64(slot_count - 1)) }
 
-  var hash = u64.max_value()
+// It mustn't be all zeros or all ones, which `mix` leaves as they are.
+pub const empty_hash = u64(0x243f_6a88_85a3_08d3)
+
+pub inline fn hash_with(hash: u64, product: Product) -> u64 { names.mix(hash ^ product) }
+
+pub spec fn hash_of(products: [Product]) -> u64 {
+  last = products.last() else return empty_hash
+  hash_with(hash_of(products[..products.size - 1]), last)
+}
+
+fn hash_all(products: [Product]) -> u64 {
+  claim result == hash_of(products)
+
+  var hash = empty_hash
   for done, product in products {
     invariant hash == hash_of(products[..done])
 
-    hash = names.mix(hash ^ product)
+    hash = hash_with(hash, product)
   }
 
-  Int(hash & u64(slot_count - 1))
+  hash
 }

@@ -121,11 +121,6 @@ proof fn same_rows_have_the_same_report(report: [Row], a: [Row], b: [Row]) {
   claim is_report_of(report, b)
 }
 
-spec fn hash_of(products: [Product]) -> u64 {
-  last = products.last() else return u64.max_value()
-  names.mix(hash_of(products[..products.size - 1]) ^ last)
-}
-
 spec fn home_of(products: [Product], slot_count: Int) -> Int {
   opaque
 
