@@ -10,6 +10,8 @@ None.
 4. The report is the same, byte for byte, at any number of threads.
 5. Every suggestion beats chance, and a weaker one never comes before a stronger one.
 6. Receipts that can't all be read give an error, and never a report on part of them.
+7. No suggestion is printed if a smaller listed combination inside its own suggests the same product about as well, by README.md's test of 1.1 times.
+8. No suggestion that meets every condition is left out for a weaker one, or while there's room for it.
 
 ## Other rules
 - A receipt is a line, with commas between its products, and an optional quantity as in `milk*2`.
@@ -28,5 +30,6 @@ None.
 - A combination's products are listed best seller first, with ties by name. Combinations are listed commonest first, with ties by their products in that order.
 - A suggestion names all of its listed combination, so that a buyer can find it in the list. With a bag on every receipt, it's `bag, chips -> salsa`.
 - A suggestion's strength is its lift. Suggestions of equal lift keep the order of their combinations, and then of their suggested products.
+- The test of 1.1 times compares the exact confidences. A suggestion that fails it takes none of the `--top` places.
 - Lift and confidence are printed rounded down, so 100.00% means every time.
 - `--threads` can only lower the number of threads.

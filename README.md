@@ -48,7 +48,7 @@ Butter isn't listed by itself, because a larger combination is on exactly the sa
 | `-n`, `--top` | `20` | How many suggestions to print, highest lift first |
 | `-j`, `--threads` | one for each core | The most threads to use |
 
-A suggestion is one product of a listed combination, given the others, and needs a lift above 1. So that `chips -> salsa` isn't followed by `milk, chips -> salsa`, it also needs 1.1 times the confidence that it has in any listed combination with one given product fewer.
+A suggestion is one product of a listed combination, given the others, and needs a lift above 1. So that `chips -> salsa` isn't followed by `milk, chips -> salsa`, it also needs at least 1.1 times the confidence that its product has in every smaller listed combination inside its own, however many products smaller. One counts if it has that product and at least one other, whether or not its own suggestion is printed.
 
 It exits with 1 for a bad receipt, 2 for a bad option or input that can't be read, and 3 if the report can't be written. A closed pipe, as after `| head`, ends it quietly with 141.
 

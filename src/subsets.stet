@@ -38,15 +38,18 @@ data Step { at: Size, hash: u64 }
 // subsets come early. It has a stack of its own, since there can be too many products to recurse.
 pub type Walk {
   pub readonly products: [Product],
-  pub readonly chosen: List<Product> = [],
-  hash: u64 = empty_hash,
-  steps: List<Step> = [],
+  pub readonly chosen: List<Product>,
+  hash: u64,
+  steps: List<Step>,
 }
 
 pub fn Walk.new(products: [Product]) -> Walk {
   require every at in 1..products.size { products[at - 1] < products[at] }
 
-  Walk { products }
+  var chosen = List<Product>(), steps = List<Step>()
+  chosen.reserve(products.size)
+  steps.reserve(products.size)
+  Walk { products, chosen, hash: empty_hash, steps }
 }
 
 // Chooses the next subset, or returns false if there are no more.

@@ -4,11 +4,15 @@ import parallel
 import ./combinations { Combinations, Lookup }
 import ./index { Index, Product }
 import ./strength { Evidence }
+import ./subsets { Prefixes, Walk }
 import ./thresholds { Percent, Positive }
 
 part proofs/suggestions
 
 const default_chunk_size = 4096
+
+// Scanning a combination for this many products is quicker than looking up each of its own.
+const few_candidates = 16
 
 // `combination` is a position in the list of combinations.
 pub data Suggestion { combination: Int, product: Product, evidence: Evidence }
@@ -186,12 +190,14 @@ fn Judge.strongest_of(
   claim @stands_for(result, @all(0, @combinations.size(), most_products), floor, top)
 
   size = @combinations.size()
+  prefixes = @prefixes_of_contenders(most_products, floor)
   chunks = parallel.filled_by(size.ceil_div(chunk_size), chunk => {
     @strongest_between(
       chunk * chunk_size,
       min((chunk + 1) * chunk_size, size),
       most_products,
       floor,
+      prefixes,
       top,
     )
   })
@@ -219,12 +225,29 @@ fn Judge.strongest_of(
   best
 }
 
+// A suggestion is only compared with combinations that have its product, so it's enough to know
+// those with a product that may reach the floor. Usually few of them have one.
+fn Judge.prefixes_of_contenders(self, most_products: Int, floor: Evidence?) -> Prefixes {
+  contends = parallel.filled_by(@combinations.size(), at => {
+    products = @combinations.products_of(at)
+    2 <= products.size <= most_products and products.any(product => @may_reach(product, floor))
+  })
+
+  var prefixes = Prefixes.new()
+  for at, is_contender in contends {
+    if is_contender { prefixes.add(@combinations.products_of(at)) }
+  }
+
+  prefixes
+}
+
 fn Judge.strongest_between(
   self,
   first: Size,
   end: Size,
   most_products: Int,
   floor: Evidence?,
+  prefixes: Prefixes,
   top: Size,
 ) -> List<Suggestion> {
   require end <= @combinations.size()
@@ -236,7 +259,7 @@ fn Judge.strongest_between(
     invariant every each in found { @is_convincing(each.evidence) }
 
     if 2 <= @combinations.products_of(at).size <= most_products {
-      @add_suggestions(at, floor, edit found)
+      @add_suggestions(at, floor, prefixes, edit found)
     }
   }
 
@@ -265,29 +288,49 @@ fn keep_strongest(edit suggestions: List<Suggestion>, top: Size) {
   suggestions.shrink_to_fit()
 }
 
-inline fn Judge.add_suggestions(self, at: Size, floor: Evidence?, edit found: List<Suggestion>) {
+inline fn Judge.add_suggestions(
+  self,
+  at: Size,
+  floor: Evidence?,
+  prefixes: Prefixes,
+  edit found: List<Suggestion>,
+) {
   proved require at < @combinations.rows().size
   claim found == old found + above(@all_of(at, @combinations.rows()[at].products), floor)
 
-  (products, count) = (@combinations.products_of(at), @combinations.count(at))
-  var simpler = List<(List<Product>, u32)>(), has_simpler = false
+  products = @combinations.products_of(at)
+  var candidates = @candidates_in(products, @combinations.count(at), floor)
+  if candidates.is_empty() { return }
+  @drop_padded(edit candidates, products, prefixes)
   for done, product in products {
     invariant found == old found + above(@all_of(at, products[..done]), floor)
-    invariant if has_simpler { @are_simpler(simpler, products, products.size) }
 
-    // Lift is highest if the suggestion always comes true.
-    at_best = Evidence { given: count, suggested: @index.sales[product], both: count }
-    proof lift_is_at_most(@evidence_in(products, count, product) else at_best, at_best, floor)
-    if is_below(at_best, floor) { continue }
-    evidence = @evidence(products, count, product)
-    if is_below(evidence, floor) or not @is_convincing(evidence) { continue }
-
-    if not has_simpler { (simpler, has_simpler) = (@simpler_than(products), true) }
-    prove @has_padding(products, product, evidence) == @any_does_as_well(simpler, product, evidence)
-    if not @is_padded(simpler, product, evidence) {
+    if candidates.get(product) is some(evidence) {
       found.push(Suggestion { combination: at, product, evidence })
     }
   }
+}
+
+// Returns the products whose suggestions are convincing and reach the floor.
+inline fn Judge.candidates_in(
+  self,
+  products: [Product],
+  count: u32,
+  floor: Evidence?,
+) -> Map<Product, Evidence> {
+  var candidates = Map<Product, Evidence>()
+  for product in products {
+    if not @may_reach(product, floor) { continue }
+    evidence = @evidence(products, count, product)
+    if not is_below(evidence, floor) and @is_convincing(evidence) { candidates[product] = evidence }
+  }
+
+  candidates
+}
+
+// Lift is highest if the suggestion always comes true.
+inline fn Judge.may_reach(self, product: Product, floor: Evidence?) -> Bool {
+  not is_below(Evidence { given: 1, suggested: @index.sales[product], both: 1 }, floor)
 }
 
 inline fn is_below(evidence: Evidence, floor: Evidence?) -> Bool {
@@ -301,36 +344,39 @@ inline fn Judge.is_convincing(self, evidence: Evidence) -> Bool {
   evidence.is_convincing(@index.receipt_count, @min_confidence)
 }
 
-// Returns the closed combinations that have all but one of these products, with their counts.
-fn Judge.simpler_than(self, products: [Product]) -> List<(List<Product>, u32)> {
-  claim @are_simpler(result, products, products.size)
-
-  var simpler = List<(List<Product>, u32)>()
-  for extra in products {
-    if @count_without(products, extra) is some(count) {
-      simpler.push((others(products, extra), count))
+// Without this, "chips -> salsa" would be followed by a copy for every staple, such as
+// "milk, chips -> salsa".
+fn Judge.drop_padded(
+  self,
+  edit candidates: Map<Product, Evidence>,
+  products: [Product],
+  prefixes: Prefixes,
+) {
+  var walk = Walk.new(products)
+  while not candidates.is_empty() and walk.advance(prefixes) {
+    if 2 <= walk.chosen.size < products.size and walk.count_in(@lookup) is some(count) {
+      @drop_matched(edit candidates, walk.chosen, count)
     }
   }
-
-  simpler
 }
 
-// Without this test, "chips -> salsa" would be followed by a copy for every staple, such as
-// "milk, chips -> salsa".
-fn Judge.is_padded(
-  self,
-  simpler: [(List<Product>, u32)],
-  product: Product,
-  evidence: Evidence,
-) -> Bool {
-  claim result == @any_does_as_well(simpler, product, evidence)
+// Drops the candidates that this smaller combination suggests about as well.
+fn Judge.drop_matched(self, edit candidates: Map<Product, Evidence>, fewer: [Product], count: u32) {
+  // Either side may have thousands of products while the other has two.
+  if candidates.size <= few_candidates {
+    candidates.retain((product, evidence) => {
+      not fewer.has(product) or evidence.improves_on(@evidence(fewer, count, product))
+    })
 
-  for (fewer, count) in simpler {
-    if fewer.size < 2 or not fewer.has(product) { continue }
-    if not evidence.improves_on(@evidence(fewer, count, product)) { return true }
+    return
   }
 
-  false
+  for product in fewer {
+    evidence = candidates.get(product) else continue
+    if not evidence.improves_on(@evidence(fewer, count, product)) {
+      candidates.swap_remove(product)
+    }
+  }
 }
 
 // If the given products aren't closed, a larger combination is on just the same receipts. It lies

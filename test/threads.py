@@ -57,3 +57,19 @@ check(
 # Two receipts have a whole catalog.
 catalog = [str(n) for n in range(20_000)]
 check([",".join(catalog)] * 2 + ["7"], 2, {frozenset(catalog): 2, frozenset(["7"]): 3})
+
+# A hamper has far too many subsets to try, and makes no difference to whether chips sell salsa.
+hamper = catalog[:2000]
+chips, both = ["chips"], ["chips", "salsa"]
+check(
+    [",".join(names) for names in [hamper + both, hamper + chips, both, chips, hamper, ["milk"]]],
+    1,
+    {
+        frozenset(chips): 4,
+        frozenset(hamper): 3,
+        frozenset(hamper + chips): 2,
+        frozenset(both): 2,
+        frozenset(hamper + both): 1,
+        frozenset(["milk"]): 1,
+    },
+)

@@ -4,33 +4,6 @@ spec fn above(suggestions: [Suggestion], floor: Evidence?) -> [Suggestion] {
   suggestions.filter(each => not is_below(each.evidence, floor))
 }
 
-// It has the listed combinations that lack just one of the first `count` products.
-spec fn Judge.are_simpler(
-  self,
-  simpler: [(List<Product>, u32)],
-  products: [Product],
-  count: Int,
-) -> Bool {
-  0 <= count <= products.size
-    and (every each in simpler {
-      @combinations.count_of(each.0) == each.1
-        and any at in 0..count { each.0 == without(products, products[at]) }
-    })
-    and every at in 0..count {
-      fewer = without(products, products[at])
-      @combinations.count_of(fewer) is none or any each in simpler { each.0 == fewer }
-    }
-}
-
-spec fn Judge.any_does_as_well(
-  self,
-  simpler: [(List<Product>, u32)],
-  product: Product,
-  evidence: Evidence,
-) -> Bool {
-  any each in simpler { @does_as_well(each.0, each.1, product, evidence) }
-}
-
 // `kept` are some of `all`, and have the `top` strongest of those that reach the floor.
 spec fn Judge.stands_for(
   self,
@@ -103,13 +76,6 @@ proof fn the_strongest_come_first(sorted: [Suggestion], count: Int, level: Evide
       strength.lift_is_an_order(level, last, each.evidence)
     }
   }
-}
-
-proof fn lift_is_at_most(evidence: Evidence, at_best: Evidence, floor: Evidence?) {
-  require at_best.both == evidence.both,
-    at_best.given == evidence.both,
-    at_best.suggested == evidence.suggested
-  claim if is_below(at_best, floor) { is_below(evidence, floor) }
 }
 
 proof fn lift_can_sort() {
