@@ -3,6 +3,8 @@
 import ./combinations { Lookup, empty_hash, hash_of, hash_with }
 import ./index { Product, is_ascending }
 
+part proofs/subsets
+
 // For the hash of each start of a combination, it has the worst seller that can come next. If two
 // starts share a hash, that only makes a walk longer.
 pub type Prefixes { furthest: Map<u64, Product> }
@@ -20,7 +22,13 @@ pub fn Prefixes.add(edit self, products: [Product]) {
   claim every other: List<Product> { not (old self).has(other) or @has(other) }
 
   var hash = empty_hash
-  for product in products {
+  for done, product in products {
+    invariant hash == hash_of(products[..done])
+    invariant every at in 0..done { @allows(hash_of(products[..at]), products[at]) }
+    invariant every key: u64 {
+      every next: Product { not (old self).allows(key, next) or @allows(key, next) }
+    }
+
     edit furthest = @furthest.get_or_insert(hash, product)
     furthest = max(furthest, product)
     hash = hash_with(hash, product)
@@ -42,9 +50,24 @@ pub type Walk {
   hash: u64,
   steps: List<Step>,
 }
+  claim is_ascending(@products)
+  claim @hash == hash_of(@chosen)
+  claim are_steps_to(@steps, @chosen, @products)
+
+// This subset has yet to be visited.
+pub spec fn Walk.has_ahead(self, subset: [Product]) -> Bool {
+  subset.size > 0
+    and is_subset(subset, @products)
+    and (@chosen.size == 0 or comes_after(subset, @chosen))
+}
+
+pub spec fn is_subset(subset: [Product], products: [Product]) -> Bool {
+  every product in subset { products.has(product) }
+}
 
 pub fn Walk.new(products: [Product]) -> Walk {
   require every at in 1..products.size { products[at - 1] < products[at] }
+  claim result.products == products and result.chosen.is_empty()
 
   var chosen = List<Product>(), steps = List<Step>()
   chosen.reserve(products.size)
@@ -54,21 +77,70 @@ pub fn Walk.new(products: [Product]) -> Walk {
 
 // Chooses the next subset, or returns false if there are no more.
 pub fn Walk.advance(edit self, prefixes: Prefixes) -> Bool {
+  claim @products == old @products and is_subset(@chosen, @products)
+
+  // It skips none of the combinations that were added to the prefixes.
+  claim every subset: List<Product> {
+    if prefixes.has(subset) and (old self).has_ahead(subset) {
+      result and (@chosen == subset or @has_ahead(subset))
+    }
+  }
+
   var next = 0
   if @steps.pop() is some(last) {
     @chosen.truncate(@steps.size)
     (@hash, next) = (last.hash, last.at + 1)
   }
 
+  prove every subset: List<Product> {
+    if prefixes.has(subset) and (old self).has_ahead(subset) {
+      is_reachable(subset, @products, @chosen, next)
+    }
+  } by {
+    if next > 0 {
+      stepping_back(subset, @products, old @chosen, next)
+    } else {
+      starting(subset, @products)
+    }
+  }
+
   while @products.get(next) is some(product) and prefixes.allows(@hash, product) {
+    invariant @products == old @products and 0 <= next <= @products.size
+    invariant @hash == hash_of(@chosen) and are_steps_to(@steps, @chosen, @products)
+    invariant every subset: List<Product> {
+      if prefixes.has(subset) and (old self).has_ahead(subset) {
+        is_reachable(subset, @products, @chosen, next)
+      }
+    }
+
+    prove every subset: List<Product> {
+      if prefixes.has(subset) and (old self).has_ahead(subset) {
+        is_reachable(subset, @products, @chosen + [product], next + 1)
+      }
+    } by {
+      stepping_on(subset, @products, @chosen, next)
+    }
+
     @steps.push(Step { at: next, hash: @hash })
     @chosen.push(product)
     @hash = hash_with(@hash, product)
     next += 1
   }
 
+  prove every subset: List<Product> {
+    if prefixes.has(subset) and (old self).has_ahead(subset) {
+      @chosen == subset or comes_after(subset, @chosen)
+    }
+  } by {
+    stopping(prefixes, subset, @products, @chosen, next)
+  }
+
   not @chosen.is_empty()
 }
 
 // Returns the count of the chosen products, if they're a listed combination.
-pub fn Walk.count_in(self, lookup: Lookup) -> u32? { lookup.count_of_hashed(@chosen, @hash) }
+pub fn Walk.count_in(self, lookup: Lookup) -> u32? {
+  claim result == lookup.combinations.count_of(@chosen)
+
+  lookup.count_of_hashed(@chosen, @hash)
+}
