@@ -4,7 +4,7 @@ import parallel
 import ./combinations { Combinations, Lookup }
 import ./index { Index, Product }
 import ./strength { Evidence }
-import ./subsets { Prefixes, Walk }
+import ./subsets { Prefixes, Walk, is_subset }
 import ./thresholds { Percent, Positive }
 
 part proofs/suggestions
@@ -62,15 +62,23 @@ spec fn Judge.evidence_in(self, products: [Product], both: u32, product: Product
 
 // A smaller listed combination inside this one suggests the product about as well.
 spec fn Judge.has_padding(self, products: [Product], product: Product, evidence: Evidence) -> Bool {
-  any row in @combinations.rows() {
-    is_inside(row.products, products)
-      and @combinations.count_of(row.products) is some(count)
-      and @does_as_well(row.products, count, product, evidence)
-  }
+  any row in @combinations.rows() { @is_rival(row.products, products, product, evidence) }
+}
+
+spec fn Judge.is_rival(
+  self,
+  fewer: [Product],
+  products: [Product],
+  product: Product,
+  evidence: Evidence,
+) -> Bool {
+  is_inside(fewer, products)
+    and @combinations.count_of(fewer) is some(count)
+    and @does_as_well(fewer, count, product, evidence)
 }
 
 spec fn is_inside(fewer: [Product], products: [Product]) -> Bool {
-  fewer.size < products.size and every product in fewer { products.has(product) }
+  fewer.size < products.size and is_subset(fewer, products)
 }
 
 spec fn Judge.does_as_well(
@@ -142,6 +150,8 @@ pub fn strongest(
   // A buyer never reads a longer version of a suggestion that comes true no more often.
   claim every long in result {
     every short in result { not is_copy(combinations, long, short) }
+  } by {
+    rules.none_is_a_copy(long, short)
   }
 
   if top == 0 { return [] }
@@ -228,17 +238,28 @@ fn Judge.strongest_of(
 // A suggestion is only compared with combinations that have its product, so it's enough to know
 // those with a product that may reach the floor. Usually few of them have one.
 fn Judge.prefixes_of_contenders(self, most_products: Int, floor: Evidence?) -> Prefixes {
+  claim @has_contenders(result, most_products, floor)
+
   contends = parallel.filled_by(@combinations.size(), at => {
-    products = @combinations.products_of(at)
-    2 <= products.size <= most_products and products.any(product => @may_reach(product, floor))
+    @contends(@combinations.products_of(at), most_products, floor)
   })
 
   var prefixes = Prefixes.new()
   for at, is_contender in contends {
+    invariant every done in 0..at {
+      not contends[done] or prefixes.has(@combinations.rows()[done].products)
+    }
+
     if is_contender { prefixes.add(@combinations.products_of(at)) }
   }
 
   prefixes
+}
+
+inline fn Judge.contends(self, products: [Product], most_products: Int, floor: Evidence?) -> Bool {
+  claim result == @is_contender(products, most_products, floor)
+
+  2 <= products.size <= most_products and products.any(product => @may_reach(product, floor))
 }
 
 fn Judge.strongest_between(
@@ -251,6 +272,7 @@ fn Judge.strongest_between(
   top: Size,
 ) -> List<Suggestion> {
   require end <= @combinations.size()
+  proved require @has_contenders(prefixes, most_products, floor)
   claim @stands_for(result, @all(first, end, most_products), floor, top)
 
   var found = List<Suggestion>()
@@ -296,12 +318,12 @@ inline fn Judge.add_suggestions(
   edit found: List<Suggestion>,
 ) {
   proved require at < @combinations.rows().size
+  proved require @has_contenders(prefixes, @combinations.rows()[at].products.size, floor)
   claim found == old found + above(@all_of(at, @combinations.rows()[at].products), floor)
 
-  products = @combinations.products_of(at)
-  var candidates = @candidates_in(products, @combinations.count(at), floor)
-  if candidates.is_empty() { return }
-  @drop_padded(edit candidates, products, prefixes)
+  (products, count) = (@combinations.products_of(at), @combinations.count(at))
+  var candidates = @candidates_in(products, count, floor)
+  if not candidates.is_empty() { @drop_padded(edit candidates, products, prefixes) }
   for done, product in products {
     invariant found == old found + above(@all_of(at, products[..done]), floor)
 
@@ -318,8 +340,23 @@ inline fn Judge.candidates_in(
   count: u32,
   floor: Evidence?,
 ) -> Map<Product, Evidence> {
+  claim every product in products {
+    result.get(product) == @candidate(products, count, product, floor)
+  }
+
+  claim every product, _ in result { @can_reach(product, floor) }
+
   var candidates = Map<Product, Evidence>()
-  for product in products {
+  for done, product in products {
+    invariant every each in products[..done] {
+      candidates.get(each) == @candidate(products, count, each, floor)
+    }
+
+    invariant every each, evidence in candidates {
+      @can_reach(each, floor) and @candidate(products, count, each, floor) == evidence
+    }
+
+    proof @lift_is_at_most(products, count, product, floor)
     if not @may_reach(product, floor) { continue }
     evidence = @evidence(products, count, product)
     if not is_below(evidence, floor) and @is_convincing(evidence) { candidates[product] = evidence }
@@ -330,6 +367,8 @@ inline fn Judge.candidates_in(
 
 // Lift is highest if the suggestion always comes true.
 inline fn Judge.may_reach(self, product: Product, floor: Evidence?) -> Bool {
+  claim result == @can_reach(product, floor)
+
   not is_below(Evidence { given: 1, suggested: @index.sales[product], both: 1 }, floor)
 }
 
@@ -352,8 +391,33 @@ fn Judge.drop_padded(
   products: [Product],
   prefixes: Prefixes,
 ) {
+  proved require every row in @combinations.rows() {
+    if 2 <= row.products.size < products.size
+        and (any product in row.products { candidates.has(product) }) {
+      prefixes.has(row.products)
+    }
+  }
+
+  claim are_among(candidates, old candidates)
+  claim every product, evidence in old candidates {
+    candidates.has(product) == not @has_padding(products, product, evidence)
+  }
+
   var walk = Walk.new(products)
   while not candidates.is_empty() and walk.advance(prefixes) {
+    invariant walk.products == products and are_among(candidates, old candidates)
+    invariant every product, evidence in old candidates {
+      candidates.has(product) or @has_padding(products, product, evidence)
+    }
+
+    // If a candidate that's left has a rival, the walk has yet to reach it.
+    invariant every product, evidence in candidates {
+      every row in @combinations.rows() {
+        not @is_rival(row.products, products, product, evidence)
+          or (prefixes.has(row.products) and walk.has_ahead(row.products))
+      }
+    }
+
     if 2 <= walk.chosen.size < products.size and walk.count_in(@lookup) is some(count) {
       @drop_matched(edit candidates, walk.chosen, count)
     }
@@ -362,16 +426,27 @@ fn Judge.drop_padded(
 
 // Drops the candidates that this smaller combination suggests about as well.
 fn Judge.drop_matched(self, edit candidates: Map<Product, Evidence>, fewer: [Product], count: u32) {
-  // Either side may have thousands of products while the other has two.
-  if candidates.size <= few_candidates {
-    candidates.retain((product, evidence) => {
-      not fewer.has(product) or evidence.improves_on(@evidence(fewer, count, product))
-    })
-
-    return
+  proved require fewer.size >= 2
+  claim are_among(candidates, old candidates)
+  claim every product, evidence in old candidates {
+    candidates.has(product) == not @does_as_well(fewer, count, product, evidence)
   }
 
-  for product in fewer {
+  // Either side may have thousands of products while the other has two.
+  suspects: [Product] = if candidates.size <= few_candidates < fewer.size {
+    candidates.keys().filter(product => fewer.has(product))
+  } else {
+    fewer
+  }
+
+  prove every product, _ in candidates { suspects.has(product) == fewer.has(product) }
+  for done, product in suspects {
+    invariant are_among(candidates, old candidates)
+    invariant every each, evidence in old candidates {
+      candidates.has(each)
+        == not (suspects[..done].has(each) and @does_as_well(fewer, count, each, evidence))
+    }
+
     evidence = candidates.get(product) else continue
     if not evidence.improves_on(@evidence(fewer, count, product)) {
       candidates.swap_remove(product)

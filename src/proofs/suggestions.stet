@@ -4,6 +4,93 @@ spec fn above(suggestions: [Suggestion], floor: Evidence?) -> [Suggestion] {
   suggestions.filter(each => not is_below(each.evidence, floor))
 }
 
+// This is `may_reach`.
+spec fn Judge.can_reach(self, product: Product, floor: Evidence?) -> Bool {
+  opaque
+
+  @index.sales.get(product) is some(sold)
+    and not (floor is some(least) and least.both * sold > least.given * least.suggested)
+}
+
+spec fn Judge.is_contender(
+  self,
+  products: [Product],
+  most_products: Int,
+  floor: Evidence?,
+) -> Bool {
+  2 <= products.size <= most_products and any product in products { @can_reach(product, floor) }
+}
+
+spec fn Judge.has_contenders(
+  self,
+  prefixes: Prefixes,
+  most_products: Int,
+  floor: Evidence?,
+) -> Bool {
+  every row in @combinations.rows() {
+    not @is_contender(row.products, most_products, floor) or prefixes.has(row.products)
+  }
+}
+
+// A product's evidence, if it's convincing and reaches the floor.
+spec fn Judge.candidate(
+  self,
+  products: [Product],
+  count: u32,
+  product: Product,
+  floor: Evidence?,
+) -> Evidence? {
+  evidence = try @evidence_in(products, count, product)
+  if not is_below(evidence, floor) and @is_convincing(evidence) { evidence } else { none }
+}
+
+spec fn are_among(kept: Map<Product, Evidence>, all: Map<Product, Evidence>) -> Bool {
+  every product, evidence in kept { all.get(product) == evidence }
+}
+
+// It has its combination's evidence, and no padding.
+spec fn Judge.is_sound(self, each: Suggestion) -> Bool {
+  @combinations.rows().get(each.combination) is some(row)
+    and row.products.size >= 2
+    and row.products.has(each.product)
+    and @evidence_in(row.products, row.count, each.product) == each.evidence
+    and not @has_padding(row.products, each.product, each.evidence)
+}
+
+proof fn Judge.all_of_are_sound(self, at: Int, count: Int) {
+  require 0 <= at < @combinations.rows().size
+
+  spec products = @combinations.rows()[at].products
+
+  require 0 <= count <= products.size, products.size >= 2
+
+  claim every each in @all_of(at, products[..count]) { @is_sound(each) }
+
+  if count > 0 { @all_of_are_sound(at, count - 1) }
+}
+
+proof fn Judge.all_are_sound(self, end: Int, most_products: Int) {
+  require end <= @combinations.rows().size
+  claim every each in @all(0, end, most_products) { @is_sound(each) }
+
+  if end > 0 {
+    size = @combinations.rows()[end - 1].products.size
+    @all_are_sound(end - 1, most_products)
+    if size >= 2 { @all_of_are_sound(end - 1, size) }
+  }
+}
+
+proof fn Judge.none_is_a_copy(self, long: Suggestion, short: Suggestion) {
+  spec all = @all(0, @combinations.size(), @index.names.size)
+
+  require all.has(long), all.has(short)
+
+  claim not is_copy(@combinations, long, short)
+
+  @all_are_sound(@combinations.size(), @index.names.size)
+  prove @is_sound(long) and @is_sound(short)
+}
+
 // `kept` are some of `all`, and have the `top` strongest of those that reach the floor.
 spec fn Judge.stands_for(
   self,
@@ -76,6 +163,16 @@ proof fn the_strongest_come_first(sorted: [Suggestion], count: Int, level: Evide
       strength.lift_is_an_order(level, last, each.evidence)
     }
   }
+}
+
+proof fn Judge.lift_is_at_most(
+  self,
+  products: [Product],
+  count: u32,
+  product: Product,
+  floor: Evidence?,
+) {
+  claim @can_reach(product, floor) or @candidate(products, count, product, floor) is none
 }
 
 proof fn lift_can_sort() {
