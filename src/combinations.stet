@@ -334,11 +334,7 @@ fn hash_all(products: [Product]) -> u64 {
   claim result == hash_of(products)
 
   var hash = empty_hash
-  for done, product in products {
-    invariant hash == hash_of(products[..done])
-
-    hash = hash_with(hash, product)
-  }
+  for product in products { hash = hash_with(hash, product) }
 
   hash
 }

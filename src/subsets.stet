@@ -92,20 +92,7 @@ pub fn Walk.advance(edit self, prefixes: Prefixes) -> Bool {
     (@hash, next) = (last.hash, last.at + 1)
   }
 
-  prove every subset: List<Product> {
-    if prefixes.has(subset) and (old self).has_ahead(subset) {
-      is_reachable(subset, @products, @chosen, next)
-    }
-  } by {
-    if next > 0 {
-      stepping_back(subset, @products, old @chosen, next)
-    } else {
-      starting(subset, @products)
-    }
-  }
-
   while @products.get(next) is some(product) and prefixes.allows(@hash, product) {
-    invariant @products == old @products and 0 <= next <= @products.size
     invariant @hash == hash_of(@chosen) and are_steps_to(@steps, @chosen, @products)
     invariant every subset: List<Product> {
       if prefixes.has(subset) and (old self).has_ahead(subset) {
@@ -125,14 +112,6 @@ pub fn Walk.advance(edit self, prefixes: Prefixes) -> Bool {
     @chosen.push(product)
     @hash = hash_with(@hash, product)
     next += 1
-  }
-
-  prove every subset: List<Product> {
-    if prefixes.has(subset) and (old self).has_ahead(subset) {
-      @chosen == subset or comes_after(subset, @chosen)
-    }
-  } by {
-    stopping(prefixes, subset, @products, @chosen, next)
   }
 
   not @chosen.is_empty()

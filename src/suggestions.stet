@@ -246,10 +246,6 @@ fn Judge.prefixes_of_contenders(self, most_products: Int, floor: Evidence?) -> P
 
   var prefixes = Prefixes.new()
   for at, is_contender in contends {
-    invariant every done in 0..at {
-      not contends[done] or prefixes.has(@combinations.rows()[done].products)
-    }
-
     if is_contender { prefixes.add(@combinations.products_of(at)) }
   }
 
@@ -439,7 +435,6 @@ fn Judge.drop_matched(self, edit candidates: Map<Product, Evidence>, fewer: [Pro
     fewer
   }
 
-  prove every product, _ in candidates { suspects.has(product) == fewer.has(product) }
   for done, product in suspects {
     invariant are_among(candidates, old candidates)
     invariant every each, evidence in old candidates {

@@ -96,6 +96,7 @@ proof fn uncovered_so_far(rows: [Row], count: Int) {
       prove every at, other in rows {
         (at < count or last.precedes(other)) and (other == last or not other.covers(last))
       } by {
+        // Any row between this one and one that covers it would cover it too.
         only_the_next_matters(rows, count - 1, at)
       }
     }

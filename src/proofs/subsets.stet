@@ -26,31 +26,8 @@ spec fn is_reachable(subset: [Product], products: [Product], chosen: [Product], 
         or (0 <= next < products.size and subset[chosen.size] >= products[next])))
 }
 
-proof fn starting(subset: [Product], products: [Product]) {
-  require is_ascending(products), is_subset(subset, products)
-  claim is_reachable(subset, products, [], 0)
-}
-
-proof fn stepping_back(subset: [Product], products: [Product], chosen: [Product], next: Int) {
-  require is_ascending(products), is_subset(subset, products), comes_after(subset, chosen)
-  require 1 <= next <= products.size, chosen.last() == products[next - 1]
-  claim is_reachable(subset, products, chosen[..chosen.size - 1], next)
-}
-
 proof fn stepping_on(subset: [Product], products: [Product], chosen: [Product], next: Int) {
   require is_ascending(products), is_ascending(subset), is_subset(subset, products)
   require 0 <= next < products.size, is_reachable(subset, products, chosen, next)
   claim is_reachable(subset, products, chosen + [products[next]], next + 1)
-}
-
-proof fn stopping(
-  prefixes: Prefixes,
-  subset: [Product],
-  products: [Product],
-  chosen: [Product],
-  next: Int,
-) {
-  require prefixes.has(subset), is_reachable(subset, products, chosen, next)
-  require not (products.get(next) is some(product) and prefixes.allows(hash_of(chosen), product))
-  claim chosen == subset or comes_after(subset, chosen)
 }

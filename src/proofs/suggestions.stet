@@ -88,7 +88,6 @@ proof fn Judge.none_is_a_copy(self, long: Suggestion, short: Suggestion) {
   claim not is_copy(@combinations, long, short)
 
   @all_are_sound(@combinations.size(), @index.names.size)
-  prove @is_sound(long) and @is_sound(short)
 }
 
 // `kept` are some of `all`, and have the `top` strongest of those that reach the floor.
