@@ -64,6 +64,8 @@ These times are for files of 100 million receipts from slow/make_receipts.stet, 
 | short names | 8.5 GB | 0.1% | 42,202 | 4 | 2.7 s | 2.0 GB |
 | short names | 8.5 GB | 0.02% | 2,038,920 | 4 | 5.5 s | 2.6 GB |
 
+With millions of combinations, the suggestions take several seconds more if `--top` is huge or a product is on every receipt, since the strongest pairs then rule none of them out.
+
 A file is quicker than a pipe, which takes 10 s and 3.2 GB for the first row. Names of over 15 bytes take longer to read, and a processor with only AVX2 takes about half as long again.
 
 The frequent products' baskets, their frequent pairs and the combinations are all held in memory, and a lower support can make very many more of the last two. Two kinds of input cost far more than their size suggests:
@@ -84,6 +86,7 @@ The frequent products' baskets, their frequent pairs and the combinations are al
 | agenda | Splits any branch that runs for long into jobs for other threads |
 | combinations | Holds what's found, and puts it in order |
 | suggestions, strength, thresholds | Choose and rank suggestions, and apply the options' limits, all in integers |
+| subsets | Finds the listed combinations that are inside another, without trying every subset |
 | report, main | The output and the command line |
 | selection, proofs/ | Terms and lemmas for the proofs, which are never compiled |
 
@@ -99,14 +102,14 @@ The stages below are proved for every input, on the calls that return. Nothing j
 | Bitmaps | An aisle's marks match its shelf. A grid's bitmaps, counts and cut-down copies match its rows. The count of what two bitmaps share is exact, so the packed sums never wrap | Making a root's grid from the marks |
 | Search | A product joins a combination at once only if their counts are equal. A child is dropped only if an earlier candidate has the same count with it, or a column that was passed over is in all of its rows | That each branch has the right candidates, columns and counts, that every closed combination is reached and no other is kept, and sharing the jobs among threads |
 | Order | The report has just those of the found combinations that no other extends with worse sellers at the same count, each once and in order. One that's dropped has such a larger one in the report. The order of finding makes no difference | The printed text |
-| Suggestions | Given the combinations and the sales, each suggestion beats chance, meets `--min-confidence` and passes the test of 1.1 times. A weaker one never comes first, and none is left out for a weaker one, or while there are fewer than `--top` | The order of equal lifts, that none is repeated, and that the count which is looked up for the given products is their true one |
+| Suggestions | Given the combinations and the sales, each suggestion beats chance, meets `--min-confidence` and passes the test of 1.1 times against every smaller listed combination inside its own. None is a longer version of another that comes true at least as often. A weaker one never comes first, and none that meets those conditions is left out for a weaker one, or while there are fewer than `--top` | The order of equal lifts, that none is repeated, and that the count which is looked up for the given products is their true one |
 | Options | The count that's worked out from `--min-support` admits exactly the counts that meet it, and never 0 | Reading the options |
 
 These are the main tests:
 - Whole reports are compared byte for byte with a plain version's, on generated shops of up to 330 products, which reach the sieve and the lossy counts.
-- The search, the suggestions and that plain version are compared with a slow model of the rules, on small shops. The search's jobs are also finished in random orders.
+- The search, the suggestions and that plain version are compared with a slow model of the rules, on small shops. For the suggestions, some of those have bag, deposit and offer lines. The search's jobs are also finished in random orders.
 - The parser, the lists of baskets, the likely pairs and the intersections are each compared with a plain version, on generated input. Reading is also tried on a disk that fails.
 - test/threads.py runs the built program on 1 to 16 threads, on a file and on a pipe, with up to a million receipts. It compares the whole report with a separate version's, in Python.
 - `slow/hundred_million.py tmp/together` checks the whole report on a hundred million receipts, which are 500 copies of a sample. It takes three minutes, 3 GB of memory and 8 GB of temporary files.
 
-Some rules are checked at run time, and stop the program with no report if they're broken: a shelf gets only whole lines, and no more than fit; renumbering never overwrites a list that it has yet to read; a product's partners are in order; and a suggestion's count isn't above either side's. Indexes and arithmetic that aren't proved safe are checked too, apart from the hashes and the scanner's vectors, which are meant to wrap.
+Some rules are checked at run time, and stop the program with no report if they're broken: a shelf gets only whole lines, and no more than fit; renumbering never overwrites a list that it has yet to read; a product's partners are in order, and so are the products of a combination that a suggestion is compared with; and a suggestion's count isn't above either side's. Indexes and arithmetic that aren't proved safe are checked too, apart from the hashes and the scanner's vectors, which are meant to wrap.
