@@ -12,6 +12,9 @@ None.
 6. Receipts that can't all be read give an error, and never a report on part of them.
 7. No suggestion is printed if a smaller listed combination inside its own suggests the same product about as well, by README.md's test of 1.1 times.
 8. No suggestion that meets every condition is left out for a weaker one, or while there's room for it.
+9. A section's combinations and suggestions are exactly those that the whole report has for its product, at the section's least count and with no limit on the suggestions before the product's are picked out.
+10. Every partner's figures are exact, and no partner is left out for a weaker one, or while there's room for it.
+11. A product's section is the same whatever else is named.
 
 ## Other rules
 - A receipt is a line, with commas between its products, and an optional quantity as in `milk*2`.
@@ -33,3 +36,8 @@ None.
 - The test of 1.1 times compares the exact confidences. A suggestion that fails it takes none of the `--top` places.
 - Lift and confidence are printed rounded down, so 100.00% means every time.
 - `--threads` can only lower the number of threads.
+- `--range` may be repeated, as `--about` may, and each use of either has to name a product.
+- A line end in `--about` is a control character in a name, so it's refused. A byte-order mark is ignored at the start of a range file, but not in `--about`.
+- The names are checked before any receipt is read, so a bad name is reported ahead of a bad receipt.
+- A section's default least count is 5% of its product's receipts, rounded up, and at least 10. A share that's asked for has no such floor, even `-s 5%`.
+- Partners of equal lift are listed with the most receipts first, and then by name, byte for byte.
