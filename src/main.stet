@@ -1,40 +1,84 @@
 // together [OPTIONS] [FILE]
 //
 // Reads receipts from the named file, or standard input if there's none, and prints what sells
-// together.
+// together. With --about or --range, it prints what goes with each of the products that they name.
 import cli
 import cores
 import io
 import ./agenda
 import ./batch { BadLine }
 import ./index { Index }
-import ./receipts { TooManyReceipts }
+import ./range { NoNames, Range }
+import ./receipts { Receipts, TooManyReceipts }
 import ./report
+import ./sections
 import ./suggestions
 import ./thresholds { Percent, Positive, Support }
+
+const default_support = Support.share(Percent.of(0.1))
 
 // Finds products that are often bought together. Each line is a receipt, such as: milk*2, rye bread
 data Options {
   file: cli.FileOrDash?,
-  min_support: Support = :share(Percent.of(0.1)),  // how many receipts, or what share, is frequent
+  about: List<Text>,      // report on each of these products, with commas between them
+  range: List<cli.File>,  // the same, for the products that a file names
+
+  // how many receipts, or what share, is frequent (0.1% by default). For a named product, a share
+  // is of its own receipts (5%, and at least 10, by default)
+  min_support: Support?,
   min_confidence: Percent = Percent.of(20),  // how often a suggestion has to come true
-  top: Size = 20,  // how many suggestions to print
-  threads: Positive?,  // use at most N threads, in place of one for each core
+  top: Size = 20,                            // how many suggestions to print
+  threads: Positive?,                        // use at most N threads, in place of one for each core
 }
 
 Options is cli.Cli {
   file as "FILE",
+  about as "--about NAMES",
+  range as "--range FILE",
   min_support as "-s --min-support N",
   min_confidence as "-c --min-confidence PERCENT",
   top as "-n --top N",
   threads as "-j --threads N"
 }
 
+data BadRange { message: LogLine }
+
+// There are none only if neither option was given.
+fn named_products(options: Options) -> List<Text> {
+  var named = Range.new()
+  for names in options.about {
+    named.add_option(names) catch e {
+      fail match e {
+        BadLine(bad) => BadRange { message: "--about: {bad.problem.message}" }
+        NoNames(_) => BadRange { message: "--about: no product is named" }
+      }
+    }
+  }
+
+  for file in options.range {
+    named.add_file(io.reader(file.path()).read_all()) catch e {
+      reason: LogLine = match e {
+        BadLine(bad) => "{file}: line {bad.line}: {bad.problem.message}"
+        NoNames(_) => "{file}: no product is named"
+        io.Error(error) => "{error}"
+      }
+
+      fail BadRange { message: "--range {reason}" }
+    }
+  }
+
+  named.list()
+}
+
 fn main() -> u8 {
   options = cli.read<Options>("together") catch e { return cli.report(e) }
   cores.use_huge_pages()
   if options.threads is some(threads) { cores.at_most(threads) }
-  input = receipts.read_input(options.file?.path(), options.min_support) catch e {
+  names = named_products(options) catch e { return io.report(2, "together: {e.message}") }
+
+  // Any product may be named, or be a slow seller's partner, so then they're all listed.
+  support = if names.is_empty() { options.min_support else default_support } else { :receipts(1) }
+  input = receipts.read_input(options.file?.path(), support) catch e {
     return match e {
       BadLine(bad) => io.report(1, "together: line {bad.line}: {bad.problem.message}")
       TooManyReceipts(_) => io.report(1, "together: there are over {u32.max_value()} receipts")
@@ -42,13 +86,28 @@ fn main() -> u8 {
     }
   }
 
-  min_count = options.min_support.min_count(input.count)
-  index = Index.new(input, min_count)
-  combinations = agenda.find_combinations(index, threads: cores.count())
-  strongest = suggestions.strongest(index, combinations, options.min_confidence, options.top)
-  io.with_stdout(add => report.write(index, combinations, strongest, add)) catch e {
+  {
+    if names.is_empty() {
+      print_whole_report(input, support, options)
+    } else {
+      print_sections(input, names, options)
+    }
+  } catch e {
     return io.report(3, "together: the report is incomplete: {e}")
   }
 
   0
+}
+
+fn print_whole_report(take input: Receipts, support: Support, options: Options) {
+  min_count = support.min_count(input.count)
+  index = Index.new(input, min_count)
+  combinations = agenda.find_combinations(index, threads: cores.count())
+  strongest = suggestions.strongest(index, combinations, options.min_confidence, options.top)
+  io.with_stdout(add => report.write(index, combinations, strongest, add))
+}
+
+fn print_sections(input: Receipts, names: [Text], options: Options) {
+  found = sections.about(input, names, options.min_support)
+  io.with_stdout(add => report.write_sections(input.count, found, add))
 }

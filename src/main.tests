@@ -361,3 +361,32 @@ test "a smaller combination counts however many products it lacks" with scenario
 
   expect_report("-s 2 -n 4", bought, stdout)
 }
+
+test "each named product gets one section, with those of --about first" with scenarios {
+  with_tool(() => {
+    scenarios.write_file("one", "tea\nmilk")
+    scenarios.write_file("two", "jam,chips")
+    result = run_command("--range one --about milk,jam --range two --about bread -s 50% shop")
+    values = result.stdout.lines()
+      .filter(line => ["About:", "Sold:", "Frequent:"].any(label => line.starts_with(label)))
+      .filter_map(line => line.words().last())
+    expect values.join(" ") == "milk 3 2 jam 1 1 bread 4 2 tea 0 1 chips 2 1"
+  })
+}
+
+fn expect_refusal(options: Str, message: Str) {
+  expect run_command(options, input: shop)
+    == CommandResult { exit_code: 2, stderr: "together: {message}\n" }
+}
+
+test "a bad name, no name or a range that can't be read gives no report" with scenarios {
+  with_tool(() => {
+    scenarios.write_file("blank", " ,\n\n")
+    scenarios.write_file("bad", "tea\n\n*2")
+    expect_refusal("--about 'bread, 5* brandy'", "--about: expected a number after *")
+    expect_refusal("--about bread --about ''", "--about: no product is named")
+    expect_refusal("--about bread --range blank", "--range blank: no product is named")
+    expect_refusal("--range bad", "--range bad: line 3: a quantity has no product before it")
+    expect_refusal("--range x", "--range \"x\": no such file or folder")
+  })
+}

@@ -2,6 +2,7 @@
 import parallel
 import ./combinations { Combinations }
 import ./index { Index, Product }
+import ./sections { Section }
 import ./suggestions { Suggestion }
 
 // The largest count has ten digits.
@@ -40,6 +41,15 @@ pub fn write<E>(
 
   for each in strongest {
     add(suggestion_row(index, combinations.products_of(each.combination), each))
+  }
+}
+
+pub fn write_sections<E>(receipt_count: u32, all: [Section], add: fn([u8]) fails E) {
+  add("Receipts: {receipt_count}\n")
+  for section in all {
+    add("\nAbout: {section.name}\n")
+    add("Sold: on {section.sold}\n")
+    add("Frequent: on at least {section.min_count}\n")
   }
 }
 

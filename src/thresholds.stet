@@ -67,3 +67,13 @@ pub fn Support.min_count(self, total: u32) -> Int {
     :share(percent) => max(Int((i128(percent.units) * total + whole - 1) / whole), 1)
   }
 }
+
+// The least count for the section of a product that's on `sold` receipts.
+pub fn section_min_count(support: Support?, sold: u32) -> Positive {
+  claim if support is some(asked) { result == asked.min_count(sold) }
+  claim if support is none {
+    every count: u32 { (count >= result) == (count >= 10 and 20 * count >= sold) }
+  }
+
+  support?.min_count(sold) else max(Support.share(Percent.of(5)).min_count(sold), 10)
+}

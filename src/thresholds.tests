@@ -14,3 +14,12 @@ test min_count_for {
   "100.1%", 100         => none
   "0.000000001%", 100   => none
 }
+
+test section_min_count {
+  none, 0                 => 10
+  none, 200               => 10
+  none, 201               => 11
+  Support.read("5%"), 21  => 2
+  Support.read("60%"), 0  => 1
+  Support.read("3"), 1000 => 3
+}
