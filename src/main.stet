@@ -107,7 +107,8 @@ fn print_whole_report(take input: Receipts, support: Support, options: Options) 
   io.with_stdout(add => report.write(index, combinations, strongest, add))
 }
 
-fn print_sections(input: Receipts, names: [Text], options: Options) {
-  found = sections.about(input, names, options.min_support)
-  io.with_stdout(add => report.write_sections(input.count, found, add))
+fn print_sections(take input: Receipts, names: [Text], options: Options) {
+  limits = sections.Limits { min_support: options.min_support, top: options.top }
+  found = sections.about(input, names, limits)
+  io.with_stdout(add => report.write_sections(found, add))
 }

@@ -2,7 +2,9 @@
 import parallel
 import ./combinations { Combinations }
 import ./index { Index, Product }
-import ./sections { Section }
+import ./partners { Companion }
+import ./sections { Sections }
+import ./strength { Evidence }
 import ./suggestions { Suggestion }
 
 // The largest count has ten digits.
@@ -44,12 +46,21 @@ pub fn write<E>(
   }
 }
 
-pub fn write_sections<E>(receipt_count: u32, all: [Section], add: fn([u8]) fails E) {
-  add("Receipts: {receipt_count}\n")
-  for section in all {
+pub fn write_sections<E>(found: Sections, add: fn([u8]) fails E) {
+  add("Receipts: {found.index.receipt_count}\n")
+  for section in found.all {
     add("\nAbout: {section.name}\n")
     add("Sold: on {section.sold}\n")
     add("Frequent: on at least {section.min_count}\n")
+    write_partners(found.index, section.partners, add)
+  }
+}
+
+fn write_partners<E>(index: Index, strongest: [Companion], add: fn([u8]) fails E) {
+  add("\nPartners: {strongest.size}\n")
+  if not strongest.is_empty() { add("      lift  confidence    receipts  also bought\n") }
+  for each in strongest {
+    add("{figures(index, each.evidence)}{index.names[each.product]}\n")
   }
 }
 
@@ -74,12 +85,14 @@ fn combination_rows(index: Index, combinations: Combinations, first: Int, end: I
 }
 
 fn suggestion_row(index: Index, products: [Product], suggestion: Suggestion) -> Text {
-  evidence = suggestion.evidence
+  given = listed(index, suggestions.others(products, suggestion.product))
+  "{figures(index, suggestion.evidence)}{given} -> {index.names[suggestion.product]}\n"
+}
+
+fn figures(index: Index, evidence: Evidence) -> Text {
   lift = ratio(i128(evidence.both) * index.receipt_count, i128(evidence.given) * evidence.suggested)
   confidence = ratio(100 * i128(evidence.both), evidence.given)
-  given = listed(index, suggestions.others(products, suggestion.product))
-  numbers = column("{lift}") + column("{confidence}%") + column("{evidence.both}")
-  "{numbers}{given} -> {index.names[suggestion.product]}\n"
+  column("{lift}") + column("{confidence}%") + column("{evidence.both}")
 }
 
 // It rounds down, so that 100.00% means every time.

@@ -221,7 +221,7 @@ spec fn are_marked(marks: [u64], shelf: Shelf, end: Int, deal: Int) -> Bool {
   }
 }
 
-inline fn set_bit(baskets: [Basket], bit: Int, edit marks: [u64]) {
+pub inline fn set_bit(baskets: [Basket], bit: Int, edit marks: [u64]) {
   require 0 <= bit < aisle_size
   claim every basket, mark in marks {
     every k in 0..aisle_size {

@@ -14,7 +14,11 @@ pub fn Evidence.is_convincing(self, total: u32, min_confidence: Percent) -> Bool
   // A product that everyone buys anyway is never suggested, and suggests nothing.
   claim if @suggested == total or @given == total { not result }
 
-  i128(@both) * total > i128(@given) * @suggested and min_confidence.is_met_by(@both, @given)
+  @beats_chance(total) and min_confidence.is_met_by(@both, @given)
+}
+
+pub fn Evidence.beats_chance(self, total: u32) -> Bool {
+  i128(@both) * total > i128(@given) * @suggested
 }
 
 pub fn Evidence.has_more_lift(self, other: Evidence) -> Bool {
