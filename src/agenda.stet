@@ -40,11 +40,10 @@ pub fn find_combinations(
 fn search_all(index: Index, threads: Int, job_work: Int, group_bytes: Int?) -> Combinations {
   roots = index.roots()
   likely = pairs.likely_partners(index, roots)
-  list_bytes = 2 * index.sales.sum(count => Int(count))
-  room = group_bytes else max(least_group_bytes, list_bytes / 3)
-  var progress = Progress {}, crossed = Crossing.new(index)
-  for group in groups_of(index, roots, likely, room) {
-    crossed.cross(index, group, likely)
+  room = group_bytes else room_for_a_group(index)
+  var progress = Progress {}, crossed = Crossing.new(index.shelves)
+  for group in groups_of(roots, room, root => crossing.bytes_for(index, root, likely[root])) {
+    crossed.cross(index.shelves, group, likely)
     done = parallel.work_through(
       Agenda { roots: group.reversed(), progress },
       at_once: threads,
@@ -59,20 +58,25 @@ fn search_all(index: Index, threads: Int, job_work: Int, group_bytes: Int?) -> C
   take progress.found
 }
 
+pub fn room_for_a_group(index: Index) -> Int {
+  list_bytes = 2 * index.sales.sum(count => Int(count))
+  max(least_group_bytes, list_bytes / 3)
+}
+
 // The roots' bitmaps can be larger than all of the lists, so they're made a group at a time.
-fn groups_of(index: Index, roots: [Product], likely: [Likely], room: Int) -> List<List<Product>> {
-  var groups = List<List<Product>>(), used = 0
-  for root in roots {
-    bytes = crossing.bytes_for(index, root, likely[root])
-    if groups.is_empty() or used + bytes > room {
-      groups.push([])
-      used = 0
+pub fn groups_of<T>(roots: [T], room: Int, bytes_for: fn(T) -> Int) -> List<[T]> {
+  var groups = List<[T]>(), first = 0, used = 0
+  for at, root in roots {
+    bytes = bytes_for(root)
+    if at > first and used + bytes > room {
+      groups.push(roots[first..at])
+      (first, used) = (at, 0)
     }
 
-    groups[groups.size - 1].push(root)
     used += bytes
   }
 
+  if first < roots.size { groups.push(roots[first..]) }
   groups
 }
 

@@ -4,8 +4,8 @@ import ./samples
 
 fn cross_all(index: Index) -> (List<Likely>, Crossing) {
   likely = pairs.likely_partners(index, index.roots())
-  var crossed = Crossing.new(index)
-  crossed.cross(index, index.roots(), likely)
+  var crossed = Crossing.new(index.shelves)
+  crossed.cross(index.shelves, index.roots(), likely)
   (likely, crossed)
 }
 

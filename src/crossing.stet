@@ -45,19 +45,19 @@ type Rows { bounds: List<Size> = [], bytes: List<u8> = [] }
 // `picks` are in the order of their aisles, and `picks_of` has their numbers for each root.
 pub type Crossing { picks: List<Pick>, picks_of: Map<Product, List<Int>>, shelves: List<Rows> }
 
-pub fn Crossing.new(index: Index) -> Crossing {
-  Crossing { picks: [], picks_of: Map(), shelves: List.filled(index.shelves.size, Rows {}) }
+pub fn Crossing.new(shelves: [Shelf]) -> Crossing {
+  Crossing { picks: [], picks_of: Map(), shelves: List.filled(shelves.size, Rows {}) }
 }
 
 // Replaces the earlier roots with these, in the same memory. `likely` has an item for each product.
-pub fn Crossing.cross(edit self, index: Index, roots: [Product], likely: [Likely]) {
+pub fn Crossing.cross(edit self, shelves: [Shelf], roots: [Product], likely: [Likely]) {
   var picks = roots.flat_map(root => picks_for(root, likely[root]))
   picks.sort_by_int(pick => pick.aisle)
   @picks_of.clear()
   for number, pick in picks { @picks_of.get_or_insert(pick.root, []).push(number) }
 
   aisles = picks.chunks_by(pick => pick.aisle)
-  @shelves.parallel_each((number, edit rows) => rows.cross(index.shelves[number], aisles))
+  @shelves.parallel_each((number, edit rows) => rows.cross(shelves[number], aisles))
   @picks = picks
 }
 

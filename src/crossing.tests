@@ -7,9 +7,9 @@ test "a root's grid has a row for each of its baskets, and its frequent partners
   products = List.filled_by(index.names.size, n => u32(n))
   asked = products.map(root => products[..root].filter(other => (root + other) % 3 != 0))
   likely = asked.map(partners => Likely { partners })
-  var crossed = Crossing.new(index)
-  crossed.cross(index, products[..9], likely)
-  crossed.cross(index, products, likely)
+  var crossed = Crossing.new(index.shelves)
+  crossed.cross(index.shelves, products[..9], likely)
+  crossed.cross(index.shelves, products, likely)
   for root in products.filter(product => product % 8 == 0) {
     rows = baskets.filter(basket => basket.has(root))
     (partners, grid) = crossed.grid_of(root, likely[root], 3)
@@ -27,8 +27,8 @@ test "a root's grid has a row for each of its baskets, and its frequent partners
 test "baskets with fewer than two partners are left out if their counts are known" {
   index = samples.index_of(["a,b,c", "a,c", "b,c", "c", "a,b", "a,b", "a,b"], 1)
   likely = Likely { partners: [0, 1], counts: [2, 2] }
-  var crossed = Crossing.new(index)
-  crossed.cross(index, [2], List.filled(3, likely))
+  var crossed = Crossing.new(index.shelves)
+  crossed.cross(index.shelves, [2], List.filled(3, likely))
   (partners, grid) = crossed.grid_of(2, likely, 1)
   expect partners.map(each => each.count) == [2, 2]
   expect grid.strip(0) == [u8(3)].list() + List.filled(block_rows - 1, u8(0))

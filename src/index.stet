@@ -47,6 +47,24 @@ pub fn Index.new(take input: Receipts, min_count: Int) -> Index {
   }
 }
 
+// An index of just the receipts that have `product`. `sales` says which products its shelves have,
+// and on how many of those receipts, with the most first.
+pub fn Index.excerpt(
+  self,
+  product: Product,
+  min_count: Positive,
+  sales: [(Product, u32)],
+  take shelves: List<Shelf>,
+) -> Index {
+  Index {
+    receipt_count: @sales[product],
+    min_count,
+    names: sales.map(((other, _)) => @names[other]),
+    sales: sales.map(((_, sold)) => sold),
+    shelves,
+  }
+}
+
 fn shelve(take parts: List<Part>, ranks: [Product?], product_count: Size) -> List<Shelf> {
   var work = List<(Part, List<Shelf>)>()
   for part in take parts { work.push((part, [])) }

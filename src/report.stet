@@ -24,7 +24,34 @@ pub fn write<E>(
 ) {
   add("Receipts: {index.receipt_count}\n")
   add("Frequent: on at least {index.min_count}\n")
+  write_tables(index, combinations, strongest, add)
+}
 
+pub fn write_sections<E>(found: Sections, add: fn([u8]) fails E) {
+  add("Receipts: {found.index.receipt_count}\n")
+  for section in found.all {
+    add("\nAbout: {section.name}\n")
+    add("Sold: on {section.sold}\n")
+    add("Frequent: on at least {section.min_count}\n")
+    write_partners(found.index, section.partners, add)
+    write_tables(found.index, section.combinations, [], add)
+  }
+}
+
+fn write_partners<E>(index: Index, strongest: [Companion], add: fn([u8]) fails E) {
+  add("\nPartners: {strongest.size}\n")
+  if not strongest.is_empty() { add("      lift  confidence    receipts  also bought\n") }
+  for each in strongest {
+    add("{figures(index, each.evidence)}{index.names[each.product]}\n")
+  }
+}
+
+fn write_tables<E>(
+  index: Index,
+  combinations: Combinations,
+  strongest: [Suggestion],
+  add: fn([u8]) fails E,
+) {
   add("\nFrequent combinations: {combinations.size()}\n")
   if combinations.size() > 0 { add("  receipts  products\n") }
   for start in 0..combinations.size() by rows_per_piece * pieces_at_once {
@@ -43,24 +70,6 @@ pub fn write<E>(
 
   for each in strongest {
     add(suggestion_row(index, combinations.products_of(each.combination), each))
-  }
-}
-
-pub fn write_sections<E>(found: Sections, add: fn([u8]) fails E) {
-  add("Receipts: {found.index.receipt_count}\n")
-  for section in found.all {
-    add("\nAbout: {section.name}\n")
-    add("Sold: on {section.sold}\n")
-    add("Frequent: on at least {section.min_count}\n")
-    write_partners(found.index, section.partners, add)
-  }
-}
-
-fn write_partners<E>(index: Index, strongest: [Companion], add: fn([u8]) fails E) {
-  add("\nPartners: {strongest.size}\n")
-  if not strongest.is_empty() { add("      lift  confidence    receipts  also bought\n") }
-  for each in strongest {
-    add("{figures(index, each.evidence)}{index.names[each.product]}\n")
   }
 }
 

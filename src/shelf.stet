@@ -126,6 +126,15 @@ pub type Shelf { pub readonly size: Size, bounds: List<u32>, rack: Frozen<List<B
       and has_each_once(@rack.value[@bounds[product]..@bounds[product + 1]], @size)
   }
 
+pub fn Shelf.new(size: Size, take bounds: List<u32>, take baskets: List<Basket>) -> Shelf {
+  proved require every product in 0..bounds.size - 1 {
+    bounds[product] <= bounds[product + 1] <= baskets.size
+      and has_each_once(baskets[bounds[product]..bounds[product + 1]], size)
+  }
+
+  Shelf { size, bounds, rack: Frozen.of(baskets) }
+}
+
 // This is `baskets_of`, for any number.
 pub spec fn Shelf.list(self, product: Int) -> [Basket] {
   opaque

@@ -1,0 +1,120 @@
+// Finds the closed combinations that have some product. They're just those of the receipts that
+// have it, so the usual search runs on an excerpt, which is an index of only those receipts.
+import masks
+import parallel
+import ./agenda
+import ./combinations { Combinations }
+import ./crossing { Crossing }
+import ./grid { Column, Grid, block_rows }
+import ./index { Index, Product }
+import ./pairs { Likely }
+import ./partners { Companion, Subject }
+import ./shelf { Basket, Shelf }
+
+// An excerpt ranks the subject's companions by its own sales. `order` has their positions in turn.
+data Plan { subject: Subject, companions: [Companion], order: List<Int> }
+
+fn Plan.new(subject: Subject, companions: [Companion]) -> Plan {
+  var order = List.filled_by(companions.size, at => at)
+  order.sort_by_int(at => -Int(companions[at].evidence.both))
+  Plan { subject, companions, order }
+}
+
+// The most memory that the excerpt's lists and their bounds take.
+fn Plan.bytes(self, index: Index) -> Int {
+  shelves = min(index.shelves.size, index.sales[@subject.product])
+  @companions.sum(each => 2 * Int(each.evidence.both) + 4 * shelves)
+}
+
+// Returns each subject's combinations, in the order of the whole report. The subjects have to be
+// different products.
+pub fn find_combinations(
+  index: Index,
+  subjects: [Subject],
+  companions: [List<Companion>],
+  threads: Int,
+  group_bytes: Int,
+) -> List<Combinations> {
+  plans = List.filled_by(subjects.size, at => Plan.new(subjects[at], companions[at]))
+  var found = List<Combinations>()
+  for group in agenda.groups_of(plans, group_bytes, plan => plan.bytes(index)) {
+    for at, shelves in take cut_shelves(index, group) {
+      Plan { subject, companions: all, order } = group[at]
+      sales = order.map(each => (all[each].product, all[each].evidence.both))
+      excerpt = index.excerpt(subject.product, subject.min_count, sales, shelves)
+      found.push(group[at].renumbered(agenda.find_combinations(excerpt, threads)))
+    }
+  }
+
+  found
+}
+
+// Gives the products their ranks among all of the receipts, which changes the order of ties.
+fn Plan.renumbered(self, found: Combinations) -> Combinations {
+  var renumbered = Combinations.new()
+  for number in 0..found.size() {
+    var products = found.products_of(number).map(own => @companions[@order[own]].product)
+    products.sort()
+    renumbered.add(products, found.count(number))
+  }
+
+  renumbered.into_report()
+}
+
+// Returns each plan's shelves. It crosses a shelf at a time, since a whole grid of a staple's
+// thousands of companions would be far larger than their lists.
+fn cut_shelves(index: Index, plans: [Plan]) -> List<List<Shelf>> {
+  var likely = List.filled(index.sales.size, Likely {})
+  for plan in plans {
+    likely[plan.subject.product].partners = plan.companions.map(each => each.product)
+  }
+
+  pieces = parallel.filled_by(index.shelves.size, number => cut_shelf(index, number, plans, likely))
+  var shelves = List.filled(plans.size, List<Shelf>())
+  for piece in take pieces {
+    for (at, shelf) in take piece { shelves[at].push(shelf) }
+  }
+
+  shelves
+}
+
+// Returns the position of each plan whose subject is on the shelf, and its part of the shelf.
+fn cut_shelf(index: Index, number: Int, plans: [Plan], likely: [Likely]) -> List<(Int, Shelf)> {
+  whole = index.shelves[number..number + 1]
+  roots = plans.map(plan => plan.subject.product)
+  var crossed = Crossing.new(whole), parts = List<(Int, Shelf)>()
+  crossed.cross(whole, roots.filter(root => not whole[0].baskets_of(root).is_empty()), likely)
+  for at, root in roots {
+    size = whole[0].baskets_of(root).size
+    if size == 0 { continue }
+    (partners, grid) = crossed.grid_of(root, likely[root], min_count: 0)
+    columns = plans[at].order.map(each => partners[each].column)
+    parts.push((at, shelf_of(grid, size, columns, partners.sum(each => Int(each.count)))))
+  }
+
+  parts
+}
+
+// Lists the rows that have each column. `purchases` is how many that makes in all.
+fn shelf_of(grid: Grid, size: Size, columns: [Column], purchases: Size) -> Shelf {
+  var bounds = List.filled(columns.size + 1, u32(0)), baskets = List<Basket>()
+  var bitmap = List.filled(grid.blocks, u64(0))
+  baskets.reserve_exact(purchases)
+  for at, column in columns {
+    grid.write_bitmap(column, 0, edit bitmap)
+    add_rows(bitmap, edit baskets)
+    bounds[at + 1] = u32(baskets.size)
+  }
+
+  Shelf.new(size, bounds, baskets)
+}
+
+inline fn add_rows(bitmap: [u64], edit baskets: List<Basket>) {
+  for block, word in bitmap {
+    var rest = word
+    while rest != 0 {
+      baskets.push(u16(block * block_rows + masks.first_set_bit(rest)))
+      rest = masks.clear_first_set_bit(rest)
+    }
+  }
+}

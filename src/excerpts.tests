@@ -1,0 +1,30 @@
+import random
+import ./samples
+
+test "a subject's combinations are those of the whole search that have it" (
+  seed: Int,
+  has_hamper: Bool,
+) {
+  var rng = random.new(seed)
+  lines = samples.wide_lines(seed, 3, has_hamper)
+  index = samples.index_of(lines, 3, batch_lines: lines.size.ceil_div(rng.between(1, 9)))
+  whole = samples.listed(agenda.find_combinations(index, threads: 1))
+
+  named = rng.sample(List.filled_by(index.names.size, n => u32(n)), 12)
+  subjects = named.map(product => Subject { product, min_count: rng.between(3, 5) })
+  companions = partners.companions(index, subjects)
+  group_bytes = [0, 2000, 1 << 20][rng.below(3)]
+  expect find_combinations(index, subjects, companions, 1, group_bytes).map(samples.listed)
+    == subjects.map(subject => whole.filter(((products, count)) => {
+      products.has(subject.product) and count >= subject.min_count
+    }))
+}
+
+test "a subject can be in every basket of a full shelf" {
+  var lines = List<Text>.filled(shelf.capacity + 1, "bag")
+  for at in [0, 63, 64, shelf.capacity - 1, shelf.capacity] { lines[at] = "bag,tea" }
+  index = samples.index_of(lines, 1, batch_lines: shelf.capacity)
+  subjects = [Subject { product: 0, min_count: 1 }]
+  found = find_combinations(index, subjects, partners.companions(index, subjects), 1, 0)
+  expect samples.named(index, found[0]) == [(["bag"], lines.size), (["bag", "tea"], 5)]
+}
