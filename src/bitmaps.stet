@@ -198,6 +198,26 @@ pub simd fn count(bitmap: [u64]) -> Size {
   bitmap.sum(word => word.count_ones())
 }
 
+// Returns how many baskets are in all of the bitmaps.
+pub simd fn count_common(all: [[u64]]) -> Size {
+  require all.size > 0
+
+  simd512.enable()
+  var total = 0, words = [u64(0); tile_words]
+  for first in 0..all[0].size by tile_words {
+    edit tile = words[..min(tile_words, all[0].size - first)]
+    tile.fill(u64.max_value())
+    for bitmap in all {
+      part = bitmap[first..][..tile.size]
+      for at in 0..tile.size { tile[at] &= part[at] }
+    }
+
+    total += count(tile)
+  }
+
+  total
+}
+
 inline fn write_shared(a: [u64], b: [u64], edit target: [u64]) {
   require a.size == target.size, b.size == target.size
   claim every at, word in target { word == a[at] & b[at] }

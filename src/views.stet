@@ -1,0 +1,43 @@
+// A section's suggestions depend on receipts that lack its product. A view has what's needed of
+// those: some products' bitmaps, with a row for each basket of a root.
+import parallel
+import ./agenda
+import ./crossing { Crossing }
+import ./grid { block_rows }
+import ./index { Index, Product }
+import ./pairs { Likely }
+
+pub data Request { root: Product, products: Set<Product> }
+
+pub data View { root: Product, rows: u32, bitmaps: Map<Product, List<u64>> }
+
+// Gives `visit` the view for each request in turn. The roots have to differ.
+pub fn each_view(index: Index, requests: [Request], group_bytes: Int, visit: fn(View)) {
+  var likely = List.filled(index.sales.size, Likely {})
+  for request in requests {
+    likely[request.root].partners = request.products.keys().sorted()
+  }
+
+  roots = requests.map(request => request.root)
+  groups =
+    agenda.groups_of(roots, group_bytes, root => crossing.bytes_for(index, root, likely[root]))
+  var crossed = Crossing.new(index.shelves)
+  for group in groups {
+    crossed.cross(index.shelves, group, likely)
+    for view in parallel.map(group, root => view_of(index, crossed, root, likely[root])) {
+      visit(view)
+    }
+  }
+}
+
+fn view_of(index: Index, crossed: Crossing, root: Product, likely: Likely) -> View {
+  (partners, grid) = crossed.grid_of(root, likely, min_count: 0)
+  var view = View { root, rows: index.sales[root], bitmaps: Map() }
+  for partner in partners {
+    var bitmap = List.filled(grid.blocks, u64(0))
+    grid.write_bitmap(partner.column, 0, edit bitmap)
+    view.bitmaps[partner.product] = bitmap
+  }
+
+  view
+}
