@@ -1,4 +1,5 @@
 // Bitmaps of baskets, and how to intersect them. Basket n is bit n % 64 of word n / 64.
+import cpu/simd
 import cpu/simd512
 import ./grid { Column, Grid, block_rows }
 import ./selection { piece }
@@ -216,6 +217,26 @@ pub simd fn count_common(all: [[u64]]) -> Size {
   }
 
   total
+}
+
+// Cuts a bitmap down to the baskets of `inside`.
+pub simd fn within(bitmap: [u64], inside: [u64]) -> List<u64> {
+  require bitmap.size == inside.size
+
+  simd512.enable()
+  width = count(inside).ceil_div(block_rows)
+  var words = List.filled(width + 1, u64(0)), size: Size = 0, word: u64 = 0
+  for at, rows in inside {
+    (bits, used) = (simd.extract_bits(bitmap[at], rows), size % block_rows)
+    word |= bits <<% used
+    words[size / block_rows] = word
+    size += rows.count_ones()
+    if used + rows.count_ones() >= block_rows { word = (bits >> 1) >> (block_rows - 1 - used) }
+  }
+
+  words[size / block_rows] = word
+  words.truncate(width)
+  words
 }
 
 inline fn write_shared(a: [u64], b: [u64], edit target: [u64]) {

@@ -24,3 +24,16 @@ test "pairs of columns are counted as plain lists count them" (seed: Int, column
 test "counts carry on from tile to tile, even if every bit is set" {
   expect_plain_counts(List.filled(2 * tile_words * grid.block_rows + 1, 0xff), 6)
 }
+
+test "a bitmap that's cut down has the bits of just the chosen baskets" (words: List<(u64, u64)>) {
+  var bits = List<u64>()
+  for (word, chosen) in words {
+    for k in 0..64 {
+      if (chosen >> k) & 1 == 1 { bits.push((word >> k) & 1) }
+    }
+  }
+
+  var expected = List.filled(bits.size.ceil_div(64), u64(0))
+  for at, bit in bits { expected[at / 64] |= bit << (at % 64) }
+  expect within(words.map(each => each.0), words.map(each => each.1)) == expected
+}

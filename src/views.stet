@@ -41,3 +41,22 @@ fn view_of(index: Index, crossed: Crossing, root: Product, likely: Likely) -> Vi
 
   view
 }
+
+// If the product wasn't asked for, this looks up each of its baskets among the root's.
+pub fn View.bitmap_of(self, product: Product, index: Index) -> List<u64> {
+  if @bitmaps.get(product) is some(known) { return known }
+
+  var bitmap = List.filled(Int(@rows).ceil_div(block_rows), u64(0)), first_row = 0
+  for shelf in index.shelves {
+    baskets = shelf.baskets_of(@root)
+    for basket in shelf.baskets_of(product) {
+      at = baskets.partition_point(each => each < basket)
+      row = first_row + at
+      if baskets.get(at) == basket { bitmap[row / block_rows] |= u64(1) << (row % block_rows) }
+    }
+
+    first_row += baskets.size
+  }
+
+  bitmap
+}

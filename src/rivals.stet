@@ -1,0 +1,159 @@
+// Applies the test of 1.1 times to a section's suggestions, for the smaller combinations that lack
+// its subject. There can be billions of those, so it searches for one that does about as well.
+//
+// It needn't know which are listed. Take any of the given products, with the suggested one. If
+// they're on more receipts than the whole combination, the listed combination on those receipts is
+// a smaller one inside it, whose confidence is at least as high.
+import parallel
+import ./bitmaps
+import ./index { Index, Product }
+import ./staples { staple_count }
+import ./strength { Evidence }
+import ./views { Request, View }
+
+// Each pass over the receipts takes this many times as many roots as the last.
+const pass_growth = 4
+
+// A suggestion of `product`, from the subject's combination `products`.
+pub data Doubt { subject: Product, products: [Product], product: Product, evidence: Evidence }
+
+// Whether one of the combination's products can be among a rival's given ones.
+fn Doubt.may_use(self, product: Product, index: Index) -> Bool {
+  product != @subject and product != @product and index.sales[product] > @evidence.both
+}
+
+// Those of them from `first` up to `end`.
+fn Doubt.given_between(self, first: Int, end: Int, index: Index) -> List<Product> {
+  from = @products.partition_point(product => product < first)
+  to = @products.partition_point(product => product < end)
+  @products[from..to].filter(product => @may_use(product, index))
+}
+
+// Says whether each has a rival. One is looked for among the baskets of its worst-selling given
+// product, which is its root. The rarest roots come first, since they're the quickest to search.
+pub fn have_rivals(index: Index, doubts: [Doubt], group_bytes: Int) -> List<Bool> {
+  var has_rival = List.filled(doubts.size, false), is_root = List.filled(index.sales.size, false)
+  var open = List.filled_by(doubts.size, at => at)
+  open.retain(at => doubts[at].evidence.suggested > doubts[at].evidence.both)
+  for at in open {
+    for root in doubts[at].given_between(0, is_root.size, index) { is_root[root] = true }
+  }
+
+  roots = List.filled_by(is_root.size, root => root).filter(root => is_root[root])
+  var end = roots.size, length = pass_growth
+  while end > 0 and not open.is_empty() {
+    first = max(end - length, 0)
+    var askers = Map<Product, List<Int>>()
+    for at in open {
+      for root in doubts[at].given_between(roots[first], roots[end - 1] + 1, index) {
+        askers.get_or_insert(root, []).push(at)
+      }
+    }
+
+    search_roots(index, doubts, askers, group_bytes, edit has_rival)
+    open.retain(at => not has_rival[at])
+    (end, length) = (first, length * pass_growth)
+  }
+
+  has_rival
+}
+
+// `askers` has the positions of the doubts that may use each root.
+fn search_roots(
+  index: Index,
+  doubts: [Doubt],
+  askers: Map<Product, List<Int>>,
+  group_bytes: Int,
+  edit has_rival: [Bool],
+) {
+  requests = parallel.map(askers.keys().sorted().reversed(), root => {
+    var products = Set<Product>()
+    for at in askers[root] {
+      products.extend(doubts[at].given_between(0, root, index))
+
+      // A staple's view would be huge if it had every slow seller that's suggested.
+      if not (root < staple_count <= doubts[at].product) { products.add(doubts[at].product) }
+    }
+
+    Request { root, products }
+  })
+
+  views.each_view(index, requests, group_bytes, view => {
+    open = askers[view.root].filter(at => not has_rival[at]).sorted_by(at => doubts[at].product)
+    found = parallel.map(open.chunks_by(at => doubts[at].product), alike => {
+      suggested = view.bitmap_of(doubts[alike[0]].product, index)
+      parallel.map(alike, at => doubts[at].has_rival_in(view, suggested, index))
+    })
+
+    for number, is_found in found.flatten() { has_rival[open[number]] = is_found }
+  })
+}
+
+fn Doubt.has_rival_in(self, view: View, suggested: [u64], index: Index) -> Bool {
+  candidates = @given_between(0, view.root, index).map(product => view.bitmaps[product][..])
+  Branch { rows: view.rows, suggested, candidates, passed_over: [] }.has_rival(@evidence)
+}
+
+// It has a row for each receipt with some given products. The bitmaps are those of the suggested
+// product, of the products that may still be given, and of those that earlier branches added.
+data Branch { rows: u32, suggested: [u64], candidates: List<[u64]>, passed_over: List<[u64]> }
+
+// A product's bitmap, and how many rows it shares with the suggested product's.
+data Counted { bitmap: [u64], both: Size }
+
+// This is Eclat on the rows with the suggested product, with the rules that search.stet has for
+// products that are in all of them. Giving one of those can only raise the confidence.
+fn Branch.has_rival(self, own: Evidence) -> Bool {
+  both = u32(bitmaps.count(@suggested))
+  if both <= own.both { return false }
+  if not own.improves_on(Evidence { ..own, given: @rows, both }) { return true }
+
+  passed = @useful(@passed_over, own)
+  if passed.any(each => each.both == both) { return false }
+  counted = @useful(@candidates, own)
+  (candidates, passed_over) = (counted.map(each => each.bitmap), passed.map(each => each.bitmap))
+  if candidates.is_empty() { return false }
+
+  // No choice of candidates can lose the rows that have them all and lack the suggested product.
+  misses = bitmaps.count_common(candidates) - bitmaps.count_common(candidates + [@suggested])
+  if own.improves_on(Evidence { ..own, given: u32(both + misses), both }) { return false }
+
+  optional = counted.partition_point(each => each.both < both)
+  if optional < candidates.size {
+    var rows = copy candidates[optional]
+    for bitmap in candidates[optional + 1..] { rows = bitmaps.intersection(rows, bitmap) }
+    return @has_rival_within(rows, candidates[..optional], passed_over, own)
+  }
+
+  any at, rows in candidates {
+    @has_rival_within(rows, candidates[at + 1..], passed_over + candidates[..at], own)
+  }
+}
+
+// Returns the bitmaps that leave more receipts than the suggestion has, rarest first.
+fn Branch.useful(self, all: [[u64]], own: Evidence) -> List<Counted> {
+  all
+    .map(bitmap => Counted { bitmap, both: bitmaps.count_common([bitmap, @suggested]) })
+    .filter(each => each.both > own.both)
+    .sorted_by(each => each.both)
+}
+
+fn Branch.has_rival_within(
+  self,
+  rows: [u64],
+  candidates: [[u64]],
+  passed_over: [[u64]],
+  own: Evidence,
+) -> Bool {
+  suggested = bitmaps.within(@suggested, rows)
+  later = candidates.map(bitmap => bitmaps.within(bitmap, rows))
+  earlier = passed_over.map(bitmap => bitmaps.within(bitmap, rows))
+  child = Branch {
+    rows: u32(bitmaps.count(rows)),
+    suggested,
+    candidates: later.map(bitmap => bitmap[..]),
+    passed_over: earlier.map(bitmap => bitmap[..]),
+  }
+
+  child.has_rival(own)
+}
