@@ -108,7 +108,12 @@ fn print_whole_report(take input: Receipts, support: Support, options: Options) 
 }
 
 fn print_sections(take input: Receipts, names: [Text], options: Options) {
-  limits = sections.Limits { min_support: options.min_support, top: options.top }
+  limits = sections.Limits {
+    min_support: options.min_support,
+    min_confidence: options.min_confidence,
+    top: options.top,
+  }
+
   found = sections.about(input, names, limits, threads: cores.count())
   io.with_stdout(add => report.write_sections(found, add))
 }

@@ -98,8 +98,12 @@ test "the help gives the defaults" with scenarios {
 }
 
 // Takes each receipt with its number of copies.
+fn text_of(bought: [(Text, Size)]) -> Text {
+  bought.map(((line, copies)) => "{line}\n".repeat(copies)).join("")
+}
+
 fn expect_report(options: Str, bought: [(Text, Size)], stdout: Str) {
-  input = bought.map(((line, copies)) => "{line}\n".repeat(copies)).join("")
+  input = text_of(bought)
   with_tool(() => {
     expect run_command(options, input: input) == CommandResult { stdout }
   })
@@ -389,4 +393,285 @@ test "a bad name, no name or a range that can't be read gives no report" with sc
     expect_refusal("--range bad", "--range bad: line 3: a quantity has no product before it")
     expect_refusal("--range x", "--range \"x\": no such file or folder")
   })
+}
+
+test "a named product gets a section" with scenarios {
+  stdout = """
+    Receipts: 6
+
+    About: butter
+    Sold: on 3
+    Frequent: on at least 2
+
+    Partners: 1
+          lift  confidence    receipts  also bought
+          1.50     100.00%           3  bread
+
+    Frequent combinations: 1
+      receipts  products
+             3  bread, butter
+
+    Strongest suggestions: 2
+          lift  confidence    receipts  bought -> also bought
+          1.50     100.00%           3  butter -> bread
+          1.50      75.00%           3  bread -> butter
+
+    """
+
+  expect_report("--about butter -s 2", [(shop, 1)], stdout)
+}
+
+test "a share is of each product's own receipts, and one that never sold has empty tables"
+    with scenarios {
+  stdout = """
+    Receipts: 6
+
+    About: jam
+    Sold: on 1
+    Frequent: on at least 1
+
+    Partners: 2
+          lift  confidence    receipts  also bought
+          2.00     100.00%           1  butter
+          1.50     100.00%           1  bread
+
+    Frequent combinations: 1
+      receipts  products
+             1  bread, butter, jam
+
+    Strongest suggestions: 2
+          lift  confidence    receipts  bought -> also bought
+          2.00     100.00%           1  bread, jam -> butter
+          2.00      33.33%           1  bread, butter -> jam
+
+    About: Jam
+    Sold: on 0
+    Frequent: on at least 1
+
+    Partners: 0
+
+    Frequent combinations: 0
+
+    Strongest suggestions: 0
+
+    About: bread
+    Sold: on 4
+    Frequent: on at least 3
+
+    Partners: 1
+          lift  confidence    receipts  also bought
+          1.50      75.00%           3  butter
+
+    Frequent combinations: 2
+      receipts  products
+             4  bread
+             3  bread, butter
+
+    Strongest suggestions: 2
+          lift  confidence    receipts  bought -> also bought
+          1.50     100.00%           3  butter -> bread
+          1.50      75.00%           3  bread -> butter
+
+    """
+
+  expect_report("--about 'jam, Jam,bread' --about 'jam*2' -s 60%", [(shop, 1)], stdout)
+}
+
+test "a section's default support is 5% of its receipts, and at least 10" with scenarios {
+  bought: List<(Text, Size)> = [
+    ("milk", 180),
+    ("milk,oats", 11),
+    ("milk,cocoa", 10),
+    ("rice,saffron", 9),
+    ("oats", 4),
+    ("rice", 186),
+  ]
+  stdout = """
+    Receipts: 400
+
+    About: milk
+    Sold: on 201
+    Frequent: on at least 11
+
+    Partners: 1
+          lift  confidence    receipts  also bought
+          1.45       5.47%          11  oats
+
+    Frequent combinations: 2
+      receipts  products
+           201  milk
+            11  milk, oats
+
+    Strongest suggestions: 1
+          lift  confidence    receipts  bought -> also bought
+          1.45      73.33%          11  oats -> milk
+
+    About: cocoa
+    Sold: on 10
+    Frequent: on at least 10
+
+    Partners: 1
+          lift  confidence    receipts  also bought
+          1.99     100.00%          10  milk
+
+    Frequent combinations: 1
+      receipts  products
+            10  milk, cocoa
+
+    Strongest suggestions: 1
+          lift  confidence    receipts  bought -> also bought
+          1.99     100.00%          10  cocoa -> milk
+
+    About: saffron
+    Sold: on 9
+    Frequent: on at least 10
+
+    Partners: 0
+
+    Frequent combinations: 0
+
+    Strongest suggestions: 0
+
+    """
+
+  expect_report("--about milk,cocoa,saffron", bought, stdout)
+}
+
+test "a section's suggestion is compared with combinations that lack its product" with scenarios {
+  bought: List<(Text, Size)> = [
+    ("chips,salsa,beer", 2),
+    ("chips,beer", 2),
+    ("chips,salsa", 3),
+    ("chips", 3),
+    ("beer", 2),
+    ("milk", 8),
+  ]
+  stdout = """
+    Receipts: 20
+
+    About: beer
+    Sold: on 6
+    Frequent: on at least 1
+
+    Partners: 2
+          lift  confidence    receipts  also bought
+          1.33      66.66%           4  chips
+          1.33      33.33%           2  salsa
+
+    Frequent combinations: 3
+      receipts  products
+             6  beer
+             4  chips, beer
+             2  chips, beer, salsa
+
+    Strongest suggestions: 2
+          lift  confidence    receipts  bought -> also bought
+          1.33      66.66%           4  beer -> chips
+          1.33      40.00%           4  chips -> beer
+
+    """
+
+  expect_report("--about beer -s 1", bought, stdout)
+}
+
+test "a range file follows a receipt's rules, and --top limits each section" with scenarios {
+  bought: List<(Text, Size)> = [
+    ("nori,wasabi", 2),
+    ("tea,honey", 2),
+    ("tea,scones", 3),
+    ("lime,tonic", 2),
+    ("lime,gin", 2),
+    ("5* brandy*1,tea", 1),
+  ]
+  stdout = """
+    Receipts: 12
+
+    About: lime
+    Sold: on 4
+    Frequent: on at least 2
+
+    Partners: 1
+          lift  confidence    receipts  also bought
+          3.00      50.00%           2  gin
+
+    Frequent combinations: 3
+      receipts  products
+             4  lime
+             2  lime, gin
+             2  lime, tonic
+
+    Strongest suggestions: 1
+          lift  confidence    receipts  bought -> also bought
+          3.00     100.00%           2  gin -> lime
+
+    About: tea
+    Sold: on 6
+    Frequent: on at least 2
+
+    Partners: 1
+          lift  confidence    receipts  also bought
+          2.00      50.00%           3  scones
+
+    Frequent combinations: 3
+      receipts  products
+             6  tea
+             3  tea, scones
+             2  tea, honey
+
+    Strongest suggestions: 1
+          lift  confidence    receipts  bought -> also bought
+          2.00     100.00%           3  scones -> tea
+
+    About: 5* brandy
+    Sold: on 1
+    Frequent: on at least 2
+
+    Partners: 0
+
+    Frequent combinations: 0
+
+    Strongest suggestions: 0
+
+    """
+
+  with_tool(() => {
+    scenarios.write_file("range.txt", "\u{feff}tea\r\n\r\n 5* brandy*1 ,lime\r\n")
+    scenarios.write_file("receipts.txt", text_of(bought))
+    expect run_command("--range range.txt --about lime -s 2 -n 1 receipts.txt")
+      == CommandResult { stdout }
+  })
+}
+
+test "--min-confidence doesn't apply to partners, which needn't be listed pairs" with scenarios {
+  bought: List<(Text, Size)> = [
+    ("bag,beer,deposit,nuts", 2),
+    ("bag,beer*6,deposit*6", 3),
+    ("bag,nuts", 1),
+    ("bag,milk", 4),
+  ]
+  stdout = """
+    Receipts: 10
+
+    About: beer
+    Sold: on 5
+    Frequent: on at least 2
+
+    Partners: 2
+          lift  confidence    receipts  also bought
+          2.00     100.00%           5  deposit
+          1.33      40.00%           2  nuts
+
+    Frequent combinations: 2
+      receipts  products
+             5  bag, beer, deposit
+             2  bag, beer, deposit, nuts
+
+    Strongest suggestions: 2
+          lift  confidence    receipts  bought -> also bought
+          2.00     100.00%           5  bag, deposit -> beer
+          2.00     100.00%           5  bag, beer -> deposit
+
+    """
+
+  expect_report("--about beer -s 2 -c 60%", bought, stdout)
 }

@@ -112,27 +112,86 @@ fn two_places(hundredths: Int) -> Text { "{hundredths / 100}.{(hundredths % 100)
 // Takes lines that have only names and commas.
 pub fn text(lines: [Text], min_count: Int, min_percent: Int, top: Size) -> Text {
   shop = Shop.new(model.receipts_in(lines))
-  var report = "Receipts: {shop.total}\nFrequent: on at least {min_count}\n"
-
   combinations = shop.combinations(min_count)
-  report.add("\nFrequent combinations: {combinations.size}\n")
+  "Receipts: {shop.total}\nFrequent: on at least {min_count}\n"
+    + tables(shop, combinations, shop.suggestions(combinations, min_percent).first_items(top))
+}
+
+// Picks each product's rows out of a whole report. `support` is a number, a whole percentage or
+// empty.
+pub fn sections(lines: [Text], names: [Text], support: Str, min_percent: Int, top: Size) -> Text {
+  shop = Shop.new(model.receipts_in(lines))
+  var report = "Receipts: {shop.total}\n"
+  var wholes = Map<Int, (List<(List<Int>, Int)>, List<Suggestion>)>()
+  for name in names {
+    product = shop.names.find(name) else -1
+    sold = if product < 0 { 0 } else { shop.count([product]) }
+    min_count = least_count(support, sold)
+    report.add("\nAbout: {name}\nSold: on {sold}\nFrequent: on at least {min_count}\n")
+
+    partners = if product < 0 { [] } else { shop.partners(product, min_count) }
+    strongest = partners.first_items(top)
+    report.add("\nPartners: {strongest.size}\n")
+    if strongest.size > 0 {
+      report.add("      lift  confidence    receipts  also bought\n")
+    }
+
+    for each in strongest {
+      report.add("{shop.figures(each)}{shop.names[each.product]}\n")
+    }
+
+    if not wholes.has(min_count) {
+      all = shop.combinations(min_count)
+      wholes[min_count] = (all, shop.suggestions(all, min_percent))
+    }
+
+    combinations = wholes[min_count].0.filter(((products, _)) => products.has(product))
+    suggestions = wholes[min_count].1.filter(each => (each.given + [each.product]).has(product))
+    report.add(tables(shop, combinations, suggestions.first_items(top)))
+  }
+
+  report
+}
+
+fn least_count(support: Str, sold: Int) -> Int {
+  number = support.trim_suffix("%").to_int() else return max((sold + 19) / 20, 10)
+  if support.ends_with("%") { max((number * sold + 99) / 100, 1) } else { number }
+}
+
+fn Shop.partners(self, named: Int, min_count: Int) -> List<Suggestion> {
+  var found = List<Suggestion>()
+  for product, both in @sales_with([named]) {
+    (with_given, with_product) = (@count([named]), @count([product]))
+    if product != named and both >= min_count and both * @total > with_given * with_product {
+      found.push(Suggestion { given: [named], product, with_given, with_product, both })
+    }
+  }
+
+  found.sorted_by(each => {
+    (-F64(each.both) / F64(each.with_product), -each.both, @names[each.product][..])
+  })
+}
+
+fn Shop.figures(self, each: Suggestion) -> Text {
+  lift = two_places(100 * each.both * @total / (each.with_given * each.with_product))
+  confidence = two_places(10_000 * each.both / each.with_given)
+  "{lift.pad_start(10)}  {confidence.pad_start(9)}%  {"{each.both}".pad_start(10)}  "
+}
+
+fn tables(shop: Shop, combinations: [(List<Int>, Int)], strongest: [Suggestion]) -> Text {
+  var report = "\nFrequent combinations: {combinations.size}\n"
   if combinations.size > 0 { report.add("  receipts  products\n") }
   for (products, count) in combinations {
     report.add("{"{count}".pad_start(10)}  {shop.spelled(products)}\n")
   }
 
-  suggestions = shop.suggestions(combinations, min_percent)
-  strongest = suggestions.first_items(top)
   report.add("\nStrongest suggestions: {strongest.size}\n")
   if strongest.size > 0 {
     report.add("      lift  confidence    receipts  bought -> also bought\n")
   }
 
-  for Suggestion { given, product, with_given, with_product, both } in strongest {
-    lift = two_places(100 * both * shop.total / (with_given * with_product))
-    confidence = two_places(10_000 * both / with_given)
-    report.add("{lift.pad_start(10)}  {confidence.pad_start(9)}%  {"{both}".pad_start(10)}  ")
-    report.add("{shop.spelled(given)} -> {shop.names[product]}\n")
+  for each in strongest {
+    report.add("{shop.figures(each)}{shop.spelled(each.given)} -> {shop.names[each.product]}\n")
   }
 
   report

@@ -34,7 +34,7 @@ pub fn write_sections<E>(found: Sections, add: fn([u8]) fails E) {
     add("Sold: on {section.sold}\n")
     add("Frequent: on at least {section.min_count}\n")
     write_partners(found.index, section.partners, add)
-    write_tables(found.index, section.combinations, [], add)
+    write_tables(found.index, section.combinations, section.strongest, add)
   }
 }
 

@@ -126,7 +126,7 @@ fn Branch.has_rival(self, own: Evidence) -> Bool {
   }
 
   any at, rows in candidates {
-    @has_rival_within(rows, candidates[at + 1..], passed_over + candidates[..at], own)
+    @has_rival_within(rows, candidates[at + 1..], passed_over[..] + candidates[..at], own)
   }
 }
 

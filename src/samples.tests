@@ -7,9 +7,13 @@ import ./index { Index, Product }
 import ./receipts { Receipts }
 
 pub fn index_of(lines: [Text], min_count: Int, batch_lines: Int = 50) -> Index {
+  Index.new(input_of(lines, batch_lines), min_count)
+}
+
+pub fn input_of(lines: [Text], batch_lines: Int) -> Receipts {
   var input = Receipts.new()
   for chunk in lines.chunks(batch_lines) { input.add(Batch.parse(chunk.join("\n") + "\n")) }
-  Index.new(input, min_count)
+  input
 }
 
 // Makes receipts for a shop that sells a to h. Some products are staples and some are rare. Some

@@ -1,13 +1,22 @@
-// Works out a section of the report for each product that a buyer names.
+// Works out a section of the report for each product that a buyer names. Each stage is done for all
+// of the sections at once, since they need much the same from the receipts.
+import parallel
+import system
 import ./agenda
 import ./combinations { Combinations }
 import ./excerpts
 import ./index { Index, Product }
 import ./partners { Companion, Subject }
 import ./receipts { Receipts }
-import ./thresholds { Positive, Support }
+import ./rivals { Doubt }
+import ./suggestions { Focus, Suggestion }
+import ./tally
+import ./thresholds { Percent, Positive, Support }
 
-pub data Limits { min_support: Support?, top: Size }
+// Each round tests this many times as many of a section's suggestions as the last.
+const round_growth = 4
+
+pub data Limits { min_support: Support?, min_confidence: Percent, top: Size }
 
 // `sold` is how many receipts have the product.
 pub data Section {
@@ -16,12 +25,13 @@ pub data Section {
   min_count: Positive,
   partners: List<Companion> = [],
   combinations: Combinations = Combinations.new(),
+  strongest: List<Suggestion> = [],
 }
 
 // The sections' products are numbered by the index.
 pub data Sections { index: Index, all: List<Section> }
 
-// The input has to list the baskets of every product.
+// The input has to list the baskets of every product, and no name may be repeated.
 pub fn about(
   take input: Receipts,
   names: [Text],
@@ -42,10 +52,12 @@ pub fn about(
   companions = partners.companions(index, subjects)
   room = group_bytes else agenda.room_for_a_group(index)
   listed = excerpts.find_combinations(index, subjects, companions, threads, room)
+  strongest = strongest_suggestions(index, subjects, listed, limits, room)
   for at, combinations in take listed {
     edit section = all[frequent[at]]
     section.partners = partners.strongest(index, subjects[at].product, companions[at], limits.top)
     section.combinations = combinations
+    section.strongest = strongest[at]
   }
 
   Sections { index, all }
@@ -54,4 +66,65 @@ pub fn about(
 fn empty_section(input: Receipts, name: Str, min_support: Support?) -> Section {
   sold = if input.catalog.find(name, 0, name.size) is some(at) { input.sales[at] } else { 0 }
   Section { name, sold, min_count: thresholds.section_min_count(min_support, sold) }
+}
+
+// Rivals that lack the subject are costly to rule out, so it stops once a section has enough.
+fn strongest_suggestions(
+  index: Index,
+  subjects: [Subject],
+  listed: [Combinations],
+  limits: Limits,
+  room: Int,
+) -> List<List<Suggestion>> {
+  var kept = List.filled(subjects.size, List<Suggestion>())
+  if limits.top == 0 { return kept }
+
+  ranked = contenders(index, subjects, listed, limits.min_confidence, room)
+  var first = 0, end = limits.top
+  loop {
+    var doubts = List<Doubt>(), tested = List<(Int, Suggestion)>()
+    for at, subject in subjects {
+      if kept[at].size == limits.top or first >= ranked[at].size { continue }
+      for each in ranked[at].first_items(end)[first..] {
+        Suggestion { combination, product, evidence } = each
+        products = listed[at].products_of(combination)
+        doubts.push(Doubt { subject: subject.product, products, product, evidence })
+        tested.push((at, each))
+      }
+    }
+
+    if tested.is_empty() { return kept }
+    has_rival = rivals.have_rivals(index, doubts, room)
+    for number, (at, each) in tested {
+      if not has_rival[number] and kept[at].size < limits.top { kept[at].push(each) }
+    }
+
+    (first, end) = (end, end + (end - first) * round_growth)
+  }
+}
+
+// Returns all of each subject's suggestions that have no rival among its own combinations,
+// strongest first.
+fn contenders(
+  index: Index,
+  subjects: [Subject],
+  listed: [Combinations],
+  min_confidence: Percent,
+  room: Int,
+) -> List<List<Suggestion>> {
+  var givens = Set<List<Product>>()
+  for at, combinations in listed {
+    for number in 0..combinations.size() {
+      products = combinations.products_of(number)
+      if products.size > 1 {
+        givens.add(suggestions.others(products, subjects[at].product))
+      }
+    }
+  }
+
+  counts = tally.count_all(index, givens, room)
+  parallel.filled_by(subjects.size, at => {
+    focus = Focus { product: subjects[at].product, counts }
+    suggestions.strongest(index, listed[at], min_confidence, system.no_limit, focus: focus)
+  })
 }

@@ -5,6 +5,7 @@ import ./combinations { Combinations, Lookup }
 import ./index { Index, Product }
 import ./strength { Evidence }
 import ./subsets { Prefixes, Walk, is_subset }
+import ./tally { Tally }
 import ./thresholds { Percent, Positive }
 
 part proofs/suggestions
@@ -17,12 +18,16 @@ const few_candidates = 16
 // `combination` is a position in the list of combinations.
 pub data Suggestion { combination: Int, product: Product, evidence: Evidence }
 
+// A section has only the combinations with `product`. `counts` has each one's count without it.
+pub data Focus { product: Product, counts: read Tally }
+
 // What a suggestion is judged by.
 type Judge {
   index: read Index,
   combinations: read Combinations,
   lookup: Lookup,
   min_confidence: Percent,
+  focus: Focus?,
 }
   claim identical(@lookup.combinations, @combinations)
 
@@ -55,9 +60,15 @@ spec fn Judge.all_of(self, at: Int, products: [Product]) -> [Suggestion] {
 spec fn Judge.evidence_in(self, products: [Product], both: u32, product: Product) -> Evidence? {
   opaque
 
-  given = @combinations.count_of(without(products, product)) else both
+  given = @known_count(without(products, product), product) else both
   suggested = try @index.sales.get(product)
   if 1 <= both <= min(given, suggested) { Evidence { given, suggested, both } } else { none }
+}
+
+// The count of the products that are left without `left_out`, if it's on record.
+spec fn Judge.known_count(self, rest: [Product], left_out: Product) -> u32? {
+  if @focus is some(focus) and focus.product == left_out { return focus.counts.get(rest) }
+  @combinations.count_of(rest)
 }
 
 // A smaller listed combination inside this one suggests the product about as well.
@@ -126,13 +137,14 @@ spec fn is_copy(combinations: Combinations, long: Suggestion, short: Suggestion)
 }
 
 // Returns the `top` strongest, in order. It has to be given all of the closed frequent
-// combinations.
+// combinations, or all that have the focus. Suggestions are compared only with those it's given.
 pub fn strongest(
   index: Index,
   combinations: Combinations,
   min_confidence: Percent,
   top: Size,
   chunk_size: Positive = default_chunk_size,
+  focus: Focus? = none,
 ) -> List<Suggestion> {
   claim result.size <= top and is_in_order(result)
   claim every each in result {
@@ -140,7 +152,14 @@ pub fn strongest(
   }
 
   // None is padded, and none of the strongest is lost.
-  spec rules = Judge { index, combinations, lookup: Lookup.new(combinations), min_confidence }
+  spec rules = Judge {
+    index,
+    combinations,
+    lookup: Lookup.new(combinations),
+    min_confidence,
+    focus,
+  }
+
   spec all = rules.all(0, combinations.size(), index.names.size)
   claim every each in result { all.has(each) }
   claim if top > 0 {
@@ -155,7 +174,7 @@ pub fn strongest(
   }
 
   if top == 0 { return [] }
-  judge = Judge { index, combinations, lookup: Lookup.new(combinations), min_confidence }
+  judge = Judge { index, combinations, lookup: Lookup.new(combinations), min_confidence, focus }
   judge.strongest(top, chunk_size)
 }
 
@@ -462,10 +481,15 @@ fn Judge.evidence(self, products: [Product], count: u32, product: Product) -> Ev
   }
 }
 
-// Returns the count of the products other than `left_out`, if they're a closed combination.
+// Returns the count of the products other than `left_out`, if they're a closed combination or it's
+// the focus that's left out.
 fn Judge.count_without(self, products: [Product], left_out: Product) -> u32? {
   proved require products.has(left_out)
-  claim result == @combinations.count_of(without(products, left_out))
+  claim result == @known_count(without(products, left_out), left_out)
+
+  if @focus is some(focus) and focus.product == left_out {
+    return focus.counts[others(products, left_out)]
+  }
 
   if not @lookup.has_any_of_size(products.size - 1) { return none }
   @lookup.count_of(others(products, left_out))

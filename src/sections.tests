@@ -1,0 +1,39 @@
+import random { Rng }
+import ./plain_report
+import ./report
+import ./samples
+import ./thresholds { Points }
+
+// Picks the other options, and how the work is divided, at random.
+fn expect_plain_sections(edit rng: Rng, lines: [Text], names: [Text], support: Str) {
+  (min_percent, top) = ([0, 0, 30, 100][rng.below(4)], [0, 1, 2, 7, 10_000, 10_000][rng.below(6)])
+  min_confidence = Percent.of(Points(min_percent))
+  limits = Limits { min_support: Support.read(support), min_confidence, top }
+  input = samples.input_of(lines, batch_lines: lines.size.ceil_div(rng.between(1, 5)))
+  found = about(input, names, limits, threads: 1, group_bytes: [0, 2000, 1 << 20][rng.below(3)])
+  var written = List<u8>()
+  report.write_sections(found, piece => written.extend(piece))
+  expect written.utf8_lossy() == plain_report.sections(lines, names, support, min_percent, top)
+}
+
+test "shops with staples, rarities and bundles get the plain sections" (seed: Int) {
+  var rng = random.new(seed)
+  all: List<Text> = ["a", "b", "c", "d", "e", "f", "g", "h"]
+  names = rng.sample(all, rng.between(1, 8))
+  support = ["", "1", "3", "10%", "100%"][rng.below(5)]
+  expect_plain_sections(edit rng, samples.random_lines(seed, 300), names, support)
+}
+
+test "whatever lines the till adds, the sections are the plain ones" (seed: Int) {
+  var rng = random.new(seed)
+  all: List<Text> = ["a", "b", "c", "0", "1", "2"]
+  names = rng.sample(all, rng.between(1, 3))
+  support = ["", "1", "2", "20%"][rng.below(4)]
+  expect_plain_sections(edit rng, samples.till_lines(seed, 40), names, support)
+}
+
+test "a shop with hundreds of products gets the plain sections" (seed: Int, has_hamper: Bool) {
+  var rng = random.new(seed)
+  names = rng.sample(List.filled_by(140, n => "{n}"), [1, 70][rng.below(2)])
+  expect_plain_sections(edit rng, samples.wide_lines(seed, 3, has_hamper), names, "3")
+}
