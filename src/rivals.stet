@@ -9,7 +9,12 @@ import ./bitmaps
 import ./index { Index, Product }
 import ./staples { staple_count }
 import ./strength { Evidence }
+import ./tally { Tally }
 import ./views { Request, View }
+
+// With up to this many given products, it's quicker to count every choice of them than to search,
+// since most are staples, whose counts many suggestions share.
+const default_few = 6
 
 // Each pass over the receipts takes this many times as many roots as the last.
 const pass_growth = 4
@@ -29,9 +34,58 @@ fn Doubt.given_between(self, first: Int, end: Int, index: Index) -> List<Product
   @products[from..to].filter(product => @may_use(product, index))
 }
 
-// Says whether each has a rival. One is looked for among the baskets of its worst-selling given
-// product, which is its root. The rarest roots come first, since they're the quickest to search.
-pub fn have_rivals(index: Index, doubts: [Doubt], group_bytes: Int) -> List<Bool> {
+// Says whether each has a rival.
+pub fn have_rivals(
+  index: Index,
+  doubts: [Doubt],
+  group_bytes: Int,
+  few: Int = default_few,
+) -> List<Bool> {
+  var has_rival = List.filled(doubts.size, false), short = List<Int>(), long = List<Int>()
+  var sets = Set<List<Product>>()
+  for at, doubt in doubts {
+    if doubt.products.size - 2 > few {
+      long.push(at)
+      continue
+    }
+
+    short.push(at)
+    for given in doubt.choices() { sets.extend([given, doubt.with_suggested(given)]) }
+  }
+
+  counts = tally.count_all(index, sets, group_bytes)
+  found = parallel.map(short, at => doubts[at].has_rival_among(counts))
+    + search(index, long.map(at => doubts[at]), group_bytes)
+  for number, at in short + long { has_rival[at] = found[number] }
+  has_rival
+}
+
+// Every choice of at least one of the given products, without the subject.
+fn Doubt.choices(self) -> List<List<Product>> {
+  var all = List<List<Product>>()
+  for product in @products {
+    if product == @subject or product == @product { continue }
+    all.append(all.map(given => given + [product]))
+    all.push([product])
+  }
+
+  all
+}
+
+fn Doubt.with_suggested(self, given: [Product]) -> List<Product> { (given + [@product]).sorted() }
+
+fn Doubt.has_rival_among(self, counts: Tally) -> Bool {
+  @choices().any(given => is_rival(@evidence, counts[given], counts[@with_suggested(given)]))
+}
+
+// Takes the counts of some of the given products, without the suggested one and with it.
+fn is_rival(own: Evidence, given: u32, both: u32) -> Bool {
+  both > own.both and not own.improves_on(Evidence { ..own, given, both })
+}
+
+// A rival is looked for among the baskets of its worst-selling given product, which is its root.
+// The rarest roots come first, since they're the quickest to search.
+fn search(index: Index, doubts: [Doubt], group_bytes: Int) -> List<Bool> {
   var has_rival = List.filled(doubts.size, false), is_root = List.filled(index.sales.size, false)
   var open = List.filled_by(doubts.size, at => at)
   open.retain(at => doubts[at].evidence.suggested > doubts[at].evidence.both)
@@ -106,7 +160,7 @@ data Counted { bitmap: [u64], both: Size }
 fn Branch.has_rival(self, own: Evidence) -> Bool {
   both = u32(bitmaps.count(@suggested))
   if both <= own.both { return false }
-  if not own.improves_on(Evidence { ..own, given: @rows, both }) { return true }
+  if is_rival(own, @rows, both) { return true }
 
   passed = @useful(@passed_over, own)
   if passed.any(each => each.both == both) { return false }
@@ -116,7 +170,7 @@ fn Branch.has_rival(self, own: Evidence) -> Bool {
 
   // No choice of candidates can lose the rows that have them all and lack the suggested product.
   misses = bitmaps.count_common(candidates) - bitmaps.count_common(candidates + [@suggested])
-  if own.improves_on(Evidence { ..own, given: u32(both + misses), both }) { return false }
+  if not is_rival(own, u32(both + misses), both) { return false }
 
   optional = counted.partition_point(each => each.both < both)
   if optional < candidates.size {

@@ -34,5 +34,7 @@ test "a rival is found just when some choice of the given products is one" (seed
     })
   }
 
-  expect have_rivals(index, doubts, [0, 1 << 20][rng.below(2)]) == expected
+  for few in [0, 3, 7] {
+    expect have_rivals(index, doubts, [0, 1 << 20][rng.below(2)], few) == expected
+  }
 }
