@@ -1,5 +1,5 @@
 #!/usr/bin/env python3
-"""Gives the built program a hundred million receipts, and checks its whole report.
+"""Gives the built program a hundred million receipts, and checks its whole report and a range's.
 
 Usage: slow/hundred_million.py PROGRAM
 """
@@ -43,5 +43,11 @@ with tempfile.NamedTemporaryFile() as file:
     file.flush()
     command = [sys.argv[1], f"--min-support={MIN_COUNT * COPIES}", file.name]
     assert subprocess.check_output(command) == on_all_cores, "a file's report isn't a pipe's"
+
+    named = sorted(set().union(*closed))[::7][:500]
+    start = time.monotonic()
+    sections = subprocess.check_output(command + ["--about", ",".join(named)])
+    print(f"a range of {len(named)}: {time.monotonic() - start:.1f} s")
+    assert sections == shop.sections(sample, COPIES, closed, named, lambda _: MIN_COUNT * COPIES)
 
 print(f"all {len(closed)} combinations are right")

@@ -32,6 +32,16 @@ expect_text err 'line 2'
 expect_exit 2 "$PROGRAM" missing
 expect_text err 'no such file or folder'
 
+# A range can come from a pipe.
+echo jam | "$PROGRAM" in --range /dev/stdin > out
+expect_text out 'About: jam'
+
+expect_exit 2 "$PROGRAM" in --range .
+expect_text err --range
+
+expect_exit 2 "$PROGRAM" in --about "$(printf '\377')"
+expect_text err --about
+
 expect_exit 0 "$PROGRAM" --help
 expect_text out usage
 
@@ -44,4 +54,5 @@ cmp err /dev/null
 if [ -w /dev/full ]; then
   expect_exit 3 sh -c '"$PROGRAM" in > /dev/full'
   expect_text err 'the report is incomplete'
+  expect_exit 3 sh -c '"$PROGRAM" in --about tea > /dev/full'
 fi

@@ -1,4 +1,5 @@
 """A made-up supermarket, and its report, worked out with none of the program's code."""
+import collections
 import functools
 import itertools
 import math
@@ -99,8 +100,15 @@ def suggestions(total, closed, rank, min_percent):
     return found
 
 
-def report(total, min_count, closed, top=20, min_percent=20):
-    """Returns the bytes that the program should print, given the closed combinations' counts."""
+def figures(lift, confidence, count):
+    def two_places(fraction):
+        return "%d.%02d" % divmod(math.floor(100 * fraction), 100)
+
+    return f"{two_places(lift):>10}  {two_places(100 * confidence):>9}%  {count:10}  "
+
+
+def whole(total, closed, min_percent):
+    """Returns the products' ranks, and all of the combinations and suggestions, in order."""
     sales = {}
     for names, count in closed.items():
         for name in names:
@@ -108,25 +116,62 @@ def report(total, min_count, closed, top=20, min_percent=20):
     ranked = sorted(sales, key=lambda name: (-sales[name], name.encode()))
     rank = {name: at for at, name in enumerate(ranked)}
     closed = dict(sorted(closed.items(), key=lambda row: (-row[1], sorted(map(rank.get, row[0])))))
+    return rank, closed, sorted(suggestions(total, closed, rank, min_percent), key=lambda s: -s[0])
 
+
+def tables(rank, closed, strongest):
     spelled = {names: ", ".join(sorted(names, key=rank.get)) for names in closed}
 
     def spelled_without(names, name):
         return f", {spelled[names]}, ".replace(f", {name}, ", ", ", 1)[2:-2]
 
-    def two_places(fraction):
-        return "%d.%02d" % divmod(math.floor(100 * fraction), 100)
-
-    rows = [f"Receipts: {total}", f"Frequent: on at least {min_count}", ""]
-    rows += [f"Frequent combinations: {len(closed)}"] + ["  receipts  products"] * bool(closed)
+    rows = ["", f"Frequent combinations: {len(closed)}"] + ["  receipts  products"] * bool(closed)
     rows += [f"{count:10}  {spelled[names]}" for names, count in closed.items()]
-
-    strongest = sorted(suggestions(total, closed, rank, min_percent), key=lambda s: -s[0])[:top]
     rows += ["", f"Strongest suggestions: {len(strongest)}"]
     rows += ["      lift  confidence    receipts  bought -> also bought"] * bool(strongest)
-    rows += [
-        f"{two_places(lift):>10}  {two_places(100 * confidence):>9}%  {count:10}  "
-        f"{spelled_without(names, name)} -> {name}"
+    return rows + [
+        figures(lift, confidence, count) + f"{spelled_without(names, name)} -> {name}"
         for lift, confidence, count, names, name in strongest
     ]
+
+
+def report(total, min_count, closed, top=20, min_percent=20):
+    """Returns the bytes that the program should print, given the closed combinations' counts."""
+    rank, closed, ranked = whole(total, closed, min_percent)
+    rows = [f"Receipts: {total}", f"Frequent: on at least {min_count}"]
+    return "\n".join(rows + tables(rank, closed, ranked[:top]) + [""]).encode()
+
+
+def sections(lines, copies, closed, named, least_count, top=20, min_percent=20):
+    """Returns the bytes for some named products, when the receipts are copies of the lines.
+
+    `least_count` gives a section's from its sales. `closed` has the lines' closed combinations, down
+    to the lowest of those. Rarer ones can't matter, since they're inside no frequent one.
+    """
+    total = len(lines) * copies
+    rank, closed, ranked = whole(total, {key: n * copies for key, n in closed.items()}, min_percent)
+    baskets = [{field.split("*")[0] for field in line.split(",")} for line in lines]
+    sales = collections.Counter(itertools.chain(*baskets))
+    rows = [f"Receipts: {total}"]
+    for name in named:
+        least = least_count(sales[name] * copies)
+        rows += ["", f"About: {name}", f"Sold: on {sales[name] * copies}"]
+        rows += [f"Frequent: on at least {least}"]
+
+        shared = collections.Counter(itertools.chain(*(each for each in baskets if name in each)))
+        partners = sorted(
+            (-Fraction(both * len(lines), sales[name] * sales[other]), -both, other.encode())
+            for other, both in shared.items()
+            if other != name and both * copies >= least
+        )
+        partners = [(-lift, -both, other) for lift, both, other in partners if -lift > 1][:top]
+        rows += ["", f"Partners: {len(partners)}"]
+        rows += ["      lift  confidence    receipts  also bought"] * bool(partners)
+        rows += [
+            figures(lift, Fraction(both, sales[name]), both * copies) + other.decode()
+            for lift, both, other in partners
+        ]
+
+        own = {names: count for names, count in closed.items() if name in names and count >= least}
+        rows += tables(rank, own, [each for each in ranked if each[3] in own][:top])
     return "\n".join(rows + [""]).encode()

@@ -1,0 +1,64 @@
+#!/usr/bin/env python3
+"""Checks named products' sections on real threads, from a file and from a pipe."""
+import itertools
+import os
+import subprocess
+
+import shop
+
+
+def check(lines, copies, named, options, expected):
+    text = ("\n".join(lines * copies)).encode()
+    with open("receipts", "wb") as file:
+        file.write(text)
+    with open("range", "w", encoding="utf-8") as file:
+        file.write("\n".join(named))
+
+    command = [os.environ["PROGRAM"], *options]
+    for threads in [1, 3, 16]:
+        report = subprocess.check_output(
+            command + ["receipts", "--range=range", f"-j{threads}"],
+            env={**os.environ, "STET_CORES": str(threads)},
+        )
+        assert report == expected, f"the report is wrong on {threads} threads"
+
+    piped = subprocess.check_output(command + ["--range=range"], input=text)
+    assert piped == expected, "a pipe's report is wrong"
+    alone = subprocess.check_output(command + ["receipts", "--about", named[-1]])
+    assert expected.endswith(alone.split(b"\n", 1)[1]), "a section depends on what else is named"
+
+
+# A million receipts, and a range from staples to products that never sold.
+sample = shop.make_receipts(20_000)
+closed = shop.closed_combinations(sample, 12)
+named = ["unknown", "39999", "1", "21", *sorted(set().union(*closed))[5::6], "deposit"]
+named = list(dict.fromkeys(named))
+for top, min_percent in [(3, 20), (5000, 0)]:
+    expected = shop.sections(sample, 50, closed, named, lambda _: 600, top, min_percent)
+    check(sample, 50, named, ["-s600", f"-n{top}", f"-c{min_percent}%"], expected)
+
+staples = [str(n) for n in range(1, 60) if n % 16]
+expected = shop.sections(sample, 50, closed, staples, lambda sold: max(-(-sold // 20), 10))
+check(sample, 50, staples, [], expected)
+
+# A hamper has far too many subsets to try, and makes no difference to whether chips sell salsa.
+hamper, chips, both = [str(n) for n in range(2000)], ["chips"], ["chips", "salsa"]
+lines = [",".join(each) for each in [hamper + both, hamper + chips, both, chips, hamper, ["milk"]]]
+counts = [(chips, 4), (hamper, 3), (hamper + chips, 2), (both, 2), (hamper + both, 1), (["milk"], 1)]
+closed = {frozenset(names): count for names, count in counts}
+named = ["7", "chips", "salsa"]
+check(lines, 1, named, ["-s1"], shop.sections(lines, 1, closed, named, lambda _: 1))
+
+# The whole report would have a trillion combinations inside this gift box. Each of its products is
+# suggested nearly as well by 29 of the others, so the only suggestion is the box itself.
+contents = [f"item {n:02}" for n in range(40)]
+lines = [",".join(each) for each in itertools.combinations(contents, 39)]
+lines.append(",".join(contents + ["box"]))
+report = subprocess.check_output(
+    [os.environ["PROGRAM"], "--about=box", "-s1"], input="\n".join(lines), text=True
+)
+assert report.splitlines()[-3:] == [
+    "Strongest suggestions: 1",
+    "      lift  confidence    receipts  bought -> also bought",
+    f"     41.00     100.00%           1  {', '.join(contents)} -> box",
+]
