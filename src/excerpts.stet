@@ -9,7 +9,7 @@ import ./grid { Column, Grid, block_rows }
 import ./index { Index, Product }
 import ./pairs { Likely }
 import ./partners { Companion, Subject }
-import ./shelf { Basket, Shelf }
+import ./shelf { Basket, Shelf, has_each_once }
 
 // An excerpt ranks the subject's companions by its own sales. `order` has their positions in turn.
 data Plan { subject: Subject, companions: [Companion], order: List<Int> }
@@ -98,22 +98,40 @@ fn cut_shelf(index: Index, number: Int, plans: [Plan], likely: [Likely]) -> List
 // Lists the rows that have each column. `purchases` is how many that makes in all.
 fn shelf_of(grid: Grid, size: Size, columns: [Column], purchases: Size) -> Shelf {
   var bounds = List.filled(columns.size + 1, u32(0)), baskets = List<Basket>()
-  var bitmap = List.filled(grid.blocks, u64(0))
+  var bitmap = List.filled(grid.blocks, u64(0)), rows = List<Basket>()
   baskets.reserve_exact(purchases)
   for at, column in columns {
+    invariant bounds.size == columns.size + 1 and bounds[at] == baskets.size
+    invariant every done in 0..at {
+      bounds[done] <= bounds[done + 1] <= baskets.size
+        and has_each_once(baskets[bounds[done]..bounds[done + 1]], size)
+    }
+
     grid.write_bitmap(column, 0, edit bitmap)
-    add_rows(bitmap, edit baskets)
+    list_rows(bitmap, edit rows)
+    if rows.last() is some(last) and last >= size { panic("a grid's padding is empty") }
+    baskets.extend(rows)
     bounds[at + 1] = u32(baskets.size)
   }
 
   Shelf.new(size, bounds, baskets)
 }
 
-inline fn add_rows(bitmap: [u64], edit baskets: List<Basket>) {
+inline fn list_rows(bitmap: [u64], edit rows: List<Basket>) {
+  claim has_each_once(rows, bitmap.size * block_rows)
+
+  rows.clear()
   for block, word in bitmap {
+    invariant has_each_once(rows, block * block_rows)
+
     var rest = word
+    spec var from = 0
     while rest != 0 {
-      baskets.push(u16(block * block_rows + masks.first_set_bit(rest)))
+      invariant 0 <= from <= block_rows and has_each_once(rows, block * block_rows + from)
+      invariant every k in 0..block_rows { k >= from or not has_bit(rest, k) }
+
+      rows.push(u16(block * block_rows + masks.first_set_bit(rest)))
+      spec from = masks.first_set_bit(rest) + 1
       rest = masks.clear_first_set_bit(rest)
     }
   }

@@ -25,6 +25,6 @@ test "partners beat chance, and go by lift, then by receipts and then by name" {
   all = companions(index, [Subject { product, min_count: 1 }])
   top = each(0, 2, 9)
   expected: List<Text> = ["z", "B", "b", "é", "weak"]
-  expect strongest(index, product, all[0], top).map(partner => index.names[partner.product])
+  expect strongest(index, product, all[0], top).map(partner => partner.name)
     == expected.first_items(top)
 }

@@ -2,7 +2,7 @@
 import parallel
 import ./combinations { Combinations }
 import ./index { Index, Product }
-import ./partners { Companion }
+import ./partners { Partner }
 import ./sections { Sections }
 import ./strength { Evidence }
 import ./suggestions { Suggestion }
@@ -38,12 +38,10 @@ pub fn write_sections<E>(found: Sections, add: fn([u8]) fails E) {
   }
 }
 
-fn write_partners<E>(index: Index, strongest: [Companion], add: fn([u8]) fails E) {
+fn write_partners<E>(index: Index, strongest: [Partner], add: fn([u8]) fails E) {
   add("\nPartners: {strongest.size}\n")
   if not strongest.is_empty() { add("      lift  confidence    receipts  also bought\n") }
-  for each in strongest {
-    add("{figures(index, each.evidence)}{index.names[each.product]}\n")
-  }
+  for each in strongest { add("{figures(index, each.evidence)}{each.name}\n") }
 }
 
 fn write_tables<E>(

@@ -80,6 +80,8 @@ fn Doubt.has_rival_among(self, counts: Tally) -> Bool {
 
 // Takes the counts of some of the given products, without the suggested one and with it.
 fn is_rival(own: Evidence, given: u32, both: u32) -> Bool {
+  claim result == (both > own.both and 10 * own.both * given < 11 * both * own.given)
+
   both > own.both and not own.improves_on(Evidence { ..own, given, both })
 }
 

@@ -6,7 +6,7 @@ import ./agenda
 import ./combinations { Combinations }
 import ./excerpts
 import ./index { Index, Product }
-import ./partners { Companion, Subject }
+import ./partners { Partner, Subject }
 import ./receipts { Receipts }
 import ./rivals { Doubt }
 import ./suggestions { Focus, Suggestion }
@@ -23,7 +23,7 @@ pub data Section {
   name: Text,
   sold: u32,
   min_count: Positive,
-  partners: List<Companion> = [],
+  partners: List<Partner> = [],
   combinations: Combinations = Combinations.new(),
   strongest: List<Suggestion> = [],
 }
