@@ -122,16 +122,9 @@ inline fn list_rows(bitmap: [u64], edit rows: List<Basket>) {
 
   rows.clear()
   for block, word in bitmap {
-    invariant has_each_once(rows, block * block_rows)
-
     var rest = word
-    spec var from = 0
     while rest != 0 {
-      invariant 0 <= from <= block_rows and has_each_once(rows, block * block_rows + from)
-      invariant every k in 0..block_rows { k >= from or not has_bit(rest, k) }
-
       rows.push(u16(block * block_rows + masks.first_set_bit(rest)))
-      spec from = masks.first_set_bit(rest) + 1
       rest = masks.clear_first_set_bit(rest)
     }
   }

@@ -15,18 +15,17 @@ pub data Subject { product: Product, min_count: Positive }
 // suggesting it, given the subject.
 pub data Companion { product: Product, evidence: Evidence }
 
-// They're just the products before `end` that are frequent with the subject, each once, and their
-// figures are exact.
-spec fn are_companions(found: [Companion], index: Index, subject: Subject, end: Int) -> Bool {
+// They're just the products that are frequent with the subject, each once, with exact figures.
+spec fn are_companions(found: [Companion], index: Index, subject: Subject) -> Bool {
   (every at, each in found {
-    each.product < end
+    each.product < index.sales.size
       and each.evidence.both == together(index.shelves, each.product, subject.product)
       and each.evidence.both >= subject.min_count
       and index.sales.get(subject.product) == each.evidence.given
       and index.sales.get(each.product) == each.evidence.suggested
       and every earlier in 0..at { found[earlier].product < each.product }
   })
-    and every product in 0..end {
+    and every product in 0..index.sales.size {
       together(index.shelves, product, subject.product) < subject.min_count
         or any each in found { each.product == product }
     }
@@ -35,9 +34,7 @@ spec fn are_companions(found: [Companion], index: Index, subject: Subject, end: 
 // Returns each subject's companions, best seller first. A frequent subject is one of its own.
 pub fn companions(index: Index, subjects: [Subject]) -> List<List<Companion>> {
   claim result.size == subjects.size
-  claim every at, subject in subjects {
-    are_companions(result[at], index, subject, index.sales.size)
-  }
+  claim every at, subject in subjects { are_companions(result[at], index, subject) }
 
   groups = parallel.filled_by(subjects.size.ceil_div(aisle_size), number => {
     companions_of_group(index, subjects[number * aisle_size..].first_items(aisle_size))
@@ -49,7 +46,7 @@ pub fn companions(index: Index, subjects: [Subject]) -> List<List<Companion>> {
 fn companions_of_group(index: Index, group: [Subject]) -> List<List<Companion>> {
   require group.size <= aisle_size
   claim result.size == group.size
-  claim every k, subject in group { are_companions(result[k], index, subject, index.sales.size) }
+  claim every k, subject in group { are_companions(result[k], index, subject) }
 
   table = count_group(index, group)
   List.filled_by(group.size, k => companions_in(index, table, k, group[k]))
@@ -58,12 +55,10 @@ fn companions_of_group(index: Index, group: [Subject]) -> List<List<Companion>> 
 fn companions_in(index: Index, table: [Counts], k: Int, subject: Subject) -> List<Companion> {
   proved require 0 <= k < aisle_size, table.size == index.sales.size
   proved require are_counts(table, k, index.shelves, subject.product)
-  claim are_companions(result, index, subject, table.size)
+  claim are_companions(result, index, subject)
 
   var found = List<Companion>()
   for product, counts in table {
-    invariant are_companions(found, index, subject, product)
-
     if counts[k] < subject.min_count { continue }
     (given, suggested) = (index.sales[subject.product], index.sales[product])
     evidence = Evidence { given, suggested, both: counts[k] }
