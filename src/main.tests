@@ -675,3 +675,10 @@ test "--min-confidence doesn't apply to partners, which needn't be listed pairs"
 
   expect_report("--about beer -s 2 -c 60%", bought, stdout)
 }
+
+test "a section takes the largest --top" with scenarios {
+  with_tool(() => {
+    stdout = run_command("shop --about butter -s 2").stdout
+    expect run_command("shop --about butter -s 2 -n {Size.largest()}") == CommandResult { stdout }
+  })
+}

@@ -80,12 +80,12 @@ fn strongest_suggestions(
   if limits.top == 0 { return kept }
 
   ranked = contenders(index, subjects, listed, limits.min_confidence, room)
-  var first = 0, end = limits.top
+  var first = 0, end: Int = limits.top
   loop {
     var doubts = List<Doubt>(), tested = List<(Int, Suggestion)>()
     for at, subject in subjects {
       if kept[at].size == limits.top or first >= ranked[at].size { continue }
-      for each in ranked[at].first_items(end)[first..] {
+      for each in ranked[at][first..min(end, ranked[at].size)] {
         Suggestion { combination, product, evidence } = each
         products = listed[at].products_of(combination)
         doubts.push(Doubt { subject: subject.product, products, product, evidence })
