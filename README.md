@@ -43,14 +43,44 @@ Butter isn't listed by itself, because a larger combination is on exactly the sa
 
 | Option | Default | Meaning |
 |-|-|-|
+| `--about` | | Report on just these products, with commas between them |
+| `--range` | | The same, for the products that a file names |
 | `-s`, `--min-support` | `0.1%` | How many receipts make a combination frequent: a number such as `500`, or a share of them all |
 | `-c`, `--min-confidence` | `20%` | The least confidence for a suggestion |
-| `-n`, `--top` | `20` | How many suggestions to print, highest lift first |
+| `-n`, `--top` | `20` | How many suggestions or partners to print, highest lift first |
 | `-j`, `--threads` | one for each core | The most threads to use |
 
 A suggestion is one product of a listed combination, given the others, and needs a lift above 1. So that `chips -> salsa` isn't followed by `milk, chips -> salsa`, it also needs at least 1.1 times the confidence that its product has in every smaller listed combination inside its own, however many products smaller. One counts if it has that product and at least one other, whether or not its own suggestion is printed.
 
-It exits with 1 for a bad receipt, 2 for a bad option or input that can't be read, and 3 if the report can't be written. A closed pipe, as after `| head`, ends it quietly with 141.
+It exits with 1 for a bad receipt, 2 for a bad option, a bad or empty range or input that can't be read, and 3 if the report can't be written. A closed pipe, as after `| head`, ends it quietly with 141.
+
+## What goes with each product in a range
+Most products sell too slowly to reach the report above. Name them by `--about NAMES`, or by `--range FILE` with commas or line ends between them, and each gets a section of its own. Both options may be repeated, and follow a receipt's rules for names. Sections come in order of first mention, with those of `--about` first. For the receipts above, `together --about butter -s 2` prints:
+
+    Receipts: 6
+
+    About: butter
+    Sold: on 3
+    Frequent: on at least 2
+
+    Partners: 1
+          lift  confidence    receipts  also bought
+          1.50     100.00%           3  bread
+
+    Frequent combinations: 1
+      receipts  products
+             3  bread, butter
+
+    Strongest suggestions: 2
+          lift  confidence    receipts  bought -> also bought
+          1.50     100.00%           3  butter -> bread
+          1.50      75.00%           3  bread -> butter
+
+- **Frequent** is the section's own least count. Here a share in `--min-support` is of the product's own receipts, and the default is 5% of them, but at least 10.
+- **Partners** are the other products that share at least that many receipts with it, at a lift above 1. Their confidence is the share of its receipts that have them, and `--min-confidence` doesn't apply.
+- **Combinations** and **suggestions** are those with the product that the whole report would have at that least count. `--top` applies to each section by itself.
+
+Every figure comes from all of the receipts, and so does the test of 1.1 times. A product that never sold gets empty tables, so `Sold: on 0` may mean that its name is misspelled.
 
 ## Speed
 These times are for files of 100 million receipts from slow/make_receipts.stet, with a billion purchases of 40,000 products. They were in the page cache. The machine had four Intel Xeon cores with AVX-512, and was shared, so at its busiest everything took up to twice as long.
@@ -72,6 +102,20 @@ The frequent products' baskets, their frequent pairs and the combinations are al
 - Every distinct name takes 130 to 190 bytes, however rare it is, so leave receipt numbers out of the file.
 - A frequent combination of thousands of products has millions of frequent pairs. If those products also sell apart, the time goes up with the cube of their number: 5,000 take 23 s and 1 GB. So keep the support above the number of stocktakes among the receipts.
 
+### A range
+These are for the file of barcodes, on four threads, on a day when the first row above took 6.1 s. The receipts are read once, however many products are named.
+
+| Named | Support | Time | Memory |
+|-|-|-:|-:|
+| one slow seller, on 3,492 receipts | default | 6.5 s | 2.9 GB |
+| the 10 best sellers, and 490 spread evenly over the rest | default | 17 s | 3.2 GB |
+| the 264 best sellers, and 236 spread ever more thinly over the rest | default | 24 s | 3.4 GB |
+| the same, from a pipe | default | 33 s | 4.1 GB |
+| the 500 best sellers | default | 24 s | 3.2 GB |
+| the best seller, which then has 1.1 million combinations | 0.1% | 30 s | 3.7 GB |
+
+Every section is held in memory until the last is ready. So are the baskets of each product that reaches the lowest of their least counts, with about 7 KB more for each such product at this size. Stocktakes matter more here, since a slow seller's least count is low. If they reach it, its combinations have the whole catalog, and a single section can take over a minute and 6 GB.
+
 ## How it works
 | In src/ | What it does |
 |-|-|
@@ -87,6 +131,11 @@ The frequent products' baskets, their frequent pairs and the combinations are al
 | combinations | Holds what's found, and puts it in order |
 | suggestions, strength, thresholds | Choose and rank suggestions, and apply the options' limits, all in integers |
 | subsets | Finds the listed combinations that are inside another, without trying every subset |
+| range, sections | Read the named products, and work out their sections together |
+| partners | Counts what every product shares with the named ones, 64 at a time, and ranks their partners |
+| excerpts | Runs the search on just the receipts that have a named product |
+| views, tally | Count sets of products among all of the receipts, for what a section's own can't tell |
+| rivals | Applies the test of 1.1 times for the smaller combinations that lack the named product |
 | report, main | The output and the command line |
 | selection, proofs/ | Terms and lemmas for the proofs, which are never compiled |
 
@@ -103,13 +152,16 @@ The stages below are proved for every input, on the calls that return. Nothing j
 | Search | A product joins a combination at once only if their counts are equal. A child is dropped only if an earlier candidate has the same count with it, or a column that was passed over is in all of its rows | That each branch has the right candidates, columns and counts, that every closed combination is reached and no other is kept, and sharing the jobs among threads |
 | Order | The report has just those of the found combinations that no other extends with worse sellers at the same count, each once and in order. One that's dropped has such a larger one in the report. The order of finding makes no difference | The printed text |
 | Suggestions | Given the combinations and the sales, each suggestion beats chance, meets `--min-confidence` and passes the test of 1.1 times against every smaller listed combination inside its own. None is a longer version of another that comes true at least as often. A weaker one never comes first, and none that meets those conditions is left out for a weaker one, or while there are fewer than `--top` | The order of equal lifts, that none is repeated, and that the count which is looked up for the given products is their true one |
-| Options | The count that's worked out from `--min-support` admits exactly the counts that meet it, and never 0 | Reading the options |
+| Partners | Given the shelves and the sales, every product that reaches a section's least count with the named one is found, with exact figures, whatever else is named. Its partners are the others of those with a lift above 1, in order, and none is left out for a weaker one, or while there are fewer than `--top` | That the shelves have every product that could be a partner, and matching the names to their sections |
+| Sections | The row on suggestions holds among a section's own combinations, given their counts without the named product | That its combinations and suggestions are the whole report's, whatever else is named. That includes those counts, the test of 1.1 times against combinations that lack the product, and taking the first `--top` |
+| Options | The count that's worked out from `--min-support`, or from a section's default, admits exactly the counts that meet it, and never 0 | Reading the options and the range |
 
 These are the main tests:
 - Whole reports are compared byte for byte with a plain version's, on generated shops of up to 330 products, which reach the sieve and the lossy counts.
+- Sections are compared byte for byte with the rows that are picked out of that plain version's whole report. The search for a smaller combination that does as well is compared with trying every subset.
 - The search, the suggestions and that plain version are compared with a slow model of the rules, on small shops. For the suggestions, some of those have bag, deposit and offer lines. The search's jobs are also finished in random orders.
 - The parser, the lists of baskets, the likely pairs and the intersections are each compared with a plain version, on generated input. Reading is also tried on a disk that fails.
-- test/threads.py runs the built program on 1 to 16 threads, on a file and on a pipe, with up to a million receipts. It compares the whole report with a separate version's, in Python.
-- `slow/hundred_million.py tmp/together` checks the whole report on a hundred million receipts, which are 500 copies of a sample. It takes three minutes, 3 GB of memory and 8 GB of temporary files.
+- test/threads.py runs the built program on 1 to 16 threads, on a file and on a pipe, with up to a million receipts. It compares the whole report with a separate version's, in Python. test/sections.py does the same for ranges.
+- `slow/hundred_million.py tmp/together` checks the whole report and a range on a hundred million receipts, which are 500 copies of a sample. It takes five or six minutes, 3 GB of memory and 8 GB of temporary files.
 
-Some rules are checked at run time, and stop the program with no report if they're broken: a shelf gets only whole lines, and no more than fit; renumbering never overwrites a list that it has yet to read; a product's partners are in order, and so are the products of a combination that a suggestion is compared with; and a suggestion's count isn't above either side's. Indexes and arithmetic that aren't proved safe are checked too, apart from the hashes and the scanner's vectors, which are meant to wrap.
+Some rules are checked at run time, and stop the program with no report if they're broken: a shelf gets only whole lines, and no more than fit; renumbering never overwrites a list that it has yet to read; a product's partners are in order, and so are the products of a combination that a suggestion is compared with; a suggestion's or a partner's count isn't above either side's; and an excerpt lists no basket beyond its own. Indexes and arithmetic that aren't proved safe are checked too, apart from the hashes and the scanner's vectors, which are meant to wrap.
