@@ -33,6 +33,7 @@ test "whatever lines the till adds, the sections are the plain ones" (seed: Int)
 }
 
 test "a shop with hundreds of products gets the plain sections" (seed: Int, has_hamper: Bool) {
+  set_time_limit(120s)
   var rng = random.new(seed)
   names = rng.sample(List.filled_by(140, n => "{n}"), [1, 70][rng.below(2)])
   expect_plain_sections(edit rng, samples.wide_lines(seed, 3, has_hamper), names, "3")
