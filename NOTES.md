@@ -1,12 +1,12 @@
 # Notes
 
 ## Open questions about the spec
-None.
+- Should `--hide` add lines? If beer always comes with a deposit, the report lists only `beer, deposit`, and striking that line out would lose beer, against rule 3. So `--hide deposit` lists `beer` in its place. Such a line makes suggestions as any other does, and they compete for the `--top` places.
 
 ## Rules that must always hold
 1. A receipt counts once toward a combination, however many of each product it has.
 2. Every count is exact.
-3. A frequent combination is left out only when a larger one is on exactly the same receipts. No rare one is printed, and none is printed twice.
+3. A frequent combination with no hidden product is left out only when a larger one in the report is on exactly the same receipts. No rare one is printed, and none is printed twice.
 4. The report is the same, byte for byte, at any number of threads.
 5. Every suggestion beats chance, and a weaker one never comes before a stronger one.
 6. Receipts that can't all be read give an error, and never a report on part of them.
@@ -15,6 +15,8 @@ None.
 9. A section's combinations and suggestions are exactly those that the whole report has for its product, at the section's least count and with no limit on the suggestions before the product's are picked out.
 10. Every partner's figures are exact, and no partner is left out for a weaker one, or while there's room for it.
 11. A product's section is the same whatever else is named.
+12. No hidden product is printed in the report.
+13. Hiding changes no count, confidence or lift, and the lines that stay keep their order.
 
 ## Other rules
 - A receipt is a line, with commas between its products, and an optional quantity as in `milk*2`.
@@ -36,8 +38,10 @@ None.
 - The test of 1.1 times compares the exact confidences. A suggestion that fails it takes none of the `--top` places.
 - Lift and confidence are printed rounded down, so 100.00% means every time.
 - `--threads` can only lower the number of threads.
-- `--range` may be repeated, as `--about` may, and each use of either has to name a product.
-- A line end in `--about` is a control character in a name, so it's refused. A byte-order mark is ignored at the start of a range file, but not in `--about`.
+- `--range` may be repeated, as `--about` and `--hide` may, and each use of any of them has to name a product.
+- A line end in `--about` or `--hide` is a control character in a name, so it's refused. A byte-order mark is ignored at the start of a range file, but not in those options.
 - The names are checked before any receipt is read, so a bad name is reported ahead of a bad receipt.
+- If several products are both hidden and named, the message gives the one whose section would come first.
 - A section's default least count is 5% of its product's receipts, rounded up, and at least 10. A share that's asked for has no such floor, even `-s 5%`.
+- A hidden product is never a partner, so rule 10 is about the others.
 - Partners of equal lift are listed with the most receipts first, and then by name, byte for byte.
