@@ -27,13 +27,17 @@ pub spec fn is_ascending(products: [Product]) -> Bool {
   }
 }
 
-// Indexes the products that are on at least `min_count` receipts.
-pub fn Index.new(take input: Receipts, min_count: Int) -> Index {
+// Indexes the products that are on at least `min_count` receipts, apart from the hidden ones. No
+// later stage knows of those, so a product that always comes with one is listed without it.
+pub fn Index.new(take input: Receipts, min_count: Int, hidden: Set<Text> = Set()) -> Index {
   require min_count >= 1
 
   Receipts { catalog, sales, parts, count, .. } = take input
   var frequent = List.filled_by(sales.size, number => number)
-  frequent.retain(number => sales[number] >= min_count)
+  frequent.retain(number => {
+    sales[number] >= min_count and not hidden.has(catalog.spelling(number).utf8_lossy())
+  })
+
   frequent.sort_by(number => (-Int(sales[number]), catalog.spelling(number)))
   var ranks = List<Product?>.filled(sales.size, none)
   for rank, number in frequent { ranks[number] = u32(rank) }

@@ -6,6 +6,13 @@ test "frequent products are ranked by their sales, and then by name" {
   expect index.names == ["tea", "ham", "jam"] and index.sales == [3, 2, 2]
 }
 
+test "a hidden product isn't indexed, though its receipts count" {
+  input = samples.input_of(["bag,tea", "bag", "Bag,bag,tea"], batch_lines: each(1, 3))
+  index = Index.new(input, 1, hidden: Set.of(["bag", "unsold"]))
+  expect index.receipt_count == 3
+  expect index.names == ["tea", "Bag"] and index.sales == [2, 1]
+}
+
 fn expect_baskets(lines: [Text], min_count: Int) {
   index = samples.index_of(lines, min_count, batch_lines: 7)
   for product, name in index.names {

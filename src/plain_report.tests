@@ -72,6 +72,15 @@ fn Shop.combinations(self, min_count: Int) -> List<(List<Int>, Int)> {
   found.keys().sorted_by(products => (-found[products], products)).map(each => (each, found[each]))
 }
 
+// Leaves out the combinations that have a hidden product. If the rest of one is on just the same
+// receipts, it had no line of its own, and gets one now.
+fn Shop.shown(self, combinations: [(List<Int>, Int)], hidden: [Text]) -> List<(List<Int>, Int)> {
+  combinations
+    .map(((products, count)) => (products.filter(each => not hidden.has(@names[each])), count))
+    .filter(((rest, count)) => rest.size > 0 and @count(rest) == count)
+    .sorted_by(((rest, count)) => (-count, rest))
+}
+
 fn Shop.suggestions(self, combinations: [(List<Int>, Int)], min_percent: Int) -> List<Suggestion> {
   var ending_with = List.filled(@names.size, List<List<Int>>())
   for (products, _) in combinations { ending_with[products[products.size - 1]].push(products) }
@@ -110,9 +119,15 @@ fn Shop.spelled(self, products: [Int]) -> Text { products.map(each => @names[eac
 fn two_places(hundredths: Int) -> Text { "{hundredths / 100}.{(hundredths % 100).zero_pad(2)}" }
 
 // Takes lines that have only names and commas.
-pub fn text(lines: [Text], min_count: Int, min_percent: Int, top: Size) -> Text {
+pub fn text(
+  lines: [Text],
+  min_count: Int,
+  min_percent: Int,
+  top: Size,
+  hidden: [Text] = [],
+) -> Text {
   shop = Shop.new(model.receipts_in(lines))
-  combinations = shop.combinations(min_count)
+  combinations = shop.shown(shop.combinations(min_count), hidden)
   "Receipts: {shop.total}\nFrequent: on at least {min_count}\n"
     + tables(shop, combinations, shop.suggestions(combinations, min_percent).first_items(top))
 }

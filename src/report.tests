@@ -71,3 +71,32 @@ test "no row is lost or repeated where the pieces of a long report meet" {
 
   expect text(index, combinations, []).ends_with("products\n{rows}\nStrongest suggestions: 0\n")
 }
+
+fn text_hiding(lines: [Text], hidden: [Text], top: Size) -> Text {
+  index = Index.new(samples.input_of(lines, batch_lines: 100), 2, Set.of(hidden))
+  combinations = agenda.find_combinations(index, threads: 1)
+  text(index, combinations, suggestions.strongest(index, combinations, Percent.of(20), top))
+}
+
+test "whichever products and till lines are hidden, the report is the plain one" (seed: Int) {
+  var rng = random.new(seed)
+  lines = if rng.chance(0.5) {
+    samples.till_lines(seed, 60)
+  } else {
+    samples.random_lines(seed, 200)
+  }
+
+  all: List<Text> = ["a", "b", "c", "d", "e", "0", "1", "2"]
+  (hidden, top) = (rng.sample(all, rng.between(1, 8)), [1, 3, 10_000][rng.below(3)])
+  expect text_hiding(lines, hidden, top) == plain_report.text(lines, 2, 20, top, hidden)
+}
+
+test "a shop that hides some of its hundreds of products gets the plain report" (
+  seed: Int,
+  has_hamper: Bool,
+) {
+  var rng = random.new(seed)
+  lines = samples.wide_lines(seed, 2, has_hamper)
+  hidden = rng.sample(List.filled_by(130, n => "{n}"), rng.between(1, 40))
+  expect text_hiding(lines, hidden, 60) == plain_report.text(lines, 2, 20, 60, hidden)
+}
