@@ -112,6 +112,7 @@ fn print_sections(take input: Receipts, names: [Text], options: Options) {
     min_support: options.min_support,
     min_confidence: options.min_confidence,
     top: options.top,
+    hidden: Set(),
   }
 
   found = sections.about(input, names, limits, threads: cores.count())

@@ -134,7 +134,14 @@ pub fn text(
 
 // Picks each product's rows out of a whole report. `support` is a number, a whole percentage or
 // empty.
-pub fn sections(lines: [Text], names: [Text], support: Str, min_percent: Int, top: Size) -> Text {
+pub fn sections(
+  lines: [Text],
+  names: [Text],
+  support: Str,
+  min_percent: Int,
+  top: Size,
+  hidden: [Text],
+) -> Text {
   shop = Shop.new(model.receipts_in(lines))
   var report = "Receipts: {shop.total}\n"
   var wholes = Map<Int, (List<(List<Int>, Int)>, List<Suggestion>)>()
@@ -145,7 +152,7 @@ pub fn sections(lines: [Text], names: [Text], support: Str, min_percent: Int, to
     report.add("\nAbout: {name}\nSold: on {sold}\nFrequent: on at least {min_count}\n")
 
     partners = if product < 0 { [] } else { shop.partners(product, min_count) }
-    strongest = partners.first_items(top)
+    strongest = partners.filter(each => not hidden.has(shop.names[each.product])).first_items(top)
     report.add("\nPartners: {strongest.size}\n")
     if strongest.size > 0 {
       report.add("      lift  confidence    receipts  also bought\n")
@@ -156,7 +163,7 @@ pub fn sections(lines: [Text], names: [Text], support: Str, min_percent: Int, to
     }
 
     if not wholes.has(min_count) {
-      all = shop.combinations(min_count)
+      all = shop.shown(shop.combinations(min_count), hidden)
       wholes[min_count] = (all, shop.suggestions(all, min_percent))
     }
 

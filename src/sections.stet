@@ -16,7 +16,7 @@ import ./thresholds { Percent, Positive, Support }
 // Each round tests this many times as many of a section's suggestions as the last.
 const round_growth = 4
 
-pub data Limits { min_support: Support?, min_confidence: Percent, top: Size }
+pub data Limits { min_support: Support?, min_confidence: Percent, top: Size, hidden: Set<Text> }
 
 // `sold` is how many receipts have the product.
 pub data Section {
@@ -39,11 +39,14 @@ pub fn about(
   threads: Int,
   group_bytes: Int? = none,
 ) -> Sections {
+  require every name in names { not limits.hidden.has(name) }
+
   var all = names.map(name => empty_section(input, name, limits.min_support))
 
   // The section of a product that isn't frequent itself stays empty.
   frequent = List.filled_by(all.size, at => at).filter(at => all[at].sold >= all[at].min_count)
-  index = Index.new(input, frequent.map(at => all[at].min_count).min() else Int.max_value())
+  lowest = frequent.map(at => all[at].min_count).min() else Int.max_value()
+  index = Index.new(input, lowest, limits.hidden)
   var ranks = Map<Text, Product>()
   for rank, name in index.names { ranks[name] = u32(rank) }
   subjects =

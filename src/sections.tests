@@ -5,15 +5,28 @@ import ./samples
 import ./thresholds { Points }
 
 // Picks the other options, and how the work is divided, at random.
-fn expect_plain_sections(edit rng: Rng, lines: [Text], names: [Text], support: Str) {
+fn expect_plain_sections(
+  edit rng: Rng,
+  lines: [Text],
+  names: [Text],
+  support: Str,
+  hidden: [Text] = [],
+) {
   (min_percent, top) = ([0, 0, 30, 100][rng.below(4)], [0, 1, 2, 7, 10_000, 10_000][rng.below(6)])
   min_confidence = Percent.of(Points(min_percent))
-  limits = Limits { min_support: Support.read(support), min_confidence, top }
+  limits = Limits {
+    min_support: Support.read(support),
+    min_confidence,
+    top,
+    hidden: Set.of(hidden),
+  }
+
   input = samples.input_of(lines, batch_lines: lines.size.ceil_div(rng.between(1, 5)))
   found = about(input, names, limits, threads: 1, group_bytes: [0, 2000, 1 << 20][rng.below(3)])
   var written = List<u8>()
   report.write_sections(found, piece => written.extend(piece))
-  expect written.utf8_lossy() == plain_report.sections(lines, names, support, min_percent, top)
+  expect written.utf8_lossy()
+    == plain_report.sections(lines, names, support, min_percent, top, hidden)
 }
 
 test "shops with staples, rarities and bundles get the plain sections" (seed: Int) {
@@ -30,6 +43,20 @@ test "whatever lines the till adds, the sections are the plain ones" (seed: Int)
   names = rng.sample(all, rng.between(1, 3))
   support = ["", "1", "2", "20%"][rng.below(4)]
   expect_plain_sections(edit rng, samples.till_lines(seed, 40), names, support)
+}
+
+test "whichever products and till lines are hidden, the sections are the plain ones" (seed: Int) {
+  var rng = random.new(seed)
+  lines = if rng.chance(0.5) {
+    samples.till_lines(seed, 40)
+  } else {
+    samples.random_lines(seed, 200)
+  }
+
+  all: List<Text> = ["a", "b", "c", "d", "e", "0", "1", "2"]
+  names = rng.sample(all, rng.between(1, 3))
+  hidden = rng.sample(all.filter(name => not names.has(name)), rng.between(1, 5))
+  expect_plain_sections(edit rng, lines, names, ["", "1", "2", "20%"][rng.below(4)], hidden)
 }
 
 test "a shop with hundreds of products gets the plain sections" (seed: Int, has_hamper: Bool) {
