@@ -5,6 +5,7 @@
 import cli
 import cores
 import io
+import system
 import ./agenda
 import ./batch { BadLine }
 import ./index { Index }
@@ -22,6 +23,7 @@ data Options {
   file: cli.FileOrDash?,
   about: List<Text>,      // report on each of these products, with commas between them
   range: List<cli.File>,  // the same, for the products that a file names
+  hide: List<Text>,       // leave these products out of the report, with commas between them
 
   // how many receipts, or what share, is frequent (0.1% by default). For a named product, a share
   // is of its own receipts (5%, and at least 10, by default)
@@ -35,26 +37,33 @@ Options is cli.Cli {
   file as "FILE",
   about as "--about NAMES",
   range as "--range FILE",
+  hide as "--hide NAMES",
   min_support as "-s --min-support N",
   min_confidence as "-c --min-confidence PERCENT",
   top as "-n --top N",
   threads as "-j --threads N"
 }
 
-data BadRange { message: LogLine }
+data BadNames { message: LogLine }
 
-// There are none only if neither option was given.
-fn named_products(options: Options) -> List<Text> {
+// Takes a value for each time that the option was given.
+fn products_in(option: LogLine, values: [Text]) -> Range {
   var named = Range.new()
-  for names in options.about {
+  for names in values {
     named.add_option(names) catch e {
       fail match e {
-        BadLine(bad) => BadRange { message: "--about: {bad.problem.message}" }
-        NoNames(_) => BadRange { message: "--about: no product is named" }
+        BadLine(bad) => BadNames { message: "{option}: {bad.problem.message}" }
+        NoNames(_) => BadNames { message: "{option}: no product is named" }
       }
     }
   }
 
+  named
+}
+
+// There are none only if neither option was given.
+fn named_products(options: Options) -> List<Text> {
+  var named = products_in("--about", options.about)
   for file in options.range {
     named.add_file(io.reader(file.path()).read_all()) catch e {
       reason: LogLine = match e {
@@ -63,11 +72,22 @@ fn named_products(options: Options) -> List<Text> {
         io.Error(error) => "{error}"
       }
 
-      fail BadRange { message: "--range {reason}" }
+      fail BadNames { message: "--range {reason}" }
     }
   }
 
   named.list()
+}
+
+fn hidden_products(options: Options, named: [Text]) -> Set<Text> {
+  hidden = Set.of(products_in("--hide", options.hide).list())
+  if named.first_where(name => hidden.has(name)) is some(name) {
+    fail BadNames {
+      message: "--hide: {system.unquoted_line(name)} is named by --about or --range too",
+    }
+  }
+
+  hidden
 }
 
 fn main() -> u8 {
@@ -75,6 +95,7 @@ fn main() -> u8 {
   cores.use_huge_pages()
   if options.threads is some(threads) { cores.at_most(threads) }
   names = named_products(options) catch e { return io.report(2, "together: {e.message}") }
+  hidden = hidden_products(options, names) catch e { return io.report(2, "together: {e.message}") }
 
   // Any product may be named, or be a slow seller's partner, so then they're all listed.
   support = if names.is_empty() { options.min_support else default_support } else { :receipts(1) }
@@ -88,9 +109,9 @@ fn main() -> u8 {
 
   {
     if names.is_empty() {
-      print_whole_report(input, support, options)
+      print_whole_report(input, support, hidden, options)
     } else {
-      print_sections(input, names, options)
+      print_sections(input, names, hidden, options)
     }
   } catch e {
     return io.report(3, "together: the report is incomplete: {e}")
@@ -99,20 +120,20 @@ fn main() -> u8 {
   0
 }
 
-fn print_whole_report(take input: Receipts, support: Support, options: Options) {
+fn print_whole_report(take input: Receipts, support: Support, hidden: Set<Text>, options: Options) {
   min_count = support.min_count(input.count)
-  index = Index.new(input, min_count)
+  index = Index.new(input, min_count, hidden)
   combinations = agenda.find_combinations(index, threads: cores.count())
   strongest = suggestions.strongest(index, combinations, options.min_confidence, options.top)
   io.with_stdout(add => report.write(index, combinations, strongest, add))
 }
 
-fn print_sections(take input: Receipts, names: [Text], options: Options) {
+fn print_sections(take input: Receipts, names: [Text], hidden: Set<Text>, options: Options) {
   limits = sections.Limits {
     min_support: options.min_support,
     min_confidence: options.min_confidence,
     top: options.top,
-    hidden: Set(),
+    hidden,
   }
 
   found = sections.about(input, names, limits, threads: cores.count())

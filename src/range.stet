@@ -1,4 +1,4 @@
-// The products that a buyer asks about. Their names are read as a receipt's are.
+// The products that a buyer asks about, or hides. Their names are read as a receipt's are.
 import ./batch { BadLine, Batch }
 import ./stretches { byte_order_mark }
 
