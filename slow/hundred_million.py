@@ -44,6 +44,10 @@ with tempfile.NamedTemporaryFile() as file:
     command = [sys.argv[1], f"--min-support={MIN_COUNT * COPIES}", file.name]
     assert subprocess.check_output(command) == on_all_cores, "a file's report isn't a pipe's"
 
+    hidden = ["deposit", "1"]
+    shown = subprocess.check_output(command + ["--hide", ",".join(hidden)])
+    assert shown == shop.report(100_000_000, MIN_COUNT * COPIES, shop.hiding(expected, hidden))
+
     named = sorted(set().union(*closed))[::7][:500]
     start = time.monotonic()
     sections = subprocess.check_output(command + ["--about", ",".join(named)])

@@ -42,6 +42,9 @@ expect_text err --range
 expect_exit 2 "$PROGRAM" in --about "$(printf '\377')"
 expect_text err --about
 
+expect_exit 2 "$PROGRAM" in --hide "$(printf '\377')"
+expect_text err --hide
+
 expect_exit 0 "$PROGRAM" --help
 expect_text out usage
 

@@ -41,6 +41,11 @@ staples = [str(n) for n in range(1, 60) if n % 16]
 expected = shop.sections(sample, 50, closed, staples, lambda sold: max(-(-sold // 20), 10))
 check(sample, 50, staples, [], expected)
 
+# Product 21 always comes with the deposit.
+named, hidden = ["21", "2", named[-2]], ["deposit", "1"]
+expected = shop.sections(sample, 50, closed, named, lambda _: 600, hidden=hidden)
+check(sample, 50, named, ["-s600", "--hide", ",".join(hidden)], expected)
+
 # A hamper has far too many subsets to try, and makes no difference to whether chips sell salsa.
 hamper, chips, both = [str(n) for n in range(2000)], ["chips"], ["chips", "salsa"]
 lines = [",".join(each) for each in [hamper + both, hamper + chips, both, chips, hamper, ["milk"]]]

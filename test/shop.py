@@ -58,6 +58,15 @@ def closed_combinations(lines, min_count):
     return closed
 
 
+def hiding(closed, hidden):
+    """Takes the hidden products out of each combination, and keeps the commonest of those alike."""
+    shown = {}
+    for names, count in closed.items():
+        if rest := names.difference(hidden):
+            shown[rest] = max(shown.get(rest, 0), count)
+    return shown
+
+
 def suggestions(total, closed, rank, min_percent):
     """Returns (lift, confidence, count, combination, product) for each, in the order of `closed`."""
     counts = list(closed.values())
@@ -142,14 +151,15 @@ def report(total, min_count, closed, top=20, min_percent=20):
     return "\n".join(rows + tables(rank, closed, ranked[:top]) + [""]).encode()
 
 
-def sections(lines, copies, closed, named, least_count, top=20, min_percent=20):
+def sections(lines, copies, closed, named, least_count, top=20, min_percent=20, hidden=()):
     """Returns the bytes for some named products, when the receipts are copies of the lines.
 
     `least_count` gives a section's from its sales. `closed` has the lines' closed combinations, down
     to the lowest of those. Rarer ones can't matter, since they're inside no frequent one.
     """
     total = len(lines) * copies
-    rank, closed, ranked = whole(total, {key: n * copies for key, n in closed.items()}, min_percent)
+    closed = {names: count * copies for names, count in hiding(closed, hidden).items()}
+    rank, closed, ranked = whole(total, closed, min_percent)
     baskets = [{field.split("*")[0] for field in line.split(",")} for line in lines]
     sales = collections.Counter(itertools.chain(*baskets))
     rows = [f"Receipts: {total}"]
@@ -162,7 +172,7 @@ def sections(lines, copies, closed, named, least_count, top=20, min_percent=20):
         partners = sorted(
             (-Fraction(both * len(lines), sales[name] * sales[other]), -both, other.encode())
             for other, both in shared.items()
-            if other != name and both * copies >= least
+            if other != name and other not in hidden and both * copies >= least
         )
         partners = [(-lift, -both, other) for lift, both, other in partners if -lift > 1][:top]
         rows += ["", f"Partners: {len(partners)}"]

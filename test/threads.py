@@ -7,14 +7,16 @@ import subprocess
 import shop
 
 
-def check(lines, min_count, expected):
+def check(lines, min_count, expected, *options):
     with open("receipts", "w", encoding="utf-8") as file:
         file.write("\n".join(lines))
+
+    command = [os.environ["PROGRAM"], f"-s{min_count}", "-n5000", *options]
 
     # STET_CORES starts that many threads even on a machine with fewer cores.
     reports = {
         subprocess.check_output(
-            [os.environ["PROGRAM"], "receipts", f"-s{min_count}", "-n5000", f"-j{threads}"],
+            command + ["receipts", f"-j{threads}"],
             env={**os.environ, "STET_CORES": str(threads)},
         )
         for threads in [1, 2, 3, 4, 16]
@@ -22,7 +24,6 @@ def check(lines, min_count, expected):
     assert len(reports) == 1, "the report depends on the number of threads"
 
     # A file and a pipe are read in different ways.
-    command = [os.environ["PROGRAM"], f"-s{min_count}", "-n5000"]
     with open("receipts", "rb") as file:
         reports.add(subprocess.check_output(command, stdin=file))
         file.seek(0)
@@ -41,6 +42,12 @@ check(sample * 50, 12 * 50, {names: 50 * count for names, count in closed.items(
 common = {names: 50 * count for names, count in closed.items() if count >= 300}
 check(sample * 50, 300 * 50, common)
 check(sample * 50 + ["holly,ivy"] * 15_000, 300 * 50, {**common, frozenset(["holly", "ivy"]): 15_000})
+
+# Product 21 always comes with the deposit, so it's only listed by itself once that's hidden.
+hidden = ["deposit", "1", "crème fraîche no. 16", "39999"]
+shown = shop.hiding(common, hidden)
+assert frozenset(["21"]) in shown and frozenset(["21"]) not in common
+check(sample * 50, 300 * 50, shown, "--hide", ",".join(hidden))
 
 # Each receipt lacks one of 16 products, so half of the search is under one product.
 staples = [f"staple {n}" for n in range(16)]
