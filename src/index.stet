@@ -31,6 +31,16 @@ pub spec fn is_ascending(products: [Product]) -> Bool {
 // later stage knows of those, so a product that always comes with one is listed without it.
 pub fn Index.new(take input: Receipts, min_count: Int, hidden: Set<Text> = Set()) -> Index {
   require min_count >= 1
+  claim every name in result.names { not hidden.has(name) }
+
+  // Hiding loses no receipt and no other frequent product, and changes no product's sales.
+  claim result.receipt_count == old input.count and result.min_count == min_count
+  claim every number, sold in old input.sales {
+    name = (old input.catalog).spelling(number).utf8_lossy()
+    sold < min_count
+      or hidden.has(name)
+      or any product, each in result.names { each == name and result.sales[product] == sold }
+  }
 
   Receipts { catalog, sales, parts, count, .. } = take input
   var frequent = List.filled_by(sales.size, number => number)
