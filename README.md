@@ -45,6 +45,7 @@ Butter isn't listed by itself, because a larger combination is on exactly the sa
 |-|-|-|
 | `--about` | | Report on just these products, with commas between them |
 | `--range` | | The same, for the products that a file names |
+| `--hide` | | Leave these products out of the report, with commas between them |
 | `-s`, `--min-support` | `0.1%` | How many receipts make a combination frequent: a number such as `500`, or a share of them all |
 | `-c`, `--min-confidence` | `20%` | The least confidence for a suggestion |
 | `-n`, `--top` | `20` | How many suggestions or partners to print, highest lift first |
@@ -82,6 +83,28 @@ Most products sell too slowly to reach the report above. Name them by `--about N
 
 Every figure comes from all of the receipts, and so does the test of 1.1 times. A product that never sold gets empty tables, so `Sold: on 0` may mean that its name is misspelled.
 
+## Hiding bags, deposits and coupons
+`--hide NAMES` leaves out each combination, suggestion and partner that has one of those products, in the whole report and in sections. It takes names as `--about` does, and may be repeated. For the receipts above, `together --hide bread -s 2` prints:
+
+    Receipts: 6
+    Frequent: on at least 2
+
+    Frequent combinations: 3
+      receipts  products
+             3  butter
+             3  milk
+             2  chips, salsa
+
+    Strongest suggestions: 2
+          lift  confidence    receipts  bought -> also bought
+          3.00     100.00%           2  salsa -> chips
+          3.00     100.00%           2  chips -> salsa
+
+- The other lines keep their figures and their order, and what's left out takes none of the `--top` places. A receipt with only hidden products still counts.
+- **Products that always come with a hidden one are listed without it.** Here butter gets a line of its own, since `bread, butter` no longer stands for it. So hiding a deposit doesn't hide the beer. Such a combination makes suggestions as any other does.
+- Hiding a product that never sold does nothing, so a misspelled name isn't reported.
+- It exits with 2, before any receipt is read, for a bad name, a `--hide` with no name, or a hidden product that `--about` or `--range` names too.
+
 ## Speed
 These times are for files of 100 million receipts from slow/make_receipts.stet, with a billion purchases of 40,000 products. They were in the page cache. The machine had four Intel Xeon cores with AVX-512, and was shared, so at its busiest everything took up to twice as long.
 
@@ -95,6 +118,8 @@ These times are for files of 100 million receipts from slow/make_receipts.stet, 
 | short names | 8.5 GB | 0.02% | 2,038,920 | 4 | 5.5 s | 2.6 GB |
 
 With millions of combinations, the suggestions take several seconds more if `--top` is huge or a product is on every receipt, since the strongest pairs then rule none of them out.
+
+Hidden products are left out before the search, so a run with `--hide` takes about as long, or less.
 
 A file is quicker than a pipe, which takes 10 s and 3.2 GB for the first row. Names of over 15 bytes take longer to read, and a processor with only AVX2 takes about half as long again.
 
@@ -122,7 +147,7 @@ Every section is held in memory until the last is ready. So are the baskets of e
 | receipts, stretches | Read the input in batches, on all cores. A sample of a file says which products are worth listing |
 | batch, names | Parse receipts, and number their products |
 | tokens, memo | Recognize the names and quantities that have been seen before, in vectors |
-| sorter, shelf, index | List the baskets of each frequent product, on shelves that fit in the cache |
+| sorter, shelf, index | List the baskets of each frequent product that isn't hidden, on shelves that fit in the cache |
 | pairs, staples, sieve, lossy | Find the pairs that may be frequent, so that no other lists are intersected |
 | crossing | Intersects each product's list with its partners', which gives bitmaps |
 | search | Eclat, which grows larger combinations by intersecting their baskets |
@@ -131,7 +156,7 @@ Every section is held in memory until the last is ready. So are the baskets of e
 | combinations | Holds what's found, and puts it in order |
 | suggestions, strength, thresholds | Choose and rank suggestions, and apply the options' limits, all in integers |
 | subsets | Finds the listed combinations that are inside another, without trying every subset |
-| range, sections | Read the named products, and work out their sections together |
+| range, sections | Read the named and hidden products, and work out the named ones' sections together |
 | partners | Counts what every product shares with the named ones, 64 at a time, and ranks their partners |
 | excerpts | Runs the search on just the receipts that have a named product |
 | views, tally | Count sets of products among all of the receipts, for what a section's own can't tell |
@@ -154,14 +179,16 @@ The stages below are proved for every input, on the calls that return. Nothing j
 | Suggestions | Given the combinations and the sales, each suggestion beats chance, meets `--min-confidence` and passes the test of 1.1 times against every smaller listed combination inside its own. None is a longer version of another that comes true at least as often. A weaker one never comes first, and none that meets those conditions is left out for a weaker one, or while there are fewer than `--top` | The order of equal lifts, that none is repeated, and that the count which is looked up for the given products is their true one |
 | Partners | Given the shelves and the sales, every product that reaches a section's least count with the named one is found, with exact figures, whatever else is named. Its partners are the others of those with a lift above 1, in order, and none is left out for a weaker one, or while there are fewer than `--top` | That the shelves have every product that could be a partner, and matching the names to their sections |
 | Sections | The row on suggestions holds among a section's own combinations, given their counts without the named product | That its combinations and suggestions are the whole report's, whatever else is named. That includes those counts, the test of 1.1 times against combinations that lack the product, and taking the first `--top` |
+| Hiding | Given the names and the sales, no hidden product is among those that are passed on to the search and the report. Every other frequent product is, with its own sales, and the number of receipts and the least count stay as they were | Reading `--hide` and passing it on, and that the printed report has no hidden product, keeps the other lines' figures and order, and lists what always comes with a hidden product |
 | Options | The count that's worked out from `--min-support`, or from a section's default, admits exactly the counts that meet it, and never 0 | Reading the options and the range |
 
 These are the main tests:
 - Whole reports are compared byte for byte with a plain version's, on generated shops of up to 330 products, which reach the sieve and the lossy counts.
 - Sections are compared byte for byte with the rows that are picked out of that plain version's whole report. The search for a smaller combination that does as well is compared with trying every subset.
+- Both are also compared with products hidden, which the plain version takes out only after its search. Where no product depends on the hidden one, the report is compared with the unhidden one, with its lines struck out.
 - The search, the suggestions and that plain version are compared with a slow model of the rules, on small shops. For the suggestions, some of those have bag, deposit and offer lines. The search's jobs are also finished in random orders.
 - The parser, the lists of baskets, the likely pairs and the intersections are each compared with a plain version, on generated input. Reading is also tried on a disk that fails.
-- test/threads.py runs the built program on 1 to 16 threads, on a file and on a pipe, with up to a million receipts. It compares the whole report with a separate version's, in Python. test/sections.py does the same for ranges.
-- `slow/hundred_million.py tmp/together` checks the whole report and a range on a hundred million receipts, which are 500 copies of a sample. It takes five or six minutes, 3 GB of memory and 8 GB of temporary files.
+- test/threads.py runs the built program on 1 to 16 threads, on a file and on a pipe, with up to a million receipts. It compares the whole report with a separate version's, in Python. test/sections.py does the same for ranges, and both try `--hide`.
+- `slow/hundred_million.py tmp/together` checks the whole report, with and without `--hide`, and a range on a hundred million receipts, which are 500 copies of a sample. It takes five or six minutes, 3 GB of memory and 8 GB of temporary files.
 
 Some rules are checked at run time, and stop the program with no report if they're broken: a shelf gets only whole lines, and no more than fit; renumbering never overwrites a list that it has yet to read; a product's partners are in order, and so are the products of a combination that a suggestion is compared with; a suggestion's or a partner's count isn't above either side's; and an excerpt lists no basket beyond its own. Indexes and arithmetic that aren't proved safe are checked too, apart from the hashes and the scanner's vectors, which are meant to wrap.
