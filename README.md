@@ -165,22 +165,22 @@ Every section is held in memory until the last is ready. So are the baskets of e
 | selection, proofs/ | Terms and lemmas for the proofs, which are never compiled |
 
 ## What's proved, and what's tested
-The stages below are proved for every input, on the calls that return. Nothing joins them into one proof from the receipts to the report. So that every printed count is exact, that no combination is missing and that threads change nothing are, as a whole, only tested.
+**That every printed count is exact, that no combination is missing and that threads change nothing are only tested.** The proofs cover parts of each stage, for every input. Each supposes that its stage was handed the right data, and says nothing of a run that stops early. Passing the data between stages is only tested. So are reading the options and printing the report, with its lifts and confidences.
 
 | Stage | Proved | Only tested |
 |-|-|-|
-| Reading | At any number of threads, a large file's stretches cover it once. Each gives its parser just the lines that start in it, or else fails. Together those are the whole text, without a byte-order mark. This supposes that the file doesn't change | Handing out the stretches and joining their batches, the sample, pipes and small files |
-| Parsing | A token that can be remembered shares its key, or its entry in the memo, with no other. A slot answers only to the key that it was made for | Finding the tokens, filling and searching the tables, the format and the numbering of names |
-| Listing | Given the parsed purchases, a listed product's baskets are just the receipts that have it, each once whatever the repeats, and its sales go up by that many. Shelves keep those lists, and no shelf can have a receipt twice for a product. The search skips a product only if a later one has just the same baskets | Adding up the batches' sales, ranking the products, and that a bundle is searched only once |
-| Pairs | Given the shelves, no frequent pair with a better seller is missed for any product that's searched, by the sieve or by the lossy counts. Counts with the 128 best sellers are exact, so their byte sums never wrap. Each of the lossy counts' 16 parts hands back no more pairs than it has room for | The choice of that room, which has no limit when one span counts exactly, that starting again with longer spans comes to an end, and that most rare pairs are ruled out here, and the rest once they're counted |
-| Bitmaps | An aisle's marks match its shelf. A grid's bitmaps, counts and cut-down copies match its rows. The count of what two bitmaps share is exact, so the packed sums never wrap | Making a root's grid from the marks |
-| Search | A product joins a combination at once only if their counts are equal. A child is dropped only if an earlier candidate has the same count with it, or a column that was passed over is in all of its rows | That each branch has the right candidates, columns and counts, that every closed combination is reached and no other is kept, and sharing the jobs among threads |
-| Order | The report has just those of the found combinations that no other extends with worse sellers at the same count, each once and in order. One that's dropped has such a larger one in the report. The order of finding makes no difference | The printed text |
-| Suggestions | Given the combinations and the sales, each suggestion beats chance, meets `--min-confidence` and passes the test of 1.1 times against every smaller listed combination inside its own. None is a longer version of another that comes true at least as often. A weaker one never comes first, and none that meets those conditions is left out for a weaker one, or while there are fewer than `--top` | The order of equal lifts, that none is repeated, and that the count which is looked up for the given products is their true one |
-| Partners | Given the shelves and the sales, every product that reaches a section's least count with the named one is found, with exact figures, whatever else is named. Its partners are the others of those with a lift above 1, in order, and none is left out for a weaker one, or while there are fewer than `--top` | That the shelves have every product that could be a partner, and matching the names to their sections |
-| Sections | The row on suggestions holds among a section's own combinations, given their counts without the named product | That its combinations and suggestions are the whole report's, whatever else is named. That includes those counts, the test of 1.1 times against combinations that lack the product, and taking the first `--top` |
-| Hiding | Given the names and the sales, no hidden product is among those that are passed on to the search and the report. Every other frequent product is, with its own sales, and the number of receipts and the least count stay as they were | Reading `--hide` and passing it on, and that the printed report has no hidden product, keeps the other lines' figures and order, and lists what always comes with a hidden product |
-| Options | The count that's worked out from `--min-support`, or from a section's default, admits exactly the counts that meet it, and never 0 | Reading the options and the range |
+| Reading | A large file is divided so that each line is read once, at any number of threads, as long as the file doesn't change | Sharing the pieces among threads and joining them, the sample that picks which products to keep track of, pipes and small files |
+| Parsing | The keys by which names and quantities are remembered never mix up two of them | The rest, such as splitting a line, refusing a bad one and looking up a name |
+| Each product's receipts | Within a batch of lines, a product that's kept track of gets just the receipts that have it, each once, and its sales go up by that many | Adding up the batches, ranking the products, and matching each name to its own receipts |
+| Pairs | The shortcuts that rule out rare pairs never rule out a frequent one. Counts of pairs with one of the 128 best sellers are exact | That the shortcuts finish, that they rule out most rare pairs, and their memory as a whole |
+| Counting | The search counts exactly how many receipts two bitmaps share, and cutting them down keeps just the chosen receipts | Making the first bitmaps from the products' receipts |
+| Search | A product's own search is skipped only if another product has just the same receipts. A branch is dropped as a duplicate, or takes in a product at once, only if the search's own counts or bitmaps show that a product is on all of its receipts | That those counts and bitmaps are the right ones, that the search finds every combination that should be listed and no other, and sharing it among threads |
+| Order | The combinations that were found are listed once each, commonest first, in whatever order they were found. One is left out only if a listed one has all of its products and more, with the same count | That every combination with such a larger one is left out |
+| The whole report's suggestions | Each beats chance, meets `--min-confidence` and passes the test of 1.1 times. None is a longer version of another that comes true at least as often. They're in order of lift, and no place among the `--top` is left empty, or goes to a weaker suggestion than it should | The order of equal lifts, that none is repeated in place of another, and the count for the products on the left, which confidence and lift depend on |
+| A section's partners | Among the products that are passed on, each that shares the least count with the named one is found, with exact counts, whatever else is named. Those with a lift above 1 are in order of lift, and none is left out for a weaker one, or while there's room | That every possible partner is passed on, the order of equal lifts, and matching the names to their sections |
+| A section's combinations and suggestions | Only a shortlist of suggestions is proved. It meets the whole report's rules, as if the section's combinations were the only ones | That they're the whole report's, whatever else is named. That includes their counts, the test of 1.1 times against combinations without the named product, and picking the printed suggestions from the shortlist |
+| Hiding | No hidden name is passed on to the search or the report. Every other frequent product's is, with its own sales. The number of receipts and the least count don't change | That the printed report has no hidden product, keeps the other lines' figures and order, and lists what always comes with a hidden product |
+| The least count | A count reaches it just when it meets `--min-support`, or a section's default. It's never 0 | That a share is taken of the right receipts: all of them, or the named product's |
 
 These are the main tests:
 - Whole reports are compared byte for byte with a plain version's, on generated shops of up to 330 products, which reach the sieve and the lossy counts.
