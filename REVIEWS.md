@@ -37,3 +37,50 @@ README.md or NOTES.md allows each of these. I reproduced them all, and each coul
 - Sections for all 40,001 products at once, and for a slow seller in a weekly order of up to 2,000 products. These were only timed. So was a range of about 180 with a huge `--top` at `-s 150` on a million receipts, which I stopped at 100 s. That whole report is 656 MB, and takes 17 s.
 - Empty, bad, clashing and very long names, and the options' extremes.
 - A link, a file that's replaced or shortened during a run, standard input after a header has been read, the report piped back in, gzip, UTF-16, bare CRs and a full disk.
+
+## 2027-01-08, a second review of the same code
+One more bug, of time. I saw no wrong count and no panic. The first review's bug and gaps are still open, and I didn't repeat them.
+
+### Bug: a canteen's daily order keeps one section running for over 25 minutes
+The input is 5 MB. It has 100,000 ordinary receipts, and a year of one customer's daily order of 100 products, each missing on 2% of the days. Most days it has cream, and for ten days turkey too:
+
+    python3 - > tmp/canteen.txt <<END
+    import random
+    random.seed(1)
+    names = [f"p{n}" for n in range(1000)]
+    for _ in range(100_000): print(",".join(random.choices(names, k=10)))
+    for day in range(365):
+        order = [name for name in names[:100] if random.random() > 0.02]
+        if day < 10 or random.random() < 0.8: order.append("cream")
+        if day < 10: order.append("turkey")
+        print(",".join(order))
+    END
+    tmp/main tmp/canteen.txt --about turkey
+
+**The right answer** is a section of 20 partners, one combination of 85 products and no suggestions, in seconds. The options are the defaults, there's no stocktake, and nothing in README.md warns of this case. Python settled all 85 possible suggestions in under a second:
+- Turkey's has a confidence of 10 in 66, which is under 20%.
+- Cream's fails the test of 1.1 times. The 22 products numbered 2, 3, 4, 5, 10, 18, 24, 29, 40, 41, 42, 46, 50, 51, 54, 61, 63, 73, 82, 87, 91 and 93 are on 237 receipts, and 216 of those have cream, which is 91.1%.
+- Each of the other 83 fails that test too.
+
+**The program** had printed nothing when I stopped it at 25 minutes, after 1,276 s of processor time on one core, in 15 MB. With `-n 0` or `--hide cream` it takes under 0.1 s. It isn't one unlucky input: seeds 3, 5 and 7 were stopped at 25 minutes too, seed 6 took 79 s of processor time, and seeds 2, 4 and 8 took under 8 s. Python settled cream's suggestion in under 5 s for each of the eight.
+
+### For the owner to decide
+**One customer's weekly order can make a section too large to print, with no warning.** These 52 receipts have 50 products, each missing in 2% of the weeks:
+
+    python3 - > tmp/weekly.txt <<END
+    import random
+    random.seed(1)
+    for week in range(52): print(",".join(["saffron"] + [f"p{n}" for n in range(50) if random.random() > 0.02]))
+    END
+    tmp/main tmp/weekly.txt --about saffron
+
+I stopped that at 12 GB, after 41 s. It's the same among a million other receipts, whose whole report takes 0.14 s. SPEC.md does ask for all of the section's 143 million combinations, so I don't call it a bug. But README.md warns only of a lower support and of stocktakes, and this is at the defaults. Since no section is printed until all are ready, one such product would cost a buyer the whole range's report, and nothing says which it was.
+
+### Tried without finding a fault
+- Files of 1 to 2 million receipts, byte for byte against a separate version that I wrote in C++, from a file and from a pipe. That covered whole reports and ranges of 40, so sections are now checked on a large input. They had stores with their own best sellers, households that repeat their purchases, runs of 140,000 blank lines, weights, names of up to 76 bytes, and 400,000 products at `-s 3`.
+- 382 random shops' sections against that version, with standing orders of 8 to 13 products, repeated receipts, `--hide`, and till lines such as `total`, `vat` and `card`. It was too slow for 21 more, and for a million receipts with till lines unless `total` and `bag` were hidden.
+- A range of 504 on 10 million receipts with till lines, sections at `-s 1`, and files of 300 to 3,000 receipts. These were only timed.
+- The code for processors without AVX-512, under valgrind, which gave the same bytes for three whole reports and a range.
+- A pipe that trickles, with a byte-order mark split between writes, a socket, and input and output that are non-blocking, or closed.
+- The number of the first bad line in a file of millions, at 1 and 4 threads and from a pipe.
+- Names that start with a dash or aren't UTF-8, a folder as the input or the range, and mistyped or missing values of options.
