@@ -1,7 +1,7 @@
 # Notes
 
 ## Open questions about the spec
-- Should `--hide` add lines? If beer always comes with a deposit, the report lists only `beer, deposit`, and striking that line out would lose beer, against rule 3. So `--hide deposit` lists `beer` in its place. Such a line makes suggestions as any other does, and they compete for the `--top` places.
+None.
 
 ## Rules that must always hold
 1. A receipt counts once toward a combination, however many of each product it has.
@@ -17,6 +17,10 @@
 11. A product's section is the same whatever else is named.
 12. No hidden product is printed in the report.
 13. Hiding changes no count, confidence or lift, and the lines that stay keep their order.
+14. The report is as if the hidden products were off the receipts, with every receipt still counted. So `--hide` can add lines: if beer always comes with a deposit, `--hide deposit` lists `beer`, which makes suggestions as any other line does.
+15. A section is printed whole and exact, or there's no report at all.
+16. A section is refused just when it would list more than 2,000,000 combinations. That depends on neither the threads nor what else is named.
+17. No suggestion is added or lost to save time.
 
 ## Other rules
 - A receipt is a line, with commas between its products, and an optional quantity as in `milk*2`.
@@ -43,5 +47,6 @@
 - The names are checked before any receipt is read, so a bad name is reported ahead of a bad receipt.
 - If several products are both hidden and named, the message gives the one whose section would come first.
 - A section's default least count is 5% of its product's receipts, rounded up, and at least 10. A share that's asked for has no such floor, even `-s 5%`.
+- A bad name or a bad receipt is reported ahead of a section that's too large.
 - A hidden product is never a partner, so rule 10 is about the others.
 - Partners of equal lift are listed with the most receipts first, and then by name, byte for byte.
