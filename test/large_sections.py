@@ -1,8 +1,11 @@
 #!/usr/bin/env python3
 """Checks that a section with over 2,000,000 combinations is refused, quickly and by name."""
+import math
 import random
 
 import bulk
+
+LIMIT = 2_000_000
 
 
 def expect_refusal(done, names):
@@ -19,7 +22,55 @@ def weekly_order(width, seed=1):
     return [",".join(["saffron"] + [p for p in products if rng.random() > 0.02]) for _ in range(52)]
 
 
+def order_with(name, factors, rng):
+    """Returns receipts that give the name as many combinations at -s1 as the factors multiply to.
+
+    Each factor is a shelf of one product fewer, and an order may stop anywhere along one shelf.
+    Offer lines follow from the rest of a receipt, so they add no combination, though the search
+    finds many more on the way.
+    """
+    shelves = [[f"{name}{at}.{n}" for n in range(size - 1)] for at, size in enumerate(factors)]
+    whole = {product for shelf in shelves for product in shelf}
+    orders = [whole] + [whole - set(shelf[n:]) for shelf in shelves for n in range(len(shelf))]
+    offers = {f"{name}+{n}": rng.sample(sorted(whole), 3) for n in range(rng.randint(1, 4))}
+    return [
+        ",".join([name, *sorted(order), *(o for o in offers if order.issuperset(offers[o]))])
+        for order in orders
+    ]
+
+
+def expect_printed(done, count):
+    assert done.returncode == 0, done.stderr
+    assert f"\nFrequent combinations: {count}\n" in done.stdout
+    assert done.stdout.count("\n") == count + 12, "the section isn't whole"
+
+
 expect_refusal(bulk.run(weekly_order(50), "--about=saffron"), ["saffron"])
 
 shop = weekly_order(50) + ["tea,milk"] * 30
 expect_refusal(bulk.run(shop, "--about=tea,p3,saffron", "-s20"), ["p3", "saffron"])
+
+# However wide the order is, it's refused before it fills the memory.
+for seed, width in enumerate([100, 400, 2000]):
+    expect_refusal(bulk.run(weekly_order(width, seed), "--about=saffron"), ["saffron"])
+
+# "a" is just at the limit, "b" is one over it, and "c" is far over it.
+for seed, (threads, factors) in enumerate([(1, [2] * 7 + [5] * 6), (7, [10] * 6 + [2])]):
+    rng = random.Random(seed)
+    assert math.prod(factors) == LIMIT
+    shop = order_with("a", factors, rng) + order_with("b", factors, rng) + ["b,extra", "tea"]
+    shop += order_with("c", factors * 2, rng)
+    rng.shuffle(shop)
+
+    def run(*options):
+        return bulk.run(shop, "-s1", "-n0", *options, seconds=60, threads=threads)
+
+    named = rng.sample(["a", "b", "c", "tea", "unknown"], 5)
+    expect_refusal(run("--about", ",".join(named)), [name for name in named if name in ["b", "c"]])
+    expect_refusal(run("--about=b"), ["b"])
+    expect_printed(run("--about=a"), LIMIT)
+    expect_printed(run("--about=b", "--hide=extra"), LIMIT)
+
+# The whole report has no limit.
+done = bulk.run(order_with("a", [2] * 21, random.Random(1)), "-s1", "-n0", seconds=60)
+assert f"\nFrequent combinations: {1 << 21}\n" in done.stdout
