@@ -4,6 +4,7 @@
 // for a fixed amount of work, and then hands back the branches that it hasn't finished. Each of
 // their remaining children is a new job, for any thread, and may be split again in the same way.
 import parallel
+import system
 import ./combinations { Combinations }
 import ./crossing { Crossing }
 import ./index { Index, Product }
@@ -24,8 +25,12 @@ type Open { branch: Frozen<Branch>, next: Int = 0 }
 // What has been found so far, and what's left of the branches that have been started.
 type Progress { found: Combinations = Combinations.new(), open: List<Open> = [] }
 
-// `roots` haven't been started.
-type Agenda { roots: List<Product>, progress: Progress = Progress {} }
+// `roots` haven't been started. No job is, while more than `pause_at` combinations are held.
+type Agenda {
+  roots: List<Product>,
+  progress: Progress = Progress {},
+  pause_at: Int = system.no_limit,
+}
 
 // Returns every closed frequent combination, commonest first.
 pub fn find_combinations(
@@ -34,28 +39,57 @@ pub fn find_combinations(
   job_work: Int = default_job_work,
   group_bytes: Int? = none,
 ) -> Combinations {
-  search_all(index, threads, job_work, group_bytes).into_report()
+  found = search_all(index, none, threads, job_work, group_bytes) else panic("it has no limit")
+  found.into_report()
 }
 
-fn search_all(index: Index, threads: Int, job_work: Int, group_bytes: Int?) -> Combinations {
+// The same, or none if there are more than `most`.
+pub fn find_at_most(
+  index: Index,
+  most: Size,
+  threads: Int,
+  job_work: Int = default_job_work,
+) -> Combinations? {
+  found = (try search_all(index, most, threads, job_work, none)).into_report()
+  if found.size() <= most { found } else { none }
+}
+
+// Returns none if it stops early, because the report would have more than `most`.
+//
+// What's found can't just be counted, since a combination is also found without its worst sellers.
+// But of any two versions, one covers the other. So a report of any part of what's found has each
+// at most once, and is no longer than the whole report, whichever jobs have finished.
+fn search_all(
+  index: Index,
+  most: Size?,
+  threads: Int,
+  job_work: Int,
+  group_bytes: Int?,
+) -> Combinations? {
   roots = index.roots()
   likely = pairs.likely_partners(index, roots)
   room = group_bytes else room_for_a_group(index)
-  var progress = Progress {}, crossed = Crossing.new(index.shelves)
+  var agenda = Agenda { roots: [] }, crossed = Crossing.new(index.shelves)
+  if most is some(limit) { agenda.pause_at = limit + limit / 2 }
   for group in groups_of(roots, room, root => crossing.bytes_for(index, root, likely[root])) {
     crossed.cross(index.shelves, group, likely)
-    done = parallel.work_through(
-      Agenda { roots: group.reversed(), progress },
-      at_once: threads,
-      next: (edit agenda) => agenda.take_job(),
-      run: (take job) => job.run(index, likely, crossed, job_work),
-      finish: (edit agenda, take finished) => agenda.finish(finished),
-    )
+    agenda.roots = group.reversed()
+    loop {
+      agenda = parallel.work_through(
+        agenda,
+        at_once: threads,
+        next: (edit waiting) => waiting.take_job(),
+        run: (take job) => job.run(index, likely, crossed, job_work),
+        finish: (edit waiting, take finished) => waiting.finish(finished),
+      )
 
-    progress = take done.progress
+      if not agenda.is_paused() { break }
+      agenda.progress.found = (take agenda.progress.found).into_report()
+      if most is some(limit) and agenda.progress.found.size() > limit { return none }
+    }
   }
 
-  take progress.found
+  take agenda.progress.found
 }
 
 pub fn room_for_a_group(index: Index) -> Int {
@@ -80,8 +114,11 @@ pub fn groups_of<T>(roots: [T], room: Int, bytes_for: fn(T) -> Int) -> List<[T]>
   groups
 }
 
+fn Agenda.is_paused(self) -> Bool { @progress.found.size() > @pause_at }
+
 // Open branches come before new products, so that few are in memory at once.
 fn Agenda.take_job(edit self) -> Job? {
+  if @is_paused() { return none }
   if take @progress.take_job() is some(job) { return job }
   :root(try @roots.pop())
 }

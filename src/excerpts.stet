@@ -26,26 +26,34 @@ fn Plan.bytes(self, index: Index) -> Int {
   @companions.sum(each => 2 * Int(each.evidence.both) + 4 * shelves)
 }
 
-// Returns each subject's combinations, in the order of the whole report. The subjects have to be
-// different products.
+// The subjects that have too many combinations, in the order they were given in.
+pub data TooLarge { names: List<Text> }
+
+// Returns each subject's combinations, in the order of the whole report, or fails if any has more
+// than `most`. The subjects have to be different products.
 pub fn find_combinations(
   index: Index,
   subjects: [Subject],
   companions: [List<Companion>],
+  most: Size,
   threads: Int,
   group_bytes: Int,
 ) -> List<Combinations> {
   plans = List.filled_by(subjects.size, at => Plan.new(subjects[at], companions[at]))
-  var found = List<Combinations>()
+  var found = List<Combinations>(), refused = List<Text>()
   for group in agenda.groups_of(plans, group_bytes, plan => plan.bytes(index)) {
     for at, shelves in take cut_shelves(index, group) {
       Plan { subject, companions: all, order } = group[at]
       sales = order.map(each => (all[each].product, all[each].evidence.both))
       excerpt = index.excerpt(subject.product, subject.min_count, sales, shelves)
-      found.push(group[at].renumbered(agenda.find_combinations(excerpt, threads)))
+      match agenda.find_at_most(excerpt, most, threads) {
+        some(own) => if refused.is_empty() { found.push(group[at].renumbered(own)) }
+        none => refused.push(index.names[subject.product])
+      }
     }
   }
 
+  if not refused.is_empty() { fail TooLarge { names: refused } }
   found
 }
 

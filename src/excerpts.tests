@@ -1,4 +1,5 @@
 import random
+import system
 import ./samples
 
 test "a subject's combinations are those of the whole search that have it" (
@@ -14,7 +15,8 @@ test "a subject's combinations are those of the whole search that have it" (
   subjects = named.map(product => Subject { product, min_count: rng.between(3, 5) })
   companions = partners.companions(index, subjects)
   group_bytes = [0, 2000, 1 << 20][rng.below(3)]
-  expect find_combinations(index, subjects, companions, 1, group_bytes).map(samples.listed)
+  expect find_combinations(index, subjects, companions, system.no_limit, 1, group_bytes)
+      .map(samples.listed)
     == subjects.map(subject => whole.filter(((products, count)) => {
       products.has(subject.product) and count >= subject.min_count
     }))
@@ -25,6 +27,6 @@ test "a subject can be in every basket of a full shelf" {
   for at in [0, 63, 64, shelf.capacity - 1, shelf.capacity] { lines[at] = "bag,tea" }
   index = samples.index_of(lines, 1, batch_lines: shelf.capacity)
   subjects = [Subject { product: 0, min_count: 1 }]
-  found = find_combinations(index, subjects, partners.companions(index, subjects), 1, 0)
+  found = find_combinations(index, subjects, partners.companions(index, subjects), 2, 1, 0)
   expect samples.named(index, found[0]) == [(["bag"], lines.size), (["bag", "tea"], 5)]
 }

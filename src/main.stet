@@ -8,6 +8,7 @@ import io
 import system
 import ./agenda
 import ./batch { BadLine }
+import ./excerpts { TooLarge }
 import ./index { Index }
 import ./range { NoNames, Range }
 import ./receipts { Receipts, TooManyReceipts }
@@ -17,6 +18,9 @@ import ./suggestions
 import ./thresholds { Percent, Positive, Support }
 
 const default_support = Support.share(Percent.of(0.1))
+
+// A section with more than this many is refused.
+const most_combinations = 2_000_000
 
 // Finds products that are often bought together. Each line is a receipt, such as: milk*2, rye bread
 data Options {
@@ -114,10 +118,20 @@ fn main() -> u8 {
       print_sections(input, names, hidden, options)
     }
   } catch e {
-    return io.report(3, "together: the report is incomplete: {e}")
+    return match e {
+      TooLarge(refused) => io.report(2, "together: {refusal(refused.names)}")
+      io.Error(reason) => io.report(3, "together: the report is incomplete: {reason}")
+    }
   }
 
   0
+}
+
+fn refusal(names: [Text]) -> LogLine {
+  system.unquoted_line(
+    "a section may have at most {most_combinations.with_commas()} combinations, and a higher "
+      + "--min-support gives fewer. These would have more: {names.join(", ")}"
+  )
 }
 
 fn print_whole_report(take input: Receipts, support: Support, hidden: Set<Text>, options: Options) {
@@ -134,6 +148,7 @@ fn print_sections(take input: Receipts, names: [Text], hidden: Set<Text>, option
     min_confidence: options.min_confidence,
     top: options.top,
     hidden,
+    most_combinations,
   }
 
   found = sections.about(input, names, limits, threads: cores.count())

@@ -16,7 +16,14 @@ import ./thresholds { Percent, Positive, Support }
 // Each round tests this many times as many of a section's suggestions as the last.
 const round_growth = 4
 
-pub data Limits { min_support: Support?, min_confidence: Percent, top: Size, hidden: Set<Text> }
+// `most_combinations` is for each section.
+pub data Limits {
+  min_support: Support?,
+  min_confidence: Percent,
+  top: Size,
+  hidden: Set<Text>,
+  most_combinations: Size,
+}
 
 // `sold` is how many receipts have the product.
 pub data Section {
@@ -31,7 +38,8 @@ pub data Section {
 // The sections' products are numbered by the index.
 pub data Sections { index: Index, all: List<Section> }
 
-// The input has to list the baskets of every product, and no name may be repeated.
+// The input has to list the baskets of every product, and no name may be repeated. It fails with
+// `excerpts.TooLarge` if any section would have too many combinations.
 pub fn about(
   take input: Receipts,
   names: [Text],
@@ -54,7 +62,8 @@ pub fn about(
 
   companions = partners.companions(index, subjects)
   room = group_bytes else agenda.room_for_a_group(index)
-  listed = excerpts.find_combinations(index, subjects, companions, threads, room)
+  listed =
+    excerpts.find_combinations(index, subjects, companions, limits.most_combinations, threads, room)
   strongest = strongest_suggestions(index, subjects, listed, limits, room)
   for at, combinations in take listed {
     edit section = all[frequent[at]]

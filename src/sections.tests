@@ -4,7 +4,14 @@ import ./report
 import ./samples
 import ./thresholds { Points }
 
-// Picks the other options, and how the work is divided, at random.
+// The number in each section's heading.
+fn sizes_in(report: Str) -> List<Size> {
+  report.lines()
+    .filter_map(line => Size.of(try (try line.strip_prefix("Frequent combinations: ")).to_int()))
+}
+
+// Picks the other options, and how the work is divided, at random. The limit on combinations is
+// just enough, and then it's one too few for some section.
 fn expect_plain_sections(
   edit rng: Rng,
   lines: [Text],
@@ -13,20 +20,31 @@ fn expect_plain_sections(
   hidden: [Text] = [],
 ) {
   (min_percent, top) = ([0, 0, 30, 100][rng.below(4)], [0, 1, 2, 7, 10_000, 10_000][rng.below(6)])
+  plain = plain_report.sections(lines, names, support, min_percent, top, hidden)
+  sizes = sizes_in(plain)
   min_confidence = Percent.of(Points(min_percent))
   limits = Limits {
     min_support: Support.read(support),
     min_confidence,
     top,
     hidden: Set.of(hidden),
+    most_combinations: sizes.max() else panic("a product is named"),
   }
 
   input = samples.input_of(lines, batch_lines: lines.size.ceil_div(rng.between(1, 5)))
   found = about(input, names, limits, threads: 1, group_bytes: [0, 2000, 1 << 20][rng.below(3)])
   var written = List<u8>()
   report.write_sections(found, piece => written.extend(piece))
-  expect written.utf8_lossy()
-    == plain_report.sections(lines, names, support, min_percent, top, hidden)
+  expect written.utf8_lossy() == plain
+
+  most = Size.of(sizes[rng.below(sizes.size)] - 1) else return
+  refused = List.filled_by(names.size, at => at).filter(at => sizes[at] > most).map(at => names[at])
+  expect about(
+    input,
+    names,
+    Limits { ..limits, most_combinations: most },
+    threads: 1,
+  ) fails excerpts.TooLarge { names: refused }
 }
 
 test "shops with staples, rarities and bundles get the plain sections" (seed: Int) {
