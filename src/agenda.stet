@@ -39,18 +39,24 @@ pub fn find_combinations(
   job_work: Int = default_job_work,
   group_bytes: Int? = none,
 ) -> Combinations {
-  found = search_all(index, none, threads, job_work, group_bytes) else panic("it has no limit")
-  found.into_report()
+  roots = index.roots()
+  likely = pairs.likely_partners(index, roots)
+  found = search_all(index, roots, likely, none, threads, job_work, group_bytes)
+  (found else panic("it has no limit")).into_report()
 }
 
-// The same, or none if there are more than `most`.
+// The same, or none if there are more than `most`. Each combination has only its roots, which stand
+// in for their twins. A standing order can have hundreds of those, in millions of combinations.
 pub fn find_at_most(
   index: Index,
   most: Size,
   threads: Int,
   job_work: Int = default_job_work,
 ) -> Combinations? {
-  found = (try search_all(index, most, threads, job_work, none)).into_report()
+  roots = index.roots()
+  wanted = Set.of(roots)
+  likely = pairs.likely_partners(index, roots).map(each => each.among(wanted))
+  found = (try search_all(index, roots, likely, most, threads, job_work, none)).into_report()
   if found.size() <= most { found } else { none }
 }
 
@@ -61,13 +67,13 @@ pub fn find_at_most(
 // at most once, and is no longer than the whole report, whichever jobs have finished.
 fn search_all(
   index: Index,
+  roots: [Product],
+  likely: [Likely],
   most: Size?,
   threads: Int,
   job_work: Int,
   group_bytes: Int?,
 ) -> Combinations? {
-  roots = index.roots()
-  likely = pairs.likely_partners(index, roots)
   room = group_bytes else room_for_a_group(index)
   var agenda = Agenda { roots: [] }, crossed = Crossing.new(index.shelves)
   if most is some(limit) { agenda.pause_at = limit + limit / 2 }

@@ -62,9 +62,12 @@ test "a search gives up just when the report is too long, wherever it pauses" (s
   index = samples.index_of(lines, 2)
   all = model.combinations(model.receipts_in(lines), 2)
   job_work = [0, 300, 2000][rng.below(3)]
+  stand_ins = index.stand_ins()
+  roots_only = samples.listed(find_combinations(index, threads: 1))
+    .map(((products, count)) => (products.filter(each => stand_ins[each] == each), count))
   for most in [0, all.size / 2, max(all.size - 1, 0), all.size, all.size + 1] {
     found = find_at_most(index, most, threads: 1, job_work: job_work)
-    expect found.map(each => samples.named(index, each))
-      == if all.size <= most { all } else { none }
+    expect found.map(each => samples.listed(each).sorted())
+      == if all.size <= most { roots_only.sorted() } else { none }
   }
 }

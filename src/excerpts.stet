@@ -40,30 +40,42 @@ pub fn find_combinations(
   group_bytes: Int,
 ) -> List<Combinations> {
   plans = List.filled_by(subjects.size, at => Plan.new(subjects[at], companions[at]))
-  var found = List<Combinations>(), refused = List<Text>()
+  var found = List<Found>(), refused = List<Text>()
   for group in agenda.groups_of(plans, group_bytes, plan => plan.bytes(index)) {
     for at, shelves in take cut_shelves(index, group) {
       Plan { subject, companions: all, order } = group[at]
       sales = order.map(each => (all[each].product, all[each].evidence.both))
       excerpt = index.excerpt(subject.product, subject.min_count, sales, shelves)
       match agenda.find_at_most(excerpt, most, threads) {
-        some(own) => if refused.is_empty() { found.push(group[at].renumbered(own)) }
+        some(own) => if refused.is_empty() { found.push(group[at].found_in(excerpt, own)) }
         none => refused.push(index.names[subject.product])
       }
     }
   }
 
   if not refused.is_empty() { fail TooLarge { names: refused } }
-  found
+  var listed = List<Combinations>()
+  for each in take found { listed.push(each.renumbered()) }
+  listed
+}
+
+// An excerpt's combinations. Item n of `meanings` has the products that its root n stands in for.
+data Found { combinations: Combinations, meanings: List<List<Product>> }
+
+fn Plan.found_in(self, excerpt: Index, take combinations: Combinations) -> Found {
+  var meanings = List.filled(@order.size, List<Product>())
+  for own, root in excerpt.stand_ins() { meanings[root].push(@companions[@order[own]].product) }
+  Found { combinations, meanings }
 }
 
 // Gives the products their ranks among all of the receipts, which changes the order of ties.
-fn Plan.renumbered(self, found: Combinations) -> Combinations {
-  var renumbered = Combinations.new()
-  for number in 0..found.size() {
-    var products = found.products_of(number).map(own => @companions[@order[own]].product)
+fn Found.renumbered(self) -> Combinations {
+  var renumbered = Combinations.new(), products = List<Product>()
+  for number in 0..@combinations.size() {
+    products.clear()
+    for root in @combinations.products_of(number) { products.extend(@meanings[root]) }
     products.sort()
-    renumbered.add(products, found.count(number))
+    renumbered.add(products, @combinations.count(number))
   }
 
   renumbered.into_report()

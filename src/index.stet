@@ -96,10 +96,13 @@ fn shelve(take parts: List<Part>, ranks: [Product?], product_count: Size) -> Lis
   shelves
 }
 
+// Twins have just the same baskets.
+spec fn Index.are_twins(self, product: Int, other: Int) -> Bool {
+  every shelf in @shelves { shelf.list(product) == shelf.list(other) }
+}
+
 spec fn Index.has_later_twin(self, product: Int) -> Bool {
-  any later in product + 1..@sales.size {
-    every shelf in @shelves { shelf.list(product) == shelf.list(later) }
-  }
+  any later in product + 1..@sales.size { @are_twins(product, later) }
 }
 
 // Returns the products that need a tree of their own, best seller first. One doesn't if a later
@@ -110,24 +113,34 @@ pub fn Index.roots(self) -> List<Product> {
   // A product is skipped only if a later one stands in for it.
   claim every product in 0..@sales.size { result.has(u32(product)) or @has_later_twin(product) }
 
-  keys = parallel.filled_by(@sales.size, product => @twin_key(product))
-  var roots = List<Product>(), latest = Map<(u32, u64), Product>()
-  for product in reverse 0..@sales.size {
-    invariant every at, root in roots {
-      root >= product and every earlier in 0..at { roots[earlier] > root }
-    }
-
-    invariant every done in product..@sales.size { roots.has(u32(done)) or @has_later_twin(done) }
-    invariant every _, other in latest { product <= other < @sales.size }
-
-    has_twin = latest.get(keys[product]) is some(other)
-      and @shelves.all(shelf => shelf.baskets_of(product) == shelf.baskets_of(other))
-    if not has_twin { roots.push(u32(product)) }
-    latest[keys[product]] = u32(product)
+  var roots = List<Product>()
+  for product, stand_in in @stand_ins() {
+    if stand_in == product { roots.push(stand_in) }
   }
 
-  roots.reverse()
   roots
+}
+
+// Returns the root that stands in for each product, which is itself or a later twin.
+pub fn Index.stand_ins(self) -> List<Product> {
+  claim result.size == @sales.size
+  claim every product, root in result {
+    product <= root < result.size and result[root] == root and @are_twins(product, root)
+  }
+
+  keys = parallel.filled_by(@sales.size, product => @twin_key(product))
+  var stand_ins = List.filled_by(@sales.size, product => u32(product))
+  var latest = Map<(u32, u64), Product>()
+  for product in reverse 0..@sales.size {
+    if latest.get(keys[product]) is some(other)
+        and @shelves.all(shelf => shelf.baskets_of(product) == shelf.baskets_of(other)) {
+      stand_ins[product] = other
+    } else {
+      latest[keys[product]] = u32(product)
+    }
+  }
+
+  stand_ins
 }
 
 // Products with the same baskets have the same key, and others hardly ever do. It's their sales,

@@ -12,6 +12,18 @@ import ./staples { Counts, staple_aisles, staple_count }
 // are staples.
 pub data Likely { partners: List<Product> = [], counts: List<u32> = [] }
 
+// Keeps only the wanted partners.
+pub fn Likely.among(self, wanted: Set<Product>) -> Likely {
+  var kept = Likely {}
+  for at, partner in @partners {
+    if not wanted.has(partner) { continue }
+    kept.partners.push(partner)
+    if @counts.get(at) is some(count) { kept.counts.push(count) }
+  }
+
+  kept
+}
+
 spec fn Likely.has_exact_counts(self, index: Index, product: Int) -> Bool {
   @counts.size <= @partners.size
     and every at, count in @counts { count == together(index.shelves, product, @partners[at]) }

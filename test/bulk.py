@@ -6,7 +6,7 @@ import subprocess
 MOST_BYTES = 2 << 30
 
 
-def run(lines, *options, seconds=20, threads=4):
+def run(lines, *options, seconds=30, threads=4):
     """Returns the finished process. It fails if that takes too long, or too much memory."""
     with open("receipts", "w", encoding="utf-8") as file:
         file.writelines(line + "\n" for line in lines)

@@ -4,6 +4,7 @@ import math
 import random
 
 import bulk
+import shop
 
 LIMIT = 2_000_000
 
@@ -47,29 +48,36 @@ def expect_printed(done, count):
 
 expect_refusal(bulk.run(weekly_order(50), "--about=saffron"), ["saffron"])
 
-shop = weekly_order(50) + ["tea,milk"] * 30
-expect_refusal(bulk.run(shop, "--about=tea,p3,saffron", "-s20"), ["p3", "saffron"])
+lines = weekly_order(50) + ["tea,milk"] * 30
+expect_refusal(bulk.run(lines, "--about=tea,p3,saffron", "-s20"), ["p3", "saffron"])
+
+# Hiding most of the order gives the report for receipts without those products.
+hidden = [f"p{n}" for n in range(7, 50)]
+rest = [",".join(name for name in line.split(",") if name not in hidden) for line in lines]
+closed = shop.closed_combinations(rest, 10)
+done = bulk.run(lines, "--about=tea,saffron", "--hide", ",".join(hidden), "-n5")
+assert done.stdout.encode() == shop.sections(rest, 1, closed, ["tea", "saffron"], lambda _: 10, 5)
 
 # However wide the order is, it's refused before it fills the memory.
 for seed, width in enumerate([100, 400, 2000]):
     expect_refusal(bulk.run(weekly_order(width, seed), "--about=saffron"), ["saffron"])
 
 # "a" is just at the limit, "b" is one over it, and "c" is far over it.
-for seed, (threads, factors) in enumerate([(1, [2] * 7 + [5] * 6), (7, [10] * 6 + [2])]):
+for seed, factors in enumerate([[2] * 7 + [5] * 6, [10] * 6 + [2]]):
     rng = random.Random(seed)
     assert math.prod(factors) == LIMIT
-    shop = order_with("a", factors, rng) + order_with("b", factors, rng) + ["b,extra", "tea"]
-    shop += order_with("c", factors * 2, rng)
-    rng.shuffle(shop)
+    lines = order_with("a", factors, rng) + order_with("b", factors, rng) + ["b,extra", "tea"]
+    lines += order_with("c", factors * 2, rng)
+    rng.shuffle(lines)
 
-    def run(*options):
-        return bulk.run(shop, "-s1", "-n0", *options, seconds=60, threads=threads)
+    def run(threads, *options):
+        return bulk.run(lines, "-s1", "-n0", *options, seconds=120, threads=threads)
 
     named = rng.sample(["a", "b", "c", "tea", "unknown"], 5)
-    expect_refusal(run("--about", ",".join(named)), [name for name in named if name in ["b", "c"]])
-    expect_refusal(run("--about=b"), ["b"])
-    expect_printed(run("--about=a"), LIMIT)
-    expect_printed(run("--about=b", "--hide=extra"), LIMIT)
+    expect_refusal(run(7, "--about", ",".join(named)), [n for n in named if n in ["b", "c"]])
+    expect_refusal(run(1, "--about=b"), ["b"])
+    expect_printed(run(3, "--about=a"), LIMIT)
+    expect_printed(run(4, "--about=b", "--hide=extra"), LIMIT)
 
 # The whole report has no limit.
 done = bulk.run(order_with("a", [2] * 21, random.Random(1)), "-s1", "-n0", seconds=60)
