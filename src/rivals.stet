@@ -7,6 +7,7 @@
 import parallel
 import ./bitmaps
 import ./index { Index, Product }
+import ./prospects { Counted }
 import ./staples { staple_count }
 import ./strength { Evidence }
 import ./tally { Tally }
@@ -15,6 +16,9 @@ import ./views { Request, View }
 // With up to this many given products, it's quicker to count every choice of them than to search,
 // since most are staples, whose counts many suggestions share.
 const default_few = 6
+
+// With up to this many candidates, it's quicker to try them all than to see which are promising.
+const few_candidates = 8
 
 // Each pass over the receipts takes this many times as many roots as the last.
 const pass_growth = 4
@@ -154,9 +158,6 @@ fn Doubt.has_rival_in(self, view: View, suggested: [u64], index: Index) -> Bool 
 // product, of the products that may still be given, and of those that earlier branches added.
 data Branch { rows: u32, suggested: [u64], candidates: List<[u64]>, passed_over: List<[u64]> }
 
-// A product's bitmap, and how many rows it shares with the suggested product's.
-data Counted { bitmap: [u64], both: Size }
-
 // This is Eclat on the rows with the suggested product, with the rules that search.stet has for
 // products that are in all of them. Giving one of those can only raise the confidence.
 fn Branch.has_rival(self, own: Evidence) -> Bool {
@@ -181,8 +182,28 @@ fn Branch.has_rival(self, own: Evidence) -> Bool {
     return @has_rival_within(rows, candidates[..optional], passed_over, own)
   }
 
-  any at, rows in candidates {
-    @has_rival_within(rows, candidates[at + 1..], passed_over[..] + candidates[..at], own)
+  @has_rival_with_any(counted.reversed(), passed_over, Evidence { ..own, given: @rows, both }, own)
+}
+
+// Gives each candidate in turn, from the last. Each one that fails can rule out more of the rest.
+fn Branch.has_rival_with_any(
+  self,
+  take candidates: List<Counted>,
+  take passed_over: List<[u64]>,
+  rows: Evidence,
+  own: Evidence,
+) -> Bool {
+  loop {
+    if candidates.size > few_candidates {
+      prospects.keep_promising(edit candidates, @suggested, rows, own)
+    }
+
+    next = candidates.pop() else return false
+    if @has_rival_within(next.bitmap, candidates.map(each => each.bitmap), passed_over, own) {
+      return true
+    }
+
+    passed_over.push(next.bitmap)
   }
 }
 
