@@ -899,3 +899,62 @@ test "hiding only strikes lines out, if no product depends on the hidden one" (s
       == rows_in(run_command(options, input: input).stdout).filter(row => not row.contains("bag"))
   })
 }
+
+test "a stocktake's own suggestions are printed if they have no rival" with scenarios {
+  bought: List<(Text, Size)> = [
+    ("milk,bread", 9),
+    ("milk,eggs", 5),
+    ("bread,butter", 4),
+    ("tea", 6),
+    ("rice,oil", 3),
+    ("salt", 1),
+    ("jam,bread,butter", 1),
+    ("capers,oil", 1),
+    ("capers,oil,milk", 1),
+    ("capers,rice,salt", 1),
+    ("milk,bread,eggs,butter,tea,jam,rice,oil,salt,capers", 12),
+  ]
+  stdout = """
+    Receipts: 44
+
+    About: capers
+    Sold: on 15
+    Frequent: on at least 10
+
+    Partners: 9
+          lift  confidence    receipts  also bought
+          2.72      86.66%          13  salt
+          2.70      80.00%          12  jam
+          2.41      93.33%          14  oil
+          2.38      86.66%          13  rice
+          2.07      80.00%          12  butter
+          2.07      80.00%          12  eggs
+          1.95      80.00%          12  tea
+          1.41      86.66%          13  milk
+          1.35      80.00%          12  bread
+
+    Frequent combinations: 5
+      receipts  products
+            15  capers
+            14  oil, capers
+            13  milk, oil, capers
+            13  rice, capers, salt
+            12  milk, bread, tea, butter, eggs, oil, rice, capers, salt, jam
+
+    Strongest suggestions: 10
+          lift  confidence    receipts  bought -> also bought
+          3.38     100.00%          12  milk, bread, tea, butter, eggs, oil, rice, capers, salt -> jam
+          3.14     100.00%          13  rice, capers -> salt
+          2.93     100.00%          13  milk, oil -> capers
+          2.93     100.00%          13  rice, salt -> capers
+          2.75     100.00%          13  capers, salt -> rice
+          2.58     100.00%          12  milk, bread, tea, butter, oil, rice, capers, salt, jam -> eggs
+          2.44     100.00%          12  milk, bread, butter, eggs, oil, rice, capers, salt, jam -> tea
+          2.41      93.33%          14  capers -> oil
+          2.41      82.35%          14  oil -> capers
+          1.51      92.85%          13  oil, capers -> milk
+
+    """
+
+  expect_report("--about capers", bought, stdout)
+}

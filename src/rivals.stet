@@ -7,15 +7,26 @@
 import parallel
 import ./bitmaps
 import ./index { Index, Product }
+import ./partners { Subject }
 import ./prospects { Counted }
 import ./staples { staple_count }
 import ./strength { Evidence }
 import ./tally { Tally }
 import ./views { Request, View }
+import ./witnesses { Wanted, Witnesses }
 
 // With up to this many given products, it's quicker to count every choice of them than to search,
 // since most are staples, whose counts many suggestions share.
 const default_few = 6
+
+// With more than this many, as in a stocktake, it pays to start from the suggested product's
+// receipts.
+const default_many = 32
+
+// How many of those receipts each round of guesses looks at, and how many products it takes from
+// one.
+const guess_rounds = [1, 8]
+const guess_size = 6
 
 // With up to this many candidates, it's quicker to try them all than to see which are promising.
 const few_candidates = 8
@@ -44,24 +55,46 @@ pub fn have_rivals(
   doubts: [Doubt],
   group_bytes: Int,
   few: Int = default_few,
+  many: Int = default_many,
 ) -> List<Bool> {
-  var has_rival = List.filled(doubts.size, false), short = List<Int>(), long = List<Int>()
+  var short = List<Int>(), long = List<Int>(), wide = List<Int>()
+  for at, doubt in doubts {
+    size = doubt.products.size - 2
+    edit kind = if size <= few { short } else if size <= many { long } else { wide }
+    kind.push(at)
+  }
+
+  found = try_choices(
+    index,
+    short.map(at => doubts[at]),
+    group_bytes,
+    at => doubts[short[at]].choices(),
+  )
+    + search(index, long.map(at => doubts[at]), group_bytes)
+    + search_wide(index, wide.map(at => doubts[at]), group_bytes)
+  var has_rival = List.filled(doubts.size, false)
+  for number, at in short + long + wide { has_rival[at] = found[number] }
+  has_rival
+}
+
+// Says whether any of each doubt's choices of given products is a rival.
+fn try_choices(
+  index: Index,
+  doubts: [Doubt],
+  group_bytes: Int,
+  choices_for: pure fn(Int) -> List<List<Product>>,
+) -> List<Bool> {
   var sets = Set<List<Product>>()
   for at, doubt in doubts {
-    if doubt.products.size - 2 > few {
-      long.push(at)
-      continue
-    }
-
-    short.push(at)
-    for given in doubt.choices() { sets.extend([given, doubt.with_suggested(given)]) }
+    for given in choices_for(at) { sets.extend([given, doubt.with_suggested(given)]) }
   }
 
   counts = tally.count_all(index, sets, group_bytes)
-  found = parallel.map(short, at => doubts[at].has_rival_among(counts))
-    + search(index, long.map(at => doubts[at]), group_bytes)
-  for number, at in short + long { has_rival[at] = found[number] }
-  has_rival
+  parallel.filled_by(doubts.size, at => {
+    choices_for(at).any(given => {
+      is_rival(doubts[at].evidence, counts[given], counts[doubts[at].with_suggested(given)])
+    })
+  })
 }
 
 // Every choice of at least one of the given products, without the subject.
@@ -78,15 +111,65 @@ fn Doubt.choices(self) -> List<List<Product>> {
 
 fn Doubt.with_suggested(self, given: [Product]) -> List<Product> { (given + [@product]).sorted() }
 
-fn Doubt.has_rival_among(self, counts: Tally) -> Bool {
-  @choices().any(given => is_rival(@evidence, counts[given], counts[@with_suggested(given)]))
-}
-
 // Takes the counts of some of the given products, without the suggested one and with it.
 fn is_rival(own: Evidence, given: u32, both: u32) -> Bool {
   claim result == (both > own.both and 10 * own.both * given < 11 * both * own.given)
 
   both > own.both and not own.improves_on(Evidence { ..own, given, both })
+}
+
+// A stocktake makes a suggestion of every product, and searching the whole catalog for each would
+// take minutes. But what it shares with any other receipt of the product is usually a rival, since
+// that's on few other receipts. A guess counts only if its exact counts make it a rival, and where
+// none does, the search decides.
+fn search_wide(index: Index, doubts: [Doubt], group_bytes: Int) -> List<Bool> {
+  var has_rival = List.filled(doubts.size, false), open = List.filled_by(doubts.size, at => at)
+  for receipts in guess_rounds {
+    if open.is_empty() { break }
+    left = open.map(at => doubts[at])
+    requests = left.map(doubt => Wanted { product: doubt.product, lacking: doubt.subject })
+    seen = Witnesses.new(index, requests, receipts)
+    found = try_choices(index, left, group_bytes, at => {
+      seen.of(at).filter_map(receipt => left[at].guess_from(receipt))
+    })
+
+    for number, at in open { has_rival[at] = found[number] }
+    open.retain(at => not has_rival[at])
+  }
+
+  // A rival can only have products that share more receipts with the suggested one.
+  subjects =
+    open.map(at => Subject { product: doubts[at].product, min_count: doubts[at].evidence.both + 1 })
+  shared = partners.companions(index, subjects)
+  usable = List.filled_by(open.size, number => {
+    shared[number].map(each => each.product).filter(product => doubts[open[number]].gives(product))
+  })
+
+  narrowed =
+    List.filled_by(open.size, number => Doubt { ..doubts[open[number]], products: usable[number] })
+  for number, is_found in search(index, narrowed, group_bytes) {
+    has_rival[open[number]] = is_found
+  }
+
+  has_rival
+}
+
+// Whether it's one of the given products, other than the subject.
+fn Doubt.gives(self, product: Product) -> Bool {
+  product != @subject
+    and product != @product
+    and @products.get(@products.partition_point(each => each < product)) == product
+}
+
+// Returns the receipt's worst sellers among the given products, if it has any.
+fn Doubt.guess_from(self, receipt: [Product]) -> List<Product>? {
+  var given = List<Product>()
+  for _, product in reverse receipt {
+    if @gives(product) { given.insert(0, product) }
+    if given.size == guess_size { break }
+  }
+
+  if given.is_empty() { none } else { given }
 }
 
 // A rival is looked for among the baskets of its worst-selling given product, which is its root.

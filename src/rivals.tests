@@ -34,8 +34,8 @@ fn expect_plain_rivals(edit rng: Rng, lines: [Text], size: Size, doubt_sizes: [S
     })
   }
 
-  for few in [0, 3, 7] {
-    expect have_rivals(index, doubts, [0, 1 << 20][rng.below(2)], few) == expected
+  for (few, many) in [(0, 20), (3, 20), (7, 20), (0, 0), (2, 4)] {
+    expect have_rivals(index, doubts, [0, 1 << 20][rng.below(2)], few, many) == expected
   }
 }
 
