@@ -101,3 +101,11 @@ for seed, most_bought in enumerate([2, 4, 20]):
     rng.shuffle(baskets)
     report = bulk.run(map(",".join, baskets), f"--about={subject}", "-n100").stdout
     assert report.endswith(plain_tables(baskets, subject, 100)), f"seed {seed}"
+
+# Here each stocktake misses one product, so their combinations are one product apart.
+rng = random.Random(3)
+baskets = shopping(rng, catalog, [10] * 100_000)
+baskets += [frozenset(catalog) - {name} for name in rng.sample(catalog[:-1], 5)]
+baskets += [frozenset(catalog)] * 7
+report = bulk.run(map(",".join, baskets), "--about=p39999").stdout
+assert report.endswith(plain_tables(baskets, "p39999", 20))
