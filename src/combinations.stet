@@ -9,6 +9,9 @@ part proofs/combinations
 // How many combinations ahead to fetch what's far apart in memory.
 const prefetch_distance = 16
 
+// A combination with more products than this is slow to look up.
+const most_short = 32
+
 // `count` is how many receipts have all of the products.
 data Entry { count: u32, size: u32, start: Size }
 
@@ -222,14 +225,17 @@ fn drop_covered(edit entries: List<Entry>, products: [Product]) {
 
 // A hash table that finds a combination by its products. A slot has a combination's number plus 1,
 // or 0 if it's free. The number of slots is a power of two, and at least a third of them are free.
-// Item n of `sizes` says whether any combination has n products.
+// Item n of `sizes` says whether any combination has n products, and `totals` has the size and the
+// `total_of` of each long one.
 pub type Lookup {
   pub readonly combinations: read Combinations,
   slots: List<Size>,
   sizes: List<Bool>,
+  totals: Set<(Int, Int)>,
 }
   claim @slots.size > 0 and has_rows(@slots, @combinations.rows(), @combinations.rows().size)
   claim every row in @combinations.rows() { @sizes.get(row.products.size) == true }
+  claim every row in @combinations.rows() { has_total(@totals, row.products) }
 
 pub spec fn Combinations.count_of(self, products: [Product]) -> u32? {
   opaque
@@ -241,7 +247,12 @@ pub spec fn Combinations.count_of(self, products: [Product]) -> u32? {
 pub fn Lookup.new(combinations: Combinations) -> Lookup {
   claim identical(result.combinations, combinations)
 
-  Lookup { combinations, slots: slots_for(combinations), sizes: sizes_in(combinations) }
+  Lookup {
+    combinations,
+    slots: slots_for(combinations),
+    sizes: sizes_in(combinations),
+    totals: totals_in(combinations),
+  }
 }
 
 fn slots_for(combinations: Combinations) -> List<Size> {
@@ -284,10 +295,31 @@ fn sizes_in(combinations: Combinations) -> List<Bool> {
   sizes
 }
 
-pub fn Lookup.has_any_of_size(self, size: Int) -> Bool {
-  claim result or every row in @combinations.rows() { row.products.size != size }
+// Unlike a hash, it's quick to work out again for all but one of the products.
+pub inline fn total_of(products: [Product]) -> Int { products.sum(product => Int(product)) }
 
-  @sizes.get(size) == true
+spec fn has_total(totals: Set<(Int, Int)>, products: [Product]) -> Bool {
+  products.size <= most_short or totals.has((products.size, total_of(products)))
+}
+
+fn totals_in(combinations: Combinations) -> Set<(Int, Int)> {
+  claim every row in combinations.rows() { has_total(result, row.products) }
+
+  var totals = Set<(Int, Int)>()
+  for number in 0..combinations.size() {
+    products = combinations.products_of(number)
+    if products.size > most_short { totals.add((products.size, total_of(products))) }
+  }
+
+  totals
+}
+
+pub fn Lookup.may_have(self, size: Int, total: Int) -> Bool {
+  claim result or every row in @combinations.rows() {
+    row.products.size != size or total_of(row.products) != total
+  }
+
+  @sizes.get(size) == true and (size <= most_short or @totals.has((size, total)))
 }
 
 pub fn Lookup.count_of(self, products: [Product]) -> u32? {

@@ -1,7 +1,7 @@
 // Picks the strongest suggestions. Each is one product of a closed combination, given all the
 // others.
 import parallel
-import ./combinations { Combinations, Lookup }
+import ./combinations { Combinations, Lookup, total_of }
 import ./index { Index, Product }
 import ./strength { Evidence }
 import ./subsets { Prefixes, Walk, is_subset }
@@ -361,6 +361,7 @@ inline fn Judge.candidates_in(
 
   claim every product, _ in result { @can_reach(product, floor) }
 
+  total = total_of(products)
   var candidates = Map<Product, Evidence>()
   for done, product in products {
     invariant every each in products[..done] {
@@ -373,7 +374,7 @@ inline fn Judge.candidates_in(
 
     proof @lift_is_at_most(products, count, product, floor)
     if not @may_reach(product, floor) { continue }
-    evidence = @evidence(products, count, product)
+    evidence = @evidence(products, total, count, product)
     if not is_below(evidence, floor) and @is_convincing(evidence) { candidates[product] = evidence }
   }
 
@@ -454,6 +455,7 @@ fn Judge.drop_matched(self, edit candidates: Map<Product, Evidence>, fewer: [Pro
     fewer
   }
 
+  total = total_of(fewer)
   for done, product in suspects {
     invariant are_among(candidates, old candidates)
     invariant every each, evidence in old candidates {
@@ -462,7 +464,7 @@ fn Judge.drop_matched(self, edit candidates: Map<Product, Evidence>, fewer: [Pro
     }
 
     evidence = candidates.get(product) else continue
-    if not evidence.improves_on(@evidence(fewer, count, product)) {
+    if not evidence.improves_on(@evidence(fewer, total, count, product)) {
       candidates.swap_remove(product)
     }
   }
@@ -470,12 +472,12 @@ fn Judge.drop_matched(self, edit candidates: Map<Product, Evidence>, fewer: [Pro
 
 // If the given products aren't closed, a larger combination is on just the same receipts. It lies
 // within this closed one, which has only one more product, so it is this one.
-fn Judge.evidence(self, products: [Product], count: u32, product: Product) -> Evidence {
-  proved require products.has(product)
+fn Judge.evidence(self, products: [Product], total: Int, count: u32, product: Product) -> Evidence {
+  proved require products.has(product), total == total_of(products)
   claim result == @evidence_in(products, count, product)
 
   Evidence {
-    given: @count_without(products, product) else count,
+    given: @count_without(products, total, product) else count,
     suggested: @index.sales[product],
     both: count,
   }
@@ -483,15 +485,15 @@ fn Judge.evidence(self, products: [Product], count: u32, product: Product) -> Ev
 
 // Returns the count of the products other than `left_out`, if they're a closed combination or it's
 // the focus that's left out.
-fn Judge.count_without(self, products: [Product], left_out: Product) -> u32? {
-  proved require products.has(left_out)
+fn Judge.count_without(self, products: [Product], total: Int, left_out: Product) -> u32? {
+  proved require products.has(left_out), total == total_of(products)
   claim result == @known_count(without(products, left_out), left_out)
 
   if @focus is some(focus) and focus.product == left_out {
     return focus.counts[others(products, left_out)]
   }
 
-  if not @lookup.has_any_of_size(products.size - 1) { return none }
+  if not @lookup.may_have(products.size - 1, total - left_out) { return none }
   @lookup.count_of(others(products, left_out))
 }
 
