@@ -39,11 +39,13 @@ expect_text out 'About: jam'
 expect_exit 2 "$PROGRAM" in --range .
 expect_text err --range
 
-expect_exit 2 "$PROGRAM" in --about "$(printf '\377')"
-expect_text err --about
-
-expect_exit 2 "$PROGRAM" in --hide "$(printf '\377')"
-expect_text err --hide
+# These are a name in Latin-1, a byte that UTF-8 never has, and half of a character.
+for name in 'T\374te' '\377' 'tea,caf\303*2'; do
+  for option in --about --hide; do
+    expect_exit 2 "$PROGRAM" in $option "$(printf "$name")"
+    expect_text err "together: $option: a product's name isn't UTF-8"
+  done
+done
 
 expect_exit 0 "$PROGRAM" --help
 expect_text out usage
