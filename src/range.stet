@@ -1,4 +1,5 @@
 // The products that a buyer asks about, or hides. Their names are read as a receipt's are.
+import system
 import ./batch { BadLine, Batch }
 import ./stretches { byte_order_mark }
 
@@ -11,10 +12,11 @@ pub fn Range.new() -> Range { Range {} }
 
 pub fn Range.list(self) -> List<Text> { @names.keys() }
 
-// Only commas come between an option's names, so a line end is a control character in one.
+// Only commas come between an option's names, so a line end is a control character in one. An
+// argument comes with its bytes that aren't UTF-8 escaped, so they're put back to be checked.
 pub fn Range.add_option(edit self, text: Str) {
   if text.has('\n') { fail BadLine { line: 1, problem: :unprintable } }
-  @add_lines(text)
+  @add_lines(system.raw_name_bytes(text))
 }
 
 pub fn Range.add_file(edit self, text: [u8]) {

@@ -1,3 +1,5 @@
+import system
+
 fn names_in(option: Str, file: [u8]) -> List<Text> {
   var range = Range.new()
   range.add_option(option)
@@ -24,3 +26,8 @@ test "a name that a receipt can't have is refused" {
 
 expect names_in("tea\njam", "tea") fails BadLine { line: 1, problem: :unprintable }
 expect names_in("tea", [u8(0xff)]) fails BadLine { line: 1, problem: :not_utf8 }
+
+expect names_in(system.decode_file_name([u8('T'), 0xfc]), "tea") fails BadLine {
+  line: 1,
+  problem: :not_utf8,
+}
