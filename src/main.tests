@@ -958,3 +958,33 @@ test "a stocktake's own suggestions are printed if they have no rival" with scen
 
   expect_report("--about capers", bought, stdout)
 }
+
+test "a line that hiding adds makes suggestions, and every receipt is counted" with scenarios {
+  bought: List<(Text, Size)> = [
+    ("beer,deposit,chips", 2),
+    ("beer,deposit", 1),
+    ("chips", 1),
+    ("milk", 2),
+    ("deposit", 1),
+    ("bread", 1),
+  ]
+  stdout = """
+    Receipts: 8
+    Frequent: on at least 2
+
+    Frequent combinations: 4
+      receipts  products
+             3  beer
+             3  chips
+             2  beer, chips
+             2  milk
+
+    Strongest suggestions: 2
+          lift  confidence    receipts  bought -> also bought
+          1.77      66.66%           2  chips -> beer
+          1.77      66.66%           2  beer -> chips
+
+    """
+
+  expect_report("--hide deposit -s 2", bought, stdout)
+}
