@@ -296,10 +296,16 @@ fn sizes_in(combinations: Combinations) -> List<Bool> {
 }
 
 // Unlike a hash, it's quick to work out again for all but one of the products.
-pub inline fn total_of(products: [Product]) -> Int { products.sum(product => Int(product)) }
+pub inline fn total_of(products: [Product]) -> Int {
+  claim result == sum_of(products)
+
+  products.sum(product => Int(product))
+}
+
+pub spec fn sum_of(products: [Product]) -> Int { products.sum(product => Int(product)) }
 
 spec fn has_total(totals: Set<(Int, Int)>, products: [Product]) -> Bool {
-  products.size <= most_short or totals.has((products.size, total_of(products)))
+  products.size <= most_short or totals.has((products.size, sum_of(products)))
 }
 
 fn totals_in(combinations: Combinations) -> Set<(Int, Int)> {
@@ -316,7 +322,7 @@ fn totals_in(combinations: Combinations) -> Set<(Int, Int)> {
 
 pub fn Lookup.may_have(self, size: Int, total: Int) -> Bool {
   claim result or every row in @combinations.rows() {
-    row.products.size != size or total_of(row.products) != total
+    row.products.size != size or sum_of(row.products) != total
   }
 
   @sizes.get(size) == true and (size <= most_short or @totals.has((size, total)))

@@ -1,7 +1,7 @@
 // Picks the strongest suggestions. Each is one product of a closed combination, given all the
 // others.
 import parallel
-import ./combinations { Combinations, Lookup, total_of }
+import ./combinations { Combinations, Lookup, sum_of, total_of }
 import ./index { Index, Product }
 import ./strength { Evidence }
 import ./subsets { Prefixes, Walk, is_subset }
@@ -473,7 +473,7 @@ fn Judge.drop_matched(self, edit candidates: Map<Product, Evidence>, fewer: [Pro
 // If the given products aren't closed, a larger combination is on just the same receipts. It lies
 // within this closed one, which has only one more product, so it is this one.
 fn Judge.evidence(self, products: [Product], total: Int, count: u32, product: Product) -> Evidence {
-  proved require products.has(product), total == total_of(products)
+  proved require products.has(product), total == sum_of(products)
   claim result == @evidence_in(products, count, product)
 
   Evidence {
@@ -486,13 +486,14 @@ fn Judge.evidence(self, products: [Product], total: Int, count: u32, product: Pr
 // Returns the count of the products other than `left_out`, if they're a closed combination or it's
 // the focus that's left out.
 fn Judge.count_without(self, products: [Product], total: Int, left_out: Product) -> u32? {
-  proved require products.has(left_out), total == total_of(products)
+  proved require products.has(left_out), total == sum_of(products)
   claim result == @known_count(without(products, left_out), left_out)
 
   if @focus is some(focus) and focus.product == left_out {
     return focus.counts[others(products, left_out)]
   }
 
+  proof sum_without_one(products, left_out)
   if not @lookup.may_have(products.size - 1, total - left_out) { return none }
   @lookup.count_of(others(products, left_out))
 }
