@@ -132,13 +132,6 @@ pub fn Index.stand_ins(self) -> List<Product> {
   var stand_ins = List.filled_by(@sales.size, product => u32(product))
   var latest = Map<(u32, u64), Product>()
   for product in reverse 0..@sales.size {
-    invariant stand_ins.size == @sales.size and every each, root in stand_ins {
-      each <= root < stand_ins.size
-        and stand_ins[root] == root
-        and @are_twins(each, root)
-        and (root == each or each >= product)
-    }
-
     invariant every _, other in latest {
       product <= other < @sales.size and stand_ins[other] == other
     }

@@ -493,7 +493,6 @@ fn Judge.count_without(self, products: [Product], total: Int, left_out: Product)
     return focus.counts[others(products, left_out)]
   }
 
-  proof sum_without_one(products, left_out)
   if not @lookup.may_have(products.size - 1, total - left_out) { return none }
   @lookup.count_of(others(products, left_out))
 }

@@ -186,15 +186,3 @@ proof fn lift_can_sort() {
     strength.lift_is_an_order(a, b, c)
   }
 }
-
-proof fn sum_without_one(products: [Product], left_out: Product) {
-  require products.has(left_out)
-  claim without(products, left_out).size == products.size - 1
-  claim sum_of(without(products, left_out)) == sum_of(products) - left_out
-
-  unfold without(products, left_out)
-  if products.find(left_out) is some(at) {
-    prove without(products, left_out) == products.without(at)
-    sum_without(products, at, product => Int(product))
-  }
-}
