@@ -117,7 +117,7 @@ These times are for files of 100 million receipts from slow/make_receipts.stet, 
 | short names | 8.5 GB | 0.1% | 42,202 | 4 | 2.7 s | 2.0 GB |
 | short names | 8.5 GB | 0.02% | 2,038,920 | 4 | 5.5 s | 2.6 GB |
 
-With millions of combinations, the suggestions take several seconds more if `--top` is huge or a product is on every receipt, since the strongest pairs then rule none of them out.
+**A product that's on every receipt can make a low support take three or four times as long, so `--hide` it.** With a bag on each of 100 million receipts, `-s 0.01%` took 45 s, against 12 s with `--hide bag`. The strongest pairs then rule out none of the millions of combinations' suggestions, and a huge `--top` does the same. At the default support, a bag costs under a second.
 
 Hidden products are left out before the search, so a run with `--hide` takes about as long, or less.
 
