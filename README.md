@@ -53,7 +53,7 @@ Butter isn't listed by itself, because a larger combination is on exactly the sa
 
 A suggestion is one product of a listed combination, given the others, and needs a lift above 1. So that `chips -> salsa` isn't followed by `milk, chips -> salsa`, it also needs at least 1.1 times the confidence that its product has in every smaller listed combination inside its own, however many products smaller. One counts if it has that product and at least one other, whether or not its own suggestion is printed.
 
-It exits with 1 for a bad receipt, 2 for a bad option, a bad or empty range or input that can't be read, and 3 if the report can't be written. A closed pipe, as after `| head`, ends it quietly with 141.
+It exits with 1 for a bad receipt, 2 for a bad option, a bad or empty range, input that can't be read or a section that's too large, and 3 if the report can't be written. A closed pipe, as after `| head`, ends it quietly with 141.
 
 ## What goes with each product in a range
 Most products sell too slowly to reach the report above. Name them by `--about NAMES`, or by `--range FILE` with commas or line ends between them, and each gets a section of its own. Both options may be repeated, and follow a receipt's rules for names. Sections come in order of first mention, with those of `--about` first. For the receipts above, `together --about butter -s 2` prints:
@@ -82,6 +82,10 @@ Most products sell too slowly to reach the report above. Name them by `--about N
 - **Combinations** and **suggestions** are those with the product that the whole report would have at that least count. `--top` applies to each section by itself.
 
 Every figure comes from all of the receipts, and so does the test of 1.1 times. A product that never sold gets empty tables, so `Sold: on 0` may mean that its name is misspelled.
+
+**A section may have at most 2,000,000 combinations,** at any support. That's the number in its heading, so after hiding. If any would have more, there's no report, and it exits with 2. The message names every such product, in the order of their sections. A higher `--min-support` gives fewer, or you can leave those products out of the range. The usual cause is one customer's standing order: 52 weekly orders of 50 products, each missing in 2% of the weeks, make 143 million combinations.
+
+**The whole report has no such limit, and a standing order can swell it too,** until the memory runs out. So keep its support above the number of times that the order was placed.
 
 ## Hiding bags, deposits and coupons
 `--hide NAMES` leaves out each combination, suggestion and partner that has one of those products, in the whole report and in sections. It takes names as `--about` does, and may be repeated. For the receipts above, `together --hide bread -s 2` prints:
@@ -139,7 +143,19 @@ These are for the file of barcodes, on four threads, on a day when the first row
 | the 500 best sellers | default | 24 s | 3.2 GB |
 | the best seller, which then has 1.1 million combinations | 0.1% | 30 s | 3.7 GB |
 
-Every section is held in memory until the last is ready. So are the baskets of each product that reaches the lowest of their least counts, with about 7 KB more for each such product at this size. Stocktakes matter more here, since a slow seller's least count is low. If they reach it, its combinations have the whole catalog, and a single section can take over a minute and 6 GB.
+Every section is held in memory until the last is ready. So are the baskets of each product that reaches the lowest of their least counts, with about 7 KB more for each such product at this size.
+
+A slow seller's least count is low, so large receipts that repeat can reach it:
+
+| Receipts | Named | Time | Memory |
+|-|-|-:|-:|
+| 52 weekly orders of 50 to 2,000 products | one of them, which is refused | 1.5 s for each | 0.4 GB |
+| 100,000, and a year's daily order of 100 products | one that it had for ten days | under 0.1 s | 0.02 GB |
+| a million, and 12 stocktakes of 40,000 products | a slow seller | 0.3 s | 0.12 GB |
+| the same, but each stocktake misses 1% of the products | a slow seller | 15 s | 0.25 GB |
+| 100 million, and 12 stocktakes of 40,000 products | a slow seller | 9 s | 2.5 GB |
+
+**Some standing orders are still slow,** since no suggestion is ever guessed at. They're long and wide ones, with several products missing each time, where the best choice of their products comes close to the test of 1.1 times. Of eight orders of 150 products a day for five years, each missing on 2% of the days, six took under a second, one took 3 s and one took 97 s. There's no bound on that. If a section is slow but `-n 0` makes it quick, look in its combinations for such an order. Then `--hide` the products that it has only on some days, raise `--min-support` above that combination's count, or use a shorter period's receipts.
 
 ## How it works
 | In src/ | What it does |
@@ -158,9 +174,11 @@ Every section is held in memory until the last is ready. So are the baskets of e
 | subsets | Finds the listed combinations that are inside another, without trying every subset |
 | range, sections | Read the named and hidden products, and work out the named ones' sections together |
 | partners | Counts what every product shares with the named ones, 64 at a time, and ranks their partners |
-| excerpts | Runs the search on just the receipts that have a named product |
+| excerpts | Runs the search on just the receipts that have a named product, and refuses a section that's too large |
 | views, tally | Count sets of products among all of the receipts, for what a section's own can't tell |
 | rivals | Applies the test of 1.1 times for the smaller combinations that lack the named product |
+| prospects | Rules out the products of a standing order that can't help such a combination to do as well |
+| witnesses | Finds a product's longest receipts, which usually show such a combination inside a stocktake |
 | report, main | The output and the command line |
 | selection, proofs/ | Terms and lemmas for the proofs, which are never compiled |
 
@@ -178,17 +196,18 @@ Every section is held in memory until the last is ready. So are the baskets of e
 | Order | The combinations that were found are listed once each, commonest first, in whatever order they were found. One is left out only if a listed one has all of its products and more, with the same count | That every combination with such a larger one is left out |
 | The whole report's suggestions | Each beats chance, meets `--min-confidence` and passes the test of 1.1 times. None is a longer version of another that comes true at least as often. They're in order of lift, and no place among the `--top` is left empty, or goes to a weaker suggestion than it should | The order of equal lifts, that none is repeated in place of another, and the count for the products on the left, which confidence and lift depend on |
 | A section's partners | Among the products that are passed on, each that shares the least count with the named one is found, with exact counts, whatever else is named. Those with a lift above 1 are in order of lift, and none is left out for a weaker one, or while there's room | That every possible partner is passed on, the order of equal lifts, and matching the names to their sections |
-| A section's combinations and suggestions | Only a shortlist of suggestions is proved. It meets the whole report's rules, as if the section's combinations were the only ones | That they're the whole report's, whatever else is named. That includes their counts, the test of 1.1 times against combinations without the named product, and picking the printed suggestions from the shortlist |
+| A section's combinations and suggestions | Only a shortlist of suggestions is proved. It meets the whole report's rules, as if the section's combinations were the only ones | That they're the whole report's, whatever else is named. That includes their counts, the test of 1.1 times against combinations without the named product with its shortcuts for standing orders and stocktakes, and picking the printed suggestions from the shortlist. So is refusing just the sections that are too large |
 | Hiding | No hidden name is passed on to the search or the report. Every other frequent product's is, with its own sales. The number of receipts and the least count don't change | That the printed report has no hidden product, keeps the other lines' figures and order, and lists what always comes with a hidden product |
 | The least count | A count reaches it just when it meets `--min-support`, or a section's default. It's never 0 | That a share is taken of the right receipts: all of them, or the named product's |
 
 These are the main tests:
 - Whole reports are compared byte for byte with a plain version's, on generated shops of up to 330 products, which reach the sieve and the lossy counts.
-- Sections are compared byte for byte with the rows that are picked out of that plain version's whole report. The search for a smaller combination that does as well is compared with trying every subset.
+- Sections are compared byte for byte with the rows that are picked out of that plain version's whole report. The search for a smaller combination that does as well is compared with trying every subset. The same shops are tried with a small limit on combinations, which has to refuse just the sections that pass it.
 - Both are also compared with products hidden, which the plain version takes out only after its search. Where no product depends on the hidden one, the report is compared with the unhidden one, with its lines struck out.
 - The search, the suggestions and that plain version are compared with a slow model of the rules, on small shops. For the suggestions, some of those have bag, deposit and offer lines. The search's jobs are also finished in random orders.
 - The parser, the lists of baskets, the likely pairs and the intersections are each compared with a plain version, on generated input. Reading is also tried on a disk that fails.
 - test/threads.py runs the built program on 1 to 16 threads, on a file and on a pipe, with up to a million receipts. It compares the whole report with a separate version's, in Python. test/sections.py does the same for ranges, and both try `--hide`.
+- test/large_sections.py tries sections of exactly 2,000,000 combinations and of one more. test/standing_orders.py tries orders whose suggestion is decided by one receipt, and test/stocktakes.py compares stocktakes' sections with a separate version's. All three limit the time and the memory.
 - `slow/hundred_million.py tmp/together` checks the whole report, with and without `--hide`, and a range on a hundred million receipts, which are 500 copies of a sample. It takes five or six minutes, 3 GB of memory and 8 GB of temporary files.
 
 Some rules are checked at run time, and stop the program with no report if they're broken: a shelf gets only whole lines, and no more than fit; renumbering never overwrites a list that it has yet to read; a product's partners are in order, and so are the products of a combination that a suggestion is compared with; a suggestion's or a partner's count isn't above either side's; and an excerpt lists no basket beyond its own. Indexes and arithmetic that aren't proved safe are checked too, apart from the hashes and the scanner's vectors, which are meant to wrap.
