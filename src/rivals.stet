@@ -11,7 +11,7 @@ import ./partners { Subject }
 import ./prospects { Counted }
 import ./staples { staple_count }
 import ./strength { Evidence }
-import ./tally { Tally }
+import ./tally
 import ./views { Request, View }
 import ./witnesses { Wanted, Witnesses }
 
@@ -64,12 +64,8 @@ pub fn have_rivals(
     kind.push(at)
   }
 
-  found = try_choices(
-    index,
-    short.map(at => doubts[at]),
-    group_bytes,
-    at => doubts[short[at]].choices(),
-  )
+  listable = short.map(at => doubts[at])
+  found = try_choices(index, listable, group_bytes, at => listable[at].choices())
     + search(index, long.map(at => doubts[at]), group_bytes)
     + search_wide(index, wide.map(at => doubts[at]), group_bytes)
   var has_rival = List.filled(doubts.size, false)
