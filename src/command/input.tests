@@ -43,6 +43,34 @@ test "a file that's large enough to be read in stretches gets the plain report" 
   })
 }
 
+test "blanks, quantities and a byte-order mark aren't part of a name" with scenarios {
+  input = "\u{feff}cheese*0,75, Tea\r\n\r\n , ,\r\nham*1,75,tea*-1\r\n tea*0 ,,5* brandy*1\r\n"
+    + "5* brandy * 2,tea,tea\r\nTea,cheese*0.75"
+  stdout = """
+    Receipts: 5
+    Frequent: on at least 2
+
+    Frequent combinations: 4
+      receipts  products
+             3  tea
+             2  tea, 5* brandy
+             2  75
+             2  Tea, cheese
+
+    Strongest suggestions: 4
+          lift  confidence    receipts  bought -> also bought
+          2.50     100.00%           2  cheese -> Tea
+          2.50     100.00%           2  Tea -> cheese
+          1.66     100.00%           2  5* brandy -> tea
+          1.66      66.66%           2  tea -> 5* brandy
+
+    """
+
+  with_tool(() => {
+    expect run_command("-s 2", input: input) == CommandResult { stdout }
+  })
+}
+
 test "no receipts give an empty report" with scenarios {
   stdout = "Receipts: 0\nFrequent: on at least 1\n\nFrequent combinations: 0\n"
     + "\nStrongest suggestions: 0\n"
@@ -57,5 +85,29 @@ test "input that can't be read gives an error and no report" with scenarios {
       == CommandResult { exit_code: 2, stderr: "together: \"x\": no such file or folder\n" }
     expect run_command("", input: "tea\njam*two\n")
       == CommandResult { exit_code: 1, stderr: "together: line 2: expected a number after *\n" }
+  })
+}
+
+test "only the first bad line is reported" with scenarios {
+  with_tool(() => {
+    result = run_command("", input: "tea\n\n\"milk, whole\"\njam*two\n")
+    expect result.exit_code == 1 and result.stdout == ""
+    expect result.stderr.contains("line 3") and not result.stderr.contains("line 4")
+  })
+}
+
+test "a bad receipt is reported ahead of a section that's too large" with scenarios {
+  // Each word is a week's order of 50 products, and has the numbers of those that it lacks.
+  weeks = "13 41 24,25 1,29 3 7,31 - 37 - 14 3,14,31 19 - 23 - - - 19 14 37 44 - 36 4 34,41 22 -"
+    + " 19 - 2,15 35,40 - 6,10 0,16,35,40,43,44 8 18 21 11,33 26 0,27 43 - - 5,39 10 - 3 22 -"
+    + " 22 5,18,40,42,48 43"
+  products = List.filled_by(50, n => "{n}")
+  orders = weeks.words().map(lacking => {
+    "saffron,p{products.filter(number => not lacking.split(',').has(number)).join(",p")}\n"
+  })
+
+  with_tool(() => {
+    expect run_command("--about saffron", input: orders.join("") + "tea*x\n")
+      == CommandResult { exit_code: 1, stderr: "together: line 53: expected a number after *\n" }
   })
 }

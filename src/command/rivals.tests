@@ -354,3 +354,47 @@ test "a stocktake's own suggestions are printed if they have no rival" with scen
 
   expect_report("--about capers", bought, stdout)
 }
+
+test "a long order suggests a product only if no part of it does as well" with scenarios {
+  rest = List.filled_by(36, n => "s{(n + 3).zero_pad(2)}").join(", ")
+  bought: List<(Text, Size)> = [
+    ("s01,s02,{rest},jam,honey,capers", 10),
+    ("s01,s02,{rest},jam", 1),
+    ("s02,{rest}", 1),
+    ("s01,{rest}", 1),
+    ("{rest}", 2),
+    ("capers,jam", 1),
+    ("capers", 9),
+    ("honey", 3),
+    ("milk", 20),
+  ]
+  stdout = """
+    Receipts: 48
+
+    About: capers
+    Sold: on 20
+    Frequent: on at least 10
+
+    Partners: 4
+          lift  confidence    receipts  also bought
+          2.20      55.00%          11  jam
+          2.00      50.00%          10  s01
+          2.00      50.00%          10  s02
+          1.84      50.00%          10  honey
+
+    Frequent combinations: 3
+      receipts  products
+            20  capers
+            11  capers, jam
+            10  capers, {rest}, honey, jam, s01, s02
+
+    Strongest suggestions: 3
+          lift  confidence    receipts  bought -> also bought
+          3.69     100.00%          10  capers, {rest}, jam, s01, s02 -> honey
+          2.20      91.66%          11  jam -> capers
+          2.20      55.00%          11  capers -> jam
+
+    """
+
+  expect_report("--about capers -n 4", bought, stdout)
+}

@@ -144,6 +144,88 @@ test "a section's default support is 5% of its receipts, and at least 10" with s
   expect_report("--about milk,cocoa,saffron", bought, stdout)
 }
 
+test "a share that's asked for has no floor of 10, even if it's 5%" with scenarios {
+  bought: List<(Text, Size)> = [
+    ("tea,milk", 2),
+    ("tea,lemon", 1),
+    ("tea", 18),
+    ("milk", 1),
+    ("soap", 9),
+  ]
+  stdout = """
+    Receipts: 31
+
+    About: tea
+    Sold: on 21
+    Frequent: on at least 2
+
+    Partners: 0
+
+    Frequent combinations: 2
+      receipts  products
+            21  tea
+             2  tea, milk
+
+    Strongest suggestions: 0
+
+    """
+
+  expect_report("--about tea -s 5% -n 0", bought, stdout)
+}
+
+test "partners of equal lift go by their receipts, and then by name" with scenarios {
+  bought: List<(Text, Size)> = [
+    ("ale,nuts,crisps,dip", 2),
+    ("ale,nuts,crisps", 2),
+    ("ale,Olives,bread", 1),
+    ("ale,bread", 1),
+    ("nuts", 4),
+    ("crisps,milk", 1),
+    ("dip,milk", 2),
+    ("bread", 2),
+    ("Olives", 1),
+    ("milk", 8),
+  ]
+  stdout = """
+    Receipts: 24
+
+    About: ale
+    Sold: on 6
+    Frequent: on at least 1
+
+    Partners: 5
+          lift  confidence    receipts  also bought
+          3.20      66.66%           4  crisps
+          2.00      66.66%           4  nuts
+          2.00      33.33%           2  bread
+          2.00      33.33%           2  dip
+          2.00      16.66%           1  Olives
+
+    Frequent combinations: 5
+      receipts  products
+             6  ale
+             4  nuts, ale, crisps
+             2  nuts, ale, crisps, dip
+             2  ale, bread
+             1  ale, bread, Olives
+
+    Strongest suggestions: 9
+          lift  confidence    receipts  bought -> also bought
+          6.00     100.00%           1  ale, Olives -> bread
+          6.00      50.00%           1  ale, bread -> Olives
+          4.80     100.00%           4  nuts, ale -> crisps
+          4.00     100.00%           4  nuts, crisps -> ale
+          4.00     100.00%           1  bread, Olives -> ale
+          3.00     100.00%           4  ale, crisps -> nuts
+          3.00      50.00%           2  nuts, ale, crisps -> dip
+          2.00      50.00%           2  bread -> ale
+          2.00      33.33%           2  ale -> bread
+
+    """
+
+  expect_report("--about ale -s 1", bought, stdout)
+}
+
 test "--min-confidence doesn't apply to partners, which needn't be listed pairs" with scenarios {
   bought: List<(Text, Size)> = [
     ("bag,beer,deposit,nuts", 2),
