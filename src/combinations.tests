@@ -1,3 +1,5 @@
+import ./samples { bits_of }
+
 fn of_pairs(pairs: [(List<Product>, u32)]) -> Combinations {
   var all = Combinations.new()
   for chunk in pairs.chunks(3) {
@@ -16,10 +18,6 @@ fn Combinations.pairs(self) -> List<(List<Product>, u32)> {
 // Item n is the count of the combination whose products are the bits of n + 1, if there is one.
 fn pairs_for(counts: [u8?]) -> List<(List<Product>, u32)> {
   List.filled_by(counts.size, n => n).filter_map(n => (bits_of(n + 1), u32(try counts[n]) % 4))
-}
-
-fn bits_of(number: Int) -> List<Product> {
-  List.filled_by(32, bit => u32(bit)).filter(bit => (number >> bit) & 1 == 1)
 }
 
 test "the report goes by count and then by products, and drops what another goes on from" (

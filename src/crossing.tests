@@ -4,7 +4,7 @@ test "a root's grid has a row for each of its baskets, and its frequent partners
   lines = samples.long_tail_lines(seed, 300, 200)
   index = samples.index_of(lines, 3, batch_lines: [7, 300][seed.floor_mod(2)])
   baskets = samples.baskets_in(index, lines)
-  products = List.filled_by(index.names.size, n => u32(n))
+  products = samples.all_products(index)
   asked = products.map(root => products[..root].filter(other => (root + other) % 3 != 0))
   likely = asked.map(partners => Likely { partners })
   var crossed = Crossing.new(index.shelves)

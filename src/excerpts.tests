@@ -11,7 +11,7 @@ test "a subject's combinations are those of the whole search that have it" (
   index = samples.index_of(lines, 3, batch_lines: lines.size.ceil_div(rng.between(1, 9)))
   whole = samples.listed(agenda.find_combinations(index, threads: 1))
 
-  named = rng.sample(List.filled_by(index.names.size, n => u32(n)), 12)
+  named = rng.sample(samples.all_products(index), 12)
   subjects = named.map(product => Subject { product, min_count: rng.between(3, 5) })
   companions = partners.companions(index, subjects)
   group_bytes = [0, 2000, 1 << 20][rng.below(3)]

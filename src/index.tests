@@ -59,5 +59,5 @@ test "each set of receipts has one root, which is the last product on just those
   index = samples.index_of(lines, 1, batch_lines: each(1, 2, 4))
   holders = index.names.map(name => lines.map(line => line.split(',').has(name)))
   expect index.roots()
-    == List.filled_by(holders.size, n => u32(n)).filter(n => not holders[n + 1..].has(holders[n]))
+    == samples.all_products(index).filter(n => not holders[n + 1..].has(holders[n]))
 }

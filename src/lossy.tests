@@ -1,7 +1,7 @@
 import ./samples
 
 fn all_roots(index: Index) -> List<Product> {
-  List.filled_by(index.names.size, n => u32(n)).filter(product => product > staple_count)
+  samples.all_products(index).filter(product => product > staple_count)
 }
 
 test "no frequent pair is missed, in one span or in many, however little room there is" (

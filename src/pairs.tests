@@ -1,12 +1,10 @@
 import ./samples
 
-fn all_products(index: Index) -> List<Product> { List.filled_by(index.names.size, n => u32(n)) }
-
 test "no frequent pair is missed, with a staple or without" (seed: Int) {
   lines = samples.long_tail_lines(seed, 300, 200)
   min_count = [1, 3, 9, 12, 20][seed.floor_mod(5)]
   index = samples.index_of(lines, min_count, batch_lines: 25)
-  likely = likely_partners(index, all_products(index))
+  likely = likely_partners(index, samples.all_products(index))
   partners = likely.map(each => each.partners)
   plain = samples.pair_counts(samples.baskets_in(index, lines))
   frequent = plain.filter_map((pair, count) => if count >= min_count { pair } else { none })

@@ -4,7 +4,7 @@ test "the companions of over an aisle of subjects have the plain counts" (seed: 
   lines = samples.long_tail_lines(seed, 200, 150)
   index = samples.index_of(lines, 1, batch_lines: [7, 200][seed.floor_mod(2)])
   shared = samples.pair_counts(samples.baskets_in(index, lines))
-  products = List.filled_by(index.names.size, n => u32(n))
+  products = samples.all_products(index)
   subjects = products.reversed().map(product => Subject { product, min_count: 1 + product % 5 })
   for at, found in companions(index, subjects) {
     Subject { product: own, min_count } = subjects[at]

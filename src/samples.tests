@@ -108,6 +108,13 @@ pub fn wide_lines(seed: Int, min_count: Int, has_hamper: Bool) -> List<Text> {
   (baskets + bursts).map(basket => basket.map(product => "{product}").join(","))
 }
 
+pub fn all_products(index: Index) -> List<Product> { List.filled_by(index.names.size, n => u32(n)) }
+
+// Reads a number as a set of products, with a bit for each.
+pub fn bits_of(number: Int) -> List<Product> {
+  List.filled_by(32, bit => u32(bit)).filter(bit => (number >> bit) & 1 == 1)
+}
+
 // Returns each receipt's frequent products, in ascending order.
 pub fn baskets_in(index: Index, lines: [Text]) -> List<List<Product>> {
   var ranks = Map<Text, Product>()

@@ -1,4 +1,5 @@
 import ./combinations { Combinations }
+import ./samples { bits_of }
 
 // Returns the listed combinations that a walk finds, in order, and how many subsets it tries.
 fn walk_through(products: [Product], listed: [List<Product>]) -> (List<List<Product>>, Int) {
@@ -18,14 +19,11 @@ fn walk_through(products: [Product], listed: [List<Product>]) -> (List<List<Prod
   (found.sorted(), tries)
 }
 
-fn bits_of(mask: u8) -> List<Product> {
-  List.filled_by(8, bit => u32(bit)).filter(bit => (mask >> bit) & 1 == 1)
-}
-
 test "a walk finds just the combinations inside its own, each once" (own: u8, masks: Set<u8>) {
   listed = masks.keys().filter(mask => mask != 0)
   inside = listed.filter(mask => (mask & ~own) == 0)
-  expect walk_through(bits_of(own), listed.map(bits_of)).0 == inside.map(bits_of).sorted()
+  expect walk_through(bits_of(own), listed.map(mask => bits_of(mask))).0
+    == inside.map(mask => bits_of(mask)).sorted()
 }
 
 test "a combination of thousands of products takes a few tries for each" {

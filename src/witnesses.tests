@@ -7,7 +7,7 @@ test "each request gets its longest receipts, with all of their products" (seed:
   index = samples.index_of(lines, 1, batch_lines: [7, 200][rng.below(2)])
   baskets = samples.baskets_in(index, lines)
   requests =
-    List.filled_by(index.names.size, n => Wanted { product: u32(n), lacking: u32(rng.below(9)) })
+    samples.all_products(index).map(product => Wanted { product, lacking: u32(rng.below(9)) })
   most = rng.between(1, 4)
   found = Witnesses.new(index, requests, most)
   for at, wanted in requests {
