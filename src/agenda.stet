@@ -40,7 +40,7 @@ pub fn find_combinations(
   group_bytes: Int? = none,
 ) -> Combinations {
   roots = index.roots()
-  likely = pairs.likely_partners(index, roots)
+  likely = pairs.likely_mates(index, roots)
   found = search_all(index, roots, likely, none, threads, job_work, group_bytes)
   (found else panic("it has no limit")).into_report()
 }
@@ -55,7 +55,7 @@ pub fn find_at_most(
 ) -> Combinations? {
   roots = index.roots()
   wanted = Set.of(roots)
-  likely = pairs.likely_partners(index, roots).map(each => each.among(wanted))
+  likely = pairs.likely_mates(index, roots).map(each => each.among(wanted))
   found = (try search_all(index, roots, likely, most, threads, job_work, none)).into_report()
   if found.size() <= most { found } else { none }
 }
@@ -154,9 +154,9 @@ fn Job.run(
   loop {
     (grown, cost) = match job {
       :root(product) => {
-        (partners, grid) = crossed.grid_of(product, likely[product], index.min_count)
+        (mates, grid) = crossed.grid_of(product, likely[product], index.min_count)
         count = index.sales[product]
-        found = Branch.of_root(product, count, partners, grid, index.min_count, edit progress.found)
+        found = Branch.of_root(product, count, mates, grid, index.min_count, edit progress.found)
         (found, Int(count))
       }
       :child(parent, at) => (parent.child(at, edit progress.found), parent.work_for(at))

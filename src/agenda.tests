@@ -3,7 +3,7 @@ import ./model
 import ./samples
 
 fn cross_all(index: Index) -> (List<Likely>, Crossing) {
-  likely = pairs.likely_partners(index, index.roots())
+  likely = pairs.likely_mates(index, index.roots())
   var crossed = Crossing.new(index.shelves)
   crossed.cross(index.shelves, index.roots(), likely)
   (likely, crossed)

@@ -1,8 +1,8 @@
-// The first level of the search, which intersects each root's list of baskets with its partners'.
+// The first level of the search, which intersects each root's list of baskets with its mates'.
 // Those are dense among the root's baskets, so the results are bitmaps.
 //
 // It takes a shelf at a time, and does many roots together. It marks an aisle in a word for each
-// basket, and then one word gives a root's basket for all of its partners among those.
+// basket, and then one word gives a root's basket for all of its mates among those.
 import cpu/simd
 import cpu/simd512
 import ./grid { Column, Grid, block_rows }
@@ -13,22 +13,22 @@ import ./shelf { Basket, Shelf, aisle_size }
 // How many picks or shelves ahead their bytes are fetched.
 const prefetch_distance = 8
 
-// A root's partners in one aisle, as the bits of `wanted`. If it has no others, and their counts
+// A root's mates in one aisle, as the bits of `wanted`. If it has no others, and their counts
 // are known, then a basket with fewer than two of them is no use, and the pick `is_choosy`.
 data Pick { root: Product, aisle: u32, wanted: u64, is_choosy: Bool }
 
 inline fn Pick.strip_count(self) -> Int { (@wanted.count_ones() + 7) / 8 }
 
 fn picks_for(root: Product, likely: Likely) -> List<Pick> {
-  // A grid's columns are matched with the partners by their order.
-  require every at in 1..likely.partners.size { likely.partners[at - 1] < likely.partners[at] }
+  // A grid's columns are matched with the mates by their order.
+  require every at in 1..likely.mates.size { likely.mates[at - 1] < likely.mates[at] }
 
-  aisles = likely.partners.chunks_by(partner => partner / aisle_size)
-  aisles.map(partners => Pick {
+  aisles = likely.mates.chunks_by(mate => mate / aisle_size)
+  aisles.map(mates => Pick {
     root,
-    aisle: partners[0] / aisle_size,
-    wanted: partners.sum(partner => u64(1) << (partner % aisle_size)),
-    is_choosy: aisles.size == 1 and likely.counts.size == partners.size,
+    aisle: mates[0] / aisle_size,
+    wanted: mates.sum(mate => u64(1) << (mate % aisle_size)),
+    is_choosy: aisles.size == 1 and likely.counts.size == mates.size,
   })
 }
 
@@ -132,17 +132,12 @@ simd fn write_strips(words: [u64], rows: Size, strip_count: Int, edit bytes: [u8
   }
 }
 
-// A better seller that makes a frequent pair with some root, on `count` receipts.
-pub data Partner { product: Product, count: u32, column: Column }
+// One of a root's mates, which is on `count` of its receipts.
+pub data Mate { product: Product, count: u32, column: Column }
 
-// Returns the root's frequent partners, and a grid of its baskets that has their columns. It may
+// Returns the root's frequent mates, and a grid of its baskets that has their columns. It may
 // leave out baskets with fewer than two of them.
-pub fn Crossing.grid_of(
-  self,
-  root: Product,
-  likely: Likely,
-  min_count: Int,
-) -> (List<Partner>, Grid) {
+pub fn Crossing.grid_of(self, root: Product, likely: Likely, min_count: Int) -> (List<Mate>, Grid) {
   numbers = @picks_of.get(root) else return ([], Grid.new(0, 0))
   pieces = numbers.map(number => @shelves.map(rows => {
     rows.bytes[rows.bounds[number]..rows.bounds[number + 1]]
@@ -159,15 +154,15 @@ pub fn Crossing.grid_of(
   }
 
   joined = builder.into_grid()
-  var partners = List<Partner>()
+  var mates = List<Mate>()
   for at, column in columns {
     count = likely.counts.get(at) else joined.count(column)
     if count >= min_count {
-      partners.push(Partner { product: likely.partners[at], count, column })
+      mates.push(Mate { product: likely.mates[at], count, column })
     }
   }
 
-  (partners, joined)
+  (mates, joined)
 }
 
 // Each piece has a shelf's rows of all the strips.

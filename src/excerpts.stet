@@ -86,7 +86,7 @@ fn Found.renumbered(self) -> Combinations {
 fn cut_shelves(index: Index, plans: [Plan]) -> List<List<Shelf>> {
   var likely = List.filled(index.sales.size, Likely {})
   for plan in plans {
-    likely[plan.subject.product].partners = plan.companions.map(each => each.product)
+    likely[plan.subject.product].mates = plan.companions.map(each => each.product)
   }
 
   pieces = parallel.filled_by(index.shelves.size, number => cut_shelf(index, number, plans, likely))
@@ -107,9 +107,9 @@ fn cut_shelf(index: Index, number: Int, plans: [Plan], likely: [Likely]) -> List
   for at, root in roots {
     size = whole[0].baskets_of(root).size
     if size == 0 { continue }
-    (partners, grid) = crossed.grid_of(root, likely[root], min_count: 0)
-    columns = plans[at].order.map(each => partners[each].column)
-    parts.push((at, shelf_of(grid, size, columns, partners.sum(each => Int(each.count)))))
+    (mates, grid) = crossed.grid_of(root, likely[root], min_count: 0)
+    columns = plans[at].order.map(each => mates[each].column)
+    parts.push((at, shelf_of(grid, size, columns, mates.sum(each => Int(each.count)))))
   }
 
   parts

@@ -48,7 +48,7 @@ const lanes = 32
 
 // Returns each root with the products that it may be frequent with, in ascending order. The roots
 // come after the staples.
-pub fn likely_partners(
+pub fn likely_mates(
   index: Index,
   roots: [Product],
   room: Size? = none,
@@ -62,9 +62,7 @@ pub fn likely_partners(
 
     // A lone span keeps only the frequent pairs, which are all needed.
     limit = if spans.size == 1 { system.no_limit } else { room else room_for(index) }
-    if excesses(roots, spans, limit) is some(sums) {
-      return partners_from(sums, index, roots, spans)
-    }
+    if excesses(roots, spans, limit) is some(sums) { return mates_from(sums, index, roots, spans) }
 
     length *= span_growth
   }
@@ -82,7 +80,7 @@ spec fn misses_no_frequent_pair(
   }
 }
 
-fn partners_from(
+fn mates_from(
   sums: Map<Pair, Int>,
   index: Index,
   roots: [Product],
@@ -92,21 +90,21 @@ fn partners_from(
   claim misses_no_frequent_pair(result, index, roots)
 
   allowed = spans.sum(span => span.allowance)
-  var partners = List.filled(index.sales.size, List<Product>())
+  var mates = List.filled(index.sales.size, List<Product>())
   for (root, tag), excess in sums {
     invariant every each in roots {
       every other in staple_count..Int(each) {
         pair = (each, tag_of(other))
         if allowed + (sums.get(pair) else 0) >= index.min_count and not _rest.has(pair) {
-          each < partners.size and partners[each].has(u32(other))
+          each < mates.size and mates[each].has(u32(other))
         }
       }
     }
 
-    if allowed + excess >= index.min_count { add_tagged(root, tag, edit partners[root]) }
+    if allowed + excess >= index.min_count { add_tagged(root, tag, edit mates[root]) }
   }
 
-  found = parallel.filled_by(roots.size, at => (roots[at], partners[roots[at]].sorted()))
+  found = parallel.filled_by(roots.size, at => (roots[at], mates[roots[at]].sorted()))
   prove every at, root in roots {
     every other in staple_count..Int(root) {
       if index.is_frequent_pair(root, other) { found[at].0 == root and found[at].1.has(u32(other)) }
@@ -119,13 +117,13 @@ fn partners_from(
 }
 
 // Adds the root's better sellers that have the tag.
-fn add_tagged(root: Product, tag: Tag, edit partners: List<Product>) {
-  claim every partner in old partners { partners.has(partner) }
+fn add_tagged(root: Product, tag: Tag, edit mates: List<Product>) {
+  claim every mate in old mates { mates.has(mate) }
   claim every other in staple_count..Int(root) {
-    if tag_of(other) == tag { partners.has(u32(other)) }
+    if tag_of(other) == tag { mates.has(u32(other)) }
   }
 
-  for partner in staple_count + Int(tag)..root by tag_count { partners.push(u32(partner)) }
+  for mate in staple_count + Int(tag)..root by tag_count { mates.push(u32(mate)) }
 }
 
 fn first_length(index: Index) -> Int {
@@ -307,7 +305,7 @@ inline fn gather(
   for number, shelf in shelves {
     first = shelf.baskets_of_range(staple_count, root).size
     count = shelf.baskets_of(root).size
-    proof places_have_partners(refills[number], shelf, end, root, count)
+    proof places_have_mates(refills[number], shelf, end, root, count)
     size = refills[number].copy_earlier(first, count, edit met, size)
   }
 

@@ -11,7 +11,7 @@ test "no frequent pair is missed, in one span or in many, however little room th
   lines = samples.long_tail_lines(seed, 300, 200)
   min_count = [1, 3, 9, 12, 20][seed.floor_mod(5)]
   index = samples.index_of(lines, min_count, batch_lines: 25)
-  partners = Map.of_pairs(likely_partners(index, all_roots(index), room))
+  mates = Map.of_pairs(likely_mates(index, all_roots(index), room))
   frequent = samples.pair_counts(samples.baskets_in(index, lines))
     .filter_map((pair, count) => if count >= min_count and pair.1 >= staple_count {
       pair
@@ -19,14 +19,14 @@ test "no frequent pair is missed, in one span or in many, however little room th
       none
     })
 
-  for (product, better) in frequent { expect partners[product].has(better) }
-  for product, list in partners {
-    expect list == Set.of(list).keys().sorted() and list.all(partner => partner < product)
+  for (product, better) in frequent { expect mates[product].has(better) }
+  for product, list in mates {
+    expect list == Set.of(list).keys().sorted() and list.all(mate => mate < product)
   }
 
   // One span is exact. With no room, it comes to that if any pair is above an allowance.
   if spans_of(index, first_length(index)).size == 1 or room == 0 {
-    expect partners.values().sum(list => list.size) == frequent.size
+    expect mates.values().sum(list => list.size) == frequent.size
   }
 }
 
@@ -40,7 +40,7 @@ test "a pair is found whether it's spread evenly or all in one span" {
 
   index = samples.index_of(lines, 32, batch_lines: 12)
   expect spans_of(index, first_length(index)).size == 4
-    and likely_partners(index, [301]) == [(301, [300])]
+    and likely_mates(index, [301]) == [(301, [300])]
 }
 
 test "a pair is found among more products than there are tags" {
@@ -48,7 +48,7 @@ test "a pair is found among more products than there are tags" {
   count = staple_count + tag_count + 5
   lines = List.filled_by(count, n => "{n}") + ["y,z"]
   index = samples.index_of(lines, 1, batch_lines: 30_000)
-  expect likely_partners(index, [u32(count + 1)])[0].1.has(u32(count))
+  expect likely_mates(index, [u32(count + 1)])[0].1.has(u32(count))
 }
 
 test "a few receipts with the whole catalog don't make every pair likely" {
@@ -56,5 +56,5 @@ test "a few receipts with the whole catalog don't make every pair likely" {
   catalog = List.filled_by(1000, n => "{n}")
   lines = catalog.repeat(40) + List.filled(20, catalog.join(","))
   index = samples.index_of(lines, 40, batch_lines: 4000)
-  expect likely_partners(index, all_roots(index)).sum(((_, partners)) => partners.size) == 0
+  expect likely_mates(index, all_roots(index)).sum(((_, mates)) => mates.size) == 0
 }

@@ -7,17 +7,17 @@ import ./shelf { aisle_size, together }
 import ./sieve { lists_pair }
 import ./staples { Counts, staple_aisles, staple_count }
 
-// The better sellers that a product may make a frequent pair with, in ascending order. That
-// includes all that it does make one with. `counts` has the exact counts of the first few, which
-// are staples.
-pub data Likely { partners: List<Product> = [], counts: List<u32> = [] }
+// A root's mates are the products whose baskets are intersected with its own, in ascending order.
+// For the search, they're the better sellers that it may make a frequent pair with, which includes
+// all that it does make one with. `counts` is exact for the first few, which are staples.
+pub data Likely { mates: List<Product> = [], counts: List<u32> = [] }
 
-// Keeps only the wanted partners.
+// Keeps only the wanted mates.
 pub fn Likely.among(self, wanted: Set<Product>) -> Likely {
   var kept = Likely {}
-  for at, partner in @partners {
-    if not wanted.has(partner) { continue }
-    kept.partners.push(partner)
+  for at, mate in @mates {
+    if not wanted.has(mate) { continue }
+    kept.mates.push(mate)
     if @counts.get(at) is some(count) { kept.counts.push(count) }
   }
 
@@ -25,19 +25,19 @@ pub fn Likely.among(self, wanted: Set<Product>) -> Likely {
 }
 
 spec fn Likely.has_exact_counts(self, index: Index, product: Int) -> Bool {
-  @counts.size <= @partners.size
-    and every at, count in @counts { count == together(index.shelves, product, @partners[at]) }
+  @counts.size <= @mates.size
+    and every at, count in @counts { count == together(index.shelves, product, @mates[at]) }
 }
 
-// It has all of the product's frequent partners before `end`.
+// It has all of the product's frequent mates before `end`.
 spec fn Likely.misses_none(self, index: Index, product: Product, end: Int) -> Bool {
   every other in 0..min(end, Int(product)) {
-    if index.is_frequent_pair(product, other) { @partners.has(u32(other)) }
+    if index.is_frequent_pair(product, other) { @mates.has(u32(other)) }
   }
 }
 
-// Has an item for each product, but only the roots get any partners.
-pub fn likely_partners(index: Index, roots: [Product]) -> List<Likely> {
+// Has an item for each product, but only the roots get any mates.
+pub fn likely_mates(index: Index, roots: [Product]) -> List<Likely> {
   require every root in roots { root < index.sales.size }
   proved require is_ascending(roots)
   claim result.size == index.sales.size
@@ -47,18 +47,18 @@ pub fn likely_partners(index: Index, roots: [Product]) -> List<Likely> {
   var likely = with_staples(index, roots)
   others = match take sieve.sift(index, roots_after(roots, staple_count)) {
     :narrowed(found) => found
-    :crowded(crowded) => lossy.likely_partners(index, crowded)
+    :crowded(crowded) => lossy.likely_mates(index, crowded)
   }
 
   for done, (root, more) in others {
     invariant every each in roots {
       likely[each].misses_none(index, each, staple_count)
         and every other in staple_count..Int(each) {
-          if lists_pair(others[..done], each, other) { likely[each].partners.has(u32(other)) }
+          if lists_pair(others[..done], each, other) { likely[each].mates.has(u32(other)) }
         }
     }
 
-    likely[root].partners.extend(more)
+    likely[root].mates.extend(more)
   }
 
   likely
@@ -91,24 +91,24 @@ fn with_staples(index: Index, roots: [Product]) -> List<Likely> {
 
 spec fn are_all_counted(likely: [Likely], index: Index) -> Bool {
   likely.size == index.sales.size and every product, each in likely {
-    each.counts.size == each.partners.size and each.has_exact_counts(index, product)
+    each.counts.size == each.mates.size and each.has_exact_counts(index, product)
   }
 }
 
-// Adds the root's frequent partners in the aisle that starts at `first`.
+// Adds the root's frequent mates in the aisle that starts at `first`.
 fn Likely.add_aisle(edit self, index: Index, root: Product, first: Size, counts: Counts) {
-  proved require @counts.size == @partners.size,
+  proved require @counts.size == @mates.size,
     @has_exact_counts(index, root),
     @misses_none(index, root, first)
   proved require every k in 0..aisle_size { counts[k] == together(index.shelves, root, first + k) }
-  claim @counts.size == @partners.size and @has_exact_counts(index, root)
+  claim @counts.size == @mates.size and @has_exact_counts(index, root)
   claim @misses_none(index, root, first + aisle_size)
 
   for staple in first..min(first + aisle_size, root) {
     invariant @misses_none(index, root, staple)
 
     if counts[staple - first] < index.min_count { continue }
-    @partners.push(u32(staple))
+    @mates.push(u32(staple))
     @counts.push(counts[staple - first])
   }
 }

@@ -46,7 +46,7 @@ test "those shops reach both the second deal and the lossy counts" {
 }
 
 // Branches here get sheets of their own, which have only some of their parents' strips.
-test "a shop where each product has dozens of partners gets the plain report" (seed: Int) {
+test "a shop where each product has dozens of mates gets the plain report" (seed: Int) {
   var rng = random.new(seed), lines = List<Text>()
   names = List.filled_by(48, n => "{n}")
   for _ in 0..20 {

@@ -11,7 +11,7 @@
 //   `Combinations.into_report` drops the combination.
 import masks
 import ./combinations { Combinations, Row }
-import ./crossing { Partner }
+import ./crossing { Mate }
 import ./bitmaps { Bitmaps, PairCounts }
 import ./grid { Column, Grid, block_rows }
 import ./index { Product }
@@ -76,17 +76,17 @@ pub type Branch {
 }
 
 // Adds the root's own combination to `found`, and returns its branch if it has any children. The
-// grid may leave out baskets with fewer than two of the partners.
+// grid may leave out baskets with fewer than two of the mates.
 pub fn Branch.of_root(
   root: Product,
   count: u32,
-  partners: [Partner],
+  mates: [Mate],
   take grid: Grid,
   min_count: Int,
   edit found: Combinations,
 ) -> Branch? {
   var products: List<Product> = [root]
-  var candidates = partners.map(each => {
+  var candidates = mates.map(each => {
     place = Place { column: each.column, bitmap: 0 }
     Candidate { product: each.product, count: each.count, place, root_place: place }
   })

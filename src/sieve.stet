@@ -35,7 +35,7 @@ pub type Sifted = narrowed(List<(Product, List<Product>)>) | crowded(List<Produc
 
 pub spec fn lists_pair(found: [(Product, List<Product>)], root: Product, other: Int) -> Bool {
   any each in found {
-    each.0 == root and any partner in each.1 { partner == other }
+    each.0 == root and any mate in each.1 { mate == other }
   }
 }
 
@@ -94,13 +94,13 @@ fn members_of_both(root: Product, first_bits: u64, second_bits: u64) -> List<Pro
     }
   }
 
-  var partners = List<Product>()
+  var mates = List<Product>()
   for other in staple_count..root {
     is_in_both = (first_bits >> (other % first_deal)) & (second_bits >> (other % second_deal)) & 1
-    if is_in_both == 1 { partners.push(u32(other)) }
+    if is_in_both == 1 { mates.push(u32(other)) }
   }
 
-  partners
+  mates
 }
 
 // Each pair that's left is checked on all of its root's baskets. Counting all pairs costs about as

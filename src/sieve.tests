@@ -35,5 +35,5 @@ test "no frequent pair is sifted out" (seed: Int, is_crowded: Bool) {
     }
   }
 
-  if sifted is :narrowed(found) { expect found.sum(((_, partners)) => partners.size) <= 30 }
+  if sifted is :narrowed(found) { expect found.sum(((_, mates)) => mates.size) <= 30 }
 }

@@ -15,7 +15,7 @@ pub data View { root: Product, rows: u32, bitmaps: Map<Product, List<u64>> }
 pub fn each_view(index: Index, requests: [Request], group_bytes: Int, visit: fn(View)) {
   var likely = List.filled(index.sales.size, Likely {})
   for request in requests {
-    likely[request.root].partners = request.products.keys().sorted()
+    likely[request.root].mates = request.products.keys().sorted()
   }
 
   roots = requests.map(request => request.root)
@@ -31,12 +31,12 @@ pub fn each_view(index: Index, requests: [Request], group_bytes: Int, visit: fn(
 }
 
 fn view_of(index: Index, crossed: Crossing, root: Product, likely: Likely) -> View {
-  (partners, grid) = crossed.grid_of(root, likely, min_count: 0)
+  (mates, grid) = crossed.grid_of(root, likely, min_count: 0)
   var view = View { root, rows: index.sales[root], bitmaps: Map() }
-  for partner in partners {
+  for mate in mates {
     var bitmap = List.filled(grid.blocks, u64(0))
-    grid.write_bitmap(partner.column, 0, edit bitmap)
-    view.bitmaps[partner.product] = bitmap
+    grid.write_bitmap(mate.column, 0, edit bitmap)
+    view.bitmaps[mate.product] = bitmap
   }
 
   view

@@ -196,7 +196,7 @@ proof fn places_make_a_refill(refill: Refill, shelf: Shelf, end: Int) {
   }
 }
 
-proof fn places_have_partners(refill: Refill, shelf: Shelf, end: Int, root: Int, count: Int) {
+proof fn places_have_mates(refill: Refill, shelf: Shelf, end: Int, root: Int, count: Int) {
   require refill.is_of(shelf, end), staple_count <= root < end, 0 <= count <= shelf.list(root).size
 
   spec first = first_of(shelf, root)
@@ -212,5 +212,5 @@ proof fn places_have_partners(refill: Refill, shelf: Shelf, end: Int, root: Int,
       >= shelf.list(root)[..count].count(basket => shelf.has(other, basket))
   }
 
-  if count > 0 { places_have_partners(refill, shelf, end, root, count - 1) }
+  if count > 0 { places_have_mates(refill, shelf, end, root, count - 1) }
 }
