@@ -225,17 +225,17 @@ fn drop_covered(edit entries: List<Entry>, products: [Product]) {
 
 // A hash table that finds a combination by its products. A slot has a combination's number plus 1,
 // or 0 if it's free. The number of slots is a power of two, and at least a third of them are free.
-// Item n of `sizes` says whether any combination has n products, and `totals` has the size and the
-// `total_of` of each long one.
+// Item n of `sizes` says whether any combination has n products, and `rank_sums` has the size and
+// the `rank_sum_of` of each long one.
 pub type Lookup {
   pub readonly combinations: read Combinations,
   slots: List<Size>,
   sizes: List<Bool>,
-  totals: Set<(Int, Int)>,
+  rank_sums: Set<(Int, Int)>,
 }
   claim @slots.size > 0 and has_rows(@slots, @combinations.rows(), @combinations.rows().size)
   claim every row in @combinations.rows() { @sizes.get(row.products.size) == true }
-  claim every row in @combinations.rows() { has_total(@totals, row.products) }
+  claim every row in @combinations.rows() { has_rank_sum(@rank_sums, row.products) }
 
 pub spec fn Combinations.count_of(self, products: [Product]) -> u32? {
   opaque
@@ -251,7 +251,7 @@ pub fn Lookup.new(combinations: Combinations) -> Lookup {
     combinations,
     slots: slots_for(combinations),
     sizes: sizes_in(combinations),
-    totals: totals_in(combinations),
+    rank_sums: rank_sums_in(combinations),
   }
 }
 
@@ -295,8 +295,9 @@ fn sizes_in(combinations: Combinations) -> List<Bool> {
   sizes
 }
 
-// Unlike a hash, it's quick to work out again for all but one of the products.
-pub inline fn total_of(products: [Product]) -> Int {
+// Adds up the products' ranks. Unlike a hash, that's quick to work out again for all but one of the
+// products.
+pub inline fn rank_sum_of(products: [Product]) -> Int {
   claim result == sum_of(products)
 
   products.sum(product => Int(product))
@@ -304,28 +305,28 @@ pub inline fn total_of(products: [Product]) -> Int {
 
 pub spec fn sum_of(products: [Product]) -> Int { products.sum(product => Int(product)) }
 
-spec fn has_total(totals: Set<(Int, Int)>, products: [Product]) -> Bool {
-  products.size <= most_short or totals.has((products.size, sum_of(products)))
+spec fn has_rank_sum(rank_sums: Set<(Int, Int)>, products: [Product]) -> Bool {
+  products.size <= most_short or rank_sums.has((products.size, sum_of(products)))
 }
 
-fn totals_in(combinations: Combinations) -> Set<(Int, Int)> {
-  claim every row in combinations.rows() { has_total(result, row.products) }
+fn rank_sums_in(combinations: Combinations) -> Set<(Int, Int)> {
+  claim every row in combinations.rows() { has_rank_sum(result, row.products) }
 
-  var totals = Set<(Int, Int)>()
+  var rank_sums = Set<(Int, Int)>()
   for number in 0..combinations.size() {
     products = combinations.products_of(number)
-    if products.size > most_short { totals.add((products.size, total_of(products))) }
+    if products.size > most_short { rank_sums.add((products.size, rank_sum_of(products))) }
   }
 
-  totals
+  rank_sums
 }
 
-pub fn Lookup.may_have(self, size: Int, total: Int) -> Bool {
+pub fn Lookup.may_have(self, size: Int, rank_sum: Int) -> Bool {
   claim result or every row in @combinations.rows() {
-    row.products.size != size or sum_of(row.products) != total
+    row.products.size != size or sum_of(row.products) != rank_sum
   }
 
-  @sizes.get(size) == true and (size <= most_short or @totals.has((size, total)))
+  @sizes.get(size) == true and (size <= most_short or @rank_sums.has((size, rank_sum)))
 }
 
 pub fn Lookup.count_of(self, products: [Product]) -> u32? {

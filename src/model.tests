@@ -61,13 +61,13 @@ pub fn suggestions(receipts: [Receipt], min_count: Int, min_percent: Int) -> Lis
       (with_given, with_name) = (count(receipts, given), count(receipts, [name]))
       both = count(receipts, names)
       beats_chance = both * count(receipts, []) > with_given * with_name
-      is_padded = smaller.any(fewer => {
+      has_rival = smaller.any(fewer => {
         fewer.has(name)
           and 10 * both * count(receipts, without(fewer, name))
             < 11 * count(receipts, fewer) * with_given
       })
 
-      if beats_chance and 100 * both >= min_percent * with_given and not is_padded {
+      if beats_chance and 100 * both >= min_percent * with_given and not has_rival {
         found.push((given, name, with_given, with_name, both))
       }
     }

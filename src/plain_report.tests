@@ -95,12 +95,12 @@ fn Shop.suggestions(self, combinations: [(List<Int>, Int)], min_percent: Int) ->
       given = without(products, product)
       (with_given, with_product) = (@count(given), @count([product]))
       beats_chance = both * @total > with_given * with_product
-      is_padded = smaller.any(fewer => {
+      has_rival = smaller.any(fewer => {
         fewer.has(product)
           and 10 * both * @count(without(fewer, product)) < 11 * @count(fewer) * with_given
       })
 
-      if beats_chance and 100 * both >= min_percent * with_given and not is_padded {
+      if beats_chance and 100 * both >= min_percent * with_given and not has_rival {
         found.push(Suggestion { given, product, with_given, with_product, both })
       }
     }

@@ -8,17 +8,18 @@ pub data Evidence { given: u32, suggested: u32, both: u32 }
 
 // Confidence is the share of the receipts with the given products that have the suggested one too.
 // Lift is that over the suggested product's share of all receipts, so chance would make it 1.
-pub fn Evidence.is_convincing(self, total: u32, min_confidence: Percent) -> Bool {
-  claim result == (@both * total > @given * @suggested and min_confidence.is_met_by(@both, @given))
+pub fn Evidence.is_convincing(self, receipt_count: u32, min_confidence: Percent) -> Bool {
+  claim result
+    == (@both * receipt_count > @given * @suggested and min_confidence.is_met_by(@both, @given))
 
   // A product that everyone buys anyway is never suggested, and suggests nothing.
-  claim if @suggested == total or @given == total { not result }
+  claim if @suggested == receipt_count or @given == receipt_count { not result }
 
-  @beats_chance(total) and min_confidence.is_met_by(@both, @given)
+  @beats_chance(receipt_count) and min_confidence.is_met_by(@both, @given)
 }
 
-pub fn Evidence.beats_chance(self, total: u32) -> Bool {
-  i128(@both) * total > i128(@given) * @suggested
+pub fn Evidence.beats_chance(self, receipt_count: u32) -> Bool {
+  i128(@both) * receipt_count > i128(@given) * @suggested
 }
 
 pub fn Evidence.has_more_lift(self, other: Evidence) -> Bool {

@@ -1,7 +1,8 @@
 // Picks the strongest suggestions. Each is one product of a closed combination, given all the
-// others.
+// others. It's left out if it has a rival, which is a smaller listed combination inside its own
+// that suggests the same product about as well. That's README.md's test of 1.1 times.
 import parallel
-import ./combinations { Combinations, Lookup, sum_of, total_of }
+import ./combinations { Combinations, Lookup, sum_of, rank_sum_of }
 import ./index { Index, Product }
 import ./strength { Evidence }
 import ./subsets { Prefixes, Walk, is_subset }
@@ -49,9 +50,7 @@ spec fn Judge.all_of(self, at: Int, products: [Product]) -> [Suggestion] {
   earlier = @all_of(at, products[..products.size - 1])
   row = @combinations.rows().get(at) else return earlier
   evidence = @evidence_in(row.products, row.count, product) else return earlier
-  if not @is_convincing(evidence) or @has_padding(row.products, product, evidence) {
-    return earlier
-  }
+  if not @is_convincing(evidence) or @has_rival(row.products, product, evidence) { return earlier }
 
   earlier + [Suggestion { combination: at, product, evidence }]
 }
@@ -71,8 +70,8 @@ spec fn Judge.known_count(self, rest: [Product], left_out: Product) -> u32? {
   @combinations.count_of(rest)
 }
 
-// A smaller listed combination inside this one suggests the product about as well.
-spec fn Judge.has_padding(self, products: [Product], product: Product, evidence: Evidence) -> Bool {
+// Some listed combination is a rival of the suggestion.
+spec fn Judge.has_rival(self, products: [Product], product: Product, evidence: Evidence) -> Bool {
   any row in @combinations.rows() { @is_rival(row.products, products, product, evidence) }
 }
 
@@ -151,7 +150,7 @@ pub fn strongest(
     each.evidence.is_convincing(index.receipt_count, min_confidence)
   }
 
-  // None is padded, and none of the strongest is lost.
+  // None has a rival, and none of the strongest is lost.
   spec rules = Judge {
     index,
     combinations,
@@ -338,7 +337,7 @@ inline fn Judge.add_suggestions(
 
   (products, count) = (@combinations.products_of(at), @combinations.count(at))
   var candidates = @candidates_in(products, count, floor)
-  if not candidates.is_empty() { @drop_padded(edit candidates, products, prefixes) }
+  if not candidates.is_empty() { @drop_rivaled(edit candidates, products, prefixes) }
   for done, product in products {
     invariant found == old found + above(@all_of(at, products[..done]), floor)
 
@@ -361,7 +360,7 @@ inline fn Judge.candidates_in(
 
   claim every product, _ in result { @can_reach(product, floor) }
 
-  total = total_of(products)
+  rank_sum = rank_sum_of(products)
   var candidates = Map<Product, Evidence>()
   for done, product in products {
     invariant every each in products[..done] {
@@ -374,7 +373,7 @@ inline fn Judge.candidates_in(
 
     proof @lift_is_at_most(products, count, product, floor)
     if not @may_reach(product, floor) { continue }
-    evidence = @evidence(products, total, count, product)
+    evidence = @evidence(products, rank_sum, count, product)
     if not is_below(evidence, floor) and @is_convincing(evidence) { candidates[product] = evidence }
   }
 
@@ -401,7 +400,7 @@ inline fn Judge.is_convincing(self, evidence: Evidence) -> Bool {
 
 // Without this, "chips -> salsa" would be followed by a copy for every staple, such as
 // "milk, chips -> salsa".
-fn Judge.drop_padded(
+fn Judge.drop_rivaled(
   self,
   edit candidates: Map<Product, Evidence>,
   products: [Product],
@@ -416,14 +415,14 @@ fn Judge.drop_padded(
 
   claim are_among(candidates, old candidates)
   claim every product, evidence in old candidates {
-    candidates.has(product) == not @has_padding(products, product, evidence)
+    candidates.has(product) == not @has_rival(products, product, evidence)
   }
 
   var walk = Walk.new(products)
   while not candidates.is_empty() and walk.advance(prefixes) {
     invariant walk.products == products and are_among(candidates, old candidates)
     invariant every product, evidence in old candidates {
-      candidates.has(product) or @has_padding(products, product, evidence)
+      candidates.has(product) or @has_rival(products, product, evidence)
     }
 
     // If a candidate that's left has a rival, the walk has yet to reach it.
@@ -435,13 +434,18 @@ fn Judge.drop_padded(
     }
 
     if 2 <= walk.chosen.size < products.size and walk.count_in(@lookup) is some(count) {
-      @drop_matched(edit candidates, walk.chosen, count)
+      @drop_rivaled_by(edit candidates, walk.chosen, count)
     }
   }
 }
 
-// Drops the candidates that this smaller combination suggests about as well.
-fn Judge.drop_matched(self, edit candidates: Map<Product, Evidence>, fewer: [Product], count: u32) {
+// Drops the candidates that this smaller combination is a rival of.
+fn Judge.drop_rivaled_by(
+  self,
+  edit candidates: Map<Product, Evidence>,
+  fewer: [Product],
+  count: u32,
+) {
   proved require fewer.size >= 2
   claim are_among(candidates, old candidates)
   claim every product, evidence in old candidates {
@@ -455,7 +459,7 @@ fn Judge.drop_matched(self, edit candidates: Map<Product, Evidence>, fewer: [Pro
     fewer
   }
 
-  total = total_of(fewer)
+  rank_sum = rank_sum_of(fewer)
   for done, product in suspects {
     invariant are_among(candidates, old candidates)
     invariant every each, evidence in old candidates {
@@ -464,7 +468,7 @@ fn Judge.drop_matched(self, edit candidates: Map<Product, Evidence>, fewer: [Pro
     }
 
     evidence = candidates.get(product) else continue
-    if not evidence.improves_on(@evidence(fewer, total, count, product)) {
+    if not evidence.improves_on(@evidence(fewer, rank_sum, count, product)) {
       candidates.swap_remove(product)
     }
   }
@@ -472,12 +476,18 @@ fn Judge.drop_matched(self, edit candidates: Map<Product, Evidence>, fewer: [Pro
 
 // If the given products aren't closed, a larger combination is on just the same receipts. It lies
 // within this closed one, which has only one more product, so it is this one.
-fn Judge.evidence(self, products: [Product], total: Int, count: u32, product: Product) -> Evidence {
-  proved require products.has(product), total == sum_of(products)
+fn Judge.evidence(
+  self,
+  products: [Product],
+  rank_sum: Int,
+  count: u32,
+  product: Product,
+) -> Evidence {
+  proved require products.has(product), rank_sum == sum_of(products)
   claim result == @evidence_in(products, count, product)
 
   Evidence {
-    given: @count_without(products, total, product) else count,
+    given: @count_without(products, rank_sum, product) else count,
     suggested: @index.sales[product],
     both: count,
   }
@@ -485,15 +495,18 @@ fn Judge.evidence(self, products: [Product], total: Int, count: u32, product: Pr
 
 // Returns the count of the products other than `left_out`, if they're a closed combination or it's
 // the focus that's left out.
-fn Judge.count_without(self, products: [Product], total: Int, left_out: Product) -> u32? {
-  proved require products.has(left_out), total == sum_of(products)
+//
+// `rank_sum` is that of all the products. A stocktake has thousands, and it rules out nearly every
+// lookup without listing the others. So callers work it out once, and not for each product.
+fn Judge.count_without(self, products: [Product], rank_sum: Int, left_out: Product) -> u32? {
+  proved require products.has(left_out), rank_sum == sum_of(products)
   claim result == @known_count(without(products, left_out), left_out)
 
   if @focus is some(focus) and focus.product == left_out {
     return focus.counts[others(products, left_out)]
   }
 
-  if not @lookup.may_have(products.size - 1, total - left_out) { return none }
+  if not @lookup.may_have(products.size - 1, rank_sum - left_out) { return none }
   @lookup.count_of(others(products, left_out))
 }
 

@@ -48,13 +48,13 @@ spec fn are_among(kept: Map<Product, Evidence>, all: Map<Product, Evidence>) -> 
   every product, evidence in kept { all.get(product) == evidence }
 }
 
-// It has its combination's evidence, and no padding.
+// It has its combination's evidence, and no rival.
 spec fn Judge.is_sound(self, each: Suggestion) -> Bool {
   @combinations.rows().get(each.combination) is some(row)
     and row.products.size >= 2
     and row.products.has(each.product)
     and @evidence_in(row.products, row.count, each.product) == each.evidence
-    and not @has_padding(row.products, each.product, each.evidence)
+    and not @has_rival(row.products, each.product, each.evidence)
 }
 
 proof fn Judge.all_of_are_sound(self, at: Int, count: Int) {
