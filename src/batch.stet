@@ -6,7 +6,10 @@ import ./shelf { Rack }
 import ./sorter { Purchase, Sorter, ends_line, nothing, purchase_of }
 import ./tokens { Scanner }
 
-const byte_order_mark = '\u{feff}'
+// A name can't have this character. At the start of a file, it's a mark that's ignored.
+const byte_order_char = '\u{feff}'
+pub const byte_order_mark = "{byte_order_char}"
+
 const blanks = ascii_set(" \t\r")
 const blanks_and_commas = ascii_set(" \t\r,")
 
@@ -188,7 +191,7 @@ fn Parser.deliver(edit self) {
 // A quote is refused because a CSV file's `"milk, whole"` would otherwise be read as two products.
 fn problem_with(name: [u8]) -> Problem? {
   text = name.utf8() else return :not_utf8
-  if text.chars.any(c => c.is_unsafe_to_print() or c == byte_order_mark) { return :unprintable }
+  if text.chars.any(c => c.is_unsafe_to_print() or c == byte_order_char) { return :unprintable }
   if text.starts_with("\"") { :quoted } else { none }
 }
 

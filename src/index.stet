@@ -5,7 +5,9 @@ import ./receipts { Part, Receipts }
 import ./shelf { Rack, Shelf }
 import ./thresholds { Positive }
 
-// A frequent product's rank. The best seller is 0, and ties go by name.
+// A frequent product's rank in one Index, by its sales among that index's receipts. The best seller
+// is 0. Ties go by name, but an excerpt ranks by its own receipts, with ties in the whole index's
+// order. So an excerpt's products have to be renumbered before they're used outside it.
 pub type Product = u32
 
 // `names` and `sales` have each product's name, and the number of receipts that it's on.

@@ -1,7 +1,6 @@
 // The products that a buyer asks about, or hides. Their names are read as a receipt's are.
 import system
-import ./batch { BadLine, Batch }
-import ./stretches { byte_order_mark }
+import ./batch { BadLine, Batch, byte_order_mark }
 
 // It has each name once, in order of first mention.
 pub type Range { names: Set<Text> = Set() }

@@ -3,10 +3,10 @@ import cores
 import io
 import streams
 import system
-import ./batch { Batch, BadLine, Parser }
+import ./batch { Batch, BadLine, Parser, byte_order_mark }
 import ./names { Names }
 import ./shelf { Rack }
-import ./stretches { Stretch, byte_order_mark }
+import ./stretches { Stretch }
 import ./thresholds { Support }
 
 // A batch has to be large beside its own table of names, or merging those would take longer than
@@ -26,7 +26,7 @@ pub data Receipts {
   line_count: Int = 0,
 }
 
-// Baskets are numbered and counted in 32 bits.
+// Receipts and each product's sales are counted in 32 bits.
 pub data TooManyReceipts {}
 
 pub fn Receipts.new() -> Receipts { Receipts { catalog: Names.new() } }

@@ -1,6 +1,6 @@
 // Divides a file into stretches that can be read apart, though lines cross their ends.
 import io
-import ./batch { Parser }
+import ./batch { Parser, byte_order_mark }
 
 part proofs/stretches
 
@@ -9,8 +9,6 @@ const most_bytes = 512 << 20
 
 // A sample has this fraction of a file.
 const sample_ratio = 128
-
-pub const byte_order_mark = "\u{feff}"
 
 // The lines that start at these offsets of a file.
 pub data Stretch { start: Size, end: Size } where start <= end
