@@ -3,9 +3,10 @@
 // their baskets are known.
 import ./index { Index, Product, is_ascending }
 import ./lossy
+import ./marking { Counts }
 import ./shelf { aisle_size, together }
 import ./sieve { lists_pair }
-import ./staples { Counts, staple_aisles, staple_count }
+import ./staples { staple_aisles, staple_count }
 
 // A root's mates are the products whose baskets are intersected with its own, in ascending order.
 // For the search, they're the better sellers that it may make a frequent pair with, which includes

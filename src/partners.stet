@@ -2,9 +2,8 @@
 import parallel
 import cpu/simd512
 import ./index { Index, Product }
+import ./marking { Counts, cell }
 import ./shelf { Shelf, aisle_size, together }
-import ./sieve
-import ./staples { Counts, cell }
 import ./strength { Evidence }
 import ./thresholds { Positive }
 
@@ -82,17 +81,17 @@ fn count_group(index: Index, group: [Subject]) -> List<Counts> {
   claim every k, subject in group { are_counts(result, k, index.shelves, subject.product) }
 
   rows = index.sales.size
-  parts = staples.parts_of(index.shelves, rows)
+  parts = marking.parts_of(index.shelves, rows)
   tables = parallel.filled_by(parts.size, part => count_shelves(parts[part], group, rows))
   prove every k, subject in group {
     every row in 0..rows {
       tables.sum(table => cell(table, row, k)) == together(index.shelves, row, subject.product)
     }
   } by {
-    staples.parts_add_up(tables, row, k, parts, row, subject.product)
+    marking.parts_add_up(tables, row, k, parts, row, subject.product)
   }
 
-  staples.add_up(tables, rows)
+  marking.add_up(tables, rows)
 }
 
 fn count_shelves(shelves: [Shelf], group: [Subject], rows: Size) -> List<Counts> {
@@ -125,7 +124,7 @@ simd fn count_shelf(shelf: Shelf, group: [Subject], edit table: [Counts]) {
       }
     }
 
-    staples.add_marks(shelf.baskets_of(product), marks, edit table[product])
+    marking.add_marks(shelf.baskets_of(product), marks, edit table[product])
   }
 }
 
@@ -144,7 +143,7 @@ fn marks_for(shelf: Shelf, group: [Subject]) -> List<u64> {
       }
     }
 
-    sieve.set_bit(shelf.baskets_of(subject.product), done, edit marks)
+    marking.set_bit(shelf.baskets_of(subject.product), done, edit marks)
   }
 
   marks

@@ -7,8 +7,9 @@ import masks
 import parallel
 import cpu/simd512
 import ./index { Index, Product, is_ascending }
-import ./shelf { Basket, Shelf, aisle_size, is_among, together }
-import ./staples { Counts, cell, marked, staple_count }
+import ./marking { Counts, cell }
+import ./shelf { Shelf, aisle_size, together }
+import ./staples { staple_count }
 
 // Product p is in group p % n of a deal into n groups. These two have no common factor.
 const first_deal = aisle_size
@@ -155,17 +156,17 @@ fn count_groups(shelves: [Shelf], roots: [Product], deal: Int) -> List<Counts> {
   require 0 < deal <= aisle_size
   claim are_upper_bounds(result, shelves, roots, deal)
 
-  parts = staples.parts_of(shelves, roots.size)
+  parts = marking.parts_of(shelves, roots.size)
   tables = parallel.filled_by(parts.size, part => count_shelves(parts[part], roots, deal))
   prove every at, root in roots {
     every other in staple_count..Int(root) {
       tables.sum(table => cell(table, at, group_of(other, deal))) >= together(shelves, root, other)
     }
   } by {
-    staples.parts_add_up(tables, at, group_of(other, deal), parts, root, other)
+    marking.parts_add_up(tables, at, group_of(other, deal), parts, root, other)
   }
 
-  staples.add_up(tables, roots.size)
+  marking.add_up(tables, roots.size)
 }
 
 fn count_shelves(shelves: [Shelf], roots: [Product], deal: Int) -> List<Counts> {
@@ -204,11 +205,11 @@ simd fn count_shelf(shelf: Shelf, roots: [Product], deal: Int, edit table: [Coun
     while product < root {
       invariant are_marked(marks, shelf, product, deal)
 
-      set_bit(shelf.baskets_of(product), product % deal, edit marks)
+      marking.set_bit(shelf.baskets_of(product), product % deal, edit marks)
       product += 1
     }
 
-    staples.add_marks(shelf.baskets_of(root), marks, edit table[at])
+    marking.add_marks(shelf.baskets_of(root), marks, edit table[at])
   }
 }
 
@@ -219,16 +220,4 @@ spec fn are_marked(marks: [u64], shelf: Shelf, end: Int, deal: Int) -> Bool {
       if shelf.has(product, basket) { has_bit(mark, group_of(product, deal)) }
     }
   }
-}
-
-pub inline fn set_bit(baskets: [Basket], bit: Int, edit marks: [u64]) {
-  require 0 <= bit < aisle_size
-  claim every basket, mark in marks {
-    every k in 0..aisle_size {
-      has_bit(mark, k)
-        == (has_bit((old marks)[basket], k) or (k == bit and is_among(basket, baskets)))
-    }
-  }
-
-  for basket in baskets { marks[basket] |= u64(1) << bit }
 }
