@@ -1,8 +1,7 @@
 // Finds the products that share receipts with a named one, and picks its strongest partners.
 import parallel
-import cpu/simd512
 import ./index { Index, Product }
-import ./marking { Counts, cell }
+import ./marking { Counts, Marker, cell }
 import ./shelf { Shelf, aisle_size, together }
 import ./strength { Evidence }
 import ./thresholds { Positive }
@@ -73,59 +72,27 @@ spec fn are_counts(table: [Counts], k: Int, shelves: [Shelf], subject: Product) 
   }
 }
 
-// Returns how many receipts each product shares with each of the subjects. They're counted as an
-// aisle of staples is, with a bit for each in a basket's mark.
+// Returns how many receipts each product shares with each of the subjects.
 fn count_group(index: Index, group: [Subject]) -> List<Counts> {
   require group.size <= aisle_size
   claim result.size == index.sales.size
   claim every k, subject in group { are_counts(result, k, index.shelves, subject.product) }
 
-  rows = index.sales.size
-  parts = marking.parts_of(index.shelves, rows)
-  tables = parallel.filled_by(parts.size, part => count_shelves(parts[part], group, rows))
-  prove every k, subject in group {
-    every row in 0..rows {
-      tables.sum(table => cell(table, row, k)) == together(index.shelves, row, subject.product)
-    }
-  } by {
-    marking.parts_add_up(tables, row, k, parts, row, subject.product)
-  }
-
-  marking.add_up(tables, rows)
+  products = List.filled_by(index.sales.size, product => u32(product))
+  marking.count(index.shelves, products, Group { subjects: group })
 }
 
-fn count_shelves(shelves: [Shelf], group: [Subject], rows: Size) -> List<Counts> {
-  require group.size <= aisle_size
-  claim result.size == rows
-  claim every k, subject in group { are_counts(result, k, shelves, subject.product) }
+// A mark has a bit for each of the subjects.
+data Group { subjects: [Subject] } where subjects.size <= aisle_size
 
-  var table = List<Counts>.filled(rows, [0; aisle_size])
-  for shelf in shelves { count_shelf(shelf, group, edit table) }
+Group is Marker {
+  is_exact = true
 
-  table
-}
-
-simd fn count_shelf(shelf: Shelf, group: [Subject], edit table: [Counts]) {
-  require group.size <= aisle_size
-  claim every k, subject in group {
-    every row in 0..table.size {
-      cell(table, row, k) == cell(old table, row, k) + shelf.shared(row, subject.product)
-    }
+  spec fn stands_for(self, bit: Int, product: Int, _root: Int) -> Bool {
+    0 <= bit < @subjects.size and product == @subjects[bit].product
   }
 
-  simd512.enable()
-  marks = marks_for(shelf, group)
-  for product in 0..table.size {
-    invariant every k, subject in group {
-      every row in 0..table.size {
-        cell(table, row, k)
-          == cell(old table, row, k)
-            + if row < product { shelf.shared(row, subject.product) } else { 0 }
-      }
-    }
-
-    marking.add_marks(shelf.baskets_of(product), marks, edit table[product])
-  }
+  fn first_marks(self, shelf: Shelf) -> List<u64> { marks_for(shelf, @subjects) }
 }
 
 fn marks_for(shelf: Shelf, group: [Subject]) -> List<u64> {

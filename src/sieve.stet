@@ -4,10 +4,8 @@
 // root makes no frequent pair with anything in a group unless it makes one with the group as a
 // whole. A second deal, into a different number of groups, says which members that might be.
 import masks
-import parallel
-import cpu/simd512
 import ./index { Index, Product, is_ascending }
-import ./marking { Counts, cell }
+import ./marking { Counts, Marker, cell }
 import ./shelf { Shelf, aisle_size, together }
 import ./staples { staple_count }
 
@@ -156,68 +154,25 @@ fn count_groups(shelves: [Shelf], roots: [Product], deal: Int) -> List<Counts> {
   require 0 < deal <= aisle_size
   claim are_upper_bounds(result, shelves, roots, deal)
 
-  parts = marking.parts_of(shelves, roots.size)
-  tables = parallel.filled_by(parts.size, part => count_shelves(parts[part], roots, deal))
-  prove every at, root in roots {
-    every other in staple_count..Int(root) {
-      tables.sum(table => cell(table, at, group_of(other, deal))) >= together(shelves, root, other)
-    }
-  } by {
-    marking.parts_add_up(tables, at, group_of(other, deal), parts, root, other)
-  }
-
-  marking.add_up(tables, roots.size)
+  marking.count(shelves, roots, Deal { groups: deal })
 }
 
-fn count_shelves(shelves: [Shelf], roots: [Product], deal: Int) -> List<Counts> {
-  claim are_upper_bounds(result, shelves, roots, deal)
+// A mark has a bit for each group.
+data Deal { groups: Int } where 0 < groups <= aisle_size
 
-  var table = List<Counts>.filled(roots.size, [0; aisle_size])
-  for shelf in shelves { count_shelf(shelf, roots, deal, edit table) }
+Deal is Marker {
+  is_exact = false
 
-  table
-}
-
-// A product is marked just after it's counted, so it meets only the better sellers.
-simd fn count_shelf(shelf: Shelf, roots: [Product], deal: Int, edit table: [Counts]) {
-  require 0 < deal <= aisle_size
-  claim every at, root in roots {
-    every other in staple_count..Int(root) {
-      cell(table, at, group_of(other, deal))
-        >= cell(old table, at, group_of(other, deal)) + shelf.shared(root, other)
-    }
+  spec fn stands_for(self, bit: Int, product: Int, root: Int) -> Bool {
+    staple_count <= product < root and bit == group_of(product, @groups)
   }
 
-  simd512.enable()
-  var marks = List.filled(shelf.size, u64(0)), product = staple_count
-  for at, root in roots {
-    invariant are_marked(marks, shelf, product, deal)
+  fn first_marks(self, shelf: Shelf) -> List<u64> { List.filled(shelf.size, u64(0)) }
 
-    // Each root that's done has had this shelf's pairs added to its groups.
-    invariant every row, each in roots {
-      every other in staple_count..Int(each) {
-        cell(table, row, group_of(other, deal))
-          >= cell(old table, row, group_of(other, deal))
-            + if row < at { shelf.shared(each, other) } else { 0 }
-      }
-    }
-
-    while product < root {
-      invariant are_marked(marks, shelf, product, deal)
-
-      marking.set_bit(shelf.baskets_of(product), product % deal, edit marks)
-      product += 1
-    }
-
-    marking.add_marks(shelf.baskets_of(root), marks, edit table[at])
-  }
-}
-
-// Each basket has the groups of its products from the staples up to `end`.
-spec fn are_marked(marks: [u64], shelf: Shelf, end: Int, deal: Int) -> Bool {
-  marks.size == shelf.size and end >= staple_count and every product in staple_count..end {
-    every basket, mark in marks {
-      if shelf.has(product, basket) { has_bit(mark, group_of(product, deal)) }
+  // A product is marked just after it's counted, so it meets only the better sellers.
+  fn advance(self, shelf: Shelf, last: Product, next: Product, edit marks: [u64]) {
+    for product in max(Int(last), staple_count)..next {
+      marking.set_bit(shelf.baskets_of(product), product % @groups, edit marks)
     }
   }
 }
