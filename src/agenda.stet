@@ -7,15 +7,13 @@ import parallel
 import system
 import ./combinations { Combinations }
 import ./crossing { Crossing }
+import ./groups
 import ./index { Index, Product }
 import ./pairs { Likely }
 import ./search { Branch }
 
 // About a millisecond, in the units of `Branch.work_for`.
 const default_job_work = 1 << 20
-
-// A group of roots may take this much memory, or a third as much as the lists if that's more.
-const least_group_bytes = 16 << 20
 
 type Job = root(Product) | child(Frozen<Branch>, Int)
 
@@ -74,10 +72,13 @@ fn search_all(
   job_work: Int,
   group_bytes: Int?,
 ) -> Combinations? {
-  room = group_bytes else room_for_a_group(index)
   var agenda = Agenda { roots: [] }, crossed = Crossing.new(index.shelves)
   if most is some(limit) { agenda.pause_at = limit + limit / 2 }
-  for group in groups_of(roots, room, root => crossing.bytes_for(index, root, likely[root])) {
+  for group in groups.split(
+    roots,
+    group_bytes else groups.default_group_bytes(index),
+    root => crossing.bytes_for(index, root, likely[root]),
+  ) {
     crossed.cross(index.shelves, group, likely)
     agenda.roots = group.reversed()
     loop {
@@ -96,28 +97,6 @@ fn search_all(
   }
 
   take agenda.progress.found
-}
-
-pub fn room_for_a_group(index: Index) -> Int {
-  list_bytes = 2 * index.sales.sum(count => Int(count))
-  max(least_group_bytes, list_bytes / 3)
-}
-
-// The roots' bitmaps can be larger than all of the lists, so they're made a group at a time.
-pub fn groups_of<T>(roots: [T], room: Int, bytes_for: fn(T) -> Int) -> List<[T]> {
-  var groups = List<[T]>(), first = 0, used = 0
-  for at, root in roots {
-    bytes = bytes_for(root)
-    if at > first and used + bytes > room {
-      groups.push(roots[first..at])
-      (first, used) = (at, 0)
-    }
-
-    used += bytes
-  }
-
-  if first < roots.size { groups.push(roots[first..]) }
-  groups
 }
 
 fn Agenda.is_paused(self) -> Bool { @progress.found.size() > @pause_at }

@@ -6,6 +6,7 @@ import ./agenda
 import ./combinations { Combinations }
 import ./crossing { Crossing }
 import ./grid { Column, Grid, block_rows }
+import ./groups
 import ./index { Index, Product }
 import ./pairs { Likely }
 import ./partners { Companion, Subject }
@@ -41,7 +42,7 @@ pub fn find_combinations(
 ) -> List<Combinations> {
   plans = List.filled_by(subjects.size, at => Plan.new(subjects[at], companions[at]))
   var found = List<Found>(), refused = List<Text>()
-  for group in agenda.groups_of(plans, group_bytes, plan => plan.bytes(index)) {
+  for group in groups.split(plans, group_bytes, plan => plan.bytes(index)) {
     for at, shelves in take cut_shelves(index, group) {
       Plan { subject, companions: all, order } = group[at]
       sales = order.map(each => (all[each].product, all[each].evidence.both))

@@ -2,9 +2,9 @@
 // of the sections at once, since they need much the same from the receipts.
 import parallel
 import system
-import ./agenda
 import ./combinations { Combinations }
 import ./excerpts
+import ./groups
 import ./index { Index, Product }
 import ./partners { Partner, Subject }
 import ./receipts { Receipts }
@@ -16,13 +16,14 @@ import ./thresholds { Percent, Positive, Support }
 // Each round tests this many times as many of a section's suggestions as the last.
 const round_growth = 4
 
-// `most_combinations` is for each section.
+// `most_combinations` is for each section. Only tests set `group_bytes`.
 pub data Limits {
   min_support: Support?,
   min_confidence: Percent,
   top: Size,
   hidden: Set<Text>,
   most_combinations: Size,
+  group_bytes: Int? = none,
 }
 
 // `sold` is how many receipts have the product.
@@ -40,13 +41,7 @@ pub data Sections { index: Index, all: List<Section> }
 
 // The input has to list the baskets of every product, and no name may be repeated. It fails with
 // `excerpts.TooLarge` if any section would have too many combinations.
-pub fn about(
-  take input: Receipts,
-  names: [Text],
-  limits: Limits,
-  threads: Int,
-  group_bytes: Int? = none,
-) -> Sections {
+pub fn about(take input: Receipts, names: [Text], limits: Limits, threads: Int) -> Sections {
   require every name in names { not limits.hidden.has(name) }
 
   var all = names.map(name => empty_section(input, name, limits.min_support))
@@ -61,10 +56,11 @@ pub fn about(
     frequent.map(at => Subject { product: ranks[all[at].name], min_count: all[at].min_count })
 
   companions = partners.companions(index, subjects)
-  room = group_bytes else agenda.room_for_a_group(index)
-  listed =
-    excerpts.find_combinations(index, subjects, companions, limits.most_combinations, threads, room)
-  strongest = strongest_suggestions(index, subjects, listed, limits, room)
+  group_bytes = limits.group_bytes else groups.default_group_bytes(index)
+  listed = excerpts.find_combinations(
+    index, subjects, companions, limits.most_combinations, threads, group_bytes,
+  )
+  strongest = strongest_suggestions(index, subjects, listed, limits, group_bytes)
   for at, combinations in take listed {
     edit section = all[frequent[at]]
     section.partners = partners.strongest(index, subjects[at].product, companions[at], limits.top)
@@ -86,12 +82,12 @@ fn strongest_suggestions(
   subjects: [Subject],
   listed: [Combinations],
   limits: Limits,
-  room: Int,
+  group_bytes: Int,
 ) -> List<List<Suggestion>> {
   var kept = List.filled(subjects.size, List<Suggestion>())
   if limits.top == 0 { return kept }
 
-  ranked = contenders(index, subjects, listed, limits.min_confidence, room)
+  ranked = contenders(index, subjects, listed, limits.min_confidence, group_bytes)
   var first = 0, end: Int = limits.top
   loop {
     var doubts = List<Doubt>(), tested = List<(Int, Suggestion)>()
@@ -106,7 +102,7 @@ fn strongest_suggestions(
     }
 
     if tested.is_empty() { return kept }
-    has_rival = rivals.have_rivals(index, doubts, room)
+    has_rival = rivals.have_rivals(index, doubts, group_bytes)
     for number, (at, each) in tested {
       if not has_rival[number] and kept[at].size < limits.top { kept[at].push(each) }
     }
@@ -122,7 +118,7 @@ fn contenders(
   subjects: [Subject],
   listed: [Combinations],
   min_confidence: Percent,
-  room: Int,
+  group_bytes: Int,
 ) -> List<List<Suggestion>> {
   var givens = Set<List<Product>>()
   for at, combinations in listed {
@@ -134,7 +130,7 @@ fn contenders(
     }
   }
 
-  counts = tally.count_all(index, givens, room)
+  counts = tally.count_all(index, givens, group_bytes)
   parallel.filled_by(subjects.size, at => {
     focus = Focus { product: subjects[at].product, counts }
     suggestions.strongest(index, listed[at], min_confidence, system.no_limit, focus: focus)

@@ -32,7 +32,8 @@ fn expect_plain_sections(
   }
 
   input = samples.input_of(lines, batch_lines: lines.size.ceil_div(rng.between(1, 5)))
-  found = about(input, names, limits, threads: 1, group_bytes: [0, 2000, 1 << 20][rng.below(3)])
+  group_bytes = [0, 2000, 1 << 20][rng.below(3)]
+  found = about(input, names, Limits { ..limits, group_bytes }, threads: 1)
   var written = List<u8>()
   report.write_sections(found, piece => written.extend(piece))
   expect written.utf8_lossy() == plain

@@ -1,9 +1,9 @@
 // A section's suggestions depend on receipts that lack its product. A view has what's needed of
 // those: some products' bitmaps, with a row for each basket of a root.
 import parallel
-import ./agenda
 import ./crossing { Crossing }
 import ./grid { block_rows }
+import ./groups
 import ./index { Index, Product }
 import ./pairs { Likely }
 
@@ -19,10 +19,9 @@ pub fn each_view(index: Index, requests: [Request], group_bytes: Int, visit: fn(
   }
 
   roots = requests.map(request => request.root)
-  groups =
-    agenda.groups_of(roots, group_bytes, root => crossing.bytes_for(index, root, likely[root]))
+  grouped = groups.split(roots, group_bytes, root => crossing.bytes_for(index, root, likely[root]))
   var crossed = Crossing.new(index.shelves)
-  for group in groups {
+  for group in grouped {
     crossed.cross(index.shelves, group, likely)
     for view in parallel.map(group, root => view_of(index, crossed, root, likely[root])) {
       visit(view)
