@@ -4,7 +4,6 @@
 // for a fixed amount of work, and then hands back the branches that it hasn't finished. Each of
 // their remaining children is a new job, for any thread, and may be split again in the same way.
 import parallel
-import system
 import ./combinations { Combinations }
 import ./crossing { Crossing }
 import ./groups
@@ -13,7 +12,7 @@ import ./pairs { Likely }
 import ./search { Branch }
 
 // About a millisecond, in the units of `Branch.work_for`.
-const default_job_work = 1 << 20
+pub const default_job_work = 1 << 20
 
 type Job = root(Product) | child(Frozen<Branch>, Int)
 
@@ -23,11 +22,18 @@ type Open { branch: Frozen<Branch>, next: Int = 0 }
 // What has been found so far, and what's left of the branches that have been started.
 type Progress { found: Combinations = Combinations.new(), open: List<Open> = [] }
 
-// `roots` haven't been started. No job is, while more than `pause_at` combinations are held.
-type Agenda {
-  roots: List<Product>,
-  progress: Progress = Progress {},
-  pause_at: Int = system.no_limit,
+// `roots` haven't been started.
+type Agenda { roots: List<Product> = [], progress: Progress = Progress {} }
+
+// The roots' bitmaps are made a group at a time. `crossed` has the current group's, and `waiting`
+// has the later groups, with the next one last.
+pub type Search {
+  index: read Index,
+  likely: [Likely],
+  job_work: Int,
+  waiting: List<[Product]>,
+  crossed: Crossing,
+  agenda: Agenda = Agenda {},
 }
 
 // Returns every closed frequent combination, commonest first.
@@ -39,71 +45,70 @@ pub fn find_combinations(
 ) -> Combinations {
   roots = index.roots()
   likely = pairs.likely_mates(index, roots)
-  found = search_all(index, roots, likely, none, threads, job_work, group_bytes)
-  (found else panic("it has no limit")).into_report()
+  var search = Search.new(index, roots, likely, job_work, group_bytes)
+  while not search.is_finished() { search.run(threads, pauses: _ => false) }
+  search.into_found().into_report()
 }
 
-// The same, or none if there are more than `most`. Each combination has only its roots, which stand
-// in for their twins. A standing order can have hundreds of those, in millions of combinations.
-pub fn find_at_most(
-  index: Index,
-  most: Size,
-  threads: Int,
-  job_work: Int = default_job_work,
-) -> Combinations? {
-  roots = index.roots()
-  wanted = Set.of(roots)
-  likely = pairs.likely_mates(index, roots).map(each => each.among(wanted))
-  found = (try search_all(index, roots, likely, most, threads, job_work, none)).into_report()
-  if found.size() <= most { found } else { none }
-}
-
-// Returns none if it stops early, because the report would have more than `most`.
-//
-// What's found can't just be counted, since a combination is also found without its worst sellers.
-// But of any two versions, one covers the other. So a report of any part of what's found has each
-// at most once, and is no longer than the whole report, whichever jobs have finished.
-fn search_all(
+pub fn Search.new(
   index: Index,
   roots: [Product],
   likely: [Likely],
-  most: Size?,
-  threads: Int,
   job_work: Int,
-  group_bytes: Int?,
-) -> Combinations? {
-  var agenda = Agenda { roots: [] }, crossed = Crossing.new(index.shelves)
-  if most is some(limit) { agenda.pause_at = limit + limit / 2 }
-  for group in groups.split(
-    roots,
-    group_bytes else groups.default_group_bytes(index),
-    root => crossing.bytes_for(index, root, likely[root]),
-  ) {
-    crossed.cross(index.shelves, group, likely)
-    agenda.roots = group.reversed()
-    loop {
-      agenda = parallel.work_through(
-        agenda,
-        at_once: threads,
-        next: (edit waiting) => waiting.take_job(),
-        run: (take job) => job.run(index, likely, crossed, job_work),
-        finish: (edit waiting, take finished) => waiting.finish(finished),
-      )
+  group_bytes: Int? = none,
+) -> Search {
+  grouped = groups.split(roots, group_bytes else groups.default_group_bytes(index), root => {
+    crossing.bytes_for(index, root, likely[root])
+  })
 
-      if not agenda.is_paused() { break }
-      agenda.progress.found = (take agenda.progress.found).into_report()
-      if most is some(limit) and agenda.progress.found.size() > limit { return none }
-    }
+  Search {
+    index,
+    likely,
+    job_work,
+    waiting: grouped.reversed(),
+    crossed: Crossing.new(index.shelves),
   }
-
-  take agenda.progress.found
 }
 
-fn Agenda.is_paused(self) -> Bool { @progress.found.size() > @pause_at }
+pub fn Search.is_finished(self) -> Bool { @waiting.is_empty() and @agenda.is_empty() }
+
+// Works to the end of a group. It returns sooner if it `pauses` at the number of combinations that
+// it holds, once the jobs that are running have finished.
+pub fn Search.run(edit self, threads: Int, pauses: pure fn(Size) -> Bool) {
+  if @agenda.is_empty() {
+    group = @waiting.pop() else return
+    @crossed.cross(@index.shelves, group, @likely)
+    @agenda.roots = group.reversed()
+  }
+
+  @agenda = parallel.work_through(
+    replace(edit @agenda, Agenda {}),
+    at_once: threads,
+    next: (edit agenda) => if pauses(agenda.progress.found.size()) {
+      none
+    } else {
+      agenda.take_job()
+    },
+    run: (take job) => job.run(@index, @likely, @crossed, @job_work),
+    finish: (edit agenda, take finished) => agenda.finish(finished),
+  )
+}
+
+// How many combinations it holds. Some may be versions of others, without their worst sellers.
+pub fn Search.held(self) -> Size { @agenda.progress.found.size() }
+
+// Drops those versions, where it holds the longer one too.
+pub fn Search.drop_covered(edit self) {
+  @agenda.progress.found = replace(edit @agenda.progress.found, Combinations.new()).into_report()
+}
+
+// This frees the roots' bitmaps, which makes room to sort what was found.
+pub fn Search.into_found(take self) -> Combinations { take @agenda.progress.found }
+
+fn Agenda.is_empty(self) -> Bool { @roots.is_empty() and @progress.open.is_empty() }
 
 // Open branches come before new products, so that few are in memory at once.
 fn Agenda.take_job(edit self) -> Job? {
-  if @is_paused() { return none }
   if take @progress.take_job() is some(job) { return job }
   :root(try @roots.pop())
 }

@@ -2,7 +2,7 @@
 // have it, so the usual search runs on an excerpt, which is an index of only those receipts.
 import masks
 import parallel
-import ./agenda
+import ./capped { Abridged }
 import ./combinations { Combinations }
 import ./crossing { Crossing }
 import ./grid { Column, Grid, block_rows }
@@ -20,6 +20,9 @@ fn Plan.new(subject: Subject, companions: [Companion]) -> Plan {
   order.sort_by_int(at => -Int(companions[at].evidence.both))
   Plan { subject, companions, order }
 }
+
+// Returns each of the excerpt's products, by its rank among all of the receipts.
+fn Plan.products(self) -> List<Product> { @order.map(at => @companions[at].product) }
 
 // The most memory that the excerpt's lists and their bounds take.
 fn Plan.bytes(self, index: Index) -> Int {
@@ -41,45 +44,25 @@ pub fn find_combinations(
   group_bytes: Int,
 ) -> List<Combinations> {
   plans = List.filled_by(subjects.size, at => Plan.new(subjects[at], companions[at]))
-  var found = List<Found>(), refused = List<Text>()
+  var found = List<Abridged>(), refused = List<Text>()
   for group in groups.split(plans, group_bytes, plan => plan.bytes(index)) {
     for at, shelves in take cut_shelves(index, group) {
       Plan { subject, companions: all, order } = group[at]
       sales = order.map(each => (all[each].product, all[each].evidence.both))
       excerpt = index.excerpt(subject.product, subject.min_count, sales, shelves)
-      match agenda.find_at_most(excerpt, most, threads) {
-        some(own) => if refused.is_empty() { found.push(group[at].found_in(excerpt, own)) }
+      match capped.find_at_most(excerpt, most, threads) {
+        some(own) => if refused.is_empty() { found.push(own) }
         none => refused.push(index.names[subject.product])
       }
     }
   }
 
   if not refused.is_empty() { fail TooLarge { names: refused } }
+
+  // This can take far more memory, so it waits until no section can be refused.
   var listed = List<Combinations>()
-  for each in take found { listed.push(each.renumbered()) }
+  for at, each in take found { listed.push(each.in_full(plans[at].products())) }
   listed
-}
-
-// An excerpt's combinations. Item n of `meanings` has the products that its root n stands in for.
-data Found { combinations: Combinations, meanings: List<List<Product>> }
-
-fn Plan.found_in(self, excerpt: Index, take combinations: Combinations) -> Found {
-  var meanings = List.filled(@order.size, List<Product>())
-  for own, root in excerpt.stand_ins() { meanings[root].push(@companions[@order[own]].product) }
-  Found { combinations, meanings }
-}
-
-// Gives the products their ranks among all of the receipts, which changes the order of ties.
-fn Found.renumbered(self) -> Combinations {
-  var renumbered = Combinations.new(), products = List<Product>()
-  for number in 0..@combinations.size() {
-    products.clear()
-    for root in @combinations.products_of(number) { products.extend(@meanings[root]) }
-    products.sort()
-    renumbered.add(products, @combinations.count(number))
-  }
-
-  renumbered.into_report()
 }
 
 // Returns each plan's shelves. It crosses a shelf at a time, since a whole grid of a staple's

@@ -1,5 +1,6 @@
 import random
 import system
+import ./agenda
 import ./samples
 
 test "a subject's combinations are those of the whole search that have it" (
