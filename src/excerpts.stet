@@ -9,25 +9,25 @@ import ./grid { Column, Grid, block_rows }
 import ./groups
 import ./index { Index, Product }
 import ./pairs { Likely }
-import ./partners { Companion, Subject }
+import ./partners { Subject }
 import ./shelf { Basket, Shelf, has_each_once }
 
 // An excerpt ranks the subject's companions by its own sales. `order` has their positions in turn.
-data Plan { subject: Subject, companions: [Companion], order: List<Int> }
+data Plan { subject: read Subject, order: List<Int> }
 
-fn Plan.new(subject: Subject, companions: [Companion]) -> Plan {
-  var order = List.filled_by(companions.size, at => at)
-  order.sort_by_int(at => -Int(companions[at].evidence.both))
-  Plan { subject, companions, order }
+fn Plan.new(subject: Subject) -> Plan {
+  var order = List.filled_by(subject.companions.size, at => at)
+  order.sort_by_int(at => -Int(subject.companions[at].evidence.both))
+  Plan { subject, order }
 }
 
 // Returns each of the excerpt's products, by its rank among all of the receipts.
-fn Plan.products(self) -> List<Product> { @order.map(at => @companions[at].product) }
+fn Plan.products(self) -> List<Product> { @order.map(at => @subject.companions[at].product) }
 
 // The most memory that the excerpt's lists and their bounds take.
 fn Plan.bytes(self, index: Index) -> Int {
   shelves = min(index.shelves.size, index.sales[@subject.product])
-  @companions.sum(each => 2 * Int(each.evidence.both) + 4 * shelves)
+  @subject.companions.sum(each => 2 * Int(each.evidence.both) + 4 * shelves)
 }
 
 // The subjects that have too many combinations, in the order they were given in.
@@ -38,16 +38,16 @@ pub data TooLarge { names: List<Text> }
 pub fn find_combinations(
   index: Index,
   subjects: [Subject],
-  companions: [List<Companion>],
   most: Size,
   threads: Int,
   group_bytes: Int,
 ) -> List<Combinations> {
-  plans = List.filled_by(subjects.size, at => Plan.new(subjects[at], companions[at]))
+  plans = List.filled_by(subjects.size, at => Plan.new(subjects[at]))
   var found = List<Abridged>(), refused = List<Text>()
   for group in groups.split(plans, group_bytes, plan => plan.bytes(index)) {
     for at, shelves in take cut_shelves(index, group) {
-      Plan { subject, companions: all, order } = group[at]
+      Plan { subject, order } = group[at]
+      all = subject.companions
       sales = order.map(each => (all[each].product, all[each].evidence.both))
       excerpt = index.excerpt(subject.product, subject.min_count, sales, shelves)
       match capped.find_at_most(excerpt, most, threads) {
@@ -70,7 +70,7 @@ pub fn find_combinations(
 fn cut_shelves(index: Index, plans: [Plan]) -> List<List<Shelf>> {
   var likely = List.filled(index.sales.size, Likely {})
   for plan in plans {
-    likely[plan.subject.product].mates = plan.companions.map(each => each.product)
+    likely[plan.subject.product].mates = plan.subject.companions.map(each => each.product)
   }
 
   pieces = parallel.filled_by(index.shelves.size, number => cut_shelf(index, number, plans, likely))

@@ -1,119 +1,23 @@
-// Finds the products that share receipts with a named one, and picks its strongest partners.
-import parallel
+// Picks a named product's strongest partners, from among its companions.
+import ./companions { Companion, Host }
 import ./index { Index, Product }
-import ./marking { Counts, Marker, cell }
-import ./shelf { Shelf, aisle_size, together }
 import ./strength { Evidence }
 import ./thresholds { Positive }
 
-// A named product, and its section's least count.
-pub data Subject { product: Product, min_count: Positive }
+// A named product, its section's least count, and its companions at that count.
+pub data Subject { product: Product, min_count: Positive, companions: List<Companion> }
 
-// A product that's on at least the least count of a subject's receipts. The evidence is for
-// suggesting it, given the subject.
-pub data Companion { product: Product, evidence: Evidence }
-
-// They're just the products that are frequent with the subject, each once, with exact figures.
-spec fn are_companions(found: [Companion], index: Index, subject: Subject) -> Bool {
-  (every at, each in found {
-    each.product < index.sales.size
-      and each.evidence.both == together(index.shelves, each.product, subject.product)
-      and each.evidence.both >= subject.min_count
-      and index.sales.get(subject.product) == each.evidence.given
-      and index.sales.get(each.product) == each.evidence.suggested
-      and every earlier in 0..at { found[earlier].product < each.product }
-  })
-    and every product in 0..index.sales.size {
-      together(index.shelves, product, subject.product) < subject.min_count
-        or any each in found { each.product == product }
-    }
-}
-
-// Returns each subject's companions, best seller first. A frequent subject is one of its own.
-pub fn companions(index: Index, subjects: [Subject]) -> List<List<Companion>> {
-  claim result.size == subjects.size
-  claim every at, subject in subjects { are_companions(result[at], index, subject) }
-
-  groups = parallel.filled_by(subjects.size.ceil_div(aisle_size), number => {
-    companions_of_group(index, subjects[number * aisle_size..].first_items(aisle_size))
-  })
-
-  List.filled_by(subjects.size, at => groups[at / aisle_size][at % aisle_size])
-}
-
-fn companions_of_group(index: Index, group: [Subject]) -> List<List<Companion>> {
-  require group.size <= aisle_size
-  claim result.size == group.size
-  claim every k, subject in group { are_companions(result[k], index, subject) }
-
-  table = count_group(index, group)
-  List.filled_by(group.size, k => companions_in(index, table, k, group[k]))
-}
-
-fn companions_in(index: Index, table: [Counts], k: Int, subject: Subject) -> List<Companion> {
-  proved require 0 <= k < aisle_size, table.size == index.sales.size
-  proved require are_counts(table, k, index.shelves, subject.product)
-  claim are_companions(result, index, subject)
-
-  var found = List<Companion>()
-  for product, counts in table {
-    if counts[k] < subject.min_count { continue }
-    (given, suggested) = (index.sales[subject.product], index.sales[product])
-    evidence = Evidence { given, suggested, both: counts[k] }
-    found.push(Companion { product: u32(product), evidence })
+pub fn subjects_for(index: Index, named: [Host]) -> List<Subject> {
+  var subjects = List<Subject>()
+  for at, found in take companions.find(index, named) {
+    subjects.push(Subject {
+      product: named[at].product,
+      min_count: named[at].min_count,
+      companions: found,
+    })
   }
 
-  found
-}
-
-spec fn are_counts(table: [Counts], k: Int, shelves: [Shelf], subject: Product) -> Bool {
-  every product in 0..table.size {
-    cell(table, product, k) == together(shelves, product, subject)
-  }
-}
-
-// Returns how many receipts each product shares with each of the subjects.
-fn count_group(index: Index, group: [Subject]) -> List<Counts> {
-  require group.size <= aisle_size
-  claim result.size == index.sales.size
-  claim every k, subject in group { are_counts(result, k, index.shelves, subject.product) }
-
-  products = List.filled_by(index.sales.size, product => u32(product))
-  marking.count(index.shelves, products, Group { subjects: group })
-}
-
-// A mark has a bit for each of the subjects.
-data Group { subjects: [Subject] } where subjects.size <= aisle_size
-
-Group is Marker {
-  is_exact = true
-
-  spec fn stands_for(self, bit: Int, product: Int, _root: Int) -> Bool {
-    0 <= bit < @subjects.size and product == @subjects[bit].product
-  }
-
-  fn first_marks(self, shelf: Shelf) -> List<u64> { marks_for(shelf, @subjects) }
-}
-
-fn marks_for(shelf: Shelf, group: [Subject]) -> List<u64> {
-  require group.size <= aisle_size
-  claim result.size == shelf.size
-  claim every basket, mark in result {
-    every k, subject in group { has_bit(mark, k) == shelf.has(subject.product, basket) }
-  }
-
-  var marks = List.filled(shelf.size, u64(0))
-  for done, subject in group {
-    invariant every basket, mark in marks {
-      every k in 0..aisle_size {
-        has_bit(mark, k) == (k < done and shelf.has(group[k].product, basket))
-      }
-    }
-
-    marking.set_bit(shelf.baskets_of(subject.product), done, edit marks)
-  }
-
-  marks
+  subjects
 }
 
 // A companion other than the subject itself, whose lift is above 1.

@@ -6,8 +6,8 @@
 // a smaller one inside it, whose confidence is at least as high.
 import parallel
 import ./bitmaps
+import ./companions { Host }
 import ./index { Index, Product }
-import ./partners { Subject }
 import ./prospects { Counted }
 import ./staples { staple_count }
 import ./strength { Evidence }
@@ -134,9 +134,9 @@ fn search_wide(index: Index, doubts: [Doubt], group_bytes: Int) -> List<Bool> {
   }
 
   // A rival can only have products that share more receipts with the suggested one.
-  subjects =
-    open.map(at => Subject { product: doubts[at].product, min_count: doubts[at].evidence.both + 1 })
-  shared = partners.companions(index, subjects)
+  hosts =
+    open.map(at => Host { product: doubts[at].product, min_count: doubts[at].evidence.both + 1 })
+  shared = companions.find(index, hosts)
   usable = List.filled_by(open.size, number => {
     shared[number].map(each => each.product).filter(product => doubts[open[number]].gives(product))
   })

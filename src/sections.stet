@@ -3,6 +3,7 @@
 import parallel
 import system
 import ./combinations { Combinations }
+import ./companions { Host }
 import ./excerpts
 import ./groups
 import ./index { Index, Product }
@@ -52,18 +53,17 @@ pub fn about(take input: Receipts, names: [Text], limits: Limits, threads: Int) 
   index = Index.new(input, lowest, limits.hidden)
   var ranks = Map<Text, Product>()
   for rank, name in index.names { ranks[name] = u32(rank) }
-  subjects =
-    frequent.map(at => Subject { product: ranks[all[at].name], min_count: all[at].min_count })
+  named = frequent.map(at => Host { product: ranks[all[at].name], min_count: all[at].min_count })
 
-  companions = partners.companions(index, subjects)
+  subjects = partners.subjects_for(index, named)
   group_bytes = limits.group_bytes else groups.default_group_bytes(index)
-  listed = excerpts.find_combinations(
-    index, subjects, companions, limits.most_combinations, threads, group_bytes,
-  )
+  listed =
+    excerpts.find_combinations(index, subjects, limits.most_combinations, threads, group_bytes)
   strongest = strongest_suggestions(index, subjects, listed, limits, group_bytes)
   for at, combinations in take listed {
     edit section = all[frequent[at]]
-    section.partners = partners.strongest(index, subjects[at].product, companions[at], limits.top)
+    section.partners =
+      partners.strongest(index, subjects[at].product, subjects[at].companions, limits.top)
     section.combinations = combinations
     section.strongest = strongest[at]
   }
