@@ -43,26 +43,26 @@ data Account { hits: List<Int> = [], funds: i128 = 0, spent: i128 = 0 }
 // `worth` has what's left of each of the rows.
 data Ledger { rows: [Row], worth: List<i128>, accounts: List<Account> }
 
-// Takes some rows that aren't a rival themselves. If any choice of the candidates makes them one,
-// some choice of those that it keeps does. It puts the best to try last.
+// `so_far` counts the rows and their hits, which aren't a rival themselves. If any choice of the
+// candidates makes them one, some choice of those that it keeps does. It puts the best to try last.
 pub fn keep_promising(
   edit candidates: List<Counted>,
   suggested: [u64],
-  rows: Evidence,
+  so_far: Evidence,
   own: Evidence,
 ) {
   prices = Prices.against(own)
-  (near, lasting_misses) = near_rows(candidates, suggested, rows.given)
+  (near, lasting_misses) = near_rows(candidates, suggested, so_far.given)
   var ledger = Ledger.new(near, candidates.size, prices.hit)
-  var margin = prices.hit * rows.both - prices.miss * lasting_misses
+  var margin = prices.hit * so_far.both - prices.miss * lasting_misses
   for row in near {
     if not row.is_hit { margin -= ledger.charge(row.lacks, prices.miss) }
   }
 
   var kept = List<(i128, Counted)>()
   for at, each in candidates {
-    shed_hits = rows.both - each.both
-    shed_misses = rows.given - bitmaps.count(each.bitmap) - shed_hits
+    shed_hits = so_far.both - each.both
+    shed_misses = so_far.given - bitmaps.count(each.bitmap) - shed_hits
     spent = ledger.accounts[at].spent
 
     // Giving it also loses whatever its hits are still worth.
@@ -77,12 +77,12 @@ pub fn keep_promising(
 }
 
 // Returns the rows that lack only a few candidates, fewest first, and how many misses lack none.
-fn near_rows(candidates: [Counted], suggested: [u64], size: Size) -> (List<Row>, Int) {
+fn near_rows(candidates: [Counted], suggested: [u64], row_count: Size) -> (List<Row>, Int) {
   most = min(candidates.size / 4, most_lacked)
   var rows = List<Row>(), lasting_misses = 0
   for block, hits in suggested {
     // Item n has the rows that lack at most n of the candidates so far.
-    var within = [u64.max_value() >> max((block + 1) * block_rows - size, 0); most_lacked + 1]
+    var within = [u64.max_value() >> max((block + 1) * block_rows - row_count, 0); most_lacked + 1]
     for each in candidates {
       word = each.bitmap[block]
       for n in reverse 0..most { within[n + 1] = (within[n + 1] & word) | within[n] }

@@ -5,13 +5,12 @@
 // they're on more receipts than the whole combination, the listed combination on those receipts is
 // a smaller one inside it, whose confidence is at least as high.
 import parallel
-import ./bitmaps
 import ./companions { Host }
 import ./index { Index, Product }
-import ./prospects { Counted }
 import ./staples { staple_count }
 import ./strength { Evidence }
 import ./tally
+import ./trials { Trial, is_rival }
 import ./views { Request, View }
 import ./witnesses { Wanted, Witnesses }
 
@@ -27,9 +26,6 @@ const default_many = 32
 // one.
 const guess_rounds = [1, 8]
 const guess_size = 6
-
-// With up to this many candidates, it's quicker to try them all than to see which are promising.
-const few_candidates = 8
 
 // Each pass over the receipts takes this many times as many roots as the last.
 const pass_growth = 4
@@ -106,13 +102,6 @@ fn Doubt.choices(self) -> List<List<Product>> {
 }
 
 fn Doubt.with_suggested(self, given: [Product]) -> List<Product> { (given + [@product]).sorted() }
-
-// Takes the counts of some of the given products, without the suggested one and with it.
-fn is_rival(own: Evidence, given: u32, both: u32) -> Bool {
-  claim result == (both > own.both and 10 * own.both * given < 11 * both * own.given)
-
-  both > own.both and not own.improves_on(Evidence { ..own, given, both })
-}
 
 // A stocktake makes a suggestion of every product, and searching the whole catalog for each would
 // take minutes. But what it shares with any other receipt of the product is usually a rival, since
@@ -230,86 +219,5 @@ fn search_roots(
 
 fn Doubt.has_rival_in(self, view: View, suggested: [u64], index: Index) -> Bool {
   candidates = @given_between(0, view.root, index).map(product => view.bitmaps[product][..])
-  Branch { rows: view.rows, suggested, candidates, passed_over: [] }.has_rival(@evidence)
-}
-
-// It has a row for each receipt with some given products. The bitmaps are those of the suggested
-// product, of the products that may still be given, and of those that earlier branches added.
-data Branch { rows: u32, suggested: [u64], candidates: List<[u64]>, passed_over: List<[u64]> }
-
-// This is Eclat on the rows with the suggested product, with the rules that search.stet has for
-// products that are in all of them. Giving one of those can only raise the confidence.
-fn Branch.has_rival(self, own: Evidence) -> Bool {
-  both = u32(bitmaps.count(@suggested))
-  if both <= own.both { return false }
-  if is_rival(own, @rows, both) { return true }
-
-  passed = @useful(@passed_over, own)
-  if passed.any(each => each.both == both) { return false }
-  counted = @useful(@candidates, own)
-  (candidates, passed_over) = (counted.map(each => each.bitmap), passed.map(each => each.bitmap))
-  if candidates.is_empty() { return false }
-
-  // No choice of candidates can lose the rows that have them all and lack the suggested product.
-  misses = bitmaps.count_common(candidates) - bitmaps.count_common(candidates + [@suggested])
-  if not is_rival(own, u32(both + misses), both) { return false }
-
-  optional = counted.partition_point(each => each.both < both)
-  if optional < candidates.size {
-    var rows = copy candidates[optional]
-    for bitmap in candidates[optional + 1..] { rows = bitmaps.intersection(rows, bitmap) }
-    return @has_rival_within(rows, candidates[..optional], passed_over, own)
-  }
-
-  @has_rival_with_any(counted.reversed(), passed_over, Evidence { ..own, given: @rows, both }, own)
-}
-
-// Gives each candidate in turn, from the last. Each one that fails can rule out more of the rest.
-fn Branch.has_rival_with_any(
-  self,
-  take candidates: List<Counted>,
-  take passed_over: List<[u64]>,
-  rows: Evidence,
-  own: Evidence,
-) -> Bool {
-  loop {
-    if candidates.size > few_candidates {
-      prospects.keep_promising(edit candidates, @suggested, rows, own)
-    }
-
-    next = candidates.pop() else return false
-    if @has_rival_within(next.bitmap, candidates.map(each => each.bitmap), passed_over, own) {
-      return true
-    }
-
-    passed_over.push(next.bitmap)
-  }
-}
-
-// Returns the bitmaps that leave more receipts than the suggestion has, rarest first.
-fn Branch.useful(self, all: [[u64]], own: Evidence) -> List<Counted> {
-  all
-    .map(bitmap => Counted { bitmap, both: bitmaps.count_common([bitmap, @suggested]) })
-    .filter(each => each.both > own.both)
-    .sorted_by(each => each.both)
-}
-
-fn Branch.has_rival_within(
-  self,
-  rows: [u64],
-  candidates: [[u64]],
-  passed_over: [[u64]],
-  own: Evidence,
-) -> Bool {
-  suggested = bitmaps.within(@suggested, rows)
-  later = candidates.map(bitmap => bitmaps.within(bitmap, rows))
-  earlier = passed_over.map(bitmap => bitmaps.within(bitmap, rows))
-  child = Branch {
-    rows: u32(bitmaps.count(rows)),
-    suggested,
-    candidates: later.map(bitmap => bitmap[..]),
-    passed_over: earlier.map(bitmap => bitmap[..]),
-  }
-
-  child.has_rival(own)
+  Trial { row_count: view.row_count, suggested, candidates }.has_rival(@evidence)
 }

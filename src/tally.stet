@@ -28,6 +28,6 @@ pub fn count_all(index: Index, sets: Set<List<Product>>, group_bytes: Int) -> Ta
 }
 
 fn count_in(view: View, products: [Product]) -> u32 {
-  if products.is_empty() { return view.rows }
+  if products.is_empty() { return view.row_count }
   u32(bitmaps.count_common(products.map(product => view.bitmaps[product][..])))
 }

@@ -9,7 +9,7 @@ import ./pairs { Likely }
 
 pub data Request { root: Product, products: Set<Product> }
 
-pub data View { root: Product, rows: u32, bitmaps: Map<Product, List<u64>> }
+pub data View { root: Product, row_count: u32, bitmaps: Map<Product, List<u64>> }
 
 // Gives `visit` the view for each request in turn. The roots have to differ.
 pub fn each_view(index: Index, requests: [Request], group_bytes: Int, visit: fn(View)) {
@@ -31,7 +31,7 @@ pub fn each_view(index: Index, requests: [Request], group_bytes: Int, visit: fn(
 
 fn view_of(index: Index, crossed: Crossing, root: Product, likely: Likely) -> View {
   (mates, grid) = crossed.grid_of(root, likely, min_count: 0)
-  var view = View { root, rows: index.sales[root], bitmaps: Map() }
+  var view = View { root, row_count: index.sales[root], bitmaps: Map() }
   for mate in mates {
     var bitmap = List.filled(grid.blocks, u64(0))
     grid.write_bitmap(mate.column, 0, edit bitmap)
@@ -45,7 +45,7 @@ fn view_of(index: Index, crossed: Crossing, root: Product, likely: Likely) -> Vi
 pub fn View.bitmap_of(self, product: Product, index: Index) -> List<u64> {
   if @bitmaps.get(product) is some(known) { return known }
 
-  var bitmap = List.filled(Int(@rows).ceil_div(block_rows), u64(0)), first_row = 0
+  var bitmap = List.filled(Int(@row_count).ceil_div(block_rows), u64(0)), first_row = 0
   for shelf in index.shelves {
     baskets = shelf.baskets_of(@root)
     for basket in shelf.baskets_of(product) {
