@@ -1,5 +1,7 @@
 import random { Rng }
+import ./index { Product }
 import ./samples
+import ./strength { Evidence }
 
 // Here a set of products is a number, with a bit for each. The products have to be 0 up to `size`.
 fn expect_plain_rivals(edit rng: Rng, lines: [Text], size: Size, doubt_sizes: [Size]) {
@@ -21,21 +23,25 @@ fn expect_plain_rivals(edit rng: Rng, lines: [Text], size: Size, doubt_sizes: [S
   }
 
   sorted = sets.map(set => set.sorted())
-  var doubts = List<Doubt>(), expected = List<Bool>()
+  var doubts = List<Doubt>(), expected = List<Int>()
   for at, set in sets {
     (all, subject, suggested) = (set.sum(product => 1 << product), 1 << set[0], 1 << set[1])
     (both, given) = (counts[all], counts[all - suggested])
     evidence = Evidence { given: u32(given), suggested: u32(counts[suggested]), both: u32(both) }
-    doubts.push(Doubt { subject: set[0], products: sorted[at], product: set[1], evidence })
-    expected.push(any fewer in 1..counts.size {
+    doubts.push(Doubt { id: at, subject: set[0], products: sorted[at], product: set[1], evidence })
+    has_rival = any fewer in 1..counts.size {
       fewer & (all - subject - suggested) == fewer
         and counts[fewer + suggested] > both
         and 10 * both * counts[fewer] < 11 * counts[fewer + suggested] * given
-    })
+    }
+
+    if not has_rival { expected.push(at) }
   }
 
-  for (few, many) in [(0, 20), (3, 20), (7, 20), (0, 0), (2, 4)] {
-    expect have_rivals(index, doubts, [0, 1 << 20][rng.below(2)], few, many) == expected
+  for (most_to_count, most_without_guesses) in [(0, 20), (3, 20), (7, 20), (0, 0), (2, 4)] {
+    cutoffs = Cutoffs { most_to_count, most_without_guesses }
+    standing = unrivaled(index, doubts, [0, 1 << 20][rng.below(2)], cutoffs)
+    expect standing.map(doubt => doubt.id) == expected
   }
 }
 

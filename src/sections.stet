@@ -4,12 +4,13 @@ import parallel
 import system
 import ./combinations { Combinations }
 import ./companions { Host }
+import ./doubts { Doubt }
 import ./excerpts
 import ./groups
 import ./index { Index, Product }
 import ./partners { Partner, Subject }
 import ./receipts { Receipts }
-import ./rivals { Doubt }
+import ./rivals
 import ./suggestions { Focus, Suggestion }
 import ./tally
 import ./thresholds { Percent, Positive, Support }
@@ -96,15 +97,22 @@ fn strongest_suggestions(
       for each in ranked[at][first..min(end, ranked[at].size)] {
         Suggestion { combination, product, evidence } = each
         products = listed[at].products_of(combination)
-        doubts.push(Doubt { subject: subject.product, products, product, evidence })
+        doubts.push(Doubt {
+          id: tested.size,
+          subject: subject.product,
+          products,
+          product,
+          evidence,
+        })
+
         tested.push((at, each))
       }
     }
 
     if tested.is_empty() { return kept }
-    has_rival = rivals.have_rivals(index, doubts, group_bytes)
-    for number, (at, each) in tested {
-      if not has_rival[number] and kept[at].size < limits.top { kept[at].push(each) }
+    for doubt in rivals.unrivaled(index, doubts, group_bytes) {
+      (at, each) = tested[doubt.id]
+      if kept[at].size < limits.top { kept[at].push(each) }
     }
 
     (first, end) = (end, end + (end - first) * round_growth)

@@ -1,17 +1,11 @@
 // Searches some bitmaps for a rival, by giving one more product at a time.
 import ./bitmaps
+import ./doubts { is_rival }
 import ./prospects { Counted }
 import ./strength { Evidence }
 
 // With up to this many candidates, it's quicker to try them all than to see which are promising.
 const few_candidates = 8
-
-// Takes the counts of some of the given products, without the suggested one and with it.
-pub fn is_rival(own: Evidence, given: u32, both: u32) -> Bool {
-  claim result == (both > own.both and 10 * own.both * given < 11 * both * own.given)
-
-  both > own.both and not own.improves_on(Evidence { ..own, given, both })
-}
 
 // It has a row for each receipt with some given products. The bitmaps are those of the suggested
 // product, of the products that may still be given, and of those that earlier trials added.
