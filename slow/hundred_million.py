@@ -29,7 +29,7 @@ def report(label, options):
     output, _ = program.communicate()
     assert program.returncode == 0
     print(f"{label}: {time.monotonic() - start:.1f} s")
-    return output
+    return output.decode()
 
 
 on_all_cores = report("all cores", [])
@@ -42,15 +42,15 @@ with tempfile.NamedTemporaryFile() as file:
         file.write(text)
     file.flush()
     command = [sys.argv[1], f"--min-support={MIN_COUNT * COPIES}", file.name]
-    assert subprocess.check_output(command) == on_all_cores, "a file's report isn't a pipe's"
+    assert subprocess.check_output(command).decode() == on_all_cores, "a file's report isn't a pipe's"
 
     hidden = ["deposit", "1"]
-    shown = subprocess.check_output(command + ["--hide", ",".join(hidden)])
+    shown = subprocess.check_output(command + ["--hide", ",".join(hidden)]).decode()
     assert shown == shop.report(100_000_000, MIN_COUNT * COPIES, shop.hiding(expected, hidden))
 
     named = sorted(set().union(*closed))[::7][:500]
     start = time.monotonic()
-    sections = subprocess.check_output(command + ["--about", ",".join(named)])
+    sections = subprocess.check_output(command + ["--about", ",".join(named)]).decode()
     print(f"a range of {len(named)}: {time.monotonic() - start:.1f} s")
     assert sections == shop.sections(sample, COPIES, closed, named, lambda _: MIN_COUNT * COPIES)
 

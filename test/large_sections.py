@@ -3,7 +3,7 @@
 import math
 import random
 
-import bulk
+import program
 import shop
 
 LIMIT = 2_000_000
@@ -46,21 +46,21 @@ def expect_printed(done, count):
     assert done.stdout.count("\n") == count + 12, "the section isn't whole"
 
 
-expect_refusal(bulk.run(weekly_order(50), "--about=saffron"), ["saffron"])
+expect_refusal(program.run_bounded(weekly_order(50), "--about=saffron"), ["saffron"])
 
 lines = weekly_order(50) + ["tea,milk"] * 30
-expect_refusal(bulk.run(lines, "--about=tea,p3,saffron", "-s20"), ["p3", "saffron"])
+expect_refusal(program.run_bounded(lines, "--about=tea,p3,saffron", "-s20"), ["p3", "saffron"])
 
 # Hiding most of the order gives the report for receipts without those products.
 hidden = [f"p{n}" for n in range(7, 50)]
 rest = [",".join(name for name in line.split(",") if name not in hidden) for line in lines]
 closed = shop.closed_combinations(rest, 10)
-done = bulk.run(lines, "--about=tea,saffron", "--hide", ",".join(hidden), "-n5")
-assert done.stdout.encode() == shop.sections(rest, 1, closed, ["tea", "saffron"], lambda _: 10, 5)
+done = program.run_bounded(lines, "--about=tea,saffron", "--hide", ",".join(hidden), "-n5")
+assert done.stdout == shop.sections(rest, 1, closed, ["tea", "saffron"], lambda _: 10, 5)
 
 # However wide the order is, it's refused before it fills the memory.
 for seed, width in enumerate([100, 400, 2000]):
-    expect_refusal(bulk.run(weekly_order(width, seed), "--about=saffron"), ["saffron"])
+    expect_refusal(program.run_bounded(weekly_order(width, seed), "--about=saffron"), ["saffron"])
 
 # "a" is just at the limit, "b" is one over it, and "c" is far over it.
 for seed, factors in enumerate([[2] * 7 + [5] * 6, [10] * 6 + [2]]):
@@ -71,7 +71,7 @@ for seed, factors in enumerate([[2] * 7 + [5] * 6, [10] * 6 + [2]]):
     rng.shuffle(lines)
 
     def run(threads, *options):
-        return bulk.run(lines, "-s1", "-n0", *options, seconds=120, threads=threads)
+        return program.run_bounded(lines, "-s1", "-n0", *options, seconds=120, threads=threads)
 
     named = rng.sample(["a", "b", "c", "tea", "unknown"], 5)
     expect_refusal(run(7, "--about", ",".join(named)), [n for n in named if n in ["b", "c"]])
@@ -80,5 +80,5 @@ for seed, factors in enumerate([[2] * 7 + [5] * 6, [10] * 6 + [2]]):
     expect_printed(run(4, "--about=b", "--hide=extra"), LIMIT)
 
 # The whole report has no limit.
-done = bulk.run(order_with("a", [2] * 21, random.Random(1)), "-s1", "-n0", seconds=60)
+done = program.run_bounded(order_with("a", [2] * 21, random.Random(1)), "-s1", "-n0", seconds=60)
 assert f"\nFrequent combinations: {1 << 21}\n" in done.stdout

@@ -1,31 +1,22 @@
 #!/usr/bin/env python3
 """Checks named products' sections on real threads, from a file and from a pipe."""
 import itertools
-import os
-import subprocess
 
+import program
 import shop
 
 
 def check(lines, copies, named, options, expected):
-    text = ("\n".join(lines * copies)).encode()
-    with open("receipts", "wb") as file:
-        file.write(text)
-    with open("range", "w", encoding="utf-8") as file:
-        file.write("\n".join(named))
-
-    command = [os.environ["PROGRAM"], *options]
+    program.write("receipts", lines * copies)
+    program.write("range", named)
     for threads in [1, 3, 16]:
-        report = subprocess.check_output(
-            command + ["receipts", "--range=range", f"-j{threads}"],
-            env={**os.environ, "STET_CORES": str(threads)},
-        )
+        report = program.report(*options, "receipts", "--range=range", threads=threads)
         assert report == expected, f"the report is wrong on {threads} threads"
 
-    piped = subprocess.check_output(command + ["--range=range"], input=text)
+    piped = program.piped_report("receipts", *options, "--range=range")
     assert piped == expected, "a pipe's report is wrong"
-    alone = subprocess.check_output(command + ["receipts", "--about", named[-1]])
-    assert expected.endswith(alone.split(b"\n", 1)[1]), "a section depends on what else is named"
+    alone = program.report(*options, "receipts", "--about", named[-1])
+    assert expected.endswith(alone.split("\n", 1)[1]), "a section depends on what else is named"
 
 
 # A million receipts, and a range from staples to products that never sold.
@@ -46,11 +37,7 @@ named, hidden = ["21", "2", named[-2]], ["deposit", "1"]
 expected = shop.sections(sample, 50, closed, named, lambda _: 600, hidden=hidden)
 check(sample, 50, named, ["-s600", "--hide", ",".join(hidden)], expected)
 
-# A hamper has far too many subsets to try, and makes no difference to whether chips sell salsa.
-hamper, chips, both = [str(n) for n in range(2000)], ["chips"], ["chips", "salsa"]
-lines = [",".join(each) for each in [hamper + both, hamper + chips, both, chips, hamper, ["milk"]]]
-counts = [(chips, 4), (hamper, 3), (hamper + chips, 2), (both, 2), (hamper + both, 1), (["milk"], 1)]
-closed = {frozenset(names): count for names, count in counts}
+lines, closed = shop.hamper_shop()
 named = ["7", "chips", "salsa"]
 check(lines, 1, named, ["-s1"], shop.sections(lines, 1, closed, named, lambda _: 1))
 
@@ -59,9 +46,7 @@ check(lines, 1, named, ["-s1"], shop.sections(lines, 1, closed, named, lambda _:
 contents = [f"item {n:02}" for n in range(40)]
 lines = [",".join(each) for each in itertools.combinations(contents, 39)]
 lines.append(",".join(contents + ["box"]))
-report = subprocess.check_output(
-    [os.environ["PROGRAM"], "--about=box", "-s1"], input="\n".join(lines), text=True
-)
+report = program.report("--about=box", "-s1", input="\n".join(lines).encode())
 assert report.splitlines()[-3:] == [
     "Strongest suggestions: 1",
     "      lift  confidence    receipts  bought -> also bought",

@@ -28,6 +28,16 @@ def make_receipts(count, product_count=40_000, seed=1):
     return lines
 
 
+def hamper_shop():
+    """Returns some lines, and their closed combinations.
+
+    The hamper has far too many subsets to try, and makes no difference to whether chips sell salsa.
+    """
+    hamper, chips, both = [str(n) for n in range(2000)], ["chips"], ["chips", "salsa"]
+    counts = [(hamper + both, 1), (hamper + chips, 2), (both, 2), (chips, 4), (hamper, 3), (["milk"], 1)]
+    return [",".join(names) for names, _ in counts], {frozenset(names): n for names, n in counts}
+
+
 def closed_combinations(lines, min_count):
     """Lists every frequent combination, and drops those that one more product doesn't make rarer."""
     holders = {}
@@ -145,14 +155,35 @@ def tables(rank, closed, strongest):
 
 
 def report(total, min_count, closed, top=20, min_percent=20):
-    """Returns the bytes that the program should print, given the closed combinations' counts."""
+    """Returns the text that the program should print, given the closed combinations' counts."""
     rank, closed, ranked = whole(total, closed, min_percent)
     rows = [f"Receipts: {total}", f"Frequent: on at least {min_count}"]
-    return "\n".join(rows + tables(rank, closed, ranked[:top]) + [""]).encode()
+    return "\n".join(rows + tables(rank, closed, ranked[:top]) + [""])
+
+
+def heading(name, sold, least):
+    return ["", f"About: {name}", f"Sold: on {sold}", f"Frequent: on at least {least}"]
+
+
+def partners_table(baskets, sales, name, least, copies=1, top=20, hidden=()):
+    """The baskets are sets of names, and `sales` is for one copy of them."""
+    shared = collections.Counter(itertools.chain(*(each for each in baskets if name in each)))
+    partners = sorted(
+        (-Fraction(both * len(baskets), sales[name] * sales[other]), -both, other.encode())
+        for other, both in shared.items()
+        if other != name and other not in hidden and both * copies >= least
+    )
+    partners = [(-lift, -both, other) for lift, both, other in partners if -lift > 1][:top]
+    rows = ["", f"Partners: {len(partners)}"]
+    rows += ["      lift  confidence    receipts  also bought"] * bool(partners)
+    return rows + [
+        figures(lift, Fraction(both, sales[name]), both * copies) + other.decode()
+        for lift, both, other in partners
+    ]
 
 
 def sections(lines, copies, closed, named, least_count, top=20, min_percent=20, hidden=()):
-    """Returns the bytes for some named products, when the receipts are copies of the lines.
+    """Returns the text for some named products, when the receipts are copies of the lines.
 
     `least_count` gives a section's from its sales. `closed` has the lines' closed combinations, down
     to the lowest of those. Rarer ones can't matter, since they're inside no frequent one.
@@ -165,23 +196,8 @@ def sections(lines, copies, closed, named, least_count, top=20, min_percent=20, 
     rows = [f"Receipts: {total}"]
     for name in named:
         least = least_count(sales[name] * copies)
-        rows += ["", f"About: {name}", f"Sold: on {sales[name] * copies}"]
-        rows += [f"Frequent: on at least {least}"]
-
-        shared = collections.Counter(itertools.chain(*(each for each in baskets if name in each)))
-        partners = sorted(
-            (-Fraction(both * len(lines), sales[name] * sales[other]), -both, other.encode())
-            for other, both in shared.items()
-            if other != name and other not in hidden and both * copies >= least
-        )
-        partners = [(-lift, -both, other) for lift, both, other in partners if -lift > 1][:top]
-        rows += ["", f"Partners: {len(partners)}"]
-        rows += ["      lift  confidence    receipts  also bought"] * bool(partners)
-        rows += [
-            figures(lift, Fraction(both, sales[name]), both * copies) + other.decode()
-            for lift, both, other in partners
-        ]
-
+        rows += heading(name, sales[name] * copies, least)
+        rows += partners_table(baskets, sales, name, least, copies, top, hidden)
         own = {names: count for names, count in closed.items() if name in names and count >= least}
         rows += tables(rank, own, [each for each in ranked if each[3] in own][:top])
-    return "\n".join(rows + [""]).encode()
+    return "\n".join(rows + [""])

@@ -5,7 +5,7 @@ import itertools
 import random
 from fractions import Fraction
 
-import bulk
+import program
 import shop
 
 NAMES = [f"p{n}" for n in range(1000)]
@@ -24,10 +24,10 @@ def expect_turkey(baskets, suggested):
         confidence = Fraction(10, sum(given <= each for each in baskets))
         strongest.append((confidence * len(lines) / sales[name], confidence, 10, names, name))
 
-    partners = shop.sections(lines, 1, {}, ["turkey"], lambda _: 10).decode()
-    expected = partners[: partners.index("\nFrequent combinations")]
-    expected += "\n".join(shop.tables(rank, {names: 10}, strongest)) + "\n"
-    assert bulk.run(lines, "--about=turkey", seconds=10).stdout == expected
+    rows = [f"Receipts: {len(lines)}", *shop.heading("turkey", sales["turkey"], 10)]
+    rows += shop.partners_table(baskets, sales, "turkey", 10)
+    rows += shop.tables(rank, {names: 10}, strongest)
+    assert program.run_bounded(lines, "--about=turkey", seconds=10).stdout == "\n".join(rows + [""])
 
 
 def canteen(seed, ordinary):

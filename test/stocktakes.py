@@ -7,7 +7,7 @@ import itertools
 import random
 from fractions import Fraction
 
-import bulk
+import program
 import shop
 
 
@@ -84,7 +84,7 @@ def shopping(rng, names, sizes):
 
 catalog = [f"p{n}" for n in range(40_000)]
 baskets = shopping(random.Random(1), catalog, [10] * 1_000_000) + [frozenset(catalog)] * 12
-report = bulk.run(map(",".join, baskets), "--about=p39999").stdout
+report = program.run_bounded(map(",".join, baskets), "--about=p39999").stdout
 assert "\nFrequent combinations: 39\n" in report and "\nStrongest suggestions: 20\n" in report
 assert report.endswith(plain_tables(baskets, "p39999", 20))
 
@@ -99,7 +99,7 @@ for seed, most_bought in enumerate([2, 4, 20]):
     for missed in [[subject], rng.sample(names, 3)][: (seed + 1) % 3]:
         baskets.append(frozenset(names).difference(missed))
     rng.shuffle(baskets)
-    report = bulk.run(map(",".join, baskets), f"--about={subject}", "-n100").stdout
+    report = program.run_bounded(map(",".join, baskets), f"--about={subject}", "-n100").stdout
     assert report.endswith(plain_tables(baskets, subject, 100)), f"seed {seed}"
 
 # Here each stocktake misses one product, so their combinations are one product apart.
@@ -107,5 +107,5 @@ rng = random.Random(3)
 baskets = shopping(rng, catalog, [10] * 100_000)
 baskets += [frozenset(catalog) - {name} for name in rng.sample(catalog[:-1], 5)]
 baskets += [frozenset(catalog)] * 7
-report = bulk.run(map(",".join, baskets), "--about=p39999").stdout
+report = program.run_bounded(map(",".join, baskets), "--about=p39999").stdout
 assert report.endswith(plain_tables(baskets, "p39999", 20))

@@ -1,35 +1,23 @@
 #!/usr/bin/env python3
 """Checks that real threads give the right report, and the same one however many there are."""
 import itertools
-import os
-import subprocess
 
+import program
 import shop
 
 
-def check(lines, min_count, expected, *options):
-    with open("receipts", "w", encoding="utf-8") as file:
-        file.write("\n".join(lines))
-
-    command = [os.environ["PROGRAM"], f"-s{min_count}", "-n5000", *options]
-
-    # STET_CORES starts that many threads even on a machine with fewer cores.
-    reports = {
-        subprocess.check_output(
-            command + ["receipts", f"-j{threads}"],
-            env={**os.environ, "STET_CORES": str(threads)},
-        )
-        for threads in [1, 2, 3, 4, 16]
-    }
+def check(lines, min_count, closed, *more_options):
+    program.write("receipts", lines)
+    options = [f"-s{min_count}", "-n5000", *more_options]
+    reports = {program.report(*options, "receipts", threads=n) for n in [1, 2, 3, 4, 16]}
     assert len(reports) == 1, "the report depends on the number of threads"
 
     # A file and a pipe are read in different ways.
     with open("receipts", "rb") as file:
-        reports.add(subprocess.check_output(command, stdin=file))
-        file.seek(0)
-        reports.add(subprocess.check_output(command, input=file.read()))
+        reports.add(program.report(*options, stdin=file))
+    reports.add(program.piped_report("receipts", *options))
     assert len(reports) == 1, "the report depends on where the input comes from"
-    assert reports == {shop.report(len(lines), min_count, expected, 5000)}, "the report is wrong"
+    assert reports == {shop.report(len(lines), min_count, closed, 5000)}, "the report is wrong"
 
 
 # A million receipts, which take several batches.
@@ -65,18 +53,5 @@ check(
 catalog = [str(n) for n in range(20_000)]
 check([",".join(catalog)] * 2 + ["7"], 2, {frozenset(catalog): 2, frozenset(["7"]): 3})
 
-# A hamper has far too many subsets to try, and makes no difference to whether chips sell salsa.
-hamper = catalog[:2000]
-chips, both = ["chips"], ["chips", "salsa"]
-check(
-    [",".join(names) for names in [hamper + both, hamper + chips, both, chips, hamper, ["milk"]]],
-    1,
-    {
-        frozenset(chips): 4,
-        frozenset(hamper): 3,
-        frozenset(hamper + chips): 2,
-        frozenset(both): 2,
-        frozenset(hamper + both): 1,
-        frozenset(["milk"]): 1,
-    },
-)
+lines, closed = shop.hamper_shop()
+check(lines, 1, closed)
