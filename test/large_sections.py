@@ -2,6 +2,7 @@
 """Checks that a section with over 2,000,000 combinations is refused, quickly and by name."""
 import math
 import random
+import unittest
 
 import program
 import shop
@@ -46,39 +47,50 @@ def expect_printed(done, count):
     assert done.stdout.count("\n") == count + 12, "the section isn't whole"
 
 
-expect_refusal(program.run_bounded(weekly_order(50), "--about=saffron"), ["saffron"])
+class LargeSections(unittest.TestCase):
+    def test_a_weekly_order_is_refused(self):
+        expect_refusal(program.run_bounded(weekly_order(50), "--about=saffron"), ["saffron"])
 
-lines = weekly_order(50) + ["tea,milk"] * 30
-expect_refusal(program.run_bounded(lines, "--about=tea,p3,saffron", "-s20"), ["p3", "saffron"])
+    def test_the_message_names_just_the_refused_products_in_order(self):
+        lines = weekly_order(50) + ["tea,milk"] * 30
+        done = program.run_bounded(lines, "--about=tea,p3,saffron", "-s20")
+        expect_refusal(done, ["p3", "saffron"])
 
-# Hiding most of the order gives the report for receipts without those products.
-hidden = [f"p{n}" for n in range(7, 50)]
-rest = [",".join(name for name in line.split(",") if name not in hidden) for line in lines]
-closed = shop.closed_combinations(rest, 10)
-done = program.run_bounded(lines, "--about=tea,saffron", "--hide", ",".join(hidden), "-n5")
-assert done.stdout == shop.sections(rest, 1, closed, ["tea", "saffron"], lambda _: 10, 5)
+    def test_hiding_most_of_the_order_gives_the_report_without_those_products(self):
+        lines = weekly_order(50) + ["tea,milk"] * 30
+        hidden = [f"p{n}" for n in range(7, 50)]
+        rest = [",".join(name for name in line.split(",") if name not in hidden) for line in lines]
+        closed = shop.closed_combinations(rest, 10)
+        done = program.run_bounded(lines, "--about=tea,saffron", "--hide", ",".join(hidden), "-n5")
+        assert done.stdout == shop.sections(rest, 1, closed, ["tea", "saffron"], lambda _: 10, 5)
 
-# However wide the order is, it's refused before it fills the memory.
-for seed, width in enumerate([100, 400, 2000]):
-    expect_refusal(program.run_bounded(weekly_order(width, seed), "--about=saffron"), ["saffron"])
+    def test_a_wide_order_is_refused_before_it_fills_the_memory(self):
+        for seed, width in enumerate([100, 400, 2000]):
+            done = program.run_bounded(weekly_order(width, seed), "--about=saffron")
+            expect_refusal(done, ["saffron"])
 
-# "a" is just at the limit, "b" is one over it, and "c" is far over it.
-for seed, factors in enumerate([[2] * 7 + [5] * 6, [10] * 6 + [2]]):
-    rng = random.Random(seed)
-    assert math.prod(factors) == LIMIT
-    lines = order_with("a", factors, rng) + order_with("b", factors, rng) + ["b,extra", "tea"]
-    lines += order_with("c", factors * 2, rng)
-    rng.shuffle(lines)
+    def test_exactly_the_limit_is_printed_and_one_more_is_refused(self):
+        # "a" is just at the limit, "b" is one over it, and "c" is far over it.
+        for seed, factors in enumerate([[2] * 7 + [5] * 6, [10] * 6 + [2]]):
+            rng = random.Random(seed)
+            assert math.prod(factors) == LIMIT
+            lines = order_with("a", factors, rng) + order_with("b", factors, rng) + ["b,extra", "tea"]
+            lines += order_with("c", factors * 2, rng)
+            rng.shuffle(lines)
 
-    def run(threads, *options):
-        return program.run_bounded(lines, "-s1", "-n0", *options, seconds=120, threads=threads)
+            def run(threads, *options):
+                return program.run_bounded(lines, "-s1", "-n0", *options, seconds=120, threads=threads)
 
-    named = rng.sample(["a", "b", "c", "tea", "unknown"], 5)
-    expect_refusal(run(7, "--about", ",".join(named)), [n for n in named if n in ["b", "c"]])
-    expect_refusal(run(1, "--about=b"), ["b"])
-    expect_printed(run(3, "--about=a"), LIMIT)
-    expect_printed(run(4, "--about=b", "--hide=extra"), LIMIT)
+            named = rng.sample(["a", "b", "c", "tea", "unknown"], 5)
+            expect_refusal(run(7, "--about", ",".join(named)), [n for n in named if n in ["b", "c"]])
+            expect_refusal(run(1, "--about=b"), ["b"])
+            expect_printed(run(3, "--about=a"), LIMIT)
+            expect_printed(run(4, "--about=b", "--hide=extra"), LIMIT)
 
-# The whole report has no limit.
-done = program.run_bounded(order_with("a", [2] * 21, random.Random(1)), "-s1", "-n0", seconds=60)
-assert f"\nFrequent combinations: {1 << 21}\n" in done.stdout
+    def test_the_whole_report_has_no_limit(self):
+        lines = order_with("a", [2] * 21, random.Random(1))
+        done = program.run_bounded(lines, "-s1", "-n0", seconds=60)
+        assert f"\nFrequent combinations: {1 << 21}\n" in done.stdout
+
+
+unittest.main()

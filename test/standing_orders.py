@@ -3,6 +3,7 @@
 import collections
 import itertools
 import random
+import unittest
 from fractions import Fraction
 
 import program
@@ -41,12 +42,6 @@ def canteen(seed, ordinary):
     return baskets
 
 
-expect_turkey(canteen(3, 0) + [["tea"]] * 635, [])
-expect_turkey(canteen(1, 0) + [["tea"]] * 635, ["turkey", "cream"])
-for seed in range(1, 9):
-    expect_turkey(canteen(seed, 100_000), ["cream"] if seed in [2, 4] else [])
-
-
 def close_call(rng, has_rival):
     """Returns an order where the best choice of products just is, or just isn't, a rival for cream.
 
@@ -77,5 +72,18 @@ def close_call(rng, has_rival):
     return baskets + [["tea"]] * 2000
 
 
-for seed, has_rival in itertools.product(range(12), [False, True]):
-    expect_turkey(close_call(random.Random(seed), has_rival), [] if has_rival else ["cream"])
+class StandingOrders(unittest.TestCase):
+    def test_a_canteen_by_itself(self):
+        expect_turkey(canteen(3, 0) + [["tea"]] * 635, [])
+        expect_turkey(canteen(1, 0) + [["tea"]] * 635, ["turkey", "cream"])
+
+    def test_a_canteen_among_ordinary_receipts(self):
+        for seed in range(1, 9):
+            expect_turkey(canteen(seed, 100_000), ["cream"] if seed in [2, 4] else [])
+
+    def test_one_receipt_decides_whether_there_is_a_rival(self):
+        for seed, has_rival in itertools.product(range(12), [False, True]):
+            expect_turkey(close_call(random.Random(seed), has_rival), [] if has_rival else ["cream"])
+
+
+unittest.main()

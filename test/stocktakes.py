@@ -5,10 +5,13 @@ import functools
 import heapq
 import itertools
 import random
+import unittest
 from fractions import Fraction
 
 import program
 import shop
+
+CATALOG = [f"p{n}" for n in range(40_000)]
 
 
 @functools.cache
@@ -82,30 +85,36 @@ def shopping(rng, names, sizes):
     return [tuple(next(bought) for _ in range(size)) for size in sizes]
 
 
-catalog = [f"p{n}" for n in range(40_000)]
-baskets = shopping(random.Random(1), catalog, [10] * 1_000_000) + [frozenset(catalog)] * 12
-report = program.run_bounded(map(",".join, baskets), "--about=p39999").stdout
-assert "\nFrequent combinations: 39\n" in report and "\nStrongest suggestions: 20\n" in report
-assert report.endswith(plain_tables(baskets, "p39999", 20))
+class Stocktakes(unittest.TestCase):
+    def test_twelve_among_a_million_receipts(self):
+        baskets = shopping(random.Random(1), CATALOG, [10] * 1_000_000) + [frozenset(CATALOG)] * 12
+        report = program.run_bounded(map(",".join, baskets), "--about=p39999").stdout
+        assert "\nFrequent combinations: 39\n" in report and "\nStrongest suggestions: 20\n" in report
+        assert report.endswith(plain_tables(baskets, "p39999", 20))
 
-# Stocktakes come at any time of year, and some miss a few products, or the named one. With short
-# receipts, some of the catalog's own suggestions have no rival, and are printed.
-for seed, most_bought in enumerate([2, 4, 20]):
-    rng = random.Random(seed)
-    names = catalog[: rng.randint(10_000, 20_000)]
-    sizes = [rng.randint(1, most_bought) for _ in range(100 * len(names) // (most_bought + 1))]
-    baskets = shopping(rng, names, sizes) + [frozenset(names)] * rng.randint(10, 14)
-    subject = rng.choice(names[-1000:])
-    for missed in [[subject], rng.sample(names, 3)][: (seed + 1) % 3]:
-        baskets.append(frozenset(names).difference(missed))
-    rng.shuffle(baskets)
-    report = program.run_bounded(map(",".join, baskets), f"--about={subject}", "-n100").stdout
-    assert report.endswith(plain_tables(baskets, subject, 100)), f"seed {seed}"
+    def test_at_any_time_of_year_and_some_incomplete(self):
+        # Some miss a few products, or the named one. With short receipts, some of the catalog's own
+        # suggestions have no rival, and are printed.
+        for seed, most_bought in enumerate([2, 4, 20]):
+            rng = random.Random(seed)
+            names = CATALOG[: rng.randint(10_000, 20_000)]
+            count = 100 * len(names) // (most_bought + 1)
+            sizes = [rng.randint(1, most_bought) for _ in range(count)]
+            baskets = shopping(rng, names, sizes) + [frozenset(names)] * rng.randint(10, 14)
+            subject = rng.choice(names[-1000:])
+            for missed in [[subject], rng.sample(names, 3)][: (seed + 1) % 3]:
+                baskets.append(frozenset(names).difference(missed))
+            rng.shuffle(baskets)
+            done = program.run_bounded(map(",".join, baskets), f"--about={subject}", "-n100")
+            assert done.stdout.endswith(plain_tables(baskets, subject, 100)), f"seed {seed}"
 
-# Here each stocktake misses one product, so their combinations are one product apart.
-rng = random.Random(3)
-baskets = shopping(rng, catalog, [10] * 100_000)
-baskets += [frozenset(catalog) - {name} for name in rng.sample(catalog[:-1], 5)]
-baskets += [frozenset(catalog)] * 7
-report = program.run_bounded(map(",".join, baskets), "--about=p39999").stdout
-assert report.endswith(plain_tables(baskets, "p39999", 20))
+    def test_combinations_that_are_one_product_apart(self):
+        rng = random.Random(3)
+        baskets = shopping(rng, CATALOG, [10] * 100_000)
+        baskets += [frozenset(CATALOG) - {name} for name in rng.sample(CATALOG[:-1], 5)]
+        baskets += [frozenset(CATALOG)] * 7
+        report = program.run_bounded(map(",".join, baskets), "--about=p39999").stdout
+        assert report.endswith(plain_tables(baskets, "p39999", 20))
+
+
+unittest.main()

@@ -1,9 +1,18 @@
 #!/usr/bin/env python3
 """Checks that real threads give the right report, and the same one however many there are."""
 import itertools
+import unittest
 
 import program
 import shop
+
+SAMPLE, COPIES = shop.make_receipts(20_000), 50
+SAMPLE_CLOSED = shop.closed_combinations(SAMPLE, 12)
+
+
+def closed_from(least):
+    """Returns the copies' closed combinations that are on at least this many of the sample's lines."""
+    return {names: COPIES * count for names, count in SAMPLE_CLOSED.items() if count >= least}
 
 
 def check(lines, min_count, closed, *more_options):
@@ -20,38 +29,41 @@ def check(lines, min_count, closed, *more_options):
     assert reports == {shop.report(len(lines), min_count, closed, 5000)}, "the report is wrong"
 
 
-# A million receipts, which take several batches.
-sample = shop.make_receipts(20_000)
-closed = shop.closed_combinations(sample, 12)
-check(sample * 50, 12 * 50, {names: 50 * count for names, count in closed.items()})
+class Threads(unittest.TestCase):
+    def test_a_million_receipts_in_several_batches(self):
+        check(SAMPLE * COPIES, 12 * COPIES, closed_from(12))
 
-# At a higher support, only the products that a sample finds are listed. The second file ends with a
-# pair that the sample misses, so it has to be read again.
-common = {names: 50 * count for names, count in closed.items() if count >= 300}
-check(sample * 50, 300 * 50, common)
-check(sample * 50 + ["holly,ivy"] * 15_000, 300 * 50, {**common, frozenset(["holly", "ivy"]): 15_000})
+    def test_a_support_at_which_only_a_samples_products_are_listed(self):
+        check(SAMPLE * COPIES, 300 * COPIES, closed_from(300))
 
-# Product 21 always comes with the deposit, so it's only listed by itself once that's hidden.
-hidden = ["deposit", "1", "crème fraîche no. 16", "39999"]
-shown = shop.hiding(common, hidden)
-assert frozenset(["21"]) in shown and frozenset(["21"]) not in common
-check(sample * 50, 300 * 50, shown, "--hide", ",".join(hidden))
+    def test_a_file_is_read_again_if_the_sample_misses_a_pair_at_its_end(self):
+        closed = {**closed_from(300), frozenset(["holly", "ivy"]): 15_000}
+        check(SAMPLE * COPIES + ["holly,ivy"] * 15_000, 300 * COPIES, closed)
 
-# Each receipt lacks one of 16 products, so half of the search is under one product.
-staples = [f"staple {n}" for n in range(16)]
-check(
-    [",".join(names) for names in itertools.combinations(staples, 15)] * 1000,
-    1,
-    {
-        frozenset(names): 1000 * (16 - size)
-        for size in range(1, 16)
-        for names in itertools.combinations(staples, size)
-    },
-)
+    def test_a_product_is_listed_by_itself_once_its_deposit_is_hidden(self):
+        hidden = ["deposit", "1", "crème fraîche no. 16", "39999"]
+        closed = closed_from(300)
+        shown = shop.hiding(closed, hidden)
+        assert frozenset(["21"]) in shown and frozenset(["21"]) not in closed
+        check(SAMPLE * COPIES, 300 * COPIES, shown, "--hide", ",".join(hidden))
 
-# Two receipts have a whole catalog.
-catalog = [str(n) for n in range(20_000)]
-check([",".join(catalog)] * 2 + ["7"], 2, {frozenset(catalog): 2, frozenset(["7"]): 3})
+    def test_half_of_the_search_is_under_one_product(self):
+        # Each receipt lacks one of the 16 products.
+        staples = [f"staple {n}" for n in range(16)]
+        closed = {
+            frozenset(names): 1000 * (16 - size)
+            for size in range(1, 16)
+            for names in itertools.combinations(staples, size)
+        }
+        check([",".join(names) for names in itertools.combinations(staples, 15)] * 1000, 1, closed)
 
-lines, closed = shop.hamper_shop()
-check(lines, 1, closed)
+    def test_two_receipts_have_a_whole_catalog(self):
+        catalog = [str(n) for n in range(20_000)]
+        check([",".join(catalog)] * 2 + ["7"], 2, {frozenset(catalog): 2, frozenset(["7"]): 3})
+
+    def test_a_hamper(self):
+        lines, closed = shop.hamper_shop()
+        check(lines, 1, closed)
+
+
+unittest.main()
