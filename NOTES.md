@@ -33,7 +33,7 @@ None.
 - A percentage has at most 8 decimals. A share of the receipts is rounded up, to at least one receipt.
 - `--threads` can only lower the number of threads.
 - Each use of `--about`, `--range` or `--hide` has to name a product.
-- A bad name is reported ahead of a bad receipt, and either ahead of a section that's too large. Only the first bad line is reported.
+- The options' names are checked before any receipt is read, and a bad receipt is reported ahead of a section that's too large. Only the first bad line is reported.
 - If several products are both hidden and named, the message gives the one whose section would come first.
 
 ### The report
