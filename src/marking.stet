@@ -185,6 +185,7 @@ simd fn count_shelf<M: Marker>(shelf: Shelf, roots: [Product], marker: M, edit t
   simd512.enable()
   var marks = marker.first_marks(shelf), last: Product = 0
   for at, root in roots {
+    // The marks are right for the root that was counted last.
     invariant are_marks(marks, marker, shelf, last)
 
     // Each root that's done has had this shelf's receipts added to its row.
